@@ -1,0 +1,50 @@
+// Receives the links' reports over UDP. A report is acknowledged only once it's on disk.
+import net
+import tasks
+import server/rules
+import ./network { Network }
+import ./reports
+import ./state { database }
+
+const max_datagram_size = 256
+
+data Datagram { sender: net.Peer, bytes: List<u8> }
+
+// Returns when it's canceled, or if the socket fails.
+pub fn serve(socket: net.Socket, network: Network) {
+  tasks.workers<Datagram>(
+    limits: tasks.request_limits,
+    () => next_datagram(socket),
+    datagram => {
+      reply = respond(network, datagram.bytes) else return
+
+      // If the reply is lost, the link can safely send its report again.
+      _ = Udp.reply(socket, datagram.sender, reply)
+    },
+  )
+}
+
+fn next_datagram(socket: net.Socket) -> tasks.Next<Datagram> {
+  var bytes = List<u8>()
+  match Udp.receive(socket, edit bytes, max_datagram_size) {
+    :ok(_, sender) => :ok(Datagram { sender, bytes })
+    :refused | :timed_out => :not_yet
+    :closed | :canceled | :malformed => :done
+  }
+}
+
+// A stranger's datagram gets no reply, since its sender's address may be forged.
+fn respond(network: Network, datagram: [u8]) -> Text? {
+  report = try reports.parse(try datagram.utf8())
+  if not network.has_link(report.link) { return none }
+
+  schedule = network.schedule
+  receipt = database.change(
+    rules.no_caller(),
+    (state, tx) => state.record(schedule, report, tx.now),
+  ) catch _ {
+    return "down\n"
+  }  // The store logs the reason.
+
+  "{receipt.name}\n"
+}

@@ -1,0 +1,64 @@
+// What a link reports, and how one period's reports add up.
+import time
+import server/store
+import ./periods { Schedule }
+import ./units { Celsius, Level, LinkName }
+
+pub data Report { link: LinkName, measured: Moment, level: Level, temperature: Celsius? = none }
+
+// Reads `NAME TIME DBM`, which may be followed by `CELSIUS`.
+pub fn parse(text: Str) -> Report? {
+  words = text.words().list()
+  [name, measured, level, ..] = words[..] else return none
+  if words.size > 4 { return none }
+
+  var report = Report {
+    link: try LinkName.of(name),
+    measured: try time.parse(measured),
+    level: try units.read_level(level),
+  }
+
+  if words.get(3) is some(word) { report.temperature = try units.read_celsius(word) }
+  report
+}
+
+// A period is cut into slots, and a link's first report in each slot is the one that counts. So a
+// datagram that's duplicated or replayed adds nothing, and a tally stays small.
+const slot_count = 60
+pub type Slot = Int where 0 <= it < slot_count
+
+pub fn slot_of(schedule: Schedule, measured: Moment) -> Slot {
+  elapsed = measured - schedule.period_of(measured)
+  elapsed.micros() * slot_count / schedule.length().micros()
+}
+
+// One link's reports in one period. There's always at least one.
+pub type Tally {
+  pub readonly slots: List<Slot>,
+  level_sum: units.Decibels,
+  pub readonly coldest: Celsius?,
+}
+
+pub Tally is store.Row
+
+pub fn Tally.new(slot: Slot, report: Report) -> Tally {
+  Tally { slots: [slot], level_sum: report.level, coldest: report.temperature }
+}
+
+// Returns false if the slot already has a report.
+pub fn Tally.add(edit self, slot: Slot, report: Report) -> Bool {
+  claim result == not (old @slots).has(slot)
+  claim @slots.has(slot)
+  claim if not result { identical(self, old self) }
+
+  if @slots.has(slot) { return false }
+  @slots.push(slot)
+  @level_sum += report.level
+  if report.temperature is some(temperature) {
+    @coldest = min(temperature, @coldest else temperature)
+  }
+
+  true
+}
+
+pub fn Tally.mean_level(self) -> Level { @level_sum.div(@slots.size, :half_even) }
