@@ -1,9 +1,10 @@
 // Receives the links' reports over UDP. A report is acknowledged only once it's on disk.
 import net
+import settings { Secret }
 import tasks
 import server/rules
 import ./network { Network }
-import ./reports
+import ./signatures
 import ./state { database }
 
 const max_datagram_size = 256
@@ -11,12 +12,12 @@ const max_datagram_size = 256
 data Datagram { sender: net.Peer, bytes: List<u8> }
 
 // Returns when it's canceled, or if the socket fails.
-pub fn serve(socket: net.Socket, network: Network) {
+pub fn serve(socket: net.Socket, network: Network, secret: Secret) {
   tasks.workers<Datagram>(
     limits: tasks.request_limits,
     () => next_datagram(socket),
     datagram => {
-      reply = respond(network, datagram.bytes) else return
+      reply = respond(network, secret, datagram.bytes) else return
 
       // If the reply is lost, the link can safely send its report again.
       _ = Udp.reply(socket, datagram.sender, reply)
@@ -34,8 +35,8 @@ fn next_datagram(socket: net.Socket) -> tasks.Next<Datagram> {
 }
 
 // A stranger's datagram gets no reply, since its sender's address may be forged.
-fn respond(network: Network, datagram: [u8]) -> Text? {
-  report = try reports.parse(try datagram.utf8())
+fn respond(network: Network, secret: Secret, datagram: [u8]) -> Text? {
+  report = try signatures.read_signed(secret, datagram)
   if not network.has_link(report.link) { return none }
 
   schedule = network.schedule

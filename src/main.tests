@@ -1,15 +1,24 @@
 // These tests run the real main on a simulated network, disk and clock.
+import codec
+import sha256
 import time
 import server/scenarios { power_loss, set_disk_fault, start, udp_connect_to, write_bytes }
 
 with scenarios
 
+const test_secret = "a secret for the tests"
 const network_file = `{"links": [{"name": "a"}, {"name": "b"}]}`
 
 fn with_server(scenario: fn()) {
   scenarios.run(
     main,
-    settings: ["--network", "network.json", "--reports", "127.0.0.1:8090"],
+    settings: [
+      "REPORT_SECRET={test_secret}",
+      "--network",
+      "network.json",
+      "--reports",
+      "127.0.0.1:8090",
+    ],
     files: [("network.json", network_file)],
     scenario,
   )
@@ -21,8 +30,13 @@ fn send_datagram(sender: Str, text: Str) -> Text {
   write_bytes(sender, text, 2s).bytes().utf8_lossy().trim_end()
 }
 
+fn signed_by(link: Str, body: Str) -> Text {
+  key = codec.hex(sha256.hmac(test_secret, link).to_send())
+  "{body} {codec.hex(sha256.hmac(key, body).to_send())}"
+}
+
 fn report(link: Str, measured: Moment, values: Str) -> Text {
-  send_datagram(link, "{link} {time.format(measured)} {values}")
+  send_datagram(link, signed_by(link, "{link} {time.format(measured)} {values}"))
 }
 
 test "an acknowledged report survives a power failure, and isn't counted again" {
@@ -48,6 +62,17 @@ test "a stranger gets no reply" {
   with_server(() => {
     expect report("nobody", Clock.now(), "-50") == ""
     expect send_datagram("a", "hello") == ""
+  })
+}
+
+test "a report that's unsigned, altered or signed by another link is ignored" {
+  with_server(() => {
+    body = "a {time.format(Clock.now())} -50"
+    expect send_datagram("a", body) == ""
+    expect send_datagram("a", "{body} ") == ""
+    expect send_datagram("a", signed_by("b", body)) == ""
+    expect send_datagram("a", signed_by("a", body).replace(" -50", " -70")) == ""
+    expect send_datagram("a", "{signed_by("a", body)}\n") == "ok"
   })
 }
 
