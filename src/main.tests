@@ -7,7 +7,14 @@ import server/scenarios { power_loss, set_disk_fault, start, udp_connect_to, wri
 with scenarios
 
 const test_secret = "a secret for the tests"
-const network_file = `{"links": [{"name": "a"}, {"name": "b"}]}`
+
+// Three parallel links, each 10 km long, which lose 1 dB for each mm/h of rain.
+const network_file = concat([
+  `{"grid": {"west": 0, "south": 0, "cell_meters": 2000, "columns": 12, "rows": 3}, "links": [`,
+  `{"name": "a", "from": {"x": 0, "y": 1000}, "to": {"x": 10000, "y": 1000}, "a": 0.1, "b": 1},`,
+  `{"name": "b", "from": {"x": 0, "y": 3000}, "to": {"x": 10000, "y": 3000}, "a": 0.1, "b": 1},`,
+  `{"name": "c", "from": {"x": 0, "y": 5000}, "to": {"x": 10000, "y": 5000}, "a": 0.1, "b": 1}]}`,
+])
 
 fn with_server(scenario: fn()) {
   scenarios.run(

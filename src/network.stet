@@ -1,45 +1,80 @@
 // The operator's description of the links, and the settings for judging them.
 import json { Json }
+import ./geometry { Grid, Point, Segment }
+import ./neighbors { Neighbors }
 import ./periods { PeriodSeconds, Schedule }
 import ./units { LinkName }
 
 const max_links = 20_000
+const max_cells = 1_000_000
+const max_link_meters = 100_000
 
 type GraceSeconds = Int where 0 <= it <= 3600
 
-pub data Link { name: LinkName }
+type NeighborMeters = Int where 1 <= it <= 100_000
+type Coefficient = F64 where 0.000001 <= it <= 10.0
+type Exponent = F64 where 0.3 <= it <= 3.0
+
+// Rain of R mm/h takes a × R^b dB from each kilometer of a link, as in ITU-R P.838.
+pub data Link { name: LinkName, from: Point, to: Point, a: Coefficient, b: Exponent }
+
+pub fn Link.path(self) -> Segment { Segment { from: @from, to: @to } }
 
 // The contents of the network file.
 pub data Description is Json {
+  grid: Grid,
   links: List<Link>,
   period_seconds: PeriodSeconds = 300,
   grace_seconds: GraceSeconds = 30,
+  neighbor_meters: NeighborMeters = 15_000,
 }
 
 // A description that has been checked.
 pub type Network {
   pub readonly schedule: Schedule,
+  pub readonly grid: Grid,
   pub readonly links: List<Link>,
+  pub readonly neighbors: List<Neighbors>,  // for each link
   positions: Map<LinkName, Size>,
 }
 
-pub type Mistake = too_many_links | repeated_name(LinkName)
+pub type Mistake =
+  | too_many_links
+  | too_many_cells
+  | repeated_name(LinkName)
+  | outside_grid(LinkName)
+  | bad_length(LinkName)
 
 pub Mistake is Shown {
   fn text(self) -> LogLine {
     match self {
       :too_many_links => "there are more than {max_links} links"
       :repeated_name(name) => "two links are named {name}"
+      :too_many_cells => "the grid has more than {max_cells} cells"
+      :outside_grid(name) => "{name} has an end outside the grid"
+      :bad_length(name) => "{name} has no length, or is over {max_link_meters} meters long"
     }
+  }
+}
+
+fn check_path(link: Link, grid: Grid) fails Mistake {
+  if grid.cell_at(link.from) is none or grid.cell_at(link.to) is none {
+    fail :outside_grid(link.name)
+  }
+
+  if link.from == link.to or not link.from.is_within(max_link_meters, link.to) {
+    fail :bad_length(link.name)
   }
 }
 
 pub fn Network.new(take description: Description) -> Network fails Mistake {
   if description.links.size > max_links { fail :too_many_links }
+  if description.grid.size() > max_cells { fail :too_many_cells }
 
   var positions = Map<LinkName, Size>()
   for position, link in description.links {
     if positions.has(link.name) { fail :repeated_name(link.name) }
+    check_path(link, description.grid)
     positions[link.name] = position
   }
 
@@ -48,7 +83,14 @@ pub fn Network.new(take description: Description) -> Network fails Mistake {
     grace: Duration.from_seconds(description.grace_seconds),
   }
 
-  Network { schedule, links: description.links, positions }
+  paths = description.links.map(link => link.path())
+  Network {
+    schedule,
+    grid: description.grid,
+    links: description.links,
+    neighbors: neighbors.find(paths, description.neighbor_meters),
+    positions,
+  }
 }
 
 pub fn Network.has_link(self, name: LinkName) -> Bool { @positions.has(name) }

@@ -1,0 +1,17 @@
+// Links and networks for the other tests.
+import ./geometry { Grid, Meters, Point, Segment }
+import ./network { Description, Link, Network }
+import ./units { LinkName }
+
+pub const grid = Grid { west: 0, south: 0, cell_meters: 1000, columns: 40, rows: 40 }
+
+pub fn path(from_x: Meters, from_y: Meters, to_x: Meters, to_y: Meters) -> Segment {
+  Segment { from: Point { x: from_x, y: from_y }, to: Point { x: to_x, y: to_y } }
+}
+
+// Each mm/h of rain takes 0.1 dB from each kilometer of this link.
+pub fn link(name: LinkName, along: Segment) -> Link {
+  Link { name, from: along.from, to: along.to, a: 0.1, b: 1.0 }
+}
+
+pub fn network_of(links: [Link]) -> Network { Network(Description { grid, links: copy links }) }
