@@ -1,0 +1,100 @@
+// Decides which links are wet. Rain fades many links at once, and a fault fades one, so a fade is
+// only believed when the neighbors share it.
+import ./neighbors { Neighbors }
+
+// What a link's own signal did in one period.
+pub type Signal =
+  | silent    // It sent no report.
+  | clear     // It's at its dry level, or stronger.
+  | weakened  // It's below its dry level, but by no more than noise could explain.
+  | faded     // It's well below its dry level.
+  | steady    // It has no dry level that can be trusted, and is holding still.
+  | unsteady  // It has no dry level that can be trusted, and has moved or sunk.
+
+pub type Verdict =
+  | silent
+  | settling  // It's waiting for a dry level.
+  | dry
+  | wet
+  | outvoted     // It faded, but its neighbors didn't.
+  | unwitnessed  // It faded, and no neighbor can say whether it's raining.
+
+// What a link's neighbors say about the weather.
+pub type Sky =
+  | clear
+  | unseen  // None of them reported.
+  | mixed   // One or a few of them have faded.
+  | rainy   // Enough of them have faded or are unsteady.
+
+fn Signal.has_dry_level(self) -> Bool { self is :clear | :weakened | :faded }
+
+// Links on a link's own towers only vote if nobody else can.
+fn voters(neighbors: Neighbors, can_vote: pure fn(Size) -> Bool) -> List<Size> {
+  independent = neighbors.on_other_towers.filter(other => can_vote(other))
+  if independent.is_empty() {
+    neighbors.on_own_towers.filter(other => can_vote(other))
+  } else {
+    independent
+  }
+}
+
+fn witnesses(neighbors: Neighbors, signals: [Signal]) -> List<Size> {
+  voters(neighbors, other => signals[other].has_dry_level())
+}
+
+// A third is enough, because a link at the edge of a shower has most of its neighbors outside it.
+fn is_quorum(votes: Size, voter_count: Size) -> Bool { votes > 0 and 3 * votes >= voter_count }
+
+fn is_confirmed(link: Size, neighbors: [Neighbors], signals: [Signal]) -> Bool {
+  asked = witnesses(neighbors[link], signals)
+  signals[link] is :faded and is_quorum(asked.count(other => signals[other] is :faded), asked.size)
+}
+
+// Light rain barely dims a short link, so a small loss counts where most links around it are wet.
+fn is_amid_rain(link: Size, neighbors: [Neighbors], signals: [Signal]) -> Bool {
+  asked = witnesses(neighbors[link], signals)
+  2 * asked.count(other => is_confirmed(other, neighbors, signals)) > asked.size
+}
+
+// `link` is a position in both lists.
+pub fn verdict(link: Size, neighbors: [Neighbors], signals: [Signal]) -> Verdict {
+  // A link is never wet while all of its close neighbors stay clear.
+  claim if result is :wet {
+    any other in neighbors[link].all() { signals.get(other) == :faded }
+  }
+
+  // A fade that they all share is always believed.
+  claim if signals[link] is :faded
+      and neighbors[link].all().size > 0
+      and every other in neighbors[link].all() { signals.get(other) == :faded } {
+    result is :wet
+  }
+
+  match signals[link] {
+    :silent => :silent
+    :steady | :unsteady => :settling
+    :clear => :dry
+    :weakened => if is_amid_rain(link, neighbors, signals) { :wet } else { :dry }
+    :faded if is_confirmed(link, neighbors, signals) => :wet
+    :faded => if witnesses(neighbors[link], signals).is_empty() { :unwitnessed } else { :outvoted }
+  }
+}
+
+pub fn sky(neighbors: Neighbors, signals: [Signal], verdicts: [Verdict]) -> Sky {
+  claim if any other in neighbors.all() {
+    signals.get(other) == :faded or verdicts.get(other) == :wet
+  } {
+    result is :mixed | :rainy
+  }
+
+  asked = voters(neighbors, other => signals[other] is not :silent)
+  if is_quorum(asked.count(other => signals[other] is :faded | :unsteady), asked.size) {
+    return :rainy
+  }
+
+  if neighbors.all().any(other => signals[other] is :faded or verdicts[other] is :wet) {
+    return :mixed
+  }
+
+  if asked.is_empty() { :unseen } else { :clear }
+}
