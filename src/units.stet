@@ -1,6 +1,6 @@
 // The quantities that the collector works with. All are exact decimals.
 
-pub type Decibels = Decimal(3)
+pub type Decibels = Decimal(6)
 
 // A received signal strength, in dBm.
 pub type Level = Decibels where -200 <= it <= 50

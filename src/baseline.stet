@@ -1,0 +1,110 @@
+// Learns one link's dry level. A link gets its first one by holding steady for hours in dry
+// weather. After that the level follows slow drift, and a lasting jump has to hold steady again.
+import server/store
+import ./units { Decibels, Level }
+import ./wetness { Signal, Sky, Verdict }
+
+pub type Margin = Decibels where 0 < it <= 100
+
+pub data Tuning {
+  fade: Margin,            // the smallest loss that counts as a fade
+  drift: Margin,           // the furthest that a dry level may drift in one period
+  settle_periods: Size,    // how long a signal has to hold steady to become the dry level
+  outvoted_periods: Size,  // how long a link may fade alone before it's distrusted
+}
+
+// Periods of dry weather in which the signal has held steady.
+pub data Run { lowest: Level, highest: Level, sum: Decibels, periods: Size }
+
+pub type Baseline {
+  pub readonly dry_level: Level? = none,
+
+  // The strongest recent signal. Until there's a dry level, falling below this is the sign of rain.
+  // It sinks slowly, so that one freak reading doesn't stand forever.
+  peak: Level? = none,
+  run: Run? = none,
+  outvoted_periods: Size = 0,
+}
+
+pub Baseline is store.Row
+
+pub fn Baseline.new() -> Baseline { Baseline {} }
+
+fn Baseline.has_sunk(self, level: Level, tuning: Tuning) -> Bool {
+  (@dry_level else @peak) is some(usual) and usual - level >= tuning.fade
+}
+
+fn Baseline.breaks_run(self, level: Level, tuning: Tuning) -> Bool {
+  @run is some(run) and max(run.highest, level) - min(run.lowest, level) >= tuning.fade
+}
+
+pub fn Baseline.signal(self, level: Level, tuning: Tuning) -> Signal {
+  claim if result is :faded { @dry_level is some(dry) and dry - level >= tuning.fade }
+
+  if @dry_level is some(dry) {
+    if level >= dry { return :clear }
+    if dry - level < tuning.fade { return :weakened }
+
+    // A link that keeps fading alone is faulty, and would add its loss to the next real rain.
+    if @outvoted_periods < tuning.outvoted_periods { return :faded }
+  }
+
+  if @has_sunk(level, tuning) or @breaks_run(level, tuning) { :unsteady } else { :steady }
+}
+
+// With no neighbor to ask, a link can only go by whether its own signal is as strong as usual.
+fn Baseline.is_dry_weather(self, level: Level, verdict: Verdict, sky: Sky, tuning: Tuning) -> Bool {
+  if verdict is :wet | :unwitnessed { return false }
+  match sky {
+    :clear => true
+    :unseen => not @has_sunk(level, tuning)
+    :mixed | :rainy => false
+  }
+}
+
+// Takes in one period, in which the link's mean signal was `level`.
+pub fn Baseline.learn(edit self, level: Level, verdict: Verdict, sky: Sky, tuning: Tuning) {
+  // The dry level is never learned during rain, or while a fade might be rain.
+  claim if verdict is :wet | :unwitnessed or sky is :mixed | :rainy { @dry_level == old @dry_level }
+
+  // Nor does such a period count toward a level that's learned later.
+  claim if verdict is :wet | :unwitnessed or sky is :mixed | :rainy {
+    @run is none or @run == old @run
+  }
+
+  is_dry_weather = @is_dry_weather(level, verdict, sky, tuning)
+  @peak = if @peak is some(peak) { max(peak - tuning.drift, level) } else { level }
+
+  if @dry_level is some(dry) and (dry - level).abs() < tuning.fade {
+    if is_dry_weather {
+      @dry_level = level.clamp(dry - tuning.drift, dry + tuning.drift)
+    }
+
+    @run = none
+    @outvoted_periods = 0
+    return
+  }
+
+  if verdict is :outvoted { @outvoted_periods += 1 }
+  if verdict is :wet { @outvoted_periods = 0 }
+
+  // A mixed sky only pauses a run, or one flickering neighbor could hold it up forever.
+  if verdict is :wet or sky is :rainy or @breaks_run(level, tuning) { @run = none }
+  if is_dry_weather { @extend_run(level, tuning) }
+}
+
+fn Baseline.extend_run(edit self, level: Level, tuning: Tuning) {
+  before = @run else Run { lowest: level, highest: level, sum: 0, periods: 0 }
+  run = Run {
+    lowest: min(before.lowest, level),
+    highest: max(before.highest, level),
+    sum: before.sum + level,
+    periods: before.periods + 1,
+  }
+
+  if run.periods < tuning.settle_periods {
+    @run = run
+  } else {
+    self = Baseline { dry_level: run.sum.div(run.periods, :half_even), peak: @peak }
+  }
+}

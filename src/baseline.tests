@@ -1,0 +1,70 @@
+const tuning = Tuning { fade: 1.5, drift: 0.005, settle_periods: 4, outvoted_periods: 2 }
+
+fn Baseline.see(edit self, levels: [Level], verdict: Verdict, sky: Sky) {
+  for level in levels { @learn(level, verdict, sky, tuning) }
+}
+
+fn settled_at(level: Level) -> Baseline {
+  var baseline = Baseline()
+  baseline.see([level; 4], :settling, :clear)
+  baseline
+}
+
+test "the first dry level is the mean of a steady run" {
+  var baseline = Baseline()
+  baseline.see([-40, -50, -50.4, -49.8], :settling, :clear)
+  expect baseline.dry_level is none
+  baseline.see([-50.2], :settling, :clear)
+  expect baseline.dry_level == -50.1
+}
+
+test "rain nearby restarts a run, and one fading neighbor only pauses it" {
+  sky = each(Sky.rainy, Sky.mixed)
+  var baseline = Baseline()
+  baseline.see([-50; 3], :settling, :clear)
+  baseline.see([-51], :settling, sky)
+  baseline.see([-50], :settling, :clear)
+  expect baseline.dry_level == if sky is :mixed { -50 } else { none }
+}
+
+test "a link with no neighbors doesn't settle below its peak" {
+  var baseline = Baseline()
+  baseline.see([-50], :settling, :unseen)
+  baseline.see([-55; 100], :settling, :unseen)
+  expect baseline.dry_level is none and baseline.signal(-55, tuning) == :unsteady
+  baseline.see([-50; 4], :settling, :unseen)
+  expect baseline.dry_level == -50
+}
+
+test "a signal is judged against the dry level" {
+  levels: List<Level> = [-30, -50, -50.01, -51.49, -51.5]
+  expect levels.map(level => settled_at(-50).signal(level, tuning))
+    == [:clear, :clear, :weakened, :weakened, :faded]
+}
+
+test "the dry level drifts slowly toward the signal" {
+  var baseline = settled_at(-50)
+  baseline.see([-51; 10], :dry, :clear)
+  expect baseline.dry_level == -50.05
+  baseline.see([-50.02; 10], :dry, :clear)
+  expect baseline.dry_level == -50.02
+}
+
+test "a link that keeps fading alone is distrusted until it recovers" {
+  var baseline = settled_at(-50)
+  baseline.see([-58], :outvoted, :clear)
+  expect baseline.signal(-58, tuning) == :faded
+  baseline.see([-58], :outvoted, :clear)
+  expect baseline.signal(-58, tuning) == :unsteady
+  baseline.see([-50], :dry, :mixed)
+  expect baseline.signal(-58, tuning) == :faded and baseline.dry_level == -50
+}
+
+test "a lasting jump in dry weather becomes the new dry level" {
+  (level, verdict) = each<(Level, Verdict)>((-58, :outvoted), (-44, :dry))
+  var baseline = settled_at(-50)
+  baseline.see([level; 3], verdict, :clear)
+  expect baseline.dry_level == -50
+  baseline.see([level], verdict, :clear)
+  expect baseline.dry_level == level and baseline.signal(level - 2, tuning) == :faded
+}
