@@ -1,22 +1,35 @@
 // The operator's description of the links, and the settings for judging them.
 import json { Json }
+import ./baseline { Tuning }
 import ./geometry { Grid, Point, Segment }
 import ./neighbors { Neighbors }
 import ./periods { PeriodSeconds, Schedule }
-import ./units { LinkName }
+import ./units { Celsius, Decibels, LinkName }
 
 const max_links = 20_000
 const max_cells = 1_000_000
 const max_link_meters = 100_000
 
+// Dry levels follow the slow effects of temperature and humidity, but not the onset of rain.
+const drift_per_hour: Decibels = 0.06
+
 type GraceSeconds = Int where 0 <= it <= 3600
 
+type WaitSeconds = Int where 1 <= it <= 30 * 86_400
+type AntennaLoss = Decibels where 0 <= it <= 20
 type NeighborMeters = Int where 1 <= it <= 100_000
 type Coefficient = F64 where 0.000001 <= it <= 10.0
 type Exponent = F64 where 0.3 <= it <= 3.0
 
 // Rain of R mm/h takes a × R^b dB from each kilometer of a link, as in ITU-R P.838.
-pub data Link { name: LinkName, from: Point, to: Point, a: Coefficient, b: Exponent }
+pub data Link {
+  name: LinkName,
+  from: Point,
+  to: Point,
+  a: Coefficient,
+  b: Exponent,
+  wet_antenna_db: AntennaLoss = 0,  // the part of a loss that's due to water on the antennas
+}
 
 pub fn Link.path(self) -> Segment { Segment { from: @from, to: @to } }
 
@@ -27,11 +40,26 @@ pub data Description is Json {
   period_seconds: PeriodSeconds = 300,
   grace_seconds: GraceSeconds = 30,
   neighbor_meters: NeighborMeters = 15_000,
+  fade_db: baseline.Margin = 1.5,
+  settle_seconds: WaitSeconds = 6 * 3600,
+  outvoted_seconds: WaitSeconds = 3600,
+  snow_celsius: Celsius = 2,
+}
+
+fn Description.tuning(self) -> Tuning {
+  Tuning {
+    fade: @fade_db,
+    drift: (drift_per_hour * @period_seconds).div(3600, :down),
+    settle_periods: @settle_seconds.ceil_div(@period_seconds),
+    outvoted_periods: @outvoted_seconds.ceil_div(@period_seconds),
+  }
 }
 
 // A description that has been checked.
 pub type Network {
   pub readonly schedule: Schedule,
+  pub readonly tuning: Tuning,
+  pub readonly snow_celsius: Celsius,
   pub readonly grid: Grid,
   pub readonly links: List<Link>,
   pub readonly neighbors: List<Neighbors>,  // for each link
@@ -86,6 +114,8 @@ pub fn Network.new(take description: Description) -> Network fails Mistake {
   paths = description.links.map(link => link.path())
   Network {
     schedule,
+    tuning: description.tuning(),
+    snow_celsius: description.snow_celsius,
     grid: description.grid,
     links: description.links,
     neighbors: neighbors.find(paths, description.neighbor_meters),

@@ -8,6 +8,11 @@ pub type Level = Decibels where -200 <= it <= 50
 pub type Degrees = Decimal(2)
 pub type Celsius = Degrees where -100 <= it <= 100
 
+pub type MmPerHour = Decimal(2)
+
+// The mean rate of rain along one link. Anything heavier is taken for a fault.
+pub type LinkRate = MmPerHour where 0 <= it <= 300
+
 const name_bytes = ascii_set_where(c => c is 'a'..='z' | 'A'..='Z' | '0'..='9' | '-' | '_' | '.')
 
 pub type LinkName = Text

@@ -1,0 +1,69 @@
+// Works out what every link saw in one period, from all of their reports.
+import ./baseline { Baseline }
+import ./network { Link, Network }
+import ./rainfall
+import ./units { Celsius, Level, LinkRate }
+import ./wetness { Signal, Verdict }
+
+// What's known of a link before the period is judged. `level` is none if it didn't report.
+pub data Evidence { baseline: Baseline, level: Level?, temperature: Celsius? }
+
+pub data Finding {
+  baseline: Baseline,  // with this period taken in
+  level: Level?,
+  verdict: Verdict,
+  rate: LinkRate?,  // none if the link has to stay off the map
+  is_doubtful: Bool,
+}
+
+// `evidence` and the result have an item for each of the network's links.
+pub fn judge(network: Network, evidence: [Evidence]) -> List<Finding> {
+  require evidence.size == network.links.size
+
+  signals = evidence.map(seen => signal_of(network, seen))
+  verdicts =
+    List.filled_by(evidence.size, link => wetness.verdict(link, network.neighbors, signals))
+  List.filled_by(evidence.size, link => conclude(network, link, evidence, signals, verdicts))
+}
+
+fn signal_of(network: Network, seen: Evidence) -> Signal {
+  seen.baseline.signal(seen.level else return :silent, network.tuning)
+}
+
+fn conclude(
+  network: Network,
+  link: Size,
+  evidence: [Evidence],
+  signals: [Signal],
+  verdicts: [Verdict],
+) -> Finding {
+  seen = evidence[link]
+  verdict = verdicts[link]
+  neighbors = network.neighbors[link]
+
+  var baseline = copy seen.baseline
+  if seen.level is some(level) {
+    baseline.learn(level, verdict, wetness.sky(neighbors, signals, verdicts), network.tuning)
+  }
+
+  nearby = neighbors.all().filter_map(other => evidence[other].temperature)
+  Finding {
+    baseline,
+    level: seen.level,
+    verdict,
+    rate: rate_of(network.links[link], seen, verdict),
+    is_doubtful: rainfall.may_be_snow(seen.temperature, nearby, network.snow_celsius),
+  }
+}
+
+fn rate_of(link: Link, seen: Evidence, verdict: Verdict) -> LinkRate? {
+  match verdict {
+    :silent | :settling | :outvoted | :unwitnessed => none
+    :dry => 0
+    :wet => {
+      dry_level = seen.baseline.dry_level else panic("only a link with a dry level can be wet")
+      level = seen.level else panic("only a link that reported can be wet")
+      rainfall.rate(link, dry_level - level)
+    }
+  }
+}
