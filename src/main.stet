@@ -1,22 +1,26 @@
-// REPORT_SECRET=… rain --network FILE --reports HOST:PORT [--data DIR]
+// REPORT_SECRET=… rain --network FILE --reports HOST:PORT --queries HOST:PORT [--data DIR]
 //
 // Turns the fading of radio links into maps of rainfall. README.md describes the protocols.
 import cli
+import io
 import net
-import serving
 import settings { Secret }
 import system
 import tasks
 import server/config
+import server/listener
 import server/saved_state
 import ./intake
 import ./network { Description, Network }
+import ./publisher
 import ./signatures
 import ./state { database }
+import ./talk
 
 data Options is cli.Cli {
   network: cli.File,     // the JSON file that describes the links
   reports: net.Address,  // where links send their reports, over UDP
+  queries: net.Address,  // where modelers connect, over TCP
   data: cli.File?,       // the folder for saved data (data by default)
 }
 
@@ -29,14 +33,25 @@ fn read_secret() -> Secret {
   secret
 }
 
+fn collect(socket: net.Socket, network: Network, secret: Secret) {
+  tasks.cancel_when(() => intake.serve(socket, network, secret), () => publisher.run(network))
+  if not tasks.is_canceled() {
+    tasks.quit(io.report(1, "the socket for reports has failed"))
+  }
+}
+
 fn serve(options: Options, network: Network, secret: Secret) {
-  _serving = serving.begin()
   socket = net.listen_udp(options.reports.host, options.reports.port)
-  Console.line("ready")
-  tasks.cancel_when(
-    () => intake.serve(socket, network, secret),
-    () => { _ = Signal.wait_for_term() },
+  has_listened = listener.serve(
+    options.queries.host,
+    options.queries.port,
+    talk.options,
+    port => Console.line("listening on {options.queries.line_with_port(port)}"),
+    connection => talk.handle_connection(edit connection, network),
+    talk.send_goodbye,
+    background: () => collect(socket, network, secret),
   )
+  if not has_listened { tasks.quit(1) }
 }
 
 // The exit code is 2 for a bad setting, 3 if the data is in use, 4 if it's damaged, and 1 for any

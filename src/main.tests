@@ -1,8 +1,11 @@
 // These tests run the real main on a simulated network, disk and clock.
 import codec
 import sha256
+import tasks
 import time
-import server/scenarios { power_loss, set_disk_fault, start, udp_connect_to, write_bytes }
+import server/scenarios {
+  close, move_clock, power_loss, set_disk_fault, start, udp_connect_to, wait, write_bytes,
+}
 
 with scenarios
 
@@ -10,7 +13,8 @@ const test_secret = "a secret for the tests"
 
 // Three parallel links, each 10 km long, which lose 1 dB for each mm/h of rain.
 const network_file = concat([
-  `{"grid": {"west": 0, "south": 0, "cell_meters": 2000, "columns": 12, "rows": 3}, "links": [`,
+  `{"period_seconds": 60, "grace_seconds": 5, "settle_seconds": 120,`,
+  `"grid": {"west": 0, "south": 0, "cell_meters": 2000, "columns": 12, "rows": 3}, "links": [`,
   `{"name": "a", "from": {"x": 0, "y": 1000}, "to": {"x": 10000, "y": 1000}, "a": 0.1, "b": 1},`,
   `{"name": "b", "from": {"x": 0, "y": 3000}, "to": {"x": 10000, "y": 3000}, "a": 0.1, "b": 1},`,
   `{"name": "c", "from": {"x": 0, "y": 5000}, "to": {"x": 10000, "y": 5000}, "a": 0.1, "b": 1}]}`,
@@ -24,6 +28,8 @@ fn with_server(scenario: fn()) {
       "--network",
       "network.json",
       "--reports",
+      "127.0.0.1:8091",
+      "--queries",
       "127.0.0.1:8090",
     ],
     files: [("network.json", network_file)],
@@ -33,7 +39,7 @@ fn with_server(scenario: fn()) {
 
 // Sends a datagram, and returns the reply, which is empty if there wasn't one.
 fn send_datagram(sender: Str, text: Str) -> Text {
-  udp_connect_to(sender, 8090)
+  udp_connect_to(sender, 8091)
   write_bytes(sender, text, 2s).bytes().utf8_lossy().trim_end()
 }
 
@@ -46,9 +52,46 @@ fn report(link: Str, measured: Moment, values: Str) -> Text {
   send_datagram(link, signed_by(link, "{link} {time.format(measured)} {values}"))
 }
 
+fn ask(query: Str) -> Text {
+  reply = write_bytes("modeler", "{query}\n", 10s)
+  close("modeler")
+  reply.bytes().utf8_lossy()
+}
+
+// Returns the lines of data in a query's reply.
+fn rows(query: Str) -> List<Text> {
+  lines = ask(query).lines().map(line => Text(line))
+  expect lines[0].starts_with("OK {lines.size - 2} ")
+  copy lines[2..]
+}
+
+// Waits until the last period has been published, and returns the one that has just begun.
+fn next_period() -> Moment {
+  period = Clock.now().round_down(1m) + 1m
+  wait(period + 6s - Clock.now())
+  period
+}
+
+// The three links report at the same time. Returns their period, once it has been published.
+fn report_all(a: Str, b: Str, c: Str) -> Moment {
+  now = Clock.now()
+  replies = tasks.map([("a", a), ("b", b), ("c", c)], ((link, values)) => report(link, now, values))
+  expect replies == ["ok", "ok", "ok"]
+  next_period() - 1m
+}
+
+// Every link has a dry level of -50 when the scenario begins.
+fn with_settled_links(scenario: fn()) {
+  with_server(() => {
+    _ = next_period()
+    for _ in 0..2 { _ = report_all("-50 9", "-50 9", "-50 9") }
+    scenario()
+  })
+}
+
 test "an acknowledged report survives a power failure, and isn't counted again" {
   with_server(() => {
-    now = Clock.now()
+    now = next_period()
     expect report("a", now, "-50") == "ok"
     power_loss()
     start([])
@@ -59,7 +102,7 @@ test "an acknowledged report survives a power failure, and isn't counted again" 
 
 test "a report from too far in the past or the future is refused" {
   with_server(() => {
-    expect report("a", Clock.now() - 331s, "-50") == "late"
+    expect report("a", Clock.now() - 66s, "-50") == "late"
     expect report("a", Clock.now() + 62s, "-50") == "early"
     expect report("a", Clock.now() + 24h * 365 * 5000, "-50") == "early"
   })
@@ -90,5 +133,59 @@ test "a report that can't be saved isn't acknowledged" {
     expect report("a", now, "-50") == "down"
     set_disk_fault(:ok)
     expect report("a", now, "-50") == "ok"
+  })
+}
+
+test "LINKS shows what each link saw in the latest period" {
+  with_settled_links(() => {
+    period = report_all("-54 9", "-52.5 1", "-45 9")
+    expect ask("LINKS").lines() == [
+      "OK 3 {time.Timestamp.of(period)} {time.Timestamp.of(period + 1m)}",
+      "link,verdict,dbm,dry_dbm,mm_per_hour,quality",
+      "a,wet,-54.00,-50.00,4.00,good",
+      "b,wet,-52.50,-50.00,2.50,doubtful",
+      "c,dry,-45.00,-50.00,0.00,good",
+    ]
+
+    expect report("a", Clock.now(), "-54 9") == "ok"
+    _ = next_period()
+    expect rows("LINKS")[..2]
+      == ["a,unwitnessed,-54.00,-50.00,,unknown", "b,silent,,-50.00,,unknown"]
+  })
+}
+
+test "a line that isn't a query closes the connection" {
+  with_server(() => {
+    reply = write_bytes("stranger", "LINKS\nHELLO\nLINKS\n", 1s)
+    expect reply.bytes() == "ERR missing\nERR unknown\n" and reply.is_closed()
+  })
+}
+
+test "copies of a report that arrive together count once" {
+  with_server(() => {
+    now = next_period()
+    datagram = signed_by("a", "a {time.format(now)} -50")
+    replies = simulate(only: [], () => tasks.map_index(3, i => send_datagram("copy-{i}", datagram)))
+    expect replies.sorted() == ["ok", "repeat", "repeat"]
+    expect report("a", now + 1s, "-52") == "ok"
+    _ = next_period()
+    expect rows("LINKS")[0] == "a,settling,-51.00,,,unknown"
+  })
+}
+
+test "setting the clock back doesn't reopen a period" {
+  with_settled_links(() => {
+    move_clock(-1m)
+    expect report("a", Clock.now(), "-60") == "late"
+  })
+}
+
+test "a link that has been silent for over 30 days has to settle again" {
+  with_settled_links(() => {
+    days = each(29, 31)
+    move_clock(24h * days)
+    _ = next_period()
+    _ = report_all("-53 9", "-53 9", "-53 9")
+    expect rows("LINKS")[0].starts_with(if days == 29 { "a,wet," } else { "a,settling," })
   })
 }

@@ -21,6 +21,11 @@ pub fn Schedule.is_over(self, period: Period, now: Moment) -> Bool {
   now >= @end_of(period) + @grace
 }
 
+// The first moment after `now` at which a period is over.
+pub fn Schedule.next_closing(self, now: Moment) -> Moment {
+  @end_of(@period_of(now - @grace)) + @grace
+}
+
 pub fn is_too_early(measured: Moment, now: Moment) -> Bool { measured > now + max_clock_lead }
 
 test "a period includes its first moment, and stays open until its grace has passed" {
@@ -31,4 +36,6 @@ test "a period includes its first moment, and stays open until its grace has pas
   expect schedule.period_of(period + 300s) == schedule.end_of(period)
   expect not schedule.is_over(period, period + 329s)
   expect schedule.is_over(period, period + 330s)
+  expect schedule.next_closing(period + 329s) == period + 330s
+  expect schedule.next_closing(period + 330s) == period + 630s
 }

@@ -1,19 +1,48 @@
 // The stored data, and the rules that every change to it has to follow.
 import server/saved_state
 import server/store
+import ./geometry { Segment }
+import ./network { Link, Network }
 import ./periods { Period, Schedule }
 import ./reports { Report, Tally }
+import ./survey { Evidence, Finding }
 import ./units { LinkName }
 
-pub type State { tallies: store.Table<(Period, LinkName), Tally> = store.Table() }
+// After this long, the seasons may have moved a dry level so far that it would look like rain.
+const max_silence = 24h * 30
+
+// `finding` is for the period `heard`, which is the last one in which the link reported.
+data LinkRecord { path: Segment, heard: Period, finding: Finding }
+
+pub type State {
+  sealed: Period? = none,               // No report is taken for this period or an earlier one.
+  pub readonly latest: Period? = none,  // the last period that was published
+  tallies: store.Table<(Period, LinkName), Tally> = store.Table(),
+  links: store.Table<LinkName, LinkRecord> = store.Table(),
+}
 
 pub State is store.Tables
 
 pub const database = saved_state.Database<State>.new()
 
 pub State is saved_state.Stored {
-  fn rules(_before: State, _after: State, edit _tx: saved_state.Tx) {}
+  fn rules(before: State, after: State, edit tx: saved_state.Tx) {
+    takes_no_late_reports = after.tallies.all_changes(
+      before.tallies,
+      ((period, _), _, tally) => tally is none or not before.is_sealed(period),
+    )
+    tx.guard_rule("a sealed period takes no more reports", takes_no_late_reports)
+
+    keeps_wet_levels = after.links.all_changes(before.links, (_, earlier, later) => {
+      later?.finding.verdict != :wet
+        or later?.finding.baseline.dry_level == earlier?.finding.baseline.dry_level
+    })
+
+    tx.guard_rule("a wet link keeps its dry level", keeps_wet_levels)
+  }
 }
+
+// ## Reports
 
 // What became of a report. The link is sent the case's name.
 pub type Receipt = ok | repeat | late | early
@@ -21,7 +50,7 @@ pub type Receipt = ok | repeat | late | early
 pub fn State.record(edit self, schedule: Schedule, report: Report, now: Moment) -> Receipt {
   period = schedule.period_of(report.measured)
   if periods.is_too_early(report.measured, now) { return :early }
-  if schedule.is_over(period, now) { return :late }
+  if schedule.is_over(period, now) or @is_sealed(period) { return :late }
 
   slot = reports.slot_of(schedule, report.measured)
   var tally = @tallies.get((period, report.link)) else {
@@ -32,4 +61,52 @@ pub fn State.record(edit self, schedule: Schedule, report: Report, now: Moment) 
   if not tally.add(slot, report) { return :repeat }
   @tallies.put((period, report.link), tally)
   :ok
+}
+
+// ## Publishing
+
+// This still holds if the clock is set back.
+fn State.is_sealed(self, period: Period) -> Bool { @sealed is some(sealed) and period <= sealed }
+
+// The oldest period that has reports, if it's ready to be published.
+pub fn State.due_period(self, schedule: Schedule, now: Moment) -> Period? {
+  (period, _) = try @tallies.all().limit(1).keys().first()
+  if schedule.is_over(period, now) or @is_sealed(period) { period } else { none }
+}
+
+pub fn State.seal(edit self, period: Period) { @sealed = max(period, @sealed else period) }
+
+// A link that has moved, or has been silent for long, starts afresh.
+fn State.record_of(self, link: Link, period: Period) -> LinkRecord? {
+  record = try @links.get(link.name)
+  if record.path == link.path() and period - record.heard <= max_silence { record } else { none }
+}
+
+// What was found for a link in `period`, which has to be no earlier than the latest.
+pub fn State.finding(self, link: Link, period: Period) -> Finding {
+  record = @record_of(link, period) else return survey.unheard()
+  if record.heard == period { return record.finding }
+  Finding { ..survey.unheard(), baseline: record.finding.baseline }
+}
+
+pub fn State.evidence(self, network: Network, period: Period) -> List<Evidence> {
+  network.links.map(link => {
+    tally = @tallies.get((period, link.name))
+    Evidence {
+      baseline: @finding(link, period).baseline,
+      level: tally?.mean_level(),
+      temperature: tally?.coldest,
+    }
+  })
+}
+
+pub fn State.publish(edit self, network: Network, period: Period, findings: [Finding]) {
+  for position, link in network.links {
+    finding = findings[position]
+    if finding.verdict is :silent { continue }
+    @links.put(link.name, LinkRecord { path: link.path(), heard: period, finding })
+  }
+
+  _ = @tallies.remove_range(:under(period))
+  @latest = period
 }

@@ -16,6 +16,11 @@ pub data Finding {
   is_doubtful: Bool,
 }
 
+// What's known of a link that has never reported.
+pub fn unheard() -> Finding {
+  Finding { baseline: Baseline(), level: none, verdict: :silent, rate: none, is_doubtful: true }
+}
+
 // `evidence` and the result have an item for each of the network's links.
 pub fn judge(network: Network, evidence: [Evidence]) -> List<Finding> {
   require evidence.size == network.links.size

@@ -8,15 +8,7 @@ type Town { network: Network, findings: List<Finding> }
 
 fn Town.new() -> Town {
   links = List.filled_by(5, i => link("link-{i}", path(0, i * 1000, 10_000, i * 1000)))
-  unheard = Finding {
-    baseline: Baseline(),
-    level: none,
-    verdict: :silent,
-    rate: none,
-    is_doubtful: true,
-  }
-
-  Town { network: network_of(links), findings: List.filled(links.size, unheard) }
+  Town { network: network_of(links), findings: List.filled(links.size, unheard()) }
 }
 
 fn Town.settled() -> Town {

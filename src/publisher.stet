@@ -1,0 +1,43 @@
+// Judges each period once it's over, and saves the results.
+import cores
+import tasks
+import server/rules
+import ./network { Network }
+import ./periods { Period }
+import ./state { database }
+import ./survey
+
+const retry_delay = 5s
+
+// Returns when it's canceled.
+pub fn run(network: Network) {
+  loop {
+    delay = catch_up(network) catch e {
+      if tasks.is_canceled() { return }
+      Log.line("can't publish a period, and will try again: {e}")
+      retry_delay
+    }
+
+    if tasks.sleep(delay) is not :woke { return }
+  }
+}
+
+// Returns how long it is until another period is over.
+fn catch_up(network: Network) -> Duration {
+  loop {
+    now = Clock.now()
+    period = database.state().due_period(network.schedule, now)
+      else return network.schedule.next_closing(now) - now
+    publish(network, period)
+  }
+}
+
+// The period is sealed first, so that no report can be acknowledged and then left out. Its reports
+// stay until the second change, so after a crash it's simply done again.
+fn publish(network: Network, period: Period) {
+  database.change(rules.no_caller(), (state, _) => state.seal(period))
+
+  evidence = database.state().evidence(network, period)
+  findings = cores.compute(() => survey.judge(network, evidence)) else fail NoAnswer {}
+  database.change(rules.no_caller(), (state, _) => state.publish(network, period, findings))
+}

@@ -1,0 +1,17 @@
+// The lines of the tables that queries return, which are CSV.
+import ./survey { Finding }
+import ./units { Level, LinkName }
+
+pub const link_columns = "link,verdict,dbm,dry_dbm,mm_per_hour,quality"
+
+fn quality(is_known: Bool, is_doubtful: Bool) -> Str {
+  if not is_known { "unknown" } else if is_doubtful { "doubtful" } else { "good" }
+}
+
+fn level_text(level: Level?) -> Text { F64(level else return "").to_fixed(2) }
+
+pub fn link_line(name: LinkName, finding: Finding) -> Text {
+  levels = "{level_text(finding.level)},{level_text(finding.baseline.dry_level)}"
+  rate = finding.rate?.text() else ""
+  "{name},{finding.verdict.name},{levels},{rate},{quality(finding.rate is not none, finding.is_doubtful)}\n"
+}
