@@ -13,6 +13,9 @@ pub type MmPerHour = Decimal(2)
 // The mean rate of rain along one link. Anything heavier is taken for a fault.
 pub type LinkRate = MmPerHour where 0 <= it <= 300
 
+// The rate of rain in one cell, which may be a few times the mean along a link.
+pub type Rate = MmPerHour where 0 <= it <= 1200
+
 const name_bytes = ascii_set_where(c => c is 'a'..='z' | 'A'..='Z' | '0'..='9' | '-' | '_' | '.')
 
 pub type LinkName = Text
