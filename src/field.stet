@@ -92,3 +92,11 @@ pub fn to_rate(mm_per_hour: F64) -> Rate {
 
 // This is none unless a path crosses the point's cell.
 pub fn Field.rate_at(self, point: Point) -> Rate? { @rates[try @grid.cell_at(point)] }
+
+// The rate on one of the reconciled paths, where it comes nearest to `point`.
+pub fn Field.rate_along(self, path: Segment, point: Point) -> Rate {
+  (part, whole) = path.nearest_fraction(point)
+  count = sample_count(@grid, path)
+  cell = sampled_cell(@grid, path, min(part * count / whole, count - 1), count)
+  @rates[cell] else panic("every sample of a reconciled path has a rate")
+}

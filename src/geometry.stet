@@ -30,6 +30,49 @@ pub fn Segment.point_at(self, part: Int, whole: Int) -> Point {
 
 pub fn Segment.middle(self) -> Point { @point_at(1, 2) }
 
+// Where this path comes nearest to `point`, as a part out of a whole, for `point_at`.
+pub fn Segment.nearest_fraction(self, point: Point) -> (Int, Int) {
+  whole = max(@from.squared_distance(@to), 1)
+  (@projection(point).clamp(0, whole), whole)
+}
+
+pub fn Segment.nearest_point(self, point: Point) -> Point {
+  (part, whole) = @nearest_fraction(point)
+  @point_at(part, whole)
+}
+
+// How far `point` is along this path, and how far to its left, each times the path's length.
+fn Segment.projection(self, point: Point) -> Int {
+  (point.x - @from.x) * (@to.x - @from.x) + (point.y - @from.y) * (@to.y - @from.y)
+}
+
+fn Segment.offset(self, point: Point) -> Int {
+  (point.y - @from.y) * (@to.x - @from.x) - (point.x - @from.x) * (@to.y - @from.y)
+}
+
+// How far from its path a link says anything about the rain.
+pub type Reach = Int where 250 <= it <= 50_000
+
+fn Segment.spans_x(self, x: Meters, reach: Reach) -> Bool {
+  min(@from.x, @to.x) - reach <= x <= max(@from.x, @to.x) + reach
+}
+
+pub fn Segment.spans_y(self, y: Meters, reach: Reach) -> Bool {
+  min(@from.y, @to.y) - reach <= y <= max(@from.y, @to.y) + reach
+}
+
+// Whether any part of this path is within `reach` of `point`. Nothing is rounded.
+pub fn Segment.is_near(self, point: Point, reach: Reach) -> Bool {
+  if not @spans_x(point.x, reach) or not @spans_y(point.y, reach) { return false }
+
+  projection = @projection(point)
+  squared_length = @from.squared_distance(@to)
+  if projection <= 0 { return point.is_within(reach, @from) }
+  if projection >= squared_length { return point.is_within(reach, @to) }
+  offset = i128(@offset(point))
+  offset * offset <= i128(reach * reach) * squared_length
+}
+
 // Antennas that are this close together are taken to be on one tower.
 const tower_width = 50
 
@@ -65,11 +108,11 @@ pub fn Grid.cell_at(self, point: Point) -> Size? {
   if 0 <= column < @columns and 0 <= row < @rows { row * @columns + column } else { none }
 }
 
-pub fn Grid.center(self, cell: Size) -> Point {
-  require cell < @size()
+pub fn Grid.center(self, row: Size, column: Size) -> Point {
+  require row < @rows and column < @columns
 
   Point {
-    x: @west + (cell % @columns) * @cell_meters + @cell_meters / 2,
-    y: @south + (cell / @columns) * @cell_meters + @cell_meters / 2,
+    x: @west + column * @cell_meters + @cell_meters / 2,
+    y: @south + row * @cell_meters + @cell_meters / 2,
   }
 }
