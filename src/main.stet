@@ -9,7 +9,9 @@ import system
 import tasks
 import server/config
 import server/listener
+import server/rules
 import server/saved_state
+import server/saved_state_disk
 import ./intake
 import ./network { Description, Network }
 import ./publisher
@@ -41,6 +43,10 @@ fn collect(socket: net.Socket, network: Network, secret: Secret) {
 }
 
 fn serve(options: Options, network: Network, secret: Secret) {
+  if not database.change(rules.no_caller(), (state, _) => state.adopt_layout(network)) {
+    fail config.exit_error(2, "the data folder is for another grid or period_seconds")
+  }
+
   socket = net.listen_udp(options.reports.host, options.reports.port)
   has_listened = listener.serve(
     options.queries.host,
@@ -67,7 +73,7 @@ fn main() {
 
   secret = read_secret()
   data: Path = options.data?.path() else "data"
-  with saved_state.Store = database.open_in(data, saved_state.Options {}) {
+  with saved_state.Store = saved_state_disk.open_in(database, data, saved_state.Options {}) {
     database.upkeep().run(() => serve(options, network, secret))
   }
 }

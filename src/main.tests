@@ -4,7 +4,8 @@ import sha256
 import tasks
 import time
 import server/scenarios {
-  close, move_clock, power_loss, set_disk_fault, start, udp_connect_to, wait, write_bytes,
+  checkpoint, close, kill, write_file, move_clock, power_loss, set_disk_fault, start,
+  udp_connect_to, wait, write_bytes,
 }
 
 with scenarios
@@ -187,5 +188,55 @@ test "a link that has been silent for over 30 days has to settle again" {
     _ = next_period()
     _ = report_all("-53 9", "-53 9", "-53 9")
     expect rows("LINKS")[0].starts_with(if days == 29 { "a,wet," } else { "a,settling," })
+  })
+}
+
+test "GRID maps shared fading as rain, and leaves far cells unknown" {
+  with_settled_links(() => {
+    period = report_all("-54 9", "-52 9", "-50 9")
+    expect ask("GRID").lines()[..3] == [
+      "OK 36 {time.Timestamp.of(period)} {time.Timestamp.of(period + 1m)}",
+      "x,y,mm_per_hour,quality",
+      "1000,1000,4.00,good",
+    ]
+
+    cells = rows("GRID")
+    expect cells[12] == "1000,3000,2.00,good" and cells[24] == "1000,5000,0.00,good"
+    expect cells[8] == "17000,1000,,unknown"
+    expect rows("GRID {time.format(period + 59s)}") == cells
+    expect rows("GRID {time.format(period - 1s)}")[0] == "1000,1000,,unknown"
+    expect ask("GRID {time.format(period + 1m)}") == "ERR missing\n"
+    expect ask("GRID today") == "ERR bad\n"
+  })
+}
+
+test "one link's deep fade leaves the map dry" {
+  with_settled_links(() => {
+    _ = report_all("-50 9", "-90 9", "-50 9")
+    expect rows("GRID").all(line => line.ends_with(",0.00,good") or line.ends_with(",,unknown"))
+    expect rows("GRID")[12] == "1000,3000,0.00,good"
+  })
+}
+
+test "saved maps are never read with another grid" {
+  with_server(() => {
+    kill()
+    write_file("network.json", network_file.replace(`"columns": 12`, `"columns": 13`))
+    since = checkpoint()
+    start([])
+    expect since.exit_codes() == [2]
+  })
+}
+
+// This runs many times, with a crash, a power failure or a bad disk at each step of publishing.
+test "whatever fails, acknowledged reports are published" {
+  with_settled_links(() => {
+    period = Clock.now().round_down(1m)
+    for link in ["a", "b"] { expect report(link, Clock.now(), "-53 9") == "ok" }
+    wait(period + 64s - Clock.now())
+    simulate(() => wait(2s))
+
+    wait(10s)
+    expect rows("GRID {time.format(period)}")[0] == "1000,1000,3.00,good"
   })
 }

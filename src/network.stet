@@ -1,7 +1,7 @@
 // The operator's description of the links, and the settings for judging them.
 import json { Json }
 import ./baseline { Tuning }
-import ./geometry { Grid, Point, Segment }
+import ./geometry { Grid, Point, Reach, Segment }
 import ./neighbors { Neighbors }
 import ./periods { PeriodSeconds, Schedule }
 import ./units { Celsius, Decibels, LinkName }
@@ -40,6 +40,7 @@ pub data Description is Json {
   period_seconds: PeriodSeconds = 300,
   grace_seconds: GraceSeconds = 30,
   neighbor_meters: NeighborMeters = 15_000,
+  reach_meters: Reach = 5_000,
   fade_db: baseline.Margin = 1.5,
   settle_seconds: WaitSeconds = 6 * 3600,
   outvoted_seconds: WaitSeconds = 3600,
@@ -61,6 +62,7 @@ pub type Network {
   pub readonly tuning: Tuning,
   pub readonly snow_celsius: Celsius,
   pub readonly grid: Grid,
+  pub readonly reach: Reach,
   pub readonly links: List<Link>,
   pub readonly neighbors: List<Neighbors>,  // for each link
   positions: Map<LinkName, Size>,
@@ -69,6 +71,7 @@ pub type Network {
 pub type Mistake =
   | too_many_links
   | too_many_cells
+  | short_reach
   | repeated_name(LinkName)
   | outside_grid(LinkName)
   | bad_length(LinkName)
@@ -79,6 +82,7 @@ pub Mistake is Shown {
       :too_many_links => "there are more than {max_links} links"
       :repeated_name(name) => "two links are named {name}"
       :too_many_cells => "the grid has more than {max_cells} cells"
+      :short_reach => "reach_meters is less than cell_meters"
       :outside_grid(name) => "{name} has an end outside the grid"
       :bad_length(name) => "{name} has no length, or is over {max_link_meters} meters long"
     }
@@ -98,6 +102,7 @@ fn check_path(link: Link, grid: Grid) fails Mistake {
 pub fn Network.new(take description: Description) -> Network fails Mistake {
   if description.links.size > max_links { fail :too_many_links }
   if description.grid.size() > max_cells { fail :too_many_cells }
+  if description.reach_meters < description.grid.cell_meters { fail :short_reach }
 
   var positions = Map<LinkName, Size>()
   for position, link in description.links {
@@ -117,6 +122,7 @@ pub fn Network.new(take description: Description) -> Network fails Mistake {
     tuning: description.tuning(),
     snow_celsius: description.snow_celsius,
     grid: description.grid,
+    reach: description.reach_meters,
     links: description.links,
     neighbors: neighbors.find(paths, description.neighbor_meters),
     positions,

@@ -7,6 +7,12 @@ test "a network that makes no sense is refused" {
   expect network_of([link("a", path(5, 5, 5, 5))]) fails :bad_length("a")
   expect network_of(List.filled(max_links + 1, good)) fails :too_many_links
 
+  expect Network(Description {
+    grid: samples.grid,
+    links: [],
+    reach_meters: 999,
+  }) fails :short_reach
+
   large = Grid { ..samples.grid, columns: 1001, rows: 1000 }
   expect Network(Description { grid: large, links: [] }) fails :too_many_cells
   wide = Grid { ..samples.grid, columns: 200 }

@@ -1,9 +1,10 @@
-// Judges each period once it's over, and saves the results.
+// Judges each period once it's over, and saves its map.
 import cores
 import tasks
 import server/rules
 import ./network { Network }
 import ./periods { Period }
+import ./rain_map
 import ./state { database }
 import ./survey
 
@@ -39,5 +40,8 @@ fn publish(network: Network, period: Period) {
 
   evidence = database.state().evidence(network, period)
   findings = cores.compute(() => survey.judge(network, evidence)) else fail NoAnswer {}
-  database.change(rules.no_caller(), (state, _) => state.publish(network, period, findings))
+  readings = survey.readings(network, findings)
+  map = cores.compute(() => rain_map.draw(network.grid, network.reach, readings))
+    else fail NoAnswer {}
+  database.change(rules.no_caller(), (state, _) => state.publish(network, period, findings, map))
 }

@@ -1,8 +1,11 @@
 // The lines of the tables that queries return, which are CSV.
+import ./geometry { Point }
+import ./rain_map { Cell }
 import ./survey { Finding }
 import ./units { Level, LinkName }
 
 pub const link_columns = "link,verdict,dbm,dry_dbm,mm_per_hour,quality"
+pub const grid_columns = "x,y,mm_per_hour,quality"
 
 fn quality(is_known: Bool, is_doubtful: Bool) -> Str {
   if not is_known { "unknown" } else if is_doubtful { "doubtful" } else { "good" }
@@ -15,3 +18,12 @@ pub fn link_line(name: LinkName, finding: Finding) -> Text {
   rate = finding.rate?.text() else ""
   "{name},{finding.verdict.name},{levels},{rate},{quality(finding.rate is not none, finding.is_doubtful)}\n"
 }
+
+fn cell_text(cell: Cell) -> Text {
+  match cell {
+    :unknown => ",unknown"
+    :known(rate, is_doubtful) => "{rate},{quality(true, is_doubtful)}"
+  }
+}
+
+pub fn grid_line(center: Point, cell: Cell) -> Text { "{center.x},{center.y},{cell_text(cell)}\n" }

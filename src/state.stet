@@ -1,9 +1,11 @@
 // The stored data, and the rules that every change to it has to follow.
 import server/saved_state
 import server/store
-import ./geometry { Segment }
+import ./archive { Archive }
+import ./geometry { Grid, Segment }
 import ./network { Link, Network }
-import ./periods { Period, Schedule }
+import ./periods { Period, PeriodSeconds, Schedule }
+import ./rain_map { Cell }
 import ./reports { Report, Tally }
 import ./survey { Evidence, Finding }
 import ./units { LinkName }
@@ -14,11 +16,16 @@ const max_silence = 24h * 30
 // `finding` is for the period `heard`, which is the last one in which the link reported.
 data LinkRecord { path: Segment, heard: Period, finding: Finding }
 
+// What the saved maps and reports can't be understood without.
+data Layout { grid: Grid, period_seconds: PeriodSeconds }
+
 pub type State {
+  layout: Layout? = none,
   sealed: Period? = none,               // No report is taken for this period or an earlier one.
   pub readonly latest: Period? = none,  // the last period that was published
   tallies: store.Table<(Period, LinkName), Tally> = store.Table(),
   links: store.Table<LinkName, LinkRecord> = store.Table(),
+  pub readonly archive: Archive = Archive(),
 }
 
 pub State is store.Tables
@@ -39,7 +46,16 @@ pub State is saved_state.Stored {
     })
 
     tx.guard_rule("a wet link keeps its dry level", keeps_wet_levels)
+
+    tx.guard_rule("a published map never changes", after.archive.agrees_with(before.archive))
   }
+}
+
+// Returns false if the data was saved with another grid or length of period.
+pub fn State.adopt_layout(edit self, network: Network) -> Bool {
+  layout = Layout { grid: network.grid, period_seconds: network.schedule.period_seconds }
+  if @layout is none { @layout = layout }
+  @layout == layout
 }
 
 // ## Reports
@@ -100,7 +116,13 @@ pub fn State.evidence(self, network: Network, period: Period) -> List<Evidence> 
   })
 }
 
-pub fn State.publish(edit self, network: Network, period: Period, findings: [Finding]) {
+pub fn State.publish(
+  edit self,
+  network: Network,
+  period: Period,
+  findings: [Finding],
+  map: [List<Cell>],
+) {
   for position, link in network.links {
     finding = findings[position]
     if finding.verdict is :silent { continue }
@@ -108,5 +130,6 @@ pub fn State.publish(edit self, network: Network, period: Period, findings: [Fin
   }
 
   _ = @tallies.remove_range(:under(period))
+  @archive.add(period, map)
   @latest = period
 }

@@ -1,5 +1,6 @@
 // Works out what every link saw in one period, from all of their reports.
 import ./baseline { Baseline }
+import ./field { Reading }
 import ./network { Link, Network }
 import ./rainfall
 import ./units { Celsius, Level, LinkRate }
@@ -71,4 +72,15 @@ fn rate_of(link: Link, seen: Evidence, verdict: Verdict) -> LinkRate? {
       rainfall.rate(link, dry_level - level)
     }
   }
+}
+
+// The links that go on the map.
+pub fn readings(network: Network, findings: [Finding]) -> List<Reading> {
+  var found = List<Reading>()
+  for link, finding in findings {
+    rate = finding.rate else continue
+    found.push(Reading { path: network.links[link].path(), rate, is_doubtful: finding.is_doubtful })
+  }
+
+  found
 }

@@ -2,6 +2,8 @@
 import net
 import time
 import server/listener { Connection }
+import server/store
+import ./archive { Archive }
 import ./network { Network }
 import ./periods { Period }
 import ./replies
@@ -11,16 +13,21 @@ const max_line_size = 256
 
 pub const options: listener.Options = listener.Options { max_connections: 64, shutdown_timeout: 4s }
 
-type Query = links
+type Query = links | grid(Moment?)
 
 // The client gets "ERR" and the case's name.
 type Refusal =
   | unknown  // It isn't a query.
+  | bad      // An argument is malformed.
   | missing  // Nothing has been published for that time.
+
+fn parse_time(word: Str) -> Moment fails Refusal { time.parse(word) else fail :bad }
 
 fn parse(line: [u8]) -> Query fails Refusal {
   match (line.utf8() else fail :unknown).words().list() {
     ["LINKS"] => :links
+    ["GRID"] => :grid(none)
+    ["GRID", moment] => :grid(parse_time(moment))
     else => fail :unknown
   }
 }
@@ -45,6 +52,7 @@ pub fn send_goodbye(socket: net.Conn, reason: listener.EndReason) {
 fn answer(edit connection: Connection, network: Network, query: Query) {
   match query {
     :links => connection.send(links_table(network))
+    :grid(moment) => send_grid(edit connection, network, moment)
   }
 }
 
@@ -63,4 +71,28 @@ fn links_table(network: Network) -> Text {
   }
 
   text
+}
+
+// A reply may be partly sent by now, so if the disk fails, all that's left is to drop the client.
+fn read_archive<T: Copy + Owned>(look: fn(Archive) -> T) -> T fails listener.EndReason {
+  store.read_state(database.state(), state => look(state.archive)) catch e {
+    Log.line("can't read a saved map: {e}")
+    fail listener.EndReason.aborted
+  }
+}
+
+fn send_grid(edit connection: Connection, network: Network, moment: Moment?) {
+  period = network.schedule.period_of(moment else database.state().latest else fail Refusal.missing)
+  if not read_archive(archive => archive.has(period)) { fail Refusal.missing }
+
+  grid = network.grid
+  connection.send(
+    heading(grid.size(), period, network.schedule.end_of(period), replies.grid_columns)
+  )
+  for row in 0..grid.rows {
+    cells = read_archive(archive => archive.row(row, period)) else fail listener.EndReason.aborted
+    var text = ""
+    for column, cell in cells { text.add(replies.grid_line(grid.center(row, column), cell)) }
+    connection.send(text)
+  }
 }

@@ -1,0 +1,59 @@
+// The published maps, on disk. They're kept a row of the grid at a time, so that a query can be
+// answered row by row, in little memory.
+import server/store
+import ./periods { Period }
+import ./rain_map { Cell }
+
+// Most of a row is long stretches of dry or unknown cells.
+data Stretch { cell: Cell, length: Size }
+data PackedRow { stretches: List<Stretch> }
+
+data MapRecord { rows: Size }
+
+pub type Archive {
+  maps: store.Table<Period, MapRecord, store.OnDisk> = store.Table(),
+  rows: store.Table<(Int, Period), PackedRow, store.OnDisk> = store.Table(),
+}
+
+pub Archive is store.Tables
+
+pub fn Archive.new() -> Archive { Archive {} }
+
+fn pack(cells: [Cell]) -> PackedRow {
+  var stretches = List<Stretch>()
+  for cell in cells {
+    if stretches.last()?.cell == cell {
+      stretches[stretches.size - 1].length += 1
+    } else {
+      stretches.push(Stretch { cell, length: 1 })
+    }
+  }
+
+  PackedRow { stretches }
+}
+
+fn PackedRow.cells(self) -> List<Cell> {
+  var cells = List<Cell>()
+  for stretch in @stretches { cells.grow_by(stretch.length, stretch.cell) }
+  cells
+}
+
+expect pack([:unknown, :unknown, :known(0, true)]).stretches.size == 2
+
+test "a packed row reads back the same" (cells: List<Cell>) { expect pack(cells).cells() == cells }
+
+pub fn Archive.add(edit self, period: Period, map: [List<Cell>]) {
+  @maps.insert(period, MapRecord { rows: map.size })
+  for row, cells in map { @rows.insert((row, period), pack(cells)) }
+}
+
+pub fn Archive.has(self, period: Period) -> Bool { @maps.has(period) }
+
+pub fn Archive.row(self, row: Size, period: Period) -> List<Cell>? {
+  @rows.get((row, period))?.cells()
+}
+
+// Whether every row that's in both archives is the same.
+pub fn Archive.agrees_with(self, before: Archive) -> Bool {
+  @rows.all_changes(before.rows, (_, earlier, later) => earlier is none or later is none)
+}
