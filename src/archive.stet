@@ -3,6 +3,7 @@
 import server/store
 import ./periods { Period }
 import ./rain_map { Cell }
+import ./totals { Total }
 
 // Most of a row is long stretches of dry or unknown cells.
 data Stretch { cell: Cell, length: Size }
@@ -51,6 +52,38 @@ pub fn Archive.has(self, period: Period) -> Bool { @maps.has(period) }
 
 pub fn Archive.row(self, row: Size, period: Period) -> List<Cell>? {
   @rows.get((row, period))?.cells()
+}
+
+// Each cell's total, over the periods from `from` up to but not including `until`.
+pub fn Archive.row_totals(
+  self,
+  row: Size,
+  columns: Size,
+  from: Period,
+  until: Period,
+) -> List<Total> {
+  var row_totals = List.filled(columns, Total())
+  for saved in @rows.all().from((row, from)).before((row, until)) {
+    for column, cell in saved.value().cells() { row_totals[column].add(cell) }
+  }
+
+  row_totals
+}
+
+// One cell, in each of those periods that has a map.
+pub fn Archive.series(
+  self,
+  row: Size,
+  column: Size,
+  from: Period,
+  until: Period,
+) -> Map<Period, Cell> {
+  var series = Map<Period, Cell>()
+  for saved in @rows.all().from((row, from)).before((row, until)) {
+    series[saved.key().1] = saved.value().cells()[column]
+  }
+
+  series
 }
 
 // Whether every row that's in both archives is the same.

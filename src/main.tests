@@ -240,3 +240,26 @@ test "whatever fails, acknowledged reports are published" {
     expect rows("GRID {time.format(period)}")[0] == "1000,1000,3.00,good"
   })
 }
+
+test "totals and series mark snowy periods, and don't take unknown ones for dry" {
+  with_settled_links(() => {
+    first = report_all("-56 9", "-56 9", "-56 9")
+    _ = report_all("-62 0.5", "-62 0.5", "-62 0.5")
+    _ = next_period()  // Nobody reports.
+    _ = report_all("-53 9", "-53 9", "-53 9")
+    at = List.filled_by(9, i => "{time.Timestamp.of(first + 1m * i)}")
+
+    expect rows("TOTAL {at[0]} {at[1]}")[0] == "1000,1000,0.100,0.000,1,0,good"
+    expect rows("TOTAL {at[2]} {at[3]}")[0] == "1000,1000,,,0,0,unknown"
+    expect rows("TOTAL {at[2]} {at[4]}")[0] == "1000,1000,0.050,0.000,1,0,partial"
+    expect rows("TOTAL {at[7]} {at[8]}")[0] == "1000,1000,,,0,0,unknown"
+    whole = rows("TOTAL {at[0]} {at[4]}")
+    expect whole[25] == "3000,5000,0.350,0.200,3,1,doubtful"
+    expect whole[35] == "23000,5000,,,0,0,unknown"
+
+    expect rows("SERIES 3999 4000 {at[0]} {at[4]}")
+      == ["{at[0]},6.00,good", "{at[1]},12.00,doubtful", "{at[2]},,unknown", "{at[3]},3.00,good"]
+    expect rows("SERIES 23000 0 {at[0]} {at[1]}") == ["{at[0]},,unknown"]
+    expect ask("SERIES -1 0 {at[0]} {at[4]}") == "ERR outside\n"
+  })
+}

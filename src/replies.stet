@@ -1,11 +1,16 @@
 // The lines of the tables that queries return, which are CSV.
+import time
 import ./geometry { Point }
+import ./periods { Period, PeriodSeconds }
 import ./rain_map { Cell }
 import ./survey { Finding }
+import ./totals { Total }
 import ./units { Level, LinkName }
 
 pub const link_columns = "link,verdict,dbm,dry_dbm,mm_per_hour,quality"
 pub const grid_columns = "x,y,mm_per_hour,quality"
+pub const series_columns = "period,mm_per_hour,quality"
+pub const total_columns = "x,y,mm,doubtful_mm,known_periods,doubtful_periods,quality"
 
 fn quality(is_known: Bool, is_doubtful: Bool) -> Str {
   if not is_known { "unknown" } else if is_doubtful { "doubtful" } else { "good" }
@@ -27,3 +32,23 @@ fn cell_text(cell: Cell) -> Text {
 }
 
 pub fn grid_line(center: Point, cell: Cell) -> Text { "{center.x},{center.y},{cell_text(cell)}\n" }
+
+pub fn series_line(period: Period, cell: Cell) -> Text {
+  "{time.Timestamp.of(period)},{cell_text(cell)}\n"
+}
+
+pub fn total_line(
+  center: Point,
+  total: Total,
+  periods: Int,
+  period_seconds: PeriodSeconds,
+) -> Text {
+  depths = if total.known_periods == 0 {
+    ","
+  } else {
+    "{totals.depth(total.rate_sum, period_seconds)},{totals.depth(total.doubtful_rate_sum, period_seconds)}"
+  }
+
+  counts = "{total.known_periods},{total.doubtful_periods}"
+  "{center.x},{center.y},{depths},{counts},{total.quality(periods).name}\n"
+}

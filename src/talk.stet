@@ -4,8 +4,10 @@ import time
 import server/listener { Connection }
 import server/store
 import ./archive { Archive }
+import ./geometry { Point }
 import ./network { Network }
 import ./periods { Period }
+import ./queries { Query, Refusal, Span }
 import ./replies
 import ./state { database }
 
@@ -13,30 +15,11 @@ const max_line_size = 256
 
 pub const options: listener.Options = listener.Options { max_connections: 64, shutdown_timeout: 4s }
 
-type Query = links | grid(Moment?)
-
-// The client gets "ERR" and the case's name.
-type Refusal =
-  | unknown  // It isn't a query.
-  | bad      // An argument is malformed.
-  | missing  // Nothing has been published for that time.
-
-fn parse_time(word: Str) -> Moment fails Refusal { time.parse(word) else fail :bad }
-
-fn parse(line: [u8]) -> Query fails Refusal {
-  match (line.utf8() else fail :unknown).words().list() {
-    ["LINKS"] => :links
-    ["GRID"] => :grid(none)
-    ["GRID", moment] => :grid(parse_time(moment))
-    else => fail :unknown
-  }
-}
-
 pub fn handle_connection(edit connection: Connection, network: Network) {
   loop {
     connection.mark_idle()  // A shutdown doesn't wait for a connection that is between queries.
     line = connection.read_line(max_line_size)
-    answer(edit connection, network, parse(line)) catch Refusal(refusal) {
+    answer(edit connection, network, queries.parse(line, network.schedule)) catch Refusal(refusal) {
       connection.send("ERR {refusal.name}\n")
 
       // The client may be speaking some other protocol.
@@ -53,6 +36,8 @@ fn answer(edit connection: Connection, network: Network, query: Query) {
   match query {
     :links => connection.send(links_table(network))
     :grid(moment) => send_grid(edit connection, network, moment)
+    :total(span) => send_totals(edit connection, network, span)
+    :series(point, span) => send_series(edit connection, network, point, span)
   }
 }
 
@@ -94,5 +79,41 @@ fn send_grid(edit connection: Connection, network: Network, moment: Moment?) {
     var text = ""
     for column, cell in cells { text.add(replies.grid_line(grid.center(row, column), cell)) }
     connection.send(text)
+  }
+}
+
+fn send_totals(edit connection: Connection, network: Network, span: Span) {
+  grid = network.grid
+  schedule = network.schedule
+
+  // A map that's published during the reply is left out, so that every row covers the same periods.
+  latest = database.state().latest else fail Refusal.missing
+  until = min(span.until, schedule.end_of(latest))
+
+  connection.send(heading(grid.size(), span.from, span.until, replies.total_columns))
+  for row in 0..grid.rows {
+    totals = read_archive(archive => archive.row_totals(row, grid.columns, span.from, until))
+    var text = ""
+    for column, total in totals {
+      text.add(
+        replies.total_line(grid.center(row, column), total, span.periods, schedule.period_seconds)
+      )
+    }
+
+    connection.send(text)
+  }
+}
+
+fn send_series(edit connection: Connection, network: Network, point: Point, span: Span) {
+  grid = network.grid
+  cell = grid.cell_at(point) else fail Refusal.outside
+  series = read_archive(
+    archive => archive.series(cell / grid.columns, cell % grid.columns, span.from, span.until)
+  )
+
+  connection.send(heading(span.periods, span.from, span.until, replies.series_columns))
+  for step in 0..span.periods {
+    period = span.from + network.schedule.length() * step
+    connection.send(replies.series_line(period, series.get(period) else :unknown))
   }
 }

@@ -1,0 +1,74 @@
+// Adds up one cell's rain over many periods.
+import ./periods { PeriodSeconds }
+import ./rain_map { Cell }
+import ./units { MmPerHour }
+
+pub type Millimeters = Decimal(3)
+
+// The sums are of rates, and only become a depth at the end, so that it's rounded just once.
+pub type Total {
+  pub readonly known_periods: Int = 0,
+  pub readonly doubtful_periods: Int = 0,
+  pub readonly rate_sum: MmPerHour = 0,
+  pub readonly doubtful_rate_sum: MmPerHour = 0,
+}
+  claim 0 <= @doubtful_rate_sum <= @rate_sum
+  claim 0 <= @doubtful_periods <= @known_periods
+
+pub fn Total.new() -> Total { Total {} }
+
+pub fn Total.add(edit self, cell: Cell) {
+  // An unknown period isn't counted as a dry one.
+  claim if cell is :unknown { self == old self }
+  claim if cell is :known(rate, _) {
+    @rate_sum == old @rate_sum + rate and @known_periods == old @known_periods + 1
+  }
+
+  // A total is doubtful from the first snowy period on, even if that added no rain.
+  claim (@doubtful_periods > 0) == (old @doubtful_periods > 0 or cell is :known(_, true))
+
+  :known(rate, is_doubtful) = cell else return
+  @known_periods += 1
+  @rate_sum += rate
+  if is_doubtful {
+    @doubtful_periods += 1
+    @doubtful_rate_sum += rate
+  }
+}
+
+// A total is partial if some of its periods are unknown, so that more rain may have fallen.
+pub type Quality = unknown | doubtful | partial | good
+
+// `periods` is how many the total was meant to cover.
+pub fn Total.quality(self, periods: Int) -> Quality {
+  claim (result is :doubtful) == (@doubtful_periods > 0)
+  claim (result is :unknown) == (@known_periods == 0)
+  claim if result is :good { @known_periods >= periods }
+
+  if @known_periods == 0 { return :unknown }
+  if @doubtful_periods > 0 { return :doubtful }
+  if @known_periods < periods { :partial } else { :good }
+}
+
+pub fn depth(rate_sum: MmPerHour, period_seconds: PeriodSeconds) -> Millimeters {
+  claim if rate_sum >= 0 { result >= 0 }
+
+  Millimeters.units(rate_sum.units * 10 * period_seconds).div(3600, :half_even)
+}
+
+test "a total keeps its doubtful part apart" {
+  var total = Total()
+  expect total.quality(1) == :unknown
+  total.add(:known(12, false))
+  total.add(:unknown)
+  expect total.quality(1) == :good and total.quality(2) == :partial
+  total.add(:known(6, true))
+  expect total.quality(3) == :doubtful
+  expect depth(total.rate_sum, 300) == 1.5 and depth(total.doubtful_rate_sum, 300) == 0.5
+}
+
+test "drizzle isn't rounded away" {
+  var total = Total()
+  for _ in 0..600 { total.add(:known(0.01, false)) }
+  expect depth(total.rate_sum, 60) == 0.1
+}
