@@ -48,6 +48,14 @@ pub fn Archive.add(edit self, period: Period, map: [List<Cell>]) {
   for row, cells in map { @rows.insert((row, period), pack(cells)) }
 }
 
+// Removes the oldest map if it's from before `cutoff`, and returns whether it did.
+pub fn Archive.remove_oldest(edit self, cutoff: Period) -> Bool {
+  [(period, record)] = @maps.all().before(cutoff).limit(1).to_list()[..] else return false
+  for row in 0..record.rows { @rows.remove((row, period)) }
+  @maps.remove(period)
+  true
+}
+
 pub fn Archive.has(self, period: Period) -> Bool { @maps.has(period) }
 
 pub fn Archive.row(self, row: Size, period: Period) -> List<Cell>? {

@@ -14,7 +14,7 @@ const test_secret = "a secret for the tests"
 
 // Three parallel links, each 10 km long, which lose 1 dB for each mm/h of rain.
 const network_file = concat([
-  `{"period_seconds": 60, "grace_seconds": 5, "settle_seconds": 120,`,
+  `{"period_seconds": 60, "grace_seconds": 5, "settle_seconds": 120, "keep_days": 2,`,
   `"grid": {"west": 0, "south": 0, "cell_meters": 2000, "columns": 12, "rows": 3}, "links": [`,
   `{"name": "a", "from": {"x": 0, "y": 1000}, "to": {"x": 10000, "y": 1000}, "a": 0.1, "b": 1},`,
   `{"name": "b", "from": {"x": 0, "y": 3000}, "to": {"x": 10000, "y": 3000}, "a": 0.1, "b": 1},`,
@@ -261,5 +261,24 @@ test "totals and series mark snowy periods, and don't take unknown ones for dry"
       == ["{at[0]},6.00,good", "{at[1]},12.00,doubtful", "{at[2]},,unknown", "{at[3]},3.00,good"]
     expect rows("SERIES 23000 0 {at[0]} {at[1]}") == ["{at[0]},,unknown"]
     expect ask("SERIES -1 0 {at[0]} {at[4]}") == "ERR outside\n"
+  })
+}
+
+test "maps are removed after keep_days, but not just because the clock jumps" {
+  with_settled_links(() => {
+    first = report_all("-53 9", "-53 9", "-53 9")
+    total = "TOTAL {time.format(first)} {time.format(first + 1m)}"
+    move_clock(24h)
+    _ = next_period()
+    second = report_all("-52 9", "-52 9", "-52 9")
+
+    move_clock(36h)
+    _ = next_period()
+    expect rows(total)[0] == "1000,1000,0.050,0.000,1,0,good"
+
+    _ = report_all("-50 9", "-50 9", "-50 9")
+    expect ask("GRID {time.format(first)}") == "ERR missing\n"
+    expect rows(total)[0] == "1000,1000,,,0,0,unknown"
+    expect rows("GRID {time.format(second)}")[0] == "1000,1000,2.00,good"
   })
 }

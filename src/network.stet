@@ -16,6 +16,7 @@ const drift_per_hour: Decibels = 0.06
 type GraceSeconds = Int where 0 <= it <= 3600
 
 type WaitSeconds = Int where 1 <= it <= 30 * 86_400
+type Days = Int where 1 <= it <= 36_500
 type AntennaLoss = Decibels where 0 <= it <= 20
 type NeighborMeters = Int where 1 <= it <= 100_000
 type Coefficient = F64 where 0.000001 <= it <= 10.0
@@ -45,6 +46,7 @@ pub data Description is Json {
   settle_seconds: WaitSeconds = 6 * 3600,
   outvoted_seconds: WaitSeconds = 3600,
   snow_celsius: Celsius = 2,
+  keep_days: Days? = none,
 }
 
 fn Description.tuning(self) -> Tuning {
@@ -62,6 +64,7 @@ pub type Network {
   pub readonly tuning: Tuning,
   pub readonly snow_celsius: Celsius,
   pub readonly grid: Grid,
+  pub readonly keep_maps_for: Duration?,  // none to keep them all
   pub readonly reach: Reach,
   pub readonly links: List<Link>,
   pub readonly neighbors: List<Neighbors>,  // for each link
@@ -122,6 +125,7 @@ pub fn Network.new(take description: Description) -> Network fails Mistake {
     tuning: description.tuning(),
     snow_celsius: description.snow_celsius,
     grid: description.grid,
+    keep_maps_for: description.keep_days.map(days => 24h * days),
     reach: description.reach_meters,
     links: description.links,
     neighbors: neighbors.find(paths, description.neighbor_meters),

@@ -26,11 +26,21 @@ pub fn run(network: Network) {
 // Returns how long it is until another period is over.
 fn catch_up(network: Network) -> Duration {
   loop {
+    // This comes first, since publishing may need the room.
+    has_removed = remove_expired_map(network)
+
     now = Clock.now()
-    period = database.state().due_period(network.schedule, now)
-      else return network.schedule.next_closing(now) - now
-    publish(network, period)
+    if database.state().due_period(network.schedule, now) is some(period) {
+      publish(network, period)
+    } else if not has_removed {
+      return network.schedule.next_closing(now) - now
+    }
   }
+}
+
+fn remove_expired_map(network: Network) -> Bool {
+  keep_for = network.keep_maps_for else return false
+  database.change(rules.no_caller(), (state, _) => state.remove_expired_map(keep_for))
 }
 
 // The period is sealed first, so that no report can be acknowledged and then left out. Its reports

@@ -133,3 +133,9 @@ pub fn State.publish(
   @archive.add(period, map)
   @latest = period
 }
+
+// Returns whether there was one. Age is measured from the latest map and not by the clock, so that
+// a clock that jumps ahead can't erase the archive.
+pub fn State.remove_expired_map(edit self, keep_for: Duration) -> Bool {
+  @archive.remove_oldest((@latest else return false) - keep_for)
+}
