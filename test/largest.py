@@ -1,0 +1,80 @@
+#!/usr/bin/env python3
+"""Runs the most links on the largest grid, with rain everywhere, a kill, and many modelers."""
+import concurrent.futures
+import math
+import os
+import random
+import sys
+import time
+
+sys.dont_write_bytecode = True
+sys.path.insert(0, os.path.join(os.path.dirname(os.path.realpath(__file__)), "..", "demo"))
+from collector import Collector, timestamp
+
+LINKS, COLUMNS, ROWS = 20_000, 800, 1250
+rng = random.Random(1)
+
+
+def make_link(number):
+    x, y = rng.randrange(20_000, 780_000), rng.randrange(20_000, 1_230_000)
+    length, angle = rng.uniform(3000, 20_000), rng.uniform(0, math.tau)
+    end = {"x": x + round(length * math.cos(angle)), "y": y + round(length * math.sin(angle))}
+    return {"name": f"link-{number}", "from": {"x": x, "y": y}, "to": end, "a": 0.1, "b": 1}
+
+
+def middle(link):
+    return [(link["from"][axis] + link["to"][axis]) / 2 for axis in "xy"]
+
+
+def is_isolated(link):
+    return all(other is link or math.dist(middle(link), middle(other)) > 15_000 for other in links)
+
+
+def timed(name, work):
+    began = time.time()
+    result = work()
+    print(f"{name}: {time.time() - began:.1f} s")
+    return result
+
+
+def count_wet(query, column):
+    rows = [row[column] for row in collector.ask(query)]
+    assert len(rows) == COLUMNS * ROWS
+    return sum(value != "" and float(value) > 0 for value in rows)
+
+
+links = [make_link(number) for number in range(LINKS)]
+network = {
+    "grid": {"west": 0, "south": 0, "cell_meters": 1000, "columns": COLUMNS, "rows": ROWS},
+    "links": links, "period_seconds": 1, "grace_seconds": 1, "settle_seconds": 1,
+}
+dry = [(link["name"], -50, 10) for link in links]
+wet = [(link["name"], -50 - rng.uniform(3, 12), 10) for link in links]
+
+with Collector(os.environ["PROGRAM"], network, ".", int(os.environ["PORT"])) as collector:
+    # The reports are dated ahead, so that a slow machine has time to take them all.
+    start = int(time.time()) + 20
+    assert set(timed("dry reports", lambda: collector.report(start, dry))) == {"ok"}
+    assert set(timed("wet reports", lambda: collector.report(start + 1, wet))) == {"ok"}
+    collector.process.kill()
+    collector.process.wait()
+    timed("restart", collector.start)
+
+    time.sleep(max(0, start + 3 - time.time()))
+    timed("publishing", lambda: collector.wait_for_map(start + 1))
+    for link, found in zip(links, list(collector.ask("LINKS")), strict=True):
+        assert found["verdict"] == "wet" or (found["verdict"] == "unwitnessed" and is_isolated(link))
+
+    span = f"{timestamp(start)} {timestamp(start + 110_000)}"
+    assert timed("GRID", lambda: count_wet("GRID", "mm_per_hour")) > 850_000
+    assert timed("TOTAL", lambda: count_wet(f"TOTAL {span}", "mm")) > 850_000
+    assert timed("SERIES", lambda: len(list(collector.ask(f"SERIES 400000 600000 {span}")))) == 110_000
+
+    # Modelers who ask for everything and then stop reading don't hold up the links.
+    with concurrent.futures.ThreadPoolExecutor(50) as pool:
+        stalled = [collector.ask(f"TOTAL {span}") for _ in range(50)]
+        list(pool.map(next, stalled))
+        replies = timed("reports beside 50 queries", lambda: collector.report(int(time.time()) + 50, dry))
+        assert set(replies) == {"ok"}
+    for reply in stalled:
+        reply.close()
