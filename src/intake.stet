@@ -1,6 +1,7 @@
 // Receives the links' reports over UDP. A report is acknowledged only once it's on disk.
 import net
 import settings { Secret }
+import sockets { Datagrams }
 import tasks
 import server/rules
 import ./network { Network }
@@ -9,7 +10,21 @@ import ./state { database }
 
 const max_datagram_size = 256
 
+// Links tend to report on the same tick of the clock, and what doesn't fit in the socket's buffer
+// is lost. This is enough for the largest network, but the system may grant less.
+const receive_buffer_size = 16 << 20
+
 data Datagram { sender: net.Peer, bytes: List<u8> }
+
+pub fn listen(address: net.Address) -> net.Socket {
+  socket = net.listen_udp(address.host, address.port)
+  if Datagrams.set_option(socket, :receive_buffer, :number(receive_buffer_size))
+      is :failed(reason) {
+    Log.line("can't enlarge the buffer for reports, so a burst of them may be lost: {reason.name}")
+  }
+
+  socket
+}
 
 // Returns when it's canceled, or if the socket fails.
 pub fn serve(socket: net.Socket, network: Network, secret: Secret) {

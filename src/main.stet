@@ -47,7 +47,7 @@ fn serve(options: Options, network: Network, secret: Secret) {
     fail config.exit_error(2, "the data folder is for another grid or period_seconds")
   }
 
-  socket = net.listen_udp(options.reports.host, options.reports.port)
+  socket = intake.listen(options.reports)
   has_listened = listener.serve(
     options.queries.host,
     options.queries.port,
