@@ -61,15 +61,54 @@ pub fn Segment.spans_y(self, y: Meters, reach: Reach) -> Bool {
   min(@from.y, @to.y) - reach <= y <= max(@from.y, @to.y) + reach
 }
 
+// Whether the point that's exactly `part` out of `whole` of the way along is within reach.
+spec fn passes_near(path: Segment, point: Point, reach: Int, part: Int, whole: Int) -> Bool {
+  east = (point.x - path.from.x) * whole - (path.to.x - path.from.x) * part
+  north = (point.y - path.from.y) * whole - (path.to.y - path.from.y) * part
+  0 <= part <= whole and whole > 0 and east * east + north * north <= reach * reach * whole * whole
+}
+
+// The point (x, y) is within reach of its projection on the line along (dx, dy), if its offset is.
+proof fn foot_of_perpendicular(x: Int, y: Int, dx: Int, dy: Int, reach: Int) {
+  spec whole = dx * dx + dy * dy
+  spec part = x * dx + y * dy
+  spec offset = y * dx - x * dy
+  spec east = x * whole - dx * part
+  spec north = y * whole - dy * part
+  claim if offset * offset <= reach * reach * whole {
+    east * east + north * north <= reach * reach * whole * whole
+  }
+
+  prove east * east + north * north == offset * offset * whole
+  prove whole >= 0
+}
+
 // Whether any part of this path is within `reach` of `point`. Nothing is rounded.
 pub fn Segment.is_near(self, point: Point, reach: Reach) -> Bool {
+  claim if result {
+    any part: Int, whole: Int { passes_near(self, point, reach, part, whole) }
+  }
+
   if not @spans_x(point.x, reach) or not @spans_y(point.y, reach) { return false }
 
   projection = @projection(point)
   squared_length = @from.squared_distance(@to)
+  prove passes_near(self, point, reach, 0, 1) == point.is_within(reach, @from)
+  prove passes_near(self, point, reach, 1, 1) == point.is_within(reach, @to)
   if projection <= 0 { return point.is_within(reach, @from) }
   if projection >= squared_length { return point.is_within(reach, @to) }
   offset = i128(@offset(point))
+  proof foot_of_perpendicular(
+    point.x - @from.x,
+    point.y - @from.y,
+    @to.x - @from.x,
+    @to.y - @from.y,
+    reach,
+  )
+  prove if offset * offset <= reach * reach * squared_length {
+    passes_near(self, point, reach, projection, squared_length)
+  }
+
   offset * offset <= i128(reach * reach) * squared_length
 }
 

@@ -22,11 +22,65 @@ pub fn unheard() -> Finding {
   Finding { baseline: Baseline(), level: none, verdict: :silent, rate: none, is_doubtful: true }
 }
 
+// Whether a link's report is well below its dry level. The claims use this, and the code doesn't.
+spec fn has_faded(network: Network, evidence: [Evidence], link: Int) -> Bool {
+  evidence.get(link) is some(seen)
+    and seen.level is some(level)
+    and seen.baseline.dry_level is some(dry_level)
+    and dry_level - level >= network.tuning.fade
+}
+
+spec fn has_faded_neighbor(network: Network, evidence: [Evidence], link: Int) -> Bool {
+  network.neighbors.get(link) is some(neighbors)
+    and any other in neighbors.on_other_towers + neighbors.on_own_towers {
+      has_faded(network, evidence, other)
+    }
+}
+
+spec fn shares_a_fade(network: Network, evidence: [Evidence], link: Int) -> Bool {
+  has_faded(network, evidence, link) and has_faded_neighbor(network, evidence, link)
+}
+
 // `evidence` and the result have an item for each of the network's links.
 pub fn judge(network: Network, evidence: [Evidence]) -> List<Finding> {
   require evidence.size == network.links.size
+  claim result.size == evidence.size
+
+  // **No lone storms.** A link only reports rain if a close neighbor has faded too.
+  claim every link in 0..result.size {
+    if (result[link].rate else 0) > 0 { has_faded_neighbor(network, evidence, link) }
+  }
+
+  // Nor can a lone fade make rain on the links around it.
+  claim every link in 0..result.size {
+    if (result[link].rate else 0) > 0 {
+      shares_a_fade(network, evidence, link)
+        or any other in network.neighbors[link].all() { shares_a_fade(network, evidence, other) }
+    }
+  }
+
+  // **No learning in rain.** Rain on a link freezes its dry level, and that of any link beside it.
+  claim every link in 0..result.size {
+    is_beside_rain = any other in network.neighbors[link].all() {
+      result.get(other)?.verdict == :wet
+    }
+
+    if result[link].verdict is :wet or is_beside_rain {
+      result[link].baseline.dry_level == evidence[link].baseline.dry_level
+    }
+  }
 
   signals = evidence.map(seen => signal_of(network, seen))
+  prove every link in 0..signals.size {
+    if signals[link] is :faded { has_faded(network, evidence, link) }
+  }
+
+  prove every link in 0..signals.size {
+    if wetness.is_shared_fade(link, network.neighbors, signals) {
+      shares_a_fade(network, evidence, link)
+    }
+  }
+
   verdicts =
     List.filled_by(evidence.size, link => wetness.verdict(link, network.neighbors, signals))
   List.filled_by(evidence.size, link => conclude(network, link, evidence, signals, verdicts))

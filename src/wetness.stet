@@ -46,6 +46,8 @@ fn witnesses(neighbors: Neighbors, signals: [Signal]) -> List<Size> {
 fn is_quorum(votes: Size, voter_count: Size) -> Bool { votes > 0 and 3 * votes >= voter_count }
 
 fn is_confirmed(link: Size, neighbors: [Neighbors], signals: [Signal]) -> Bool {
+  claim if result { is_shared_fade(link, neighbors, signals) }
+
   asked = witnesses(neighbors[link], signals)
   signals[link] is :faded and is_quorum(asked.count(other => signals[other] is :faded), asked.size)
 }
@@ -56,11 +58,24 @@ fn is_amid_rain(link: Size, neighbors: [Neighbors], signals: [Signal]) -> Bool {
   2 * asked.count(other => is_confirmed(other, neighbors, signals)) > asked.size
 }
 
+// Whether this link and one of its close neighbors have both faded.
+pub spec fn is_shared_fade(link: Int, neighbors: [Neighbors], signals: [Signal]) -> Bool {
+  signals.get(link) == :faded
+    and neighbors.get(link) is some(close)
+    and any other in close.on_other_towers + close.on_own_towers { signals.get(other) == :faded }
+}
+
 // `link` is a position in both lists.
 pub fn verdict(link: Size, neighbors: [Neighbors], signals: [Signal]) -> Verdict {
   // A link is never wet while all of its close neighbors stay clear.
   claim if result is :wet {
     any other in neighbors[link].all() { signals.get(other) == :faded }
+  }
+
+  // Nor is it wet because of a neighbor that fades alone.
+  claim if result is :wet {
+    is_shared_fade(link, neighbors, signals)
+      or any other in neighbors[link].all() { is_shared_fade(other, neighbors, signals) }
   }
 
   // A fade that they all share is always believed.
