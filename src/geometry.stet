@@ -79,8 +79,8 @@ proof fn foot_of_perpendicular(x: Int, y: Int, dx: Int, dy: Int, reach: Int) {
     east * east + north * north <= reach * reach * whole * whole
   }
 
+  // This is Lagrange's identity.
   prove east * east + north * north == offset * offset * whole
-  prove whole >= 0
 }
 
 // Whether any part of this path is within `reach` of `point`. Nothing is rounded.

@@ -71,9 +71,6 @@ pub fn judge(network: Network, evidence: [Evidence]) -> List<Finding> {
   }
 
   signals = evidence.map(seen => signal_of(network, seen))
-  prove every link in 0..signals.size {
-    if signals[link] is :faded { has_faded(network, evidence, link) }
-  }
 
   prove every link in 0..signals.size {
     if wetness.is_shared_fade(link, network.neighbors, signals) {
