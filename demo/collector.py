@@ -48,7 +48,7 @@ class Collector:
             raise RuntimeError("the collector didn't stop cleanly")
 
     def report(self, seconds, readings, burst=100):
-        """Sends (link, dBm, Celsius) readings, `burst` at a time, and returns the replies."""
+        """Sends (link, dBm, Celsius) readings, `burst` at a time, and returns each reply's outcome."""
         datagrams = [sign(self.secret, link, f"{link} {timestamp(seconds)} {dbm:.1f} {celsius:.1f}")
                      for link, dbm, celsius in readings]
         replies = []
@@ -59,7 +59,7 @@ class Collector:
                 batch = datagrams[first:first + burst]
                 for datagram in batch:
                     udp.send(datagram)
-                replies += [udp.recv(64).decode().strip() for _ in batch]
+                replies += [udp.recv(256).decode().split()[0] for _ in batch]
         return replies
 
     def ask(self, query):

@@ -3,8 +3,10 @@ import net
 import settings { Secret }
 import sockets { Datagrams }
 import tasks
+import time
 import server/rules
 import ./network { Network }
+import ./reports { Report }
 import ./signatures
 import ./state { database }
 
@@ -59,8 +61,14 @@ fn respond(network: Network, secret: Secret, datagram: [u8]) -> Text? {
     rules.no_caller(),
     (state, tx) => state.record(schedule, report, tx.now),
   ) catch _ {
-    return "down\n"
+    return reply_to(report, "down")
   }  // The store logs the reason.
 
-  "{receipt.name}\n"
+  reply_to(report, receipt.name)
+}
+
+// A reply names its report, or one that was delayed could be taken for a later report's. It's still
+// shorter than the datagram that it answers, so it's no use for flooding someone else.
+fn reply_to(report: Report, outcome: Str) -> Text {
+  "{outcome} {report.link} {time.Timestamp.of(report.measured)}\n"
 }

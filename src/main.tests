@@ -49,8 +49,18 @@ fn signed_by(link: Str, body: Str) -> Text {
   "{body} {codec.hex(sha256.hmac(key, body).to_send())}"
 }
 
+// Returns the first word of the reply, passing over any delayed replies to other reports.
 fn report(link: Str, measured: Moment, values: Str) -> Text {
-  send_datagram(link, signed_by(link, "{link} {time.format(measured)} {values}"))
+  var reply = send_datagram(link, signed_by(link, "{link} {time.format(measured)} {values}"))
+  while not reply.is_empty() {
+    if reply.strip_suffix(" {link} {time.Timestamp.of(measured)}") is some(outcome) {
+      return outcome
+    }
+
+    reply = send_datagram(link, "")
+  }
+
+  ""
 }
 
 fn ask(query: Str) -> Text {
@@ -123,7 +133,7 @@ test "a report that's unsigned, altered or signed by another link is ignored" {
     expect send_datagram("a", "{body} ") == ""
     expect send_datagram("a", signed_by("b", body)) == ""
     expect send_datagram("a", signed_by("a", body).replace(" -50", " -70")) == ""
-    expect send_datagram("a", "{signed_by("a", body)}\n") == "ok"
+    expect send_datagram("a", "{signed_by("a", body)}\n").starts_with("ok a ")
   })
 }
 
@@ -167,7 +177,8 @@ test "copies of a report that arrive together count once" {
     now = next_period()
     datagram = signed_by("a", "a {time.format(now)} -50")
     replies = simulate(only: [], () => tasks.map_index(3, i => send_datagram("copy-{i}", datagram)))
-    expect replies.sorted() == ["ok", "repeat", "repeat"]
+    expect replies.sorted()
+      == ["ok", "repeat", "repeat"].map(word => "{word} a {time.Timestamp.of(now)}")
     expect report("a", now + 1s, "-52") == "ok"
     _ = next_period()
     expect rows("LINKS")[0] == "a,settling,-51.00,,,unknown"
@@ -280,5 +291,37 @@ test "maps are removed after keep_days, but not just because the clock jumps" {
     expect ask("GRID {time.format(first)}") == "ERR missing\n"
     expect rows(total)[0] == "1000,1000,,,0,0,unknown"
     expect rows("GRID {time.format(second)}")[0] == "1000,1000,2.00,good"
+  })
+}
+
+test "whatever fails, a report that got ok is kept, and one that's sent again counts once" {
+  with_server(() => {
+    // Recovering from a fault can take minutes, and the period has to stay open meanwhile.
+    kill()
+    write_file("network.json", network_file.replace(`"grace_seconds": 5`, `"grace_seconds": 3600`))
+    start([])
+
+    period = Clock.now().round_down(1m)
+    reply = simulate(() => report("a", period, "-50"))
+    again = report("a", period, "-50")
+    expect again == "repeat" or (again == "ok" and reply != "ok")
+
+    expect report("a", period + 1s, "-52") == "ok"
+    power_loss()
+    start([])
+    move_clock(1h)
+    wait(2m)
+    expect rows("LINKS")[0] == "a,settling,-51.00,,,unknown"
+  })
+}
+
+test "the server doesn't start with a weak secret or a mistake in the network" {
+  (secret, name) = each(("", "b"), ("short", "b"), (test_secret, "a"), (test_secret, "b,c"))
+  with_server(() => {
+    kill()
+    write_file("network.json", network_file.replace(`"name": "b"`, `"name": "` + name + `"`))
+    since = checkpoint()
+    start(["REPORT_SECRET={secret}"])
+    expect since.exit_codes() == [2]
   })
 }

@@ -41,3 +41,10 @@ test "no cell has over four times the rain of the wettest link" (
     expect row.all(cell => if cell is :known(rate, _) { rate <= wettest * 4 } else { true })
   }
 }
+
+test "the faintest rain beside the heaviest still gives a map" {
+  across = path(0, 0, 39_999, 39_999)
+  others = List.filled(300, Reading { path: across, rate: each<LinkRate>(0, 300) })
+  odd_one = Reading { path: across, rate: each<LinkRate>(0.01, 300) }
+  expect draw(grid, 1000, others + [odd_one])[20][20] is :known(_, false)
+}

@@ -27,3 +27,14 @@ test "slots divide a period evenly" {
   expect [0, 4, 5, 299, 300, -1].map(n => slot_of(schedule, Moment.from_seconds(n)))
     == [0, 0, 1, 59, 0, 59]
 }
+
+test "any report can be written and read back" (
+  link: LinkName,
+  seconds: u32,
+  level: Level,
+  temperature: Celsius?,
+) {
+  measured = Moment.from_seconds(seconds)
+  text = "{link} {time.format(measured)} {level} {temperature?.text() else ""}"
+  expect parse(text) == Report { link, measured, level, temperature }
+}
