@@ -5,6 +5,11 @@
   looks just like dry weather. A first dry level takes six hours of steady signal, with nothing
   sinking nearby, which real rain seldom gives. If it does happen, the level is learned again once
   the signal has recovered. To rule it out, we'd need gauges or each link's planned level.
+- **What about drizzle that fades no link by `fade_db`?** It can't be told from drift, so it reads
+  as dry, and can pull a dry level down by 0.06 dB an hour.
+- **What if several neighbors lose signal for good at the same time,** as when their power is turned
+  down? That looks like rain that never ends, and rule 2 keeps it from being learned. The operator
+  has to rename those links.
 - **Where does snow come from?** The spec doesn't say, so a report may carry the tower's air
   temperature. Where no thermometer is near, snow can't be ruled out, and the result is doubtful.
 - **Who may report, and who may read?** A forged report could invent a storm, so reports are
@@ -17,3 +22,23 @@
 4. Cells far from every link remain unknown, and unknown is never passed off as dry.
 5. What may have been snow is marked as doubtful, on the map and in every total that includes it.
 6. A report that was acknowledged counts exactly once, and a published map never changes.
+
+## Other rules
+- A link's level for a period is the mean of its reports, and its temperature is their lowest.
+- Its close neighbors are the nearest eight links on other towers, and the nearest four that share
+  one of its towers. A link between the same two towers isn't one. Antennas within 50 m of each
+  other are on one tower.
+- A fade is rain if at least a third of the neighbors that can vote have faded too. Those that share
+  a tower only vote if no other can.
+- A loss under `fade_db` is rain only if most of those neighbors have fades that count as rain.
+- Only dry and wet links go on the map. A wet one that works out at over 300 mm/h is left off.
+- A dry level drifts toward the signal by at most 0.06 dB an hour, and only in dry weather. A jump
+  of `fade_db` or more has to hold steady for `settle_seconds` of dry weather.
+- A distrusted link is trusted again when it recovers, or when its new level has settled.
+- A link starts afresh if it's renamed, if an end moves, or after 30 days of silence.
+- No cell gets over four times the rate of the wettest link through it. Rain that won't fit under
+  that, because dry links cover the rest of a path, is dropped.
+- A link with no thermometer takes its coldest close neighbor's temperature. A cold link is doubtful
+  even when it reads dry, since dry snow hardly weakens a signal.
+- A period in which no link reported has no map, and is unknown in totals, as is a removed one.
+- `keep_days` counts back from the latest map, and not from the clock.
