@@ -15,3 +15,15 @@ pub fn link(name: LinkName, along: Segment) -> Link {
 }
 
 pub fn network_of(links: [Link]) -> Network { Network(Description { grid, links: copy links }) }
+
+// A 12 km link and its five 4 km neighbors, at 23 GHz.
+pub fn long_and_short_links() -> List<Link> {
+  [
+    link("long", path(4500, 10_500, 16_500, 10_500)),
+    link("a", path(6000, 12_500, 10_000, 12_500)),
+    link("b", path(11_000, 8500, 15_000, 8500)),
+    link("c", path(12_000, 13_500, 16_000, 13_500)),
+    link("d", path(5000, 7500, 9000, 7500)),
+    link("e", path(7000, 14_500, 11_000, 14_500)),
+  ].map(plain => Link { ..plain, a: 0.1286, b: 1.0214 })
+}

@@ -1,14 +1,17 @@
 // These tests play out hours of weather over a few links, with the default settings.
-import ./samples { link, network_of, path }
+import ./samples { link, long_and_short_links, network_of, path }
 
 const periods_per_hour = 12
 
-// Five parallel links, which each lose 1 dB for each mm/h of rain.
 type Town { network: Network, findings: List<Finding> }
 
-fn Town.new() -> Town {
-  links = List.filled_by(5, i => link("link-{i}", path(0, i * 1000, 10_000, i * 1000)))
+fn Town.of(links: [Link]) -> Town {
   Town { network: network_of(links), findings: List.filled(links.size, unheard()) }
+}
+
+// Five parallel links, which each lose 1 dB for each mm/h of rain.
+fn Town.new() -> Town {
+  Town.of(List.filled_by(5, i => link("link-{i}", path(0, i * 1000, 10_000, i * 1000))))
 }
 
 fn Town.settled() -> Town {
@@ -17,7 +20,7 @@ fn Town.settled() -> Town {
   town
 }
 
-fn Town.hold(edit self, levels: [Level], periods: Size = 1) {
+fn Town.hold(edit self, levels: [Level?], periods: Size = 1) {
   for _ in 0..periods {
     evidence = List.filled_by(levels.size, i => Evidence {
       baseline: @findings[i].baseline,
@@ -92,4 +95,67 @@ test "whatever one link does, it alone makes no rain" (steps: List<(Level, Noise
     town.hold([level, noise - 50, noise - 50, -50, noise - 50], periods % 100)
     expect town.rates().all(rate => (rate else 0) == 0)
   }
+}
+
+// ## Rain that fades a long link, and only dims the short ones around it
+
+// A level for the long link, and one for all five short ones.
+fn long_and_short(long: Level?, short: Level?) -> List<Level?> { [long] + List.filled(5, short) }
+
+fn Town.with_long_link() -> Town {
+  var town = Town.of(long_and_short_links())
+  town.hold([-50; 6], 7 * periods_per_hour)
+  town
+}
+
+test "two days of steady light rain move no dry level" {
+  var town = Town.with_long_link()
+  for _ in 0..48 * periods_per_hour {
+    town.hold(long_and_short(-53.93, -51.31))
+    expect town.dry_levels() == long_and_short(-50, -50)
+  }
+
+  town.hold([-50; 6])
+  expect town.findings.all(finding => finding.verdict is :dry)
+  expect town.dry_levels() == long_and_short(-50, -50)
+}
+
+test "heavy rain that follows light rain is measured in full" {
+  var town = Town.with_long_link()
+  town.hold(long_and_short(-53.93, -51.31), 7 * periods_per_hour)
+  town.hold(long_and_short(-66.21, -55.40))
+  expect town.findings.map(finding => finding.verdict) == [:settling, :wet, :wet, :wet, :wet, :wet]
+  expect town.rates() == [none, 9.99, 9.99, 9.99, 9.99, 9.99]
+  expect town.dry_levels() == long_and_short(-50, -50)
+}
+
+test "neighbors are dimmed from exactly a third of a fade" {
+  var dimmed = Town.with_long_link(), almost = Town.with_long_link()
+  dimmed.hold(long_and_short(-53.93, -50.50), 7 * periods_per_hour)
+  expect dimmed.dry_levels() == long_and_short(-50, -50)
+  almost.hold(long_and_short(-53.93, -50.49), 7 * periods_per_hour)
+  expect almost.dry_levels()[0] == -53.93
+}
+
+test "it takes more than half of the neighbors to hold a dry level" {
+  var three = Town.with_long_link(), two = Town.with_long_link()
+  three.hold([-53.93, -51.31, -51.31, -51.31, -50, -50], 7 * periods_per_hour)
+  expect three.dry_levels() == long_and_short(-50, -50)
+  two.hold([-53.93, -51.31, -51.31, -50, -50, -50], 7 * periods_per_hour)
+  expect two.dry_levels()[0] == -53.93
+}
+
+test "dry levels still drift where every link is dimmed and none has faded" {
+  var town = Town.with_long_link()
+  town.hold([-50.60; 6], 10 * periods_per_hour)
+  expect town.dry_levels() == long_and_short(-50.60, -50.60)
+}
+
+test "a link that's first heard in light rain waits for it to end" {
+  var town = Town.of(long_and_short_links())
+  town.hold(long_and_short(none, -50), 7 * periods_per_hour)
+  town.hold(long_and_short(-53.93, -51.31), 7 * periods_per_hour)
+  expect town.dry_levels()[0] is none
+  town.hold([-50; 6], 7 * periods_per_hour)
+  expect town.findings[0].verdict is :dry and town.dry_levels()[0] == -50
 }
