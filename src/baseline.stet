@@ -30,6 +30,16 @@ pub Baseline is store.Row
 
 pub fn Baseline.new() -> Baseline { Baseline {} }
 
+// Whether the link has faded alone for so long that it's taken to be faulty.
+pub spec fn Baseline.has_lost_trust(self, tuning: Tuning) -> Bool {
+  @outvoted_periods >= tuning.outvoted_periods
+}
+
+// Whether the wait for a new dry level was paused or restarted, and so is no nearer its end.
+pub spec fn Baseline.is_no_nearer_settling(self, before: Baseline) -> Bool {
+  @run is none or @run == before.run
+}
+
 fn Baseline.has_sunk(self, level: Level, tuning: Tuning) -> Bool {
   (@dry_level else @peak) is some(usual) and usual - level >= tuning.fade
 }

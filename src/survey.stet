@@ -41,6 +41,39 @@ spec fn shares_a_fade(network: Network, evidence: [Evidence], link: Int) -> Bool
   has_faded(network, evidence, link) and has_faded_neighbor(network, evidence, link)
 }
 
+spec fn is_dimmed(network: Network, evidence: [Evidence], link: Int) -> Bool {
+  evidence.get(link) is some(seen)
+    and seen.level is some(level)
+    and seen.baseline.dry_level is some(dry_level)
+    and (dry_level - level) * 3 >= network.tuning.fade
+}
+
+spec fn can_vote(network: Network, evidence: [Evidence], link: Int) -> Bool {
+  evidence.get(link) is some(seen)
+    and seen.level is not none
+    and seen.baseline.dry_level is not none
+    and not (has_faded(network, evidence, link) and seen.baseline.has_lost_trust(network.tuning))
+}
+
+spec fn has_dimmed_majority(network: Network, evidence: [Evidence], link: Int) -> Bool {
+  close = network.neighbors.get(link) else return false
+  independent = close.on_other_towers.filter(other => can_vote(network, evidence, other))
+  on_own_towers = close.on_own_towers.filter(other => can_vote(network, evidence, other))
+  voters = if independent.size > 0 { independent } else { on_own_towers }
+  2 * voters.count(other => is_dimmed(network, evidence, other)) > voters.size
+}
+
+spec fn has_at_most_drifted(network: Network, before: Baseline, after: Baseline) -> Bool {
+  if not after.is_no_nearer_settling(before) { return false }
+  earlier = before.dry_level else return after.dry_level is none
+  after.dry_level is some(later)
+    and earlier - network.tuning.drift <= later <= earlier + network.tuning.drift
+}
+
+spec fn has_learned_nothing(before: Baseline, after: Baseline) -> Bool {
+  after.dry_level == before.dry_level and after.is_no_nearer_settling(before)
+}
+
 // `evidence` and the result have an item for each of the network's links.
 pub fn judge(network: Network, evidence: [Evidence]) -> List<Finding> {
   require evidence.size == network.links.size
@@ -67,6 +100,34 @@ pub fn judge(network: Network, evidence: [Evidence]) -> List<Finding> {
 
     if result[link].verdict is :wet or is_beside_rain {
       result[link].baseline.dry_level == evidence[link].baseline.dry_level
+    }
+  }
+
+  // Light rain may only dim the neighbors. If most of them show it, the wait for a new level
+  // pauses.
+  claim every link in 0..result.size {
+    if has_dimmed_majority(network, evidence, link) {
+      has_at_most_drifted(network, evidence[link].baseline, result[link].baseline)
+    }
+  }
+
+  // If the link has faded too, trusted or not, then neither it nor any close neighbor learns at
+  // all.
+  claim every link in 0..result.size {
+    if has_faded(network, evidence, link) and has_dimmed_majority(network, evidence, link) {
+      has_learned_nothing(evidence[link].baseline, result[link].baseline)
+        and every other in network.neighbors[link].all() {
+          has_learned_nothing(evidence[other].baseline, result[other].baseline)
+        }
+    }
+  }
+
+  // However the votes fall, a fade isn't learned while every close neighbor has lost signal too.
+  claim every link in 0..result.size {
+    if has_faded(network, evidence, link)
+        and network.neighbors[link].all().size > 0
+        and every other in network.neighbors[link].all() { is_dimmed(network, evidence, other) } {
+      has_learned_nothing(evidence[link].baseline, result[link].baseline)
     }
   }
 

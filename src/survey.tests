@@ -159,3 +159,22 @@ test "a link that's first heard in light rain waits for it to end" {
   town.hold([-50; 6], 7 * periods_per_hour)
   expect town.findings[0].verdict is :dry and town.dry_levels()[0] == -50
 }
+
+type Fade = units.Decibels where 1.5 <= it <= 40
+type Dimming = units.Decibels where 0.5 <= it < 1.5
+type Change = units.Decibels where -10 <= it <= 10
+
+// Hours of rain that fades the long link and dims three of the short ones. The other two do
+// anything, and are silent if they have no change.
+data Spell { long: Fade, dimmed: [Dimming; 3], others: [Change?; 2], periods: u8 }
+
+test "no rain that a link and most of its neighbors show is learned" (spells: List<Spell>) {
+  var town = Town.with_long_link()
+  for spell in spells.first_items(6) {
+    var levels: List<Level?> = [-50 - spell.long]
+    for loss in spell.dimmed { levels.push(-50 - loss) }
+    for change in spell.others { levels.push(change.map(decibels => decibels - 50)) }
+    town.hold(levels, spell.periods)
+    expect town.dry_levels() == long_and_short(-50, -50)
+  }
+}
