@@ -1,6 +1,17 @@
 # Notes
 
 ## Open questions
+- **Should a distrusted neighbor count as dimmed?** It can't vote on a fade, so it isn't counted.
+  But say that two long links read -53.93, two short ones -51.31 and two more -50. Three of each
+  long link's five neighbors show the rain, but once both are distrusted only two of its four voters
+  do, and after seven hours both learn -53.93. Counting them would stop that, and would hold up more
+  knocked antennas.
+- **Should a link with no dry level hold its neighbors' levels?** It has none to fade from, so it
+  doesn't. If it's first heard in rain that takes 1.31 dB from them, they drift until they're no
+  longer dimmed, and it learns that rain after about 20 hours.
+- **What if an antenna is knocked while its neighbors are dimmed for good?** That looks like light
+  rain that never ends, so it waits, and their dry levels stop following the seasons. The operator
+  has to realign it or rename it.
 - **What if the collector first hears a link in rain that never varies?** From signals alone, that
   looks just like dry weather. A first dry level takes six hours of steady signal, with nothing
   sinking nearby, which real rain seldom gives. If it does happen, the level is learned again once
@@ -17,23 +28,27 @@
 
 ## Rules that must always hold
 1. One link fading while its close neighbors stay clear never creates a storm.
-2. The dry level is never learned during rain.
+2. The dry level is never learned during rain. That includes rain that fades a link and only dims
+   most of the neighbors that can vote on it, however long it lasts.
 3. Rainfall is never negative.
 4. Cells far from every link remain unknown, and unknown is never passed off as dry.
 5. What may have been snow is marked as doubtful, on the map and in every total that includes it.
 6. A report that was acknowledged counts exactly once, and a published map never changes.
+7. A knocked antenna among clear neighbors gets a new dry level.
 
 ## Other rules
 - A link's level for a period is the mean of its reports, and its temperature is their lowest.
 - Its close neighbors are the nearest eight links on other towers, and the nearest four that share
   one of its towers. A link between the same two towers isn't one. Antennas within 50 m of each
   other are on one tower.
-- A fade is rain if at least a third of the neighbors that can vote have faded too. Those that share
-  a tower only vote if no other can.
+- A neighbor can vote if it reported, has a dry level and isn't distrusted. Those that share a tower
+  only vote if no other can. A fade is rain if at least a third of the voters have faded too.
 - A loss under `fade_db` is rain only if most of those neighbors have fades that count as rain.
 - Only dry and wet links go on the map. A wet one that works out at over 300 mm/h is left off.
 - A dry level drifts toward the signal by at most 0.06 dB an hour, and only in dry weather. A jump
-  of `fade_db` or more has to hold steady for `settle_seconds` of dry weather.
+  of `fade_db` or more has to hold steady for `settle_seconds` of dry weather. That wait restarts if
+  the link is wet, if its signal moves by `fade_db` or comes back, or if a third of the neighbors
+  have faded or are unsteady, even while dimmed neighbors have it paused.
 - A distrusted link is trusted again when it recovers, or when its new level has settled.
 - A link starts afresh if it's renamed, if an end moves, or after 30 days of silence.
 - No cell gets over four times the rate of the wettest link through it. Rain that won't fit under

@@ -28,6 +28,20 @@ The network file has a `grid` and up to 20,000 `links`, as in [demo/network.json
 
 To change the links or settings, restart. A new `grid` or `period_seconds` needs a new data folder.
 
+## Dry levels
+
+A link gets a dry level by holding steady for `settle_seconds` of dry weather. The level then follows slow drift, and a lasting jump, as from a knocked antenna, has to settle again. Rain that's judged `wet` freezes the levels around it.
+
+Lighter rain may fade a long link and only *dim* its short neighbors, which is to take a third of `fade_db` or more from them. While more than half of the neighbors that can vote on a link are dimmed, its wait for a first or a new dry level is paused. If it's also `fade_db` or more below its own dry level, even if it's distrusted, its close neighbors' dry levels and waits stand still too.
+
+So **a knocked antenna has to wait** while most of its voters are dimmed, or while it's a close neighbor of another link that has faded among dimmed voters. The wait has no limit. If they're dimmed for good, realign the antenna or rename its link.
+
+**This rain can still reach a dry level:**
+- Rain that fades a link and dims no more than half of its voters, which looks like a knocked antenna. A neighbor that's distrusted has no vote, even if the same rain faded it.
+- Drizzle that fades no link by `fade_db`, which pulls dry levels down by up to 0.06 dB an hour.
+- Light rain whose only fade is on a link that's silent or has no dry level yet. The neighbors drift as in drizzle, and once they're no longer dimmed, that link can settle in the rain.
+- Rain that never varies from when a link and its neighbors are first heard.
+
 ## Reports
 
 A report is one datagram of up to 256 bytes: `NAME TIME DBM [CELSIUS] SIGNATURE`. Times are RFC 3339. A radio that varies its power should report what it would have received at a fixed power. The signature is an HMAC-SHA-256 under the link's own key, which is all that its tower needs to hold:
@@ -59,7 +73,8 @@ The reply is `OK COUNT FROM UNTIL`, the column names, and COUNT lines. Cells are
 
 **Proved**
 - A link reports no rain while none of its close neighbors has faded, nor because of a neighbor that fades alone. Choosing the close neighbors is only tested.
-- A period in which a link or a close neighbor is judged wet leaves that link's dry level as it was. Rain that the signals don't reveal is another matter (see NOTES.md).
+- A period in which a link or a close neighbor is judged wet leaves that link's dry level as it was.
+- A period in which more than half of a link's voters are dimmed brings it no nearer a new dry level, and at most lets its present one drift. If the link has also faded, neither it nor any close neighbor has its dry level changed or its wait advanced. Nor does a faded link while all of its close neighbors are dimmed, whoever can vote. That a knocked antenna does get its new level, and that levels do drift, is only tested.
 - A cell is unknown unless the path of a link on the map passes within reach, and has no rain unless such a link has some. It's doubtful exactly when a link that covers it is. That a link covers all the cells within its reach is only tested.
 - Adding an unknown period leaves a total as it was, adding a doubtful one makes it doubtful, and a total is never negative.
 

@@ -53,10 +53,11 @@ pub fn Baseline.signal(self, level: Level, tuning: Tuning) -> Signal {
 
   if @dry_level is some(dry) {
     if level >= dry { return :clear }
-    if dry - level < tuning.fade { return :weakened }
+    if (dry - level) * 3 < tuning.fade { return :weakened }
+    if dry - level < tuning.fade { return :dimmed }
 
     // A link that keeps fading alone is faulty, and would add its loss to the next real rain.
-    if @outvoted_periods < tuning.outvoted_periods { return :faded }
+    return if @outvoted_periods < tuning.outvoted_periods { :faded } else { :distrusted }
   }
 
   if @has_sunk(level, tuning) or @breaks_run(level, tuning) { :unsteady } else { :steady }
@@ -66,7 +67,7 @@ pub fn Baseline.signal(self, level: Level, tuning: Tuning) -> Signal {
 fn Baseline.is_dry_weather(self, level: Level, verdict: Verdict, sky: Sky, tuning: Tuning) -> Bool {
   if verdict is :wet | :unwitnessed { return false }
   match sky {
-    :clear => true
+    :clear | :dim => true
     :unseen => not @has_sunk(level, tuning)
     :mixed | :rainy => false
   }
@@ -77,8 +78,8 @@ pub fn Baseline.learn(edit self, level: Level, verdict: Verdict, sky: Sky, tunin
   // The dry level is never learned during rain, or while a fade might be rain.
   claim if verdict is :wet | :unwitnessed or sky is :mixed | :rainy { @dry_level == old @dry_level }
 
-  // Nor does such a period count toward a level that's learned later.
-  claim if verdict is :wet | :unwitnessed or sky is :mixed | :rainy {
+  // Nor does such a period, or a dim one, count toward a level that's learned later.
+  claim if verdict is :wet | :unwitnessed or sky is :dim | :mixed | :rainy {
     @run is none or @run == old @run
   }
 
@@ -100,7 +101,9 @@ pub fn Baseline.learn(edit self, level: Level, verdict: Verdict, sky: Sky, tunin
 
   // A mixed sky only pauses a run, or one flickering neighbor could hold it up forever.
   if verdict is :wet or sky is :rainy or @breaks_run(level, tuning) { @run = none }
-  if is_dry_weather { @extend_run(level, tuning) }
+
+  // Dimmed neighbors may only have drifted, but they can't vouch for a new level.
+  if is_dry_weather and sky is not :dim { @extend_run(level, tuning) }
 }
 
 fn Baseline.extend_run(edit self, level: Level, tuning: Tuning) {

@@ -18,13 +18,13 @@ test "the first dry level is the mean of a steady run" {
   expect baseline.dry_level == -50.1
 }
 
-test "rain nearby restarts a run, and one fading neighbor only pauses it" {
-  sky = each(Sky.rainy, Sky.mixed)
+test "rain nearby restarts a run, and one fading neighbor or dimmed ones only pause it" {
+  sky = each(Sky.rainy, Sky.mixed, Sky.dim)
   var baseline = Baseline()
   baseline.see([-50; 3], :settling, :clear)
   baseline.see([-51], :settling, sky)
   baseline.see([-50], :settling, :clear)
-  expect baseline.dry_level == if sky is :mixed { -50 } else { none }
+  expect baseline.dry_level == if sky is :rainy { none } else { -50 }
 }
 
 test "a link with no neighbors doesn't settle below its peak" {
@@ -37,9 +37,9 @@ test "a link with no neighbors doesn't settle below its peak" {
 }
 
 test "a signal is judged against the dry level" {
-  levels: List<Level> = [-30, -50, -50.01, -51.49, -51.5]
+  levels: List<Level> = [-30, -50, -50.01, -50.499999, -50.5, -51.49, -51.5]
   expect levels.map(level => settled_at(-50).signal(level, tuning))
-    == [:clear, :clear, :weakened, :weakened, :faded]
+    == [:clear, :clear, :weakened, :weakened, :dimmed, :dimmed, :faded]
 }
 
 test "the dry level drifts slowly toward the signal" {
@@ -55,7 +55,7 @@ test "a link that keeps fading alone is distrusted until it recovers" {
   baseline.see([-58], :outvoted, :clear)
   expect baseline.signal(-58, tuning) == :faded
   baseline.see([-58], :outvoted, :clear)
-  expect baseline.signal(-58, tuning) == :unsteady
+  expect baseline.signal(-58, tuning) == :distrusted
   baseline.see([-50], :dry, :mixed)
   expect baseline.signal(-58, tuning) == :faded and baseline.dry_level == -50
 }

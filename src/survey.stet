@@ -4,7 +4,7 @@ import ./field { Reading }
 import ./network { Link, Network }
 import ./rainfall
 import ./units { Celsius, Level, LinkRate }
-import ./wetness { Signal, Verdict }
+import ./wetness { Signal, Sky, Verdict }
 
 // What's known of a link before the period is judged. `level` is none if it didn't report.
 pub data Evidence { baseline: Baseline, level: Level?, temperature: Celsius? }
@@ -139,9 +139,67 @@ pub fn judge(network: Network, evidence: [Evidence]) -> List<Finding> {
     }
   }
 
+  prove every link in 0..signals.size {
+    if has_dimmed_majority(network, evidence, link) {
+      wetness.is_dim_around(network.neighbors[link], signals)
+    }
+  } by {
+    signals_show_dimming(network, evidence, signals, link)
+  }
+
+  prove every link in 0..signals.size {
+    if has_faded(network, evidence, link) { signals[link] is :faded | :distrusted }
+  }
+
   verdicts =
     List.filled_by(evidence.size, link => wetness.verdict(link, network.neighbors, signals))
-  List.filled_by(evidence.size, link => conclude(network, link, evidence, signals, verdicts))
+  is_in_light_rain = wetness.find_light_rain(network.neighbors, signals)
+  List.filled_by(evidence.size, link => {
+    sky = wetness.sky(network.neighbors[link], signals, verdicts, is_in_light_rain[link])
+    conclude(network, link, evidence, verdicts[link], sky)
+  })
+}
+
+proof fn signals_show_dimming(
+  network: Network,
+  evidence: [Evidence],
+  signals: [Signal],
+  link: Int,
+) {
+  require signals.size == evidence.size
+  require every other in 0..signals.size {
+    can_vote(network, evidence, other) == wetness.votes_at(signals, other)
+  }
+
+  require every other in 0..signals.size {
+    is_dimmed(network, evidence, other) == (signals[other] is :dimmed | :faded | :distrusted)
+  }
+
+  claim if has_dimmed_majority(network, evidence, link) {
+    wetness.is_dim_around(network.neighbors[link], signals)
+  }
+
+  close = network.neighbors.get(link) else return
+  filter_same(
+    close.on_other_towers,
+    other => can_vote(network, evidence, other),
+    other => wetness.votes_at(signals, other),
+  )
+  filter_same(
+    close.on_own_towers,
+    other => can_vote(network, evidence, other),
+    other => wetness.votes_at(signals, other),
+  )
+  count_same(
+    close.on_other_towers.filter(other => can_vote(network, evidence, other)),
+    other => is_dimmed(network, evidence, other),
+    other => signals.get(other) is some(:dimmed | :faded),
+  )
+  count_same(
+    close.on_own_towers.filter(other => can_vote(network, evidence, other)),
+    other => is_dimmed(network, evidence, other),
+    other => signals.get(other) is some(:dimmed | :faded),
+  )
 }
 
 fn signal_of(network: Network, seen: Evidence) -> Signal {
@@ -152,17 +210,14 @@ fn conclude(
   network: Network,
   link: Size,
   evidence: [Evidence],
-  signals: [Signal],
-  verdicts: [Verdict],
+  verdict: Verdict,
+  sky: Sky,
 ) -> Finding {
   seen = evidence[link]
-  verdict = verdicts[link]
   neighbors = network.neighbors[link]
 
   var baseline = copy seen.baseline
-  if seen.level is some(level) {
-    baseline.learn(level, verdict, wetness.sky(neighbors, signals, verdicts), network.tuning)
-  }
+  if seen.level is some(level) { baseline.learn(level, verdict, sky, network.tuning) }
 
   nearby = neighbors.all().filter_map(other => evidence[other].temperature)
   Finding {

@@ -178,3 +178,16 @@ test "no rain that a link and most of its neighbors show is learned" (spells: Li
     expect town.dry_levels() == long_and_short(-50, -50)
   }
 }
+
+test "a knocked antenna's wait is paused by light rain, and restarted if its signal moves" {
+  (in_rain, after_the_wait) = each<(Level, Level)>((-58, -58), (-61.93, -50))
+  var town = Town.with_long_link()
+  town.hold(long_and_short(-58, -50), 4 * periods_per_hour)
+  town.hold(long_and_short(in_rain, -51.31), 24 * periods_per_hour)
+  town.hold(long_and_short(-58, -50), 2 * periods_per_hour - 1)
+  expect town.dry_levels() == long_and_short(-50, -50)
+  town.hold(long_and_short(-58, -50))
+  expect town.dry_levels() == long_and_short(after_the_wait, -50)
+  town.hold(long_and_short(-58, -50), 4 * periods_per_hour)
+  expect town.dry_levels() == long_and_short(-58, -50)
+}

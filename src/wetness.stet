@@ -4,12 +4,14 @@ import ./neighbors { Neighbors }
 
 // What a link's own signal did in one period.
 pub type Signal =
-  | silent    // It sent no report.
-  | clear     // It's at its dry level, or stronger.
-  | weakened  // It's below its dry level, but by no more than noise could explain.
-  | faded     // It's well below its dry level.
-  | steady    // It has no dry level that can be trusted, and is holding still.
-  | unsteady  // It has no dry level that can be trusted, and has moved or sunk.
+  | silent      // It sent no report.
+  | clear       // It's at its dry level, or stronger.
+  | weakened    // It's below its dry level, but by less than a third of a fade.
+  | dimmed      // It's lower than that, but by no more than noise could explain.
+  | faded       // It's well below its dry level.
+  | distrusted  // It's well below its dry level, and has been outvoted for too long.
+  | steady      // It has no dry level, and is holding still.
+  | unsteady    // It has no dry level, and has moved or sunk.
 
 pub type Verdict =
   | silent
@@ -23,10 +25,11 @@ pub type Verdict =
 pub type Sky =
   | clear
   | unseen  // None of them reported.
-  | mixed   // One or a few of them have faded.
-  | rainy   // Enough of them have faded or are unsteady.
+  | dim     // Most of them are dimmed, by light rain or by drift.
+  | mixed   // One or a few of them have faded, or the link is in light rain.
+  | rainy   // Enough of them have faded, or are distrusted or unsteady.
 
-fn Signal.has_dry_level(self) -> Bool { self is :clear | :weakened | :faded }
+fn Signal.has_dry_level(self) -> Bool { self is :clear | :weakened | :dimmed | :faded }
 
 // Links on a link's own towers only vote if nobody else can.
 fn voters(neighbors: Neighbors, can_vote: pure fn(Size) -> Bool) -> List<Size> {
@@ -87,29 +90,94 @@ pub fn verdict(link: Size, neighbors: [Neighbors], signals: [Signal]) -> Verdict
 
   match signals[link] {
     :silent => :silent
-    :steady | :unsteady => :settling
+    :distrusted | :steady | :unsteady => :settling
     :clear => :dry
-    :weakened => if is_amid_rain(link, neighbors, signals) { :wet } else { :dry }
+    :weakened | :dimmed => if is_amid_rain(link, neighbors, signals) { :wet } else { :dry }
     :faded if is_confirmed(link, neighbors, signals) => :wet
     :faded => if witnesses(neighbors[link], signals).is_empty() { :unwitnessed } else { :outvoted }
   }
 }
 
-pub fn sky(neighbors: Neighbors, signals: [Signal], verdicts: [Verdict]) -> Sky {
+pub spec fn votes_at(signals: [Signal], link: Int) -> Bool {
+  signals.get(link) is some(:clear | :weakened | :dimmed | :faded)
+}
+
+pub spec fn is_dim_around(neighbors: Neighbors, signals: [Signal]) -> Bool {
+  independent = neighbors.on_other_towers.filter(other => votes_at(signals, other))
+  on_own_towers = neighbors.on_own_towers.filter(other => votes_at(signals, other))
+  asked = if independent.size > 0 { independent } else { on_own_towers }
+  2 * asked.count(other => signals.get(other) is some(:dimmed | :faded)) > asked.size
+}
+
+fn are_mostly_dimmed(neighbors: Neighbors, signals: [Signal]) -> Bool {
+  claim result == is_dim_around(neighbors, signals)
+
+  asked = witnesses(neighbors, signals)
+  2 * asked.count(other => signals[other] is :dimmed | :faded) > asked.size
+}
+
+// Rain can fade a long link and only dim the short ones around it. This says, for each link,
+// whether it's a close neighbor of such a fade. If those drifted, they'd soon stop showing the
+// rain. A link needn't be among its own neighbors' nearest, so this starts from the one that faded.
+pub fn find_light_rain(neighbors: [Neighbors], signals: [Signal]) -> List<Bool> {
+  require neighbors.size == signals.size
+  claim result.size == signals.size
+  claim every link in 0..signals.size {
+    if signals[link] is :faded | :distrusted and is_dim_around(neighbors[link], signals) {
+      every other in neighbors[link].all() { result.get(other) == true }
+    }
+  }
+
+  var is_in_light_rain = List.filled(signals.size, false)
+  for link, signal in signals {
+    if signal is :faded | :distrusted and are_mostly_dimmed(neighbors[link], signals) {
+      for other in neighbors[link].all() { is_in_light_rain[other] = true }
+    }
+  }
+
+  is_in_light_rain
+}
+
+pub fn sky(
+  neighbors: Neighbors,
+  signals: [Signal],
+  verdicts: [Verdict],
+  is_in_light_rain: Bool,
+) -> Sky {
   claim if any other in neighbors.all() {
     signals.get(other) == :faded or verdicts.get(other) == :wet
   } {
     result is :mixed | :rainy
   }
 
-  asked = voters(neighbors, other => signals[other] is not :silent)
-  if is_quorum(asked.count(other => signals[other] is :faded | :unsteady), asked.size) {
-    return :rainy
+  claim if is_dim_around(neighbors, signals) { result is :dim | :mixed | :rainy }
+
+  // Either some of them can vote, and those are all dimmed, or they're all distrusted.
+  spec have_all_lost_signal = neighbors.all().size > 0 and every other in neighbors.all() {
+    signals.get(other) is some(:dimmed | :faded | :distrusted)
   }
 
+  claim if have_all_lost_signal { result is :dim | :mixed | :rainy }
+
+  asked = voters(neighbors, other => signals[other] is not :silent)
+  votes = asked.count(other => signals[other] is :faded | :distrusted | :unsteady)
+  if is_quorum(votes, asked.size) { return :rainy }
+  prove if have_all_lost_signal { asked.size > 0 }
+  prove if have_all_lost_signal {
+    any other in asked { votes_at(signals, other) }
+  }
+
+  prove if have_all_lost_signal {
+    any other in neighbors.all() { votes_at(signals, other) }
+  }
+
+  prove if have_all_lost_signal { is_dim_around(neighbors, signals) }
+
+  if is_in_light_rain { return :mixed }
   if neighbors.all().any(other => signals[other] is :faded or verdicts[other] is :wet) {
     return :mixed
   }
 
-  if asked.is_empty() { :unseen } else { :clear }
+  if asked.is_empty() { return :unseen }
+  if are_mostly_dimmed(neighbors, signals) { :dim } else { :clear }
 }

@@ -10,7 +10,7 @@ fn judge(signals: [Signal], on_one_tower: Size = 1) -> (Verdict, Sky) {
   })
 
   verdicts = List.filled_by(signals.size, link => verdict(link, neighbors, signals))
-  (verdicts[0], sky(neighbors[0], signals, verdicts))
+  (verdicts[0], sky(neighbors[0], signals, verdicts, find_light_rain(neighbors, signals)[0]))
 }
 
 test "a fade is rain if a third of the witnesses share it" {
@@ -21,7 +21,7 @@ test "a fade is rain if a third of the witnesses share it" {
 
 test "a neighbor with no report or no dry level is no witness" {
   expect judge([:faded, :faded, :silent, :steady, :steady]).0 == :wet
-  expect judge([:faded, :unsteady]) == (:unwitnessed, :rainy)
+  expect judge([:faded, each(Signal.unsteady, Signal.distrusted)]) == (:unwitnessed, :rainy)
   expect judge([:faded, :silent]) == (:unwitnessed, :unseen)
   expect judge([:faded]) == (:unwitnessed, :unseen)
 }
@@ -32,8 +32,32 @@ test "a fault in one tower isn't rain, unless there's nobody else to ask" {
 }
 
 test "a small loss is rain only where most of the neighbors are wet" {
-  expect judge([:weakened, :faded, :faded, :clear]).0 == :wet
-  expect judge([:weakened, :faded, :faded, :clear, :clear]).0 == :dry
-  expect judge([:weakened, :faded]).0 == :dry
+  small = each(Signal.weakened, Signal.dimmed)
+  expect judge([small, :faded, :faded, :clear]).0 == :wet
+  expect judge([small, :faded, :faded, :clear, :clear]).0 == :dry
+  expect judge([small, :faded]).0 == :dry
   expect judge([:clear, :faded, :faded]).0 == :dry
+}
+
+test "the sky is dim if more than half of the witnesses are dimmed" {
+  expect judge([:faded, :dimmed, :dimmed, :weakened]) == (:outvoted, :dim)
+  expect judge([:faded, :dimmed, :dimmed, :weakened, :clear]) == (:outvoted, :clear)
+  expect judge([:steady, :dimmed, :silent, :steady, :steady]) == (:settling, :dim)
+  expect judge([:distrusted, :distrusted, :dimmed, :dimmed, :clear, :clear]) == (:settling, :clear)
+  expect judge([:faded, :dimmed, :dimmed, :clear], on_one_tower: 3) == (:outvoted, :clear)
+  expect judge([:faded, :dimmed, :dimmed, :silent], on_one_tower: 3) == (:outvoted, :dim)
+}
+
+test "light rain covers the close neighbors of the link that faded, whoever their own are" {
+  neighbors = [
+    Neighbors { on_other_towers: [1], on_own_towers: [2] },
+    Neighbors {},
+    Neighbors {},
+    Neighbors { on_other_towers: [0] },
+  ]
+
+  fade = each(Signal.faded, Signal.distrusted)
+  expect find_light_rain(neighbors, [fade, :dimmed, :clear, :clear]) == [false, true, true, false]
+  expect not find_light_rain(neighbors, [fade, :weakened, :dimmed, :clear]).has(true)
+  expect not find_light_rain(neighbors, [:unsteady, :dimmed, :clear, :clear]).has(true)
 }
