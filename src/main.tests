@@ -165,6 +165,41 @@ test "LINKS shows what each link saw in the latest period" {
   })
 }
 
+test "finely measured reports are rounded, and their signatures cover what was sent" {
+  with_settled_links(() => {
+    _ = report_all("-50 6.125", "-47.300000000000004 8", "-50 2.005")
+    expect rows("LINKS") == [
+      "a,dry,-50.00,-50.00,0.00,good",
+      "b,dry,-47.30,-50.00,0.00,good",
+      "c,dry,-50.00,-50.00,0.00,doubtful",
+    ]
+
+    _ = report_all("-50 8", "-50 8", "-50 2.0051")
+    expect rows("LINKS")[2] == "c,dry,-50.00,-50.00,0.00,good"
+
+    datagram = signed_by("a", "a {time.format(Clock.now())} -47.3")
+    expect send_datagram("a", datagram.replace(" -47.3", " -47.300000000000004")) == ""
+  })
+}
+
+test "a report's ranges are checked after it's rounded" {
+  with_server(() => {
+    for values in ["-200.0000006", "-50 100.006", "nan"] {
+      expect report("a", Clock.now(), values) == ""
+    }
+
+    expect report("a", Clock.now(), "-200.0000004") == "ok"
+  })
+}
+
+test "a report may fill its datagram with decimals" {
+  with_server(() => {
+    now = Clock.now()
+    room = 256 - signed_by("a", "a {time.format(now)} -47. 6.125").size
+    expect report("a", now, "-47.{"3".repeat(room)} 6.125") == "ok"
+  })
+}
+
 test "a line that isn't a query closes the connection" {
   with_server(() => {
     reply = write_bytes("stranger", "LINKS\nHELLO\nLINKS\n", 1s)
