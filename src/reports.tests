@@ -38,3 +38,40 @@ test "any report can be written and read back" (
   text = "{link} {time.format(measured)} {level} {temperature?.text() else ""}"
   expect parse(text) == Report { link, measured, level, temperature }
 }
+
+type Digit = Int where 0 <= it <= 9
+type Count = Int where 0 <= it <= 150
+
+// The digits that a tower sends beyond those that are kept. Long runs of 0 or 9 come near a tie.
+data Tail { first: Digit, middle: Digit, repeats: Count, last: Digit }
+
+fn Tail.digits(self) -> Text { "{@first}{"{@middle}".repeat(@repeats)}{@last}" }
+
+// What `units` becomes when it's followed by this tail, and rounded with ties to even.
+fn Tail.round(self, units: Int) -> Int {
+  is_tie = @first == 5 and @digits().bytes[1..].all(c => c == '0')
+  moves = if is_tie { units % 2 != 0 } else { @first >= 5 }
+  if not moves { units } else if units < 0 { units - 1 } else { units + 1 }
+}
+
+// If there are `leading_zeros`, this writes the same number as 0.00123e5, and otherwise as it is.
+fn notate(plain: Str, leading_zeros: Count?) -> Text {
+  zeros = leading_zeros else return plain
+  sign = if plain.starts_with("-") { "-" } else { "" }
+  (whole, fraction) = plain.trim_prefix("-").cut('.')
+  "{sign}0.{"0".repeat(zeros)}{whole}{fraction else ""}e{whole.size + zeros}"
+}
+
+test "a number with any count of decimals is read as the nearest one that's kept" (
+  level: Level,
+  temperature: Celsius,
+  tail: Tail,
+  zeros: Count?,
+) {
+  dbm = notate("{level}{tail.digits()}", zeros)
+  celsius = notate("{temperature}{tail.digits()}", zeros)
+  expect parse("a 1970-01-01T00:00:00Z {dbm}")?.level
+    == Level.of(units.Decibels.units(tail.round(level.units)))
+  expect parse("a 1970-01-01T00:00:00Z -50 {celsius}")?.temperature
+    == Celsius.of(units.Degrees.units(tail.round(temperature.units)))
+}
