@@ -35,6 +35,7 @@
 5. What may have been snow is marked as doubtful, on the map and in every total that includes it.
 6. A report that was acknowledged counts exactly once, and a published map never changes.
 7. A knocked antenna among clear neighbors gets a new dry level.
+8. A correctly signed report from a known link is never ignored just for having too many decimals.
 
 ## Other rules
 - A link's level for a period is the mean of its reports, and its temperature is their lowest.

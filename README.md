@@ -44,7 +44,7 @@ So **a knocked antenna has to wait** while most of its voters are dimmed, or whi
 
 ## Reports
 
-A report is one datagram of up to 256 bytes: `NAME TIME DBM [CELSIUS] SIGNATURE`. Times are RFC 3339. A radio that varies its power should report what it would have received at a fixed power. The signature is an HMAC-SHA-256 under the link's own key, which is all that its tower needs to hold:
+A report is one datagram of up to 256 bytes: `NAME TIME DBM [CELSIUS] SIGNATURE`. Times are RFC 3339. A number may have as many decimals as fit. DBM is rounded to six places and CELSIUS to two, to the nearest with ties to even, and then they have to be from -200 to 50 and from -100 to 100. A radio that varies its power should report what it would have received at a fixed power. The signature covers the text as it was sent, before any rounding. It's an HMAC-SHA-256 under the link's own key, which is all that its tower needs to hold:
 
     hmac() { printf %s "$2" | openssl dgst -sha256 -hmac "$1" -r | cut -d' ' -f1; }
     key=$(hmac "$REPORT_SECRET" oulu-1)
@@ -80,4 +80,4 @@ The reply is `OK COUNT FROM UNTIL`, the column names, and COUNT lines. Cells are
 
 **Checked at run time.** A rate's type can't hold a negative number, and each cell's is checked as it's made. The store refuses a change that alters a published map or a wet link's dry level, or that adds a report to a closed period.
 
-**Only tested.** Everything else, including the sizes of the rates, the reconciling of crossing paths, signatures, the passing of results between the proved steps and out to clients, and that acknowledged reports survive crashes and count once. On the demo's shower the maps have 96% of the true rain, with a correlation of 0.97. It hasn't been tried on real links.
+**Only tested.** Everything else, including the sizes of the rates, the reconciling of crossing paths, signatures, the rounding of reports, the passing of results between the proved steps and out to clients, and that acknowledged reports survive crashes and count once. On the demo's shower the maps have 96% of the true rain, with a correlation of 0.97. It hasn't been tried on real links.

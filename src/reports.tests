@@ -14,6 +14,35 @@ test "a malformed or impossible report is refused" {
   expect parse("a 1970-01-01T00:01:00Z {ending}") is none
 }
 
+test "a number is rounded once, with ties to even, however it's written" {
+  (written, kept) = each<(Text, Celsius?)>(
+    ("6.125", 6.12),
+    ("6.135", 6.14),
+    ("-6.12500", -6.12),
+    ("2.00500000000000000000000000000001", 2.01),
+    ("2.01499999999999999999999999999999", 2.01),
+    ("9.995", 10),
+    ("-.005", 0),
+    ("+.0051", 0.01),
+    ("0.0009", 0),
+    ("5.551115123125783e-17", 0),
+    ("6125E-3", 6.12),
+    ("1e-999", 0),
+    ("100.005", 100),
+    ("100.0051", none),
+    ("99999999999999999999.999", none),
+    ("1.234e999", none),
+    ("6.125x", none),
+    ("6.1.25", none),
+  )
+
+  expect units.read_celsius(written) == kept
+}
+
+test "a time may have any count of decimals too" {
+  expect report("a 1970-01-01T00:01:00.{"0".repeat(100)}1Z -47").measured == Moment.from_seconds(60)
+}
+
 test "a tally keeps the mean level and the lowest temperature, and counts each slot once" {
   var tally = Tally(0, report("a 1970-01-01T00:00:00Z -40"))
   expect tally.add(2, report("a 1970-01-01T00:00:10Z -41 1.5"))

@@ -1,4 +1,5 @@
 // The quantities that the collector works with. All are exact decimals.
+import decimal
 
 pub type Decibels = Decimal(6)
 
@@ -22,6 +23,22 @@ pub type LinkName = Text
   where 1 <= it.size <= 64 and it.bytes.all(c => name_bytes.has(c)),
     "must be 1 to 64 letters, digits, dots, hyphens or underscores"
 
-pub fn read_level(text: Str) -> Level? { Level.of(try Decibels.read(text)) }
+// Reads a number with any count of decimals, and rounds it to the nearest D, with ties to even.
+// Going through a float would round twice.
+fn read_rounded<D: Decimal>(text: Str) -> D? {
+  written = try decimal.split(text)
+  (digits, scale) = written.significant()
+  extra_places = -scale - D.places
+  if extra_places <= 0 { return D.read(text) }
+  if extra_places > digits.size { return D.units(0) }
 
-pub fn read_celsius(text: Str) -> Celsius? { Celsius.of(try Degrees.read(text)) }
+  // Past the first extra digit, all that matters is whether there are more, which break a tie.
+  sign = if written.is_negative { "-" } else { "" }
+  leading = digits.first_bytes(digits.size - extra_places + 1)
+  tie_breaker = if extra_places > 1 { 1 } else { 0 }
+  D.units(try "{sign}{leading}{tie_breaker}".to_int()).div(100, :half_even)
+}
+
+pub fn read_level(text: Str) -> Level? { Level.of(try read_rounded<Decibels>(text)) }
+
+pub fn read_celsius(text: Str) -> Celsius? { Celsius.of(try read_rounded<Degrees>(text)) }
