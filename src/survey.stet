@@ -190,16 +190,6 @@ proof fn signals_show_dimming(
     other => can_vote(network, evidence, other),
     other => wetness.votes_at(signals, other),
   )
-  count_same(
-    close.on_other_towers.filter(other => can_vote(network, evidence, other)),
-    other => is_dimmed(network, evidence, other),
-    other => signals.get(other) is some(:dimmed | :faded),
-  )
-  count_same(
-    close.on_own_towers.filter(other => can_vote(network, evidence, other)),
-    other => is_dimmed(network, evidence, other),
-    other => signals.get(other) is some(:dimmed | :faded),
-  )
 }
 
 fn signal_of(network: Network, seen: Evidence) -> Signal {

@@ -162,10 +162,6 @@ pub fn sky(
   asked = voters(neighbors, other => signals[other] is not :silent)
   votes = asked.count(other => signals[other] is :faded | :distrusted | :unsteady)
   if is_quorum(votes, asked.size) { return :rainy }
-  prove if have_all_lost_signal { asked.size > 0 }
-  prove if have_all_lost_signal {
-    any other in asked { votes_at(signals, other) }
-  }
 
   prove if have_all_lost_signal {
     any other in neighbors.all() { votes_at(signals, other) }
