@@ -30,7 +30,7 @@ pub Baseline is store.Row
 
 pub fn Baseline.new() -> Baseline { Baseline {} }
 
-// Whether the link has faded alone for so long that it's taken to be faulty.
+// Whether the link has faded alone for so long that it's taken to be faulty. Only claims use this.
 pub spec fn Baseline.has_lost_trust(self, tuning: Tuning) -> Bool {
   @outvoted_periods >= tuning.outvoted_periods
 }

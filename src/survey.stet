@@ -160,6 +160,7 @@ pub fn judge(network: Network, evidence: [Evidence]) -> List<Finding> {
   })
 }
 
+// The signals give the same voters as the reports do, and so the same majority.
 proof fn signals_show_dimming(
   network: Network,
   evidence: [Evidence],

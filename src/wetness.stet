@@ -98,10 +98,12 @@ pub fn verdict(link: Size, neighbors: [Neighbors], signals: [Signal]) -> Verdict
   }
 }
 
+// Whether the link at this position may be a witness.
 pub spec fn votes_at(signals: [Signal], link: Int) -> Bool {
   signals.get(link) is some(:clear | :weakened | :dimmed | :faded)
 }
 
+// Whether more than half of the witnesses have lost a third of a fade or more.
 pub spec fn is_dim_around(neighbors: Neighbors, signals: [Signal]) -> Bool {
   independent = neighbors.on_other_towers.filter(other => votes_at(signals, other))
   on_own_towers = neighbors.on_own_towers.filter(other => votes_at(signals, other))
