@@ -115,8 +115,24 @@ pub fn Segment.is_near(self, point: Point, reach: Reach) -> Bool {
 // Antennas that are this close together are taken to be on one tower.
 const tower_width = 50
 
+spec fn are_on_one_tower(a: Point, b: Point) -> Bool {
+  (a.x - b.x) * (a.x - b.x) + (a.y - b.y) * (a.y - b.y) <= 50 * 50
+}
+
+spec fn Segment.ends_at(self, antenna: Point) -> Bool {
+  are_on_one_tower(antenna, @from) or are_on_one_tower(antenna, @to)
+}
+
+// Whether both ends of this path are on the other's towers, as they are for the return direction.
+pub spec fn Segment.is_on_towers_of(self, other: Segment) -> Bool {
+  other.ends_at(@from) and other.ends_at(@to)
+}
+
 // Counts the ends of this path that are on one of the other's towers.
 pub fn Segment.shared_towers(self, other: Segment) -> Size {
+  claim (result == 0) == not (other.ends_at(@from) or other.ends_at(@to))
+  claim (result >= 2) == @is_on_towers_of(other)
+
   [@from, @to].count(
     end => end.is_within(tower_width, other.from) or end.is_within(tower_width, other.to)
   )

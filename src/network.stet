@@ -70,6 +70,22 @@ pub type Network {
   pub readonly neighbors: List<Neighbors>,  // for each link
   positions: Map<LinkName, Size>,
 }
+  claim @neighbors.size == @links.size
+
+  // No link is its own neighbor, or its return direction's.
+  claim every link in 0..@links.size {
+    every other in @neighbors[link].on_other_towers + @neighbors[link].on_own_towers {
+      other < @links.size and are_separate(@links, link, other)
+    }
+  }
+
+// Whether these are two different links, and the first isn't between the second's two towers.
+pub spec fn are_separate(links: [Link], link: Int, other: Int) -> Bool {
+  link != other
+    and links.get(link) is some(own)
+    and links.get(other) is some(another)
+    and not own.path().is_on_towers_of(another.path())
+}
 
 pub type Mistake =
   | too_many_links

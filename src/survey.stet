@@ -1,7 +1,7 @@
 // Works out what every link saw in one period, from all of their reports.
 import ./baseline { Baseline }
 import ./field { Reading }
-import ./network { Link, Network }
+import ./network { Link, Network, are_separate }
 import ./rainfall
 import ./units { Celsius, Level, LinkRate }
 import ./wetness { Signal, Sky, Verdict }
@@ -30,10 +30,11 @@ spec fn has_faded(network: Network, evidence: [Evidence], link: Int) -> Bool {
     and dry_level - level >= network.tuning.fade
 }
 
+// The link itself doesn't count, and nor does its return direction.
 spec fn has_faded_neighbor(network: Network, evidence: [Evidence], link: Int) -> Bool {
   network.neighbors.get(link) is some(neighbors)
     and any other in neighbors.on_other_towers + neighbors.on_own_towers {
-      has_faded(network, evidence, other)
+      has_faded(network, evidence, other) and are_separate(network.links, link, other)
     }
 }
 
