@@ -28,7 +28,11 @@ pub fn Segment.point_at(self, part: Int, whole: Int) -> Point {
   }
 }
 
-pub fn Segment.middle(self) -> Point { @point_at(1, 2) }
+pub fn Segment.middle(self) -> Point {
+  claim -1 <= 2 * result.x - (@from.x + @to.x) <= 1 and -1 <= 2 * result.y - (@from.y + @to.y) <= 1
+
+  @point_at(1, 2)
+}
 
 // Where this path comes nearest to `point`, as a part out of a whole, for `point_at`.
 pub fn Segment.nearest_fraction(self, point: Point) -> (Int, Int) {

@@ -119,6 +119,12 @@ fn check_path(link: Link, grid: Grid) fails Mistake {
 }
 
 pub fn Network.new(take description: Description) -> Network fails Mistake {
+  claim if succeeds {
+    identical(result.links, description.links)
+      and result.neighbors
+        == neighbors.find(description.links.map(link => link.path()), description.neighbor_meters)
+  }
+
   if description.links.size > max_links { fail :too_many_links }
   if description.grid.size() > max_cells { fail :too_many_cells }
   if description.reach_meters < description.grid.cell_meters { fail :short_reach }

@@ -1,3 +1,4 @@
+import ./geometry { Meters }
 import ./samples { link, network_of, path }
 
 test "a network that makes no sense is refused" {
@@ -20,4 +21,41 @@ test "a network that makes no sense is refused" {
     grid: wide,
     links: [link("a", path(0, 0, 100_001, 0))],
   }) fails :bad_length("a")
+}
+
+test "every setting takes effect, and a wait is rounded up to whole periods" {
+  network = Network(Description {
+    grid: samples.grid,
+    links: [0, 700, 1401].map(y => link("link-{y}", path(0, Meters(y), 1000, Meters(y)))),
+    period_seconds: 600,
+    grace_seconds: 7,
+    neighbor_meters: 700,
+    reach_meters: 1234,
+    fade_db: 2.5,
+    settle_seconds: 3001,
+    outvoted_seconds: 601,
+    snow_celsius: -1,
+    keep_days: 3,
+  })
+
+  expect network.schedule == Schedule { period_seconds: 600, grace: 7s }
+  expect network.tuning == Tuning { fade: 2.5, drift: 0.01, settle_periods: 6, outvoted_periods: 2 }
+  expect network.neighbors.map(close => close.all()) == [[1], [0], []]
+  expect network.reach == 1234 and network.snow_celsius == -1 and network.keep_maps_for == 72h
+}
+
+test "the defaults are the ones in README.md" {
+  expect network_of([]).keep_maps_for is none
+  expect Description { grid: samples.grid, links: [] } == Description {
+    grid: samples.grid,
+    links: [],
+    period_seconds: 300,
+    grace_seconds: 30,
+    neighbor_meters: 15_000,
+    reach_meters: 5000,
+    fade_db: 1.5,
+    settle_seconds: 21_600,
+    outvoted_seconds: 3600,
+    snow_celsius: 2,
+  }
 }

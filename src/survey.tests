@@ -87,6 +87,18 @@ test "a knocked antenna adds nothing to the next rain, and gets a new dry level"
   expect town.rates() == [3, 3, 3, 3, 3]
 }
 
+test "a link and its return direction that fade together make no rain" {
+  (there, back) = (link("there", path(0, 0, 10_000, 0)), link("back", path(10_030, 40, 0, 50)))
+  var alone = Town.of([there, back])
+  var watched = Town.of([there, back, link("other", path(0, 1000, 10_000, 1000))])
+  alone.hold([-50; 2], 6 * periods_per_hour)
+  watched.hold([-50; 3], 6 * periods_per_hour)
+
+  alone.hold([-60, -60])
+  watched.hold([-60, -60, -51])
+  expect alone.rates() == [none, none] and watched.rates() == [none, none, 0]
+}
+
 type Noise = units.Decibels where -0.7 <= it <= 0.7
 
 test "whatever one link does, it alone makes no rain" (steps: List<(Level, Noise, u8)>) {
