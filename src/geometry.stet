@@ -1,6 +1,8 @@
 // Places on a flat map, in whole meters east (x) and north (y), as in Finland's ETRS-TM35FIN.
 import json { Json }
 
+part proofs/geometry
+
 pub type Meters = Int where -200_000_000 <= it <= 200_000_000
 
 pub data Point is Json { x: Meters, y: Meters }
@@ -72,25 +74,24 @@ spec fn passes_near(path: Segment, point: Point, reach: Int, part: Int, whole: I
   0 <= part <= whole and whole > 0 and east * east + north * north <= reach * reach * whole * whole
 }
 
-// The point (x, y) is within reach of its projection on the line along (dx, dy), if its offset is.
-proof fn foot_of_perpendicular(x: Int, y: Int, dx: Int, dy: Int, reach: Int) {
-  spec whole = dx * dx + dy * dy
-  spec part = x * dx + y * dy
-  spec offset = y * dx - x * dy
-  spec east = x * whole - dx * part
-  spec north = y * whole - dy * part
-  claim if offset * offset <= reach * reach * whole {
-    east * east + north * north <= reach * reach * whole * whole
-  }
-
-  // This is Lagrange's identity.
-  prove east * east + north * north == offset * offset * whole
-}
-
 // Whether any part of this path is within `reach` of `point`. Nothing is rounded.
 pub fn Segment.is_near(self, point: Point, reach: Reach) -> Bool {
   claim if result {
     any part: Int, whole: Int { passes_near(self, point, reach, part, whole) }
+  }
+
+  claim every part: Int, whole: Int {
+    if passes_near(self, point, reach, part, whole) { result }
+  } by {
+    none_is_nearer(
+      point.x - @from.x,
+      point.y - @from.y,
+      @to.x - @from.x,
+      @to.y - @from.y,
+      reach,
+      part,
+      whole,
+    )
   }
 
   if not @spans_x(point.x, reach) or not @spans_y(point.y, reach) { return false }
