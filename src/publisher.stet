@@ -2,11 +2,10 @@
 import cores
 import tasks
 import server/rules
+import ./assessment { assess }
 import ./network { Network }
 import ./periods { Period }
-import ./rain_map
-import ./state { database }
-import ./survey
+import ./state { State, database }
 
 const retry_delay = 5s
 
@@ -46,12 +45,25 @@ fn remove_expired_map(network: Network) -> Bool {
 // The period is sealed first, so that no report can be acknowledged and then left out. Its reports
 // stay until the second change, so after a crash it's simply done again.
 fn publish(network: Network, period: Period) {
+  // What's saved for a period was worked out from that period's reports.
+  claim before assess(_, given) {
+    any State.evidence(_, _, read_period) returned evidence {
+      read_period == period and given == evidence
+    }
+  }
+
+  claim before State.publish(_, _, saved_period, findings, map) {
+    saved_period == period and any assess(_, _) returned assessed {
+      findings == assessed.findings and map == assessed.map
+    }
+  }
+
   database.change(rules.no_caller(), (state, _) => state.seal(period))
 
   evidence = database.state().evidence(network, period)
-  findings = cores.compute(() => survey.judge(network, evidence)) else fail NoAnswer {}
-  readings = survey.readings(network, findings)
-  map = cores.compute(() => rain_map.draw(network.grid, network.reach, readings))
-    else fail NoAnswer {}
-  database.change(rules.no_caller(), (state, _) => state.publish(network, period, findings, map))
+  assessed = cores.compute(() => assess(network, evidence)) else fail NoAnswer {}
+  database.change(
+    rules.no_caller(),
+    (state, _) => state.publish(network, period, assessed.findings, assessed.map),
+  )
 }

@@ -6,7 +6,7 @@ import ./units { Rate }
 pub type Cell = unknown | known(rate: Rate, is_doubtful: Bool)
 
 // Whether a cell says no more and no less than the links within reach of its center allow.
-spec fn is_honest(cell: Cell, center: Point, reach: Reach, readings: [Reading]) -> Bool {
+pub spec fn is_honest(cell: Cell, center: Point, reach: Reach, readings: [Reading]) -> Bool {
   is_covered = any reading in readings { reading.path.is_near(center, reach) }
   has_rain = any reading in readings { reading.path.is_near(center, reach) and reading.rate > 0 }
   has_snow = any reading in readings { reading.path.is_near(center, reach) and reading.is_doubtful }

@@ -23,7 +23,7 @@ pub fn unheard() -> Finding {
 }
 
 // Whether a link's report is well below its dry level. The claims use this, and the code doesn't.
-spec fn has_faded(network: Network, evidence: [Evidence], link: Int) -> Bool {
+pub spec fn has_faded(network: Network, evidence: [Evidence], link: Int) -> Bool {
   evidence.get(link) is some(seen)
     and seen.level is some(level)
     and seen.baseline.dry_level is some(dry_level)
@@ -233,8 +233,33 @@ fn rate_of(link: Link, seen: Evidence, verdict: Verdict) -> LinkRate? {
   }
 }
 
+// Whether a reading has this link's own path, rate and doubt.
+spec fn is_reading_of(reading: Reading, link: Link, finding: Finding) -> Bool {
+  reading.path.from == link.from
+    and reading.path.to == link.to
+    and finding.rate == reading.rate
+    and reading.is_doubtful == finding.is_doubtful
+}
+
+// Whether each link that has a rate gave one reading, and nothing else did.
+pub spec fn are_readings_of(found: [Reading], network: Network, findings: [Finding]) -> Bool {
+  findings.size == network.links.size
+    and found.size == findings.count(finding => finding.rate is not none)
+    and every link in 0..findings.size {
+      if findings[link].rate is not none {
+        any reading in found { is_reading_of(reading, network.links[link], findings[link]) }
+      }
+    }
+    and every reading in found {
+      any link in 0..findings.size { is_reading_of(reading, network.links[link], findings[link]) }
+    }
+}
+
 // The links that go on the map.
 pub fn readings(network: Network, findings: [Finding]) -> List<Reading> {
+  require findings.size == network.links.size
+  claim are_readings_of(result, network, findings)
+
   var found = List<Reading>()
   for link, finding in findings {
     rate = finding.rate else continue

@@ -1,0 +1,122 @@
+// Takes one period from its reports to its map. The claims here join those of the steps between.
+import ./field { Reading }
+import ./geometry { Point }
+import ./network { Network, are_separate }
+import ./rain_map { Cell }
+import ./survey { Evidence, Finding }
+
+// `findings` has an item for each link, and `map` has the grid's rows, from south to north.
+pub data Assessment { findings: List<Finding>, map: List<List<Cell>> }
+
+// Whether this link is on the map, and its path passes within reach of `center`.
+spec fn covers(network: Network, findings: [Finding], link: Int, center: Point) -> Bool {
+  findings.get(link)?.rate is not none
+    and network.links.get(link) is some(found)
+    and found.path().is_near(center, network.reach)
+}
+
+// Whether a cell says no more and no less than the findings of the links that cover it allow.
+spec fn is_honest(cell: Cell, center: Point, network: Network, findings: [Finding]) -> Bool {
+  is_covered = any link in 0..findings.size { covers(network, findings, link, center) }
+  has_rain = any link in 0..findings.size {
+    covers(network, findings, link, center) and (findings[link].rate else 0) > 0
+  }
+
+  has_snow = any link in 0..findings.size {
+    covers(network, findings, link, center) and findings[link].is_doubtful
+  }
+
+  match cell {
+    :unknown => not is_covered
+    :known(rate, is_doubtful) => is_covered and (rate == 0 or has_rain) and is_doubtful == has_snow
+  }
+}
+
+spec fn shows_findings(map: [List<Cell>], network: Network, findings: [Finding]) -> Bool {
+  grid = network.grid
+  map.size == grid.rows and every row in 0..grid.rows {
+    map[row].size == grid.columns and every column in 0..grid.columns {
+      is_honest(map[row][column], grid.center(row, column), network, findings)
+    }
+  }
+}
+
+// Whether every fade is between the same two towers, as one link's and its return direction's are.
+spec fn is_one_hop_faded_at_most(network: Network, evidence: [Evidence]) -> Bool {
+  every link in 0..evidence.size {
+    every other in 0..evidence.size {
+      if survey.has_faded(network, evidence, link) and survey.has_faded(network, evidence, other) {
+        not are_separate(network.links, link, other)
+      }
+    }
+  }
+}
+
+// `evidence` has an item for each of the network's links.
+pub fn assess(network: Network, evidence: [Evidence]) -> Assessment {
+  require evidence.size == network.links.size
+  spec grid = network.grid
+  claim result.findings == survey.judge(network, evidence)
+  claim shows_findings(result.map, network, result.findings)
+
+  // **No lone storms.** However deeply one hop fades, there's no rain anywhere on the map.
+  claim if is_one_hop_faded_at_most(network, evidence) {
+    every row in 0..grid.rows {
+      every column in 0..grid.columns { result.map[row][column] is :unknown | :known(0, _) }
+    }
+  }
+
+  findings = survey.judge(network, evidence)
+  prove if is_one_hop_faded_at_most(network, evidence) {
+    every finding in findings { (finding.rate else 0) == 0 }
+  }
+
+  Assessment { findings, map: map_of(network, findings) }
+}
+
+fn map_of(network: Network, findings: [Finding]) -> List<List<Cell>> {
+  require findings.size == network.links.size
+  claim shows_findings(result, network, findings)
+
+  readings = survey.readings(network, findings)
+  prove every cell: Cell, center: Point {
+    if rain_map.is_honest(cell, center, network.reach, readings) {
+      is_honest(cell, center, network, findings)
+    }
+  } by {
+    readings_are_findings(cell, center, network, findings, readings)
+  }
+
+  rain_map.draw(network.grid, network.reach, readings)
+}
+
+proof fn readings_are_findings(
+  cell: Cell,
+  center: Point,
+  network: Network,
+  findings: [Finding],
+  readings: [Reading],
+) {
+  require survey.are_readings_of(readings, network, findings)
+  require rain_map.is_honest(cell, center, network.reach, readings)
+  claim is_honest(cell, center, network, findings)
+
+  prove every reading in readings {
+    if reading.path.is_near(center, network.reach) {
+      any link in 0..findings.size {
+        covers(network, findings, link, center)
+          and findings[link].rate == reading.rate
+          and findings[link].is_doubtful == reading.is_doubtful
+      }
+    }
+  }
+
+  prove every link in 0..findings.size {
+    if covers(network, findings, link, center) {
+      any reading in readings {
+        reading.path.is_near(center, network.reach)
+          and reading.is_doubtful == findings[link].is_doubtful
+      }
+    }
+  }
+}
