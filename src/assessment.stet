@@ -66,6 +66,19 @@ pub fn assess(network: Network, evidence: [Evidence]) -> Assessment {
     }
   }
 
+  // **Snow is doubtful,** in every cell within reach of a link on the map that reported the cold.
+  claim every link in 0..evidence.size {
+    if evidence[link].temperature is some(temperature) and temperature <= network.snow_celsius {
+      every row in 0..grid.rows {
+        every column in 0..grid.columns {
+          if covers(network, result.findings, link, grid.center(row, column)) {
+            result.map[row][column] is :known(_, true)
+          }
+        }
+      }
+    }
+  }
+
   findings = survey.judge(network, evidence)
   prove if is_one_hop_faded_at_most(network, evidence) {
     every finding in findings { (finding.rate else 0) == 0 }

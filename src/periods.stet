@@ -39,3 +39,8 @@ test "a period includes its first moment, and stays open until its grace has pas
   expect schedule.next_closing(period + 329s) == period + 330s
   expect schedule.next_closing(period + 330s) == period + 630s
 }
+
+test "a link's clock may be a minute ahead, and no more" {
+  now = Moment.from_seconds(600)
+  expect not is_too_early(now + 60s, now) and is_too_early(now + 60s + 1us, now)
+}

@@ -41,7 +41,31 @@ pub type Tally {
 
 pub Tally is store.Row
 
+// Whether this is the tally from `before` with just this report added.
+pub spec fn Tally.has_added(self, before: Tally?, slot: Slot, report: Report) -> Bool {
+  earlier = before
+    else return @slots == [slot] and @level_sum == report.level and @coldest == report.temperature
+
+  @slots == earlier.slots + [slot]
+    and @level_sum == earlier.level_sum + report.level
+    and (@coldest == earlier.coldest or @coldest == report.temperature)
+    and is_as_cold(@coldest, earlier.coldest)
+    and is_as_cold(@coldest, report.temperature)
+}
+
+spec fn is_as_cold(kept: Celsius?, reported: Celsius?) -> Bool {
+  temperature = reported else return true
+  kept is some(coldest) and coldest <= temperature
+}
+
+// Whether `level` is the mean of the reports, to the nearest millionth of a decibel.
+pub spec fn Tally.has_mean(self, level: Level) -> Bool {
+  -@slots.size <= 2 * (level.units * @slots.size - @level_sum.units) <= @slots.size
+}
+
 pub fn Tally.new(slot: Slot, report: Report) -> Tally {
+  claim result.has_added(none, slot, report)
+
   Tally { slots: [slot], level_sum: report.level, coldest: report.temperature }
 }
 
@@ -50,6 +74,7 @@ pub fn Tally.add(edit self, slot: Slot, report: Report) -> Bool {
   claim result == not (old @slots).has(slot)
   claim @slots.has(slot)
   claim if not result { identical(self, old self) }
+  claim if result { @has_added(old self, slot, report) }
 
   if @slots.has(slot) { return false }
   @slots.push(slot)
@@ -61,4 +86,8 @@ pub fn Tally.add(edit self, slot: Slot, report: Report) -> Bool {
   true
 }
 
-pub fn Tally.mean_level(self) -> Level { @level_sum.div(@slots.size, :half_even) }
+pub fn Tally.mean_level(self) -> Level {
+  claim @has_mean(result)
+
+  @level_sum.div(@slots.size, :half_even)
+}

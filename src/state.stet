@@ -64,6 +64,27 @@ pub fn State.adopt_layout(edit self, network: Network) -> Bool {
 pub type Receipt = ok | repeat | late | early
 
 pub fn State.record(edit self, schedule: Schedule, report: Report, now: Moment) -> Receipt {
+  spec key = (schedule.period_of(report.measured), report.link)
+  spec own_slot = reports.slot_of(schedule, report.measured)
+  spec before = (old @tallies).row(key)
+  spec is_open = not periods.is_too_early(report.measured, now)
+    and not schedule.is_over(key.0, now)
+    and not (old self).is_sealed(key.0)
+  spec is_repeat = before is some(earlier) and earlier.slots.has(own_slot)
+
+  // A report for an open period is taken, unless its slot already has one.
+  claim (result is :ok) == (is_open and not is_repeat)
+  claim (result is :repeat) == (is_open and is_repeat)
+
+  // If it's taken it counts once, for its own link and period. Otherwise it doesn't count at all.
+  claim if result is :ok {
+    @tallies.row(key) is some(after) and after.has_added(before, own_slot, report)
+  } else {
+    @tallies.row(key) == before
+  }
+
+  claim @tallies.differs_only_at(old @tallies, key)
+
   period = schedule.period_of(report.measured)
   if periods.is_too_early(report.measured, now) { return :early }
   if schedule.is_over(period, now) or @is_sealed(period) { return :late }
@@ -106,6 +127,18 @@ pub fn State.finding(self, link: Link, period: Period) -> Finding {
 }
 
 pub fn State.evidence(self, network: Network, period: Period) -> List<Evidence> {
+  claim result.size == network.links.size
+
+  // Each link is judged by its own baseline, and by its own reports in that period.
+  claim every position, link in network.links {
+    seen = result[position]
+    seen.baseline == @finding(link, period).baseline and match @tallies.row((period, link.name)) {
+      none => seen.level is none and seen.temperature is none
+      some(tally) =>
+        seen.level is some(level) and tally.has_mean(level) and seen.temperature == tally.coldest
+    }
+  }
+
   network.links.map(link => {
     tally = @tallies.get((period, link.name))
     Evidence {

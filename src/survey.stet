@@ -75,6 +75,16 @@ spec fn has_learned_nothing(before: Baseline, after: Baseline) -> Bool {
   after.dry_level == before.dry_level and after.is_no_nearer_settling(before)
 }
 
+// Whether a link is cold, or has no thermometer and can't borrow warmth from its close neighbors.
+pub spec fn may_have_snow(network: Network, evidence: [Evidence], link: Int) -> Bool {
+  if evidence.get(link)?.temperature is some(own) { return own <= network.snow_celsius }
+  close = network.neighbors.get(link) else return true
+  others = close.on_other_towers + close.on_own_towers
+  (every other in others { evidence.get(other)?.temperature is none }) or any other in others {
+    evidence.get(other)?.temperature is some(nearby) and nearby <= network.snow_celsius
+  }
+}
+
 // `evidence` and the result have an item for each of the network's links.
 pub fn judge(network: Network, evidence: [Evidence]) -> List<Finding> {
   require evidence.size == network.links.size
@@ -130,6 +140,11 @@ pub fn judge(network: Network, evidence: [Evidence]) -> List<Finding> {
         and every other in network.neighbors[link].all() { is_dimmed(network, evidence, other) } {
       has_learned_nothing(evidence[link].baseline, result[link].baseline)
     }
+  }
+
+  // **Snow is doubtful,** whatever the verdict, and nothing else is.
+  claim every link in 0..result.size {
+    result[link].is_doubtful == may_have_snow(network, evidence, link)
   }
 
   signals = evidence.map(seen => signal_of(network, seen))
@@ -205,6 +220,8 @@ fn conclude(
   verdict: Verdict,
   sky: Sky,
 ) -> Finding {
+  claim result.is_doubtful == may_have_snow(network, evidence, link)
+
   seen = evidence[link]
   neighbors = network.neighbors[link]
 
