@@ -56,5 +56,7 @@
   that, because dry links cover the rest of a path, is dropped.
 - A link with no thermometer takes its coldest close neighbor's temperature. A cold link is doubtful
   even when it reads dry, since dry snow hardly weakens a signal.
+- A doubtful link is left out when the rates of cells that aren't doubtful are worked out, so its
+  snow can't reach them along a path that it crosses. Doubtful cells are drawn from all the links.
 - A period in which no link reported has no map, and is unknown in totals, as is a removed one.
 - `keep_days` counts back from the latest map, and not from the clock.

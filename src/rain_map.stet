@@ -16,6 +16,27 @@ pub spec fn is_honest(cell: Cell, center: Point, reach: Reach, readings: [Readin
   }
 }
 
+// Reconciling carries a link's loss along the paths that it crosses, to cells beyond its own reach.
+// So a cell that isn't doubtful is drawn from a field that leaves out the doubtful links.
+data Fields { without_snow: Field, with_snow: Field? }
+
+// Whether a cell is doubtful, or else has the rate that it would have with only the `warm` links.
+spec fn owes_nothing_to_snow(
+  cell: Cell,
+  center: Point,
+  reach: Reach,
+  without_snow: Field,
+  warm: [Reading],
+) -> Bool {
+  :known(rate, false) = cell else return true
+  rate == rate_at(
+    without_snow,
+    center,
+    reach,
+    warm.filter(reading => reading.path.is_near(center, reach)),
+  )
+}
+
 // Returns the grid's rows, from south to north.
 pub fn draw(grid: Grid, reach: Reach, readings: [Reading]) -> List<List<Cell>> {
   claim result.size == grid.rows
@@ -25,39 +46,96 @@ pub fn draw(grid: Grid, reach: Reach, readings: [Reading]) -> List<List<Cell>> {
     }
   }
 
-  reconciled = field.reconcile(grid, readings)
-  List.filled_by(grid.rows, row => draw_row(reconciled, grid, row, reach, readings))
+  // What may have been snow makes no difference to a cell that isn't marked as doubtful.
+  claim every row in 0..grid.rows {
+    every column in 0..grid.columns {
+      warm = readings.filter(reading => not reading.is_doubtful)
+      owes_nothing_to_snow(
+        result[row][column],
+        grid.center(row, column),
+        reach,
+        field.reconcile(grid, warm),
+        warm,
+      )
+    }
+  }
+
+  warm = readings.filter(reading => not reading.is_doubtful)
+  fields = Fields {
+    without_snow: field.reconcile(grid, warm),
+    with_snow: if warm.size < readings.size { field.reconcile(grid, readings) } else { none },
+  }
+
+  List.filled_by(grid.rows, row => draw_row(fields, grid, row, reach, readings))
 }
 
 fn draw_row(
-  reconciled: Field,
+  fields: Fields,
   grid: Grid,
   row: Size,
   reach: Reach,
   readings: [Reading],
 ) -> List<Cell> {
   require row < grid.rows
+  spec warm = readings.filter(reading => not reading.is_doubtful)
   claim result.size == grid.columns
   claim every column in 0..grid.columns {
     is_honest(result[column], grid.center(row, column), reach, readings)
+  } by {
+    // This only makes the proof quicker.
+    row_has_all_near_links(result[column], readings, grid.center(row, column), reach)
+  }
+
+  claim every column in 0..grid.columns {
+    owes_nothing_to_snow(result[column], grid.center(row, column), reach, fields.without_snow, warm)
+  } by {
+    near_links_are_warm(readings, grid.center(row, column), reach)
   }
 
   y = grid.center(row, 0).y
   candidates = readings.filter(reading => reading.path.spans_y(y, reach))
   List.filled_by(
     grid.columns,
-    column => draw_cell(reconciled, grid.center(row, column), reach, candidates),
+    column => draw_cell(fields, grid.center(row, column), reach, candidates),
   )
 }
 
-fn draw_cell(reconciled: Field, center: Point, reach: Reach, readings: [Reading]) -> Cell {
+proof fn row_has_all_near_links(cell: Cell, readings: [Reading], center: Point, reach: Reach) {
+  spec candidates = readings.filter(reading => reading.path.spans_y(center.y, reach))
+  claim if is_honest(cell, center, reach, candidates) { is_honest(cell, center, reach, readings) }
+}
+
+proof fn near_links_are_warm(readings: [Reading], center: Point, reach: Reach) {
+  spec candidates = readings.filter(reading => reading.path.spans_y(center.y, reach))
+  spec warm = readings.filter(reading => not reading.is_doubtful)
+  claim if every reading in readings {
+    not (reading.path.is_near(center, reach) and reading.is_doubtful)
+  } {
+    candidates.filter(reading => reading.path.is_near(center, reach))
+      == warm.filter(reading => reading.path.is_near(center, reach))
+  }
+}
+
+fn draw_cell(fields: Fields, center: Point, reach: Reach, readings: [Reading]) -> Cell {
   claim is_honest(result, center, reach, readings)
+  claim owes_nothing_to_snow(result, center, reach, fields.without_snow, readings)
 
   near = readings.filter(reading => reading.path.is_near(center, reach))
   if near.is_empty() { return :unknown }
-  is_doubtful = near.any(reading => reading.is_doubtful)
-  if near.all(reading => reading.rate == 0) { return :known(0, is_doubtful) }
-  :known(reconciled.rate_at(center) else interpolate(reconciled, center, reach, near), is_doubtful)
+  if near.any(reading => reading.is_doubtful) {
+    with_snow = fields.with_snow else panic("a doubtful link has been reconciled")
+    :known(rate_at(with_snow, center, reach, near), true)
+  } else {
+    :known(rate_at(fields.without_snow, center, reach, near), false)
+  }
+}
+
+// `near` has the reconciled links that are within reach of `center`.
+fn rate_at(reconciled: Field, center: Point, reach: Reach, near: [Reading]) -> Rate {
+  claim if near.all(reading => reading.rate == 0) { result == 0 }
+
+  if near.all(reading => reading.rate == 0) { return 0 }
+  reconciled.rate_at(center) else interpolate(reconciled, center, reach, near)
 }
 
 // Averages the rates at the nearest point of each path. The weights are Franke and Little's, which

@@ -48,3 +48,39 @@ test "the faintest rain beside the heaviest still gives a map" {
   odd_one = Reading { path: across, rate: each<LinkRate>(0.01, 300) }
   expect draw(grid, 1000, others + [odd_one])[20][20] is :known(_, false)
 }
+
+test "snow on a cold link isn't passed on as good rain by a warm one in the same cells" {
+  rows = draw(grid, 3000, [
+    Reading { path: path(500, 5100, 9500, 5100), rate: 30, is_doubtful: true },
+    Reading { path: path(500, 5900, 9500, 5900), rate: 0.5 },
+  ])
+
+  // Only the warm link reaches row 8.
+  expect rows[7][5] == :known(15.25, true) and rows[8][5] == :known(0.5, false)
+}
+
+test "snow at a crossing doesn't draw the rain away from the rest of a warm link" {
+  rows = draw(grid, 2000, [
+    Reading { path: path(5500, 1000, 5500, 10_999), rate: 100, is_doubtful: true },
+    Reading { path: path(1000, 5500, 10_999, 5500), rate: 2 },
+  ])
+  expect rows[5][10] == :known(2, false)
+}
+
+test "a cell that isn't doubtful is the same without the cold links" (
+  links: List<(Near, Near, Near, Near, LinkRate, Bool)>,
+) {
+  small = Grid { ..grid, columns: 12, rows: 12 }
+  readings = links.map(((a, b, c, d, rate, is_doubtful)) => Reading {
+    path: path(a, b, c, d),
+    rate,
+    is_doubtful,
+  })
+
+  without_snow = draw(small, 2000, readings.filter(reading => not reading.is_doubtful))
+  for row, cells in draw(small, 2000, readings) {
+    for column, cell in cells {
+      expect cell is :known(_, true) or cell == without_snow[row][column]
+    }
+  }
+}

@@ -49,7 +49,8 @@ network = {
     "links": links, "period_seconds": 1, "grace_seconds": 1, "settle_seconds": 1,
 }
 dry = [(link["name"], -50, 10) for link in links]
-wet = [(link["name"], -50 - rng.uniform(3, 12), 10) for link in links]
+# A map that's partly cold takes the most work, since its paths are reconciled twice.
+wet = [(link["name"], -50 - rng.uniform(3, 12), 0 if middle(link)[1] > 1_100_000 else 10) for link in links]
 
 with Collector(os.environ["PROGRAM"], network, ".", int(os.environ["PORT"])) as collector:
     # The reports are dated ahead, so that a slow machine has time to take them all.
