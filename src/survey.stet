@@ -6,6 +6,8 @@ import ./rainfall
 import ./units { Celsius, Level, LinkRate }
 import ./wetness { Signal, Sky, Verdict }
 
+part proofs/survey
+
 // What's known of a link before the period is judged. `level` is none if it didn't report.
 pub data Evidence { baseline: Baseline, level: Level?, temperature: Celsius? }
 
@@ -56,12 +58,56 @@ spec fn can_vote(network: Network, evidence: [Evidence], link: Int) -> Bool {
     and not (has_faded(network, evidence, link) and seen.baseline.has_lost_trust(network.tuning))
 }
 
-spec fn has_dimmed_majority(network: Network, evidence: [Evidence], link: Int) -> Bool {
-  close = network.neighbors.get(link) else return false
+spec fn voters(network: Network, evidence: [Evidence], link: Int) -> [Size] {
+  close = network.neighbors.get(link) else return []
   independent = close.on_other_towers.filter(other => can_vote(network, evidence, other))
   on_own_towers = close.on_own_towers.filter(other => can_vote(network, evidence, other))
-  voters = if independent.size > 0 { independent } else { on_own_towers }
-  2 * voters.count(other => is_dimmed(network, evidence, other)) > voters.size
+  if independent.size > 0 { independent } else { on_own_towers }
+}
+
+spec fn has_dimmed_majority(network: Network, evidence: [Evidence], link: Int) -> Bool {
+  asked = voters(network, evidence, link)
+  2 * asked.count(other => is_dimmed(network, evidence, other)) > asked.size
+}
+
+// Whether a trusted link has faded, along with at least a third of its voters.
+spec fn has_quorum(network: Network, evidence: [Evidence], link: Int) -> Bool {
+  asked = voters(network, evidence, link)
+  votes = asked.count(other => has_faded(network, evidence, other))
+  can_vote(network, evidence, link)
+    and has_faded(network, evidence, link)
+    and votes > 0
+    and 3 * votes >= asked.size
+}
+
+spec fn is_wet_around(network: Network, evidence: [Evidence], link: Int) -> Bool {
+  asked = voters(network, evidence, link)
+  2 * asked.count(other => has_quorum(network, evidence, other)) > asked.size
+}
+
+// The verdict that NOTES.md's rules give, from the reports and dry levels alone.
+spec fn due_verdict(network: Network, evidence: [Evidence], link: Int) -> Verdict {
+  opaque
+  level = evidence.get(link)?.level else return :silent
+  dry_level = evidence.get(link)?.baseline.dry_level else return :settling
+  if not can_vote(network, evidence, link) { return :settling }
+  if has_quorum(network, evidence, link) { return :wet }
+  if has_faded(network, evidence, link) {
+    return if voters(network, evidence, link).size > 0 { :outvoted } else { :unwitnessed }
+  }
+
+  if level < dry_level and is_wet_around(network, evidence, link) { :wet } else { :dry }
+}
+
+// A wet link's rate comes from its own loss, and one that's neither wet nor dry has none.
+spec fn has_own_rate(link: Link, seen: Evidence, finding: Finding) -> Bool {
+  match finding.verdict {
+    :silent | :settling | :outvoted | :unwitnessed => finding.rate is none
+    :dry => finding.rate == 0
+    :wet => seen.level is some(level)
+      and seen.baseline.dry_level is some(dry_level)
+      and finding.rate == rainfall.rate(link, dry_level - level)
+  }
 }
 
 spec fn has_at_most_drifted(network: Network, before: Baseline, after: Baseline) -> Bool {
@@ -100,6 +146,33 @@ pub fn judge(network: Network, evidence: [Evidence]) -> List<Finding> {
     if (result[link].rate else 0) > 0 {
       shares_a_fade(network, evidence, link)
         or any other in network.neighbors[link].all() { shares_a_fade(network, evidence, other) }
+    }
+  }
+
+  // **Rain is found.** Each link gets the verdict that's due, and the rate that goes with it.
+  claim every link in 0..result.size {
+    result[link].verdict == due_verdict(network, evidence, link)
+  }
+
+  claim every link in 0..result.size {
+    result[link].level == evidence[link].level
+      and has_own_rate(network.links[link], evidence[link], result[link])
+  }
+
+  // However the votes are counted, a fade that every close neighbor shares isn't missed.
+  claim every link in 0..result.size {
+    if network.neighbors[link].all().size > 0
+        and every other in [link] + network.neighbors[link].all() {
+          has_faded(network, evidence, other) and can_vote(network, evidence, other)
+        } {
+      result[link].verdict is :wet
+    }
+  }
+
+  // Nor is a link passed off as dry if it's silent, has no dry level or has faded.
+  claim every link in 0..result.size {
+    if result[link].verdict is :dry {
+      can_vote(network, evidence, link) and not has_faded(network, evidence, link)
     }
   }
 
@@ -155,12 +228,12 @@ pub fn judge(network: Network, evidence: [Evidence]) -> List<Finding> {
     }
   }
 
+  prove are_signals_of(network, evidence, signals)
   prove every link in 0..signals.size {
-    if has_dimmed_majority(network, evidence, link) {
-      wetness.is_dim_around(network.neighbors[link], signals)
-    }
+    has_dimmed_majority(network, evidence, link)
+      == wetness.is_dim_around(network.neighbors[link], signals)
   } by {
-    signals_show_dimming(network, evidence, signals, link)
+    same_votes(network, evidence, signals, link)
   }
 
   prove every link in 0..signals.size {
@@ -169,44 +242,17 @@ pub fn judge(network: Network, evidence: [Evidence]) -> List<Finding> {
 
   verdicts =
     List.filled_by(evidence.size, link => wetness.verdict(link, network.neighbors, signals))
+  prove every link in 0..signals.size {
+    verdicts[link] == due_verdict(network, evidence, link)
+  } by {
+    same_verdict(network, evidence, signals, link, verdicts[link])
+  }
+
   is_in_light_rain = wetness.find_light_rain(network.neighbors, signals)
   List.filled_by(evidence.size, link => {
     sky = wetness.sky(network.neighbors[link], signals, verdicts, is_in_light_rain[link])
     conclude(network, link, evidence, verdicts[link], sky)
   })
-}
-
-// The signals give the same voters as the reports do, and so the same majority.
-proof fn signals_show_dimming(
-  network: Network,
-  evidence: [Evidence],
-  signals: [Signal],
-  link: Int,
-) {
-  require signals.size == evidence.size
-  require every other in 0..signals.size {
-    can_vote(network, evidence, other) == wetness.votes_at(signals, other)
-  }
-
-  require every other in 0..signals.size {
-    is_dimmed(network, evidence, other) == (signals[other] is :dimmed | :faded | :distrusted)
-  }
-
-  claim if has_dimmed_majority(network, evidence, link) {
-    wetness.is_dim_around(network.neighbors[link], signals)
-  }
-
-  close = network.neighbors.get(link) else return
-  filter_same(
-    close.on_other_towers,
-    other => can_vote(network, evidence, other),
-    other => wetness.votes_at(signals, other),
-  )
-  filter_same(
-    close.on_own_towers,
-    other => can_vote(network, evidence, other),
-    other => wetness.votes_at(signals, other),
-  )
 }
 
 fn signal_of(network: Network, seen: Evidence) -> Signal {
@@ -220,7 +266,12 @@ fn conclude(
   verdict: Verdict,
   sky: Sky,
 ) -> Finding {
+  claim result.verdict == verdict and result.level == evidence[link].level
+  claim has_own_rate(network.links[link], evidence[link], result)
   claim result.is_doubtful == may_have_snow(network, evidence, link)
+  claim if sky is :mixed | :rainy or (sky is :dim and has_faded(network, evidence, link)) {
+    has_learned_nothing(evidence[link].baseline, result.baseline)
+  }
 
   seen = evidence[link]
   neighbors = network.neighbors[link]

@@ -42,6 +42,8 @@ fn voters(neighbors: Neighbors, can_vote: pure fn(Size) -> Bool) -> List<Size> {
 }
 
 fn witnesses(neighbors: Neighbors, signals: [Signal]) -> List<Size> {
+  claim result == voters_among(neighbors, signals)
+
   voters(neighbors, other => signals[other].has_dry_level())
 }
 
@@ -50,6 +52,7 @@ fn is_quorum(votes: Size, voter_count: Size) -> Bool { votes > 0 and 3 * votes >
 
 fn is_confirmed(link: Size, neighbors: [Neighbors], signals: [Signal]) -> Bool {
   claim if result { is_shared_fade(link, neighbors, signals) }
+  claim result == has_quorum(link, neighbors, signals)
 
   asked = witnesses(neighbors[link], signals)
   signals[link] is :faded and is_quorum(asked.count(other => signals[other] is :faded), asked.size)
@@ -57,6 +60,8 @@ fn is_confirmed(link: Size, neighbors: [Neighbors], signals: [Signal]) -> Bool {
 
 // Light rain barely dims a short link, so a small loss counts where most links around it are wet.
 fn is_amid_rain(link: Size, neighbors: [Neighbors], signals: [Signal]) -> Bool {
+  claim result == is_wet_around(link, neighbors, signals)
+
   asked = witnesses(neighbors[link], signals)
   2 * asked.count(other => is_confirmed(other, neighbors, signals)) > asked.size
 }
@@ -68,8 +73,38 @@ pub spec fn is_shared_fade(link: Int, neighbors: [Neighbors], signals: [Signal])
     and any other in close.on_other_towers + close.on_own_towers { signals.get(other) == :faded }
 }
 
+// Whether this link has faded, along with at least a third of its witnesses.
+pub spec fn has_quorum(link: Int, neighbors: [Neighbors], signals: [Signal]) -> Bool {
+  close = neighbors.get(link) else return false
+  asked = voters_among(close, signals)
+  votes = asked.count(other => signals.get(other) == :faded)
+  signals.get(link) == :faded and votes > 0 and 3 * votes >= asked.size
+}
+
+// Whether that's true of more than half of its witnesses.
+pub spec fn is_wet_around(link: Int, neighbors: [Neighbors], signals: [Signal]) -> Bool {
+  close = neighbors.get(link) else return false
+  asked = voters_among(close, signals)
+  2 * asked.count(other => has_quorum(other, neighbors, signals)) > asked.size
+}
+
+pub spec fn due_verdict(link: Int, neighbors: [Neighbors], signals: [Signal]) -> Verdict {
+  opaque
+  close = neighbors.get(link) else return :silent
+  match signals.get(link) else :silent {
+    :silent => :silent
+    :distrusted | :steady | :unsteady => :settling
+    :clear => :dry
+    :weakened | :dimmed => if is_wet_around(link, neighbors, signals) { :wet } else { :dry }
+    :faded if has_quorum(link, neighbors, signals) => :wet
+    :faded => if voters_among(close, signals).size > 0 { :outvoted } else { :unwitnessed }
+  }
+}
+
 // `link` is a position in both lists.
 pub fn verdict(link: Size, neighbors: [Neighbors], signals: [Signal]) -> Verdict {
+  claim if link < neighbors.size { result == due_verdict(link, neighbors, signals) }
+
   // A link is never wet while all of its close neighbors stay clear.
   claim if result is :wet {
     any other in neighbors[link].all() { signals.get(other) == :faded }
@@ -103,11 +138,15 @@ pub spec fn votes_at(signals: [Signal], link: Int) -> Bool {
   signals.get(link) is some(:clear | :weakened | :dimmed | :faded)
 }
 
-// Whether more than half of the witnesses have lost a third of a fade or more.
-pub spec fn is_dim_around(neighbors: Neighbors, signals: [Signal]) -> Bool {
+pub spec fn voters_among(neighbors: Neighbors, signals: [Signal]) -> [Size] {
   independent = neighbors.on_other_towers.filter(other => votes_at(signals, other))
   on_own_towers = neighbors.on_own_towers.filter(other => votes_at(signals, other))
-  asked = if independent.size > 0 { independent } else { on_own_towers }
+  if independent.size > 0 { independent } else { on_own_towers }
+}
+
+// Whether more than half of the witnesses have lost a third of a fade or more.
+pub spec fn is_dim_around(neighbors: Neighbors, signals: [Signal]) -> Bool {
+  asked = voters_among(neighbors, signals)
   2 * asked.count(other => signals.get(other) is some(:dimmed | :faded)) > asked.size
 }
 
@@ -152,6 +191,7 @@ pub fn sky(
     result is :mixed | :rainy
   }
 
+  claim if is_in_light_rain { result is :mixed | :rainy }
   claim if is_dim_around(neighbors, signals) { result is :dim | :mixed | :rainy }
 
   // Either some of them can vote, and those are all dimmed, or they're all distrusted.

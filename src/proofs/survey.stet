@@ -1,0 +1,79 @@
+// The claims on `judge` are about reports, and those in wetness.stet are about signals. These
+// lemmas show that the two agree.
+part of survey
+
+spec fn are_signals_of(network: Network, evidence: [Evidence], signals: [Signal]) -> Bool {
+  signals.size == evidence.size
+    and evidence.size == network.links.size
+    and every link in 0..signals.size {
+      signal = signals[link]
+      seen = evidence[link]
+      can_vote(network, evidence, link) == wetness.votes_at(signals, link)
+        and is_dimmed(network, evidence, link) == (signal is :dimmed | :faded | :distrusted)
+        and has_faded(network, evidence, link) == (signal is :faded | :distrusted)
+        and (seen.level is none) == (signal is :silent)
+        and (seen.level is some(level)
+            and seen.baseline.dry_level is some(dry_level)
+            and level >= dry_level)
+          == (signal is :clear)
+    }
+}
+
+proof fn same_votes(network: Network, evidence: [Evidence], signals: [Signal], link: Int) {
+  require are_signals_of(network, evidence, signals) and 0 <= link < signals.size
+
+  spec close = network.neighbors[link]
+  claim voters(network, evidence, link) == wetness.voters_among(close, signals)
+  claim has_dimmed_majority(network, evidence, link) == wetness.is_dim_around(close, signals)
+  claim has_quorum(network, evidence, link) == wetness.has_quorum(link, network.neighbors, signals)
+
+  filter_same(
+    close.on_other_towers,
+    other => can_vote(network, evidence, other),
+    other => wetness.votes_at(signals, other),
+  )
+  filter_same(
+    close.on_own_towers,
+    other => can_vote(network, evidence, other),
+    other => wetness.votes_at(signals, other),
+  )
+  asked = voters(network, evidence, link)
+  count_same(
+    asked,
+    other => is_dimmed(network, evidence, other),
+    other => signals.get(other) is some(:dimmed | :faded),
+  )
+  count_same(
+    asked,
+    other => has_faded(network, evidence, other),
+    other => signals.get(other) == :faded,
+  )
+}
+
+proof fn same_verdict(
+  network: Network,
+  evidence: [Evidence],
+  signals: [Signal],
+  link: Int,
+  verdict: Verdict,
+) {
+  require are_signals_of(network, evidence, signals) and 0 <= link < signals.size
+  require verdict == wetness.due_verdict(link, network.neighbors, signals)
+  claim verdict == due_verdict(network, evidence, link)
+
+  same_votes(network, evidence, signals, link)
+  asked = voters(network, evidence, link)
+  prove every other in asked {
+    has_quorum(network, evidence, other) == wetness.has_quorum(other, network.neighbors, signals)
+  } by {
+    same_votes(network, evidence, signals, other)
+  }
+
+  count_same(
+    asked,
+    other => has_quorum(network, evidence, other),
+    other => wetness.has_quorum(other, network.neighbors, signals),
+  )
+  prove is_wet_around(network, evidence, link)
+    == wetness.is_wet_around(link, network.neighbors, signals)
+}
