@@ -30,6 +30,8 @@ pub Baseline is store.Row
 
 pub fn Baseline.new() -> Baseline { Baseline {} }
 
+pub spec fn Baseline.periods_outvoted(self) -> Int { @outvoted_periods }
+
 // Whether the link has faded alone for so long that it's taken to be faulty. Only claims use this.
 pub spec fn Baseline.has_lost_trust(self, tuning: Tuning) -> Bool {
   @outvoted_periods >= tuning.outvoted_periods
@@ -38,6 +40,78 @@ pub spec fn Baseline.has_lost_trust(self, tuning: Tuning) -> Bool {
 // Whether the wait for a new dry level was paused or restarted, and so is no nearer its end.
 pub spec fn Baseline.is_no_nearer_settling(self, before: Baseline) -> Bool {
   @run is none or @run == before.run
+}
+
+// Whether this is what one period of dry weather makes of `before`. A level near the dry one pulls
+// that toward it. Any other adds one period to the wait, at whose end their mean is the dry level.
+pub spec fn Baseline.has_learned(self, before: Baseline, level: Level, tuning: Tuning) -> Bool {
+  opaque
+  is_rested = @run is none and @outvoted_periods == 0
+  if before.dry_level is some(dry) and -tuning.fade < dry - level < tuning.fade {
+    return is_rested
+      and @dry_level is some(later)
+      and later == max(dry - tuning.drift, min(level, dry + tuning.drift))
+  }
+
+  earlier = if before.run is some(run)
+      and max(run.highest, level) - min(run.lowest, level) < tuning.fade {
+    run
+  } else {
+    Run { lowest: level, highest: level, sum: 0, periods: 0 }
+  }
+
+  periods = earlier.periods + 1
+  sum = earlier.sum.units + level.units
+  if periods >= tuning.settle_periods {
+    return is_rested
+      and @dry_level is some(mean)
+      and -periods <= 2 * (mean.units * periods - sum) <= periods
+  }
+
+  @dry_level == before.dry_level
+    and @run is some(longer)
+    and longer.periods == periods
+    and longer.sum.units == sum
+    and longer.lowest == min(earlier.lowest, level)
+    and longer.highest == max(earlier.highest, level)
+}
+
+// Whether the wait for a new dry level has lasted this many periods, all from `low` to `high`.
+pub spec fn Baseline.has_waited(self, periods: Int, low: Level, high: Level) -> Bool {
+  run = @run else return periods == 0
+  run.periods == periods
+    and low <= run.lowest
+    and run.highest <= high
+    and low.units * periods <= run.sum.units <= high.units * periods
+}
+
+// Whether levels from `low` to `high` count as steady, and are too far off to be drift.
+pub spec fn Baseline.is_jump(self, low: Level, high: Level, tuning: Tuning) -> Bool {
+  high - low < tuning.fade
+    and if @dry_level is some(dry) {
+      dry - high >= tuning.fade or low - dry >= tuning.fade
+    } else {
+      true
+    }
+}
+
+// Each period of such a jump lengthens the wait by one, until the last sets the dry level.
+pub proof fn wait_advances(
+  before: Baseline,
+  after: Baseline,
+  level: Level,
+  tuning: Tuning,
+  periods: Int,
+  low: Level,
+  high: Level,
+) {
+  require low <= level <= high and before.is_jump(low, high, tuning)
+  require before.has_waited(periods, low, high) and after.has_learned(before, level, tuning)
+  claim if periods + 1 < tuning.settle_periods {
+    after.has_waited(periods + 1, low, high) and after.dry_level == before.dry_level
+  } else {
+    after.dry_level is some(dry) and low <= dry <= high and after.outvoted_periods == 0
+  }
 }
 
 fn Baseline.has_sunk(self, level: Level, tuning: Tuning) -> Bool {
@@ -82,6 +156,17 @@ pub fn Baseline.learn(edit self, level: Level, verdict: Verdict, sky: Sky, tunin
   claim if verdict is :wet | :unwitnessed or sky is :dim | :mixed | :rainy {
     @run is none or @run == old @run
   }
+
+  // Dry weather is always learned from, and there's no other way for the dry level to change.
+  claim if verdict is not :wet | :unwitnessed and sky is :clear {
+    @has_learned(old self, level, tuning)
+  }
+
+  claim @has_learned(old self, level, tuning)
+    or (@dry_level == old @dry_level and @is_no_nearer_settling(old self))
+
+  // Trust is only lost by being outvoted.
+  claim @outvoted_periods <= old @outvoted_periods + if verdict is :outvoted { 1 } else { 0 }
 
   is_dry_weather = @is_dry_weather(level, verdict, sky, tuning)
   @peak = if @peak is some(peak) { max(peak - tuning.drift, level) } else { level }

@@ -11,6 +11,10 @@ pub data Neighbors { on_other_towers: List<Size> = [], on_own_towers: List<Size>
 
 pub fn Neighbors.all(self) -> List<Size> { @on_other_towers + @on_own_towers }
 
+pub spec fn Neighbors.has(self, link: Int) -> Bool {
+  any other in @on_other_towers + @on_own_towers { other == link }
+}
+
 // Whether each of these neighbors is another of the paths, and isn't between `own`'s two towers.
 pub spec fn Neighbors.are_separate_from(self, own: Segment, paths: [Segment]) -> Bool {
   every other in @on_other_towers + @on_own_towers {

@@ -6,7 +6,7 @@ import ./rainfall
 import ./units { Celsius, Level, LinkRate }
 import ./wetness { Signal, Sky, Verdict }
 
-part proofs/survey
+part proofs/settling, proofs/survey
 
 // What's known of a link before the period is judged. `level` is none if it didn't report.
 pub data Evidence { baseline: Baseline, level: Level?, temperature: Celsius? }
@@ -121,6 +121,32 @@ spec fn has_learned_nothing(before: Baseline, after: Baseline) -> Bool {
   after.dry_level == before.dry_level and after.is_no_nearer_settling(before)
 }
 
+spec fn has_taken_fair_step(network: Network, seen: Evidence, finding: Finding) -> Bool {
+  (before, after) = (seen.baseline, finding.baseline)
+  level = seen.level else return after == before
+  (after.has_learned(before, level, network.tuning) or has_learned_nothing(before, after))
+    and after.periods_outvoted()
+      <= before.periods_outvoted() + if finding.verdict is :outvoted { 1 } else { 0 }
+}
+
+// Whether some of a link's close neighbors reported, and all of those are dry and not dimmed. Nor
+// is it a close neighbor of a link that has faded among dimmed voters.
+spec fn is_among_clear_neighbors(network: Network, evidence: [Evidence], link: Int) -> Bool {
+  opaque
+  close = network.neighbors.get(link) else return false
+  others = close.on_other_towers + close.on_own_towers
+  (any other in others { evidence.get(other)?.level is not none })
+    and every other in others {
+      due_verdict(network, evidence, other) is :silent | :dry
+        and not is_dimmed(network, evidence, other)
+    }
+    and every other in 0..network.neighbors.size {
+      not (network.neighbors[other].has(link)
+        and has_faded(network, evidence, other)
+        and has_dimmed_majority(network, evidence, other))
+    }
+}
+
 // Whether a link is cold, or has no thermometer and can't borrow warmth from its close neighbors.
 pub spec fn may_have_snow(network: Network, evidence: [Evidence], link: Int) -> Bool {
   if evidence.get(link)?.temperature is some(own) { return own <= network.snow_celsius }
@@ -176,14 +202,14 @@ pub fn judge(network: Network, evidence: [Evidence]) -> List<Finding> {
     }
   }
 
-  // **No learning in rain.** Rain on a link freezes its dry level, and that of any link beside it.
+  // **No learning in rain.** Rain on a link stops all its learning, and that of any link beside it.
   claim every link in 0..result.size {
     is_beside_rain = any other in network.neighbors[link].all() {
       result.get(other)?.verdict == :wet
     }
 
     if result[link].verdict is :wet or is_beside_rain {
-      result[link].baseline.dry_level == evidence[link].baseline.dry_level
+      has_learned_nothing(evidence[link].baseline, result[link].baseline)
     }
   }
 
@@ -214,6 +240,16 @@ pub fn judge(network: Network, evidence: [Evidence]) -> List<Finding> {
       has_learned_nothing(evidence[link].baseline, result[link].baseline)
     }
   }
+
+  // **Dry weather is learned.** Among clear neighbors a dry level drifts, or its wait advances.
+  claim every link in 0..result.size {
+    if evidence[link].level is some(level) and is_among_clear_neighbors(network, evidence, link) {
+      result[link].baseline.has_learned(evidence[link].baseline, level, network.tuning)
+    }
+  }
+
+  // In any weather it learns that or nothing, and only loses trust by being outvoted.
+  claim every link in 0..result.size { has_taken_fair_step(network, evidence[link], result[link]) }
 
   // **Snow is doubtful,** whatever the verdict, and nothing else is.
   claim every link in 0..result.size {
@@ -249,6 +285,16 @@ pub fn judge(network: Network, evidence: [Evidence]) -> List<Finding> {
   }
 
   is_in_light_rain = wetness.find_light_rain(network.neighbors, signals)
+  prove every link in 0..signals.size {
+    if is_among_clear_neighbors(network, evidence, link) {
+      not is_in_light_rain[link]
+        and verdicts[link] is not :wet | :unwitnessed
+        and wetness.are_clear(network.neighbors[link], signals, verdicts)
+    }
+  } by {
+    clear_neighbors_are_seen(network, evidence, signals, verdicts, link)
+  }
+
   List.filled_by(evidence.size, link => {
     sky = wetness.sky(network.neighbors[link], signals, verdicts, is_in_light_rain[link])
     conclude(network, link, evidence, verdicts[link], sky)
@@ -269,7 +315,16 @@ fn conclude(
   claim result.verdict == verdict and result.level == evidence[link].level
   claim has_own_rate(network.links[link], evidence[link], result)
   claim result.is_doubtful == may_have_snow(network, evidence, link)
-  claim if sky is :mixed | :rainy or (sky is :dim and has_faded(network, evidence, link)) {
+  claim has_taken_fair_step(network, evidence[link], result)
+  claim if evidence[link].level is some(level)
+      and sky is :clear
+      and verdict is not :wet | :unwitnessed {
+    result.baseline.has_learned(evidence[link].baseline, level, network.tuning)
+  }
+
+  claim if verdict is :wet
+      or sky is :mixed | :rainy
+      or (sky is :dim and has_faded(network, evidence, link)) {
     has_learned_nothing(evidence[link].baseline, result.baseline)
   }
 

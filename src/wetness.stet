@@ -169,6 +169,16 @@ pub fn find_light_rain(neighbors: [Neighbors], signals: [Signal]) -> List<Bool> 
     }
   }
 
+  claim every other in 0..signals.size {
+    if result[other] {
+      any link in 0..signals.size {
+        signals[link] is :faded | :distrusted
+          and is_dim_around(neighbors[link], signals)
+          and neighbors[link].has(other)
+      }
+    }
+  }
+
   var is_in_light_rain = List.filled(signals.size, false)
   for link, signal in signals {
     if signal is :faded | :distrusted and are_mostly_dimmed(neighbors[link], signals) {
@@ -177,6 +187,14 @@ pub fn find_light_rain(neighbors: [Neighbors], signals: [Signal]) -> List<Bool> 
   }
 
   is_in_light_rain
+}
+
+// Whether some of the neighbors reported, and none of those is wet or has lost a third of a fade.
+pub spec fn are_clear(neighbors: Neighbors, signals: [Signal], verdicts: [Verdict]) -> Bool {
+  close = neighbors.on_other_towers + neighbors.on_own_towers
+  (any other in close { signals.get(other) != :silent }) and every other in close {
+    signals.get(other) is some(:silent | :clear | :weakened) and verdicts.get(other) != :wet
+  }
 }
 
 pub fn sky(
@@ -200,6 +218,9 @@ pub fn sky(
   }
 
   claim if have_all_lost_signal { result is :dim | :mixed | :rainy }
+
+  // Nothing else holds up a link whose neighbors are clear.
+  claim if not is_in_light_rain and are_clear(neighbors, signals, verdicts) { result is :clear }
 
   asked = voters(neighbors, other => signals[other] is not :silent)
   votes = asked.count(other => signals[other] is :faded | :distrusted | :unsteady)

@@ -77,3 +77,38 @@ proof fn same_verdict(
   prove is_wet_around(network, evidence, link)
     == wetness.is_wet_around(link, network.neighbors, signals)
 }
+
+proof fn clear_neighbors_are_seen(
+  network: Network,
+  evidence: [Evidence],
+  signals: [Signal],
+  verdicts: [Verdict],
+  link: Int,
+) {
+  require are_signals_of(network, evidence, signals) and 0 <= link < signals.size
+  require verdicts.size == signals.size
+  require every other in 0..signals.size {
+    verdicts[other] == due_verdict(network, evidence, other)
+  }
+
+  require is_among_clear_neighbors(network, evidence, link)
+  claim verdicts[link] is not :wet | :unwitnessed
+  claim wetness.are_clear(network.neighbors[link], signals, verdicts)
+  claim every other in 0..signals.size {
+    not (network.neighbors[other].has(link)
+      and has_faded(network, evidence, other)
+      and has_dimmed_majority(network, evidence, other))
+  }
+
+  close = network.neighbors[link]
+  prove every other in close.on_other_towers + close.on_own_towers {
+    signals[other] is :silent | :clear | :weakened
+  }
+
+  asked = voters(network, evidence, link)
+  prove asked.size > 0
+  prove every other in asked { not has_faded(network, evidence, other) }
+  prove not has_quorum(network, evidence, link)
+  prove every other in asked { not has_quorum(network, evidence, other) }
+  prove not is_wet_around(network, evidence, link)
+}

@@ -1,0 +1,81 @@
+// What `judge` does over many periods.
+part of survey
+
+// **A knocked antenna gets a new dry level,** as does a new link. If it holds steady among clear
+// neighbors for the whole wait, its dry level is then in the range that it held, and it's trusted.
+// `history` has each period's evidence, and `baselines` has the link's before and after each.
+pub proof fn knocked_antenna_settles(
+  network: Network,
+  link: Size,
+  history: [List<Evidence>],
+  baselines: [Baseline],
+  low: Level,
+  high: Level,
+) {
+  require history.size == network.tuning.settle_periods > 0 and baselines.size == history.size + 1
+  require baselines[0].has_waited(0, low, high) and baselines[0].is_jump(low, high, network.tuning)
+  require every period, evidence in history {
+    evidence.size == network.links.size
+      and link < evidence.size
+      and evidence[link].level is some(level)
+      and low <= level <= high
+      and is_among_clear_neighbors(network, evidence, link)
+      and evidence[link].baseline == baselines[period]
+      and judge(network, evidence) returns _
+      and judge(network, evidence)[link].baseline == baselines[period + 1]
+  }
+
+  claim baselines[history.size].dry_level is some(dry) and low <= dry <= high
+  claim baselines[history.size].periods_outvoted() == 0
+
+  prove every period in 0..history.size {
+    baselines[period].has_waited(period, low, high)
+      and baselines[period].dry_level == baselines[0].dry_level
+  } by {
+    if period > 0 and history[period - 1][link].level is some(level) {
+      baseline.wait_advances(
+        baselines[period - 1],
+        baselines[period],
+        level,
+        network.tuning,
+        period - 1,
+        low,
+        high,
+      )
+    }
+  }
+
+  last = history.size - 1
+  if history[last][link].level is some(level) {
+    baseline.wait_advances(
+      baselines[last],
+      baselines[last + 1],
+      level,
+      network.tuning,
+      last,
+      low,
+      high,
+    )
+  }
+}
+
+// A link that has neighbors is among clear ones whenever all the other links are at their dry
+// levels, or stronger.
+pub proof fn dry_weather_is_clear(network: Network, evidence: [Evidence], link: Size) {
+  require link < evidence.size and evidence.size == network.links.size
+  require network.neighbors[link].on_other_towers.size + network.neighbors[link].on_own_towers.size
+    > 0
+  require every other, seen in evidence {
+    other == link
+      or (seen.level is some(level) and seen.baseline.dry_level is some(dry) and level >= dry)
+  }
+
+  claim is_among_clear_neighbors(network, evidence, link)
+
+  close = network.neighbors[link]
+  others = close.on_other_towers + close.on_own_towers
+  prove evidence[others[0]].level is not none
+  prove every other in others {
+    due_verdict(network, evidence, other) is :dry and not is_dimmed(network, evidence, other)
+  }
+}
