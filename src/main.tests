@@ -21,7 +21,9 @@ const network_file = concat([
   `{"name": "c", "from": {"x": 0, "y": 5000}, "to": {"x": 10000, "y": 5000}, "a": 0.1, "b": 1}]}`,
 ])
 
-fn with_server(scenario: fn()) {
+fn with_server(scenario: fn()) { with_network(network_file, scenario) }
+
+fn with_network(description: [u8], scenario: fn()) {
   scenarios.run(
     main,
     settings: [
@@ -33,7 +35,7 @@ fn with_server(scenario: fn()) {
       "--queries",
       "127.0.0.1:8090",
     ],
-    files: [("network.json", network_file)],
+    files: [("network.json", description)],
     scenario,
   )
 }
@@ -358,5 +360,21 @@ test "the server doesn't start with a weak secret or a mistake in the network" {
     since = checkpoint()
     start(["REPORT_SECRET={secret}"])
     expect since.exit_codes() == [2]
+  })
+}
+
+test "periods are published in order, even if the disk stalls on the earlier one's only report" {
+  quick = network_file.replace(`"period_seconds": 60`, `"period_seconds": 1`)
+  with_network(quick.replace(`"keep_days": 2,`, ""), () => {
+    first = next_period() + 7s
+    expect report("a", first + 1s, "-51") == "ok"
+    wait(first + 5.5s - Clock.now())
+    set_disk_fault(:slow(1.8s))
+    expect report("a", first, "-50") == "ok"
+    set_disk_fault(:ok)
+
+    wait(20s)
+    expect rows("GRID {time.format(first)}").size == 36
+    expect rows("LINKS")[0] == "a,settling,-51.00,,,unknown"
   })
 }

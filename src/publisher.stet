@@ -29,8 +29,8 @@ fn catch_up(network: Network) -> Duration {
     has_removed = remove_expired_map(network)
 
     now = Clock.now()
-    if database.state().due_period(network.schedule, now) is some(period) {
-      publish(network, period)
+    if database.state().due_period(network.schedule, now) is not none {
+      if seal_due_period(network, now) is some(period) { publish(network, period) }
     } else if not has_removed {
       return network.schedule.next_closing(now) - now
     }
@@ -42,8 +42,14 @@ fn remove_expired_map(network: Network) -> Bool {
   database.change(rules.no_caller(), (state, _) => state.remove_expired_map(keep_for))
 }
 
-// The period is sealed first, so that no report can be acknowledged and then left out. Its reports
-// stay until the second change, so after a crash it's simply done again.
+// The period is chosen inside the change, since `database.state()` doesn't show a report that's
+// still on its way to the disk, and that may be for an earlier period.
+fn seal_due_period(network: Network, now: Moment) -> Period? {
+  database.change(rules.no_caller(), (state, _) => state.seal_due_period(network.schedule, now))
+}
+
+// The period has to be sealed, so that no report can be acknowledged and then left out. Its reports
+// stay until its map is saved, so after a crash it's simply done again.
 fn publish(network: Network, period: Period) {
   // What's saved for a period was worked out from that period's reports.
   claim before assess(_, given) {
@@ -57,8 +63,6 @@ fn publish(network: Network, period: Period) {
       findings == assessed.findings and map == assessed.map
     }
   }
-
-  database.change(rules.no_caller(), (state, _) => state.seal(period))
 
   evidence = database.state().evidence(network, period)
   assessed = cores.compute(() => assess(network, evidence)) else fail NoAnswer {}

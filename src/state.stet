@@ -111,7 +111,13 @@ pub fn State.due_period(self, schedule: Schedule, now: Moment) -> Period? {
   if schedule.is_over(period, now) or @is_sealed(period) { period } else { none }
 }
 
-pub fn State.seal(edit self, period: Period) { @sealed = max(period, @sealed else period) }
+fn State.seal(edit self, period: Period) { @sealed = max(period, @sealed else period) }
+
+pub fn State.seal_due_period(edit self, schedule: Schedule, now: Moment) -> Period? {
+  period = try @due_period(schedule, now)
+  @seal(period)
+  period
+}
 
 // A link that has moved, or has been silent for long, starts afresh.
 fn State.record_of(self, link: Link, period: Period) -> LinkRecord? {
