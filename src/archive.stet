@@ -44,14 +44,37 @@ expect pack([:unknown, :unknown, :known(0, true)]).stretches.size == 2
 test "a packed row reads back the same" (cells: List<Cell>) { expect pack(cells).cells() == cells }
 
 pub fn Archive.add(edit self, period: Period, map: [List<Cell>]) {
+  claim (old @maps).row(period) is none and @maps.row(period) is not none
+  claim @maps.differs_only_at(old @maps, period)
+  claim every key: (Int, Period) {
+    @rows.row(key) == (old @rows).row(key) or (key.1 == period and (old @rows).row(key) is none)
+  }
+
   @maps.insert(period, MapRecord { rows: map.size })
   for row, cells in map { @rows.insert((row, period), pack(cells)) }
 }
 
 // Removes the oldest map if it's from before `cutoff`, and returns whether it did.
 pub fn Archive.remove_oldest(edit self, cutoff: Period) -> Bool {
+  claim every period: Period {
+    @maps.row(period) == (old @maps).row(period) or (period < cutoff and @maps.row(period) is none)
+  }
+
+  claim every key: (Int, Period) {
+    @rows.row(key) == (old @rows).row(key)
+      or (key.1 < cutoff and @rows.row(key) is none and @maps.row(key.1) is none)
+  }
+
   [(period, record)] = @maps.all().before(cutoff).limit(1).to_list()[..] else return false
-  for row in 0..record.rows { @rows.remove((row, period)) }
+  for row in 0..record.rows {
+    invariant identical(@maps, old @maps)
+    invariant every key: (Int, Period) {
+      @rows.row(key) == (old @rows).row(key) or (key.1 == period and @rows.row(key) is none)
+    }
+
+    @rows.remove((row, period))
+  }
+
   @maps.remove(period)
   true
 }
@@ -94,7 +117,28 @@ pub fn Archive.series(
   series
 }
 
-// Whether every row that's in both archives is the same.
+// ## For the store's rules
+
+// Whether nothing in `before` was altered, and no row was added to a map that it had.
 pub fn Archive.agrees_with(self, before: Archive) -> Bool {
-  @rows.all_changes(before.rows, (_, earlier, later) => earlier is none or later is none)
+  @maps.all_changes(before.maps, (_, earlier, later) => earlier is none or later is none)
+    and @rows.all_changes(before.rows, ((_, period), earlier, later) => {
+      later is none or (earlier is none and not before.has(period) and @has(period))
+    })
+}
+
+// Whether all that has been removed since `before` was from maps that are gone, and that were from
+// before `cutoff`. If that's none, nothing may be removed.
+pub fn Archive.has_only_lost(self, before: Archive, cutoff: Period?) -> Bool {
+  @maps.all_changes(
+    before.maps,
+    (period, _, later) => later is not none or is_before(period, cutoff),
+  )
+    and @rows.all_changes(before.rows, ((_, period), _, later) => {
+      later is not none or (is_before(period, cutoff) and not @has(period))
+    })
+}
+
+fn is_before(period: Period, cutoff: Period?) -> Bool {
+  cutoff is some(first_kept) and period < first_kept
 }

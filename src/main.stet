@@ -43,7 +43,7 @@ fn collect(socket: net.Socket, network: Network, secret: Secret) {
 }
 
 fn serve(options: Options, network: Network, secret: Secret) {
-  if not database.change(rules.no_caller(), (state, _) => state.adopt_layout(network)) {
+  if not database.change(rules.no_caller(), (state, _) => state.adopt_settings(network)) {
     fail config.exit_error(2, "the data folder is for another grid or period_seconds")
   }
 

@@ -331,6 +331,20 @@ test "maps are removed after keep_days, but not just because the clock jumps" {
   })
 }
 
+test "once keep_days is taken out of the network file, every map is kept" {
+  with_settled_links(() => {
+    first = report_all("-53 9", "-53 9", "-53 9")
+    kill()
+    write_file("network.json", network_file.replace(`"keep_days": 2,`, ""))
+    start([])
+
+    move_clock(24h * 20)
+    _ = next_period()
+    _ = report_all("-50 9", "-50 9", "-50 9")
+    expect rows("GRID {time.format(first)}")[0] == "1000,1000,3.00,good"
+  })
+}
+
 test "whatever fails, a report that got ok is kept, and one that's sent again counts once" {
   with_server(() => {
     // Recovering from a fault can take minutes, and the period has to stay open meanwhile.

@@ -121,6 +121,7 @@ fn check_path(link: Link, grid: Grid) fails Mistake {
 pub fn Network.new(take description: Description) -> Network fails Mistake {
   claim if succeeds {
     identical(result.links, description.links)
+      and result.keep_maps_for == description.keep_days.map(days => 24h * days)
       and result.neighbors
         == neighbors.find(description.links.map(link => link.path()), description.neighbor_meters)
   }

@@ -38,8 +38,8 @@ fn catch_up(network: Network) -> Duration {
 }
 
 fn remove_expired_map(network: Network) -> Bool {
-  keep_for = network.keep_maps_for else return false
-  database.change(rules.no_caller(), (state, _) => state.remove_expired_map(keep_for))
+  if network.keep_maps_for is none { return false }
+  database.change(rules.no_caller(), (state, _) => state.remove_expired_map())
 }
 
 // The period is chosen inside the change, since `database.state()` doesn't show a report that's

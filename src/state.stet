@@ -21,6 +21,7 @@ data Layout { grid: Grid, period_seconds: PeriodSeconds }
 
 pub type State {
   layout: Layout? = none,
+  keep_maps_for: Duration? = none,      // It's set at each start, so that the rules can see it.
   sealed: Period? = none,               // No report is taken for this period or an earlier one.
   pub readonly latest: Period? = none,  // the last period that was published
   tallies: store.Table<(Period, LinkName), Tally> = store.Table(),
@@ -47,15 +48,33 @@ pub State is saved_state.Stored {
 
     tx.guard_rule("a wet link keeps its dry level", keeps_wet_levels)
 
-    tx.guard_rule("a published map never changes", after.archive.agrees_with(before.archive))
+    kept_maps =
+      tx.keeps_rule("a published map never changes", after.archive.agrees_with(before.archive))
+    proved require kept_maps
+
+    cutoff = if before.latest is some(latest) and before.keep_maps_for is some(keep_for) {
+      some(latest - keep_for)
+    } else {
+      none
+    }
+
+    kept_until_expiry = tx.keeps_rule(
+      "a map stays until it's older than keep_days",
+      after.archive.has_only_lost(before.archive, cutoff),
+    )
+    proved require kept_until_expiry
   }
 }
 
 // Returns false if the data was saved with another grid or length of period.
-pub fn State.adopt_layout(edit self, network: Network) -> Bool {
+pub fn State.adopt_settings(edit self, network: Network) -> Bool {
+  claim if result { @keep_maps_for == network.keep_maps_for }
+
   layout = Layout { grid: network.grid, period_seconds: network.schedule.period_seconds }
   if @layout is none { @layout = layout }
-  @layout == layout
+  if @layout != layout { return false }
+  @keep_maps_for = network.keep_maps_for
+  true
 }
 
 // ## Reports
@@ -175,6 +194,6 @@ pub fn State.publish(
 
 // Returns whether there was one. Age is measured from the latest map and not by the clock, so that
 // a clock that jumps ahead can't erase the archive.
-pub fn State.remove_expired_map(edit self, keep_for: Duration) -> Bool {
-  @archive.remove_oldest((@latest else return false) - keep_for)
+pub fn State.remove_expired_map(edit self) -> Bool {
+  @archive.remove_oldest((@latest else return false) - (@keep_maps_for else return false))
 }

@@ -21,12 +21,16 @@ fn after_one_period() -> State {
   state
 }
 
-fn is_allowed(make_edit: fn(edit State)) -> Bool {
-  before = after_one_period()
+// The name of the rule that this edit breaks, if there is one.
+fn broken_rule(before: State, make_edit: fn(edit State)) -> Text? {
   var after = copy before, tx = saved_state.fake_tx("", first)
   make_edit(edit after)
   saved_state.run_rules(before, after, edit tx)
-  tx.broken_rule is none
+  (tx.broken_rule?.text()).map(line => copy Str(line))
+}
+
+fn is_allowed(make_edit: fn(edit State)) -> Bool {
+  broken_rule(after_one_period(), make_edit) is none
 }
 
 test "a wet link's dry level can't be saved with another value" {
@@ -46,6 +50,47 @@ test "a published map can't be replaced" {
     _ = state.archive.remove_oldest(first + 5m)
     state.archive.add(first, [[:known(1, false)]])
   })
+}
+
+test "a published map can't be given another row" {
+  var before = State {}
+  before.seal(first)
+  before.publish(town, first, [finding_at(-50)], [])
+  expect broken_rule(before, state => {
+    _ = state.archive.remove_oldest(first + 5m)
+    state.archive.add(first, [[:unknown]])
+  }) == "a published map never changes"
+}
+
+const too_soon = "a map stays until it's older than keep_days"
+
+// There are two maps, of which the first is this much older.
+fn with_old_map(age: Duration, keep_maps_for: Duration?) -> State {
+  var state = State { ..after_one_period(), keep_maps_for }
+  state.seal(first + age)
+  state.publish(town, first + age, [finding_at(-50)], [[:unknown]])
+  state
+}
+
+test "a map can only be removed once it's older than keep_days" {
+  (age, keep_for, is_expired) = each<(Duration, Duration?, Bool)>(
+    (24h + 5m, 24h, true),
+    (24h, 24h, false),
+    (24h * 36_500, none, false),
+  )
+  var state = with_old_map(age, keep_for)
+  expect broken_rule(state, after => { _ = after.archive.remove_oldest(first + 5m) })
+    == if is_expired { none } else { too_soon }
+  expect state.remove_expired_map() == is_expired
+  expect state.archive.has(first) == not is_expired and state.archive.has(first + age)
+  expect (state.archive.row(0, first) is none) == is_expired
+}
+
+test "a change can't shorten keep_days in order to remove a map" {
+  expect broken_rule(with_old_map(48h, none), state => {
+    state.keep_maps_for = 24h
+    _ = state.remove_expired_map()
+  }) == too_soon
 }
 
 test "a link that has moved starts afresh" {
