@@ -43,12 +43,18 @@ expect pack([:unknown, :unknown, :known(0, true)]).stretches.size == 2
 
 test "a packed row reads back the same" (cells: List<Cell>) { expect pack(cells).cells() == cells }
 
+// Whether this is `before` with a map for `period`, which it didn't have.
+pub spec fn Archive.has_only_gained(self, before: Archive, period: Period) -> Bool {
+  before.maps.row(period) is none
+    and @maps.row(period) is not none
+    and @maps.differs_only_at(before.maps, period)
+    and every key: (Int, Period) {
+      @rows.row(key) == before.rows.row(key) or (key.1 == period and before.rows.row(key) is none)
+    }
+}
+
 pub fn Archive.add(edit self, period: Period, map: [List<Cell>]) {
-  claim (old @maps).row(period) is none and @maps.row(period) is not none
-  claim @maps.differs_only_at(old @maps, period)
-  claim every key: (Int, Period) {
-    @rows.row(key) == (old @rows).row(key) or (key.1 == period and (old @rows).row(key) is none)
-  }
+  claim @has_only_gained(old self, period)
 
   @maps.insert(period, MapRecord { rows: map.size })
   for row, cells in map { @rows.insert((row, period), pack(cells)) }
@@ -125,6 +131,11 @@ pub fn Archive.agrees_with(self, before: Archive) -> Bool {
     and @rows.all_changes(before.rows, ((_, period), earlier, later) => {
       later is none or (earlier is none and not before.has(period) and @has(period))
     })
+}
+
+// Whether every map that has been added since `before` passes this test.
+pub fn Archive.all_added(self, before: Archive, is_allowed: fn(Period) -> Bool) -> Bool {
+  @maps.all_changes(before.maps, (period, earlier, _) => earlier is not none or is_allowed(period))
 }
 
 // Whether all that has been removed since `before` was from maps that are gone, and that were from

@@ -86,6 +86,11 @@ pub fn Tally.add(edit self, slot: Slot, report: Report) -> Bool {
   true
 }
 
+// Whether this has all the slots that `before` had, and more.
+pub fn Tally.has_more_slots_than(self, before: Tally) -> Bool {
+  @slots.size > before.slots.size and @slots[..before.slots.size] == before.slots
+}
+
 pub fn Tally.mean_level(self) -> Level {
   claim @has_mean(result)
 

@@ -39,7 +39,39 @@ pub State is saved_state.Stored {
       before.tallies,
       ((period, _), _, tally) => tally is none or not before.is_sealed(period),
     )
-    tx.guard_rule("a sealed period takes no more reports", takes_no_late_reports)
+    kept_sealed = tx.keeps_rule("a sealed period takes no more reports", takes_no_late_reports)
+    proved require kept_sealed
+
+    stays_sealed = if before.sealed is some(sealed) { after.is_sealed(sealed) } else { true }
+    kept_seal = tx.keeps_rule("a sealed period is never reopened", stays_sealed)
+    proved require kept_seal
+
+    loses_no_report = after.tallies.all_changes(before.tallies, ((period, _), earlier, later) => {
+      kept = earlier else return true
+      if later is some(tally) {
+        tally.has_more_slots_than(kept)
+      } else {
+        after.has_just_published(before, period)
+      }
+    })
+
+    kept_reports =
+      tx.keeps_rule("a report counts once, and stays until it's published", loses_no_report)
+    proved require kept_reports
+
+    is_latest_real = after.latest == before.latest
+      or (after.latest is some(period) and after.has_just_published(before, period))
+    kept_latest = tx.keeps_rule("the latest period is one that was published", is_latest_real)
+    proved require kept_latest
+
+    // These two rest on what the publisher read before its change, so they're only guarded.
+    is_in_order = after.archive.all_added(before.archive, period => {
+      before.is_sealed(period)
+        and after.latest == period
+        and if after.oldest_with_reports() is some(next) { next > period } else { true }
+    })
+
+    tx.guard_rule("periods are sealed and then published, oldest first", is_in_order)
 
     keeps_wet_levels = after.links.all_changes(before.links, (_, earlier, later) => {
       later?.finding.verdict != :wet
@@ -64,6 +96,10 @@ pub State is saved_state.Stored {
     )
     proved require kept_until_expiry
   }
+}
+
+fn State.has_just_published(self, before: State, period: Period) -> Bool {
+  @archive.has(period) and not before.archive.has(period)
 }
 
 // Returns false if the data was saved with another grid or length of period.
@@ -124,9 +160,11 @@ pub fn State.record(edit self, schedule: Schedule, report: Report, now: Moment) 
 // This still holds if the clock is set back.
 fn State.is_sealed(self, period: Period) -> Bool { @sealed is some(sealed) and period <= sealed }
 
+fn State.oldest_with_reports(self) -> Period? { @tallies.all().limit(1).keys().first()?.0 }
+
 // The oldest period that has reports, if it's ready to be published.
 pub fn State.due_period(self, schedule: Schedule, now: Moment) -> Period? {
-  (period, _) = try @tallies.all().limit(1).keys().first()
+  period = try @oldest_with_reports()
   if schedule.is_over(period, now) or @is_sealed(period) { period } else { none }
 }
 
@@ -174,6 +212,19 @@ pub fn State.evidence(self, network: Network, period: Period) -> List<Evidence> 
   })
 }
 
+fn save_findings(
+  edit links: store.Table<LinkName, LinkRecord>,
+  network: Network,
+  period: Period,
+  findings: [Finding],
+) {
+  for position, link in network.links {
+    finding = findings[position]
+    if finding.verdict is :silent { continue }
+    links.put(link.name, LinkRecord { path: link.path(), heard: period, finding })
+  }
+}
+
 pub fn State.publish(
   edit self,
   network: Network,
@@ -181,12 +232,13 @@ pub fn State.publish(
   findings: [Finding],
   map: [List<Cell>],
 ) {
-  for position, link in network.links {
-    finding = findings[position]
-    if finding.verdict is :silent { continue }
-    @links.put(link.name, LinkRecord { path: link.path(), heard: period, finding })
+  claim @archive.has_only_gained(old @archive, period)
+  claim @latest == period and @sealed == old @sealed
+  claim every key: (Period, LinkName) {
+    @tallies.row(key) == if key.0 == period { none } else { (old @tallies).row(key) }
   }
 
+  save_findings(edit @links, network, period, findings)
   _ = @tallies.remove_range(:under(period))
   @archive.add(period, map)
   @latest = period

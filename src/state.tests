@@ -36,13 +36,58 @@ fn is_allowed(make_edit: fn(edit State)) -> Bool {
 test "a wet link's dry level can't be saved with another value" {
   level = each<Level>(-50, -51)
   finding = Finding { ..finding_at(level), verdict: :wet }
-  expect is_allowed(state => state.publish(town, first + 5m, [finding], [])) == (level == -50)
+  var before = after_one_period()
+  before.seal(first + 5m)
+  expect broken_rule(before, state => state.publish(town, first + 5m, [finding], []))
+    == if level == -50 { none } else { "a wet link keeps its dry level" }
 }
 
 test "a report can't be added to a sealed period" {
   period = each(first, first + 5m)
   tally = Tally(0, Report { link: "a", measured: period, level: -50 })
   expect is_allowed(state => state.tallies.put((period, "a"), tally)) == (period > first)
+}
+
+test "a period can't be reopened" {
+  sealed = each<Period?>(none, first - 5m)
+  expect broken_rule(after_one_period(), state => state.sealed = sealed)
+    == "a sealed period is never reopened"
+}
+
+const second = first + 5m
+const third = first + 10m
+
+fn report_at(measured: Moment, level: Level) -> Report { Report { link: "a", measured, level } }
+
+// The second and third periods have a report each.
+fn with_reports() -> State {
+  var state = after_one_period()
+  for period in [second, third] {
+    expect state.record(town.schedule, report_at(period, -50), period) == :ok
+  }
+
+  state
+}
+
+test "a report can't be dropped or replaced before it's published" {
+  rule = "a report counts once, and stays until it's published"
+  expect broken_rule(with_reports(), state => state.tallies.remove((second, "a"))) == rule
+  replacement = Tally(each(0, 1), report_at(second, -60))
+  expect broken_rule(with_reports(), state => state.tallies.put((second, "a"), replacement)) == rule
+}
+
+test "only the oldest period can be published, and only once it's sealed" {
+  (sealed, published) = (each(first, second, third), each(second, third))
+  var before = with_reports()
+  before.seal(sealed)
+  is_fair = published == second and sealed >= second
+  expect broken_rule(before, state => state.publish(town, published, [finding_at(-50)], []))
+    == if is_fair { none } else { "periods are sealed and then published, oldest first" }
+}
+
+test "the latest period can't be moved ahead, which would expire the maps" {
+  expect broken_rule(after_one_period(), state => state.latest = third)
+    == "the latest period is one that was published"
 }
 
 test "a published map can't be replaced" {
