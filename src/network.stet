@@ -71,6 +71,9 @@ pub type Network {
   positions: Map<LinkName, Size>,
 }
   claim @neighbors.size == @links.size
+  claim every later in 0..@links.size {
+    every earlier in 0..later { @links[earlier].name != @links[later].name }
+  }
 
   // No link is its own neighbor, or its return direction's.
   claim every link in 0..@links.size {

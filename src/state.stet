@@ -2,6 +2,7 @@
 import server/saved_state
 import server/store
 import ./archive { Archive }
+import ./baseline { Baseline }
 import ./geometry { Grid, Segment }
 import ./network { Link, Network }
 import ./periods { Period, PeriodSeconds, Schedule }
@@ -15,6 +16,8 @@ const max_silence = 24h * 30
 
 // `finding` is for the period `heard`, which is the last one in which the link reported.
 data LinkRecord { path: Segment, heard: Period, finding: Finding }
+
+type LinkRecords = store.Table<LinkName, LinkRecord>
 
 // What the saved maps and reports can't be understood without.
 data Layout { grid: Grid, period_seconds: PeriodSeconds }
@@ -184,6 +187,20 @@ fn State.record_of(self, link: Link, period: Period) -> LinkRecord? {
 
 // What was found for a link in `period`, which has to be no earlier than the latest.
 pub fn State.finding(self, link: Link, period: Period) -> Finding {
+  // A link carries on from its last finding, unless it has moved or been silent for over 30 days.
+  claim if @links.row(link.name) is some(last)
+      and last.path == link.path()
+      and period - last.heard <= 24h * 30 {
+    result.baseline == last.finding.baseline
+      and if last.heard == period {
+        result == last.finding
+      } else {
+        result.rate is none and result.verdict is :silent
+      }
+  } else {
+    result.baseline == Baseline() and result.rate is none and result.verdict is :silent
+  }
+
   record = @record_of(link, period) else return survey.unheard()
   if record.heard == period { return record.finding }
   Finding { ..survey.unheard(), baseline: record.finding.baseline }
@@ -212,13 +229,33 @@ pub fn State.evidence(self, network: Network, period: Period) -> List<Evidence> 
   })
 }
 
-fn save_findings(
-  edit links: store.Table<LinkName, LinkRecord>,
-  network: Network,
+// Whether a link's record has this finding, or is as it was if the link was silent.
+spec fn is_saved(
+  links: LinkRecords,
+  before: LinkRecords,
+  link: Link,
   period: Period,
-  findings: [Finding],
-) {
+  finding: Finding,
+) -> Bool {
+  if finding.verdict is :silent { return links.row(link.name) == before.row(link.name) }
+  links.row(link.name) == LinkRecord { path: link.path(), heard: period, finding }
+}
+
+fn save_findings(edit links: LinkRecords, network: Network, period: Period, findings: [Finding]) {
+  require findings.size == network.links.size
+  claim every position, link in network.links {
+    is_saved(links, old links, link, period, findings[position])
+  }
+
   for position, link in network.links {
+    invariant every done in 0..position {
+      is_saved(links, old links, network.links[done], period, findings[done])
+    }
+
+    invariant every left in position..network.links.size {
+      links.row(network.links[left].name) == (old links).row(network.links[left].name)
+    }
+
     finding = findings[position]
     if finding.verdict is :silent { continue }
     links.put(link.name, LinkRecord { path: link.path(), heard: period, finding })
@@ -232,6 +269,11 @@ pub fn State.publish(
   findings: [Finding],
   map: [List<Cell>],
 ) {
+  require findings.size == network.links.size
+  claim every position, link in network.links {
+    is_saved(@links, old @links, link, period, findings[position])
+  }
+
   claim @archive.has_only_gained(old @archive, period)
   claim @latest == period and @sealed == old @sealed
   claim every key: (Period, LinkName) {
