@@ -20,9 +20,24 @@ pub Archive is store.Tables
 
 pub fn Archive.new() -> Archive { Archive {} }
 
+spec fn repeated(cell: Cell, count: Int) -> [Cell] {
+  claim result.size == max(count, 0) and every item in result { item == cell }
+
+  if count <= 0 { [] } else { repeated(cell, count - 1) + [cell] }
+}
+
+spec fn unpacked(stretches: [Stretch]) -> [Cell] {
+  last = stretches.last() else return []
+  unpacked(stretches[..stretches.size - 1]) + repeated(last.cell, last.length)
+}
+
 fn pack(cells: [Cell]) -> PackedRow {
+  claim unpacked(result.stretches) == cells
+
   var stretches = List<Stretch>()
-  for cell in cells {
+  for done, cell in cells {
+    invariant unpacked(stretches) == cells[..done]
+
     if stretches.last()?.cell == cell {
       stretches[stretches.size - 1].length += 1
     } else {
@@ -34,14 +49,31 @@ fn pack(cells: [Cell]) -> PackedRow {
 }
 
 fn PackedRow.cells(self) -> List<Cell> {
+  claim result == unpacked(@stretches)
+
   var cells = List<Cell>()
-  for stretch in @stretches { cells.grow_by(stretch.length, stretch.cell) }
+  for done, stretch in @stretches {
+    invariant cells == unpacked(@stretches[..done])
+
+    cells.grow_by(stretch.length, stretch.cell)
+  }
+
   cells
 }
 
 expect pack([:unknown, :unknown, :known(0, true)]).stretches.size == 2
 
 test "a packed row reads back the same" (cells: List<Cell>) { expect pack(cells).cells() == cells }
+
+// The cells that are saved for this row and period. There are none if it has no map.
+pub spec fn Archive.saved_row(self, row: Size, period: Period) -> [Cell] {
+  packed = @rows.row((row, period)) else return []
+  unpacked(packed.stretches)
+}
+
+spec fn Archive.saved_cell(self, row: Size, column: Int, period: Period) -> Cell {
+  @saved_row(row, period).get(column) else :unknown
+}
 
 // Whether this is `before` with a map for `period`, which it didn't have.
 pub spec fn Archive.has_only_gained(self, before: Archive, period: Period) -> Bool {
@@ -55,6 +87,7 @@ pub spec fn Archive.has_only_gained(self, before: Archive, period: Period) -> Bo
 
 pub fn Archive.add(edit self, period: Period, map: [List<Cell>]) {
   claim @has_only_gained(old self, period)
+  claim every row, cells in map { @saved_row(row, period) == cells }
 
   @maps.insert(period, MapRecord { rows: map.size })
   for row, cells in map { @rows.insert((row, period), pack(cells)) }
@@ -88,6 +121,8 @@ pub fn Archive.remove_oldest(edit self, cutoff: Period) -> Bool {
 pub fn Archive.has(self, period: Period) -> Bool { @maps.has(period) }
 
 pub fn Archive.row(self, row: Size, period: Period) -> List<Cell>? {
+  claim (result else []) == @saved_row(row, period)
+
   @rows.get((row, period))?.cells()
 }
 
@@ -99,12 +134,55 @@ pub fn Archive.row_totals(
   from: Period,
   until: Period,
 ) -> List<Total> {
+  claim result.size == columns
+
+  // A total is doubtful exactly if one of its periods is, and is unknown exactly if they all are.
+  claim every column, total in result {
+    (total.doubtful_periods > 0) == any period: Period {
+      from <= period < until and @saved_cell(row, column, period) is :known(_, true)
+    }
+  }
+
+  claim every column, total in result {
+    (total.known_periods > 0) == any period: Period {
+      from <= period < until and @saved_cell(row, column, period) is not :unknown
+    }
+  }
+
   var row_totals = List.filled(columns, Total())
   for saved in @rows.all().from((row, from)).before((row, until)) {
-    for column, cell in saved.value().cells() { row_totals[column].add(cell) }
+    invariant row_totals.size == columns
+    invariant every column, total in row_totals {
+      (total.doubtful_periods > 0) == any period: Period {
+        from <= period < until
+          and not _rest.rows_left().has((row, period))
+          and @saved_cell(row, column, period) is :known(_, true)
+      }
+    }
+
+    invariant every column, total in row_totals {
+      (total.known_periods > 0) == any period: Period {
+        from <= period < until
+          and not _rest.rows_left().has((row, period))
+          and @saved_cell(row, column, period) is not :unknown
+      }
+    }
+
+    add_row(edit row_totals, saved.value().cells())
   }
 
   row_totals
+}
+
+fn add_row(edit row_totals: [Total], cells: [Cell]) {
+  claim every column, total in row_totals {
+    before = (old row_totals)[column]
+    cell = cells.get(column) else :unknown
+    (total.doubtful_periods > 0) == (before.doubtful_periods > 0 or cell is :known(_, true))
+      and (total.known_periods > 0) == (before.known_periods > 0 or cell is not :unknown)
+  }
+
+  for column, cell in cells { row_totals[column].add(cell) }
 }
 
 // One cell, in each of those periods that has a map.
@@ -115,8 +193,25 @@ pub fn Archive.series(
   from: Period,
   until: Period,
 ) -> Map<Period, Cell> {
+  claim every period: Period {
+    if from <= period < until {
+      (result.get(period) else :unknown) == @saved_cell(row, column, period)
+    }
+  }
+
   var series = Map<Period, Cell>()
   for saved in @rows.all().from((row, from)).before((row, until)) {
+    invariant every period: Period {
+      if from <= period < until {
+        (series.get(period) else :unknown)
+          == if _rest.rows_left().has((row, period)) {
+            Cell.unknown
+          } else {
+            @saved_cell(row, column, period)
+          }
+      }
+    }
+
     series[saved.key().1] = saved.value().cells()[column]
   }
 

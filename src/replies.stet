@@ -19,6 +19,9 @@ fn quality(is_known: Bool, is_doubtful: Bool) -> Str {
 fn level_text(level: Level?) -> Text { F64(level else return "").to_fixed(2) }
 
 pub fn link_line(name: LinkName, finding: Finding) -> Text {
+  claim if finding.rate is none { result.ends_with(",,unknown\n") }
+  claim if finding.rate is not none and finding.is_doubtful { result.ends_with(",doubtful\n") }
+
   levels = "{level_text(finding.level)},{level_text(finding.baseline.dry_level)}"
   rate = finding.rate?.text() else ""
   "{name},{finding.verdict.name},{levels},{rate},{quality(finding.rate is not none, finding.is_doubtful)}\n"
@@ -31,9 +34,24 @@ fn cell_text(cell: Cell) -> Text {
   }
 }
 
-pub fn grid_line(center: Point, cell: Cell) -> Text { "{center.x},{center.y},{cell_text(cell)}\n" }
+// Whether a line gives an unknown cell no rain, not even zero, and marks a doubtful one.
+spec fn is_marked(line: [u8], cell: Cell) -> Bool {
+  match cell {
+    :unknown => line.ends_with(",,unknown\n")
+    :known(_, true) => line.ends_with(",doubtful\n")
+    :known(_, false) => line.ends_with(",good\n")
+  }
+}
+
+pub fn grid_line(center: Point, cell: Cell) -> Text {
+  claim is_marked(result, cell)
+
+  "{center.x},{center.y},{cell_text(cell)}\n"
+}
 
 pub fn series_line(period: Period, cell: Cell) -> Text {
+  claim is_marked(result, cell)
+
   "{time.Timestamp.of(period)},{cell_text(cell)}\n"
 }
 
@@ -43,6 +61,9 @@ pub fn total_line(
   periods: Int,
   period_seconds: PeriodSeconds,
 ) -> Text {
+  claim if total.doubtful_periods > 0 { result.ends_with(",doubtful\n") }
+  claim if total.known_periods == 0 { result.ends_with(",,,0,0,unknown\n") }
+
   depths = if total.known_periods == 0 {
     ","
   } else {

@@ -275,6 +275,7 @@ pub fn State.publish(
   }
 
   claim @archive.has_only_gained(old @archive, period)
+  claim every row, cells in map { @archive.saved_row(row, period) == cells }
   claim @latest == period and @sealed == old @sealed
   claim every key: (Period, LinkName) {
     @tallies.row(key) == if key.0 == period { none } else { (old @tallies).row(key) }

@@ -27,6 +27,13 @@ pub fn Total.add(edit self, cell: Cell) {
   // A total is doubtful from the first snowy period on, even if that added no rain.
   claim (@doubtful_periods > 0) == (old @doubtful_periods > 0 or cell is :known(_, true))
 
+  claim if cell is :known(rate, true) {
+    @doubtful_rate_sum == old @doubtful_rate_sum + rate
+      and @doubtful_periods == old @doubtful_periods + 1
+  } else {
+    @doubtful_rate_sum == old @doubtful_rate_sum and @doubtful_periods == old @doubtful_periods
+  }
+
   :known(rate, is_doubtful) = cell else return
   @known_periods += 1
   @rate_sum += rate
