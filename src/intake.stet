@@ -8,7 +8,7 @@ import server/rules
 import ./network { Network }
 import ./reports { Report }
 import ./signatures
-import ./state { database }
+import ./state { State, database }
 
 const max_datagram_size = 256
 
@@ -53,6 +53,18 @@ fn next_datagram(socket: net.Socket) -> tasks.Next<Datagram> {
 
 // A stranger's datagram gets no reply, since its sender's address may be forged.
 fn respond(network: Network, secret: Secret, datagram: [u8]) -> Text? {
+  // Only a report whose signature has been checked is saved.
+  claim before State.record(_, _, saved, _) {
+    any signatures.read_signed(_, _) returned signed { signed == saved }
+  }
+
+  // A reply has nothing in it but that report's name and time, and one of these words.
+  claim if result is some(reply) {
+    any signatures.read_signed(_, _) returned signed {
+      signed is some(report) and is_reply_to(report, reply)
+    }
+  }
+
   report = try signatures.read_signed(secret, datagram)
   if not network.has_link(report.link) { return none }
 
@@ -65,6 +77,14 @@ fn respond(network: Network, secret: Secret, datagram: [u8]) -> Text? {
   }  // The store logs the reason.
 
   reply_to(report, receipt.name)
+}
+
+spec fn is_reply_to(report: Report, reply: Text) -> Bool {
+  reply == reply_to(report, "ok")
+    or reply == reply_to(report, "repeat")
+    or reply == reply_to(report, "late")
+    or reply == reply_to(report, "early")
+    or reply == reply_to(report, "down")
 }
 
 // A reply names its report, or one that was delayed could be taken for a later report's. It's still

@@ -19,6 +19,11 @@ import ./signatures
 import ./state { database }
 import ./talk
 
+// The secret is only read to check its size and to check signatures, and reports have one way in.
+claim never uses Secret.expose except [read_secret, signatures.read_signed]
+claim never uses signatures.read_signed except [intake.respond]
+claim never uses state.State.record except [intake.respond]
+
 data Options is cli.Cli {
   network: cli.File,     // the JSON file that describes the links
   reports: net.Address,  // where links send their reports, over UDP

@@ -4,8 +4,8 @@ import sha256
 import tasks
 import time
 import server/scenarios {
-  checkpoint, close, kill, write_file, move_clock, power_loss, set_disk_fault, start,
-  udp_connect_to, wait, write_bytes,
+  checkpoint, close, count_writes_containing, kill, write_file, move_clock, power_loss,
+  set_disk_fault, start, udp_connect_to, wait, write_bytes,
 }
 
 with scenarios
@@ -46,9 +46,10 @@ fn send_datagram(sender: Str, text: Str) -> Text {
   write_bytes(sender, text, 2s).bytes().utf8_lossy().trim_end()
 }
 
-fn signed_by(link: Str, body: Str) -> Text {
-  key = codec.hex(sha256.hmac(test_secret, link).to_send())
-  "{body} {codec.hex(sha256.hmac(key, body).to_send())}"
+fn hmac(key: Str, text: Str) -> Text { codec.hex(sha256.hmac(key, text).to_send()) }
+
+fn signed_by(link: Str, body: Str, secret: Str = test_secret) -> Text {
+  "{body} {hmac(hmac(secret, link), body)}"
 }
 
 // Returns the first word of the reply, passing over any delayed replies to other reports.
@@ -136,6 +137,52 @@ test "a report that's unsigned, altered or signed by another link is ignored" {
     expect send_datagram("a", signed_by("b", body)) == ""
     expect send_datagram("a", signed_by("a", body).replace(" -50", " -70")) == ""
     expect send_datagram("a", "{signed_by("a", body)}\n").starts_with("ok a ")
+  })
+}
+
+test "a signature that's wrong in one digit, or cut short, is ignored" {
+  with_server(() => {
+    body = "a {time.format(Clock.now())} -50"
+    right = hmac(hmac(test_secret, "a"), body)
+    wrong =
+      [0, 31, 63].map(at => "{right[..at]}{if right[at] == '0' { 1 } else { 0 }}{right[at + 1..]}")
+    for signature in wrong + [right[..2], right[..62], "{right}00", hmac(test_secret, body)] {
+      expect send_datagram("a", "{body} {signature}") == ""
+    }
+
+    expect send_datagram("a", "{body} {right}").starts_with("ok a ")
+  })
+}
+
+test "no reply depends on the secret, and neither it nor a key is logged or saved" {
+  secret = each(test_secret, "another secret, of another length")
+  with_server(() => {
+    since = checkpoint()
+    start(["REPORT_SECRET={secret}"])
+    now = next_period()
+    at = List.filled_by(3, i => "{time.Timestamp.of(now + 2m * (i - 1))}")
+    exchanges: List<(Text, Text)> = [
+      (signed_by("a", "a {at[1]} -50", secret), "ok a {at[1]}"),
+      (signed_by("a", "a {at[1]} -51", secret), "repeat a {at[1]}"),
+      (signed_by("a", "a {at[0]} -50", secret), "late a {at[0]}"),
+      (signed_by("a", "a {at[2]} -50", secret), "early a {at[2]}"),
+      (signed_by("a", "b {at[1]} -50", secret), ""),
+      (signed_by("b", "b {at[1]} -50", "a guess at the secret"), ""),
+      (signed_by("nobody", "nobody {at[1]} -50", secret), ""),
+    ]
+
+    for (datagram, reply) in exchanges { expect send_datagram("tower", datagram) == reply }
+    set_disk_fault(:full)
+    expect send_datagram("tower", signed_by("b", "b {at[1]} -50", secret)) == "down b {at[1]}"
+    set_disk_fault(:ok)
+
+    _ = next_period()
+    expect rows("LINKS")
+      == ["a,settling,-50.00,,,unknown", "b,silent,,,,unknown", "c,silent,,,,unknown"]
+    expect ask("SECRET") == "ERR unknown\n"
+    for hidden in [Text(secret), hmac(secret, "a"), hmac(secret, "b")] {
+      expect since.places_reached(hidden).is_empty() and count_writes_containing(hidden) == 0
+    }
   })
 }
 
@@ -374,6 +421,7 @@ test "the server doesn't start with a weak secret or a mistake in the network" {
     since = checkpoint()
     start(["REPORT_SECRET={secret}"])
     expect since.exit_codes() == [2]
+    expect secret.is_empty() or since.places_reached(secret).is_empty()
   })
 }
 

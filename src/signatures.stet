@@ -14,7 +14,12 @@ fn key_of(secret: Secret, link: LinkName) -> Text {
 
 // Reads a report that's followed by a space and its signature. Returns none unless it's well formed
 // and was signed by the link that it names.
-pub fn read_signed(secret: Secret, datagram: [u8]) -> Report? {
+pub fn read_signed(secret: Secret, datagram: [u8]) -> Report? uses nothing {
+  // The secret only decides whether the report is taken, and has no part in what it says.
+  claim if result is some(report) {
+    datagram.utf8() is some(text) and reports.parse(text.trim_end().cut_last(' ').0) == report
+  }
+
   (body, ending) = (try datagram.utf8()).trim_end().cut_last(' ')
   signature = try codec.from_hex(try ending)
   report = try reports.parse(body)
