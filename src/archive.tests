@@ -32,3 +32,11 @@ test "totals and series agree with a plain list of maps" (
     }
   }
 }
+
+test "removing the oldest map removes all of its rows, and none of the next one's" {
+  var archive = Archive()
+  for step in 0..2 { archive.add(at(step), List.filled(3, [:known(1, false)])) }
+  expect archive.remove_oldest(at(5))
+  row = each(0..3)
+  expect archive.row(row, at(0)) is none and archive.row(row, at(1)) is not none
+}

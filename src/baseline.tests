@@ -68,3 +68,45 @@ test "a lasting jump in dry weather becomes the new dry level" {
   baseline.see([level], verdict, :clear)
   expect baseline.dry_level == level and baseline.signal(level - 2, tuning) == :faded
 }
+
+test "a distrusted link that no neighbor can vouch for never learns its fade" {
+  var baseline = settled_at(-50)
+  baseline.see([-53; 2], :outvoted, :clear)
+  baseline.see([-53; 1000], :settling, :unseen)
+  expect baseline.dry_level == -50
+}
+
+test "one freak reading doesn't stop a link with no neighbors from ever settling" {
+  var baseline = Baseline()
+  baseline.see([-47], :settling, :unseen)
+  baseline.see([-50; 304], :settling, :unseen)
+  expect baseline.dry_level is none
+  baseline.see([-50], :settling, :unseen)
+  expect baseline.dry_level == -50
+}
+
+test "a wet period restarts the wait for a new level, and the count toward distrust" {
+  var baseline = settled_at(-50)
+  baseline.see([-58], :outvoted, :clear)
+  baseline.see([-58], :wet, :mixed)
+  baseline.see([-58], :outvoted, :clear)
+  expect baseline.signal(-58, tuning) == :faded
+  baseline.see([-58; 2], :outvoted, :clear)
+  expect baseline.dry_level == -50
+  baseline.see([-58], :settling, :clear)
+  expect baseline.dry_level == -58
+}
+
+test "a link with no dry level is unsteady when it recovers, as well as when it sinks" {
+  var baseline = Baseline()
+  baseline.see([-50], :settling, :clear)
+  expect baseline.signal(each<Level>(-48.5, -51.5), tuning) == :unsteady
+  expect baseline.signal(each<Level>(-48.51, -51.49), tuning) == :steady
+}
+
+test "a dry level can sit at either end of the range of levels" {
+  level = each<Level>(-200, 50)
+  var baseline = settled_at(level)
+  baseline.see([level; 2], :dry, :clear)
+  expect baseline.dry_level == level
+}

@@ -269,6 +269,41 @@ test "copies of a report that arrive together count once" {
   })
 }
 
+test "a report that arrives as its period closes is counted exactly if it got ok" {
+  with_settled_links(() => {
+    period = Clock.now().round_down(1m)
+    expect report("a", period, "-50") == "ok"
+    wait(period + 64s - Clock.now())
+    set_disk_fault(:slow(300ms))
+    arrivals = [("a", 900ms), ("b", 1s), ("c", 1.1s)]
+    replies = simulate(only: [], () => tasks.map(arrivals, ((link, delay)) => {
+      wait(delay)
+      report(link, period + 59s, "-49")
+    }))
+
+    set_disk_fault(:ok)
+    wait(5s)
+    expect replies.all(reply => reply == "ok" or reply == "late")
+    levels = rows("LINKS").map(line => Text(line.split(',').get(2) else "no column"))
+    expect levels == [
+      if replies[0] == "ok" { "-49.50" } else { "-50.00" },
+      if replies[1] == "ok" { "-49.00" } else { "" },
+      if replies[2] == "ok" { "-49.00" } else { "" },
+    ]
+  })
+}
+
+test "times at the ends of the calendar get ordinary replies" {
+  with_settled_links(() => {
+    (earliest, last) = ("0000-01-01T00:00:00Z", "9999-12-31T23:59:00Z")
+    expect send_datagram("a", signed_by("a", "a {earliest} -50")).starts_with("late a ")
+    expect send_datagram("a", signed_by("a", "a {last} -50")).starts_with("early a ")
+    expect ask("GRID {each(earliest, last)}") == "ERR missing\n"
+    expect rows("TOTAL {earliest} 0000-01-01T00:01:00Z")[0] == "1000,1000,,,0,0,unknown"
+    expect rows("SERIES 0 0 9999-12-31T23:58:00Z {last}")[0].ends_with(",,unknown")
+  })
+}
+
 test "setting the clock back doesn't reopen a period" {
   with_settled_links(() => {
     move_clock(-1m)
@@ -313,10 +348,12 @@ test "one link's deep fade leaves the map dry" {
   })
 }
 
-test "saved maps are never read with another grid" {
+test "saved maps are never read with another grid or length of period" {
+  (setting, changed) =
+    each((`"columns": 12`, `"columns": 13`), (`"period_seconds": 60`, `"period_seconds": 30`))
   with_server(() => {
     kill()
-    write_file("network.json", network_file.replace(`"columns": 12`, `"columns": 13`))
+    write_file("network.json", network_file.replace(setting, changed))
     since = checkpoint()
     start([])
     expect since.exit_codes() == [2]
@@ -356,6 +393,17 @@ test "totals and series mark snowy periods, and don't take unknown ones for dry"
       == ["{at[0]},6.00,good", "{at[1]},12.00,doubtful", "{at[2]},,unknown", "{at[3]},3.00,good"]
     expect rows("SERIES 23000 0 {at[0]} {at[1]}") == ["{at[0]},,unknown"]
     expect ask("SERIES -1 0 {at[0]} {at[4]}") == "ERR outside\n"
+  })
+}
+
+test "SERIES gives each cell what GRID does" {
+  with_settled_links(() => {
+    period = report_all("-54 9", "-52 9", "-57 0")
+    (from, until) = (time.Timestamp.of(period), time.Timestamp.of(period + 1m))
+    for line in rows("GRID") {
+      [x, y, rate, quality] = line.split(',').list()[..] else panic("a line has four columns")
+      expect rows("SERIES {x} {y} {from} {until}") == ["{from},{rate},{quality}"]
+    }
   })
 }
 

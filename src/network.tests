@@ -5,6 +5,7 @@ test "a network that makes no sense is refused" {
   good = link("a", path(0, 0, 1000, 0))
   expect network_of([good, good]) fails :repeated_name("a")
   expect network_of([link("a", path(0, 0, 40_000, 0))]) fails :outside_grid("a")
+  expect network_of([link("a", path(0, -1, 1000, 0))]) fails :outside_grid("a")
   expect network_of([link("a", path(5, 5, 5, 5))]) fails :bad_length("a")
   expect network_of(List.filled(max_links + 1, good)) fails :too_many_links
 

@@ -14,3 +14,9 @@ test "a known query with the wrong arguments is told so" {
   expect parse(each("LINKS a", "GRID now", "TOTAL", "SERIES 1.5 2 a b"), schedule) fails :bad
   expect parse(each("", "links", "GET / HTTP/1.1"), schedule) fails :unknown
 }
+
+test "a span may have 110,000 periods, and no more" {
+  start = time.format(Moment.epoch())
+  expect total(start, time.format(Moment.epoch() + 5m * 110_000)) is :total(_)
+  expect total(start, time.format(Moment.epoch() + 5m * 110_001)) fails :long
+}

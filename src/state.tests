@@ -85,6 +85,13 @@ test "only the oldest period can be published, and only once it's sealed" {
     == if is_fair { none } else { "periods are sealed and then published, oldest first" }
 }
 
+test "a sealed period is still published if the clock has been set back" {
+  var state = with_reports()
+  expect state.seal_due_period(town.schedule, third + 29s) is none
+  expect state.seal_due_period(town.schedule, third + 30s) == second
+  expect state.due_period(town.schedule, first) == second
+}
+
 test "the latest period can't be moved ahead, which would expire the maps" {
   expect broken_rule(after_one_period(), state => state.latest = third)
     == "the latest period is one that was published"

@@ -60,6 +60,9 @@ pub fn Total.quality(self, periods: Int) -> Quality {
 pub fn depth(rate_sum: MmPerHour, period_seconds: PeriodSeconds) -> Millimeters {
   claim if rate_sum >= 0 { result >= 0 }
 
+  // It's the nearest thousandth of a millimeter.
+  claim -1800 <= result.units * 3600 - rate_sum.units * 10 * period_seconds <= 1800
+
   Millimeters.units(rate_sum.units * 10 * period_seconds).div(3600, :half_even)
 }
 
