@@ -35,9 +35,7 @@ fn pack(cells: [Cell]) -> PackedRow {
   claim unpacked(result.stretches) == cells
 
   var stretches = List<Stretch>()
-  for done, cell in cells {
-    invariant unpacked(stretches) == cells[..done]
-
+  for cell in cells {
     if stretches.last()?.cell == cell {
       stretches[stretches.size - 1].length += 1
     } else {
@@ -52,11 +50,7 @@ fn PackedRow.cells(self) -> List<Cell> {
   claim result == unpacked(@stretches)
 
   var cells = List<Cell>()
-  for done, stretch in @stretches {
-    invariant cells == unpacked(@stretches[..done])
-
-    cells.grow_by(stretch.length, stretch.cell)
-  }
+  for stretch in @stretches { cells.grow_by(stretch.length, stretch.cell) }
 
   cells
 }
@@ -106,7 +100,6 @@ pub fn Archive.remove_oldest(edit self, cutoff: Period) -> Bool {
 
   [(period, record)] = @maps.all().before(cutoff).limit(1).to_list()[..] else return false
   for row in 0..record.rows {
-    invariant identical(@maps, old @maps)
     invariant every key: (Int, Period) {
       @rows.row(key) == (old @rows).row(key) or (key.1 == period and @rows.row(key) is none)
     }

@@ -123,13 +123,4 @@ proof fn readings_are_findings(
       }
     }
   }
-
-  prove every link in 0..findings.size {
-    if covers(network, findings, link, center) {
-      any reading in readings {
-        reading.path.is_near(center, network.reach)
-          and reading.is_doubtful == findings[link].is_doubtful
-      }
-    }
-  }
 }

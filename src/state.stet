@@ -248,14 +248,6 @@ fn save_findings(edit links: LinkRecords, network: Network, period: Period, find
   }
 
   for position, link in network.links {
-    invariant every done in 0..position {
-      is_saved(links, old links, network.links[done], period, findings[done])
-    }
-
-    invariant every left in position..network.links.size {
-      links.row(network.links[left].name) == (old links).row(network.links[left].name)
-    }
-
     finding = findings[position]
     if finding.verdict is :silent { continue }
     links.put(link.name, LinkRecord { path: link.path(), heard: period, finding })

@@ -272,10 +272,6 @@ pub fn judge(network: Network, evidence: [Evidence]) -> List<Finding> {
     same_votes(network, evidence, signals, link)
   }
 
-  prove every link in 0..signals.size {
-    if has_faded(network, evidence, link) { signals[link] is :faded | :distrusted }
-  }
-
   verdicts =
     List.filled_by(evidence.size, link => wetness.verdict(link, network.neighbors, signals))
   prove every link in 0..signals.size {

@@ -39,13 +39,14 @@ proof fn none_is_nearer(x: Int, y: Int, dx: Int, dy: Int, reach: Int, part: Int,
 
   stays_in_span(x, dx, reach, part, whole)
   stays_in_span(y, dy, reach, part, whole)
+
+  // The other end is the start of the same path, walked backward.
   start_is_nearest(x, y, dx, dy, reach, part, whole)
-  prove (x - dx) * whole - (-dx) * (whole - part) == east
-  prove (y - dy) * whole - (-dy) * (whole - part) == north
   start_is_nearest(x - dx, y - dy, -dx, -dy, reach, whole - part, whole)
 
-  // This is Lagrange's identity again.
   spec along = east * dx + north * dy
+
+  // This is Lagrange's identity again.
   prove (east * east + north * north) * squared_length
     == offset * offset * (whole * whole) + along * along
   leg_is_shorter(
@@ -62,9 +63,6 @@ proof fn leg_is_shorter(leg: Int, other_leg: Int, gap: Int, length: Int, limit: 
   require gap * length == leg * scale + other_leg and other_leg >= 0 and length >= 0
   require gap <= limit * scale and scale > 0
   claim leg <= limit * length
-
-  prove gap * length <= limit * scale * length
-  prove leg * scale <= limit * length * scale
 }
 
 proof fn stays_in_span(x: Int, dx: Int, reach: Int, part: Int, whole: Int) {
@@ -86,14 +84,4 @@ proof fn start_is_nearest(x: Int, y: Int, dx: Int, dy: Int, reach: Int, part: In
   require 0 <= part and whole > 0 and east * east + north * north <= reach * reach * whole * whole
 
   claim if x * dx + y * dy <= 0 { x * x + y * y <= reach * reach }
-
-  prove east * east + north * north
-    == (x * x + y * y) * (whole * whole)
-      - 2 * (whole * part) * (x * dx + y * dy)
-      + (dx * part) * (dx * part)
-      + (dy * part) * (dy * part)
-  prove if x * dx + y * dy <= 0 { (whole * part) * (x * dx + y * dy) <= 0 }
-  prove if x * dx + y * dy <= 0 {
-    (x * x + y * y) * (whole * whole) <= reach * reach * (whole * whole)
-  }
 }

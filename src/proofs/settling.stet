@@ -71,11 +71,4 @@ pub proof fn dry_weather_is_clear(network: Network, evidence: [Evidence], link: 
   }
 
   claim is_among_clear_neighbors(network, evidence, link)
-
-  close = network.neighbors[link]
-  others = close.on_other_towers + close.on_own_towers
-  prove evidence[others[0]].level is not none
-  prove every other in others {
-    due_verdict(network, evidence, other) is :dry and not is_dimmed(network, evidence, other)
-  }
 }

@@ -27,26 +27,11 @@ proof fn same_votes(network: Network, evidence: [Evidence], signals: [Signal], l
   claim has_dimmed_majority(network, evidence, link) == wetness.is_dim_around(close, signals)
   claim has_quorum(network, evidence, link) == wetness.has_quorum(link, network.neighbors, signals)
 
-  filter_same(
-    close.on_other_towers,
-    other => can_vote(network, evidence, other),
-    other => wetness.votes_at(signals, other),
-  )
-  filter_same(
-    close.on_own_towers,
-    other => can_vote(network, evidence, other),
-    other => wetness.votes_at(signals, other),
-  )
   asked = voters(network, evidence, link)
   count_same(
     asked,
     other => is_dimmed(network, evidence, other),
     other => signals.get(other) is some(:dimmed | :faded),
-  )
-  count_same(
-    asked,
-    other => has_faded(network, evidence, other),
-    other => signals.get(other) == :faded,
   )
 }
 
@@ -74,8 +59,6 @@ proof fn same_verdict(
     other => has_quorum(network, evidence, other),
     other => wetness.has_quorum(other, network.neighbors, signals),
   )
-  prove is_wet_around(network, evidence, link)
-    == wetness.is_wet_around(link, network.neighbors, signals)
 }
 
 proof fn clear_neighbors_are_seen(
@@ -100,15 +83,7 @@ proof fn clear_neighbors_are_seen(
       and has_dimmed_majority(network, evidence, other))
   }
 
-  close = network.neighbors[link]
-  prove every other in close.on_other_towers + close.on_own_towers {
-    signals[other] is :silent | :clear | :weakened
-  }
-
   asked = voters(network, evidence, link)
-  prove asked.size > 0
   prove every other in asked { not has_faded(network, evidence, other) }
-  prove not has_quorum(network, evidence, link)
   prove every other in asked { not has_quorum(network, evidence, other) }
-  prove not is_wet_around(network, evidence, link)
 }
