@@ -23,6 +23,8 @@
   has to rename those links.
 - **Where does snow come from?** The spec doesn't say, so a report may carry the tower's air
   temperature. Where no thermometer is near, snow can't be ruled out, and the result is doubtful.
+- **Should a cold link that's off the map make the cells around it doubtful?** It doesn't, so a cell
+  that only warm links cover is good even if a settling or outvoted link beside it reports frost.
 - **Who may report, and who may read?** A forged report could invent a storm, so reports are
   signed. Anyone who can reach the query port may read.
 
@@ -33,9 +35,11 @@
 3. Rainfall is never negative.
 4. Cells far from every link remain unknown, and unknown is never passed off as dry.
 5. What may have been snow is marked as doubtful, on the map and in every total that includes it.
-6. A report that was acknowledged counts exactly once, and a published map never changes.
+6. A report that was acknowledged counts exactly once. Periods are published in order, and a
+   published map never changes, nor is it removed until it's older than `keep_days`.
 7. A knocked antenna among clear neighbors gets a new dry level.
 8. A correctly signed report from a known link is never ignored just for having too many decimals.
+9. The secret and the links' keys never appear in a reply, the log or the saved data.
 
 ## Other rules
 - A link's level for a period is the mean of its reports, and its temperature is their lowest.
@@ -59,4 +63,5 @@
 - A doubtful link is left out when the rates of cells that aren't doubtful are worked out, so its
   snow can't reach them along a path that it crosses. Doubtful cells are drawn from all the links.
 - A period in which no link reported has no map, and is unknown in totals, as is a removed one.
-- `keep_days` counts back from the latest map, and not from the clock.
+- `keep_days` counts back from the latest map, and not from the clock. The setting from the latest
+  start applies to every map, however old.

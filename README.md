@@ -71,13 +71,21 @@ The reply is `OK COUNT FROM UNTIL`, the column names, and COUNT lines. Cells are
 
 ## How sure it is
 
+The proofs are about calls that return, so they don't rule out a panic. Those about saved data take the store's tables on trust.
+
 **Proved**
-- A link reports no rain while none of its close neighbors has faded, nor because of a neighbor that fades alone. Choosing the close neighbors is only tested.
-- A period in which a link or a close neighbor is judged wet leaves that link's dry level as it was.
-- A period in which more than half of a link's voters are dimmed brings it no nearer a new dry level, and at most lets its present one drift. If the link has also faded, neither it nor any close neighbor has its dry level changed or its wait advanced. Nor does a faded link while all of its close neighbors are dimmed, whoever can vote. That a knocked antenna does get its new level, and that levels do drift, is only tested.
-- A cell is unknown unless the path of a link on the map passes within reach, and has no rain unless such a link has some. It's doubtful exactly when a link that covers it is. That a link covers all the cells within its reach is only tested.
-- Adding an unknown period leaves a total as it was, adding a doubtful one makes it doubtful, and a total is never negative.
+- **No lone storms.** A link's close neighbors are the nearest in range, each once, and never itself or its return direction. It reports no rain while none of them has faded, nor because of a neighbor that fades alone. If every fade is between the same two towers, no cell has rain.
+- **Rain is found.** Each link gets the verdict that the votes in NOTES.md give, so a trusted link's fade is wet if a third of its voters share it. A wet link's rate is the conversion of its own loss. A link that's silent, has faded or has no dry level is never called dry. The conversion's arithmetic is only tested.
+- **No learning in rain.** A period in which a link or a close neighbor is judged wet neither changes that link's dry level nor advances its wait. One in which more than half of its voters are dimmed doesn't advance the wait, and at most lets the level drift. If the link has also faded, neither it nor any close neighbor learns anything. Nor does a faded link while all of its close neighbors are dimmed, whoever can vote. "Dry levels" above lists the rain that this leaves out.
+- **Dry weather is learned.** Among clear neighbors, a dry level drifts toward the signal, and a new link or a knocked antenna that holds steady for the whole wait gets a level in the range that it held. Clear means that some neighbors reported, that those are dry and not dimmed, and that no fade among dimmed voters holds the link up. In any weather, a level only changes by drift or at the end of a wait. Each link carries its own level into the next period, unless it has moved or been silent for over 30 days. What restarts a paused wait, and when a link is distrusted, is only tested.
+- **Unknown stays unknown.** A cell is known exactly if the path of a wet or dry link that has a rate passes within reach of its center, and has no rain unless such a link has some. A total is unknown exactly if all of its periods are. How much rain a cell gets is only tested.
+- **Snow is doubtful.** A link is judged by its coldest report, or with no thermometer by its close neighbors', and is doubtful if that's cold or there's none. A cell is doubtful exactly if a link that covers it is, and otherwise its rate is worked out without the doubtful links. A total is doubtful exactly if one of its periods is. A cold link that's off the map marks no cell by itself.
+- **Reports count once.** A report for an open period is taken unless its sixtieth already has one, and is then in its own link's mean exactly once. No change to the store drops a link's tally before its period is published, edits one without adding a slot, adds to a closed period or reopens one.
+- **Maps are kept.** The map that's saved is the one drawn from that period's reports, and it reads back the same. No change to the store alters it, or removes it unless `keep_days` is set and it's older than that. That old maps do get removed is only tested.
+- **The secret stays in.** Only the signature check and the check of its size can read it. Only a report that passed the signature check is saved or answered, and the reply has just that report's name and time and one of the five words. That the check itself is right, and that the secret stays out of the log and the disk, is only tested.
 
-**Checked at run time.** A rate's type can't hold a negative number, and each cell's is checked as it's made. The store refuses a change that alters a published map or a wet link's dry level, or that adds a report to a closed period.
+The proofs start at a parsed report, and stop at the functions that write a reply's lines, which are proved to mark unknown and doubtful results as such. Which of those lines a query gets is only tested.
 
-**Only tested.** Everything else, including the sizes of the rates, the reconciling of crossing paths, signatures, the rounding of reports, the passing of results between the proved steps and out to clients, and that acknowledged reports survive crashes and count once. On the demo's shower the maps have 96% of the true rain, with a correlation of 0.97. It hasn't been tried on real links.
+**Checked at run time.** A rate's type can't hold a negative number, and each cell's is checked as it's made. A total of such rates is proved never to be negative. The store refuses a change that alters a wet link's dry level, or that publishes a period before it's closed or ahead of an older one.
+
+**Only tested.** Everything else, including the reconciling of crossing paths, the sums in totals, the parsing and rounding of reports, when a period closes, the settings, and that acknowledged reports survive crashes. On the demo's shower the maps have 96% of the true rain, with a correlation of 0.97. It hasn't been tried on real links.
