@@ -87,6 +87,14 @@ test "a knocked antenna adds nothing to the next rain, and gets a new dry level"
   expect town.rates() == [3, 3, 3, 3, 3]
 }
 
+test "a distrusted link that comes back stronger than before is trusted in the next rain" {
+  var town = Town.settled()
+  town.hold([-70, -50, -50, -50, -50], periods_per_hour)
+  town.hold([-48, -50, -50, -50, -50], periods_per_hour)
+  town.hold([-58; 5])
+  expect town.rates() == [8, 8, 8, 8, 8]
+}
+
 test "a link and its return direction that fade together make no rain" {
   (there, back) = (link("there", path(0, 0, 10_000, 0)), link("back", path(10_030, 40, 0, 50)))
   var alone = Town.of([there, back])
