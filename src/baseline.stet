@@ -168,6 +168,11 @@ pub fn Baseline.learn(edit self, level: Level, verdict: Verdict, sky: Sky, tunin
   // Trust is only lost by being outvoted.
   claim @outvoted_periods <= old @outvoted_periods + if verdict is :outvoted { 1 } else { 0 }
 
+  // It's regained by being wet, or by any level that isn't a fade.
+  claim if verdict is :wet or (old @dry_level is some(dry) and dry - level < tuning.fade) {
+    @outvoted_periods == 0
+  }
+
   is_dry_weather = @is_dry_weather(level, verdict, sky, tuning)
   @peak = if @peak is some(peak) { max(peak - tuning.drift, level) } else { level }
 

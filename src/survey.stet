@@ -129,6 +129,14 @@ spec fn has_taken_fair_step(network: Network, seen: Evidence, finding: Finding) 
       <= before.periods_outvoted() + if finding.verdict is :outvoted { 1 } else { 0 }
 }
 
+// Whether a link that's wet or hasn't faded is left with nothing counted against it.
+spec fn is_cleared_if_recovered(network: Network, seen: Evidence, finding: Finding) -> Bool {
+  level = seen.level else return true
+  dry_level = seen.baseline.dry_level else return true
+  finding.baseline.periods_outvoted() == 0
+    or (dry_level - level >= network.tuning.fade and finding.verdict is not :wet)
+}
+
 // Whether some of a link's close neighbors reported, and all of those are dry and not dimmed. Nor
 // is it a close neighbor of a link that has faded among dimmed voters.
 spec fn is_among_clear_neighbors(network: Network, evidence: [Evidence], link: Int) -> Bool {
@@ -251,6 +259,11 @@ pub fn judge(network: Network, evidence: [Evidence]) -> List<Finding> {
   // In any weather it learns that or nothing, and only loses trust by being outvoted.
   claim every link in 0..result.size { has_taken_fair_step(network, evidence[link], result[link]) }
 
+  // It isn't blamed for a fault that's over, however strong it comes back.
+  claim every link in 0..result.size {
+    is_cleared_if_recovered(network, evidence[link], result[link])
+  }
+
   // **Snow is doubtful,** whatever the verdict, and nothing else is.
   claim every link in 0..result.size {
     result[link].is_doubtful == may_have_snow(network, evidence, link)
@@ -312,6 +325,7 @@ fn conclude(
   claim has_own_rate(network.links[link], evidence[link], result)
   claim result.is_doubtful == may_have_snow(network, evidence, link)
   claim has_taken_fair_step(network, evidence[link], result)
+  claim is_cleared_if_recovered(network, evidence[link], result)
   claim if evidence[link].level is some(level)
       and sky is :clear
       and verdict is not :wet | :unwitnessed {
