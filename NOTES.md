@@ -54,7 +54,7 @@
   of `fade_db` or more has to hold steady for `settle_seconds` of dry weather. That wait restarts if
   the link is wet, if its signal moves by `fade_db` or comes back, or if a third of the neighbors
   have faded or are unsteady, even while dimmed neighbors have it paused.
-- A distrusted link is trusted again when it recovers, or when its new level has settled.
+- A distrusted link is trusted again when it's no longer faded, or when its new level has settled.
 - A link starts afresh if it's renamed, if an end moves, or after 30 days of silence.
 - No cell gets over four times the rate of the wettest link through it. Rain that won't fit under
   that, because dry links cover the rest of a path, is dropped.

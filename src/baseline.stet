@@ -174,6 +174,9 @@ pub fn Baseline.learn(edit self, level: Level, verdict: Verdict, sky: Sky, tunin
   }
 
   is_dry_weather = @is_dry_weather(level, verdict, sky, tuning)
+  if verdict is :outvoted { @outvoted_periods += 1 }
+  if verdict is :wet or not @has_sunk(level, tuning) { @outvoted_periods = 0 }
+
   @peak = if @peak is some(peak) { max(peak - tuning.drift, level) } else { level }
 
   if @dry_level is some(dry) and (dry - level).abs() < tuning.fade {
@@ -182,12 +185,8 @@ pub fn Baseline.learn(edit self, level: Level, verdict: Verdict, sky: Sky, tunin
     }
 
     @run = none
-    @outvoted_periods = 0
     return
   }
-
-  if verdict is :outvoted { @outvoted_periods += 1 }
-  if verdict is :wet { @outvoted_periods = 0 }
 
   // A mixed sky only pauses a run, or one flickering neighbor could hold it up forever.
   if verdict is :wet or sky is :rainy or @breaks_run(level, tuning) { @run = none }
