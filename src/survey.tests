@@ -165,6 +165,18 @@ test "it takes more than half of the neighbors to hold a dry level" {
   expect two.dry_levels()[0] == -53.93
 }
 
+test "a neighbor that the same rain has faded still shows it once it's distrusted" {
+  var town = Town.with_long_link()
+  town.hold([-53.93, -53.93, -51.31, -51.31, -50, -50], 48 * periods_per_hour)
+  expect town.dry_levels() == long_and_short(-50, -50)
+}
+
+test "two antennas that are knocked together among clear neighbors both get new dry levels" {
+  var town = Town.with_long_link()
+  town.hold([-58, -61, -50, -50, -50, -50], 7 * periods_per_hour)
+  expect town.dry_levels() == [-58, -61, -50, -50, -50, -50]
+}
+
 test "dry levels still drift where every link is dimmed and none has faded" {
   var town = Town.with_long_link()
   town.hold([-50.60; 6], 10 * periods_per_hour)
