@@ -65,8 +65,18 @@ spec fn voters(network: Network, evidence: [Evidence], link: Int) -> [Size] {
   if independent.size > 0 { independent } else { on_own_towers }
 }
 
+// Whether a link reported and has a dry level, so that its loss is known, trusted or not.
+spec fn has_known_loss(evidence: [Evidence], link: Int) -> Bool {
+  evidence.get(link) is some(seen)
+    and seen.level is not none
+    and seen.baseline.dry_level is not none
+}
+
 spec fn has_dimmed_majority(network: Network, evidence: [Evidence], link: Int) -> Bool {
-  asked = voters(network, evidence, link)
+  close = network.neighbors.get(link) else return false
+  independent = close.on_other_towers.filter(other => has_known_loss(evidence, other))
+  on_own_towers = close.on_own_towers.filter(other => has_known_loss(evidence, other))
+  asked = if independent.size > 0 { independent } else { on_own_towers }
   2 * asked.count(other => is_dimmed(network, evidence, other)) > asked.size
 }
 
@@ -138,7 +148,7 @@ spec fn is_cleared_if_recovered(network: Network, seen: Evidence, finding: Findi
 }
 
 // Whether some of a link's close neighbors reported, and all of those are dry and not dimmed. Nor
-// is it a close neighbor of a link that has faded among dimmed voters.
+// is it a close neighbor of a link that has faded among dimmed neighbors.
 spec fn is_among_clear_neighbors(network: Network, evidence: [Evidence], link: Int) -> Bool {
   opaque
   close = network.neighbors.get(link) else return false

@@ -211,6 +211,18 @@ test "no rain that a link and most of its neighbors show is learned" (spells: Li
   }
 }
 
+// The same, but some of the three have faded too, so that they may be distrusted.
+test "nor is it learned if it fades some of those neighbors" (spells: List<(Spell, [Fade?; 3])>) {
+  var town = Town.with_long_link()
+  for (spell, fades) in spells.first_items(6) {
+    var levels: List<Level?> = [-50 - spell.long]
+    for at, loss in spell.dimmed { levels.push(-50 - (fades[at] else loss)) }
+    for change in spell.others { levels.push(change.map(decibels => decibels - 50)) }
+    town.hold(levels, spell.periods)
+    expect town.dry_levels() == long_and_short(-50, -50)
+  }
+}
+
 test "a knocked antenna's wait is paused by light rain, and restarted if its signal moves" {
   (in_rain, after_the_wait) = each<(Level, Level)>((-58, -58), (-61.93, -50))
   var town = Town.with_long_link()

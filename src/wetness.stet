@@ -144,10 +144,16 @@ pub spec fn voters_among(neighbors: Neighbors, signals: [Signal]) -> [Size] {
   if independent.size > 0 { independent } else { on_own_towers }
 }
 
-// Whether more than half of the witnesses have lost a third of a fade or more.
+pub spec fn has_known_loss_at(signals: [Signal], link: Int) -> Bool {
+  signals.get(link) is some(:clear | :weakened | :dimmed | :faded | :distrusted)
+}
+
+// Whether more than half of the neighbors whose loss is known have lost a third of a fade or more.
 pub spec fn is_dim_around(neighbors: Neighbors, signals: [Signal]) -> Bool {
-  asked = voters_among(neighbors, signals)
-  2 * asked.count(other => signals.get(other) is some(:dimmed | :faded)) > asked.size
+  independent = neighbors.on_other_towers.filter(other => has_known_loss_at(signals, other))
+  on_own_towers = neighbors.on_own_towers.filter(other => has_known_loss_at(signals, other))
+  asked = if independent.size > 0 { independent } else { on_own_towers }
+  2 * asked.count(other => signals.get(other) is some(:dimmed | :faded | :distrusted)) > asked.size
 }
 
 fn are_mostly_dimmed(neighbors: Neighbors, signals: [Signal]) -> Bool {
@@ -212,7 +218,6 @@ pub fn sky(
   claim if is_in_light_rain { result is :mixed | :rainy }
   claim if is_dim_around(neighbors, signals) { result is :dim | :mixed | :rainy }
 
-  // Either some of them can vote, and those are all dimmed, or they're all distrusted.
   spec have_all_lost_signal = neighbors.all().size > 0 and every other in neighbors.all() {
     signals.get(other) is some(:dimmed | :faded | :distrusted)
   }

@@ -9,6 +9,7 @@ spec fn are_signals_of(network: Network, evidence: [Evidence], signals: [Signal]
       signal = signals[link]
       seen = evidence[link]
       can_vote(network, evidence, link) == wetness.votes_at(signals, link)
+        and has_known_loss(evidence, link) == wetness.has_known_loss_at(signals, link)
         and is_dimmed(network, evidence, link) == (signal is :dimmed | :faded | :distrusted)
         and has_faded(network, evidence, link) == (signal is :faded | :distrusted)
         and (seen.level is none) == (signal is :silent)
@@ -26,13 +27,33 @@ proof fn same_votes(network: Network, evidence: [Evidence], signals: [Signal], l
   claim voters(network, evidence, link) == wetness.voters_among(close, signals)
   claim has_dimmed_majority(network, evidence, link) == wetness.is_dim_around(close, signals)
   claim has_quorum(network, evidence, link) == wetness.has_quorum(link, network.neighbors, signals)
+}
 
-  asked = voters(network, evidence, link)
-  count_same(
-    asked,
-    other => is_dimmed(network, evidence, other),
-    other => signals.get(other) is some(:dimmed | :faded),
-  )
+// Counting distrusted neighbors only adds to the rain that's seen. A majority of the voters is
+// still enough.
+pub proof fn dimmed_voters_are_enough(network: Network, evidence: [Evidence], link: Int) {
+  spec asked = voters(network, evidence, link)
+
+  require 2 * asked.count(other => is_dimmed(network, evidence, other)) > asked.size
+
+  claim has_dimmed_majority(network, evidence, link)
+
+  if network.neighbors.get(link) is some(close) {
+    distrusted_are_dimmed(network, evidence, close.on_other_towers)
+    distrusted_are_dimmed(network, evidence, close.on_own_towers)
+  }
+}
+
+proof fn distrusted_are_dimmed(network: Network, evidence: [Evidence], links: [Size]) {
+  spec trusted = links.filter(other => can_vote(network, evidence, other))
+  spec known = links.filter(other => has_known_loss(evidence, other))
+  claim known.size >= trusted.size
+  claim known.size - known.count(other => is_dimmed(network, evidence, other))
+    == trusted.size - trusted.count(other => is_dimmed(network, evidence, other))
+
+  if links.size > 0 {
+    distrusted_are_dimmed(network, evidence, links[..links.size - 1])
+  }
 }
 
 proof fn same_verdict(
