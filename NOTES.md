@@ -1,11 +1,6 @@
 # Notes
 
 ## Open questions
-- **Should a distrusted neighbor count as dimmed?** It can't vote on a fade, so it isn't counted.
-  But say that two long links read -53.93, two short ones -51.31 and two more -50. Three of each
-  long link's five neighbors show the rain, but once both are distrusted only two of its four voters
-  do, and after seven hours both learn -53.93. Counting them would stop that, and would hold up more
-  knocked antennas.
 - **Should a link with no dry level hold its neighbors' levels?** It has none to fade from, so it
   doesn't. If it's first heard in rain that takes 1.31 dB from them, they drift until they're no
   longer dimmed, and it learns that rain after about 20 hours.
@@ -31,7 +26,7 @@
 ## Rules that must always hold
 1. One link fading while its close neighbors stay clear never creates a storm.
 2. The dry level is never learned during rain. That includes rain that fades a link and only dims
-   most of the neighbors that can vote on it, however long it lasts.
+   most of its neighbors, however long it lasts.
 3. Rainfall is never negative.
 4. Cells far from every link remain unknown, and unknown is never passed off as dry.
 5. What may have been snow is marked as doubtful, on the map and in every total that includes it.
@@ -48,7 +43,8 @@
   other are on one tower.
 - A neighbor can vote if it reported, has a dry level and isn't distrusted. Those that share a tower
   only vote if no other can. A fade is rain if at least a third of the voters have faded too.
-- A loss under `fade_db` is rain only if most of those neighbors have fades that count as rain.
+- A distrusted neighbor has no vote on a fade, but is counted as dimmed when dry levels are held.
+- A loss under `fade_db` is rain only if most of the voters have fades that count as rain.
 - Only dry and wet links go on the map. A wet one that works out at over 300 mm/h is left off.
 - A dry level drifts toward the signal by at most 0.06 dB an hour, and only in dry weather. A jump
   of `fade_db` or more has to hold steady for `settle_seconds` of dry weather. That wait restarts if

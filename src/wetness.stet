@@ -29,7 +29,8 @@ pub type Sky =
   | mixed   // One or a few of them have faded, or the link is in light rain.
   | rainy   // Enough of them have faded, or are distrusted or unsteady.
 
-fn Signal.has_dry_level(self) -> Bool { self is :clear | :weakened | :dimmed | :faded }
+fn Signal.is_trusted(self) -> Bool { self is :clear | :weakened | :dimmed | :faded }
+fn Signal.has_known_loss(self) -> Bool { @is_trusted() or self is :distrusted }
 
 // Links on a link's own towers only vote if nobody else can.
 fn voters(neighbors: Neighbors, can_vote: pure fn(Size) -> Bool) -> List<Size> {
@@ -44,7 +45,7 @@ fn voters(neighbors: Neighbors, can_vote: pure fn(Size) -> Bool) -> List<Size> {
 fn witnesses(neighbors: Neighbors, signals: [Signal]) -> List<Size> {
   claim result == voters_among(neighbors, signals)
 
-  voters(neighbors, other => signals[other].has_dry_level())
+  voters(neighbors, other => signals[other].is_trusted())
 }
 
 // A third is enough, because a link at the edge of a shower has most of its neighbors outside it.
@@ -156,11 +157,12 @@ pub spec fn is_dim_around(neighbors: Neighbors, signals: [Signal]) -> Bool {
   2 * asked.count(other => signals.get(other) is some(:dimmed | :faded | :distrusted)) > asked.size
 }
 
+// A distrusted link can't confirm a fade, but it counts here, since the rain may be what faded it.
 fn are_mostly_dimmed(neighbors: Neighbors, signals: [Signal]) -> Bool {
   claim result == is_dim_around(neighbors, signals)
 
-  asked = witnesses(neighbors, signals)
-  2 * asked.count(other => signals[other] is :dimmed | :faded) > asked.size
+  asked = voters(neighbors, other => signals[other].has_known_loss())
+  2 * asked.count(other => signals[other] is :dimmed | :faded | :distrusted) > asked.size
 }
 
 // Rain can fade a long link and only dim the short ones around it. This says, for each link,
@@ -230,10 +232,6 @@ pub fn sky(
   asked = voters(neighbors, other => signals[other] is not :silent)
   votes = asked.count(other => signals[other] is :faded | :distrusted | :unsteady)
   if is_quorum(votes, asked.size) { return :rainy }
-
-  prove if have_all_lost_signal {
-    any other in neighbors.all() { votes_at(signals, other) }
-  }
 
   prove if have_all_lost_signal { is_dim_around(neighbors, signals) }
 

@@ -39,11 +39,12 @@ test "a small loss is rain only where most of the neighbors are wet" {
   expect judge([:clear, :faded, :faded]).0 == :dry
 }
 
-test "the sky is dim if more than half of the witnesses are dimmed" {
+test "the sky is dim if more than half of the neighbors with a known loss are dimmed" {
   expect judge([:faded, :dimmed, :dimmed, :weakened]) == (:outvoted, :dim)
   expect judge([:faded, :dimmed, :dimmed, :weakened, :clear]) == (:outvoted, :clear)
   expect judge([:steady, :dimmed, :silent, :steady, :steady]) == (:settling, :dim)
-  expect judge([:distrusted, :distrusted, :dimmed, :dimmed, :clear, :clear]) == (:settling, :clear)
+  expect judge([:distrusted, :distrusted, :dimmed, :dimmed, :clear, :clear]) == (:settling, :mixed)
+  expect judge([:distrusted, :distrusted, :dimmed, :clear, :clear]) == (:settling, :clear)
   expect judge([:faded, :dimmed, :dimmed, :clear], on_one_tower: 3) == (:outvoted, :clear)
   expect judge([:faded, :dimmed, :dimmed, :silent], on_one_tower: 3) == (:outvoted, :dim)
 }
