@@ -59,6 +59,23 @@ test "rain that begins before the first dry level isn't learned" {
   expect town.dry_levels().all(level => level == -50)
 }
 
+test "nor is it learned if it's light, and lasts for a week" {
+  var town = Town()
+  town.hold([-50; 5], 5 * periods_per_hour)
+  town.hold([-52; 5], 7 * 24 * periods_per_hour)
+  expect town.dry_levels().all(level => level is none)
+  town.hold([-50; 5], 7 * periods_per_hour)
+  expect town.dry_levels().all(level => level == -50)
+}
+
+test "one link's freak first reading doesn't stop it or its neighbors from settling" {
+  var town = Town.of(long_and_short_links()[..each(2, 6)])
+  count = town.findings.size
+  town.hold(long_and_short(-30, -50)[..count])
+  town.hold(List.filled(count, -50), 13 * periods_per_hour)
+  expect town.dry_levels().all(level => level == -50)
+}
+
 test "a collector that starts in showers waits for them to end" {
   var town = Town()
   for _ in 0..24 {
@@ -190,6 +207,16 @@ test "a link that's first heard in light rain waits for it to end" {
   expect town.dry_levels()[0] is none
   town.hold([-50; 6], 7 * periods_per_hour)
   expect town.findings[0].verdict is :dry and town.dry_levels()[0] == -50
+}
+
+test "a new link that sinks among dimmed neighbors holds their levels, and learns none" {
+  var town = Town.of(long_and_short_links())
+  town.hold(long_and_short(none, -50), 7 * periods_per_hour)
+  town.hold([-50; 6], 5 * periods_per_hour)
+  town.hold(long_and_short(-53.93, -51.31), 7 * 24 * periods_per_hour)
+  expect town.dry_levels() == long_and_short(none, -50)
+  town.hold([-50; 6], 7 * periods_per_hour)
+  expect town.dry_levels() == long_and_short(-50, -50)
 }
 
 type Fade = units.Decibels where 1.5 <= it <= 40
