@@ -32,6 +32,15 @@ pub fn Baseline.new() -> Baseline { Baseline {} }
 
 pub spec fn Baseline.periods_outvoted(self) -> Int { @outvoted_periods }
 
+// What a loss is measured from, which is the peak until there's a dry level.
+pub spec fn Baseline.usual_level(self) -> Level? { @dry_level else @peak }
+
+// Whether every signal that would have looked like a loss `before` still does.
+pub spec fn Baseline.expects_no_less(self, before: Baseline) -> Bool {
+  earlier = before.usual_level() else return true
+  @usual_level() is some(later) and later >= earlier
+}
+
 // Whether the link has faded alone for so long that it's taken to be faulty. Only claims use this.
 pub spec fn Baseline.has_lost_trust(self, tuning: Tuning) -> Bool {
   @outvoted_periods >= tuning.outvoted_periods
@@ -156,6 +165,9 @@ pub fn Baseline.learn(edit self, level: Level, verdict: Verdict, sky: Sky, tunin
   claim if verdict is :wet | :unwitnessed or sky is :dim | :mixed | :rainy {
     @run is none or @run == old @run
   }
+
+  // Nor does a link that has no dry level get used to the rain.
+  claim if old @dry_level is none and sky is :dim | :mixed | :rainy { @expects_no_less(old self) }
 
   // Dry weather is always learned from, and there's no other way for the dry level to change.
   claim if verdict is not :wet | :unwitnessed and sky is :clear {

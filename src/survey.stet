@@ -32,6 +32,23 @@ pub spec fn has_faded(network: Network, evidence: [Evidence], link: Int) -> Bool
     and dry_level - level >= network.tuning.fade
 }
 
+// Whether it has faded, or has no dry level yet and is as far below its peak.
+spec fn has_sunk(network: Network, evidence: [Evidence], link: Int) -> Bool {
+  evidence.get(link) is some(seen)
+    and seen.level is some(level)
+    and seen.baseline.usual_level() is some(usual)
+    and usual - level >= network.tuning.fade
+}
+
+// Whether that's true of at least a third of its neighbors that reported.
+spec fn has_sunken_third(network: Network, evidence: [Evidence], link: Int) -> Bool {
+  close = network.neighbors.get(link) else return false
+  independent = close.on_other_towers.filter(other => evidence.get(other)?.level is not none)
+  on_own_towers = close.on_own_towers.filter(other => evidence.get(other)?.level is not none)
+  asked = if independent.size > 0 { independent } else { on_own_towers }
+  asked.size > 0 and 3 * asked.count(other => has_sunk(network, evidence, other)) >= asked.size
+}
+
 // The link itself doesn't count, and nor does its return direction.
 spec fn has_faded_neighbor(network: Network, evidence: [Evidence], link: Int) -> Bool {
   network.neighbors.get(link) is some(neighbors)
@@ -127,14 +144,19 @@ spec fn has_at_most_drifted(network: Network, before: Baseline, after: Baseline)
     and earlier - network.tuning.drift <= later <= earlier + network.tuning.drift
 }
 
-spec fn has_learned_nothing(before: Baseline, after: Baseline) -> Bool {
+spec fn has_kept_level(before: Baseline, after: Baseline) -> Bool {
   after.dry_level == before.dry_level and after.is_no_nearer_settling(before)
+}
+
+// With this, the same signal looks no more like dry weather in the next period, or in any later.
+spec fn has_learned_nothing(before: Baseline, after: Baseline) -> Bool {
+  has_kept_level(before, after) and after.expects_no_less(before)
 }
 
 spec fn has_taken_fair_step(network: Network, seen: Evidence, finding: Finding) -> Bool {
   (before, after) = (seen.baseline, finding.baseline)
   level = seen.level else return after == before
-  (after.has_learned(before, level, network.tuning) or has_learned_nothing(before, after))
+  (after.has_learned(before, level, network.tuning) or has_kept_level(before, after))
     and after.periods_outvoted()
       <= before.periods_outvoted() + if finding.verdict is :outvoted { 1 } else { 0 }
 }
@@ -148,7 +170,7 @@ spec fn is_cleared_if_recovered(network: Network, seen: Evidence, finding: Findi
 }
 
 // Whether some of a link's close neighbors reported, and all of those are dry and not dimmed. Nor
-// is it a close neighbor of a link that has faded among dimmed neighbors.
+// is it a close neighbor of a link that has sunk among dimmed neighbors.
 spec fn is_among_clear_neighbors(network: Network, evidence: [Evidence], link: Int) -> Bool {
   opaque
   close = network.neighbors.get(link) else return false
@@ -160,7 +182,7 @@ spec fn is_among_clear_neighbors(network: Network, evidence: [Evidence], link: I
     }
     and every other in 0..network.neighbors.size {
       not (network.neighbors[other].has(link)
-        and has_faded(network, evidence, other)
+        and has_sunk(network, evidence, other)
         and has_dimmed_majority(network, evidence, other))
     }
 }
@@ -231,6 +253,13 @@ pub fn judge(network: Network, evidence: [Evidence]) -> List<Finding> {
     }
   }
 
+  // So does rain that takes a fade from a third of its neighbors, even before they have dry levels.
+  claim every link in 0..result.size {
+    if has_sunken_third(network, evidence, link) {
+      has_learned_nothing(evidence[link].baseline, result[link].baseline)
+    }
+  }
+
   // Light rain may only dim the neighbors. If most of them show it, the wait for a new level
   // pauses.
   claim every link in 0..result.size {
@@ -239,10 +268,9 @@ pub fn judge(network: Network, evidence: [Evidence]) -> List<Finding> {
     }
   }
 
-  // If the link has faded too, trusted or not, then neither it nor any close neighbor learns at
-  // all.
+  // If the link has sunk too, trusted or not, then neither it nor any close neighbor learns at all.
   claim every link in 0..result.size {
-    if has_faded(network, evidence, link) and has_dimmed_majority(network, evidence, link) {
+    if has_sunk(network, evidence, link) and has_dimmed_majority(network, evidence, link) {
       has_learned_nothing(evidence[link].baseline, result[link].baseline)
         and every other in network.neighbors[link].all() {
           has_learned_nothing(evidence[other].baseline, result[other].baseline)
@@ -252,7 +280,7 @@ pub fn judge(network: Network, evidence: [Evidence]) -> List<Finding> {
 
   // However the votes fall, a fade isn't learned while every close neighbor has lost signal too.
   claim every link in 0..result.size {
-    if has_faded(network, evidence, link)
+    if has_sunk(network, evidence, link)
         and network.neighbors[link].all().size > 0
         and every other in network.neighbors[link].all() { is_dimmed(network, evidence, other) } {
       has_learned_nothing(evidence[link].baseline, result[link].baseline)
@@ -344,7 +372,7 @@ fn conclude(
 
   claim if verdict is :wet
       or sky is :mixed | :rainy
-      or (sky is :dim and has_faded(network, evidence, link)) {
+      or (sky is :dim and has_sunk(network, evidence, link)) {
     has_learned_nothing(evidence[link].baseline, result.baseline)
   }
 

@@ -250,6 +250,22 @@ test "nor is it learned if it fades some of those neighbors" (spells: List<(Spel
   }
 }
 
+// These fades are light, and so the soonest to be forgotten.
+type LightFade = units.Decibels where 1.5 <= it <= 3
+
+test "no fade that all the links share is learned, however soon after the start it comes" (
+  dry_periods: u8,
+  spells: List<([LightFade; 5], u8)>,
+) {
+  var town = Town()
+  town.hold([-50; 5], 1 + Int(dry_periods))
+  before = town.dry_levels()
+  for (fades, periods) in spells.first_items(6) {
+    town.hold(fades.map<Level?>(fade => -50 - fade), 2 * Int(periods))
+    expect town.dry_levels() == before
+  }
+}
+
 test "a knocked antenna's wait is paused by light rain, and restarted if its signal moves" {
   (in_rain, after_the_wait) = each<(Level, Level)>((-58, -58), (-61.93, -50))
   var town = Town.with_long_link()

@@ -100,7 +100,7 @@ proof fn clear_neighbors_are_seen(
   claim wetness.are_clear(network.neighbors[link], signals, verdicts)
   claim every other in 0..signals.size {
     not (network.neighbors[other].has(link)
-      and has_faded(network, evidence, other)
+      and has_sunk(network, evidence, other)
       and has_dimmed_majority(network, evidence, other))
   }
 
