@@ -1,9 +1,15 @@
 # Notes
 
 ## Open questions
-- **Should a link with no dry level hold its neighbors' levels?** It has none to fade from, so it
-  doesn't. If it's first heard in rain that takes 1.31 dB from them, they drift until they're no
-  longer dimmed, and it learns that rain after about 20 hours.
+- **Should a link that's silent, or first heard in rain, hold its neighbors' levels?** It shows no
+  fade, so it doesn't. If the rain takes 1.31 dB from them, they drift until they're no longer
+  dimmed, and it learns that rain after about 20 hours. Holding them would also stop ordinary drift.
+- **Can a link with no dry level be dimmed?** It can't, since noise alone would often dim it if that
+  were measured from its peak. So if rain that takes 3.93 dB from one link and 1.31 from its five
+  neighbors begins in their third hour, all of them learn it.
+- **What if several new neighbors all read too strong once,** as from test reports? Their real
+  signals then look like rain that never ends, so they stay `settling` until they're renamed. The
+  alternative is to let peaks sink in rain, which learns 2 dB of steady rain in 15 hours.
 - **What if an antenna is knocked while its neighbors are dimmed for good?** That looks like light
   rain that never ends, so it waits, and their dry levels stop following the seasons. The operator
   has to realign it or rename it.

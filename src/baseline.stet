@@ -20,7 +20,7 @@ pub type Baseline {
   pub readonly dry_level: Level? = none,
 
   // The strongest recent signal. Until there's a dry level, falling below this is the sign of rain.
-  // It sinks slowly, so that one freak reading doesn't stand forever.
+  // It sinks slowly while no neighbor shows rain, so that one freak reading doesn't stand forever.
   peak: Level? = none,
   run: Run? = none,
   outvoted_periods: Size = 0,
@@ -143,7 +143,8 @@ pub fn Baseline.signal(self, level: Level, tuning: Tuning) -> Signal {
     return if @outvoted_periods < tuning.outvoted_periods { :faded } else { :distrusted }
   }
 
-  if @has_sunk(level, tuning) or @breaks_run(level, tuning) { :unsteady } else { :steady }
+  if @has_sunk(level, tuning) { return :sunk }
+  if @breaks_run(level, tuning) { :unsteady } else { :steady }
 }
 
 // With no neighbor to ask, a link can only go by whether its own signal is as strong as usual.
@@ -189,7 +190,8 @@ pub fn Baseline.learn(edit self, level: Level, verdict: Verdict, sky: Sky, tunin
   if verdict is :outvoted { @outvoted_periods += 1 }
   if verdict is :wet or not @has_sunk(level, tuning) { @outvoted_periods = 0 }
 
-  @peak = if @peak is some(peak) { max(peak - tuning.drift, level) } else { level }
+  sinking: Decibels = if sky is :clear | :unseen { tuning.drift } else { 0 }
+  @peak = if @peak is some(peak) { max(peak - sinking, level) } else { level }
 
   if @dry_level is some(dry) and (dry - level).abs() < tuning.fade {
     if is_dry_weather {

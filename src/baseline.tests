@@ -31,7 +31,7 @@ test "a link with no neighbors doesn't settle below its peak" {
   var baseline = Baseline()
   baseline.see([-50], :settling, :unseen)
   baseline.see([-55; 100], :settling, :unseen)
-  expect baseline.dry_level is none and baseline.signal(-55, tuning) == :unsteady
+  expect baseline.dry_level is none and baseline.signal(-55, tuning) == :sunk
   baseline.see([-50; 4], :settling, :unseen)
   expect baseline.dry_level == -50
 }
@@ -97,10 +97,10 @@ test "a wet period restarts the wait for a new level, and the count toward distr
   expect baseline.dry_level == -58
 }
 
-test "a link with no dry level is unsteady when it recovers, as well as when it sinks" {
+test "a link with no dry level is unsteady when it recovers, and sunk when it falls" {
   var baseline = Baseline()
   baseline.see([-50], :settling, :clear)
-  expect baseline.signal(each<Level>(-48.5, -51.5), tuning) == :unsteady
+  expect baseline.signal(-48.5, tuning) == :unsteady and baseline.signal(-51.5, tuning) == :sunk
   expect baseline.signal(each<Level>(-48.51, -51.49), tuning) == :steady
 }
 

@@ -40,12 +40,16 @@ spec fn has_sunk(network: Network, evidence: [Evidence], link: Int) -> Bool {
     and usual - level >= network.tuning.fade
 }
 
-// Whether that's true of at least a third of its neighbors that reported.
-spec fn has_sunken_third(network: Network, evidence: [Evidence], link: Int) -> Bool {
-  close = network.neighbors.get(link) else return false
+spec fn reporters(network: Network, evidence: [Evidence], link: Int) -> [Size] {
+  close = network.neighbors.get(link) else return []
   independent = close.on_other_towers.filter(other => evidence.get(other)?.level is not none)
   on_own_towers = close.on_own_towers.filter(other => evidence.get(other)?.level is not none)
-  asked = if independent.size > 0 { independent } else { on_own_towers }
+  if independent.size > 0 { independent } else { on_own_towers }
+}
+
+// Whether at least a third of a link's neighbors that reported have sunk.
+spec fn has_sunken_third(network: Network, evidence: [Evidence], link: Int) -> Bool {
+  asked = reporters(network, evidence, link)
   asked.size > 0 and 3 * asked.count(other => has_sunk(network, evidence, other)) >= asked.size
 }
 
@@ -318,9 +322,12 @@ pub fn judge(network: Network, evidence: [Evidence]) -> List<Finding> {
   prove are_signals_of(network, evidence, signals)
   prove every link in 0..signals.size {
     has_dimmed_majority(network, evidence, link)
-      == wetness.is_dim_around(network.neighbors[link], signals)
+        == wetness.is_dim_around(network.neighbors[link], signals)
+      and has_sunken_third(network, evidence, link)
+        == wetness.is_sunken_around(network.neighbors[link], signals)
   } by {
     same_votes(network, evidence, signals, link)
+    same_sinking(network, evidence, signals, link)
   }
 
   verdicts =

@@ -11,7 +11,8 @@ pub type Signal =
   | faded       // It's well below its dry level.
   | distrusted  // It's well below its dry level, and has been outvoted for too long.
   | steady      // It has no dry level, and is holding still.
-  | unsteady    // It has no dry level, and has moved or sunk.
+  | unsteady    // It has no dry level, and has moved.
+  | sunk        // It has no dry level, and is well below its peak.
 
 pub type Verdict =
   | silent
@@ -27,7 +28,7 @@ pub type Sky =
   | unseen  // None of them reported.
   | dim     // Most of them are dimmed, by light rain or by drift.
   | mixed   // One or a few of them have faded, or the link is in light rain.
-  | rainy   // Enough of them have faded, or are distrusted or unsteady.
+  | rainy   // Enough of them have faded, or are distrusted, unsteady or sunk.
 
 fn Signal.is_trusted(self) -> Bool { self is :clear | :weakened | :dimmed | :faded }
 fn Signal.has_known_loss(self) -> Bool { @is_trusted() or self is :distrusted }
@@ -94,7 +95,7 @@ pub spec fn due_verdict(link: Int, neighbors: [Neighbors], signals: [Signal]) ->
   close = neighbors.get(link) else return :silent
   match signals.get(link) else :silent {
     :silent => :silent
-    :distrusted | :steady | :unsteady => :settling
+    :distrusted | :steady | :unsteady | :sunk => :settling
     :clear => :dry
     :weakened | :dimmed => if is_wet_around(link, neighbors, signals) { :wet } else { :dry }
     :faded if has_quorum(link, neighbors, signals) => :wet
@@ -126,7 +127,7 @@ pub fn verdict(link: Size, neighbors: [Neighbors], signals: [Signal]) -> Verdict
 
   match signals[link] {
     :silent => :silent
-    :distrusted | :steady | :unsteady => :settling
+    :distrusted | :steady | :unsteady | :sunk => :settling
     :clear => :dry
     :weakened | :dimmed => if is_amid_rain(link, neighbors, signals) { :wet } else { :dry }
     :faded if is_confirmed(link, neighbors, signals) => :wet
@@ -172,7 +173,7 @@ pub fn find_light_rain(neighbors: [Neighbors], signals: [Signal]) -> List<Bool> 
   require neighbors.size == signals.size
   claim result.size == signals.size
   claim every link in 0..signals.size {
-    if signals[link] is :faded | :distrusted and is_dim_around(neighbors[link], signals) {
+    if signals[link] is :faded | :distrusted | :sunk and is_dim_around(neighbors[link], signals) {
       every other in neighbors[link].all() { result.get(other) == true }
     }
   }
@@ -180,7 +181,7 @@ pub fn find_light_rain(neighbors: [Neighbors], signals: [Signal]) -> List<Bool> 
   claim every other in 0..signals.size {
     if result[other] {
       any link in 0..signals.size {
-        signals[link] is :faded | :distrusted
+        signals[link] is :faded | :distrusted | :sunk
           and is_dim_around(neighbors[link], signals)
           and neighbors[link].has(other)
       }
@@ -189,7 +190,7 @@ pub fn find_light_rain(neighbors: [Neighbors], signals: [Signal]) -> List<Bool> 
 
   var is_in_light_rain = List.filled(signals.size, false)
   for link, signal in signals {
-    if signal is :faded | :distrusted and are_mostly_dimmed(neighbors[link], signals) {
+    if signal is :faded | :distrusted | :sunk and are_mostly_dimmed(neighbors[link], signals) {
       for other in neighbors[link].all() { is_in_light_rain[other] = true }
     }
   }
@@ -205,6 +206,21 @@ pub spec fn are_clear(neighbors: Neighbors, signals: [Signal], verdicts: [Verdic
   }
 }
 
+pub spec fn reporters_among(neighbors: Neighbors, signals: [Signal]) -> [Size] {
+  independent =
+    neighbors.on_other_towers.filter(other => (signals.get(other) else :silent) != :silent)
+  on_own_towers =
+    neighbors.on_own_towers.filter(other => (signals.get(other) else :silent) != :silent)
+  if independent.size > 0 { independent } else { on_own_towers }
+}
+
+// Whether at least a third of the neighbors that reported are well below their usual levels.
+pub spec fn is_sunken_around(neighbors: Neighbors, signals: [Signal]) -> Bool {
+  asked = reporters_among(neighbors, signals)
+  votes = asked.count(other => signals.get(other) is some(:faded | :distrusted | :sunk))
+  asked.size > 0 and 3 * votes >= asked.size
+}
+
 pub fn sky(
   neighbors: Neighbors,
   signals: [Signal],
@@ -217,6 +233,7 @@ pub fn sky(
     result is :mixed | :rainy
   }
 
+  claim if is_sunken_around(neighbors, signals) { result is :rainy }
   claim if is_in_light_rain { result is :mixed | :rainy }
   claim if is_dim_around(neighbors, signals) { result is :dim | :mixed | :rainy }
 
@@ -230,7 +247,10 @@ pub fn sky(
   claim if not is_in_light_rain and are_clear(neighbors, signals, verdicts) { result is :clear }
 
   asked = voters(neighbors, other => signals[other] is not :silent)
-  votes = asked.count(other => signals[other] is :faded | :distrusted | :unsteady)
+  votes = asked.count(other => signals[other] is :faded | :distrusted | :unsteady | :sunk)
+  prove asked == reporters_among(neighbors, signals)
+  prove votes >= asked.count(other => signals.get(other) is some(:faded | :distrusted | :sunk))
+  prove if are_clear(neighbors, signals, verdicts) { votes == 0 and asked.size > 0 }
   if is_quorum(votes, asked.size) { return :rainy }
 
   prove if have_all_lost_signal { is_dim_around(neighbors, signals) }

@@ -21,7 +21,8 @@ test "a fade is rain if a third of the witnesses share it" {
 
 test "a neighbor with no report or no dry level is no witness" {
   expect judge([:faded, :faded, :silent, :steady, :steady]).0 == :wet
-  expect judge([:faded, each(Signal.unsteady, Signal.distrusted)]) == (:unwitnessed, :rainy)
+  expect judge([:faded, each(Signal.unsteady, Signal.sunk, Signal.distrusted)])
+    == (:unwitnessed, :rainy)
   expect judge([:faded, :silent]) == (:unwitnessed, :unseen)
   expect judge([:faded]) == (:unwitnessed, :unseen)
 }
@@ -57,7 +58,7 @@ test "light rain covers the close neighbors of the link that faded, whoever thei
     Neighbors { on_other_towers: [0] },
   ]
 
-  fade = each(Signal.faded, Signal.distrusted)
+  fade = each(Signal.faded, Signal.distrusted, Signal.sunk)
   expect find_light_rain(neighbors, [fade, :dimmed, :clear, :clear]) == [false, true, true, false]
   expect not find_light_rain(neighbors, [fade, :weakened, :dimmed, :clear]).has(true)
   expect not find_light_rain(neighbors, [:unsteady, :dimmed, :clear, :clear]).has(true)

@@ -12,6 +12,7 @@ spec fn are_signals_of(network: Network, evidence: [Evidence], signals: [Signal]
         and has_known_loss(evidence, link) == wetness.has_known_loss_at(signals, link)
         and is_dimmed(network, evidence, link) == (signal is :dimmed | :faded | :distrusted)
         and has_faded(network, evidence, link) == (signal is :faded | :distrusted)
+        and has_sunk(network, evidence, link) == (signal is :faded | :distrusted | :sunk)
         and (seen.level is none) == (signal is :silent)
         and (seen.level is some(level)
             and seen.baseline.dry_level is some(dry_level)
@@ -27,6 +28,20 @@ proof fn same_votes(network: Network, evidence: [Evidence], signals: [Signal], l
   claim voters(network, evidence, link) == wetness.voters_among(close, signals)
   claim has_dimmed_majority(network, evidence, link) == wetness.is_dim_around(close, signals)
   claim has_quorum(network, evidence, link) == wetness.has_quorum(link, network.neighbors, signals)
+}
+
+proof fn same_sinking(network: Network, evidence: [Evidence], signals: [Signal], link: Int) {
+  require are_signals_of(network, evidence, signals) and 0 <= link < signals.size
+
+  spec close = network.neighbors[link]
+  claim has_sunken_third(network, evidence, link) == wetness.is_sunken_around(close, signals)
+
+  prove reporters(network, evidence, link) == wetness.reporters_among(close, signals)
+  count_same(
+    reporters(network, evidence, link),
+    other => has_sunk(network, evidence, other),
+    other => signals.get(other) is some(:faded | :distrusted | :sunk),
+  )
 }
 
 // Counting distrusted neighbors only adds to the rain that's seen. A majority of the voters is
