@@ -348,6 +348,16 @@ test "one link's deep fade leaves the map dry" {
   })
 }
 
+test "the cells under an outvoted link that reports frost are doubtful, and so are their totals" {
+  with_settled_links(() => {
+    period = report_all("-50 4", "-50 4", "-60 -5")
+    expect rows("LINKS")[2] == "c,outvoted,-60.00,-50.00,,unknown"
+    expect rows("GRID")[24] == "1000,5000,0.00,doubtful"
+    expect rows("TOTAL {time.format(period)} {time.format(period + 1m)}")[24]
+      == "1000,5000,0.000,0.000,1,1,doubtful"
+  })
+}
+
 test "saved maps are never read with another grid or length of period" {
   (setting, changed) =
     each((`"columns": 12`, `"columns": 13`), (`"period_seconds": 60`, `"period_seconds": 30`))

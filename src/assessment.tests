@@ -1,0 +1,32 @@
+import ./baseline { Baseline }
+import ./samples { link, network_of, path }
+import ./units { Celsius, Level }
+
+// Two links in a valley, and a short one on the fell above them, which is in row 5 and column 5.
+const valley = [
+  link("south", path(500, 500, 10_500, 500)),
+  link("north", path(500, 1500, 10_500, 1500)),
+]
+
+const fell = link("fell", path(5000, 5500, 6000, 5500))
+
+// A period's report from a link whose dry level is -50.
+fn seen(network: Network, level: Level, temperature: Celsius?) -> Evidence {
+  var baseline = Baseline()
+  for _ in 0..network.tuning.settle_periods {
+    baseline.learn(-50, :settling, :clear, network.tuning)
+  }
+
+  Evidence { baseline, level, temperature }
+}
+
+test "a cell stays doubtful when snow takes its cold link off the map" {
+  network = network_of(valley + [fell])
+  rain = seen(network, -53, 4)
+  heavy_snow = assess(network, [rain, rain, seen(network, -81, -1)])
+  expect heavy_snow.findings[2].verdict is :wet and heavy_snow.findings[2].rate is none
+  expect heavy_snow.map[5][5] == :known(3, true)
+
+  // The doubt goes no further than the link's reach, and makes no cell known.
+  expect heavy_snow.map[0][0] == :known(3, false) and heavy_snow.map[8][5] == :unknown
+}
