@@ -8,14 +8,16 @@ import ./survey { Evidence, Finding }
 // `findings` has an item for each link, and `map` has the grid's rows, from south to north.
 pub data Assessment { findings: List<Finding>, map: List<List<Cell>> }
 
-// Whether this link is on the map, and its path passes within reach of `center`.
-spec fn covers(network: Network, findings: [Finding], link: Int, center: Point) -> Bool {
-  findings.get(link)?.rate is not none
-    and network.links.get(link) is some(found)
-    and found.path().is_near(center, network.reach)
+spec fn reaches(network: Network, link: Int, center: Point) -> Bool {
+  network.links.get(link) is some(found) and found.path().is_near(center, network.reach)
 }
 
-// Whether a cell says no more and no less than the findings of the links that cover it allow.
+// Whether this link is on the map, and its path passes within reach of `center`.
+spec fn covers(network: Network, findings: [Finding], link: Int, center: Point) -> Bool {
+  findings.get(link)?.rate is not none and reaches(network, link, center)
+}
+
+// Whether a cell says no more and no less than the findings of the links that reach it allow.
 spec fn is_honest(cell: Cell, center: Point, network: Network, findings: [Finding]) -> Bool {
   is_covered = any link in 0..findings.size { covers(network, findings, link, center) }
   has_rain = any link in 0..findings.size {
@@ -23,7 +25,9 @@ spec fn is_honest(cell: Cell, center: Point, network: Network, findings: [Findin
   }
 
   has_snow = any link in 0..findings.size {
-    covers(network, findings, link, center) and findings[link].is_doubtful
+    finding = findings[link]
+    has_reported = finding.level is not none or finding.rate is not none
+    has_reported and finding.is_doubtful and reaches(network, link, center)
   }
 
   match cell {
@@ -66,13 +70,15 @@ pub fn assess(network: Network, evidence: [Evidence]) -> Assessment {
     }
   }
 
-  // **Snow is doubtful,** in every cell within reach of a link on the map that reported the cold.
+  // **Snow is doubtful,** and no cell is good within reach of any link that reported the cold.
   claim every link in 0..evidence.size {
-    if evidence[link].temperature is some(temperature) and temperature <= network.snow_celsius {
+    if evidence[link].level is not none
+        and evidence[link].temperature is some(temperature)
+        and temperature <= network.snow_celsius {
       every row in 0..grid.rows {
         every column in 0..grid.columns {
-          if covers(network, result.findings, link, grid.center(row, column)) {
-            result.map[row][column] is :known(_, true)
+          if reaches(network, link, grid.center(row, column)) {
+            result.map[row][column] is :unknown | :known(_, true)
           }
         }
       }
