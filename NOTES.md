@@ -24,8 +24,6 @@
   has to rename those links.
 - **Where does snow come from?** The spec doesn't say, so a report may carry the tower's air
   temperature. Where no thermometer is near, snow can't be ruled out, and the result is doubtful.
-- **Should a cold link that's off the map make the cells around it doubtful?** It doesn't, so a cell
-  that only warm links cover is good even if a settling or outvoted link beside it reports frost.
 - **Who may report, and who may read?** A forged report could invent a storm, so reports are
   signed. Anyone who can reach the query port may read.
 
@@ -61,7 +59,8 @@
 - No cell gets over four times the rate of the wettest link through it. Rain that won't fit under
   that, because dry links cover the rest of a path, is dropped.
 - A link with no thermometer takes its coldest close neighbor's temperature. A cold link is doubtful
-  even when it reads dry, since dry snow hardly weakens a signal.
+  even when it reads dry, since dry snow hardly weakens a signal. It marks the known cells within
+  its reach even if it's off the map, unless it's silent.
 - A doubtful link is left out when the rates of cells that aren't doubtful are worked out, so its
   snow can't reach them along a path that it crosses. Doubtful cells are drawn from all the links.
 - A period in which no link reported has no map, and is unknown in totals, as is a removed one.

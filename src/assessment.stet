@@ -1,6 +1,6 @@
 // Takes one period from its reports to its map. The claims here join those of the steps between.
 import ./field { Reading }
-import ./geometry { Point }
+import ./geometry { Point, Segment }
 import ./network { Network, are_separate }
 import ./rain_map { Cell }
 import ./survey { Evidence, Finding }
@@ -98,15 +98,17 @@ fn map_of(network: Network, findings: [Finding]) -> List<List<Cell>> {
   claim shows_findings(result, network, findings)
 
   readings = survey.readings(network, findings)
+  off_map = survey.doubtful_paths_off_map(network, findings)
   prove every cell: Cell, center: Point {
     if rain_map.is_honest(cell, center, network.reach, readings) {
-      is_honest(cell, center, network, findings)
+      is_honest(rain_map.doubted(cell, center, network.reach, off_map), center, network, findings)
     }
   } by {
-    readings_are_findings(cell, center, network, findings, readings)
+    readings_are_findings(cell, center, network, findings, readings, off_map)
   }
 
-  rain_map.draw(network.grid, network.reach, readings)
+  drawn = rain_map.draw(network.grid, network.reach, readings)
+  rain_map.add_doubt(drawn, network.grid, network.reach, off_map)
 }
 
 proof fn readings_are_findings(
@@ -115,10 +117,12 @@ proof fn readings_are_findings(
   network: Network,
   findings: [Finding],
   readings: [Reading],
+  off_map: [Segment],
 ) {
   require survey.are_readings_of(readings, network, findings)
+  require survey.are_doubtful_paths_of(off_map, network, findings)
   require rain_map.is_honest(cell, center, network.reach, readings)
-  claim is_honest(cell, center, network, findings)
+  claim is_honest(rain_map.doubted(cell, center, network.reach, off_map), center, network, findings)
 
   prove every reading in readings {
     if reading.path.is_near(center, network.reach) {

@@ -1,6 +1,6 @@
 // Fills in the grid between the links' paths.
 import ./field { Field, Reading }
-import ./geometry { Grid, Point, Reach }
+import ./geometry { Grid, Point, Reach, Segment }
 import ./units { Rate }
 
 pub type Cell = unknown | known(rate: Rate, is_doubtful: Bool)
@@ -152,4 +152,50 @@ fn interpolate(reconciled: Field, center: Point, reach: Reach, near: [Reading]) 
   }
 
   field.to_rate(total / total_weight)
+}
+
+// A known cell becomes doubtful if one of these paths is within reach of it. Its rate is the same.
+pub spec fn doubted(cell: Cell, center: Point, reach: Reach, paths: [Segment]) -> Cell {
+  :known(rate, is_doubtful) = cell else return :unknown
+  :known(rate, is_doubtful or any path in paths { path.is_near(center, reach) })
+}
+
+// Marks the cells around links that may have snow on them, but that have no rate to draw.
+pub fn add_doubt(
+  map: [List<Cell>],
+  grid: Grid,
+  reach: Reach,
+  paths: [Segment],
+) -> List<List<Cell>> {
+  require map.size == grid.rows and map.all(cells => cells.size == grid.columns)
+  claim result.size == grid.rows
+  claim every row in 0..grid.rows {
+    result[row].size == grid.columns and every column in 0..grid.columns {
+      result[row][column] == doubted(map[row][column], grid.center(row, column), reach, paths)
+    }
+  }
+
+  List.filled_by(grid.rows, row => add_doubt_to_row(map[row], grid, row, reach, paths))
+}
+
+fn add_doubt_to_row(
+  cells: [Cell],
+  grid: Grid,
+  row: Size,
+  reach: Reach,
+  paths: [Segment],
+) -> List<Cell> {
+  require row < grid.rows and cells.size == grid.columns
+  claim result.size == grid.columns
+  claim every column in 0..grid.columns {
+    result[column] == doubted(cells[column], grid.center(row, column), reach, paths)
+  }
+
+  y = grid.center(row, 0).y
+  candidates = paths.filter(path => path.spans_y(y, reach))
+  List.filled_by(grid.columns, column => {
+    :known(rate, false) = cells[column] else return cells[column]
+    center = grid.center(row, column)
+    Cell.known(rate, candidates.any(path => path.is_near(center, reach)))
+  })
 }

@@ -1,6 +1,7 @@
 // Works out what every link saw in one period, from all of their reports.
 import ./baseline { Baseline }
 import ./field { Reading }
+import ./geometry { Segment }
 import ./network { Link, Network, are_separate }
 import ./rainfall
 import ./units { Celsius, Level, LinkRate }
@@ -442,6 +443,35 @@ pub fn readings(network: Network, findings: [Finding]) -> List<Reading> {
   for link, finding in findings {
     rate = finding.rate else continue
     found.push(Reading { path: network.links[link].path(), rate, is_doubtful: finding.is_doubtful })
+  }
+
+  found
+}
+
+// Whether a link reported what may be snow, but has no reading to carry that doubt to the map.
+pub fn Finding.is_doubtful_off_map(self) -> Bool {
+  @is_doubtful and @level is not none and @rate is none
+}
+
+pub spec fn are_doubtful_paths_of(found: [Segment], network: Network, findings: [Finding]) -> Bool {
+  findings.size == network.links.size
+    and every link in 0..findings.size {
+      if findings[link].is_doubtful_off_map() { found.has(network.links[link].path()) }
+    }
+    and every path in found {
+      any link in 0..findings.size {
+        findings[link].is_doubtful_off_map() and path == network.links[link].path()
+      }
+    }
+}
+
+pub fn doubtful_paths_off_map(network: Network, findings: [Finding]) -> List<Segment> {
+  require findings.size == network.links.size
+  claim are_doubtful_paths_of(result, network, findings)
+
+  var found = List<Segment>()
+  for link, finding in findings {
+    if finding.is_doubtful_off_map() { found.push(network.links[link].path()) }
   }
 
   found
