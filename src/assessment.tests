@@ -30,3 +30,20 @@ test "a cell stays doubtful when snow takes its cold link off the map" {
   // The doubt goes no further than the link's reach, and makes no cell known.
   expect heavy_snow.map[0][0] == :known(3, false) and heavy_snow.map[8][5] == :unknown
 }
+
+test "a link with no thermometer is doubtful if its return direction reports frost" {
+  back = link("back", path(6000, 5500, 5000, 5500))
+  network = network_of(valley + [fell, back])
+  rain = seen(network, -53, 4)
+  snow = assess(network, [rain, rain, seen(network, -56, -5), seen(network, -56, none)])
+  expect snow.findings.map(finding => finding.is_doubtful) == [false, false, true, true]
+}
+
+test "snow on such a link isn't carried along a warm one to good cells" {
+  there = link("there", path(500, 500, 4500, 500))
+  back = link("back", path(4500, 500, 500, 500))
+  network = network_of([there, back, link("warm", path(500, 900, 20_500, 900))])
+  rain = seen(network, -54, 4)
+  snow = assess(network, [seen(network, -56, -5), seen(network, -56, none), rain])
+  expect snow.map[0][18] == :known(2, false)
+}
