@@ -3,11 +3,18 @@ import ./geometry { Meters, Point, Segment }
 
 const max_on_other_towers = 8
 const max_on_own_towers = 4
+const max_on_same_hop = 16
 
 // A link's close neighbors, as positions in the list of links. Those that share one of its towers
 // are kept apart, since a fault in that tower would fade them too. A link between the same two
 // towers, such as the return direction, is no neighbor at all.
-pub data Neighbors { on_other_towers: List<Size> = [], on_own_towers: List<Size> = [] }
+pub data Neighbors {
+  on_other_towers: List<Size> = [],
+  on_own_towers: List<Size> = [],
+
+  // The links between its own two towers, itself among them. They have no vote, but share its air.
+  on_same_hop: List<Size> = [],
+}
 
 pub fn Neighbors.all(self) -> List<Size> { @on_other_towers + @on_own_towers }
 
@@ -58,6 +65,7 @@ spec fn View.has_nearest(self, chosen: [Size], limit: Int, towers: Int) -> Bool 
 spec fn View.has_close_neighbors(self, found: Neighbors) -> Bool {
   @has_nearest(found.on_other_towers, limit: 8, towers: 0)
     and @has_nearest(found.on_own_towers, limit: 4, towers: 1)
+    and @has_nearest(found.on_same_hop, limit: 16, towers: 2)
 }
 
 // Returns each path's neighbors: the nearest paths whose middles are within `radius` of its own.
@@ -68,6 +76,7 @@ pub fn find(paths: [Segment], radius: Meters) -> List<Neighbors> {
   claim every own in 0..paths.size { result[own].are_separate_from(paths[own], paths) }
 
   // Its close neighbors are the nearest eight on other towers, and the nearest four on its own.
+  // Up to sixteen links on its own hop are listed apart.
   claim every own in 0..paths.size {
     view = View { own, paths, middles: paths.map(path => path.middle()), radius }
     view.has_close_neighbors(result[own])
@@ -84,9 +93,11 @@ fn find_around(own: Size, paths: [Segment], middles: [Point], radius: Meters) ->
   claim view.has_close_neighbors(result)
 
   var on_other_towers = List<Candidate>(), on_own_towers = List<Candidate>()
+  var on_same_hop = List<Candidate>()
   for position, middle in middles {
     invariant view.has_shortlist(on_other_towers, position, max_on_other_towers, towers: 0)
     invariant view.has_shortlist(on_own_towers, position, max_on_own_towers, towers: 1)
+    invariant view.has_shortlist(on_same_hop, position, max_on_same_hop, towers: 2)
 
     prove view.squared_distance(position) == middle.squared_distance(middles[own])
 
@@ -95,13 +106,14 @@ fn find_around(own: Size, paths: [Segment], middles: [Point], radius: Meters) ->
     match paths[own].shared_towers(paths[position]) {
       0 => offer(edit on_other_towers, candidate, max_on_other_towers)
       1 => offer(edit on_own_towers, candidate, max_on_own_towers)
-      else => {}
+      else => offer(edit on_same_hop, candidate, max_on_same_hop)
     }
   }
 
   Neighbors {
     on_other_towers: on_other_towers.map(candidate => candidate.position),
     on_own_towers: on_own_towers.map(candidate => candidate.position),
+    on_same_hop: on_same_hop.map(candidate => candidate.position),
   }
 }
 

@@ -8,7 +8,8 @@ test "neighbors are sorted by the towers that they share" {
     path(0, 10_000, 4000, 10_000),
     path(0, 10_001, 4000, 10_001),  // just too far
   ]
-  expect find(paths, 10_000)[0] == Neighbors { on_other_towers: [3], on_own_towers: [2] }
+  expect find(paths, 10_000)[0]
+    == Neighbors { on_other_towers: [3], on_own_towers: [2], on_same_hop: [0, 1] }
 }
 
 test "only the nearest links are close neighbors" {

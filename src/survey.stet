@@ -192,11 +192,11 @@ spec fn is_among_clear_neighbors(network: Network, evidence: [Evidence], link: I
     }
 }
 
-// Whether a link is cold, or has no thermometer and can't borrow warmth from its close neighbors.
+// Whether a link is cold, or has no thermometer and can't borrow warmth from the links around it.
 pub spec fn may_have_snow(network: Network, evidence: [Evidence], link: Int) -> Bool {
   if evidence.get(link)?.temperature is some(own) { return own <= network.snow_celsius }
   close = network.neighbors.get(link) else return true
-  others = close.on_other_towers + close.on_own_towers
+  others = close.on_other_towers + close.on_own_towers + close.on_same_hop
   (every other in others { evidence.get(other)?.temperature is none }) or any other in others {
     evidence.get(other)?.temperature is some(nearby) and nearby <= network.snow_celsius
   }
