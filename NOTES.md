@@ -58,9 +58,10 @@
 - A link starts afresh if it's renamed, if an end moves, or after 30 days of silence.
 - No cell gets over four times the rate of the wettest link through it. Rain that won't fit under
   that, because dry links cover the rest of a path, is dropped.
-- A link with no thermometer takes its coldest close neighbor's temperature. A cold link is doubtful
-  even when it reads dry, since dry snow hardly weakens a signal. It marks the known cells within
-  its reach even if it's off the map, unless it's silent.
+- A link with no thermometer takes the coldest temperature among its close neighbors and the links
+  between its own two towers.
+- A cold link is doubtful even when it reads dry, since dry snow hardly weakens a signal. It marks
+  the known cells within its reach even if it's off the map, unless it's silent.
 - A doubtful link is left out when the rates of cells that aren't doubtful are worked out, so its
   snow can't reach them along a path that it crosses. Doubtful cells are drawn from all the links.
 - A period in which no link reported has no map, and is unknown in totals, as is a removed one.

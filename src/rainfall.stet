@@ -13,7 +13,7 @@ pub fn rate(link: Link, loss: Decibels) -> LinkRate? {
 }
 
 // Wet snow fades a link far more than its water would as rain, and dry snow hardly at all. So in
-// the cold, even a link that reads dry is doubtful. One with no thermometer goes by its neighbors'.
+// the cold, even a link that reads dry is doubtful. One with no thermometer goes by those nearby.
 pub fn may_be_snow(own: Celsius?, nearby: [Celsius], snow_celsius: Celsius) -> Bool {
   claim if own is some(temperature) { result == (temperature <= snow_celsius) }
   claim if own is none {

@@ -390,7 +390,8 @@ fn conclude(
   var baseline = copy seen.baseline
   if seen.level is some(level) { baseline.learn(level, verdict, sky, network.tuning) }
 
-  nearby = neighbors.all().filter_map(other => evidence[other].temperature)
+  nearby =
+    (neighbors.all() + neighbors.on_same_hop).filter_map(other => evidence[other].temperature)
   Finding {
     baseline,
     level: seen.level,
