@@ -254,6 +254,7 @@ pub fn sky(
   if is_quorum(votes, asked.size) { return :rainy }
 
   prove if have_all_lost_signal { is_dim_around(neighbors, signals) }
+  prove if are_clear(neighbors, signals, verdicts) { not is_dim_around(neighbors, signals) }
 
   if is_in_light_rain { return :mixed }
   if neighbors.all().any(other => signals[other] is :faded or verdicts[other] is :wet) {

@@ -37,11 +37,6 @@ proof fn same_sinking(network: Network, evidence: [Evidence], signals: [Signal],
   claim has_sunken_third(network, evidence, link) == wetness.is_sunken_around(close, signals)
 
   prove reporters(network, evidence, link) == wetness.reporters_among(close, signals)
-  count_same(
-    reporters(network, evidence, link),
-    other => has_sunk(network, evidence, other),
-    other => signals.get(other) is some(:faded | :distrusted | :sunk),
-  )
 }
 
 // Counting distrusted neighbors only adds to the rain that's seen. A majority of the voters is
