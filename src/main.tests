@@ -54,13 +54,17 @@ fn signed_by(link: Str, body: Str, secret: Str = test_secret) -> Text {
 
 // Returns the first word of the reply, passing over any delayed replies to other reports.
 fn report(link: Str, measured: Moment, values: Str) -> Text {
-  var reply = send_datagram(link, signed_by(link, "{link} {time.format(measured)} {values}"))
+  report_from(link, link, measured, values)
+}
+
+fn report_from(sender: Str, link: Str, measured: Moment, values: Str) -> Text {
+  var reply = send_datagram(sender, signed_by(link, "{link} {time.format(measured)} {values}"))
   while not reply.is_empty() {
     if reply.strip_suffix(" {link} {time.Timestamp.of(measured)}") is some(outcome) {
       return outcome
     }
 
-    reply = send_datagram(link, "")
+    reply = send_datagram(sender, "")
   }
 
   ""
@@ -459,7 +463,9 @@ test "whatever fails, a report that got ok is kept, and one that's sent again co
 
     period = Clock.now().round_down(1m)
     reply = simulate(() => report("a", period, "-50"))
-    again = report("a", period, "-50")
+
+    // This comes from another port, where a copy of the first reply can't be taken for its own.
+    again = report_from("second-try", "a", period, "-50")
     expect again == "repeat" or (again == "ok" and reply != "ok")
 
     expect report("a", period + 1s, "-52") == "ok"
