@@ -1,6 +1,15 @@
 # Notes
 
 ## Open questions
+- **Should a faulty link be able to stop its neighbors' drift for good?** A distrusted link may be
+  in real rain, so it holds the dry level of any link that has no more than two other neighbors. If
+  it never holds steady, that never ends. Beside one that swings between -60 and -70, three links
+  that drift by 2 dB in four days then show 2 mm/h for good. Letting them drift would favor rule 1
+  over rule 2. For now, the operator has to repair the link or take it out of the network file.
+- **Should a link that has jumped above its dry level be called dry?** It is, until its new level
+  has settled. So one that's realigned by 8 dB says 0 mm/h, marked good, in rain that takes 6 dB
+  from it. It could be left off the map as `settling`, but so would every link in a spell of strong
+  signal.
 - **Should a link that's silent, or first heard in rain, hold its neighbors' levels?** It shows no
   fade, so it doesn't. If the rain takes 1.31 dB from them, they drift until they're no longer
   dimmed, and it learns that rain after about 20 hours. Holding them would also stop ordinary drift.

@@ -34,7 +34,7 @@ A link gets a dry level by holding steady for `settle_seconds` of dry weather. T
 
 Lighter rain may fade a long link and only *dim* its short neighbors, which is to take a third of `fade_db` or more from them. While more than half of a link's neighbors are dimmed, its wait for a first or a new dry level is paused. That counts the neighbors that can vote on it, and distrusted ones too. If it's also `fade_db` or more below its own dry level or peak, even if it's distrusted, its close neighbors' dry levels and waits stand still too.
 
-So **a knocked antenna has to wait** while most of its neighbors are dimmed, or while it's a close neighbor of another link that has faded among dimmed ones. The wait has no limit. If they're dimmed for good, realign the antenna or rename its link.
+So **a knocked antenna has to wait** while most of its neighbors are dimmed, or while it's a close neighbor of another link that has faded among dimmed ones. So do two that are each a third or more of the other's neighbors. The wait has no limit. If they're dimmed for good, realign the antenna or rename its link.
 
 **This rain can still reach a dry level:**
 - Rain that fades a link and dims no more than half of its neighbors, which looks like a knocked antenna.
