@@ -78,8 +78,8 @@ The proofs are about calls that return, so they don't rule out a panic. Those ab
 **Proved**
 - **No lone storms.** A link's close neighbors are the nearest in range, each once, and never itself or its return direction. It reports no rain while none of them has faded, nor because of a neighbor that fades alone. If every fade is between the same two towers, no cell has rain.
 - **Rain is found.** Each link gets the verdict that the votes in NOTES.md give, so a trusted link's fade is wet if a third of its voters share it. A wet link's rate is the conversion of its own loss. A link that's silent, has faded or has no dry level is never called dry. The conversion's arithmetic is only tested.
-- **No learning in rain.** A period in which a link or a close neighbor is judged wet neither changes that link's dry level nor advances its wait, nor lowers its peak. The same goes for one in which a third of its neighbors that reported have faded, from a dry level or a peak. One in which more than half of its neighbors are dimmed, counted with or without the distrusted ones, doesn't advance the wait, and at most lets the level drift. If the link has also faded, neither it nor any close neighbor learns anything. Nor does a faded link while all of its close neighbors are dimmed, whoever can vote. "Dry levels" above lists the rain that this leaves out.
-- **Dry weather is learned.** Among clear neighbors, a dry level drifts toward the signal, and a new link or a knocked antenna that holds steady for the whole wait gets a level in the range that it held. Clear means that some neighbors reported, that those are dry and not dimmed, and that no fade among dimmed neighbors holds the link up. In any weather, a level only changes by drift or at the end of a wait. Each link carries its own level into the next period, unless it has moved or been silent for over 30 days. A link that's wet or hasn't faded is trusted afterward. What restarts a paused wait, when a link is distrusted, and that a peak rises and sinks in dry weather, are only tested.
+- **No learning in rain.** A period in which a link or a close neighbor is judged wet neither changes that link's dry level nor advances its wait, nor lowers the peak of one that has no dry level. The same goes for one in which a third of its neighbors that reported have faded, from a dry level or a peak. One in which more than half of its neighbors are dimmed, counted with or without the distrusted ones, doesn't advance the wait, and at most lets the level drift. If the link has also faded, neither it nor any close neighbor learns anything. Nor does a faded link while all of its close neighbors are dimmed, whoever can vote. As in a vote, these fractions only count links on its own towers if there are no others to count. "Dry levels" above lists the rain that this leaves out.
+- **Dry weather is learned.** Among clear neighbors, a dry level drifts toward the signal, and a new link or a knocked antenna that holds steady for the whole wait gets a level in the range that it held. Clear means that some neighbors reported, that those are dry and not dimmed, and that no fade among dimmed neighbors holds the link up. In any weather, a level only changes by drift or at the end of a wait. Each link carries its own level into the next period, unless it has moved or been silent for over 30 days. A link that's wet, or that reports no fade from its dry level, is trusted afterward. What restarts a paused wait, when a link is distrusted, and that a peak rises and sinks in dry weather, are only tested.
 - **Unknown stays unknown.** A cell is known exactly if the path of a wet or dry link that has a rate passes within reach of its center, and has no rain unless such a link has some. A total is unknown exactly if all of its periods are. How much rain a cell gets is only tested.
 - **Snow is doubtful.** A link is judged by its coldest report, or with no thermometer by those of its close neighbors and of up to sixteen links between its own two towers, and is doubtful if that's cold or there's none. A known cell is doubtful exactly if a doubtful link that reported is within reach, whether or not that link has a rate, and otherwise its rate is worked out without the doubtful links. A total is doubtful exactly if one of its periods is.
 - **Reports count once.** A report for an open period is taken unless its sixtieth already has one, and is then in its own link's mean exactly once. No change to the store drops a link's tally before its period is published, edits one without adding a slot, adds to a closed period or reopens one.

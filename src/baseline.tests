@@ -85,6 +85,13 @@ test "one freak reading doesn't stop a link with no neighbors from ever settling
   expect baseline.dry_level == -50
 }
 
+test "a peak rises under any sky, and only sinks if no neighbor shows rain" {
+  sky = each(Sky.all)
+  var baseline = Baseline()
+  baseline.see([-55, -50, -53], :settling, sky)
+  expect baseline.peak == if sky is :clear | :unseen { -50.005 } else { -50 }
+}
+
 test "a wet period restarts the wait for a new level, and the count toward distrust" {
   var baseline = settled_at(-50)
   baseline.see([-58], :outvoted, :clear)
