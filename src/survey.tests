@@ -32,6 +32,7 @@ fn Town.hold(edit self, levels: [Level?], periods: Size = 1) {
   }
 }
 
+fn Town.verdicts(self) -> List<Verdict> { @findings.map(finding => finding.verdict) }
 fn Town.rates(self) -> List<LinkRate?> { @findings.map(finding => finding.rate) }
 fn Town.dry_levels(self) -> List<Level?> { @findings.map(finding => finding.baseline.dry_level) }
 
@@ -277,4 +278,44 @@ test "a knocked antenna's wait is paused by light rain, and restarted if its sig
   expect town.dry_levels() == long_and_short(after_the_wait, -50)
   town.hold(long_and_short(-58, -50), 4 * periods_per_hour)
   expect town.dry_levels() == long_and_short(-58, -50)
+}
+
+// ## A broken link, which never holds steady
+
+// The first link reads -60 and -70 in alternate periods, and all the others read `others`.
+fn Town.swing(edit self, others: Level, periods: Size) {
+  for _ in 0..periods {
+    broken: Level = if @findings[0].level == -60 { -70 } else { -60 }
+    @hold(long_and_short(broken, others)[..@findings.size])
+    expect not @verdicts().has(:wet)
+  }
+}
+
+test "a broken link doesn't turn its neighbors' drift into rain" {
+  var town = Town.of(long_and_short_links()[..4])
+  town.hold([-50; 4], 7 * periods_per_hour)
+  town.swing(-50, 8 * periods_per_hour)
+  step: units.Decibels = 0.02
+  for hour in 1..=100 { town.swing(-50 - step * hour, periods_per_hour) }
+  expect town.verdicts() == [:settling, :dry, :dry, :dry]
+  expect town.dry_levels() == [-50, -52, -52, -52]
+}
+
+test "a faulty link lets its neighbors drift, and shows light rain again once it has recovered" {
+  var town = Town.with_long_link()
+  town.swing(-50, 8 * periods_per_hour)
+  town.swing(-50.60, 12 * periods_per_hour)
+  expect town.dry_levels() == long_and_short(-50, -50.60)
+  town.hold(long_and_short(-50, -50.60))
+  expect town.verdicts()[0] == :dry
+  town.hold(long_and_short(-53.93, -51.91), 48 * periods_per_hour)
+  expect town.dry_levels() == long_and_short(-50, -50.60)
+}
+
+test "light rain that keeps varying isn't taken for a fault" {
+  var town = Town.with_long_link()
+  for period in 0..48 * periods_per_hour {
+    town.hold(long_and_short(if period % 2 == 0 { -53.93 } else { -55.93 }, -51.31))
+    expect town.dry_levels() == long_and_short(-50, -50)
+  }
 }
