@@ -24,6 +24,9 @@ pub type Baseline {
   peak: Level? = none,
   run: Run? = none,
   outvoted_periods: Size = 0,
+
+  // How many periods of the present fade have counted toward a run, over all of its restarts.
+  faded_periods: Size = 0,
 }
 
 pub Baseline is store.Row
@@ -31,6 +34,8 @@ pub Baseline is store.Row
 pub fn Baseline.new() -> Baseline { Baseline {} }
 
 pub spec fn Baseline.periods_outvoted(self) -> Int { @outvoted_periods }
+
+pub spec fn Baseline.periods_faded(self) -> Int { @faded_periods }
 
 // What a loss is measured from, which is the peak until there's a dry level.
 pub spec fn Baseline.usual_level(self) -> Level? { @dry_level else @peak }
@@ -41,7 +46,7 @@ pub spec fn Baseline.expects_no_less(self, before: Baseline) -> Bool {
   @usual_level() is some(later) and later >= earlier
 }
 
-// Whether the link has faded alone for so long that it's taken to be faulty. Only claims use this.
+// Whether the link has faded alone for so long that it's distrusted. Only claims use this.
 pub spec fn Baseline.has_lost_trust(self, tuning: Tuning) -> Bool {
   @outvoted_periods >= tuning.outvoted_periods
 }
@@ -53,9 +58,10 @@ pub spec fn Baseline.is_no_nearer_settling(self, before: Baseline) -> Bool {
 
 // Whether this is what one period of dry weather makes of `before`. A level near the dry one pulls
 // that toward it. Any other adds one period to the wait, at whose end their mean is the dry level.
+// Until then a fade is counted too, whether or not the wait has restarted.
 pub spec fn Baseline.has_learned(self, before: Baseline, level: Level, tuning: Tuning) -> Bool {
   opaque
-  is_rested = @run is none and @outvoted_periods == 0
+  is_rested = @run is none and @outvoted_periods == 0 and @faded_periods == 0
   if before.dry_level is some(dry) and -tuning.fade < dry - level < tuning.fade {
     return is_rested
       and @dry_level is some(later)
@@ -77,12 +83,19 @@ pub spec fn Baseline.has_learned(self, before: Baseline, level: Level, tuning: T
       and -periods <= 2 * (mean.units * periods - sum) <= periods
   }
 
+  is_fade = before.dry_level is some(dry) and dry - level >= tuning.fade
   @dry_level == before.dry_level
+    and @faded_periods == (if is_fade { before.faded_periods + 1 } else { 0 })
     and @run is some(longer)
     and longer.periods == periods
     and longer.sum.units == sum
     and longer.lowest == min(earlier.lowest, level)
     and longer.highest == max(earlier.highest, level)
+}
+
+// Whether a period left the count of faded periods as it was, or cleared it as trust returned.
+pub spec fn Baseline.is_no_nearer_faulty(self, before: Baseline) -> Bool {
+  @faded_periods == before.faded_periods or (@faded_periods == 0 and @outvoted_periods == 0)
 }
 
 // Whether the wait for a new dry level has lasted this many periods, all from `low` to `high`.
@@ -121,6 +134,10 @@ pub proof fn wait_advances(
   } else {
     after.dry_level is some(dry) and low <= dry <= high and after.outvoted_periods == 0
   }
+}
+
+fn Baseline.has_faded(self, level: Level, tuning: Tuning) -> Bool {
+  @dry_level is some(dry) and dry - level >= tuning.fade
 }
 
 fn Baseline.has_sunk(self, level: Level, tuning: Tuning) -> Bool {
@@ -176,19 +193,24 @@ pub fn Baseline.learn(edit self, level: Level, verdict: Verdict, sky: Sky, tunin
   }
 
   claim @has_learned(old self, level, tuning)
-    or (@dry_level == old @dry_level and @is_no_nearer_settling(old self))
+    or (@dry_level == old @dry_level
+      and @is_no_nearer_settling(old self)
+      and @is_no_nearer_faulty(old self))
 
   // Trust is only lost by being outvoted.
   claim @outvoted_periods <= old @outvoted_periods + if verdict is :outvoted { 1 } else { 0 }
 
   // It's regained by being wet, or by any level that isn't a fade.
   claim if verdict is :wet or (old @dry_level is some(dry) and dry - level < tuning.fade) {
-    @outvoted_periods == 0
+    @outvoted_periods == 0 and @faded_periods == 0
   }
 
   is_dry_weather = @is_dry_weather(level, verdict, sky, tuning)
   if verdict is :outvoted { @outvoted_periods += 1 }
-  if verdict is :wet or not @has_sunk(level, tuning) { @outvoted_periods = 0 }
+  if verdict is :wet or not @has_faded(level, tuning) {
+    @outvoted_periods = 0
+    @faded_periods = 0
+  }
 
   sinking: Decibels = if sky is :clear | :unseen { tuning.drift } else { 0 }
   @peak = if @peak is some(peak) { max(peak - sinking, level) } else { level }
@@ -220,7 +242,12 @@ fn Baseline.extend_run(edit self, level: Level, tuning: Tuning) {
 
   if run.periods < tuning.settle_periods {
     @run = run
+    if @has_faded(level, tuning) { @faded_periods += 1 }
   } else {
-    self = Baseline { dry_level: run.sum.div(run.periods, :half_even), peak: @peak }
+    self = Baseline {
+      dry_level: run.sum.div(run.periods, :half_even),
+      peak: @peak,
+      faded_periods: 0,
+    }
   }
 }

@@ -41,14 +41,27 @@ spec fn has_sunk(network: Network, evidence: [Evidence], link: Int) -> Bool {
     and usual - level >= network.tuning.fade
 }
 
+// Whether it's distrusted, and enough periods of its fade have counted to make up a whole wait.
+spec fn is_faulty(network: Network, evidence: [Evidence], link: Int) -> Bool {
+  has_faded(network, evidence, link)
+    and evidence.get(link) is some(seen)
+    and seen.baseline.has_lost_trust(network.tuning)
+    and seen.baseline.periods_faded() >= network.tuning.settle_periods
+}
+
+// Whether a link has a say in what the others learn.
+spec fn is_heeded(network: Network, evidence: [Evidence], link: Int) -> Bool {
+  evidence.get(link)?.level is not none and not is_faulty(network, evidence, link)
+}
+
 spec fn reporters(network: Network, evidence: [Evidence], link: Int) -> [Size] {
   close = network.neighbors.get(link) else return []
-  independent = close.on_other_towers.filter(other => evidence.get(other)?.level is not none)
-  on_own_towers = close.on_own_towers.filter(other => evidence.get(other)?.level is not none)
+  independent = close.on_other_towers.filter(other => is_heeded(network, evidence, other))
+  on_own_towers = close.on_own_towers.filter(other => is_heeded(network, evidence, other))
   if independent.size > 0 { independent } else { on_own_towers }
 }
 
-// Whether at least a third of a link's neighbors that reported have sunk.
+// Whether at least a third of a link's neighbors that are heeded have sunk.
 spec fn has_sunken_third(network: Network, evidence: [Evidence], link: Int) -> Bool {
   asked = reporters(network, evidence, link)
   asked.size > 0 and 3 * asked.count(other => has_sunk(network, evidence, other)) >= asked.size
@@ -87,17 +100,15 @@ spec fn voters(network: Network, evidence: [Evidence], link: Int) -> [Size] {
   if independent.size > 0 { independent } else { on_own_towers }
 }
 
-// Whether a link reported and has a dry level, so that its loss is known, trusted or not.
-spec fn has_known_loss(evidence: [Evidence], link: Int) -> Bool {
-  evidence.get(link) is some(seen)
-    and seen.level is not none
-    and seen.baseline.dry_level is not none
+// Whether a link is heeded and has a dry level, so that its loss is known, trusted or not.
+spec fn has_known_loss(network: Network, evidence: [Evidence], link: Int) -> Bool {
+  is_heeded(network, evidence, link) and evidence.get(link)?.baseline.dry_level is not none
 }
 
 spec fn has_dimmed_majority(network: Network, evidence: [Evidence], link: Int) -> Bool {
   close = network.neighbors.get(link) else return false
-  independent = close.on_other_towers.filter(other => has_known_loss(evidence, other))
-  on_own_towers = close.on_own_towers.filter(other => has_known_loss(evidence, other))
+  independent = close.on_other_towers.filter(other => has_known_loss(network, evidence, other))
+  on_own_towers = close.on_own_towers.filter(other => has_known_loss(network, evidence, other))
   asked = if independent.size > 0 { independent } else { on_own_towers }
   2 * asked.count(other => is_dimmed(network, evidence, other)) > asked.size
 }
@@ -143,14 +154,19 @@ spec fn has_own_rate(link: Link, seen: Evidence, finding: Finding) -> Bool {
 }
 
 spec fn has_at_most_drifted(network: Network, before: Baseline, after: Baseline) -> Bool {
-  if not after.is_no_nearer_settling(before) { return false }
+  if not (after.is_no_nearer_settling(before) and after.is_no_nearer_faulty(before)) {
+    return false
+  }
+
   earlier = before.dry_level else return after.dry_level is none
   after.dry_level is some(later)
     and earlier - network.tuning.drift <= later <= earlier + network.tuning.drift
 }
 
 spec fn has_kept_level(before: Baseline, after: Baseline) -> Bool {
-  after.dry_level == before.dry_level and after.is_no_nearer_settling(before)
+  after.dry_level == before.dry_level
+    and after.is_no_nearer_settling(before)
+    and after.is_no_nearer_faulty(before)
 }
 
 // With this, the same signal looks no more like dry weather in the next period, or in any later.
@@ -170,23 +186,25 @@ spec fn has_taken_fair_step(network: Network, seen: Evidence, finding: Finding) 
 spec fn is_cleared_if_recovered(network: Network, seen: Evidence, finding: Finding) -> Bool {
   level = seen.level else return true
   dry_level = seen.baseline.dry_level else return true
-  finding.baseline.periods_outvoted() == 0
+  (finding.baseline.periods_outvoted() == 0 and finding.baseline.periods_faded() == 0)
     or (dry_level - level >= network.tuning.fade and finding.verdict is not :wet)
 }
 
-// Whether some of a link's close neighbors reported, and all of those are dry and not dimmed. Nor
-// is it a close neighbor of a link that has sunk among dimmed neighbors.
+// Whether some of a link's close neighbors are heeded, and all of those are dry and not dimmed. Nor
+// is it a close neighbor of a heeded link that has sunk among dimmed neighbors.
 spec fn is_among_clear_neighbors(network: Network, evidence: [Evidence], link: Int) -> Bool {
   opaque
   close = network.neighbors.get(link) else return false
   others = close.on_other_towers + close.on_own_towers
-  (any other in others { evidence.get(other)?.level is not none })
+  (any other in others { is_heeded(network, evidence, other) })
     and every other in others {
-      due_verdict(network, evidence, other) is :silent | :dry
-        and not is_dimmed(network, evidence, other)
+      if is_heeded(network, evidence, other) {
+        due_verdict(network, evidence, other) is :dry and not is_dimmed(network, evidence, other)
+      }
     }
     and every other in 0..network.neighbors.size {
       not (network.neighbors[other].has(link)
+        and is_heeded(network, evidence, other)
         and has_sunk(network, evidence, other)
         and has_dimmed_majority(network, evidence, other))
     }
@@ -273,12 +291,15 @@ pub fn judge(network: Network, evidence: [Evidence]) -> List<Finding> {
     }
   }
 
-  // If the link has sunk too, trusted or not, then neither it nor any close neighbor learns at all.
+  // If the link has sunk too, trusted or not, then it learns nothing at all. Nor does any close
+  // neighbor, unless the link is faulty.
   claim every link in 0..result.size {
     if has_sunk(network, evidence, link) and has_dimmed_majority(network, evidence, link) {
       has_learned_nothing(evidence[link].baseline, result[link].baseline)
-        and every other in network.neighbors[link].all() {
-          has_learned_nothing(evidence[other].baseline, result[other].baseline)
+        and if not is_faulty(network, evidence, link) {
+          every other in network.neighbors[link].all() {
+            has_learned_nothing(evidence[other].baseline, result[other].baseline)
+          }
         }
     }
   }
@@ -287,7 +308,9 @@ pub fn judge(network: Network, evidence: [Evidence]) -> List<Finding> {
   claim every link in 0..result.size {
     if has_sunk(network, evidence, link)
         and network.neighbors[link].all().size > 0
-        and every other in network.neighbors[link].all() { is_dimmed(network, evidence, other) } {
+        and every other in network.neighbors[link].all() {
+          is_dimmed(network, evidence, other) and not is_faulty(network, evidence, other)
+        } {
       has_learned_nothing(evidence[link].baseline, result[link].baseline)
     }
   }
@@ -334,7 +357,7 @@ pub fn judge(network: Network, evidence: [Evidence]) -> List<Finding> {
   verdicts =
     List.filled_by(evidence.size, link => wetness.verdict(link, network.neighbors, signals))
   prove every link in 0..signals.size {
-    verdicts[link] == due_verdict(network, evidence, link)
+    verdicts[link] == heeded_verdict(network, evidence, link)
   } by {
     same_verdict(network, evidence, signals, link, verdicts[link])
   }

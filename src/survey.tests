@@ -312,6 +312,28 @@ test "a faulty link lets its neighbors drift, and shows light rain again once it
   expect town.dry_levels() == long_and_short(-50, -50.60)
 }
 
+// It has from one to five neighbors. It reads -95 now and then, so it never settles.
+test "whatever fades a broken link has, its neighbors drift again after one wait" (
+  neighbors: u8,
+  fades: List<Fade>,
+) {
+  count = 2 + Int(neighbors) % 5
+  var town = Town.of(long_and_short_links()[..count])
+  town.hold(List.filled(count, -50), 7 * periods_per_hour)
+
+  cycle: List<Level> = [-95, -60] + fades.first_items(20).map<Level>(fade => -50 - fade)
+  for period in 0..6 * periods_per_hour {
+    town.hold(long_and_short(cycle[period % cycle.size], -50.4)[..count])
+  }
+
+  before = town.dry_levels()[1] else panic("it has settled")
+  for period in 0..periods_per_hour {
+    town.hold(long_and_short(cycle[period % cycle.size], -50.49)[..count])
+  }
+
+  expect town.dry_levels() == long_and_short(-50, before - 0.06)[..count]
+}
+
 test "light rain that keeps varying isn't taken for a fault" {
   var town = Town.with_long_link()
   for period in 0..48 * periods_per_hour {

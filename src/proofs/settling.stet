@@ -60,15 +60,36 @@ pub proof fn knocked_antenna_settles(
 }
 
 // A link that has neighbors is among clear ones whenever all the other links are at their dry
-// levels, or stronger.
+// levels, or stronger. Any of them may be faulty instead, so long as one of its neighbors isn't.
 pub proof fn dry_weather_is_clear(network: Network, evidence: [Evidence], link: Size) {
   require link < evidence.size and evidence.size == network.links.size
-  require network.neighbors[link].on_other_towers.size + network.neighbors[link].on_own_towers.size
-    > 0
+  require any other in network.neighbors[link].on_other_towers
+      + network.neighbors[link].on_own_towers {
+    not is_faulty(network, evidence, other)
+  }
+
   require every other, seen in evidence {
     other == link
+      or is_faulty(network, evidence, other)
       or (seen.level is some(level) and seen.baseline.dry_level is some(dry) and level >= dry)
   }
 
   claim is_among_clear_neighbors(network, evidence, link)
+}
+
+// **A faulty link holds nobody up.** Every other link learns just what it would if that one were
+// silent, as it is in `without`.
+pub proof fn faulty_link_is_as_if_silent(
+  network: Network,
+  evidence: [Evidence],
+  without: [Evidence],
+  faulty: Size,
+) {
+  require faulty < evidence.size and evidence.size == without.size == network.links.size
+  require is_faulty(network, evidence, faulty) and without[faulty].level is none
+  require every link in 0..evidence.size { link == faulty or without[link] == evidence[link] }
+  claim every link in 0..evidence.size {
+    link == faulty
+      or judge(network, evidence)[link].baseline == judge(network, without)[link].baseline
+  }
 }

@@ -8,17 +8,25 @@ spec fn are_signals_of(network: Network, evidence: [Evidence], signals: [Signal]
     and every link in 0..signals.size {
       signal = signals[link]
       seen = evidence[link]
+      is_sound = not is_faulty(network, evidence, link)
       can_vote(network, evidence, link) == wetness.votes_at(signals, link)
-        and has_known_loss(evidence, link) == wetness.has_known_loss_at(signals, link)
-        and is_dimmed(network, evidence, link) == (signal is :dimmed | :faded | :distrusted)
-        and has_faded(network, evidence, link) == (signal is :faded | :distrusted)
-        and has_sunk(network, evidence, link) == (signal is :faded | :distrusted | :sunk)
-        and (seen.level is none) == (signal is :silent)
+        and has_known_loss(network, evidence, link) == wetness.has_known_loss_at(signals, link)
+        and (is_sound and is_dimmed(network, evidence, link))
+          == (signal is :dimmed | :faded | :distrusted)
+        and (is_sound and has_faded(network, evidence, link)) == (signal is :faded | :distrusted)
+        and (is_sound and has_sunk(network, evidence, link))
+          == (signal is :faded | :distrusted | :sunk)
+        and is_heeded(network, evidence, link) == (signal is not :silent)
         and (seen.level is some(level)
             and seen.baseline.dry_level is some(dry_level)
             and level >= dry_level)
           == (signal is :clear)
     }
+}
+
+// A link's verdict, as the other links see it.
+spec fn heeded_verdict(network: Network, evidence: [Evidence], link: Int) -> Verdict {
+  if is_faulty(network, evidence, link) { :silent } else { due_verdict(network, evidence, link) }
 }
 
 proof fn same_votes(network: Network, evidence: [Evidence], signals: [Signal], link: Int) {
@@ -56,7 +64,7 @@ pub proof fn dimmed_voters_are_enough(network: Network, evidence: [Evidence], li
 
 proof fn distrusted_are_dimmed(network: Network, evidence: [Evidence], links: [Size]) {
   spec trusted = links.filter(other => can_vote(network, evidence, other))
-  spec known = links.filter(other => has_known_loss(evidence, other))
+  spec known = links.filter(other => has_known_loss(network, evidence, other))
   claim known.size >= trusted.size
   claim known.size - known.count(other => is_dimmed(network, evidence, other))
     == trusted.size - trusted.count(other => is_dimmed(network, evidence, other))
@@ -75,7 +83,7 @@ proof fn same_verdict(
 ) {
   require are_signals_of(network, evidence, signals) and 0 <= link < signals.size
   require verdict == wetness.due_verdict(link, network.neighbors, signals)
-  claim verdict == due_verdict(network, evidence, link)
+  claim verdict == heeded_verdict(network, evidence, link)
 
   same_votes(network, evidence, signals, link)
   asked = voters(network, evidence, link)
@@ -102,7 +110,7 @@ proof fn clear_neighbors_are_seen(
   require are_signals_of(network, evidence, signals) and 0 <= link < signals.size
   require verdicts.size == signals.size
   require every other in 0..signals.size {
-    verdicts[other] == due_verdict(network, evidence, other)
+    verdicts[other] == heeded_verdict(network, evidence, other)
   }
 
   require is_among_clear_neighbors(network, evidence, link)
@@ -110,6 +118,7 @@ proof fn clear_neighbors_are_seen(
   claim wetness.are_clear(network.neighbors[link], signals, verdicts)
   claim every other in 0..signals.size {
     not (network.neighbors[other].has(link)
+      and is_heeded(network, evidence, other)
       and has_sunk(network, evidence, other)
       and has_dimmed_majority(network, evidence, other))
   }
