@@ -1,11 +1,6 @@
 # Notes
 
 ## Open questions
-- **Should a faulty link be able to stop its neighbors' drift for good?** A distrusted link may be
-  in real rain, so it holds the dry level of any link that has no more than two other neighbors. If
-  it never holds steady, that never ends. Beside one that swings between -60 and -70, three links
-  that drift by 2 dB in four days then show 2 mm/h for good. Letting them drift would favor rule 1
-  over rule 2. For now, the operator has to repair the link or take it out of the network file.
 - **Should a link that has jumped above its dry level be called dry?** It is, until its new level
   has settled. So one that's realigned by 8 dB says 0 mm/h, marked good, in rain that takes 6 dB
   from it. It could be left off the map as `settling`, but so would every link in a spell of strong
@@ -38,8 +33,8 @@
 
 ## Rules that must always hold
 1. One link fading while its close neighbors stay clear never creates a storm.
-2. The dry level is never learned during rain. That includes rain that fades a link and only dims
-   most of its neighbors, however long it lasts.
+2. The dry level is never learned during rain. That includes rain that fades a link that isn't
+   faulty and only dims most of its neighbors, however long it lasts.
 3. Rainfall is never negative.
 4. Cells far from every link remain unknown, and unknown is never passed off as dry.
 5. What may have been snow is marked as doubtful, on the map and in every total that includes it.
@@ -48,6 +43,7 @@
 7. A knocked antenna among clear neighbors gets a new dry level.
 8. A correctly signed report from a known link is never ignored just for having too many decimals.
 9. The secret and the links' keys never appear in a reply, the log or the saved data.
+10. A faulty link never keeps its neighbors from following dry weather.
 
 ## Other rules
 - A link's level for a period is the mean of its reports, and its temperature is their lowest.
@@ -56,7 +52,9 @@
   other are on one tower.
 - A neighbor can vote if it reported, has a dry level and isn't distrusted. Those that share a tower
   only vote if no other can. A fade is rain if at least a third of the voters have faded too.
-- A distrusted neighbor has no vote on a fade, but is counted as dimmed when dry levels are held.
+- A distrusted neighbor has no vote on a fade, but is counted as dimmed when dry levels are held,
+  unless it's faulty. A faulty one still lends its thermometer.
+- The count that makes a link faulty includes the faded periods before it was distrusted.
 - A loss under `fade_db` is rain only if most of the voters have fades that count as rain.
 - Only dry and wet links go on the map. A wet one that works out at over 300 mm/h is left off.
 - A dry level drifts toward the signal by at most 0.06 dB an hour, and only in dry weather. A jump

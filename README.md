@@ -32,14 +32,21 @@ To change the links or settings, restart. A new `grid` or `period_seconds` needs
 
 A link gets a dry level by holding steady for `settle_seconds` of dry weather. The level then follows slow drift, and a lasting jump, as from a knocked antenna, has to settle again. Rain that's judged `wet` freezes the levels around it. Until a link has a dry level, its fade is measured from its *peak*, which is its strongest signal so far. The peak sinks by 0.06 dB an hour, but not while the neighbors show rain.
 
-Lighter rain may fade a long link and only *dim* its short neighbors, which is to take a third of `fade_db` or more from them. While more than half of a link's neighbors are dimmed, its wait for a first or a new dry level is paused. That counts the neighbors that can vote on it, and distrusted ones too. If it's also `fade_db` or more below its own dry level or peak, even if it's distrusted, its close neighbors' dry levels and waits stand still too.
+Lighter rain may fade a long link and only *dim* its short neighbors, which is to take a third of `fade_db` or more from them. While more than half of a link's neighbors are dimmed, its wait for a first or a new dry level is paused. That counts the neighbors that can vote on it, and distrusted ones that aren't faulty. If it's also `fade_db` or more below its own dry level or peak, and isn't faulty itself, its close neighbors' dry levels and waits stand still too.
 
 So **a knocked antenna has to wait** while most of its neighbors are dimmed, or while it's a close neighbor of another link that has faded among dimmed ones. So do two that are each a third or more of the other's neighbors. The wait has no limit. If they're dimmed for good, realign the antenna or rename its link.
+
+A distrusted link is *faulty* once `settle_seconds` of its faded periods have counted toward its wait, added up over any restarts of that wait. The other links then learn just as if it were silent, so **a faulty link no longer shows light rain**. It's still `settling`, and can still settle. Once it's trusted again, its count returns to zero.
+
+**These broken links don't become faulty, and can still hold their neighbors up** until they're repaired or taken out of the network file:
+- One that keeps coming back, since any period in which it's `wet` or isn't faded clears its count.
+- One whose wait doesn't advance, as when most of its neighbors are already dimmed, or when two break together and are each a third or more of the other's neighbors.
+- One that has no dry level, or that no neighbor can vote on, since it's never outvoted.
 
 **This rain can still reach a dry level:**
 - Rain that fades a link and dims no more than half of its neighbors, which looks like a knocked antenna.
 - Drizzle that fades no link by `fade_db`, which pulls dry levels down by up to 0.06 dB an hour.
-- Light rain whose only fade is on a link that's silent, or that's first heard in that rain. The neighbors drift as in drizzle, and once they're no longer dimmed, that link can settle in the rain.
+- Light rain whose only fade is on a link that's silent or faulty, or that's first heard in that rain. The neighbors drift as in drizzle, and once they're no longer dimmed, that link can settle in the rain.
 - Light rain that begins before the first dry levels, and fades under a third of a link's neighbors. A link with no dry level doesn't count as dimmed.
 - Steady rain on a link that has no dry level and no neighbor that reports, once its peak has sunk to within `fade_db` of it.
 - Rain that never varies from when a link and its neighbors are first heard.
@@ -78,8 +85,9 @@ The proofs are about calls that return, so they don't rule out a panic. Those ab
 **Proved**
 - **No lone storms.** A link's close neighbors are the nearest in range, each once, and never itself or its return direction. It reports no rain while none of them has faded, nor because of a neighbor that fades alone. If every fade is between the same two towers, no cell has rain.
 - **Rain is found.** Each link gets the verdict that the votes in NOTES.md give, so a trusted link's fade is wet if a third of its voters share it. A wet link's rate is the conversion of its own loss. A link that's silent, has faded or has no dry level is never called dry. The conversion's arithmetic is only tested.
-- **No learning in rain.** A period in which a link or a close neighbor is judged wet neither changes that link's dry level nor advances its wait, nor lowers the peak of one that has no dry level. The same goes for one in which a third of its neighbors that reported have faded, from a dry level or a peak. One in which more than half of its neighbors are dimmed, counted with or without the distrusted ones, doesn't advance the wait, and at most lets the level drift. If the link has also faded, neither it nor any close neighbor learns anything. Nor does a faded link while all of its close neighbors are dimmed, whoever can vote. As in a vote, these fractions only count links on its own towers if there are no others to count. "Dry levels" above lists the rain that this leaves out.
-- **Dry weather is learned.** Among clear neighbors, a dry level drifts toward the signal, and a new link or a knocked antenna that holds steady for the whole wait gets a level in the range that it held. Clear means that some neighbors reported, that those are dry and not dimmed, and that no fade among dimmed neighbors holds the link up. In any weather, a level only changes by drift or at the end of a wait. Each link carries its own level into the next period, unless it has moved or been silent for over 30 days. A link that's wet, or that reports no fade from its dry level, is trusted afterward. What restarts a paused wait, when a link is distrusted, and that a peak rises and sinks in dry weather, are only tested.
+- **No learning in rain.** A period in which a link or a close neighbor is judged wet neither changes that link's dry level nor advances its wait, nor lowers the peak of one that has no dry level. The same goes for one in which a third of its neighbors that reported have faded, from a dry level or a peak. One in which more than half of its neighbors are dimmed, counted with or without the distrusted ones, doesn't advance the wait, and at most lets the level drift. If the link has also faded, it learns nothing, and nor does any close neighbor unless the link is faulty. Nor does a faded link while all of its close neighbors are dimmed, whoever can vote. Throughout, a faulty neighbor counts as silent. As in a vote, these fractions only count links on its own towers if there are no others to count. "Dry levels" above lists the rain that this leaves out.
+- **Dry weather is learned.** Among clear neighbors, a dry level drifts toward the signal, and a new link or a knocked antenna that holds steady for the whole wait gets a level in the range that it held. Clear means that, leaving out faulty links, some neighbors reported, that those are dry and not dimmed, and that no fade among dimmed neighbors holds the link up. In any weather, a level only changes by drift or at the end of a wait. Each link carries its own level into the next period, unless it has moved or been silent for over 30 days. A link that's wet, or that reports no fade from its dry level, is trusted afterward. What restarts a paused wait, when a link is distrusted, and that a peak rises and sinks in dry weather, are only tested.
+- **A faulty link holds nobody up.** Every other link learns exactly what it would if that one were silent. Each faded period among clear neighbors adds one to a link's count, unless it settles. A period that doesn't advance its wait adds nothing, and one in which it's wet or isn't faded clears the count.
 - **Unknown stays unknown.** A cell is known exactly if the path of a wet or dry link that has a rate passes within reach of its center, and has no rain unless such a link has some. A total is unknown exactly if all of its periods are. How much rain a cell gets is only tested.
 - **Snow is doubtful.** A link is judged by its coldest report, or with no thermometer by those of its close neighbors and of up to sixteen links between its own two towers, and is doubtful if that's cold or there's none. A known cell is doubtful exactly if a doubtful link that reported is within reach, whether or not that link has a rate, and otherwise its rate is worked out without the doubtful links. A total is doubtful exactly if one of its periods is.
 - **Reports count once.** A report for an open period is taken unless its sixtieth already has one, and is then in its own link's mean exactly once. No change to the store drops a link's tally before its period is published, edits one without adding a slot, adds to a closed period or reopens one.

@@ -156,12 +156,18 @@ pub fn Baseline.signal(self, level: Level, tuning: Tuning) -> Signal {
     if (dry - level) * 3 < tuning.fade { return :weakened }
     if dry - level < tuning.fade { return :dimmed }
 
-    // A link that keeps fading alone is faulty, and would add its loss to the next real rain.
+    // A link that keeps fading alone has a fault, and would add its loss to the next real rain.
     return if @outvoted_periods < tuning.outvoted_periods { :faded } else { :distrusted }
   }
 
   if @has_sunk(level, tuning) { return :sunk }
   if @breaks_run(level, tuning) { :unsteady } else { :steady }
+}
+
+// A distrusted link that has had a whole wait of dry weather without settling is broken, and its
+// fade says nothing about rain.
+pub fn Baseline.is_faulty(self, level: Level, tuning: Tuning) -> Bool {
+  @signal(level, tuning) is :distrusted and @faded_periods >= tuning.settle_periods
 }
 
 // With no neighbor to ask, a link can only go by whether its own signal is as strong as usual.

@@ -379,29 +379,38 @@ pub fn judge(network: Network, evidence: [Evidence]) -> List<Finding> {
   })
 }
 
+// To the other links, one that's faulty is silent.
 fn signal_of(network: Network, seen: Evidence) -> Signal {
-  seen.baseline.signal(seen.level else return :silent, network.tuning)
+  level = seen.level else return :silent
+  if seen.baseline.is_faulty(level, network.tuning) { return :silent }
+  seen.baseline.signal(level, network.tuning)
+}
+
+// A link that reported, but that the vote took for silent, is faulty.
+fn final_verdict(seen: Evidence, voted: Verdict) -> Verdict {
+  if voted is :silent and seen.level is not none { :settling } else { voted }
 }
 
 fn conclude(
   network: Network,
   link: Size,
   evidence: [Evidence],
-  verdict: Verdict,
+  voted: Verdict,
   sky: Sky,
 ) -> Finding {
-  claim result.verdict == verdict and result.level == evidence[link].level
+  claim result.verdict == final_verdict(evidence[link], voted)
+    and result.level == evidence[link].level
   claim has_own_rate(network.links[link], evidence[link], result)
   claim result.is_doubtful == may_have_snow(network, evidence, link)
   claim has_taken_fair_step(network, evidence[link], result)
   claim is_cleared_if_recovered(network, evidence[link], result)
   claim if evidence[link].level is some(level)
       and sky is :clear
-      and verdict is not :wet | :unwitnessed {
+      and voted is not :wet | :unwitnessed {
     result.baseline.has_learned(evidence[link].baseline, level, network.tuning)
   }
 
-  claim if verdict is :wet
+  claim if voted is :wet
       or sky is :mixed | :rainy
       or (sky is :dim and has_sunk(network, evidence, link)) {
     has_learned_nothing(evidence[link].baseline, result.baseline)
@@ -411,8 +420,9 @@ fn conclude(
   neighbors = network.neighbors[link]
 
   var baseline = copy seen.baseline
-  if seen.level is some(level) { baseline.learn(level, verdict, sky, network.tuning) }
+  if seen.level is some(level) { baseline.learn(level, voted, sky, network.tuning) }
 
+  verdict = final_verdict(seen, voted)
   nearby =
     (neighbors.all() + neighbors.on_same_hop).filter_map(other => evidence[other].temperature)
   Finding {

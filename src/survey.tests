@@ -334,6 +334,27 @@ test "whatever fades a broken link has, its neighbors drift again after one wait
   expect town.dry_levels() == long_and_short(-50, before - 0.06)[..count]
 }
 
+test "a link is faulty after exactly one wait of dry weather, which silence and rain only pause" {
+  var town = Town.of(long_and_short_links()[..4])
+  town.hold([-50; 4], 7 * periods_per_hour)
+  town.swing(-50, 3 * periods_per_hour)
+  town.hold([none, -50, -50, -50], periods_per_hour)
+  town.hold([-75, -55, -55, -55], periods_per_hour)
+  town.swing(-50.2, 3 * periods_per_hour)
+  expect town.dry_levels() == [-50, -50, -50, -50]
+  town.swing(-50.2, 1)
+  expect town.dry_levels() == [-50, -50.005, -50.005, -50.005]
+}
+
+test "a faulty link can still settle, and is then trusted" {
+  var town = Town.with_long_link()
+  town.swing(-50, 8 * periods_per_hour)
+  town.hold(long_and_short(-65, -50), 6 * periods_per_hour)
+  expect town.verdicts()[0] == :settling and town.dry_levels()[0] == -65
+  town.hold(long_and_short(-68.93, -51.31), 24 * periods_per_hour)
+  expect town.dry_levels() == long_and_short(-65, -50)
+}
+
 test "light rain that keeps varying isn't taken for a fault" {
   var town = Town.with_long_link()
   for period in 0..48 * periods_per_hour {

@@ -4,7 +4,7 @@ import ./neighbors { Neighbors }
 
 // What a link's own signal did in one period.
 pub type Signal =
-  | silent      // It sent no report.
+  | silent      // It sent no report, or is faulty.
   | clear       // It's at its dry level, or stronger.
   | weakened    // It's below its dry level, but by less than a third of a fade.
   | dimmed      // It's lower than that, but by no more than noise could explain.

@@ -88,8 +88,15 @@ pub proof fn faulty_link_is_as_if_silent(
   require faulty < evidence.size and evidence.size == without.size == network.links.size
   require is_faulty(network, evidence, faulty) and without[faulty].level is none
   require every link in 0..evidence.size { link == faulty or without[link] == evidence[link] }
+  require judge(network, evidence) returns _ and judge(network, without) returns _
   claim every link in 0..evidence.size {
     link == faulty
       or judge(network, evidence)[link].baseline == judge(network, without)[link].baseline
   }
+
+  signals = evidence.map(seen => signal_of(network, seen))
+  others = without.map(seen => signal_of(network, seen))
+  prove signals == others
+  prove wetness.find_light_rain(network.neighbors, signals)
+    == wetness.find_light_rain(network.neighbors, others)
 }
