@@ -1,4 +1,5 @@
 // These tests play out hours of weather over a few links, with the default settings.
+import ./rain_map
 import ./samples { link, long_and_short_links, network_of, path }
 
 const periods_per_hour = 12
@@ -361,4 +362,53 @@ test "light rain that keeps varying isn't taken for a fault" {
     town.hold(long_and_short(if period % 2 == 0 { -53.93 } else { -55.93 }, -51.31))
     expect town.dry_levels() == long_and_short(-50, -50)
   }
+}
+
+// ## An antenna that's realigned, and so reads stronger
+
+// The same as `long_and_short`, but with another level for the second link, which is named a.
+fn with_a(a: Level?, long: Level, short: Level) -> List<Level?> {
+  [long, a] + List.filled(4, short)
+}
+
+fn steady_rain(a: Level?) -> List<Level?> { with_a(a, -66.21, -55.40) }
+
+fn Town.result_of_a(self) -> (Verdict, LinkRate?) { (@findings[1].verdict, @findings[1].rate) }
+
+// The cell at (7500, 12500), which is on a's path.
+fn Town.cell_under_a(self) -> rain_map.Cell {
+  rain_map.draw(@network.grid, @network.reach, readings(@network, @findings))[12][7]
+}
+
+test "a realigned link leaves its cells to its neighbors in rain, until it has settled" {
+  var town = Town.with_long_link()
+  for _ in 0..2 * periods_per_hour {
+    town.hold(with_a(-42, -50, -50))
+    expect town.result_of_a() == (:dry, 0)
+  }
+
+  for _ in 0..periods_per_hour {
+    town.hold(steady_rain(-47.40))
+    expect town.result_of_a() == (:settling, none) and town.cell_under_a() == :known(9.99, false)
+  }
+
+  town.hold(with_a(-52.97, -82.90, -60.97))
+  expect town.result_of_a() == (:settling, none) and town.cell_under_a() == :known(20, false)
+
+  town.hold(with_a(-42, -50, -50), 7 * periods_per_hour)
+  expect town.dry_levels()[1] == -42
+  town.hold(steady_rain(-47.40))
+  expect town.result_of_a() == (:wet, 9.99)
+}
+
+test "a link is raised by exactly a fade, until it comes back in dry weather" {
+  (level, in_first_rain) =
+    each<(Level, (Verdict, LinkRate?))>((-48.50, (:settling, none)), (-48.51, (:wet, 9.99)))
+  var town = Town.with_long_link()
+  town.hold(with_a(level, -50, -50))
+  town.hold(steady_rain(-55.40))
+  expect town.result_of_a() == in_first_rain
+  town.hold([-50; 6])
+  town.hold(steady_rain(-55.40))
+  expect town.result_of_a() == (:wet, 9.99)
 }
