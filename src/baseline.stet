@@ -27,6 +27,9 @@ pub type Baseline {
 
   // How many periods of the present fade have counted toward a run, over all of its restarts.
   faded_periods: Size = 0,
+
+  // Whether the signal has jumped above the dry level, which would then hide some of a loss.
+  pub readonly is_raised: Bool = false,
 }
 
 pub Baseline is store.Row
@@ -254,6 +257,7 @@ fn Baseline.extend_run(edit self, level: Level, tuning: Tuning) {
       dry_level: run.sum.div(run.periods, :half_even),
       peak: @peak,
       faded_periods: 0,
+      is_raised: false,
     }
   }
 }

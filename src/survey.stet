@@ -128,7 +128,7 @@ spec fn is_wet_around(network: Network, evidence: [Evidence], link: Int) -> Bool
   2 * asked.count(other => has_quorum(network, evidence, other)) > asked.size
 }
 
-// The verdict that NOTES.md's rules give, from the reports and dry levels alone.
+// The verdict that NOTES.md's votes give, from the reports and dry levels alone.
 spec fn due_verdict(network: Network, evidence: [Evidence], link: Int) -> Verdict {
   opaque
   level = evidence.get(link)?.level else return :silent
@@ -140,6 +140,24 @@ spec fn due_verdict(network: Network, evidence: [Evidence], link: Int) -> Verdic
   }
 
   if level < dry_level and is_wet_around(network, evidence, link) { :wet } else { :dry }
+}
+
+spec fn has_trusted_fade_nearby(network: Network, evidence: [Evidence], link: Int) -> Bool {
+  network.neighbors.get(link) is some(close)
+    and any other in close.on_other_towers + close.on_own_towers {
+      has_faded(network, evidence, other) and can_vote(network, evidence, other)
+    }
+}
+
+spec fn is_well_above(network: Network, level: Level?, baseline: Baseline) -> Bool {
+  level is some(high) and baseline.dry_level is some(dry) and high - dry >= network.tuning.fade
+}
+
+// Whether a link was raised or has just risen, while a trusted close neighbor has faded.
+spec fn may_hide_rain(network: Network, evidence: [Evidence], link: Int) -> Bool {
+  evidence.get(link) is some(seen)
+    and (seen.baseline.is_raised or is_well_above(network, seen.level, seen.baseline))
+    and has_trusted_fade_nearby(network, evidence, link)
 }
 
 // A wet link's rate comes from its own loss, and one that's neither wet nor dry has none.
@@ -183,11 +201,16 @@ spec fn has_taken_fair_step(network: Network, seen: Evidence, finding: Finding) 
 }
 
 // Whether a link that's wet or hasn't faded is left with nothing counted against it.
-spec fn is_cleared_if_recovered(network: Network, seen: Evidence, finding: Finding) -> Bool {
+spec fn is_cleared_if_recovered(
+  network: Network,
+  seen: Evidence,
+  voted: Verdict,
+  after: Baseline,
+) -> Bool {
   level = seen.level else return true
   dry_level = seen.baseline.dry_level else return true
-  (finding.baseline.periods_outvoted() == 0 and finding.baseline.periods_faded() == 0)
-    or (dry_level - level >= network.tuning.fade and finding.verdict is not :wet)
+  (after.periods_outvoted() == 0 and after.periods_faded() == 0)
+    or (dry_level - level >= network.tuning.fade and voted is not :wet)
 }
 
 // Whether some of a link's close neighbors are heeded, and all of those are dry and not dimmed. Nor
@@ -240,7 +263,9 @@ pub fn judge(network: Network, evidence: [Evidence]) -> List<Finding> {
 
   // **Rain is found.** Each link gets the verdict that's due, and the rate that goes with it.
   claim every link in 0..result.size {
-    result[link].verdict == due_verdict(network, evidence, link)
+    due = due_verdict(network, evidence, link)
+    result[link].verdict
+      == if due is :dry | :wet and may_hide_rain(network, evidence, link) { :settling } else { due }
   }
 
   claim every link in 0..result.size {
@@ -251,6 +276,7 @@ pub fn judge(network: Network, evidence: [Evidence]) -> List<Finding> {
   // However the votes are counted, a fade that every close neighbor shares isn't missed.
   claim every link in 0..result.size {
     if network.neighbors[link].all().size > 0
+        and not evidence[link].baseline.is_raised
         and every other in [link] + network.neighbors[link].all() {
           has_faded(network, evidence, other) and can_vote(network, evidence, other)
         } {
@@ -265,13 +291,28 @@ pub fn judge(network: Network, evidence: [Evidence]) -> List<Finding> {
     }
   }
 
-  // **No learning in rain.** Rain on a link stops all its learning, and that of any link beside it.
+  // **A raised link hides no rain.** It has no rate while a trusted close neighbor has faded.
+  claim every link in 0..result.size {
+    if may_hide_rain(network, evidence, link) { result[link].rate is none }
+  }
+
+  // It's raised for as long as it's well above its dry level, which ends when it settles. Neither
+  // silence nor a report that rain may have lowered puts an end to it.
+  claim every link in 0..result.size {
+    (seen, after) = (evidence[link], result[link].baseline)
+    is_in_doubt = seen.level is none or has_trusted_fade_nearby(network, evidence, link)
+    after.is_raised
+      == (is_well_above(network, seen.level, after) or (seen.baseline.is_raised and is_in_doubt))
+  }
+
+  // **No learning in rain.** Rain on a link stops all its learning, and that of any link beside it,
+  // even if the wet one is raised and so stays off the map.
   claim every link in 0..result.size {
     is_beside_rain = any other in network.neighbors[link].all() {
-      result.get(other)?.verdict == :wet
+      due_verdict(network, evidence, other) is :wet
     }
 
-    if result[link].verdict is :wet or is_beside_rain {
+    if due_verdict(network, evidence, link) is :wet or is_beside_rain {
       has_learned_nothing(evidence[link].baseline, result[link].baseline)
     }
   }
@@ -327,7 +368,12 @@ pub fn judge(network: Network, evidence: [Evidence]) -> List<Finding> {
 
   // It isn't blamed for a fault that's over, however strong it comes back.
   claim every link in 0..result.size {
-    is_cleared_if_recovered(network, evidence[link], result[link])
+    is_cleared_if_recovered(
+      network,
+      evidence[link],
+      due_verdict(network, evidence, link),
+      result[link].baseline,
+    )
   }
 
   // **Snow is doubtful,** whatever the verdict, and nothing else is.
@@ -403,7 +449,7 @@ fn conclude(
   claim has_own_rate(network.links[link], evidence[link], result)
   claim result.is_doubtful == may_have_snow(network, evidence, link)
   claim has_taken_fair_step(network, evidence[link], result)
-  claim is_cleared_if_recovered(network, evidence[link], result)
+  claim is_cleared_if_recovered(network, evidence[link], voted, result.baseline)
   claim if evidence[link].level is some(level)
       and sky is :clear
       and voted is not :wet | :unwitnessed {

@@ -401,6 +401,24 @@ test "a realigned link leaves its cells to its neighbors in rain, until it has s
   expect town.result_of_a() == (:wet, 9.99)
 }
 
+type Rise = units.Decibels where 1.5 <= it <= 30
+
+// In each period the realigned link is silent, or loses what its neighbors do.
+test "however far a link is realigned, it gives no rate in the rain that follows" (
+  rise: Rise,
+  rain: List<(Fade, Bool)>,
+) {
+  var town = Town.with_long_link()
+  town.hold(with_a(rise - 50, -50, -50))
+  for (fade, is_silent) in rain.first_items(20) {
+    town.hold(
+      with_a(if is_silent { none } else { Level(rise - 50 - fade) }, -50 - fade * 3, -50 - fade)
+    )
+    expect town.result_of_a() == (if is_silent { :silent } else { :settling }, none)
+    expect town.dry_levels() == long_and_short(-50, -50)
+  }
+}
+
 test "a link is raised by exactly a fade, until it comes back in dry weather" {
   (level, in_first_rain) =
     each<(Level, (Verdict, LinkRate?))>((-48.50, (:settling, none)), (-48.51, (:wet, 9.99)))
