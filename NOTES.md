@@ -1,10 +1,6 @@
 # Notes
 
 ## Open questions
-- **Should a link that has jumped above its dry level be called dry?** It is, until its new level
-  has settled. So one that's realigned by 8 dB says 0 mm/h, marked good, in rain that takes 6 dB
-  from it. It could be left off the map as `settling`, but so would every link in a spell of strong
-  signal.
 - **Should a link that's silent, or first heard in rain, hold its neighbors' levels?** It shows no
   fade, so it doesn't. If the rain takes 1.31 dB from them, they drift until they're no longer
   dimmed, and it learns that rain after about 20 hours. Holding them would also stop ordinary drift.
@@ -44,6 +40,7 @@
 8. A correctly signed report from a known link is never ignored just for having too many decimals.
 9. The secret and the links' keys never appear in a reply, the log or the saved data.
 10. A faulty link never keeps its neighbors from following dry weather.
+11. A raised link never puts a rate on the map while a trusted close neighbor has faded.
 
 ## Other rules
 - A link's level for a period is the mean of its reports, and its temperature is their lowest.
@@ -56,6 +53,8 @@
   unless it's faulty. A faulty one still lends its thermometer.
 - The count that makes a link faulty includes the faded periods before it was distrusted.
 - A loss under `fade_db` is rain only if most of the voters have fades that count as rain.
+- A raised link stays raised while it's silent. Any trusted close neighbor's fade keeps it off the
+  map, even one that's outvoted or that shares its tower.
 - Only dry and wet links go on the map. A wet one that works out at over 300 mm/h is left off.
 - A dry level drifts toward the signal by at most 0.06 dB an hour, and only in dry weather. A jump
   of `fade_db` or more has to hold steady for `settle_seconds` of dry weather. That wait restarts if

@@ -43,6 +43,8 @@ A distrusted link is *faulty* once `settle_seconds` of its faded periods have co
 - One whose wait doesn't advance, as when most of its neighbors are already dimmed, or when two break together and are each a third or more of the other's neighbors.
 - One that has no dry level, or that no neighbor can vote on, since it's never outvoted.
 
+A link becomes *raised* when its level for a period is `fade_db` or more above its dry level, as when its antenna is realigned. Its old level would hide rain, so while a trusted close neighbor has faded, it's `settling` in place of `dry` or `wet`, and leaves its cells to its neighbors. It stays raised until its new level has settled, or until it reports less than that while no trusted close neighbor has faded. It votes and learns as usual, and a spell of strong signal in dry weather is mapped as dry.
+
 **This rain can still reach a dry level:**
 - Rain that fades a link and dims no more than half of its neighbors, which looks like a knocked antenna.
 - Drizzle that fades no link by `fade_db`, which pulls dry levels down by up to 0.06 dB an hour.
@@ -76,7 +78,7 @@ The reply is `OUTCOME NAME TIME`, with the time in UTC. The outcome is `ok` once
 
 The reply is `OK COUNT FROM UNTIL`, the column names, and COUNT lines. Cells are named by their centers, and go row by row from the southwest. FROM and UNTIL are boundaries of periods, at most 110,000 apart. A refusal is `ERR` and a word from src/queries.stet, or `ERR full` if 64 clients are connected.
 
-`quality` is `unknown` (and the rain is left empty), `doubtful` (it may have been snow), `partial` (some of a total's periods are unknown) or `good`. `verdict` is `dry`, `wet`, `silent`, `settling` (it has no trusted dry level), `outvoted` (its neighbors don't share its fade) or `unwitnessed` (no neighbor could say). NOTES.md has the finer rules.
+`quality` is `unknown` (and the rain is left empty), `doubtful` (it may have been snow), `partial` (some of a total's periods are unknown) or `good`. `verdict` is `dry`, `wet`, `silent`, `settling` (it has no trusted dry level, or it's raised and a neighbor has faded), `outvoted` (its neighbors don't share its fade) or `unwitnessed` (no neighbor could say). NOTES.md has the finer rules.
 
 ## How sure it is
 
@@ -84,9 +86,10 @@ The proofs are about calls that return, so they don't rule out a panic. Those ab
 
 **Proved**
 - **No lone storms.** A link's close neighbors are the nearest in range, each once, and never itself or its return direction. It reports no rain while none of them has faded, nor because of a neighbor that fades alone. If every fade is between the same two towers, no cell has rain.
-- **Rain is found.** Each link gets the verdict that the votes in NOTES.md give, so a trusted link's fade is wet if a third of its voters share it. A wet link's rate is the conversion of its own loss. A link that's silent, has faded or has no dry level is never called dry. The conversion's arithmetic is only tested.
-- **No learning in rain.** A period in which a link or a close neighbor is judged wet neither changes that link's dry level nor advances its wait, nor lowers the peak of one that has no dry level. The same goes for one in which a third of its neighbors that reported have faded, from a dry level or a peak. One in which more than half of its neighbors are dimmed, counted with or without the distrusted ones, doesn't advance the wait, and at most lets the level drift. If the link has also faded, it learns nothing, and nor does any close neighbor unless the link is faulty. Nor does a faded link while all of its close neighbors are dimmed, whoever can vote. Throughout, a faulty neighbor counts as silent. As in a vote, these fractions only count links on its own towers if there are no others to count. "Dry levels" above lists the rain that this leaves out.
-- **Dry weather is learned.** Among clear neighbors, a dry level drifts toward the signal, and a new link or a knocked antenna that holds steady for the whole wait gets a level in the range that it held. Clear means that, leaving out faulty links, some neighbors reported, that those are dry and not dimmed, and that no fade among dimmed neighbors holds the link up. In any weather, a level only changes by drift or at the end of a wait. Each link carries its own level into the next period, unless it has moved or been silent for over 30 days. A link that's wet, or that reports no fade from its dry level, is trusted afterward. What restarts a paused wait, when a link is distrusted, and that a peak rises and sinks in dry weather, are only tested.
+- **Rain is found.** Each link gets the verdict that the votes in NOTES.md give, so a trusted link's fade is wet if a third of its voters share it, unless the link is raised. A wet link's rate is the conversion of its own loss. A link that's silent, has faded or has no dry level is never called dry. The conversion's arithmetic is only tested.
+- **A raised link hides no rain.** It has no rate while a trusted close neighbor has faded, and it's raised in just the periods that "Dry levels" gives.
+- **No learning in rain.** A period in which a link or a close neighbor is judged wet, or would be if it weren't raised, neither changes that link's dry level nor advances its wait, nor lowers the peak of one that has no dry level. The same goes for one in which a third of its neighbors that reported have faded, from a dry level or a peak. One in which more than half of its neighbors are dimmed, counted with or without the distrusted ones, doesn't advance the wait, and at most lets the level drift. If the link has also faded, it learns nothing, and nor does any close neighbor unless the link is faulty. Nor does a faded link while all of its close neighbors are dimmed, whoever can vote. Throughout, a faulty neighbor counts as silent. As in a vote, these fractions only count links on its own towers if there are no others to count. "Dry levels" above lists the rain that this leaves out.
+- **Dry weather is learned.** Among clear neighbors, a dry level drifts toward the signal, and a new link or a knocked antenna that holds steady for the whole wait gets a level in the range that it held. Clear means that, leaving out faulty links, some neighbors reported, that the vote finds those dry and they aren't dimmed, and that no fade among dimmed neighbors holds the link up. In any weather, a level only changes by drift or at the end of a wait. Each link carries its own level into the next period, unless it has moved or been silent for over 30 days. A link that's wet, or that reports no fade from its dry level, is trusted afterward. What restarts a paused wait, when a link is distrusted, and that a peak rises and sinks in dry weather, are only tested.
 - **A faulty link holds nobody up.** Every other link learns exactly what it would if that one were silent. Each faded period among clear neighbors adds one to a link's count, unless it settles. A period that doesn't advance its wait adds nothing, and one in which it's wet or isn't faded clears the count.
 - **Unknown stays unknown.** A cell is known exactly if the path of a wet or dry link that has a rate passes within reach of its center, and has no rain unless such a link has some. A total is unknown exactly if all of its periods are. How much rain a cell gets is only tested.
 - **Snow is doubtful.** A link is judged by its coldest report, or with no thermometer by those of its close neighbors and of up to sixteen links between its own two towers, and is doubtful if that's cold or there's none. A known cell is doubtful exactly if a doubtful link that reported is within reach, whether or not that link has a rate, and otherwise its rate is worked out without the doubtful links. A total is doubtful exactly if one of its periods is.

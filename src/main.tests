@@ -208,13 +208,25 @@ test "LINKS shows what each link saw in the latest period" {
       "link,verdict,dbm,dry_dbm,mm_per_hour,quality",
       "a,wet,-54.00,-50.00,4.00,good",
       "b,wet,-52.50,-50.00,2.50,doubtful",
-      "c,dry,-45.00,-50.00,0.00,good",
+      "c,settling,-45.00,-50.00,,unknown",
     ]
 
     expect report("a", Clock.now(), "-54 9") == "ok"
     _ = next_period()
     expect rows("LINKS")[..2]
       == ["a,unwitnessed,-54.00,-50.00,,unknown", "b,silent,,-50.00,,unknown"]
+  })
+}
+
+test "a link is still raised after a power failure" {
+  with_settled_links(() => {
+    _ = report_all("-50 9", "-50 9", "-45 9")
+    expect rows("LINKS")[2] == "c,dry,-45.00,-50.00,0.00,good"
+    power_loss()
+    start([])
+    _ = report_all("-56 9", "-56 9", "-51 9")
+    expect rows("LINKS")[2] == "c,settling,-51.00,-50.00,,unknown"
+    expect rows("GRID")[24] == "1000,5000,6.00,good"
   })
 }
 

@@ -421,7 +421,8 @@ pub fn judge(network: Network, evidence: [Evidence]) -> List<Finding> {
 
   List.filled_by(evidence.size, link => {
     sky = wetness.sky(network.neighbors[link], signals, verdicts, is_in_light_rain[link])
-    conclude(network, link, evidence, verdicts[link], sky)
+    is_beside_fade = wetness.is_beside_fade(network.neighbors[link], signals)
+    conclude(network, link, evidence, verdicts[link], sky, is_beside_fade)
   })
 }
 
@@ -432,9 +433,14 @@ fn signal_of(network: Network, seen: Evidence) -> Signal {
   seen.baseline.signal(level, network.tuning)
 }
 
-// A link that reported, but that the vote took for silent, is faulty.
-fn final_verdict(seen: Evidence, voted: Verdict) -> Verdict {
-  if voted is :silent and seen.level is not none { :settling } else { voted }
+// The other links only go by the vote, which takes a faulty link for silent and trusts a raised
+// one.
+fn final_verdict(voted: Verdict, has_reported: Bool, is_raised_in_rain: Bool) -> Verdict {
+  match voted {
+    :silent if has_reported => :settling
+    :dry | :wet if is_raised_in_rain => :settling
+    else => voted
+  }
 }
 
 fn conclude(
@@ -443,9 +449,13 @@ fn conclude(
   evidence: [Evidence],
   voted: Verdict,
   sky: Sky,
+  is_beside_fade: Bool,
 ) -> Finding {
-  claim result.verdict == final_verdict(evidence[link], voted)
-    and result.level == evidence[link].level
+  claim result.verdict == final_verdict(
+    voted,
+    evidence[link].level is not none,
+    result.baseline.is_raised and is_beside_fade,
+  ) and result.level == evidence[link].level
   claim has_own_rate(network.links[link], evidence[link], result)
   claim result.is_doubtful == may_have_snow(network, evidence, link)
   claim has_taken_fair_step(network, evidence[link], result)
@@ -456,7 +466,7 @@ fn conclude(
     result.baseline.has_learned(evidence[link].baseline, level, network.tuning)
   }
 
-  claim if voted is :wet
+  claim if (voted is :wet and evidence[link].baseline.dry_level is not none)
       or sky is :mixed | :rainy
       or (sky is :dim and has_sunk(network, evidence, link)) {
     has_learned_nothing(evidence[link].baseline, result.baseline)
@@ -466,9 +476,12 @@ fn conclude(
   neighbors = network.neighbors[link]
 
   var baseline = copy seen.baseline
-  if seen.level is some(level) { baseline.learn(level, voted, sky, network.tuning) }
+  if seen.level is some(level) {
+    baseline.learn(level, voted, sky, network.tuning)
+    baseline.track_rise(level, is_beside_fade, network.tuning)
+  }
 
-  verdict = final_verdict(seen, voted)
+  verdict = final_verdict(voted, seen.level is not none, baseline.is_raised and is_beside_fade)
   nearby =
     (neighbors.all() + neighbors.on_same_hop).filter_map(other => evidence[other].temperature)
   Finding {

@@ -41,8 +41,10 @@ test "nothing is known for the first six hours, and then shared fading is rain" 
   var town = Town()
   town.hold([-50; 5], 6 * periods_per_hour)
   expect town.rates() == [none, none, none, none, none]
-  town.hold([-58, -55, -52, -50.5, -47])
+  town.hold([-58, -55, -52, -50.5, -48.51])
   expect town.rates() == [8, 5, 2, 0.5, 0]
+  town.hold([-58, -55, -52, -50.5, -47])
+  expect town.rates() == [8, 5, 2, 0.5, none]
 }
 
 test "a week of unchanging rain doesn't move a dry level, even of a link that's clear" {
@@ -110,6 +112,11 @@ test "a distrusted link that comes back stronger than before is trusted in the n
   var town = Town.settled()
   town.hold([-70, -50, -50, -50, -50], periods_per_hour)
   town.hold([-48, -50, -50, -50, -50], periods_per_hour)
+
+  // It's raised, and so has no rate, but its vote confirms the only other fade.
+  town.hold([-58, -58, -50, -50, none])
+  expect town.rates() == [none, 8, 0, 0, none]
+  town.hold([-50; 5])
   town.hold([-58; 5])
   expect town.rates() == [8, 8, 8, 8, 8]
 }
@@ -420,8 +427,9 @@ test "however far a link is realigned, it gives no rate in the rain that follows
 }
 
 test "a link is raised by exactly a fade, until it comes back in dry weather" {
+  // The smaller rise is drift, which lifts the dry level enough to add 0.01 mm/h.
   (level, in_first_rain) =
-    each<(Level, (Verdict, LinkRate?))>((-48.50, (:settling, none)), (-48.51, (:wet, 9.99)))
+    each<(Level, (Verdict, LinkRate?))>((-48.50, (:settling, none)), (-48.51, (:wet, 10)))
   var town = Town.with_long_link()
   town.hold(with_a(level, -50, -50))
   town.hold(steady_rain(-55.40))
@@ -429,4 +437,18 @@ test "a link is raised by exactly a fade, until it comes back in dry weather" {
   town.hold([-50; 6])
   town.hold(steady_rain(-55.40))
   expect town.result_of_a() == (:wet, 9.99)
+}
+
+test "a raised link is only kept off the map by a neighbor's fade while that one is trusted" {
+  var town = Town.with_long_link()
+  town.hold(with_a(-42, -60, -50), periods_per_hour)
+  expect town.verdicts()[..2] == [:outvoted, :settling]
+  town.hold(with_a(-42, -60, -50))
+  expect town.verdicts()[..2] == [:settling, :dry]
+}
+
+test "a spell of strong signal on every link is mapped as dry" {
+  var town = Town.with_long_link()
+  town.hold([-45; 6], periods_per_hour)
+  expect town.rates() == [0, 0, 0, 0, 0, 0]
 }

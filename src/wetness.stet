@@ -16,7 +16,7 @@ pub type Signal =
 
 pub type Verdict =
   | silent
-  | settling  // It's waiting for a dry level.
+  | settling  // It's waiting for a dry level, or for a new one.
   | dry
   | wet
   | outvoted     // It faded, but its neighbors didn't.
@@ -133,6 +133,11 @@ pub fn verdict(link: Size, neighbors: [Neighbors], signals: [Signal]) -> Verdict
     :faded if is_confirmed(link, neighbors, signals) => :wet
     :faded => if witnesses(neighbors[link], signals).is_empty() { :unwitnessed } else { :outvoted }
   }
+}
+
+// Whether a trusted close neighbor has faded, whatever its verdict and whichever tower it's on.
+pub fn is_beside_fade(neighbors: Neighbors, signals: [Signal]) -> Bool {
+  neighbors.all().any(other => signals[other] is :faded)
 }
 
 // Whether the link at this position may be a witness.
