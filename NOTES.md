@@ -1,31 +1,7 @@
 # Notes
 
 ## Open questions
-- **Should a link that's silent, or first heard in rain, hold its neighbors' levels?** It shows no
-  fade, so it doesn't. If the rain takes 1.31 dB from them, they drift until they're no longer
-  dimmed, and it learns that rain after about 20 hours. Holding them would also stop ordinary drift.
-- **Can a link with no dry level be dimmed?** It can't, since noise alone would often dim it if that
-  were measured from its peak. So if rain that takes 3.93 dB from one link and 1.31 from its five
-  neighbors begins in their third hour, all of them learn it.
-- **What if several new neighbors all read too strong once,** as from test reports? Their real
-  signals then look like rain that never ends, so they stay `settling` until they're renamed. The
-  alternative is to let peaks sink in rain, which learns 2 dB of steady rain in 15 hours.
-- **What if an antenna is knocked while its neighbors are dimmed for good?** That looks like light
-  rain that never ends, so it waits, and their dry levels stop following the seasons. The operator
-  has to realign it or rename it.
-- **What if the collector first hears a link in rain that never varies?** From signals alone, that
-  looks just like dry weather. A first dry level takes six hours of steady signal, with nothing
-  sinking nearby, which real rain seldom gives. If it does happen, the level is learned again once
-  the signal has recovered. To rule it out, we'd need gauges or each link's planned level.
-- **What about drizzle that fades no link by `fade_db`?** It can't be told from drift, so it reads
-  as dry, and can pull a dry level down by 0.06 dB an hour.
-- **What if several neighbors lose signal for good at the same time,** as when their power is turned
-  down? That looks like rain that never ends, and rule 2 keeps it from being learned. The operator
-  has to rename those links.
-- **Where does snow come from?** The spec doesn't say, so a report may carry the tower's air
-  temperature. Where no thermometer is near, snow can't be ruled out, and the result is doubtful.
-- **Who may report, and who may read?** A forged report could invent a storm, so reports are
-  signed. Anyone who can reach the query port may read.
+None.
 
 ## Rules that must always hold
 1. One link fading while its close neighbors stay clear never creates a storm.
@@ -41,8 +17,15 @@
 9. The secret and the links' keys never appear in a reply, the log or the saved data.
 10. A faulty link never keeps its neighbors from following dry weather.
 11. A raised link never puts a rate on the map while a trusted close neighbor has faded.
+12. Each `afresh_at` takes effect exactly once, whatever restarts or crashes there are.
 
 ## Other rules
+- The owner accepts the rain that README.md lists as able to reach a dry level. So a silent link
+  holds no neighbor's level, and one with no dry level is never dimmed.
+- Signals that look like endless rain are held for as long as they last, and only the operator can
+  release them.
+- Snow is judged by the air temperature that a report may carry. Where no thermometer is near, it
+  can't be ruled out, and the result is doubtful.
 - A link's level for a period is the mean of its reports, and its temperature is their lowest.
 - Its close neighbors are the nearest eight links on other towers, and the nearest four that share
   one of its towers. A link between the same two towers isn't one. Antennas within 50 m of each
@@ -61,7 +44,11 @@
   the link is wet, if its signal moves by `fade_db` or comes back, or if a third of the neighbors
   have faded or are unsteady, even while dimmed neighbors have it paused.
 - A distrusted link is trusted again when it's no longer faded, or when its new level has settled.
-- A link starts afresh if it's renamed, if an end moves, or after 30 days of silence.
+- A link also starts afresh if it's renamed, if an end moves, or after 30 days of silence.
+- Only a link's last `afresh_at` that took effect is remembered, by the link's name. Writing that
+  instant in another zone, or taking it out and putting it back, doesn't repeat it. Any other time
+  takes effect, even an earlier one.
+- LINKS shows a link's old dry level until the period in which it starts afresh has been published.
 - No cell gets over four times the rate of the wettest link through it. Rain that won't fit under
   that, because dry links cover the rest of a path, is dropped.
 - A link with no thermometer takes the coldest temperature among its close neighbors and the links
