@@ -12,7 +12,7 @@ Rain weakens the radio links between phone towers. This server collects the link
 
 Keep the secret, since the links' keys come from it. Anyone who can reach the query port may read. The map is unknown until the links have had six hours of dry weather.
 
-The network file has a `grid` and up to 20,000 `links`, as in [demo/network.json](demo/network.json). Places are whole meters on a flat map, such as ETRS-TM35FIN. The grid may have a million cells of 250 m to 50 km, with at most 2,000 on a side. A link is up to 100 km long, and loses `a` × R^`b` dB per km in rain of R mm/h, plus its optional `wet_antenna_db`. The file may also set these:
+The network file has a `grid` and up to 20,000 `links`, as in [demo/network.json](demo/network.json). Places are whole meters on a flat map, such as ETRS-TM35FIN. The grid may have a million cells of 250 m to 50 km, with at most 2,000 on a side. A link is up to 100 km long, and loses `a` × R^`b` dB per km in rain of R mm/h, plus its optional `wet_antenna_db`. It may have an `afresh_at`, which "Stuck links" explains. The file may also set these:
 
 | Setting | Default | Meaning |
 |-|-|-|
@@ -34,7 +34,7 @@ A link gets a dry level by holding steady for `settle_seconds` of dry weather. T
 
 Lighter rain may fade a long link and only *dim* its short neighbors, which is to take a third of `fade_db` or more from them. While more than half of a link's neighbors are dimmed, its wait for a first or a new dry level is paused. That counts the neighbors that can vote on it, and distrusted ones that aren't faulty. If it's also `fade_db` or more below its own dry level or peak, and isn't faulty itself, its close neighbors' dry levels and waits stand still too.
 
-So **a knocked antenna has to wait** while most of its neighbors are dimmed, or while it's a close neighbor of another link that has faded among dimmed ones. So do two that are each a third or more of the other's neighbors. The wait has no limit. If they're dimmed for good, realign the antenna or rename its link.
+So **a knocked antenna has to wait** while most of its neighbors are dimmed, or while it's a close neighbor of another link that has faded among dimmed ones. So do two that are each a third or more of the other's neighbors. The wait has no limit. If they're dimmed for good, realign the antenna or start its link afresh.
 
 A distrusted link is *faulty* once `settle_seconds` of its faded periods have counted toward its wait, added up over any restarts of that wait. The other links then learn just as if it were silent, so **a faulty link no longer shows light rain**. It's still `settling`, and can still settle. Once it's trusted again, its count returns to zero.
 
@@ -52,6 +52,20 @@ A link becomes *raised* when its level for a period is `fade_db` or more above i
 - Light rain that begins before the first dry levels, and fades under a third of a link's neighbors. A link with no dry level doesn't count as dimmed.
 - Steady rain on a link that has no dry level and no neighbor that reports, once its peak has sunk to within `fade_db` of it.
 - Rain that never varies from when a link and its neighbors are first heard.
+
+## Stuck links
+
+Some faults look just like rain that never ends, so the server holds those links for good. Only you can tell them apart, by looking at `LINKS` when you know that it's dry:
+
+| What `LINKS` keeps showing | The likely cause | Start these afresh |
+|-|-|-|
+| Several new neighbors are `settling` with no `dry_dbm`, though `dbm` has been steady for far longer than `settle_seconds`. | They once read too strong, as from test reports. | All of them |
+| Several neighbors are `wet` at a rate that hardly changes. | Their power was turned down together, or they drifted while a broken link held them up. | The wet ones |
+| A link is `settling` at a steady `dbm`, and most of its neighbors are a third of `fade_db` or more below their `dry_dbm`. | Its antenna was knocked, and they're dimmed for good. | That link and the dimmed ones |
+
+Give each such link an RFC 3339 time in the network file, as in `"afresh_at": "2027-05-04T09:00:00Z"`, and restart. **Do this in dry weather,** with `settle_seconds` more of it ahead, since links that start afresh together in steady rain can learn that rain. Don't do it to a link that's still broken, which would then have no dry level, and so could never become faulty.
+
+The time takes effect in the first period still to be published that begins at or after it, even if the link is silent then. The link forgets all that it has learned, and is judged from then on as a new one. It keeps its name, its key and its acknowledged reports, and published maps stay as they are. That happens once, so the time can stay in the file. To do it again, change the time. A value that isn't a time stops the start, with exit code 2.
 
 ## Reports
 
@@ -89,11 +103,12 @@ The proofs are about calls that return, so they don't rule out a panic. Those ab
 - **Rain is found.** Each link gets the verdict that the votes in NOTES.md give, so a trusted link's fade is wet if a third of its voters share it, unless the link is raised. A wet link's rate is the conversion of its own loss. A link that's silent, has faded or has no dry level is never called dry. The conversion's arithmetic is only tested.
 - **A raised link hides no rain.** It has no rate while a trusted close neighbor has faded, and it's raised in just the periods that "Dry levels" gives.
 - **No learning in rain.** A period in which a link or a close neighbor is judged wet, or would be if it weren't raised, neither changes that link's dry level nor advances its wait, nor lowers the peak of one that has no dry level. The same goes for one in which a third of its neighbors that reported have faded, from a dry level or a peak. One in which more than half of its neighbors are dimmed, counted with or without the distrusted ones, doesn't advance the wait, and at most lets the level drift. If the link has also faded, it learns nothing, and nor does any close neighbor unless the link is faulty. Nor does a faded link while all of its close neighbors are dimmed, whoever can vote. Throughout, a faulty neighbor counts as silent. As in a vote, these fractions only count links on its own towers if there are no others to count. "Dry levels" above lists the rain that this leaves out.
-- **Dry weather is learned.** Among clear neighbors, a dry level drifts toward the signal, and a new link or a knocked antenna that holds steady for the whole wait gets a level in the range that it held. Clear means that, leaving out faulty links, some neighbors reported, that the vote finds those dry and they aren't dimmed, and that no fade among dimmed neighbors holds the link up. In any weather, a level only changes by drift or at the end of a wait. Each link carries its own level into the next period, unless it has moved or been silent for over 30 days. A link that's wet, or that reports no fade from its dry level, is trusted afterward. What restarts a paused wait, when a link is distrusted, and that a peak rises and sinks in dry weather, are only tested.
+- **Dry weather is learned.** Among clear neighbors, a dry level drifts toward the signal, and a new link or a knocked antenna that holds steady for the whole wait gets a level in the range that it held. Clear means that, leaving out faulty links, some neighbors reported, that the vote finds those dry and they aren't dimmed, and that no fade among dimmed neighbors holds the link up. In any weather, a level only changes by drift or at the end of a wait. Each link carries its own level into the next period, unless it has moved, has been silent for over 30 days or starts afresh. A link that's wet, or that reports no fade from its dry level, is trusted afterward. What restarts a paused wait, when a link is distrusted, and that a peak rises and sinks in dry weather, are only tested.
 - **A faulty link holds nobody up.** Every other link learns exactly what it would if that one were silent. Each faded period among clear neighbors adds one to a link's count, unless it settles. A period that doesn't advance its wait adds nothing, and one in which it's wet or isn't faded clears the count.
 - **Unknown stays unknown.** A cell is known exactly if the path of a wet or dry link that has a rate passes within reach of its center, and has no rain unless such a link has some. A total is unknown exactly if all of its periods are. How much rain a cell gets is only tested.
 - **Snow is doubtful.** A link is judged by its coldest report, or with no thermometer by those of its close neighbors and of up to sixteen links between its own two towers, and is doubtful if that's cold or there's none. A known cell is doubtful exactly if a doubtful link that reported is within reach, whether or not that link has a rate, and otherwise its rate is worked out without the doubtful links. A total is doubtful exactly if one of its periods is.
 - **Reports count once.** A report for an open period is taken unless its sixtieth already has one, and is then in its own link's mean exactly once. No change to the store drops a link's tally before its period is published, edits one without adding a slot, adds to a closed period or reopens one.
+- **A link starts afresh once.** It's judged as a new link in a period that begins at or after its `afresh_at`, unless that's the last time that took effect. Publishing that period drops what it had learned, even if it's silent, and notes the time, which is then never due again while it's the last. No change to the store removes that note, or makes one without publishing a map. Reading the time, and that such a change survives a crash whole, are only tested.
 - **Maps are kept.** The map that's saved is the one drawn from that period's reports, and it reads back the same. No change to the store alters it, or removes it unless `keep_days` is set and it's older than that. That old maps do get removed is only tested.
 - **The secret stays in.** Only the signature check and the check of its size can read it. Only a report that passed the signature check is saved or answered, and the reply has just that report's name and time and one of the five words. That the check itself is right, and that the secret stays out of the log and the disk, is only tested.
 

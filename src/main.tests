@@ -516,3 +516,74 @@ test "periods are published in order, even if the disk stalls on the earlier one
     expect rows("LINKS")[0] == "a,settling,-51.00,,,unknown"
   })
 }
+
+// Restarts the server with this JSON value as link a's `afresh_at`.
+fn restart_with_afresh_at(value: Str) {
+  kill()
+  write_file(
+    "network.json",
+    network_file.replace(`"name": "a"`, `"name": "a", "afresh_at": ` + value),
+  )
+  start([])
+}
+
+test "the server doesn't start with an afresh_at that isn't a time" {
+  value = each(
+    `"soon"`,
+    `""`,
+    `"2027-01-09"`,
+    `"2027-01-09T10:00:00"`,
+    `"2027-02-30T10:00:00Z"`,
+    "1800000000",
+    "true",
+  )
+  with_server(() => {
+    since = checkpoint()
+    restart_with_afresh_at(value)
+    expect since.exit_codes().last() == 2
+  })
+}
+
+test "a link that starts afresh keeps its reports and maps, and a restart doesn't repeat it" {
+  with_settled_links(() => {
+    rainy = report_all("-53 9", "-53 9", "-50 9")
+    expect report("a", Clock.now(), "-52.5 9") == "ok"
+    restart_with_afresh_at(`"2001-01-01T00:00:00Z"`)
+    expect rows("LINKS")[0] == "a,wet,-53.00,-50.00,3.00,good"
+
+    wait(1s)
+    _ = report_all("-53.5 9", "-50 9", "-50 9")
+    expect rows("LINKS")[0] == "a,settling,-53.00,,,unknown"
+    _ = report_all("-53 9", "-50 9", "-50 9")
+
+    restart_with_afresh_at(each(`"2001-01-01T00:00:00Z"`, `"2001-01-01T02:00:00.000+02:00"`))
+    _ = report_all("-53 9", "-50 9", "-50 9")
+    expect rows("LINKS")[0] == "a,dry,-53.00,-53.00,0.00,good"
+    expect rows("GRID {time.format(rainy)}")[0] == "1000,1000,3.00,good"
+  })
+}
+
+// The new dry level is the mean of the first two periods. It would be another if the fresh start
+// were lost, late or repeated.
+test "whatever fails, a link starts afresh exactly once" {
+  is_silent = each(false, true)
+  with_settled_links(() => {
+    period = Clock.now().round_down(1m)
+    restart_with_afresh_at("\"{time.format(period)}\"")
+    expect report("b", period, "-50 9") == "ok"
+    if not is_silent { expect report("a", period, "-51 9") == "ok" }
+    wait(period + 64s - Clock.now())
+    simulate(() => wait(2s))
+
+    _ = next_period()
+    power_loss()
+    start([])
+    if is_silent {
+      expect rows("LINKS")[0] == "a,silent,,,,unknown"
+      _ = report_all("-51 9", "-50 9", "-50 9")
+    }
+
+    _ = report_all("-50.5 9", "-50 9", "-50 9")
+    expect rows("LINKS")[0] == "a,settling,-50.50,-50.75,,unknown"
+  })
+}

@@ -1,5 +1,6 @@
 // The operator's description of the links, and the settings for judging them.
 import json { Json }
+import time { Timestamp }
 import ./baseline { Tuning }
 import ./geometry { Grid, Point, Reach, Segment }
 import ./neighbors { Neighbors }
@@ -30,6 +31,7 @@ pub data Link {
   a: Coefficient,
   b: Exponent,
   wet_antenna_db: AntennaLoss = 0,  // the part of a loss that's due to water on the antennas
+  afresh_at: Timestamp? = none,     // when it's to forget all that it has learned
 }
 
 pub fn Link.path(self) -> Segment { Segment { from: @from, to: @to } }

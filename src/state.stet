@@ -1,4 +1,5 @@
 // The stored data, and the rules that every change to it has to follow.
+import time { Timestamp }
 import server/saved_state
 import server/store
 import ./archive { Archive }
@@ -19,6 +20,11 @@ data LinkRecord { path: Segment, heard: Period, finding: Finding }
 
 type LinkRecords = store.Table<LinkName, LinkRecord>
 
+// A link's last `afresh_at` that took effect. It's kept apart from its record, which it outlives.
+data FreshStart { asked_for: Timestamp }
+
+type FreshStarts = store.Table<LinkName, FreshStart>
+
 // What the saved maps and reports can't be understood without.
 data Layout { grid: Grid, period_seconds: PeriodSeconds }
 
@@ -29,6 +35,7 @@ pub type State {
   pub readonly latest: Period? = none,  // the last period that was published
   tallies: store.Table<(Period, LinkName), Tally> = store.Table(),
   links: store.Table<LinkName, LinkRecord> = store.Table(),
+  fresh_starts: store.Table<LinkName, FreshStart> = store.Table(),
   pub readonly archive: Archive = Archive(),
 }
 
@@ -66,6 +73,16 @@ pub State is saved_state.Stored {
       or (after.latest is some(period) and after.has_just_published(before, period))
     kept_latest = tx.keeps_rule("the latest period is one that was published", is_latest_real)
     proved require kept_latest
+
+    remembers_starts = after.fresh_starts.all_changes(before.fresh_starts, (_, _, later) => {
+      later is not none
+        and after.latest is some(period)
+        and after.has_just_published(before, period)
+    })
+
+    kept_starts =
+      tx.keeps_rule("a fresh start is saved with a map, and isn't forgotten", remembers_starts)
+    proved require kept_starts
 
     // These two rest on what the publisher read before its change, so they're only guarded.
     is_in_order = after.archive.all_added(before.archive, period => {
@@ -206,13 +223,33 @@ pub fn State.finding(self, link: Link, period: Period) -> Finding {
   Finding { ..survey.unheard(), baseline: record.finding.baseline }
 }
 
+// Whether a link's `afresh_at` has come by the start of `period`, and is yet to take effect.
+spec fn is_owed(starts: FreshStarts, link: Link, period: Period) -> Bool {
+  link.afresh_at is some(time)
+    and Timestamp.of(period) >= time
+    and starts.row(link.name) != FreshStart { asked_for: time }
+}
+
+fn due_fresh_start(starts: FreshStarts, link: Link, period: Period) -> FreshStart? {
+  start = FreshStart { asked_for: try link.afresh_at }
+  is_due = start.asked_for <= Timestamp.of(period) and starts.get(link.name) != start
+  if is_due { start } else { none }
+}
+
 pub fn State.evidence(self, network: Network, period: Period) -> List<Evidence> {
   claim result.size == network.links.size
 
-  // Each link is judged by its own baseline, and by its own reports in that period.
+  // Each link is judged by its own baseline, or a new one if it starts afresh, and by its own
+  // reports in that period.
   claim every position, link in network.links {
     seen = result[position]
-    seen.baseline == @finding(link, period).baseline and match @tallies.row((period, link.name)) {
+    baseline = if is_owed(@fresh_starts, link, period) {
+      Baseline()
+    } else {
+      @finding(link, period).baseline
+    }
+
+    seen.baseline == baseline and match @tallies.row((period, link.name)) {
       none => seen.level is none and seen.temperature is none
       some(tally) =>
         seen.level is some(level) and tally.has_mean(level) and seen.temperature == tally.coldest
@@ -221,8 +258,9 @@ pub fn State.evidence(self, network: Network, period: Period) -> List<Evidence> 
 
   network.links.map(link => {
     tally = @tallies.get((period, link.name))
+    is_afresh = due_fresh_start(@fresh_starts, link, period) is not none
     Evidence {
-      baseline: @finding(link, period).baseline,
+      baseline: if is_afresh { Baseline() } else { @finding(link, period).baseline },
       level: tally?.mean_level(),
       temperature: tally?.coldest,
     }
@@ -254,6 +292,45 @@ fn save_findings(edit links: LinkRecords, network: Network, period: Period, find
   }
 }
 
+// Whether a link's `afresh_at` has been noted if it was owed. Otherwise its last one has to stand.
+spec fn is_noted(starts: FreshStarts, before: FreshStarts, link: Link, period: Period) -> Bool {
+  if not is_owed(before, link, period) { return starts.row(link.name) == before.row(link.name) }
+  starts.row(link.name)?.asked_for == link.afresh_at
+}
+
+// This covers silent links too, whose findings aren't saved.
+fn start_afresh(
+  edit links: LinkRecords,
+  edit starts: FreshStarts,
+  network: Network,
+  period: Period,
+) {
+  claim every link in network.links {
+    is_noted(starts, old starts, link, period)
+      and links.row(link.name)
+        == if is_owed(old starts, link, period) { none } else { (old links).row(link.name) }
+  }
+
+  claim every name: LinkName {
+    (old starts).row(name) is none or starts.row(name) is not none
+  }
+
+  for done, link in network.links {
+    invariant every position, other in network.links {
+      if position < done and is_owed(old starts, other, period) {
+        links.row(other.name) is none and starts.row(other.name)?.asked_for == other.afresh_at
+      } else {
+        links.row(other.name) == (old links).row(other.name)
+          and starts.row(other.name) == (old starts).row(other.name)
+      }
+    }
+
+    start = due_fresh_start(starts, link, period) else continue
+    links.remove(link.name)
+    starts.put(link.name, start)
+  }
+}
+
 pub fn State.publish(
   edit self,
   network: Network,
@@ -263,7 +340,24 @@ pub fn State.publish(
 ) {
   require findings.size == network.links.size
   claim every position, link in network.links {
-    is_saved(@links, old @links, link, period, findings[position])
+    if is_owed(old @fresh_starts, link, period) and findings[position].verdict is :silent {
+      @links.row(link.name) is none
+    } else {
+      is_saved(@links, old @links, link, period, findings[position])
+    }
+  }
+
+  // **A link starts afresh once.** That's noted in the same change as the map that it first
+  // affects.
+  claim every link in network.links { is_noted(@fresh_starts, old @fresh_starts, link, period) }
+  claim every name: LinkName {
+    (old @fresh_starts).row(name) is none or @fresh_starts.row(name) is not none
+  }
+
+  claim every link in network.links {
+    if is_owed(old @fresh_starts, link, period) {
+      every later: Period { not is_owed(@fresh_starts, link, later) }
+    }
   }
 
   claim @archive.has_only_gained(old @archive, period)
@@ -273,6 +367,7 @@ pub fn State.publish(
     @tallies.row(key) == if key.0 == period { none } else { (old @tallies).row(key) }
   }
 
+  start_afresh(edit @links, edit @fresh_starts, network, period)
   save_findings(edit @links, network, period, findings)
   _ = @tallies.remove_range(:under(period))
   @archive.add(period, map)

@@ -1,5 +1,6 @@
-import ./samples { link, network_of, path }
+import ./samples { link, long_and_short_links, network_of, path }
 import ./units { Level }
+import ./wetness { Verdict }
 
 const town = network_of([link("a", path(0, 0, 5000, 0))])
 const first = Moment.epoch()
@@ -149,4 +150,124 @@ test "a link that has moved starts afresh" {
   state = after_one_period()
   expect state.finding(town.links[0], first + 5m).baseline.dry_level == -50
   expect state.finding(link("a", path(0, 0, 6000, 0)), first + 5m).baseline.dry_level is none
+}
+
+// ## Starting afresh
+
+// The long link and its five neighbors, with the default settings. `next` is the coming period.
+type Collector {
+  state: State = State {},
+  network: Network = network_of(long_and_short_links()),
+  next: Period = first,
+}
+
+fn Collector.settled() -> Collector {
+  var collector = Collector {}
+  collector.hold([-50; 6], 7h)
+  collector
+}
+
+// Changes the network file, so that just these links have an `afresh_at`.
+fn Collector.ask_afresh(edit self, names: [Text], at: Moment) {
+  @network = network_of(long_and_short_links().map(plain => {
+    Link { ..plain, afresh_at: if names.has(plain.name) { Timestamp.of(at) } else { none } }
+  }))
+}
+
+fn Collector.hold(edit self, levels: [Level?], duration: Duration = 5m) {
+  until = @next + duration
+  while @next < until {
+    for position, link in @network.links {
+      report = Report { link: link.name, measured: @next, level: levels[position] else continue }
+      expect @state.record(@network.schedule, report, @next) == :ok
+    }
+
+    @state.seal(@next)
+    @state.publish(@network, @next, survey.judge(@network, @state.evidence(@network, @next)), [])
+    @next += 5m
+  }
+}
+
+fn Collector.findings(self) -> List<Finding> {
+  @network.links.map(link => @state.finding(link, @next - 5m))
+}
+
+fn Collector.verdicts(self) -> List<Verdict> { @findings().map(finding => finding.verdict) }
+
+fn Collector.dry_levels(self) -> List<Level?> {
+  @findings().map(finding => finding.baseline.dry_level)
+}
+
+test "a new network that first read too strong settles once it starts afresh" {
+  var collector = Collector {}
+  collector.hold([-48; 6], 1h)
+  collector.hold([-50; 6], 48h)
+  expect collector.verdicts() == [:settling; 6] and collector.dry_levels() == [none; 6]
+
+  collector.ask_afresh(["long", "a", "b", "c", "d", "e"], collector.next - 1h)
+  collector.hold([-50; 6], 7h)
+  expect collector.verdicts() == [:dry; 6] and collector.dry_levels() == [-50; 6]
+}
+
+test "links whose power was turned down start afresh in the first period from that time on" {
+  turned_down: List<Level?> = [-50, -53, -53, -53, -50, -50]
+  var collector = Collector.settled()
+  collector.hold(turned_down, 24h)
+  collector.ask_afresh(["a", "b", "c"], collector.next + 1s)
+  collector.hold(turned_down)
+  expect collector.findings().map(finding => finding.rate) == [0, 5.62, 5.62, 5.62, 0, 0]
+
+  collector.hold(turned_down)
+  expect collector.verdicts() == [:dry, :settling, :settling, :settling, :dry, :dry]
+  expect collector.dry_levels() == [-50, none, none, none, -50, -50]
+  collector.hold(turned_down, 7h)
+  expect collector.verdicts() == [:dry; 6] and collector.dry_levels() == turned_down
+}
+
+test "a link that starts afresh in rain waits for it to end" {
+  var collector = Collector.settled()
+  collector.ask_afresh(["a"], collector.next)
+  for _ in 0..12 * 12 {
+    collector.hold([-66.21, -55.40, -55.40, -55.40, -55.40, -55.40])
+    expect collector.verdicts() == [:wet, :settling, :wet, :wet, :wet, :wet]
+    expect collector.dry_levels()[1] is none
+  }
+
+  collector.hold([-50; 6], 7h)
+  expect collector.verdicts() == [:dry; 6] and collector.dry_levels() == [-50; 6]
+}
+
+test "a silent link starts afresh too, even if the time is taken out before it reports again" {
+  var collector = Collector.settled()
+  collector.ask_afresh(["a"], collector.next)
+  expect collector.dry_levels()[1] == -50
+  collector.hold([-50, none, -50, -50, -50, -50])
+  expect collector.findings()[1] == survey.unheard()
+
+  collector.ask_afresh([], first)
+  collector.hold([-50; 6])
+  expect collector.dry_levels() == [-50, none, -50, -50, -50, -50]
+}
+
+test "a time takes effect again only if it has been changed" {
+  (change, at) = (each(0s, 1us, -1h), first + 2h)
+  var collector = Collector.settled()
+  collector.ask_afresh(["a"], at)
+  collector.hold([-50; 6], 7h)
+  collector.ask_afresh([], at)
+  collector.hold([-50; 6])
+
+  collector.ask_afresh(["a"], at + change)
+  collector.hold([-50; 6])
+  expect collector.verdicts()[1] == if change == 0s { :dry } else { :settling }
+}
+
+test "a fresh start can't be forgotten, or noted without a map" {
+  var collector = Collector {}
+  collector.ask_afresh(["a"], first)
+  collector.hold([-50; 6])
+  rule = "a fresh start is saved with a map, and isn't forgotten"
+  expect broken_rule(collector.state, state => state.fresh_starts.remove("a")) == rule
+  start = FreshStart { asked_for: Timestamp.of(first) }
+  expect broken_rule(collector.state, state => state.fresh_starts.put("b", start)) == rule
 }
