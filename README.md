@@ -47,11 +47,11 @@ A link becomes *raised* when its level for a period is `fade_db` or more above i
 
 **This rain can still reach a dry level:**
 - Rain that fades a link and dims no more than half of its neighbors, which looks like a knocked antenna.
-- Drizzle that fades no link by `fade_db`, which pulls dry levels down by up to 0.06 dB an hour.
+- Drizzle that fades no link by `fade_db`, which reads as dry and pulls dry levels down by up to 0.06 dB an hour.
 - Light rain whose only fade is on a link that's silent or faulty, or that's first heard in that rain. The neighbors drift as in drizzle, and once they're no longer dimmed, that link can settle in the rain.
 - Light rain that begins before the first dry levels, and fades under a third of a link's neighbors. A link with no dry level doesn't count as dimmed.
 - Steady rain on a link that has no dry level and no neighbor that reports, once its peak has sunk to within `fade_db` of it.
-- Rain that never varies from when a link and its neighbors are first heard.
+- Rain that never varies from when a link and its neighbors are first heard, or start afresh. Their levels are learned again once it's over.
 
 ## Stuck links
 
@@ -63,7 +63,7 @@ Some faults look just like rain that never ends, so the server holds those links
 | Several neighbors are `wet` at a rate that hardly changes. | Their power was turned down together, or they drifted while a broken link held them up. | The wet ones |
 | A link is `settling` at a steady `dbm`, and most of its neighbors are a third of `fade_db` or more below their `dry_dbm`. | Its antenna was knocked, and they're dimmed for good. | That link and the dimmed ones |
 
-Give each such link an RFC 3339 time in the network file, as in `"afresh_at": "2027-05-04T09:00:00Z"`, and restart. **Do this in dry weather,** with `settle_seconds` more of it ahead, since links that start afresh together in steady rain can learn that rain. Don't do it to a link that's still broken, which would then have no dry level, and so could never become faulty.
+Give each such link an RFC 3339 time in the network file, as in `"afresh_at": "2027-05-04T09:00:00Z"`, and restart. **Do this in dry weather,** with `settle_seconds` more of it ahead, since links that start afresh together in steady rain can learn that rain. Don't do it to a link that's still broken, which would then have no dry level, and so could never become faulty. Its neighbors may take twice `settle_seconds` to settle, since it has to become faulty first.
 
 The time takes effect in the first period still to be published that begins at or after it, even if the link is silent then. The link forgets all that it has learned, and is judged from then on as a new one. It keeps its name, its key and its acknowledged reports, and published maps stay as they are. That happens once, so the time can stay in the file. To do it again, change the time. A value that isn't a time stops the start, with exit code 2.
 
@@ -104,7 +104,7 @@ The proofs are about calls that return, so they don't rule out a panic. Those ab
 - **A raised link hides no rain.** It has no rate while a trusted close neighbor has faded, and it's raised in just the periods that "Dry levels" gives.
 - **No learning in rain.** A period in which a link or a close neighbor is judged wet, or would be if it weren't raised, neither changes that link's dry level nor advances its wait, nor lowers the peak of one that has no dry level. The same goes for one in which a third of its neighbors that reported have faded, from a dry level or a peak. One in which more than half of its neighbors are dimmed, counted with or without the distrusted ones, doesn't advance the wait, and at most lets the level drift. If the link has also faded, it learns nothing, and nor does any close neighbor unless the link is faulty. Nor does a faded link while all of its close neighbors are dimmed, whoever can vote. Throughout, a faulty neighbor counts as silent. As in a vote, these fractions only count links on its own towers if there are no others to count. "Dry levels" above lists the rain that this leaves out.
 - **Dry weather is learned.** Among clear neighbors, a dry level drifts toward the signal, and a new link or a knocked antenna that holds steady for the whole wait gets a level in the range that it held. Clear means that, leaving out faulty links, some neighbors reported, that the vote finds those dry and they aren't dimmed, and that no fade among dimmed neighbors holds the link up. In any weather, a level only changes by drift or at the end of a wait. Each link carries its own level into the next period, unless it has moved, has been silent for over 30 days or starts afresh. A link that's wet, or that reports no fade from its dry level, is trusted afterward. What restarts a paused wait, when a link is distrusted, and that a peak rises and sinks in dry weather, are only tested.
-- **A faulty link holds nobody up.** Every other link learns exactly what it would if that one were silent. Each faded period among clear neighbors adds one to a link's count, unless it settles. A period that doesn't advance its wait adds nothing, and one in which it's wet or isn't faded clears the count.
+- **A faulty link holds nobody up.** Every other link learns exactly what it would if that one were silent. Each faded period among clear neighbors adds one to a link's count, unless it settles. A period that doesn't advance its wait adds nothing, and one in which it's wet or isn't faded clears the count, as settling does. That nothing else clears it is only tested.
 - **Unknown stays unknown.** A cell is known exactly if the path of a wet or dry link that has a rate passes within reach of its center, and has no rain unless such a link has some. A total is unknown exactly if all of its periods are. How much rain a cell gets is only tested.
 - **Snow is doubtful.** A link is judged by its coldest report, or with no thermometer by those of its close neighbors and of up to sixteen links between its own two towers, and is doubtful if that's cold or there's none. A known cell is doubtful exactly if a doubtful link that reported is within reach, whether or not that link has a rate, and otherwise its rate is worked out without the doubtful links. A total is doubtful exactly if one of its periods is.
 - **Reports count once.** A report for an open period is taken unless its sixtieth already has one, and is then in its own link's mean exactly once. No change to the store drops a link's tally before its period is published, edits one without adding a slot, adds to a closed period or reopens one.

@@ -224,6 +224,32 @@ test "links whose power was turned down start afresh in the first period from th
   expect collector.verdicts() == [:dry; 6] and collector.dry_levels() == turned_down
 }
 
+test "starting afresh frees links that are wet beside a broken one" {
+  var collector = Collector.settled()
+  collector.hold([-60, -50, -50, -50, -50, -50], 1h)
+  collector.hold([-70, -52, -52, -52, -52, -52], 24h)
+  expect collector.verdicts() == [:settling, :wet, :wet, :wet, :wet, :wet]
+
+  collector.ask_afresh(["a", "b", "c", "d", "e"], collector.next)
+
+  // It takes one wait for the broken link to become faulty, and another for these to settle.
+  for _ in 0..12 * 6 {
+    for broken in [-60, -70] { collector.hold([Level(broken), -52, -52, -52, -52, -52]) }
+  }
+
+  expect collector.verdicts() == [:settling, :dry, :dry, :dry, :dry, :dry]
+}
+
+test "starting afresh frees a knocked antenna among neighbors that are dimmed for good" {
+  levels: List<Level?> = [-58, -51, -51, -51, -50, -50]
+  var collector = Collector.settled()
+  collector.hold(levels, 24h)
+  expect collector.dry_levels() == [-50; 6]
+  collector.ask_afresh(["long", "a", "b", "c"], collector.next)
+  collector.hold(levels, 7h)
+  expect collector.dry_levels() == levels
+}
+
 test "a link that starts afresh in rain waits for it to end" {
   var collector = Collector.settled()
   collector.ask_afresh(["a"], collector.next)

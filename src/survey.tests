@@ -363,6 +363,28 @@ test "a faulty link can still settle, and is then trusted" {
   expect town.dry_levels() == long_and_short(-65, -50)
 }
 
+// README.md lists these.
+test "a broken link that keeps coming back, or that breaks with another, never becomes faulty" {
+  var flapping = Town.of(long_and_short_links()[..4])
+  flapping.hold([-50; 4], 7 * periods_per_hour)
+  var paired = copy flapping
+  for _ in 0..4 {
+    flapping.hold([-50; 4])
+    flapping.swing(-50, 5 * periods_per_hour)
+  }
+
+  flapping.swing(-50.2, periods_per_hour)
+  expect flapping.dry_levels() == [-50; 4]
+
+  paired.hold([-60, -50, -50, -50], periods_per_hour)
+  for period in 0..24 * periods_per_hour {
+    broken: Level = if period % 2 == 0 { -60 } else { -70 }
+    paired.hold([broken, broken, -50.2, -50.2])
+  }
+
+  expect paired.dry_levels() == [-50; 4]
+}
+
 test "light rain that keeps varying isn't taken for a fault" {
   var town = Town.with_long_link()
   for period in 0..48 * periods_per_hour {

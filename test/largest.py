@@ -19,7 +19,9 @@ def make_link(number):
     x, y = rng.randrange(20_000, 780_000), rng.randrange(20_000, 1_230_000)
     length, angle = rng.uniform(3000, 20_000), rng.uniform(0, math.tau)
     end = {"x": x + round(length * math.cos(angle)), "y": y + round(length * math.sin(angle))}
-    return {"name": f"link-{number}", "from": {"x": x, "y": y}, "to": end, "a": 0.1, "b": 1}
+    # Every link starts afresh in the first period. It could never be wet if it did so again.
+    return {"name": f"link-{number}", "from": {"x": x, "y": y}, "to": end, "a": 0.1, "b": 1,
+            "afresh_at": timestamp(0)}
 
 
 def middle(link):
