@@ -44,7 +44,7 @@ None.
   the link is wet, if its signal moves by `fade_db` or comes back, or if a third of the neighbors
   have faded or are unsteady, even while dimmed neighbors have it paused.
 - A distrusted link is trusted again when it's no longer faded, or when its new level has settled.
-- In data that was saved before links could be faulty or raised, none is until new reports make it so.
+- In data from before links could be faulty or raised, none is until new reports make it so.
 - A link also starts afresh if it's renamed, if an end moves, or after 30 days of silence.
 - Only a link's last `afresh_at` that took effect is remembered, by the link's name. Writing that
   instant in another zone, or taking it out and putting it back, doesn't repeat it. Any other time

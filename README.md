@@ -41,7 +41,7 @@ A distrusted link is *faulty* once `settle_seconds` of its faded periods have co
 **These broken links don't become faulty, and can still hold their neighbors up** until they're repaired or taken out of the network file:
 - One that keeps coming back, since any period in which it's `wet` or isn't faded clears its count.
 - One whose wait doesn't advance, as when most of its neighbors are already dimmed, or when two break together and are each a third or more of the other's neighbors.
-- One that has no dry level, or that no neighbor can vote on, since it's never outvoted.
+- One that's never distrusted, because it has no dry level or no neighbor can vote on it.
 
 A link becomes *raised* when its level for a period is `fade_db` or more above its dry level, as when its antenna is realigned. Its old level would hide rain, so while a trusted close neighbor has faded, it's `settling` in place of `dry` or `wet`, and leaves its cells to its neighbors. It stays raised until its new level has settled, or until it reports less than that while no trusted close neighbor has faded. It votes and learns as usual, and a spell of strong signal in dry weather is mapped as dry.
 

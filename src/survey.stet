@@ -455,7 +455,9 @@ fn conclude(
     voted,
     evidence[link].level is not none,
     result.baseline.is_raised and is_beside_fade,
-  ) and result.level == evidence[link].level
+  )
+
+  claim result.level == evidence[link].level
   claim has_own_rate(network.links[link], evidence[link], result)
   claim result.is_doubtful == may_have_snow(network, evidence, link)
   claim has_taken_fair_step(network, evidence[link], result)

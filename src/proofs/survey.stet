@@ -93,6 +93,7 @@ proof fn same_verdict(
     same_votes(network, evidence, signals, other)
   }
 
+  // This spares the prover a long search.
   count_same(
     asked,
     other => has_quorum(network, evidence, other),
