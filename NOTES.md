@@ -4,20 +4,28 @@
 None.
 
 ## Rules that must always hold
-1. One link fading while its close neighbors stay clear never creates a storm.
+1. One link fading while its close neighbors stay clear never creates a storm. It has no rate,
+   whatever the gauges say.
 2. The dry level is never learned during rain. That includes rain that fades a link that isn't
-   faulty and only dims most of its neighbors, however long it lasts.
+   faulty and only dims most of its neighbors, however long it lasts. None is learned under a
+   raining gauge.
 3. Rainfall is never negative.
 4. Cells far from every link remain unknown, and unknown is never passed off as dry.
 5. What may have been snow is marked as doubtful, on the map and in every total that includes it.
-6. A report that was acknowledged counts exactly once. Periods are published in order, and a
-   published map never changes, nor is it removed until it's older than `keep_days`.
-7. A knocked antenna among clear neighbors gets a new dry level.
-8. A correctly signed report from a known link is never ignored just for having too many decimals.
-9. The secret and the links' keys never appear in a reply, the log or the saved data.
+6. A link's or a gauge's report that was acknowledged counts exactly once, whatever restarts or
+   crashes there are. Periods are published in order, and a published map never changes, nor is it
+   removed until it's older than `keep_days`.
+7. A knocked antenna among clear neighbors gets a new dry level, though its wait pauses while it's
+   under a gauge or has a `light` close neighbor.
+8. A correctly signed report from a known link or gauge is never ignored just for having too many
+   decimals.
+9. The secret and the keys never appear in a reply, the log or the saved data.
 10. A faulty link never keeps its neighbors from following dry weather.
-11. A raised link never puts a rate on the map while a trusted close neighbor has faded.
+11. A raised link never puts a rate on the map while a trusted close neighbor has faded, or while
+    it's in light rain.
 12. Each `afresh_at` takes effect exactly once, whatever restarts or crashes there are.
+13. A gauge never puts rain on the map or makes a cell known by itself.
+14. A gauge that's `stuck`, `dry` or `silent` changes nothing for any link.
 
 ## Other rules
 - The owner accepts the rain that README.md lists as able to reach a dry level. So a silent link
@@ -35,14 +43,18 @@ None.
 - A distrusted neighbor has no vote on a fade, but is counted as dimmed when dry levels are held,
   unless it's faulty. A faulty one still lends its thermometer.
 - The count that makes a link faulty includes the faded periods before it was distrusted.
-- A loss under `fade_db` is rain only if most of the voters have fades that count as rain.
+- A loss under `fade_db` is `wet` only if most of the voters have fades that count as rain.
+- A link in light rain whose rate is over 5.00 mm/h is `outvoted` even if it hasn't faded, but only
+  a fade counts toward distrust.
+- A raised link that would be `light` counts as `light` for its own distrust and its neighbors'
+  learning, as one that would be `wet` counts as `wet`.
 - A raised link stays raised while it's silent. Any trusted close neighbor's fade keeps it off the
   map, even one that's outvoted or that shares its tower.
-- Only dry and wet links go on the map. A wet one that works out at over 300 mm/h is left off.
+- Only dry, light and wet links go on the map. One that works out at over 300 mm/h is left off.
 - A dry level drifts toward the signal by at most 0.06 dB an hour, and only in dry weather. A jump
   of `fade_db` or more has to hold steady for `settle_seconds` of dry weather. That wait restarts if
   the link is wet, if its signal moves by `fade_db` or comes back, or if a third of the neighbors
-  have faded or are unsteady, even while dimmed neighbors have it paused.
+  have faded or are unsteady, even while dimmed neighbors or a gauge have it paused.
 - A distrusted link is trusted again when it's no longer faded, or when its new level has settled.
 - In data from before links could be faulty or raised, none is until new reports make it so.
 - A link also starts afresh if it's renamed, if an end moves, or after 30 days of silence.
@@ -58,6 +70,12 @@ None.
   the known cells within its reach even if it's off the map, unless it's silent.
 - A doubtful link is left out when the rates of cells that aren't doubtful are worked out, so its
   snow can't reach them along a path that it crosses. Doubtful cells are drawn from all the links.
-- A period in which no link reported has no map, and is unknown in totals, as is a removed one.
+- A period in which no link or gauge reported has no map, and is unknown in totals, as is a removed
+  one.
+- A gauge keeps its last rain and its spell if it's moved, is silent for any time, or is taken out
+  of the network file and put back. As with a link, its reports for a period are dropped if it's out
+  of the file when that's published.
+- A new `linger_seconds` or `stuck_seconds` applies from the next period that's published, to
+  earlier rain and spells too.
 - `keep_days` counts back from the latest map, and not from the clock. The setting from the latest
   start applies to every map, however old.
