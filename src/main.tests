@@ -587,3 +587,56 @@ test "whatever fails, a link starts afresh exactly once" {
     expect rows("LINKS")[0] == "a,settling,-50.50,-50.75,,unknown"
   })
 }
+
+// ## Gauges
+
+// A 12 km link, its five 4 km neighbors and the gauge g, with the default settings.
+const gauged_file = concat([
+  `{"grid": {"west": 0, "south": 0, "cell_meters": 1000, "columns": 30, "rows": 20},`,
+  `"gauges": [{"name": "g", "at": {"x": 20000, "y": 10000}}], "links": [`,
+  link_json("long", 4500, 16_500, y: 10_500) + ",",
+  link_json("a", 6000, 10_000, y: 12_500) + ",",
+  link_json("b", 11_000, 15_000, y: 8500) + ",",
+  link_json("c", 12_000, 16_000, y: 13_500) + ",",
+  link_json("d", 5000, 9000, y: 7500) + ",",
+  link_json("e", 7000, 11_000, y: 14_500) + "]}",
+])
+
+fn link_json(name: Str, from_x: Int, to_x: Int, y: Int) -> Text {
+  """
+    \{"name": "{name}", "a": 0.1286, "b": 1.0214,
+    "from": \{"x": {from_x}, "y": {y}}, "to": \{"x": {to_x}, "y": {y}}}
+    """
+}
+
+// Returns whether the server starts with this network file. If it doesn't, it has to exit with 2.
+fn starts_with_file(description: [u8]) -> Bool {
+  kill()
+  write_file("network.json", description)
+  since = checkpoint()
+  start([])
+  expect since.exit_codes().all(code => code == 2)
+  since.exit_codes().is_empty()
+}
+
+test "the server doesn't start with a gauge that has a bad name or no place" {
+  (right, wrong) = each(
+    (`"name": "g"`, `"name": "long"`),
+    (`"name": "g"`, `"name": "g,h"`),
+    (`, "at": {"x": 20000, "y": 10000}`, ""),
+  )
+  with_network(gauged_file, () => {
+    expect not starts_with_file(gauged_file.replace(right, wrong))
+  })
+}
+
+test "the server only starts if the gauges' settings are in range" {
+  (setting, low, high) = each<(Text, Int, Int)>(
+    ("gauge_meters", 1, 100_000),
+    ("linger_seconds", 0, 86_400),
+    ("stuck_seconds", 1, 2_592_000),
+  )
+  value = each(low - 1, low, high, high + 1)
+  changed = gauged_file.replace(`"gauges"`, "\"{setting}\": {value}, \"gauges\"")
+  with_network(gauged_file, () => { expect starts_with_file(changed) == (low <= value <= high) })
+}

@@ -1,4 +1,4 @@
-// The operator's description of the links, and the settings for judging them.
+// The operator's description of the links and gauges, and the settings for judging them.
 import json { Json }
 import time { Timestamp }
 import ./baseline { Tuning }
@@ -8,6 +8,7 @@ import ./periods { PeriodSeconds, Schedule }
 import ./units { Celsius, Decibels, LinkName }
 
 const max_links = 20_000
+const max_gauges = 1000
 const max_cells = 1_000_000
 const max_link_meters = 100_000
 
@@ -17,9 +18,11 @@ const drift_per_hour: Decibels = 0.06
 type GraceSeconds = Int where 0 <= it <= 3600
 
 type WaitSeconds = Int where 1 <= it <= 30 * 86_400
+type LingerSeconds = Int where 0 <= it <= 86_400
 type Days = Int where 1 <= it <= 36_500
 type AntennaLoss = Decibels where 0 <= it <= 20
 type NeighborMeters = Int where 1 <= it <= 100_000
+type GaugeMeters = Int where 1 <= it <= 100_000
 type Coefficient = F64 where 0.000001 <= it <= 10.0
 type Exponent = F64 where 0.3 <= it <= 3.0
 
@@ -36,10 +39,14 @@ pub data Link {
 
 pub fn Link.path(self) -> Segment { Segment { from: @from, to: @to } }
 
+// A rain gauge, which may be outside the grid.
+pub data Gauge { name: LinkName, at: Point }
+
 // The contents of the network file.
 pub data Description is Json {
   grid: Grid,
   links: List<Link>,
+  gauges: List<Gauge> = [],
   period_seconds: PeriodSeconds = 300,
   grace_seconds: GraceSeconds = 30,
   neighbor_meters: NeighborMeters = 15_000,
@@ -49,6 +56,9 @@ pub data Description is Json {
   outvoted_seconds: WaitSeconds = 3600,
   snow_celsius: Celsius = 2,
   keep_days: Days? = none,
+  gauge_meters: GaugeMeters = 30_000,
+  linger_seconds: LingerSeconds = 1800,
+  stuck_seconds: WaitSeconds = 48 * 3600,
 }
 
 fn Description.tuning(self) -> Tuning {
@@ -70,11 +80,20 @@ pub type Network {
   pub readonly reach: Reach,
   pub readonly links: List<Link>,
   pub readonly neighbors: List<Neighbors>,  // for each link
+  pub readonly gauges: List<Gauge>,
+  pub readonly gauge_meters: GaugeMeters,
+  pub readonly linger: Duration,       // how long a gauge is raining after it has measured rain
+  pub readonly stuck_after: Duration,  // how long it can be raining without ever being dry
   positions: Map<LinkName, Size>,
+  gauge_names: Set<LinkName>,
 }
   claim @neighbors.size == @links.size
   claim every later in 0..@links.size {
     every earlier in 0..later { @links[earlier].name != @links[later].name }
+  }
+
+  claim every later in 0..@gauges.size {
+    every earlier in 0..later { @gauges[earlier].name != @gauges[later].name }
   }
 
   // No link is its own neighbor, or its return direction's.
@@ -94,6 +113,7 @@ pub spec fn are_separate(links: [Link], link: Int, other: Int) -> Bool {
 
 pub type Mistake =
   | too_many_links
+  | too_many_gauges
   | too_many_cells
   | short_reach
   | repeated_name(LinkName)
@@ -104,7 +124,8 @@ pub Mistake is Shown {
   fn text(self) -> LogLine {
     match self {
       :too_many_links => "there are more than {max_links} links"
-      :repeated_name(name) => "two links are named {name}"
+      :too_many_gauges => "there are more than {max_gauges} gauges"
+      :repeated_name(name) => "two links or gauges are named {name}"
       :too_many_cells => "the grid has more than {max_cells} cells"
       :short_reach => "reach_meters is less than cell_meters"
       :outside_grid(name) => "{name} has an end outside the grid"
@@ -126,12 +147,14 @@ fn check_path(link: Link, grid: Grid) fails Mistake {
 pub fn Network.new(take description: Description) -> Network fails Mistake {
   claim if succeeds {
     identical(result.links, description.links)
+      and result.gauges == description.gauges
       and result.keep_maps_for == description.keep_days.map(days => 24h * days)
       and result.neighbors
         == neighbors.find(description.links.map(link => link.path()), description.neighbor_meters)
   }
 
   if description.links.size > max_links { fail :too_many_links }
+  if description.gauges.size > max_gauges { fail :too_many_gauges }
   if description.grid.size() > max_cells { fail :too_many_cells }
   if description.reach_meters < description.grid.cell_meters { fail :short_reach }
 
@@ -140,6 +163,12 @@ pub fn Network.new(take description: Description) -> Network fails Mistake {
     if positions.has(link.name) { fail :repeated_name(link.name) }
     check_path(link, description.grid)
     positions[link.name] = position
+  }
+
+  var gauge_names = Set<LinkName>()
+  for gauge in description.gauges {
+    if positions.has(gauge.name) or gauge_names.has(gauge.name) { fail :repeated_name(gauge.name) }
+    gauge_names.add(gauge.name)
   }
 
   schedule = Schedule {
@@ -157,8 +186,15 @@ pub fn Network.new(take description: Description) -> Network fails Mistake {
     reach: description.reach_meters,
     links: description.links,
     neighbors: neighbors.find(paths, description.neighbor_meters),
+    gauges: description.gauges,
+    gauge_meters: description.gauge_meters,
+    linger: Duration.from_seconds(description.linger_seconds),
+    stuck_after: Duration.from_seconds(description.stuck_seconds),
     positions,
+    gauge_names,
   }
 }
 
 pub fn Network.has_link(self, name: LinkName) -> Bool { @positions.has(name) }
+
+pub fn Network.has_gauge(self, name: LinkName) -> Bool { @gauge_names.has(name) }

@@ -1,5 +1,5 @@
 import ./geometry { Meters }
-import ./samples { link, network_of, path }
+import ./samples { gauge, link, network_of, path }
 
 test "a network that makes no sense is refused" {
   good = link("a", path(0, 0, 1000, 0))
@@ -24,6 +24,16 @@ test "a network that makes no sense is refused" {
   }) fails :bad_length("a")
 }
 
+test "up to 1,000 gauges may be anywhere, but each needs a name of its own" {
+  links = [link("a", path(0, 0, 1000, 0))]
+  gauges = List.filled_by(1001, i => gauge("g-{i}", -5000, 900_000))
+  network = network_of(links, gauges[..1000])
+  expect network.has_gauge("g-999") and not network.has_link("g-999") and not network.has_gauge("a")
+  expect network_of(links, gauges) fails :too_many_gauges
+  expect network_of(links, [gauge("a")]) fails :repeated_name("a")
+  expect network_of(links, [gauge("g"), gauge("g", 0, 0)]) fails :repeated_name("g")
+}
+
 test "every setting takes effect, and a wait is rounded up to whole periods" {
   network = Network(Description {
     grid: samples.grid,
@@ -37,12 +47,16 @@ test "every setting takes effect, and a wait is rounded up to whole periods" {
     outvoted_seconds: 601,
     snow_celsius: -1,
     keep_days: 3,
+    gauge_meters: 4321,
+    linger_seconds: 61,
+    stuck_seconds: 62,
   })
 
   expect network.schedule == Schedule { period_seconds: 600, grace: 7s }
   expect network.tuning == Tuning { fade: 2.5, drift: 0.01, settle_periods: 6, outvoted_periods: 2 }
   expect network.neighbors.map(close => close.all()) == [[1], [0], []]
   expect network.reach == 1234 and network.snow_celsius == -1 and network.keep_maps_for == 72h
+  expect network.gauge_meters == 4321 and network.linger == 61s and network.stuck_after == 62s
 }
 
 test "the defaults are the ones in README.md" {
@@ -58,5 +72,9 @@ test "the defaults are the ones in README.md" {
     settle_seconds: 21_600,
     outvoted_seconds: 3600,
     snow_celsius: 2,
+    gauges: [],
+    gauge_meters: 30_000,
+    linger_seconds: 1800,
+    stuck_seconds: 172_800,
   }
 }

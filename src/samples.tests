@@ -1,6 +1,6 @@
 // Links and networks for the other tests.
 import ./geometry { Grid, Meters, Point, Segment }
-import ./network { Description, Link, Network }
+import ./network { Description, Gauge, Link, Network }
 import ./units { LinkName }
 
 pub const grid = Grid { west: 0, south: 0, cell_meters: 1000, columns: 40, rows: 40 }
@@ -14,7 +14,13 @@ pub fn link(name: LinkName, along: Segment) -> Link {
   Link { name, from: along.from, to: along.to, a: 0.1, b: 1.0 }
 }
 
-pub fn network_of(links: [Link]) -> Network { Network(Description { grid, links: copy links }) }
+pub fn gauge(name: LinkName, x: Meters = 20_000, y: Meters = 10_000) -> Gauge {
+  Gauge { name, at: Point { x, y } }
+}
+
+pub fn network_of(links: [Link], gauges: [Gauge] = []) -> Network {
+  Network(Description { grid, links: copy links, gauges: copy gauges })
+}
 
 // A 12 km link and its five 4 km neighbors, at 23 GHz.
 pub fn long_and_short_links() -> List<Link> {
