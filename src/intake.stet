@@ -1,4 +1,4 @@
-// Receives the links' reports over UDP. A report is acknowledged only once it's on disk.
+// Receives reports over UDP. A report is acknowledged only once it's on disk.
 import net
 import settings { Secret }
 import sockets { Datagrams }
@@ -6,7 +6,7 @@ import tasks
 import time
 import server/rules
 import ./network { Network }
-import ./reports { Report }
+import ./reports { Message }
 import ./signatures
 import ./state { State, database }
 
@@ -36,7 +36,7 @@ pub fn serve(socket: net.Socket, network: Network, secret: Secret) {
     datagram => {
       reply = respond(network, secret, datagram.bytes) else return
 
-      // If the reply is lost, the link can safely send its report again.
+      // If the reply is lost, the report can safely be sent again.
       _ = Udp.reply(socket, datagram.sender, reply)
     },
   )
@@ -55,40 +55,42 @@ fn next_datagram(socket: net.Socket) -> tasks.Next<Datagram> {
 fn respond(network: Network, secret: Secret, datagram: [u8]) -> Text? {
   // Only a report whose signature has been checked is saved.
   claim before State.record(_, _, saved, _) {
-    any signatures.read_signed(_, _) returned signed { signed == saved }
+    any signatures.read_signed(_, _, _) returned signed { signed == Message.from_link(saved) }
+  }
+
+  claim before State.record_gauge(_, _, saved, _) {
+    any signatures.read_signed(_, _, _) returned signed { signed == Message.from_gauge(saved) }
   }
 
   // A reply has nothing in it but that report's name and time, and one of these words.
   claim if result is some(reply) {
-    any signatures.read_signed(_, _) returned signed {
-      signed is some(report) and is_reply_to(report, reply)
+    any signatures.read_signed(_, _, _) returned signed {
+      signed is some(message) and is_reply_to(message, reply)
     }
   }
 
-  report = try signatures.read_signed(secret, datagram)
-  if not network.has_link(report.link) { return none }
-
+  message = try signatures.read_signed(secret, network, datagram)
   schedule = network.schedule
-  receipt = database.change(
-    rules.no_caller(),
-    (state, tx) => state.record(schedule, report, tx.now),
-  ) catch _ {
-    return reply_to(report, "down")
+  receipt = database.change(rules.no_caller(), (state, tx) => match message {
+    :from_link(report) => state.record(schedule, report, tx.now)
+    :from_gauge(report) => state.record_gauge(schedule, report, tx.now)
+  }) catch _ {
+    return reply_to(message, "down")
   }  // The store logs the reason.
 
-  reply_to(report, receipt.name)
+  reply_to(message, receipt.name)
 }
 
-spec fn is_reply_to(report: Report, reply: Text) -> Bool {
-  reply == reply_to(report, "ok")
-    or reply == reply_to(report, "repeat")
-    or reply == reply_to(report, "late")
-    or reply == reply_to(report, "early")
-    or reply == reply_to(report, "down")
+spec fn is_reply_to(message: Message, reply: Text) -> Bool {
+  reply == reply_to(message, "ok")
+    or reply == reply_to(message, "repeat")
+    or reply == reply_to(message, "late")
+    or reply == reply_to(message, "early")
+    or reply == reply_to(message, "down")
 }
 
 // A reply names its report, or one that was delayed could be taken for a later report's. It's still
 // shorter than the datagram that it answers, so it's no use for flooding someone else.
-fn reply_to(report: Report, outcome: Str) -> Text {
-  "{outcome} {report.link} {time.Timestamp.of(report.measured)}\n"
+fn reply_to(message: Message, outcome: Str) -> Text {
+  "{outcome} {message.sender()} {time.Timestamp.of(message.measured())}\n"
 }

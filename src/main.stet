@@ -23,13 +23,14 @@ import ./talk
 claim never uses Secret.expose except [read_secret, signatures.read_signed]
 claim never uses signatures.read_signed except [intake.respond]
 claim never uses state.State.record except [intake.respond]
+claim never uses state.State.record_gauge except [intake.respond]
 
 // So do maps, which makes the publisher's claims true of every one that's saved.
 claim never uses state.State.publish except [publisher.publish]
 
 data Options is cli.Cli {
-  network: cli.File,     // the JSON file that describes the links
-  reports: net.Address,  // where links send their reports, over UDP
+  network: cli.File,     // the JSON file that describes the links and gauges
+  reports: net.Address,  // where they send their reports, over UDP
   queries: net.Address,  // where modelers connect, over TCP
   data: cli.File?,       // the folder for saved data (data by default)
 }

@@ -640,3 +640,36 @@ test "the server only starts if the gauges' settings are in range" {
   changed = gauged_file.replace(`"gauges"`, "\"{setting}\": {value}, \"gauges\"")
   with_network(gauged_file, () => { expect starts_with_file(changed) == (low <= value <= high) })
 }
+
+// The same as `next_period`, for periods of the default length.
+fn next_long_period() -> Moment {
+  period = Clock.now().round_down(5m) + 5m
+  wait(period + 31s - Clock.now())
+  period
+}
+
+test "a gauge's report has a link's deadlines, and needs its own key" {
+  with_network(gauged_file, () => {
+    expect report("g", Clock.now() - 331s, "0.1") == "late"
+    expect report("g", Clock.now() + 62s, "0.1") == "early"
+    expect send_datagram("g", signed_by("a", "g {time.format(Clock.now())} 0.1")) == ""
+    set_disk_fault(:full)
+    expect report("g", Clock.now(), "0.1") == "down"
+  })
+}
+
+test "a period in which only a gauge reported is published, with every cell unknown" {
+  with_network(gauged_file, () => {
+    period = next_long_period()
+    expect report("g", period, "0.1") == "ok"
+    expect report("g", period, "0.1") == "repeat"
+    wait(1m)
+    expect report("g", period + 1m, "0.254") == "ok"
+    for values in ["-0.1", "100.01", "0.1 8"] { expect report("g", Clock.now(), values) == "" }
+
+    _ = next_long_period()
+    expect rows("LINKS")
+      == ["long", "a", "b", "c", "d", "e"].map(name => "{name},silent,,,,unknown")
+    expect rows("GRID {time.format(period)}").count(line => line.ends_with(",,unknown")) == 600
+  })
+}

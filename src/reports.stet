@@ -1,8 +1,9 @@
-// What a link reports, and how one period's reports add up.
+// What links and gauges report, and how one period's reports add up.
 import time
 import server/store
+import ./network { Network }
 import ./periods { Schedule }
-import ./units { Celsius, Level, LinkName }
+import ./units { Catch, Celsius, Level, LinkName, Rainfall }
 
 pub data Report { link: LinkName, measured: Moment, level: Level, temperature: Celsius? = none }
 
@@ -22,7 +23,43 @@ pub fn parse(text: Str) -> Report? {
   report
 }
 
-// A period is cut into slots, and a link's first report in each slot is the one that counts. So a
+pub data GaugeReport { gauge: LinkName, measured: Moment, caught: Catch }
+
+// Reads `NAME TIME MM`.
+fn parse_gauge(text: Str) -> GaugeReport? {
+  [name, measured, caught] = text.words().list()[..] else return none
+  GaugeReport {
+    gauge: try LinkName.of(name),
+    measured: try time.parse(measured),
+    caught: try units.read_catch(caught),
+  }
+}
+
+pub type Message = from_link(Report) | from_gauge(GaugeReport)
+
+pub fn Message.sender(self) -> LinkName {
+  match self {
+    :from_link(report) => report.link
+    :from_gauge(report) => report.gauge
+  }
+}
+
+pub fn Message.measured(self) -> Moment {
+  match self {
+    :from_link(report) => report.measured
+    :from_gauge(report) => report.measured
+  }
+}
+
+// The two kinds of report look alike, so it's the name that says which this is. It's none if the
+// network has no such name.
+pub fn parse_message(text: Str, network: Network) -> Message? {
+  if parse(text) is some(report) and network.has_link(report.link) { return :from_link(report) }
+  report = try parse_gauge(text)
+  if network.has_gauge(report.gauge) { :from_gauge(report) } else { none }
+}
+
+// A period is cut into slots, and a sender's first report in each slot is the one that counts. So a
 // datagram that's duplicated or replayed adds nothing, and a tally stays small.
 const slot_count = 60
 pub type Slot = Int where 0 <= it < slot_count
@@ -86,13 +123,28 @@ pub fn Tally.add(edit self, slot: Slot, report: Report) -> Bool {
   true
 }
 
-// Whether this has all the slots that `before` had, and more.
-pub fn Tally.has_more_slots_than(self, before: Tally) -> Bool {
-  @slots.size > before.slots.size and @slots[..before.slots.size] == before.slots
+// Whether `slots` has all of those from `before`, and more.
+pub fn has_more_slots(slots: [Slot], before: [Slot]) -> Bool {
+  slots.size > before.size and slots[..before.size] == before
 }
 
 pub fn Tally.mean_level(self) -> Level {
   claim @has_mean(result)
 
   @level_sum.div(@slots.size, :half_even)
+}
+
+// One gauge's reports in one period.
+pub type GaugeTally { pub readonly slots: List<Slot> = [], pub readonly amount: Rainfall = 0 }
+
+pub GaugeTally is store.Row
+
+pub fn GaugeTally.new() -> GaugeTally { GaugeTally {} }
+
+// Returns false if the slot already has a report.
+pub fn GaugeTally.add(edit self, slot: Slot, caught: Catch) -> Bool {
+  if @slots.has(slot) { return false }
+  @slots.push(slot)
+  @amount += caught
+  true
 }

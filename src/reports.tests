@@ -1,3 +1,5 @@
+import ./samples { gauge, link, network_of, path }
+
 fn report(text: Str) -> Report { parse(text) else panic("the test's report is malformed") }
 
 test "a report has a name, a time and a level, and may have a temperature" {
@@ -103,4 +105,34 @@ test "a number with any count of decimals is read as the nearest one that's kept
     == Level.of(units.Decibels.units(tail.round(level.units)))
   expect parse("a 1970-01-01T00:00:00Z -50 {celsius}")?.temperature
     == Celsius.of(units.Degrees.units(tail.round(temperature.units)))
+}
+
+// ## Gauges
+
+const gauged = network_of([link("a", path(0, 0, 1000, 0))], [gauge("g")])
+
+test "a report is read as its name's kind" {
+  measured = Moment.epoch()
+  expect parse_message("a 1970-01-01T00:00:00Z 0.1", gauged)
+    == :from_link(Report { link: "a", measured, level: 0.1 })
+  expect parse_message("g 1970-01-01T00:00:00Z 0.1", gauged)
+    == :from_gauge(GaugeReport { gauge: "g", measured, caught: 0.1 })
+  (name, values) =
+    each(("a", "51"), ("g", "-50"), ("g", "0.1 8"), ("g", ""), ("g", "nan"), ("other", "0.1"))
+  expect parse_message("{name} 1970-01-01T00:00:00Z {values}", gauged) is none
+}
+
+test "a gauge's rain is rounded once, and then has to be from 0 to 100" {
+  (written, kept) = each<(Text, Catch?)>(
+    ("0.254", 0.25),
+    ("0.005", 0),
+    ("0.00500000001", 0.01),
+    ("0.015", 0.02),
+    ("-0.005", 0),
+    ("-0.0051", none),
+    ("100.005", 100),
+    ("100.01", none),
+  )
+
+  expect parse_gauge("g 1970-01-01T00:00:00Z {written}")?.caught == kept
 }

@@ -8,7 +8,7 @@ import ./geometry { Grid, Segment }
 import ./network { Link, Network }
 import ./periods { Period, PeriodSeconds, Schedule }
 import ./rain_map { Cell }
-import ./reports { Report, Tally }
+import ./reports { GaugeReport, GaugeTally, Report, Tally, has_more_slots }
 import ./survey { Evidence, Finding }
 import ./units { LinkName }
 
@@ -34,6 +34,7 @@ pub type State {
   sealed: Period? = none,               // No report is taken for this period or an earlier one.
   pub readonly latest: Period? = none,  // the last period that was published
   tallies: store.Table<(Period, LinkName), Tally> = store.Table(),
+  gauge_tallies: store.Table<(Period, LinkName), GaugeTally> = store.Table(),
   links: store.Table<LinkName, LinkRecord> = store.Table(),
   fresh_starts: store.Table<LinkName, FreshStart> = store.Table(),
   pub readonly archive: Archive = Archive(),
@@ -49,7 +50,14 @@ pub State is saved_state.Stored {
       before.tallies,
       ((period, _), _, tally) => tally is none or not before.is_sealed(period),
     )
-    kept_sealed = tx.keeps_rule("a sealed period takes no more reports", takes_no_late_reports)
+    takes_no_late_rain = after.gauge_tallies.all_changes(
+      before.gauge_tallies,
+      ((period, _), _, tally) => tally is none or not before.is_sealed(period),
+    )
+    kept_sealed = tx.keeps_rule(
+      "a sealed period takes no more reports",
+      takes_no_late_reports and takes_no_late_rain,
+    )
     proved require kept_sealed
 
     stays_sealed = if before.sealed is some(sealed) { after.is_sealed(sealed) } else { true }
@@ -59,14 +67,28 @@ pub State is saved_state.Stored {
     loses_no_report = after.tallies.all_changes(before.tallies, ((period, _), earlier, later) => {
       kept = earlier else return true
       if later is some(tally) {
-        tally.has_more_slots_than(kept)
+        has_more_slots(tally.slots, kept.slots)
       } else {
         after.has_just_published(before, period)
       }
     })
 
-    kept_reports =
-      tx.keeps_rule("a report counts once, and stays until it's published", loses_no_report)
+    loses_no_rain = after.gauge_tallies.all_changes(
+      before.gauge_tallies,
+      ((period, _), earlier, later) => {
+        kept = earlier else return true
+        if later is some(tally) {
+          has_more_slots(tally.slots, kept.slots) and tally.amount >= kept.amount
+        } else {
+          after.has_just_published(before, period)
+        }
+      },
+    )
+
+    kept_reports = tx.keeps_rule(
+      "a report counts once, and stays until it's published",
+      loses_no_report and loses_no_rain,
+    )
     proved require kept_reports
 
     is_latest_real = after.latest == before.latest
@@ -135,8 +157,15 @@ pub fn State.adopt_settings(edit self, network: Network) -> Bool {
 
 // ## Reports
 
-// What became of a report. The link is sent the case's name.
+// What became of a report. Its sender is told the case's name.
 pub type Receipt = ok | repeat | late | early
+
+// Why a report with this time can't be taken now, unless it can.
+fn State.refusal(self, schedule: Schedule, measured: Moment, now: Moment) -> Receipt? {
+  period = schedule.period_of(measured)
+  if periods.is_too_early(measured, now) { return :early }
+  if schedule.is_over(period, now) or @is_sealed(period) { :late } else { none }
+}
 
 pub fn State.record(edit self, schedule: Schedule, report: Report, now: Moment) -> Receipt {
   spec key = (schedule.period_of(report.measured), report.link)
@@ -160,10 +189,9 @@ pub fn State.record(edit self, schedule: Schedule, report: Report, now: Moment) 
 
   claim @tallies.differs_only_at(old @tallies, key)
 
-  period = schedule.period_of(report.measured)
-  if periods.is_too_early(report.measured, now) { return :early }
-  if schedule.is_over(period, now) or @is_sealed(period) { return :late }
+  if @refusal(schedule, report.measured, now) is some(receipt) { return receipt }
 
+  period = schedule.period_of(report.measured)
   slot = reports.slot_of(schedule, report.measured)
   var tally = @tallies.get((period, report.link)) else {
     @tallies.insert((period, report.link), Tally(slot, report))
@@ -175,12 +203,51 @@ pub fn State.record(edit self, schedule: Schedule, report: Report, now: Moment) 
   :ok
 }
 
+pub fn State.record_gauge(
+  edit self,
+  schedule: Schedule,
+  report: GaugeReport,
+  now: Moment,
+) -> Receipt {
+  spec key = (schedule.period_of(report.measured), report.gauge)
+  spec own_slot = reports.slot_of(schedule, report.measured)
+  spec before = (old @gauge_tallies).row(key)
+  spec is_open = not periods.is_too_early(report.measured, now)
+    and not schedule.is_over(key.0, now)
+    and not (old self).is_sealed(key.0)
+  spec is_repeat = before is some(earlier) and earlier.slots.has(own_slot)
+
+  // It's taken just when a link's would be, and its rain is then added once.
+  claim (result is :ok) == (is_open and not is_repeat)
+  claim (result is :repeat) == (is_open and is_repeat)
+  claim if result is :ok {
+    @gauge_tallies.row(key) is some(after)
+      and after.slots == (before?.slots else []) + [own_slot]
+      and after.amount == (before?.amount else 0) + report.caught
+  } else {
+    @gauge_tallies.row(key) == before
+  }
+
+  claim @gauge_tallies.differs_only_at(old @gauge_tallies, key)
+
+  if @refusal(schedule, report.measured, now) is some(receipt) { return receipt }
+
+  period = schedule.period_of(report.measured)
+  var tally = @gauge_tallies.get((period, report.gauge)) else GaugeTally()
+  if not tally.add(reports.slot_of(schedule, report.measured), report.caught) { return :repeat }
+  @gauge_tallies.put((period, report.gauge), tally)
+  :ok
+}
+
 // ## Publishing
 
 // This still holds if the clock is set back.
 fn State.is_sealed(self, period: Period) -> Bool { @sealed is some(sealed) and period <= sealed }
 
-fn State.oldest_with_reports(self) -> Period? { @tallies.all().limit(1).keys().first()?.0 }
+fn State.oldest_with_reports(self) -> Period? {
+  oldest_keys = @tallies.all().limit(1).keys() + @gauge_tallies.all().limit(1).keys()
+  oldest_keys.map(key => key.0).min()
+}
 
 // The oldest period that has reports, if it's ready to be published.
 pub fn State.due_period(self, schedule: Schedule, now: Moment) -> Period? {
@@ -367,9 +434,14 @@ pub fn State.publish(
     @tallies.row(key) == if key.0 == period { none } else { (old @tallies).row(key) }
   }
 
+  claim every key: (Period, LinkName) {
+    @gauge_tallies.row(key) == if key.0 == period { none } else { (old @gauge_tallies).row(key) }
+  }
+
   start_afresh(edit @links, edit @fresh_starts, network, period)
   save_findings(edit @links, network, period, findings)
   _ = @tallies.remove_range(:under(period))
+  _ = @gauge_tallies.remove_range(:under(period))
   @archive.add(period, map)
   @latest = period
 }

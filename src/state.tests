@@ -152,6 +152,35 @@ test "a link that has moved starts afresh" {
   expect state.finding(link("a", path(0, 0, 6000, 0)), first + 5m).baseline.dry_level is none
 }
 
+fn tip_at(measured: Moment) -> GaugeReport { GaugeReport { gauge: "g", measured, caught: 0.1 } }
+
+test "a gauge's report can't be added to a sealed period, dropped or replaced" {
+  var before = after_one_period()
+  expect before.record_gauge(town.schedule, tip_at(first), first) == :late
+  expect before.record_gauge(town.schedule, tip_at(second), second) == :ok
+  var other = GaugeTally()
+  for slot in 0..each(1, 2) { expect other.add(slot, 0) }
+
+  expect broken_rule(before, state => state.gauge_tallies.put((first, "g"), other))
+    == "a sealed period takes no more reports"
+  rule = "a report counts once, and stays until it's published"
+  expect broken_rule(before, state => state.gauge_tallies.remove((second, "g"))) == rule
+  expect broken_rule(before, state => state.gauge_tallies.put((second, "g"), other)) == rule
+}
+
+test "the oldest period is due first, whether a link or a gauge reported in it" {
+  (of_link, of_gauge) = each((second, third), (third, second))
+  var state = after_one_period()
+  expect state.record(town.schedule, report_at(of_link, -50), of_link) == :ok
+  expect state.record_gauge(town.schedule, tip_at(of_gauge), of_gauge) == :ok
+  for period in [second, third] {
+    expect state.seal_due_period(town.schedule, third + 1h) == period
+    state.publish(town, period, [survey.unheard()], [])
+  }
+
+  expect state.due_period(town.schedule, third + 1h) is none
+}
+
 // ## Starting afresh
 
 // The long link and its five neighbors, with the default settings. `next` is the coming period.

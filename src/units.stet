@@ -17,8 +17,14 @@ pub type LinkRate = MmPerHour where 0 <= it <= 300
 // The rate of rain in one cell, which may be a few times the mean along a link.
 pub type Rate = MmPerHour where 0 <= it <= 1200
 
+pub type Rainfall = Decimal(2)
+
+// The millimeters that a gauge has caught since its last report.
+pub type Catch = Rainfall where 0 <= it <= 100
+
 const name_bytes = ascii_set_where(c => c is 'a'..='z' | 'A'..='Z' | '0'..='9' | '-' | '_' | '.')
 
+// Gauges are named in the same way.
 pub type LinkName = Text
   where 1 <= it.size <= 64 and it.bytes.all(c => name_bytes.has(c)),
     "must be 1 to 64 letters, digits, dots, hyphens or underscores"
@@ -42,3 +48,5 @@ fn read_rounded<D: Decimal>(text: Str) -> D? {
 pub fn read_level(text: Str) -> Level? { Level.of(try read_rounded<Decibels>(text)) }
 
 pub fn read_celsius(text: Str) -> Celsius? { Celsius.of(try read_rounded<Degrees>(text)) }
+
+pub fn read_catch(text: Str) -> Catch? { Catch.of(try read_rounded<Rainfall>(text)) }
