@@ -1,6 +1,7 @@
 // These tests run the real main on a simulated network, disk and clock.
 import codec
 import sha256
+import sim
 import tasks
 import time
 import server/scenarios {
@@ -396,6 +397,22 @@ test "whatever fails, acknowledged reports are published" {
 
     wait(10s)
     expect rows("GRID {time.format(period)}")[0] == "1000,1000,3.00,good"
+  })
+}
+
+test "the server carries on if a saved map can't be read as it looks for expired ones" {
+  with_server(() => {
+    period = next_period()
+    expect report("a", period, "-50") == "ok"
+    wait(period + 64s - Clock.now())
+    sim.allow_panics(1)  // That's how the store stops a change whose rows can't be read.
+    simulate(
+      replay: "error(Disk.read_at_yielding, 1, failed(other)), error(Disk.read_at_yielding, 2, failed(other))",
+      () => wait(2s),
+    )
+
+    _ = report_all("-51", "-50", "-50")
+    expect rows("LINKS")[0].starts_with("a,settling,-51.00,")
   })
 }
 

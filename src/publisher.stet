@@ -39,7 +39,9 @@ fn catch_up(network: Network) -> Duration {
 
 fn remove_expired_map(network: Network) -> Bool {
   if network.keep_maps_for is none { return false }
-  database.change(rules.no_caller(), (state, _) => state.remove_expired_map())
+
+  // A change that can't read the archive from the disk stops its task, which mustn't be this one.
+  tasks.isolated(() => database.change(rules.no_caller(), (state, _) => state.remove_expired_map()))
 }
 
 // The period is chosen inside the change, since `database.state()` doesn't show a report that's
@@ -66,8 +68,12 @@ fn publish(network: Network, period: Period) {
 
   evidence = database.state().evidence(network, period)
   assessed = cores.compute(() => assess(network, evidence)) else fail NoAnswer {}
-  database.change(
-    rules.no_caller(),
-    (state, _) => state.publish(network, period, assessed.findings, assessed.map),
+
+  // This may read the archive too.
+  tasks.isolated(
+    () => database.change(
+      rules.no_caller(),
+      (state, _) => state.publish(network, period, assessed.findings, assessed.map),
+    )
   )
 }
