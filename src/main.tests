@@ -683,10 +683,89 @@ test "a period in which only a gauge reported is published, with every cell unkn
     wait(1m)
     expect report("g", period + 1m, "0.254") == "ok"
     for values in ["-0.1", "100.01", "0.1 8"] { expect report("g", Clock.now(), values) == "" }
+    expect ask("GAUGES") == "ERR missing\n"
 
     _ = next_long_period()
+    expect ask("GAUGES").lines() == [
+      "OK 1 {time.Timestamp.of(period)} {time.Timestamp.of(period + 5m)}",
+      "gauge,state,mm",
+      "g,raining,0.35",
+    ]
+
     expect rows("LINKS")
       == ["long", "a", "b", "c", "d", "e"].map(name => "{name},silent,,,,unknown")
     expect rows("GRID {time.format(period)}").count(line => line.ends_with(",,unknown")) == 600
+  })
+}
+
+// The three parallel links, with a gauge for each of these names.
+fn file_with_gauges(names: [Text]) -> List<u8> {
+  gauges = names.map(name => "\{\"name\": \"{name}\", \"at\": \{\"x\": -9, \"y\": 0}}").join(",")
+  network_file.replace(`"links"`, "\"gauges\": [{gauges}], \"links\"")
+}
+
+test "GAUGES goes by the file's order, and a gauge by its name" {
+  with_network(file_with_gauges(["h", "g"]), () => {
+    period = next_period()
+    expect report("g", period, "100") == "ok" and report("g", period + 1s, "100") == "ok"
+    expect report("h", period, "-0.001") == "ok"
+    _ = next_period()
+    expect rows("GAUGES") == ["h,dry,0.00", "g,raining,200.00"]
+
+    expect starts_with_file(network_file)
+    _ = report_all("-50", "-50", "-50")
+    expect rows("GAUGES").is_empty()
+
+    expect starts_with_file(file_with_gauges(["g", "new", "h"]).replace("-9", "7000"))
+    expect rows("GAUGES") == ["g,raining,", "new,silent,", "h,silent,"]
+  })
+}
+
+test "copies of a gauge's report that arrive together count once, beside its other reports" {
+  with_network(file_with_gauges(["g"]), () => {
+    now = next_period()
+    replies = simulate(
+      only: [],
+      () => tasks.map_index(4, i => report_from("copy-{i}", "g", now + 1s * (i % 2), "0.1")),
+    )
+    expect replies.sorted() == ["ok", "ok", "repeat", "repeat"]
+    _ = next_period()
+    expect rows("GAUGES") == ["g,raining,0.20"]
+  })
+}
+
+test "whatever fails, a gauge's report that got ok is kept, and counts once if it's sent again" {
+  // Recovering from a fault can take minutes, and the period has to stay open meanwhile.
+  patient = file_with_gauges(["g"]).replace(`"grace_seconds": 5`, `"grace_seconds": 3600`)
+  with_network(patient, () => {
+    period = Clock.now().round_down(1m)
+    reply = simulate(() => report("g", period, "0.1"))
+    again = report_from("second-try", "g", period, "0.1")
+    expect again == "repeat" or (again == "ok" and reply != "ok")
+
+    expect report("g", period + 1s, "0.02") == "ok"
+    power_loss()
+    start([])
+    move_clock(1h)
+    wait(2m)
+    expect rows("GAUGES") == ["g,raining,0.12"]
+  })
+}
+
+test "whatever fails as its period is published, a gauge's rain counts once and then lingers" {
+  with_network(file_with_gauges(["g"]), () => {
+    period = next_period()
+    expect report("g", period, "0.1") == "ok"
+    wait(period + 64s - Clock.now())
+    sim.allow_panics(1)  // That's how the store stops a change whose rows can't be read.
+    simulate(() => wait(2s))
+
+    _ = next_period()
+    power_loss()
+    start([])
+    expect rows("GAUGES") == ["g,raining,0.10"]
+    expect report("g", Clock.now(), "0") == "ok"
+    _ = next_period()
+    expect rows("GAUGES") == ["g,raining,0.00"]
   })
 }

@@ -9,7 +9,7 @@ const max_span_periods = 110_000
 // Whole periods, from `from` up to but not including `until`.
 pub data Span { from: Period, until: Period, periods: Size }
 
-pub type Query = links | grid(Moment?) | total(Span) | series(Point, Span)
+pub type Query = links | gauges | grid(Moment?) | total(Span) | series(Point, Span)
 
 // The client gets "ERR" and the case's name.
 pub type Refusal =
@@ -23,13 +23,14 @@ pub type Refusal =
 pub fn parse(line: [u8], schedule: Schedule) -> Query fails Refusal {
   match (line.utf8() else fail :unknown).words().list() {
     ["LINKS"] => :links
+    ["GAUGES"] => :gauges
     ["GRID"] => :grid(none)
     ["GRID", moment] => :grid(parse_time(moment))
     ["TOTAL", from, until] => :total(parse_span(from, until, schedule))
     ["SERIES", x, y, from, until] => {
       :series(Point { x: parse_meters(x), y: parse_meters(y) }, parse_span(from, until, schedule))
     }
-    ["LINKS" | "GRID" | "TOTAL" | "SERIES", ..] => fail :bad
+    ["LINKS" | "GAUGES" | "GRID" | "TOTAL" | "SERIES", ..] => fail :bad
     else => fail :unknown
   }
 }

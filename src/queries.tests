@@ -11,7 +11,10 @@ test "a span is a whole number of periods" {
 }
 
 test "a known query with the wrong arguments is told so" {
-  expect parse(each("LINKS a", "GRID now", "TOTAL", "SERIES 1.5 2 a b"), schedule) fails :bad
+  expect parse(
+    each("LINKS a", "GAUGES g", "GRID now", "TOTAL", "SERIES 1.5 2 a b"),
+    schedule,
+  ) fails :bad
   expect parse(each("", "links", "GET / HTTP/1.1"), schedule) fails :unknown
 }
 

@@ -1,5 +1,6 @@
 // The lines of the tables that queries return, which are CSV.
 import time
+import ./gauges { Observation }
 import ./geometry { Point }
 import ./periods { Period, PeriodSeconds }
 import ./rain_map { Cell }
@@ -8,6 +9,7 @@ import ./totals { Total }
 import ./units { Level, LinkName }
 
 pub const link_columns = "link,verdict,dbm,dry_dbm,mm_per_hour,quality"
+pub const gauge_columns = "gauge,state,mm"
 pub const grid_columns = "x,y,mm_per_hour,quality"
 pub const series_columns = "period,mm_per_hour,quality"
 pub const total_columns = "x,y,mm,doubtful_mm,known_periods,doubtful_periods,quality"
@@ -25,6 +27,10 @@ pub fn link_line(name: LinkName, finding: Finding) -> Text {
   levels = "{level_text(finding.level)},{level_text(finding.baseline.dry_level)}"
   rate = finding.rate?.text() else ""
   "{name},{finding.verdict.name},{levels},{rate},{quality(finding.rate is not none, finding.is_doubtful)}\n"
+}
+
+pub fn gauge_line(name: LinkName, observation: Observation) -> Text {
+  "{name},{observation.status.name},{observation.amount?.text() else ""}\n"
 }
 
 fn cell_text(cell: Cell) -> Text {

@@ -4,6 +4,7 @@ import server/saved_state
 import server/store
 import ./archive { Archive }
 import ./baseline { Baseline }
+import ./gauges { Observation }
 import ./geometry { Grid, Segment }
 import ./network { Link, Network }
 import ./periods { Period, PeriodSeconds, Schedule }
@@ -37,6 +38,7 @@ pub type State {
   gauge_tallies: store.Table<(Period, LinkName), GaugeTally> = store.Table(),
   links: store.Table<LinkName, LinkRecord> = store.Table(),
   fresh_starts: store.Table<LinkName, FreshStart> = store.Table(),
+  observations: store.Table<LinkName, Observation> = store.Table(),  // each gauge's last
   pub readonly archive: Archive = Archive(),
 }
 
@@ -290,6 +292,13 @@ pub fn State.finding(self, link: Link, period: Period) -> Finding {
   Finding { ..survey.unheard(), baseline: record.finding.baseline }
 }
 
+// What a gauge shows in `period`, which has to be no earlier than the latest.
+pub fn State.observation(self, network: Network, gauge: LinkName, period: Period) -> Observation {
+  last = @observations.get(gauge)
+  if last is some(published) and published.period == period { return published }
+  gauges.observe(network, last, period, @gauge_tallies.get((period, gauge))?.amount)
+}
+
 // Whether a link's `afresh_at` has come by the start of `period`, and is yet to take effect.
 spec fn is_owed(starts: FreshStarts, link: Link, period: Period) -> Bool {
   link.afresh_at is some(time)
@@ -398,6 +407,19 @@ fn start_afresh(
   }
 }
 
+fn save_observations(
+  edit observations: store.Table<LinkName, Observation>,
+  network: Network,
+  observed: [Observation],
+) {
+  require observed.size == network.gauges.size
+  claim every position, gauge in network.gauges {
+    observations.row(gauge.name) == observed[position]
+  }
+
+  for position, gauge in network.gauges { observations.put(gauge.name, observed[position]) }
+}
+
 pub fn State.publish(
   edit self,
   network: Network,
@@ -427,6 +449,11 @@ pub fn State.publish(
     }
   }
 
+  // A gauge's reports go into its observation in the same change that drops them.
+  claim every gauge in network.gauges {
+    @observations.row(gauge.name) == (old self).observation(network, gauge.name, period)
+  }
+
   claim @archive.has_only_gained(old @archive, period)
   claim every row, cells in map { @archive.saved_row(row, period) == cells }
   claim @latest == period and @sealed == old @sealed
@@ -438,6 +465,8 @@ pub fn State.publish(
     @gauge_tallies.row(key) == if key.0 == period { none } else { (old @gauge_tallies).row(key) }
   }
 
+  observed = network.gauges.map(gauge => @observation(network, gauge.name, period))
+  save_observations(edit @observations, network, observed)
   start_afresh(edit @links, edit @fresh_starts, network, period)
   save_findings(edit @links, network, period, findings)
   _ = @tallies.remove_range(:under(period))

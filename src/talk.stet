@@ -35,6 +35,7 @@ pub fn send_goodbye(socket: net.Conn, reason: listener.EndReason) {
 fn answer(edit connection: Connection, network: Network, query: Query) {
   match query {
     :links => connection.send(links_table(network))
+    :gauges => connection.send(gauges_table(network))
     :grid(moment) => send_grid(edit connection, network, moment)
     :total(span) => send_totals(edit connection, network, span)
     :series(point, span) => send_series(edit connection, network, point, span)
@@ -53,6 +54,18 @@ fn links_table(network: Network) -> Text {
     heading(network.links.size, period, network.schedule.end_of(period), replies.link_columns)
   for link in network.links {
     text.add(replies.link_line(link.name, state.finding(link, period)))
+  }
+
+  text
+}
+
+fn gauges_table(network: Network) -> Text {
+  state = database.state()
+  period = state.latest else fail Refusal.missing
+  var text =
+    heading(network.gauges.size, period, network.schedule.end_of(period), replies.gauge_columns)
+  for gauge in network.gauges {
+    text.add(replies.gauge_line(gauge.name, state.observation(network, gauge.name, period)))
   }
 
   text
