@@ -408,10 +408,10 @@ pub fn judge(network: Network, evidence: [Evidence]) -> List<Finding> {
     same_verdict(network, evidence, signals, link, verdicts[link])
   }
 
-  is_in_light_rain = wetness.find_light_rain(network.neighbors, signals)
+  is_held = wetness.find_held(network.neighbors, signals)
   prove every link in 0..signals.size {
     if is_among_clear_neighbors(network, evidence, link) {
-      not is_in_light_rain[link]
+      not is_held[link]
         and verdicts[link] is not :wet | :unwitnessed
         and wetness.are_clear(network.neighbors[link], signals, verdicts)
     }
@@ -420,7 +420,7 @@ pub fn judge(network: Network, evidence: [Evidence]) -> List<Finding> {
   }
 
   List.filled_by(evidence.size, link => {
-    sky = wetness.sky(network.neighbors[link], signals, verdicts, is_in_light_rain[link])
+    sky = wetness.sky(network.neighbors[link], signals, verdicts, is_held[link])
     is_beside_fade = wetness.is_beside_fade(network.neighbors[link], signals)
     conclude(network, link, evidence, verdicts[link], sky, is_beside_fade)
   })

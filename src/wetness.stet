@@ -27,7 +27,7 @@ pub type Sky =
   | clear
   | unseen  // None of them reported.
   | dim     // Most of them are dimmed, by light rain or by drift.
-  | mixed   // One or a few of them have faded, or the link is in light rain.
+  | mixed   // One or a few of them have faded, or the link is held by other signs of rain.
   | rainy   // Enough of them have faded, or are distrusted, unsteady or sunk.
 
 fn Signal.is_trusted(self) -> Bool { self is :clear | :weakened | :dimmed | :faded }
@@ -174,7 +174,7 @@ fn are_mostly_dimmed(neighbors: Neighbors, signals: [Signal]) -> Bool {
 // Rain can fade a long link and only dim the short ones around it. This says, for each link,
 // whether it's a close neighbor of such a fade. If those drifted, they'd soon stop showing the
 // rain. A link needn't be among its own neighbors' nearest, so this starts from the one that faded.
-pub fn find_light_rain(neighbors: [Neighbors], signals: [Signal]) -> List<Bool> {
+pub fn find_held(neighbors: [Neighbors], signals: [Signal]) -> List<Bool> {
   require neighbors.size == signals.size
   claim result.size == signals.size
   claim every link in 0..signals.size {
@@ -193,14 +193,14 @@ pub fn find_light_rain(neighbors: [Neighbors], signals: [Signal]) -> List<Bool> 
     }
   }
 
-  var is_in_light_rain = List.filled(signals.size, false)
+  var is_held = List.filled(signals.size, false)
   for link, signal in signals {
     if signal is :faded | :distrusted | :sunk and are_mostly_dimmed(neighbors[link], signals) {
-      for other in neighbors[link].all() { is_in_light_rain[other] = true }
+      for other in neighbors[link].all() { is_held[other] = true }
     }
   }
 
-  is_in_light_rain
+  is_held
 }
 
 // Whether some of the neighbors reported, and none of those is wet or has lost a third of a fade.
@@ -226,12 +226,7 @@ pub spec fn is_sunken_around(neighbors: Neighbors, signals: [Signal]) -> Bool {
   asked.size > 0 and 3 * votes >= asked.size
 }
 
-pub fn sky(
-  neighbors: Neighbors,
-  signals: [Signal],
-  verdicts: [Verdict],
-  is_in_light_rain: Bool,
-) -> Sky {
+pub fn sky(neighbors: Neighbors, signals: [Signal], verdicts: [Verdict], is_held: Bool) -> Sky {
   claim if any other in neighbors.all() {
     signals.get(other) == :faded or verdicts.get(other) == :wet
   } {
@@ -239,7 +234,7 @@ pub fn sky(
   }
 
   claim if is_sunken_around(neighbors, signals) { result is :rainy }
-  claim if is_in_light_rain { result is :mixed | :rainy }
+  claim if is_held { result is :mixed | :rainy }
   claim if is_dim_around(neighbors, signals) { result is :dim | :mixed | :rainy }
 
   spec have_all_lost_signal = neighbors.all().size > 0 and every other in neighbors.all() {
@@ -249,7 +244,7 @@ pub fn sky(
   claim if have_all_lost_signal { result is :dim | :mixed | :rainy }
 
   // Nothing else holds up a link whose neighbors are clear.
-  claim if not is_in_light_rain and are_clear(neighbors, signals, verdicts) { result is :clear }
+  claim if not is_held and are_clear(neighbors, signals, verdicts) { result is :clear }
 
   asked = voters(neighbors, other => signals[other] is not :silent)
   votes = asked.count(other => signals[other] is :faded | :distrusted | :unsteady | :sunk)
@@ -261,7 +256,7 @@ pub fn sky(
   prove if have_all_lost_signal { is_dim_around(neighbors, signals) }
   prove if are_clear(neighbors, signals, verdicts) { not is_dim_around(neighbors, signals) }
 
-  if is_in_light_rain { return :mixed }
+  if is_held { return :mixed }
   if neighbors.all().any(other => signals[other] is :faded or verdicts[other] is :wet) {
     return :mixed
   }

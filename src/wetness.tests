@@ -10,7 +10,7 @@ fn judge(signals: [Signal], on_one_tower: Size = 1) -> (Verdict, Sky) {
   })
 
   verdicts = List.filled_by(signals.size, link => verdict(link, neighbors, signals))
-  (verdicts[0], sky(neighbors[0], signals, verdicts, find_light_rain(neighbors, signals)[0]))
+  (verdicts[0], sky(neighbors[0], signals, verdicts, find_held(neighbors, signals)[0]))
 }
 
 test "a fade is rain if a third of the witnesses share it" {
@@ -50,7 +50,7 @@ test "the sky is dim if more than half of the neighbors with a known loss are di
   expect judge([:faded, :dimmed, :dimmed, :silent], on_one_tower: 3) == (:outvoted, :dim)
 }
 
-test "light rain covers the close neighbors of the link that faded, whoever their own are" {
+test "a fade among dimmed neighbors holds that link's close neighbors, whoever their own are" {
   neighbors = [
     Neighbors { on_other_towers: [1], on_own_towers: [2] },
     Neighbors {},
@@ -59,7 +59,7 @@ test "light rain covers the close neighbors of the link that faded, whoever thei
   ]
 
   fade = each(Signal.faded, Signal.distrusted, Signal.sunk)
-  expect find_light_rain(neighbors, [fade, :dimmed, :clear, :clear]) == [false, true, true, false]
-  expect not find_light_rain(neighbors, [fade, :weakened, :dimmed, :clear]).has(true)
-  expect not find_light_rain(neighbors, [:unsteady, :dimmed, :clear, :clear]).has(true)
+  expect find_held(neighbors, [fade, :dimmed, :clear, :clear]) == [false, true, true, false]
+  expect not find_held(neighbors, [fade, :weakened, :dimmed, :clear]).has(true)
+  expect not find_held(neighbors, [:unsteady, :dimmed, :clear, :clear]).has(true)
 }

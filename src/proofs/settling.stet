@@ -97,6 +97,6 @@ pub proof fn faulty_link_is_as_if_silent(
   signals = evidence.map(seen => signal_of(network, seen))
   others = without.map(seen => signal_of(network, seen))
   prove signals == others
-  prove wetness.find_light_rain(network.neighbors, signals)
-    == wetness.find_light_rain(network.neighbors, others)
+  prove wetness.find_held(network.neighbors, signals)
+    == wetness.find_held(network.neighbors, others)
 }
