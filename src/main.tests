@@ -769,3 +769,73 @@ test "whatever fails as its period is published, a gauge's rain counts once and 
     expect rows("GAUGES") == ["g,raining,0.00"]
   })
 }
+
+// ## Light rain
+
+const gauged_links: List<Text> = ["long", "a", "b", "c", "d", "e"]
+
+// A level for the long link, and one for all five short ones.
+fn long_and_short(long: Str, short: Str) -> List<Text> {
+  [Text(long)] + List.filled(5, Text(short))
+}
+
+const calm = long_and_short("-50", "-50")
+const steady_rain = long_and_short("-51.54", "-50.51")
+
+// Whether g is silent, reports 0 or tips.
+type Bucket = silent | still | tips
+
+// In each of these periods, every link reports once. Returns when the last has been published.
+fn play(levels: [Text], bucket: Bucket, periods: Size = 1, celsius: Int = 8) {
+  for _ in 0..periods {
+    for position, link in gauged_links {
+      expect report(link, Clock.now(), "{levels[position]} {celsius}") == "ok"
+    }
+
+    if bucket is not :silent {
+      expect report("g", Clock.now(), if bucket is :tips { "0.1" } else { "0" }) == "ok"
+    }
+
+    _ = next_long_period()
+  }
+}
+
+// The scenario begins after seven dry hours.
+fn with_gauged_links(scenario: fn(), description: [u8] = gauged_file) {
+  with_network(description, () => {
+    play(calm, :still, 7 * 12)
+    scenario()
+  })
+}
+
+fn column(line: Str, position: Size) -> Str { line.split(',').get(position) else "no column" }
+
+// Each link's verdict, and its rate if it has one.
+fn results() -> List<Text> {
+  rows("LINKS").map(line => Text("{column(line, 1)} {column(line, 4)}".trim_end()))
+}
+
+fn dry_levels() -> List<Text> { rows("LINKS").map(line => Text(column(line, 3))) }
+
+const all_dry = long_and_short("dry 0.00", "dry 0.00")
+const all_at_50 = long_and_short("-50.00", "-50.00")
+
+test "links that are first heard under a raining gauge wait for the rain to end" {
+  with_network(gauged_file, () => {
+    play(steady_rain, :tips, 12 * 12)
+    expect dry_levels() == long_and_short("", "")
+    play(calm, :still, 7 * 12)
+    expect results() == all_dry and dry_levels() == all_at_50
+  })
+}
+
+test "a tip pauses the wait for a first dry level, and doesn't restart it" {
+  with_network(gauged_file, () => {
+    play(calm, :still, 60)
+    play(calm, :tips)
+    play(calm, :still, 17)
+    expect dry_levels() == long_and_short("", "")
+    play(calm, :still)
+    expect dry_levels() == all_at_50
+  })
+}

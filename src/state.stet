@@ -5,7 +5,7 @@ import server/store
 import ./archive { Archive }
 import ./baseline { Baseline }
 import ./gauges { Observation }
-import ./geometry { Grid, Segment }
+import ./geometry { Grid, Point, Segment }
 import ./network { Link, Network }
 import ./periods { Period, PeriodSeconds, Schedule }
 import ./rain_map { Cell }
@@ -312,6 +312,13 @@ fn due_fresh_start(starts: FreshStarts, link: Link, period: Period) -> FreshStar
   if is_due { start } else { none }
 }
 
+// The places of the gauges that are raining.
+fn State.raining_places(self, network: Network, period: Period) -> List<Point> {
+  network.gauges
+    .filter(gauge => @observation(network, gauge.name, period).status is :raining)
+    .map(gauge => gauge.at)
+}
+
 pub fn State.evidence(self, network: Network, period: Period) -> List<Evidence> {
   claim result.size == network.links.size
 
@@ -332,13 +339,24 @@ pub fn State.evidence(self, network: Network, period: Period) -> List<Evidence> 
     }
   }
 
+  // This is all that it's told of the gauges, so one that isn't raining changes nothing.
+  claim every position, link in network.links {
+    result[position].is_under_gauge == any gauge in network.gauges {
+      @observation(network, gauge.name, period).status is :raining
+        and gauge.at.is_within(network.gauge_meters, link.path().middle())
+    }
+  }
+
+  raining = @raining_places(network, period)
   network.links.map(link => {
+    middle = link.path().middle()
     tally = @tallies.get((period, link.name))
     is_afresh = due_fresh_start(@fresh_starts, link, period) is not none
     Evidence {
       baseline: if is_afresh { Baseline() } else { @finding(link, period).baseline },
       level: tally?.mean_level(),
       temperature: tally?.coldest,
+      is_under_gauge: raining.any(place => place.is_within(network.gauge_meters, middle)),
     }
   })
 }

@@ -1,4 +1,5 @@
-import ./samples { link, long_and_short_links, network_of, path }
+import ./geometry { Meters }
+import ./samples { gauge, link, long_and_short_links, network_of, path }
 import ./units { Level }
 import ./wetness { Verdict }
 
@@ -179,6 +180,17 @@ test "the oldest period is due first, whether a link or a gauge reported in it" 
   }
 
   expect state.due_period(town.schedule, third + 1h) is none
+}
+
+test "a link is under any raining gauge in range of its middle, whatever a nearer one says" {
+  (y, is_in_range) = each((30_000, true), (30_001, false))
+  network = network_of(town.links, [gauge("near", 2500, 0), gauge("g", 2500, Meters(y))])
+  var state = State {}
+  for report in [tip_at(first), GaugeReport { gauge: "near", measured: first, caught: 0 }] {
+    expect state.record_gauge(network.schedule, report, first) == :ok
+  }
+
+  expect state.evidence(network, first)[0].is_under_gauge == is_in_range
 }
 
 // ## Starting afresh

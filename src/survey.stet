@@ -10,7 +10,12 @@ import ./wetness { Signal, Sky, Verdict }
 part proofs/settling, proofs/survey
 
 // What's known of a link before the period is judged. `level` is none if it didn't report.
-pub data Evidence { baseline: Baseline, level: Level?, temperature: Celsius? }
+pub data Evidence {
+  baseline: Baseline,
+  level: Level?,
+  temperature: Celsius?,
+  is_under_gauge: Bool = false,  // whether one that's raining is in range
+}
 
 pub data Finding {
   baseline: Baseline,  // with this period taken in
@@ -31,6 +36,10 @@ pub spec fn has_faded(network: Network, evidence: [Evidence], link: Int) -> Bool
     and seen.level is some(level)
     and seen.baseline.dry_level is some(dry_level)
     and dry_level - level >= network.tuning.fade
+}
+
+spec fn is_under_gauge(evidence: [Evidence], link: Int) -> Bool {
+  evidence.get(link) is some(seen) and seen.is_under_gauge
 }
 
 // Whether it has faded, or has no dry level yet and is as far below its peak.
@@ -214,12 +223,13 @@ spec fn is_cleared_if_recovered(
 }
 
 // Whether some of a link's close neighbors are heeded, and all of those are dry and not dimmed. Nor
-// is it a close neighbor of a heeded link that has sunk among dimmed neighbors.
+// is it under a gauge, or a close neighbor of a heeded link that has sunk among dimmed neighbors.
 spec fn is_among_clear_neighbors(network: Network, evidence: [Evidence], link: Int) -> Bool {
   opaque
   close = network.neighbors.get(link) else return false
   others = close.on_other_towers + close.on_own_towers
-  (any other in others { is_heeded(network, evidence, other) })
+  not is_under_gauge(evidence, link)
+    and (any other in others { is_heeded(network, evidence, other) })
     and every other in others {
       if is_heeded(network, evidence, other) {
         due_verdict(network, evidence, other) is :dry and not is_dimmed(network, evidence, other)
@@ -313,6 +323,13 @@ pub fn judge(network: Network, evidence: [Evidence]) -> List<Finding> {
     }
 
     if due_verdict(network, evidence, link) is :wet or is_beside_rain {
+      has_learned_nothing(evidence[link].baseline, result[link].baseline)
+    }
+  }
+
+  // So does a raining gauge, whatever the links read.
+  claim every link in 0..result.size {
+    if evidence[link].is_under_gauge {
       has_learned_nothing(evidence[link].baseline, result[link].baseline)
     }
   }
@@ -420,7 +437,8 @@ pub fn judge(network: Network, evidence: [Evidence]) -> List<Finding> {
   }
 
   List.filled_by(evidence.size, link => {
-    sky = wetness.sky(network.neighbors[link], signals, verdicts, is_held[link])
+    has_other_sign = is_held[link] or evidence[link].is_under_gauge
+    sky = wetness.sky(network.neighbors[link], signals, verdicts, is_held: has_other_sign)
     is_beside_fade = wetness.is_beside_fade(network.neighbors[link], signals)
     conclude(network, link, evidence, verdicts[link], sky, is_beside_fade)
   })

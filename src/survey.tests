@@ -4,7 +4,8 @@ import ./samples { link, long_and_short_links, network_of, path }
 
 const periods_per_hour = 12
 
-type Town { network: Network, findings: List<Finding> }
+// `under_gauge` has the positions of the links that are under a raining gauge.
+type Town { network: Network, findings: List<Finding>, under_gauge: List<Int> = [] }
 
 fn Town.of(links: [Link]) -> Town {
   Town { network: network_of(links), findings: List.filled(links.size, unheard()) }
@@ -27,6 +28,7 @@ fn Town.hold(edit self, levels: [Level?], periods: Size = 1) {
       baseline: @findings[i].baseline,
       level: levels[i],
       temperature: 10,
+      is_under_gauge: @under_gauge.has(i),
     })
 
     @findings = judge(@network, evidence)
@@ -473,4 +475,46 @@ test "a spell of strong signal on every link is mapped as dry" {
   var town = Town.with_long_link()
   town.hold([-45; 6], periods_per_hour)
   expect town.rates() == [0, 0, 0, 0, 0, 0]
+}
+
+// ## Under a raining gauge
+
+const every_link: List<Int> = [0, 1, 2, 3, 4, 5]
+
+test "no dry level is learned under a gauge, whatever the links read" (
+  dry_periods: u8,
+  spells: List<([Change?; 6], u8)>,
+) {
+  var town = Town.of(long_and_short_links())
+  town.hold([-50; 6], dry_periods % 100)
+  before = town.dry_levels()
+  town.under_gauge = every_link
+  for (changes, periods) in spells.first_items(6) {
+    town.hold(changes.map(change => change.map<Level>(decibels => decibels - 50)), periods)
+    expect town.dry_levels() == before
+  }
+}
+
+test "a peak doesn't sink under a gauge" {
+  var town = Town.of(long_and_short_links()[..1])
+  town.hold([-48])
+  town.under_gauge = every_link
+  town.hold([-50], 48 * periods_per_hour)
+  town.under_gauge = []
+  town.hold([-50], 7 * periods_per_hour)
+  expect town.dry_levels() == [none]
+}
+
+test "a gauge pauses a knocked antenna's wait, which still restarts for the usual reasons" {
+  (in_rain, around, after_the_wait) =
+    each<(Level, Level, Level)>((-58, -50, -58), (-60, -50, -50), (-58, -52, -50))
+  var town = Town.with_long_link()
+  town.hold(long_and_short(-58, -50), 4 * periods_per_hour)
+  town.under_gauge = every_link
+  town.hold(long_and_short(in_rain, around), 24 * periods_per_hour)
+  town.under_gauge = []
+  town.hold(long_and_short(-58, -50), 2 * periods_per_hour - 1)
+  expect town.dry_levels() == long_and_short(-50, -50)
+  town.hold(long_and_short(-58, -50))
+  expect town.dry_levels() == long_and_short(after_the_wait, -50)
 }

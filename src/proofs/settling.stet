@@ -61,8 +61,10 @@ pub proof fn knocked_antenna_settles(
 
 // A link that has neighbors is among clear ones whenever all the other links are at their dry
 // levels, or stronger. Any of them may be faulty instead, so long as one of its neighbors isn't.
+// This is for a link that isn't under a gauge.
 pub proof fn dry_weather_is_clear(network: Network, evidence: [Evidence], link: Size) {
   require link < evidence.size and evidence.size == network.links.size
+  require not evidence[link].is_under_gauge
   require any other in network.neighbors[link].on_other_towers
       + network.neighbors[link].on_own_towers {
     not is_faulty(network, evidence, other)
