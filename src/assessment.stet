@@ -56,6 +56,21 @@ spec fn is_one_hop_faded_at_most(network: Network, evidence: [Evidence]) -> Bool
   }
 }
 
+// The same, for any loss at all.
+spec fn is_one_hop_lowered_at_most(network: Network, evidence: [Evidence]) -> Bool {
+  every link in 0..evidence.size {
+    every other in 0..evidence.size {
+      if survey.is_below_dry_level(evidence, link) and survey.is_below_dry_level(evidence, other) {
+        not are_separate(network.links, link, other)
+      }
+    }
+  }
+}
+
+spec fn is_free_of_light_rain(network: Network, evidence: [Evidence]) -> Bool {
+  every link in 0..evidence.size { not survey.is_in_light_rain(network, evidence, link) }
+}
+
 // `evidence` has an item for each of the network's links.
 pub fn assess(network: Network, evidence: [Evidence]) -> Assessment {
   require evidence.size == network.links.size
@@ -63,10 +78,20 @@ pub fn assess(network: Network, evidence: [Evidence]) -> Assessment {
   claim result.findings == survey.judge(network, evidence)
   claim shows_findings(result.map, network, result.findings)
 
-  // **No lone storms.** However deeply one hop fades, there's no rain anywhere on the map.
-  claim if is_one_hop_faded_at_most(network, evidence) {
+  // **No lone storms.** However deeply one hop fades, there's no rain anywhere on the map, unless
+  // some link is in light rain. Whatever the gauges say, that takes a loss on another hop.
+  claim if (is_one_hop_faded_at_most(network, evidence)
+        and is_free_of_light_rain(network, evidence))
+      or is_one_hop_lowered_at_most(network, evidence) {
     every row in 0..grid.rows {
       every column in 0..grid.columns { result.map[row][column] is :unknown | :known(0, _) }
+    }
+  }
+
+  // **The links do the measuring.** If none of them reported, no gauge makes a cell known.
+  claim if every seen in evidence { seen.level is none } {
+    every row in 0..grid.rows {
+      every column in 0..grid.columns { result.map[row][column] is :unknown }
     }
   }
 
@@ -86,7 +111,9 @@ pub fn assess(network: Network, evidence: [Evidence]) -> Assessment {
   }
 
   findings = survey.judge(network, evidence)
-  prove if is_one_hop_faded_at_most(network, evidence) {
+  prove if (is_one_hop_faded_at_most(network, evidence)
+        and is_free_of_light_rain(network, evidence))
+      or is_one_hop_lowered_at_most(network, evidence) {
     every finding in findings { (finding.rate else 0) == 0 }
   }
 

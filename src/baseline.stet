@@ -156,6 +156,7 @@ pub fn Baseline.signal(self, level: Level, tuning: Tuning) -> Signal {
 
   if @dry_level is some(dry) {
     if level >= dry { return :clear }
+    if (dry - level) * 10 < tuning.fade { return :grazed }
     if (dry - level) * 3 < tuning.fade { return :weakened }
     if dry - level < tuning.fade { return :dimmed }
 

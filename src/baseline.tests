@@ -37,9 +37,9 @@ test "a link with no neighbors doesn't settle below its peak" {
 }
 
 test "a signal is judged against the dry level" {
-  levels: List<Level> = [-30, -50, -50.01, -50.499999, -50.5, -51.49, -51.5]
+  levels: List<Level> = [-30, -50, -50.01, -50.149999, -50.15, -50.499999, -50.5, -51.49, -51.5]
   expect levels.map(level => settled_at(-50).signal(level, tuning))
-    == [:clear, :clear, :weakened, :weakened, :dimmed, :dimmed, :faded]
+    == [:clear, :clear, :grazed, :grazed, :weakened, :weakened, :dimmed, :dimmed, :faded]
 }
 
 test "the dry level drifts slowly toward the signal" {

@@ -780,6 +780,7 @@ fn long_and_short(long: Str, short: Str) -> List<Text> {
 }
 
 const calm = long_and_short("-50", "-50")
+const drizzle = long_and_short("-50.76", "-50.25")
 const steady_rain = long_and_short("-51.54", "-50.51")
 
 // Whether g is silent, reports 0 or tips.
@@ -801,7 +802,7 @@ fn play(levels: [Text], bucket: Bucket, periods: Size = 1, celsius: Int = 8) {
 }
 
 // The scenario begins after seven dry hours.
-fn with_gauged_links(scenario: fn(), description: [u8] = gauged_file) {
+fn with_gauged_links(description: [u8], scenario: fn()) {
   with_network(description, () => {
     play(calm, :still, 7 * 12)
     scenario()
@@ -818,6 +819,7 @@ fn results() -> List<Text> {
 fn dry_levels() -> List<Text> { rows("LINKS").map(line => Text(column(line, 3))) }
 
 const all_dry = long_and_short("dry 0.00", "dry 0.00")
+const all_light = long_and_short("light 0.50", "light 0.49")
 const all_at_50 = long_and_short("-50.00", "-50.00")
 
 test "links that are first heard under a raining gauge wait for the rain to end" {
@@ -837,5 +839,120 @@ test "a tip pauses the wait for a first dry level, and doesn't restart it" {
     expect dry_levels() == long_and_short("", "")
     play(calm, :still)
     expect dry_levels() == all_at_50
+  })
+}
+
+// The line for the cell at (7500, 12500), which is on a's path.
+fn cell_under_a(query: Str) -> Text { rows(query)[12 * 30 + 7] }
+
+fn has_rain_on_map() -> Bool {
+  rows("GRID").any(line => not line.ends_with(",0.00,good") and not line.ends_with(",,unknown"))
+}
+
+test "a day of 1 mm/h under a gauge is mapped in full, and heavy rain after it is wet" {
+  with_gauged_links(gauged_file, () => {
+    from = Clock.now().round_down(5m)
+    for _ in 0..24 * 12 {
+      play(steady_rain, :tips)
+      expect results() == long_and_short("light 1.00", "light 0.99") and dry_levels() == all_at_50
+    }
+
+    total = cell_under_a("TOTAL {time.format(from)} {time.format(from + 24h)}")
+    expect total.starts_with("7500,12500,") and total.ends_with(",good")
+    expect column(total, 2).to_float() is some(mm) and 23.5 <= mm <= 24.5
+
+    play(steady_rain, :tips, celsius: 1)
+    expect cell_under_a("GRID").ends_with(",doubtful")
+    play(long_and_short("-66.21", "-55.40"), :tips)
+    expect results() == long_and_short("wet 10.00", "wet 9.99")
+  })
+}
+
+test "with no gauge, that day ends dry" {
+  with_network(gauged_file.replace(`{"name": "g", "at": {"x": 20000, "y": 10000}}`, ""), () => {
+    play(calm, :silent, 7 * 12)
+    play(steady_rain, :silent, 24 * 12)
+    expect results() == long_and_short("settling", "dry 0.00")
+  })
+}
+
+test "one tip vouches for seven periods, even if the gauge falls silent and the server is killed" {
+  (afterward, status) = each((Bucket.still, "dry,0.00"), (Bucket.silent, "silent,"))
+  with_gauged_links(gauged_file, () => {
+    for period in 1..=7 {
+      play(drizzle, if period == 1 { :tips } else { afterward })
+      if afterward is :silent {
+        kill()
+        start([])
+      }
+
+      expect rows("GAUGES")[0].starts_with("g,raining,") and results() == all_light
+    }
+
+    play(drizzle, afterward)
+    expect rows("GAUGES") == ["g,{status}"] and results() == all_dry
+  })
+}
+
+test "light rain takes a loss of the link's own, and a tenth of a fade from most of its voters" {
+  with_gauged_links(gauged_file, () => {
+    play(calm, :tips)
+    expect results() == all_dry and not has_rain_on_map()
+    play(long_and_short("-54", "-50"), :tips)
+    expect results() == long_and_short("outvoted", "dry 0.00") and not has_rain_on_map()
+
+    play(["-50.76", "-50.15", "-50.15", "-50.15", "-50", "-50"], :tips)
+    expect results()
+      == ["light 0.50", "light 0.30", "light 0.30", "light 0.30", "dry 0.00", "dry 0.00"]
+    play(["-50.76", "-50.15", "-50.15", "-50.14", "-50", "-50"], :tips)
+    expect results() == ["dry 0.00", "dry 0.00", "dry 0.00", "light 0.28", "dry 0.00", "dry 0.00"]
+
+    play(long_and_short("-57.98", "-50.25"), :tips)
+    expect results() == long_and_short("light 5.00", "light 0.49")
+    for period in 1..=13 {
+      play(long_and_short("-58", "-50.25"), :tips)
+      verdict = if period <= 12 { "outvoted" } else { "settling" }
+      expect results() == long_and_short(verdict, "light 0.49")
+    }
+  })
+}
+
+test "links beyond a gauge's range stay dry, but learn nothing beside light ones" {
+  (y, long) = each((40_500, "light 0.50"), (40_501, "dry 0.00"))
+  far = gauged_file.replace(`"x": 20000, "y": 10000`, "\"x\": 10500, \"y\": {y}")
+  with_gauged_links(far, () => {
+    play(drizzle, :tips, 12 * 12)
+    expect results() == [long, "light 0.49", "dry 0.00", "light 0.49", "dry 0.00", "light 0.49"]
+    expect dry_levels() == all_at_50
+  })
+}
+
+test "a gauge that never stops tipping is stuck after two days, until it has been dry" {
+  set_time_limit(120s)
+  drifted = long_and_short("-50.30", "-50.30")
+  with_gauged_links(gauged_file, () => {
+    for _ in 0..576 {
+      play(drifted, :tips)
+      expect rows("GAUGES") == ["g,raining,0.10"]
+      expect rows("LINKS").all(line => line.contains(",light,-50.30,-50.00,"))
+    }
+
+    play(drifted, :tips)
+    expect rows("GAUGES") == ["g,stuck,0.10"] and results() == all_dry
+    play(drifted, :tips, 6 * 12)
+    expect dry_levels() == drifted
+
+    play(drifted, :silent, 12)
+    expect rows("GAUGES") == ["g,silent,"]
+    power_loss()
+    start([])
+    play(drifted, :tips)
+    expect rows("GAUGES") == ["g,stuck,0.10"]
+    play(drifted, :still, 6)
+    expect rows("GAUGES") == ["g,stuck,0.00"]
+    play(drifted, :still)
+    expect rows("GAUGES") == ["g,dry,0.00"]
+    play(drifted, :tips)
+    expect rows("GAUGES") == ["g,raining,0.10"]
   })
 }

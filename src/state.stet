@@ -118,11 +118,11 @@ pub State is saved_state.Stored {
     tx.guard_rule("periods are sealed and then published, oldest first", is_in_order)
 
     keeps_wet_levels = after.links.all_changes(before.links, (_, earlier, later) => {
-      later?.finding.verdict != :wet
+      later?.finding.verdict is not some(:wet | :light)
         or later?.finding.baseline.dry_level == earlier?.finding.baseline.dry_level
     })
 
-    tx.guard_rule("a wet link keeps its dry level", keeps_wet_levels)
+    tx.guard_rule("a wet or light link keeps its dry level", keeps_wet_levels)
 
     kept_maps =
       tx.keeps_rule("a published map never changes", after.archive.agrees_with(before.archive))

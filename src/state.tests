@@ -35,13 +35,13 @@ fn is_allowed(make_edit: fn(edit State)) -> Bool {
   broken_rule(after_one_period(), make_edit) is none
 }
 
-test "a wet link's dry level can't be saved with another value" {
+test "a wet or light link's dry level can't be saved with another value" {
   level = each<Level>(-50, -51)
-  finding = Finding { ..finding_at(level), verdict: :wet }
+  finding = Finding { ..finding_at(level), verdict: each(Verdict.wet, Verdict.light) }
   var before = after_one_period()
   before.seal(first + 5m)
   expect broken_rule(before, state => state.publish(town, first + 5m, [finding], []))
-    == if level == -50 { none } else { "a wet link keeps its dry level" }
+    == if level == -50 { none } else { "a wet or light link keeps its dry level" }
 }
 
 test "a report can't be added to a sealed period" {

@@ -4,10 +4,13 @@ import ./field { Reading }
 import ./geometry { Segment }
 import ./network { Link, Network, are_separate }
 import ./rainfall
-import ./units { Celsius, Level, LinkRate }
+import ./units { Celsius, Decibels, Level, LinkRate }
 import ./wetness { Signal, Sky, Verdict }
 
 part proofs/settling, proofs/survey
+
+// A gauge vouches for no more than this. Heavier rain has to fade the neighbors too.
+const max_light_rate: LinkRate = 5
 
 // What's known of a link before the period is judged. `level` is none if it didn't report.
 pub data Evidence {
@@ -151,6 +154,43 @@ spec fn due_verdict(network: Network, evidence: [Evidence], link: Int) -> Verdic
   if level < dry_level and is_wet_around(network, evidence, link) { :wet } else { :dry }
 }
 
+pub spec fn is_below_dry_level(evidence: [Evidence], link: Int) -> Bool {
+  evidence.get(link) is some(seen)
+    and seen.level is some(level)
+    and seen.baseline.dry_level is some(dry_level)
+    and level < dry_level
+}
+
+spec fn has_lost_a_tenth(network: Network, evidence: [Evidence], link: Int) -> Bool {
+  evidence.get(link) is some(seen)
+    and seen.level is some(level)
+    and seen.baseline.dry_level is some(dry_level)
+    and (dry_level - level) * 10 >= network.tuning.fade
+}
+
+pub spec fn is_in_light_rain(network: Network, evidence: [Evidence], link: Int) -> Bool {
+  asked = voters(network, evidence, link)
+  is_under_gauge(evidence, link)
+    and 2 * asked.count(other => has_lost_a_tenth(network, evidence, other)) > asked.size
+}
+
+// Whether a link's own loss converts to 5 mm/h or less.
+spec fn has_light_rate(link: Link, seen: Evidence) -> Bool {
+  seen.level is some(level)
+    and seen.baseline.dry_level is some(dry_level)
+    and rainfall.rate(link, dry_level - level) is some(rate)
+    and rate <= 5
+}
+
+// What becomes of `due_verdict` once the gauges are heard.
+spec fn gauged_verdict(network: Network, evidence: [Evidence], link: Int) -> Verdict {
+  due = due_verdict(network, evidence, link)
+  is_vouched_for = is_in_light_rain(network, evidence, link) and is_below_dry_level(evidence, link)
+  if due is not :dry | :outvoted or not is_vouched_for { return due }
+  own = network.links.get(link) else return due
+  if evidence.get(link) is some(seen) and has_light_rate(own, seen) { :light } else { :outvoted }
+}
+
 spec fn has_trusted_fade_nearby(network: Network, evidence: [Evidence], link: Int) -> Bool {
   network.neighbors.get(link) is some(close)
     and any other in close.on_other_towers + close.on_own_towers {
@@ -169,12 +209,12 @@ spec fn may_hide_rain(network: Network, evidence: [Evidence], link: Int) -> Bool
     and has_trusted_fade_nearby(network, evidence, link)
 }
 
-// A wet link's rate comes from its own loss, and one that's neither wet nor dry has none.
+// A wet or light link's rate comes from its own loss, and no other has one unless it's dry.
 spec fn has_own_rate(link: Link, seen: Evidence, finding: Finding) -> Bool {
   match finding.verdict {
     :silent | :settling | :outvoted | :unwitnessed => finding.rate is none
     :dry => finding.rate == 0
-    :wet => seen.level is some(level)
+    :wet | :light => seen.level is some(level)
       and seen.baseline.dry_level is some(dry_level)
       and finding.rate == rainfall.rate(link, dry_level - level)
   }
@@ -222,8 +262,9 @@ spec fn is_cleared_if_recovered(
     or (dry_level - level >= network.tuning.fade and voted is not :wet)
 }
 
-// Whether some of a link's close neighbors are heeded, and all of those are dry and not dimmed. Nor
-// is it under a gauge, or a close neighbor of a heeded link that has sunk among dimmed neighbors.
+// Whether some of a link's close neighbors are heeded, and all of those are dry by the vote, and
+// neither light nor dimmed. Nor is it under a gauge, or a close neighbor of a heeded link that has
+// sunk among dimmed neighbors.
 spec fn is_among_clear_neighbors(network: Network, evidence: [Evidence], link: Int) -> Bool {
   opaque
   close = network.neighbors.get(link) else return false
@@ -232,7 +273,9 @@ spec fn is_among_clear_neighbors(network: Network, evidence: [Evidence], link: I
     and (any other in others { is_heeded(network, evidence, other) })
     and every other in others {
       if is_heeded(network, evidence, other) {
-        due_verdict(network, evidence, other) is :dry and not is_dimmed(network, evidence, other)
+        due_verdict(network, evidence, other) is :dry
+          and gauged_verdict(network, evidence, other) is not :light
+          and not is_dimmed(network, evidence, other)
       }
     }
     and every other in 0..network.neighbors.size {
@@ -258,22 +301,52 @@ pub fn judge(network: Network, evidence: [Evidence]) -> List<Finding> {
   require evidence.size == network.links.size
   claim result.size == evidence.size
 
-  // **No lone storms.** A link only reports rain if a close neighbor has faded too.
+  // **No lone storms.** Unless it's light, a link only reports rain if a close neighbor has faded.
   claim every link in 0..result.size {
-    if (result[link].rate else 0) > 0 { has_faded_neighbor(network, evidence, link) }
+    if (result[link].rate else 0) > 0 and result[link].verdict is not :light {
+      has_faded_neighbor(network, evidence, link)
+    }
   }
 
-  // Nor can a lone fade make rain on the links around it.
+  // Nor can a lone fade make any other rain on the links around it.
   claim every link in 0..result.size {
-    if (result[link].rate else 0) > 0 {
+    if (result[link].rate else 0) > 0 and result[link].verdict is not :light {
       shares_a_fade(network, evidence, link)
         or any other in network.neighbors[link].all() { shares_a_fade(network, evidence, other) }
     }
   }
 
+  // Light rain is never a storm, and takes a gauge and a close neighbor's loss.
+  claim every link in 0..result.size {
+    if result[link].verdict is :light {
+      result[link].rate is some(rate)
+        and rate <= 5
+        and is_in_light_rain(network, evidence, link)
+        and any other in network.neighbors[link].all() {
+          has_lost_a_tenth(network, evidence, other)
+        }
+    }
+  }
+
+  // Whatever the gauges say, a link that fades among clear neighbors has no rate.
+  claim every link in 0..result.size {
+    if has_faded(network, evidence, link) and every other in network.neighbors[link].all() {
+      not has_lost_a_tenth(network, evidence, other)
+    } {
+      result[link].rate is none
+    }
+  }
+
+  // **The links do the measuring.** One has no rate without a report, and no rain without a loss.
+  claim every link in 0..result.size {
+    if result[link].rate is some(rate) {
+      evidence[link].level is not none and (rate == 0 or is_below_dry_level(evidence, link))
+    }
+  }
+
   // **Rain is found.** Each link gets the verdict that's due, and the rate that goes with it.
   claim every link in 0..result.size {
-    due = due_verdict(network, evidence, link)
+    due = gauged_verdict(network, evidence, link)
     result[link].verdict
       == if due is :dry | :wet and may_hide_rain(network, evidence, link) { :settling } else { due }
   }
@@ -327,9 +400,13 @@ pub fn judge(network: Network, evidence: [Evidence]) -> List<Finding> {
     }
   }
 
-  // So does a raining gauge, whatever the links read.
+  // So does a raining gauge, whatever the links read, and so does a close neighbor that's light.
   claim every link in 0..result.size {
-    if evidence[link].is_under_gauge {
+    is_beside_light_rain = any other in network.neighbors[link].all() {
+      gauged_verdict(network, evidence, other) is :light
+    }
+
+    if evidence[link].is_under_gauge or is_beside_light_rain {
       has_learned_nothing(evidence[link].baseline, result[link].baseline)
     }
   }
@@ -383,6 +460,13 @@ pub fn judge(network: Network, evidence: [Evidence]) -> List<Finding> {
   // In any weather it learns that or nothing, and only loses trust by being outvoted.
   claim every link in 0..result.size { has_taken_fair_step(network, evidence[link], result[link]) }
 
+  // A fade that's light rain neither adds to the count toward distrust nor clears it.
+  claim every link in 0..result.size {
+    if gauged_verdict(network, evidence, link) is :light and has_faded(network, evidence, link) {
+      result[link].baseline.periods_outvoted() == evidence[link].baseline.periods_outvoted()
+    }
+  }
+
   // It isn't blamed for a fault that's over, however strong it comes back.
   claim every link in 0..result.size {
     is_cleared_if_recovered(
@@ -417,13 +501,21 @@ pub fn judge(network: Network, evidence: [Evidence]) -> List<Finding> {
     same_sinking(network, evidence, signals, link)
   }
 
-  verdicts =
-    List.filled_by(evidence.size, link => wetness.verdict(link, network.neighbors, signals))
+  votes = List.filled_by(evidence.size, link => wetness.verdict(link, network.neighbors, signals))
   prove every link in 0..signals.size {
-    verdicts[link] == heeded_verdict(network, evidence, link)
+    votes[link] == heeded_verdict(network, evidence, link)
   } by {
-    same_verdict(network, evidence, signals, link, verdicts[link])
+    same_verdict(network, evidence, signals, link, votes[link])
   }
+
+  has_light_rain = List.filled_by(evidence.size, link => {
+    evidence[link].is_under_gauge and wetness.are_mostly_weakened(network.neighbors[link], signals)
+  })
+
+  verdicts = List.filled_by(evidence.size, link => {
+    if not has_light_rain[link] { return votes[link] }
+    verdict_in_light_rain(network.links[link], evidence[link], votes[link])
+  })
 
   is_held = wetness.find_held(network.neighbors, signals)
   prove every link in 0..signals.size {
@@ -449,6 +541,19 @@ fn signal_of(network: Network, seen: Evidence) -> Signal {
   level = seen.level else return :silent
   if seen.baseline.is_faulty(level, network.tuning) { return :silent }
   seen.baseline.signal(level, network.tuning)
+}
+
+// How far a link is below its dry level. It has to be one that can vote.
+fn Evidence.loss(self) -> Decibels {
+  dry_level = @baseline.dry_level else panic("only a link with a dry level can vote")
+  level = @level else panic("only a link that reported can vote")
+  dry_level - level
+}
+
+fn verdict_in_light_rain(link: Link, seen: Evidence, voted: Verdict) -> Verdict {
+  if voted is not :dry | :outvoted or seen.loss() <= 0 { return voted }
+  is_light = rainfall.rate(link, seen.loss()) is some(rate) and rate <= max_light_rate
+  if is_light { :light } else { :outvoted }
 }
 
 // The other links only go by the vote, which takes a faulty link for silent and trusts a raised
@@ -517,11 +622,7 @@ fn rate_of(link: Link, seen: Evidence, verdict: Verdict) -> LinkRate? {
   match verdict {
     :silent | :settling | :outvoted | :unwitnessed => none
     :dry => 0
-    :wet => {
-      dry_level = seen.baseline.dry_level else panic("only a link with a dry level can be wet")
-      level = seen.level else panic("only a link that reported can be wet")
-      rainfall.rate(link, dry_level - level)
-    }
+    :wet | :light => rainfall.rate(link, seen.loss())
   }
 }
 

@@ -1,4 +1,5 @@
 // These tests play out hours of weather over a few links, with the default settings.
+import ./geometry { Meters }
 import ./rain_map
 import ./samples { link, long_and_short_links, network_of, path }
 
@@ -517,4 +518,54 @@ test "a gauge pauses a knocked antenna's wait, which still restarts for the usua
   expect town.dry_levels() == long_and_short(-50, -50)
   town.hold(long_and_short(-58, -50))
   expect town.dry_levels() == long_and_short(after_the_wait, -50)
+}
+
+// The long link and its neighbors have settled, and a gauge then starts raining over them all.
+fn Town.gauged() -> Town { Town { ..Town.with_long_link(), under_gauge: every_link } }
+
+type Graze = units.Decibels where -1 <= it < 0.15
+
+test "under a gauge, a link that fades among clear neighbors still has no rate" (
+  steps: List<(Fade, [Graze; 5])>,
+) {
+  var town = Town.gauged()
+  for (fade, losses) in steps.first_items(20) {
+    town.hold([some(Level(-50 - fade))] + losses.map<Level?>(loss => -50 - loss))
+    expect town.rates()[0] is none and town.rates().all(rate => (rate else 0) == 0)
+  }
+}
+
+test "a light period only clears the count toward distrust if the link isn't faded" {
+  (in_light_rain, afterward) = each<(Level, Verdict)>((-51.5, :settling), (-51.49, :outvoted))
+  var town = Town.gauged()
+  town.hold(long_and_short(-54, -50), periods_per_hour - 1)
+  town.hold(long_and_short(in_light_rain, -50.25), 24 * periods_per_hour)
+  expect town.verdicts() == [:light; 6]
+  town.hold(long_and_short(-54, -50))
+  expect town.verdicts()[0] == :outvoted
+  town.hold(long_and_short(-54, -50))
+  expect town.verdicts()[0] == afterward
+}
+
+test "a link that's too short for its loss to be light rain is outvoted, but never distrusted" {
+  // The shorter one's loss works out at over 300 mm/h.
+  tiny = link("tiny", path(9000, 9000, each<Meters>(9010, 9500), 9000))
+  var town = Town.of([tiny] + long_and_short_links()[1..])
+  town.hold([-50; 6], 7 * periods_per_hour)
+  town.under_gauge = every_link
+  town.hold(long_and_short(-50.4, -50.25), 2 * periods_per_hour)
+  expect town.verdicts()[0] == :outvoted and town.rates()[0] is none
+  town.hold([-55; 6])
+  expect town.verdicts() == [:wet; 6]
+}
+
+test "only voters show light rain, so neither distrusted nor silent links count" {
+  var town = Town.gauged()
+  town.hold([-60, -50, -50, -50, -50, -50], periods_per_hour)
+  town.hold([-60, -50.25, -50.25, -50, none, none])
+  expect town.verdicts() == [:settling, :dry, :dry, :dry, :silent, :silent]
+  town.hold([-60, -50.25, -50.25, none, none, none])
+  expect town.verdicts() == [:settling, :light, :light, :silent, :silent, :silent]
+  town.hold([-60, -50.25, none, none, none, none])
+  expect town.verdicts()[1] == :dry
 }

@@ -6,7 +6,8 @@ import ./neighbors { Neighbors }
 pub type Signal =
   | silent      // It sent no report, or is faulty.
   | clear       // It's at its dry level, or stronger.
-  | weakened    // It's below its dry level, but by less than a third of a fade.
+  | grazed      // It's below its dry level, but by less than a tenth of a fade.
+  | weakened    // It has lost a tenth of a fade or more, but less than a third.
   | dimmed      // It's lower than that, but by no more than noise could explain.
   | faded       // It's well below its dry level.
   | distrusted  // It's well below its dry level, and has been outvoted for too long.
@@ -19,18 +20,20 @@ pub type Verdict =
   | settling  // It's waiting for a dry level, or for a new one.
   | dry
   | wet
-  | outvoted     // It faded, but its neighbors didn't.
+  | outvoted     // It faded and its neighbors didn't, or it lost too much for light rain.
   | unwitnessed  // It faded, and no neighbor can say whether it's raining.
+  | light        // It has a small loss, which a gauge and its neighbors vouch for.
 
 // What a link's neighbors say about the weather.
 pub type Sky =
   | clear
   | unseen  // None of them reported.
   | dim     // Most of them are dimmed, by light rain or by drift.
-  | mixed   // One or a few of them have faded, or the link is held by other signs of rain.
-  | rainy   // Enough of them have faded, or are distrusted, unsteady or sunk.
+  // One or a few of them have faded or are light, or the link is held by other signs of rain.
+  | mixed
+  | rainy  // Enough of them have faded, or are distrusted, unsteady or sunk.
 
-fn Signal.is_trusted(self) -> Bool { self is :clear | :weakened | :dimmed | :faded }
+fn Signal.is_trusted(self) -> Bool { self is :clear | :grazed | :weakened | :dimmed | :faded }
 fn Signal.has_known_loss(self) -> Bool { @is_trusted() or self is :distrusted }
 
 // Links on a link's own towers only vote if nobody else can.
@@ -97,13 +100,17 @@ pub spec fn due_verdict(link: Int, neighbors: [Neighbors], signals: [Signal]) ->
     :silent => :silent
     :distrusted | :steady | :unsteady | :sunk => :settling
     :clear => :dry
-    :weakened | :dimmed => if is_wet_around(link, neighbors, signals) { :wet } else { :dry }
+    :grazed | :weakened | :dimmed => if is_wet_around(link, neighbors, signals) {
+      :wet
+    } else {
+      :dry
+    }
     :faded if has_quorum(link, neighbors, signals) => :wet
     :faded => if voters_among(close, signals).size > 0 { :outvoted } else { :unwitnessed }
   }
 }
 
-// `link` is a position in both lists.
+// What the links alone can say, which is never `light`. `link` is a position in both lists.
 pub fn verdict(link: Size, neighbors: [Neighbors], signals: [Signal]) -> Verdict {
   claim if link < neighbors.size { result == due_verdict(link, neighbors, signals) }
 
@@ -129,10 +136,28 @@ pub fn verdict(link: Size, neighbors: [Neighbors], signals: [Signal]) -> Verdict
     :silent => :silent
     :distrusted | :steady | :unsteady | :sunk => :settling
     :clear => :dry
-    :weakened | :dimmed => if is_amid_rain(link, neighbors, signals) { :wet } else { :dry }
+    :grazed | :weakened | :dimmed => if is_amid_rain(link, neighbors, signals) {
+      :wet
+    } else {
+      :dry
+    }
     :faded if is_confirmed(link, neighbors, signals) => :wet
     :faded => if witnesses(neighbors[link], signals).is_empty() { :unwitnessed } else { :outvoted }
   }
+}
+
+pub spec fn is_weak_around(neighbors: Neighbors, signals: [Signal]) -> Bool {
+  asked = voters_among(neighbors, signals)
+  2 * asked.count(other => signals.get(other) is some(:weakened | :dimmed | :faded)) > asked.size
+}
+
+// Whether more than half of the witnesses have lost a tenth of a fade. It takes a gauge to tell
+// that from drift.
+pub fn are_mostly_weakened(neighbors: Neighbors, signals: [Signal]) -> Bool {
+  claim result == is_weak_around(neighbors, signals)
+
+  asked = witnesses(neighbors, signals)
+  2 * asked.count(other => signals[other] is :weakened | :dimmed | :faded) > asked.size
 }
 
 // Whether a trusted close neighbor has faded, whatever its verdict and whichever tower it's on.
@@ -142,7 +167,7 @@ pub fn is_beside_fade(neighbors: Neighbors, signals: [Signal]) -> Bool {
 
 // Whether the link at this position may be a witness.
 pub spec fn votes_at(signals: [Signal], link: Int) -> Bool {
-  signals.get(link) is some(:clear | :weakened | :dimmed | :faded)
+  signals.get(link) is some(:clear | :grazed | :weakened | :dimmed | :faded)
 }
 
 pub spec fn voters_among(neighbors: Neighbors, signals: [Signal]) -> [Size] {
@@ -152,7 +177,7 @@ pub spec fn voters_among(neighbors: Neighbors, signals: [Signal]) -> [Size] {
 }
 
 pub spec fn has_known_loss_at(signals: [Signal], link: Int) -> Bool {
-  signals.get(link) is some(:clear | :weakened | :dimmed | :faded | :distrusted)
+  signals.get(link) is some(:clear | :grazed | :weakened | :dimmed | :faded | :distrusted)
 }
 
 // Whether more than half of the neighbors whose loss is known have lost a third of a fade or more.
@@ -203,11 +228,12 @@ pub fn find_held(neighbors: [Neighbors], signals: [Signal]) -> List<Bool> {
   is_held
 }
 
-// Whether some of the neighbors reported, and none of those is wet or has lost a third of a fade.
+// Whether some of the neighbors reported, and none of those is wet, light or dimmed.
 pub spec fn are_clear(neighbors: Neighbors, signals: [Signal], verdicts: [Verdict]) -> Bool {
   close = neighbors.on_other_towers + neighbors.on_own_towers
   (any other in close { signals.get(other) != :silent }) and every other in close {
-    signals.get(other) is some(:silent | :clear | :weakened) and verdicts.get(other) != :wet
+    signals.get(other) is some(:silent | :clear | :grazed | :weakened)
+      and verdicts.get(other) is not some(:wet | :light)
   }
 }
 
@@ -228,7 +254,7 @@ pub spec fn is_sunken_around(neighbors: Neighbors, signals: [Signal]) -> Bool {
 
 pub fn sky(neighbors: Neighbors, signals: [Signal], verdicts: [Verdict], is_held: Bool) -> Sky {
   claim if any other in neighbors.all() {
-    signals.get(other) == :faded or verdicts.get(other) == :wet
+    signals.get(other) == :faded or verdicts.get(other) is some(:wet | :light)
   } {
     result is :mixed | :rainy
   }
@@ -257,7 +283,7 @@ pub fn sky(neighbors: Neighbors, signals: [Signal], verdicts: [Verdict], is_held
   prove if are_clear(neighbors, signals, verdicts) { not is_dim_around(neighbors, signals) }
 
   if is_held { return :mixed }
-  if neighbors.all().any(other => signals[other] is :faded or verdicts[other] is :wet) {
+  if neighbors.all().any(other => signals[other] is :faded or verdicts[other] is :wet | :light) {
     return :mixed
   }
 

@@ -33,7 +33,7 @@ test "a fault in one tower isn't rain, unless there's nobody else to ask" {
 }
 
 test "a small loss is rain only where most of the neighbors are wet" {
-  small = each(Signal.weakened, Signal.dimmed)
+  small = each(Signal.grazed, Signal.weakened, Signal.dimmed)
   expect judge([small, :faded, :faded, :clear]).0 == :wet
   expect judge([small, :faded, :faded, :clear, :clear]).0 == :dry
   expect judge([small, :faded]).0 == :dry
