@@ -241,11 +241,11 @@ pub fn Baseline.learn(edit self, level: Level, verdict: Verdict, sky: Sky, tunin
   if is_dry_weather and sky is not :dim { @extend_run(level, tuning) }
 }
 
-// This follows `learn`, so that a level that has just settled isn't raised. Beside a fade, a lower
-// level may only be the same raised one in rain.
-pub fn Baseline.track_rise(edit self, level: Level, is_beside_fade: Bool, tuning: Tuning) {
+// This follows `learn`, so that a level that has just settled isn't raised. Where there may be
+// rain, a lower level may only be the same raised one.
+pub fn Baseline.track_rise(edit self, level: Level, may_be_raining: Bool, tuning: Tuning) {
   is_well_above = @dry_level is some(dry) and level - dry >= tuning.fade
-  @is_raised = is_well_above or (@is_raised and is_beside_fade)
+  @is_raised = is_well_above or (@is_raised and may_be_raining)
 }
 
 fn Baseline.extend_run(edit self, level: Level, tuning: Tuning) {

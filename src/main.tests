@@ -927,6 +927,22 @@ test "links beyond a gauge's range stay dry, but learn nothing beside light ones
   })
 }
 
+test "a raised link stays off the map in light rain, until it has come back" {
+  with_gauged_links(gauged_file, () => {
+    play(["-50", "-48.50", "-50", "-50", "-50", "-50"], :still)
+    for _ in 0..12 {
+      play(["-50.76", "-48.75", "-50.25", "-50.25", "-50.25", "-50.25"], :tips)
+      expect results()
+        == ["light 0.50", "settling", "light 0.49", "light 0.49", "light 0.49", "light 0.49"]
+    }
+
+    play(calm, :tips)
+    expect results() == all_dry
+    play(drizzle, :tips)
+    expect results() == all_light
+  })
+}
+
 test "a gauge that never stops tipping is stuck after two days, until it has been dry" {
   set_time_limit(120s)
   drifted = long_and_short("-50.30", "-50.30")

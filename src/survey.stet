@@ -191,7 +191,9 @@ spec fn gauged_verdict(network: Network, evidence: [Evidence], link: Int) -> Ver
   if evidence.get(link) is some(seen) and has_light_rate(own, seen) { :light } else { :outvoted }
 }
 
-spec fn has_trusted_fade_nearby(network: Network, evidence: [Evidence], link: Int) -> Bool {
+// Whether a link is in light rain, or a trusted close neighbor has faded.
+spec fn has_rain_nearby(network: Network, evidence: [Evidence], link: Int) -> Bool {
+  if is_in_light_rain(network, evidence, link) { return true }
   network.neighbors.get(link) is some(close)
     and any other in close.on_other_towers + close.on_own_towers {
       has_faded(network, evidence, other) and can_vote(network, evidence, other)
@@ -202,11 +204,11 @@ spec fn is_well_above(network: Network, level: Level?, baseline: Baseline) -> Bo
   level is some(high) and baseline.dry_level is some(dry) and high - dry >= network.tuning.fade
 }
 
-// Whether a link was raised or has just risen, while a trusted close neighbor has faded.
+// Whether a link was raised or has just risen, while there's rain nearby.
 spec fn may_hide_rain(network: Network, evidence: [Evidence], link: Int) -> Bool {
   evidence.get(link) is some(seen)
     and (seen.baseline.is_raised or is_well_above(network, seen.level, seen.baseline))
-    and has_trusted_fade_nearby(network, evidence, link)
+    and has_rain_nearby(network, evidence, link)
 }
 
 // A wet or light link's rate comes from its own loss, and no other has one unless it's dry.
@@ -348,7 +350,11 @@ pub fn judge(network: Network, evidence: [Evidence]) -> List<Finding> {
   claim every link in 0..result.size {
     due = gauged_verdict(network, evidence, link)
     result[link].verdict
-      == if due is :dry | :wet and may_hide_rain(network, evidence, link) { :settling } else { due }
+      == if due is :dry | :wet | :light and may_hide_rain(network, evidence, link) {
+        :settling
+      } else {
+        due
+      }
   }
 
   claim every link in 0..result.size {
@@ -374,7 +380,8 @@ pub fn judge(network: Network, evidence: [Evidence]) -> List<Finding> {
     }
   }
 
-  // **A raised link hides no rain.** It has no rate while a trusted close neighbor has faded.
+  // **A raised link hides no rain.** It has no rate while a trusted close neighbor has faded, or
+  // while it's in light rain.
   claim every link in 0..result.size {
     if may_hide_rain(network, evidence, link) { result[link].rate is none }
   }
@@ -383,7 +390,7 @@ pub fn judge(network: Network, evidence: [Evidence]) -> List<Finding> {
   // silence nor a report that rain may have lowered puts an end to it.
   claim every link in 0..result.size {
     (seen, after) = (evidence[link], result[link].baseline)
-    is_in_doubt = seen.level is none or has_trusted_fade_nearby(network, evidence, link)
+    is_in_doubt = seen.level is none or has_rain_nearby(network, evidence, link)
     after.is_raised
       == (is_well_above(network, seen.level, after) or (seen.baseline.is_raised and is_in_doubt))
   }
@@ -531,8 +538,9 @@ pub fn judge(network: Network, evidence: [Evidence]) -> List<Finding> {
   List.filled_by(evidence.size, link => {
     has_other_sign = is_held[link] or evidence[link].is_under_gauge
     sky = wetness.sky(network.neighbors[link], signals, verdicts, is_held: has_other_sign)
-    is_beside_fade = wetness.is_beside_fade(network.neighbors[link], signals)
-    conclude(network, link, evidence, verdicts[link], sky, is_beside_fade)
+    may_be_raining =
+      has_light_rain[link] or wetness.is_beside_fade(network.neighbors[link], signals)
+    conclude(network, link, evidence, verdicts[link], sky, may_be_raining)
   })
 }
 
@@ -561,7 +569,7 @@ fn verdict_in_light_rain(link: Link, seen: Evidence, voted: Verdict) -> Verdict 
 fn final_verdict(voted: Verdict, has_reported: Bool, is_raised_in_rain: Bool) -> Verdict {
   match voted {
     :silent if has_reported => :settling
-    :dry | :wet if is_raised_in_rain => :settling
+    :dry | :wet | :light if is_raised_in_rain => :settling
     else => voted
   }
 }
@@ -572,12 +580,12 @@ fn conclude(
   evidence: [Evidence],
   voted: Verdict,
   sky: Sky,
-  is_beside_fade: Bool,
+  may_be_raining: Bool,
 ) -> Finding {
   claim result.verdict == final_verdict(
     voted,
     evidence[link].level is not none,
-    result.baseline.is_raised and is_beside_fade,
+    result.baseline.is_raised and may_be_raining,
   )
 
   claim result.level == evidence[link].level
@@ -603,10 +611,10 @@ fn conclude(
   var baseline = copy seen.baseline
   if seen.level is some(level) {
     baseline.learn(level, voted, sky, network.tuning)
-    baseline.track_rise(level, is_beside_fade, network.tuning)
+    baseline.track_rise(level, may_be_raining, network.tuning)
   }
 
-  verdict = final_verdict(voted, seen.level is not none, baseline.is_raised and is_beside_fade)
+  verdict = final_verdict(voted, seen.level is not none, baseline.is_raised and may_be_raining)
   nearby =
     (neighbors.all() + neighbors.on_same_hop).filter_map(other => evidence[other].temperature)
   Finding {

@@ -569,3 +569,12 @@ test "only voters show light rain, so neither distrusted nor silent links count"
   town.hold([-60, -50.25, none, none, none, none])
   expect town.verdicts()[1] == :dry
 }
+
+test "a raised link is settling in place of light, and still holds its neighbors' dry levels" {
+  var town = Town.with_long_link()
+  town.hold(with_a(-42, -50, -50))
+  town.under_gauge = [1]
+  town.hold(with_a(-50.25, -50.76, -50.25), periods_per_hour)
+  expect town.result_of_a() == (:settling, none) and town.cell_under_a() == :known(0, false)
+  expect town.dry_levels() == [-50; 6]
+}
