@@ -210,7 +210,12 @@ pub fn Baseline.learn(edit self, level: Level, verdict: Verdict, sky: Sky, tunin
   // Trust is only lost by being outvoted.
   claim @outvoted_periods <= old @outvoted_periods + if verdict is :outvoted { 1 } else { 0 }
 
-  // It's regained by being wet, or by any level that isn't a fade.
+  // A fade that's light rain leaves that count as it is.
+  claim if verdict is :light and sky is :mixed | :rainy and (old self).has_faded(level, tuning) {
+    @outvoted_periods == old @outvoted_periods
+  }
+
+  // Trust is regained by being wet, or by any level that isn't a fade.
   claim if verdict is :wet or (old @dry_level is some(dry) and dry - level < tuning.fade) {
     @outvoted_periods == 0 and @faded_periods == 0
   }

@@ -18,6 +18,9 @@ pub data Neighbors {
 
 pub fn Neighbors.all(self) -> List<Size> { @on_other_towers + @on_own_towers }
 
+// The same, for claims.
+pub spec fn Neighbors.close(self) -> [Size] { @on_other_towers + @on_own_towers }
+
 pub spec fn Neighbors.has(self, link: Int) -> Bool {
   any other in @on_other_towers + @on_own_towers { other == link }
 }

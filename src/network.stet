@@ -88,6 +88,7 @@ pub type Network {
   gauge_names: Set<LinkName>,
 }
   claim @neighbors.size == @links.size
+  claim @linger >= 0s and @stuck_after > 0s
   claim every later in 0..@links.size {
     every earlier in 0..later { @links[earlier].name != @links[later].name }
   }
@@ -166,7 +167,14 @@ pub fn Network.new(take description: Description) -> Network fails Mistake {
   }
 
   var gauge_names = Set<LinkName>()
-  for gauge in description.gauges {
+  for done, gauge in description.gauges {
+    invariant every earlier in 0..done { gauge_names.has(description.gauges[earlier].name) }
+    invariant every later in 0..done {
+      every earlier in 0..later {
+        description.gauges[earlier].name != description.gauges[later].name
+      }
+    }
+
     if positions.has(gauge.name) or gauge_names.has(gauge.name) { fail :repeated_name(gauge.name) }
     gauge_names.add(gauge.name)
   }

@@ -169,6 +169,16 @@ spec fn has_lost_a_tenth(network: Network, evidence: [Evidence], link: Int) -> B
 }
 
 pub spec fn is_in_light_rain(network: Network, evidence: [Evidence], link: Int) -> Bool {
+  opaque
+
+  claim if result {
+    is_under_gauge(evidence, link)
+      and network.neighbors.get(link) is some(close)
+      and any other in close.on_other_towers + close.on_own_towers {
+        has_lost_a_tenth(network, evidence, other)
+      }
+  }
+
   asked = voters(network, evidence, link)
   is_under_gauge(evidence, link)
     and 2 * asked.count(other => has_lost_a_tenth(network, evidence, other)) > asked.size
@@ -184,6 +194,19 @@ spec fn has_light_rate(link: Link, seen: Evidence) -> Bool {
 
 // What becomes of `due_verdict` once the gauges are heard.
 spec fn gauged_verdict(network: Network, evidence: [Evidence], link: Int) -> Verdict {
+  opaque
+  spec voted = due_verdict(network, evidence, link)
+  claim result == voted
+    or (voted is :dry | :outvoted
+      and result is :light | :outvoted
+      and is_in_light_rain(network, evidence, link))
+  claim if result is :light {
+    is_below_dry_level(evidence, link)
+      and network.links.get(link) is some(own)
+      and evidence.get(link) is some(seen)
+      and has_light_rate(own, seen)
+  }
+
   due = due_verdict(network, evidence, link)
   is_vouched_for = is_in_light_rain(network, evidence, link) and is_below_dry_level(evidence, link)
   if due is not :dry | :outvoted or not is_vouched_for { return due }
@@ -264,9 +287,18 @@ spec fn is_cleared_if_recovered(
     or (dry_level - level >= network.tuning.fade and voted is not :wet)
 }
 
+// Whether a link is a close neighbor of a heeded one that has sunk among dimmed neighbors.
+spec fn is_held_by_fade(network: Network, evidence: [Evidence], link: Int) -> Bool {
+  any other in 0..network.neighbors.size {
+    network.neighbors[other].has(link)
+      and is_heeded(network, evidence, other)
+      and has_sunk(network, evidence, other)
+      and has_dimmed_majority(network, evidence, other)
+  }
+}
+
 // Whether some of a link's close neighbors are heeded, and all of those are dry by the vote, and
-// neither light nor dimmed. Nor is it under a gauge, or a close neighbor of a heeded link that has
-// sunk among dimmed neighbors.
+// neither light nor dimmed. Nor is it under a gauge, or held by a fade.
 spec fn is_among_clear_neighbors(network: Network, evidence: [Evidence], link: Int) -> Bool {
   opaque
   close = network.neighbors.get(link) else return false
@@ -280,12 +312,7 @@ spec fn is_among_clear_neighbors(network: Network, evidence: [Evidence], link: I
           and not is_dimmed(network, evidence, other)
       }
     }
-    and every other in 0..network.neighbors.size {
-      not (network.neighbors[other].has(link)
-        and is_heeded(network, evidence, other)
-        and has_sunk(network, evidence, other)
-        and has_dimmed_majority(network, evidence, other))
-    }
+    and not is_held_by_fade(network, evidence, link)
 }
 
 // Whether a link is cold, or has no thermometer and can't borrow warmth from the links around it.
@@ -314,7 +341,7 @@ pub fn judge(network: Network, evidence: [Evidence]) -> List<Finding> {
   claim every link in 0..result.size {
     if (result[link].rate else 0) > 0 and result[link].verdict is not :light {
       shares_a_fade(network, evidence, link)
-        or any other in network.neighbors[link].all() { shares_a_fade(network, evidence, other) }
+        or any other in network.neighbors[link].close() { shares_a_fade(network, evidence, other) }
     }
   }
 
@@ -324,7 +351,7 @@ pub fn judge(network: Network, evidence: [Evidence]) -> List<Finding> {
       result[link].rate is some(rate)
         and rate <= 5
         and is_in_light_rain(network, evidence, link)
-        and any other in network.neighbors[link].all() {
+        and any other in network.neighbors[link].close() {
           has_lost_a_tenth(network, evidence, other)
         }
     }
@@ -332,7 +359,7 @@ pub fn judge(network: Network, evidence: [Evidence]) -> List<Finding> {
 
   // Whatever the gauges say, a link that fades among clear neighbors has no rate.
   claim every link in 0..result.size {
-    if has_faded(network, evidence, link) and every other in network.neighbors[link].all() {
+    if has_faded(network, evidence, link) and every other in network.neighbors[link].close() {
       not has_lost_a_tenth(network, evidence, other)
     } {
       result[link].rate is none
@@ -364,9 +391,9 @@ pub fn judge(network: Network, evidence: [Evidence]) -> List<Finding> {
 
   // However the votes are counted, a fade that every close neighbor shares isn't missed.
   claim every link in 0..result.size {
-    if network.neighbors[link].all().size > 0
+    if network.neighbors[link].close().size > 0
         and not evidence[link].baseline.is_raised
-        and every other in [link] + network.neighbors[link].all() {
+        and every other in [link] + network.neighbors[link].close() {
           has_faded(network, evidence, other) and can_vote(network, evidence, other)
         } {
       result[link].verdict is :wet
@@ -398,7 +425,7 @@ pub fn judge(network: Network, evidence: [Evidence]) -> List<Finding> {
   // **No learning in rain.** Rain on a link stops all its learning, and that of any link beside it,
   // even if the wet one is raised and so stays off the map.
   claim every link in 0..result.size {
-    is_beside_rain = any other in network.neighbors[link].all() {
+    is_beside_rain = any other in network.neighbors[link].close() {
       due_verdict(network, evidence, other) is :wet
     }
 
@@ -409,7 +436,7 @@ pub fn judge(network: Network, evidence: [Evidence]) -> List<Finding> {
 
   // So does a raining gauge, whatever the links read, and so does a close neighbor that's light.
   claim every link in 0..result.size {
-    is_beside_light_rain = any other in network.neighbors[link].all() {
+    is_beside_light_rain = any other in network.neighbors[link].close() {
       gauged_verdict(network, evidence, other) is :light
     }
 
@@ -439,7 +466,7 @@ pub fn judge(network: Network, evidence: [Evidence]) -> List<Finding> {
     if has_sunk(network, evidence, link) and has_dimmed_majority(network, evidence, link) {
       has_learned_nothing(evidence[link].baseline, result[link].baseline)
         and if not is_faulty(network, evidence, link) {
-          every other in network.neighbors[link].all() {
+          every other in network.neighbors[link].close() {
             has_learned_nothing(evidence[other].baseline, result[other].baseline)
           }
         }
@@ -449,8 +476,8 @@ pub fn judge(network: Network, evidence: [Evidence]) -> List<Finding> {
   // However the votes fall, a fade isn't learned while every close neighbor has lost signal too.
   claim every link in 0..result.size {
     if has_sunk(network, evidence, link)
-        and network.neighbors[link].all().size > 0
-        and every other in network.neighbors[link].all() {
+        and network.neighbors[link].close().size > 0
+        and every other in network.neighbors[link].close() {
           is_dimmed(network, evidence, other) and not is_faulty(network, evidence, other)
         } {
       has_learned_nothing(evidence[link].baseline, result[link].baseline)
@@ -489,57 +516,32 @@ pub fn judge(network: Network, evidence: [Evidence]) -> List<Finding> {
     result[link].is_doubtful == may_have_snow(network, evidence, link)
   }
 
-  signals = evidence.map(seen => signal_of(network, seen))
+  signals = signals_of(network, evidence)
 
-  prove every link in 0..signals.size {
-    if wetness.is_shared_fade(link, network.neighbors, signals) {
-      shares_a_fade(network, evidence, link)
-    }
+  prove every link in 0..signals.size { is_due_verdict_sound(network, evidence, link) } by {
+    due_verdict_is_sound(network, evidence, link)
   }
 
-  prove are_signals_of(network, evidence, signals)
-  prove every link in 0..signals.size {
-    has_dimmed_majority(network, evidence, link)
-        == wetness.is_dim_around(network.neighbors[link], signals)
-      and has_sunken_third(network, evidence, link)
-        == wetness.is_sunken_around(network.neighbors[link], signals)
-  } by {
-    same_votes(network, evidence, signals, link)
-    same_sinking(network, evidence, signals, link)
-  }
-
-  votes = List.filled_by(evidence.size, link => wetness.verdict(link, network.neighbors, signals))
-  prove every link in 0..signals.size {
-    votes[link] == heeded_verdict(network, evidence, link)
-  } by {
-    same_verdict(network, evidence, signals, link, votes[link])
-  }
-
-  has_light_rain = List.filled_by(evidence.size, link => {
-    evidence[link].is_under_gauge and wetness.are_mostly_weakened(network.neighbors[link], signals)
-  })
-
-  verdicts = List.filled_by(evidence.size, link => {
-    if not has_light_rain[link] { return votes[link] }
-    verdict_in_light_rain(network.links[link], evidence[link], votes[link])
-  })
+  verdicts = verdicts_of(network, evidence, signals)
 
   is_held = wetness.find_held(network.neighbors, signals)
   prove every link in 0..signals.size {
+    is_held[link] == is_held_by_fade(network, evidence, link)
+  } by {
+    same_holding(network, evidence, signals, link)
+  }
+
+  prove every link in 0..signals.size {
     if is_among_clear_neighbors(network, evidence, link) {
-      not is_held[link]
-        and verdicts[link] is not :wet | :unwitnessed
-        and wetness.are_clear(network.neighbors[link], signals, verdicts)
+      not is_held[link] and verdicts[link] is not :wet | :unwitnessed
     }
   } by {
     clear_neighbors_are_seen(network, evidence, signals, verdicts, link)
   }
 
   List.filled_by(evidence.size, link => {
-    has_other_sign = is_held[link] or evidence[link].is_under_gauge
-    sky = wetness.sky(network.neighbors[link], signals, verdicts, is_held: has_other_sign)
-    may_be_raining =
-      has_light_rain[link] or wetness.is_beside_fade(network.neighbors[link], signals)
+    sky = sky_of(network, evidence, signals, verdicts, is_held[link], link)
+    may_be_raining = may_be_raining_at(network, evidence, signals, link)
     conclude(network, link, evidence, verdicts[link], sky, may_be_raining)
   })
 }
@@ -551,6 +553,12 @@ fn signal_of(network: Network, seen: Evidence) -> Signal {
   seen.baseline.signal(level, network.tuning)
 }
 
+fn signals_of(network: Network, evidence: [Evidence]) -> List<Signal> {
+  claim if evidence.size == network.links.size { are_signals_of(network, evidence, result) }
+
+  evidence.map(seen => signal_of(network, seen))
+}
+
 // How far a link is below its dry level. It has to be one that can vote.
 fn Evidence.loss(self) -> Decibels {
   dry_level = @baseline.dry_level else panic("only a link with a dry level can vote")
@@ -558,10 +566,90 @@ fn Evidence.loss(self) -> Decibels {
   dry_level - level
 }
 
-fn verdict_in_light_rain(link: Link, seen: Evidence, voted: Verdict) -> Verdict {
-  if voted is not :dry | :outvoted or seen.loss() <= 0 { return voted }
-  is_light = rainfall.rate(link, seen.loss()) is some(rate) and rate <= max_light_rate
+fn has_light_rain(network: Network, evidence: [Evidence], signals: [Signal], link: Size) -> Bool {
+  claim if are_signals_of(network, evidence, signals) {
+    result == is_in_light_rain(network, evidence, link)
+  } by {
+    same_weakening(network, evidence, signals, link)
+  }
+
+  evidence[link].is_under_gauge and wetness.are_mostly_weakened(network.neighbors[link], signals)
+}
+
+// A link's verdict, as the other links see it.
+fn verdict_of(network: Network, evidence: [Evidence], signals: [Signal], link: Size) -> Verdict {
+  proved require are_signals_of(network, evidence, signals) and link < signals.size
+  claim result == heeded_verdict(network, evidence, link)
+
+  voted = wetness.verdict(link, network.neighbors, signals)
+  proof same_verdict(network, evidence, signals, link, voted)
+  if voted is not :dry | :outvoted { return voted }
+  loss = evidence[link].loss()
+  if loss <= 0 or not has_light_rain(network, evidence, signals, link) { return voted }
+  is_light = rainfall.rate(network.links[link], loss) is some(rate) and rate <= max_light_rate
   if is_light { :light } else { :outvoted }
+}
+
+fn verdicts_of(network: Network, evidence: [Evidence], signals: [Signal]) -> List<Verdict> {
+  proved require are_signals_of(network, evidence, signals)
+  claim are_verdicts_of(network, evidence, result)
+
+  List.filled_by(evidence.size, link => verdict_of(network, evidence, signals, link))
+}
+
+fn sky_of(
+  network: Network,
+  evidence: [Evidence],
+  signals: [Signal],
+  verdicts: [Verdict],
+  is_held: Bool,
+  link: Size,
+) -> Sky {
+  proved require are_signals_of(network, evidence, signals) and link < signals.size
+  proved require are_verdicts_of(network, evidence, verdicts)
+  spec close = network.neighbors[link].close()
+  claim if is_held or evidence[link].is_under_gauge { result is :mixed | :rainy }
+  claim if has_rain_nearby(network, evidence, link) { result is :mixed | :rainy }
+  claim if any other in close { gauged_verdict(network, evidence, other) is :wet | :light } {
+    result is :mixed | :rainy
+  }
+
+  claim if has_sunken_third(network, evidence, link) { result is :rainy } by {
+    same_sinking(network, evidence, signals, link)
+  }
+
+  claim if has_dimmed_majority(network, evidence, link) { result is :dim | :mixed | :rainy } by {
+    same_votes(network, evidence, signals, link)
+  }
+
+  claim if close.size > 0 and every other in close {
+    is_dimmed(network, evidence, other) and not is_faulty(network, evidence, other)
+  } {
+    result is :dim | :mixed | :rainy
+  }
+
+  claim if is_among_clear_neighbors(network, evidence, link) and not is_held {
+    result is :clear
+  } by {
+    clear_neighbors_are_seen(network, evidence, signals, verdicts, link)
+  }
+
+  wetness.sky(network.neighbors[link], signals, verdicts, is_held or evidence[link].is_under_gauge)
+}
+
+// Whether a raised link could be hiding rain.
+fn may_be_raining_at(
+  network: Network,
+  evidence: [Evidence],
+  signals: [Signal],
+  link: Size,
+) -> Bool {
+  claim if are_signals_of(network, evidence, signals) {
+    result == has_rain_nearby(network, evidence, link)
+  }
+
+  has_light_rain(network, evidence, signals, link)
+    or wetness.is_beside_fade(network.neighbors[link], signals)
 }
 
 // The other links only go by the vote, which takes a faulty link for silent and trusts a raised
@@ -588,15 +676,31 @@ fn conclude(
     result.baseline.is_raised and may_be_raining,
   )
 
+  claim if evidence[link].level is none {
+    result.baseline == evidence[link].baseline
+  } else if sky is :mixed | :rainy or not may_be_raining {
+    result.baseline.is_raised
+      == (is_well_above(network, evidence[link].level, result.baseline)
+        or (evidence[link].baseline.is_raised and may_be_raining))
+  }
+
   claim result.level == evidence[link].level
   claim has_own_rate(network.links[link], evidence[link], result)
   claim result.is_doubtful == may_have_snow(network, evidence, link)
   claim has_taken_fair_step(network, evidence[link], result)
   claim is_cleared_if_recovered(network, evidence[link], voted, result.baseline)
+  claim if voted is :light and sky is :mixed | :rainy and has_faded(network, evidence, link) {
+    result.baseline.periods_outvoted() == evidence[link].baseline.periods_outvoted()
+  }
+
   claim if evidence[link].level is some(level)
       and sky is :clear
       and voted is not :wet | :unwitnessed {
     result.baseline.has_learned(evidence[link].baseline, level, network.tuning)
+  }
+
+  claim if sky is :dim | :mixed | :rainy {
+    has_at_most_drifted(network, evidence[link].baseline, result.baseline)
   }
 
   claim if (voted is :wet and evidence[link].baseline.dry_level is not none)

@@ -204,7 +204,7 @@ pub fn find_held(neighbors: [Neighbors], signals: [Signal]) -> List<Bool> {
   claim result.size == signals.size
   claim every link in 0..signals.size {
     if signals[link] is :faded | :distrusted | :sunk and is_dim_around(neighbors[link], signals) {
-      every other in neighbors[link].all() { result.get(other) == true }
+      every other in neighbors[link].close() { result.get(other) == true }
     }
   }
 

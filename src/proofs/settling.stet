@@ -96,9 +96,66 @@ pub proof fn faulty_link_is_as_if_silent(
       or judge(network, evidence)[link].baseline == judge(network, without)[link].baseline
   }
 
-  signals = evidence.map(seen => signal_of(network, seen))
-  others = without.map(seen => signal_of(network, seen))
-  prove signals == others
-  prove wetness.find_held(network.neighbors, signals)
-    == wetness.find_held(network.neighbors, others)
+  signals = signals_of(network, evidence)
+  prove signals == signals_of(network, without)
+  verdicts = verdicts_of(network, evidence, signals)
+  others = verdicts_of(network, without, signals)
+  prove every link in 0..evidence.size { verdicts[link] == others[link] } by {
+    if link != faulty {
+      same_gauged_verdict(network, evidence, without, signals, link)
+    }
+  }
+
+  prove verdicts == others
+  is_held = wetness.find_held(network.neighbors, signals)
+  prove is_held == wetness.find_held(network.neighbors, signals_of(network, without))
+  prove every link in 0..evidence.size {
+    link == faulty
+      or judge(network, evidence)[link].baseline == judge(network, without)[link].baseline
+  } by {
+    if link != faulty {
+      sky = sky_of(network, evidence, signals, verdicts, is_held[link], link)
+      prove sky == sky_of(network, without, signals, verdicts, is_held[link], link)
+      may_be_raining = may_be_raining_at(network, evidence, signals, link)
+      prove may_be_raining == may_be_raining_at(network, without, signals, link)
+      one_finding(network, evidence, link)
+      one_finding(network, without, link)
+    }
+  }
+}
+
+proof fn same_gauged_verdict(
+  network: Network,
+  evidence: [Evidence],
+  without: [Evidence],
+  signals: [Signal],
+  link: Size,
+) {
+  require are_signals_of(network, evidence, signals) and are_signals_of(network, without, signals)
+  require link < signals.size and evidence[link] == without[link]
+  claim heeded_verdict(network, evidence, link) == heeded_verdict(network, without, link)
+
+  voted = wetness.due_verdict(link, network.neighbors, signals)
+  same_verdict(network, evidence, signals, link, voted)
+  same_verdict(network, without, signals, link, voted)
+  same_weakening(network, evidence, signals, link)
+  same_weakening(network, without, signals, link)
+}
+
+// This opens up `judge`, which the prover won't do in the middle of a longer proof.
+proof fn one_finding(network: Network, evidence: [Evidence], link: Size) {
+  require link < evidence.size and evidence.size == network.links.size
+  require judge(network, evidence) returns _
+
+  spec signals = signals_of(network, evidence)
+  spec verdicts = verdicts_of(network, evidence, signals)
+  spec is_held = wetness.find_held(network.neighbors, signals)[link]
+  claim judge(network, evidence)[link] == conclude(
+    network,
+    link,
+    evidence,
+    verdicts[link],
+    sky_of(network, evidence, signals, verdicts, is_held, link),
+    may_be_raining_at(network, evidence, signals, link),
+  )
 }

@@ -13,6 +13,8 @@ spec fn are_signals_of(network: Network, evidence: [Evidence], signals: [Signal]
         and has_known_loss(network, evidence, link) == wetness.has_known_loss_at(signals, link)
         and (is_sound and is_dimmed(network, evidence, link))
           == (signal is :dimmed | :faded | :distrusted)
+        and (can_vote(network, evidence, link) and has_lost_a_tenth(network, evidence, link))
+          == (signal is :weakened | :dimmed | :faded)
         and (is_sound and has_faded(network, evidence, link)) == (signal is :faded | :distrusted)
         and (is_sound and has_sunk(network, evidence, link))
           == (signal is :faded | :distrusted | :sunk)
@@ -26,7 +28,82 @@ spec fn are_signals_of(network: Network, evidence: [Evidence], signals: [Signal]
 
 // A link's verdict, as the other links see it.
 spec fn heeded_verdict(network: Network, evidence: [Evidence], link: Int) -> Verdict {
-  if is_faulty(network, evidence, link) { :silent } else { due_verdict(network, evidence, link) }
+  if is_faulty(network, evidence, link) { :silent } else { gauged_verdict(network, evidence, link) }
+}
+
+spec fn are_verdicts_of(network: Network, evidence: [Evidence], verdicts: [Verdict]) -> Bool {
+  verdicts.size == evidence.size
+    and every link in 0..verdicts.size { verdicts[link] == heeded_verdict(network, evidence, link) }
+}
+
+// What the claims on `judge` need to know about the votes.
+spec fn is_due_verdict_sound(network: Network, evidence: [Evidence], link: Int) -> Bool {
+  close = network.neighbors.get(link)?.close() else return false
+  due = due_verdict(network, evidence, link)
+  is_trusted = can_vote(network, evidence, link)
+  is_unanimous = close.size > 0 and every other in [link] + close {
+    has_faded(network, evidence, other) and can_vote(network, evidence, other)
+  }
+
+  match due {
+    :silent => evidence.get(link)?.level is none
+    :settling => evidence.get(link)?.level is not none and not is_trusted
+    :dry => is_trusted and not has_faded(network, evidence, link)
+    :outvoted | :unwitnessed =>
+      is_trusted and has_faded(network, evidence, link) and not is_unanimous
+    :light => false
+    :wet => is_trusted
+      and is_below_dry_level(evidence, link)
+      and has_faded_neighbor(network, evidence, link)
+      and (shares_a_fade(network, evidence, link)
+        or any other in close { shares_a_fade(network, evidence, other) })
+  }
+}
+
+proof fn due_verdict_is_sound(network: Network, evidence: [Evidence], link: Int) {
+  require 0 <= link < evidence.size and evidence.size == network.links.size
+  claim is_due_verdict_sound(network, evidence, link)
+
+  quorum_shares_a_fade(network, evidence, link)
+  asked = voters(network, evidence, link)
+  if is_wet_around(network, evidence, link) {
+    prove any other in asked { has_quorum(network, evidence, other) }
+    prove every other in asked {
+      if has_quorum(network, evidence, other) { shares_a_fade(network, evidence, other) }
+    } by {
+      quorum_shares_a_fade(network, evidence, other)
+    }
+
+    prove any other in network.neighbors[link].close() { shares_a_fade(network, evidence, other) }
+    prove has_faded_neighbor(network, evidence, link)
+  }
+}
+
+proof fn quorum_shares_a_fade(network: Network, evidence: [Evidence], link: Int) {
+  require 0 <= link < evidence.size and evidence.size == network.links.size
+
+  spec asked = voters(network, evidence, link)
+  claim every other in asked { network.neighbors[link].has(other) and other < evidence.size }
+  claim if has_quorum(network, evidence, link) { shares_a_fade(network, evidence, link) }
+
+  prove every other in asked { network.neighbors[link].has(other) }
+  prove if has_quorum(network, evidence, link) {
+    any other in asked { has_faded(network, evidence, other) }
+  }
+}
+
+proof fn same_holding(network: Network, evidence: [Evidence], signals: [Signal], link: Int) {
+  require are_signals_of(network, evidence, signals) and 0 <= link < signals.size
+  require wetness.find_held(network.neighbors, signals) returns _
+  claim wetness.find_held(network.neighbors, signals)[link]
+    == is_held_by_fade(network, evidence, link)
+
+  prove every other in 0..signals.size {
+    has_dimmed_majority(network, evidence, other)
+      == wetness.is_dim_around(network.neighbors[other], signals)
+  } by {
+    same_votes(network, evidence, signals, other)
+  }
 }
 
 proof fn same_votes(network: Network, evidence: [Evidence], signals: [Signal], link: Int) {
@@ -45,6 +122,16 @@ proof fn same_sinking(network: Network, evidence: [Evidence], signals: [Signal],
   claim has_sunken_third(network, evidence, link) == wetness.is_sunken_around(close, signals)
 
   prove reporters(network, evidence, link) == wetness.reporters_among(close, signals)
+}
+
+proof fn same_weakening(network: Network, evidence: [Evidence], signals: [Signal], link: Int) {
+  require are_signals_of(network, evidence, signals) and 0 <= link < signals.size
+
+  spec close = network.neighbors[link]
+  claim is_in_light_rain(network, evidence, link)
+    == (evidence[link].is_under_gauge and wetness.is_weak_around(close, signals))
+
+  same_votes(network, evidence, signals, link)
 }
 
 // Counting distrusted neighbors only adds to the rain that's seen. A majority of the voters is
@@ -83,7 +170,12 @@ proof fn same_verdict(
 ) {
   require are_signals_of(network, evidence, signals) and 0 <= link < signals.size
   require verdict == wetness.due_verdict(link, network.neighbors, signals)
-  claim verdict == heeded_verdict(network, evidence, link)
+  claim verdict
+    == if is_faulty(network, evidence, link) {
+      :silent
+    } else {
+      due_verdict(network, evidence, link)
+    }
 
   same_votes(network, evidence, signals, link)
   asked = voters(network, evidence, link)
@@ -109,20 +201,11 @@ proof fn clear_neighbors_are_seen(
   link: Int,
 ) {
   require are_signals_of(network, evidence, signals) and 0 <= link < signals.size
-  require verdicts.size == signals.size
-  require every other in 0..signals.size {
-    verdicts[other] == heeded_verdict(network, evidence, other)
-  }
-
+  require are_verdicts_of(network, evidence, verdicts)
   require is_among_clear_neighbors(network, evidence, link)
   claim verdicts[link] is not :wet | :unwitnessed
   claim wetness.are_clear(network.neighbors[link], signals, verdicts)
-  claim every other in 0..signals.size {
-    not (network.neighbors[other].has(link)
-      and is_heeded(network, evidence, other)
-      and has_sunk(network, evidence, other)
-      and has_dimmed_majority(network, evidence, other))
-  }
+  claim not is_held_by_fade(network, evidence, link) and not evidence[link].is_under_gauge
 
   asked = voters(network, evidence, link)
   prove every other in asked { not has_faded(network, evidence, other) }
