@@ -138,6 +138,8 @@ proof fn same_gauged_verdict(
   voted = wetness.due_verdict(link, network.neighbors, signals)
   same_verdict(network, evidence, signals, link, voted)
   same_verdict(network, without, signals, link, voted)
+
+  // Both sides are in light rain just when the signals that they share say so.
   same_weakening(network, evidence, signals, link)
   same_weakening(network, without, signals, link)
 }

@@ -86,7 +86,6 @@ proof fn quorum_shares_a_fade(network: Network, evidence: [Evidence], link: Int)
   claim every other in asked { network.neighbors[link].has(other) and other < evidence.size }
   claim if has_quorum(network, evidence, link) { shares_a_fade(network, evidence, link) }
 
-  prove every other in asked { network.neighbors[link].has(other) }
   prove if has_quorum(network, evidence, link) {
     any other in asked { has_faded(network, evidence, other) }
   }
