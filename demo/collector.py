@@ -48,9 +48,9 @@ class Collector:
             raise RuntimeError("the collector didn't stop cleanly")
 
     def report(self, seconds, readings, burst=100):
-        """Sends (link, dBm, Celsius) readings, `burst` at a time, and returns each reply's outcome."""
-        datagrams = [sign(self.secret, link, f"{link} {timestamp(seconds)} {dbm:.1f} {celsius:.1f}")
-                     for link, dbm, celsius in readings]
+        """Sends (link, dBm, Celsius) or (gauge, mm) readings, `burst` at a time, and returns each reply's outcome."""
+        datagrams = [sign(self.secret, name, " ".join([name, timestamp(seconds), *(f"{value:.1f}" for value in values)]))
+                     for name, *values in readings]
         replies = []
         with socket.socket(socket.AF_INET, socket.SOCK_DGRAM) as udp:
             udp.connect(self.address)

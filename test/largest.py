@@ -1,5 +1,5 @@
 #!/usr/bin/env python3
-"""Runs the most links on the largest grid, with rain everywhere, a kill, and many modelers."""
+"""Runs the most links and gauges on the largest grid, with rain everywhere, a kill, and many modelers."""
 import concurrent.futures
 import math
 import os
@@ -46,19 +46,25 @@ def count_wet(query, column):
 
 
 links = [make_link(number) for number in range(LINKS)]
+# No place on the grid is out of their range.
+gauges = [{"name": f"gauge-{x}-{y}", "at": {"x": 16_000 + x * 32_000, "y": 15_625 + y * 31_250}}
+          for x in range(25) for y in range(40)]
 network = {
     "grid": {"west": 0, "south": 0, "cell_meters": 1000, "columns": COLUMNS, "rows": ROWS},
-    "links": links, "period_seconds": 1, "grace_seconds": 1, "settle_seconds": 1,
+    "links": links, "gauges": gauges, "period_seconds": 1, "grace_seconds": 1, "settle_seconds": 1,
 }
 dry = [(link["name"], -50, 10) for link in links]
 # A map that's partly cold takes the most work, since its paths are reconciled twice.
 wet = [(link["name"], -50 - rng.uniform(3, 12), 0 if middle(link)[1] > 1_100_000 else 10) for link in links]
+drizzle = [(link["name"], -50.3, 10) for link in links]
+tips = [(gauge["name"], 0.1) for gauge in gauges]
 
 with Collector(os.environ["PROGRAM"], network, ".", int(os.environ["PORT"])) as collector:
     # The reports are dated ahead, so that a slow machine has time to take them all.
     start = int(time.time()) + 20
     assert set(timed("dry reports", lambda: collector.report(start, dry))) == {"ok"}
     assert set(timed("wet reports", lambda: collector.report(start + 1, wet))) == {"ok"}
+    assert set(timed("tips", lambda: collector.report(start + 1, tips))) == {"ok"}
     collector.process.kill()
     collector.process.wait()
     timed("restart", collector.start)
@@ -67,11 +73,21 @@ with Collector(os.environ["PROGRAM"], network, ".", int(os.environ["PORT"])) as 
     timed("publishing", lambda: collector.wait_for_map(start + 1))
     for link, found in zip(links, list(collector.ask("LINKS")), strict=True):
         assert found["verdict"] == "wet" or (found["verdict"] == "unwitnessed" and is_isolated(link))
+    assert list(collector.ask("GAUGES")) == [{"gauge": name, "state": "raining", "mm": "0.10"} for name, _ in tips]
 
     span = f"{timestamp(start)} {timestamp(start + 110_000)}"
     assert timed("GRID", lambda: count_wet("GRID", "mm_per_hour")) > 850_000
     assert timed("TOTAL", lambda: count_wet(f"TOTAL {span}", "mm")) > 850_000
     assert timed("SERIES", lambda: len(list(collector.ask(f"SERIES 400000 600000 {span}")))) == 110_000
+
+    # The tips still linger, and vouch for a small loss on every link that has a neighbor.
+    later = int(time.time()) + 10
+    assert set(timed("light reports", lambda: collector.report(later, drizzle))) == {"ok"}
+    time.sleep(max(0, later + 2 - time.time()))
+    timed("publishing light rain", lambda: collector.wait_for_map(later))
+    for link, found in zip(links, list(collector.ask("LINKS")), strict=True):
+        assert found["verdict"] == "light" or (found["verdict"] == "dry" and is_isolated(link))
+    assert count_wet("GRID", "mm_per_hour") > 850_000
 
     # Modelers who ask for everything and then stop reading don't hold up the links.
     with concurrent.futures.ThreadPoolExecutor(50) as pool:
