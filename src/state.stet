@@ -294,6 +294,12 @@ pub fn State.finding(self, link: Link, period: Period) -> Finding {
 
 // What a gauge shows in `period`, which has to be no earlier than the latest.
 pub fn State.observation(self, network: Network, gauge: LinkName, period: Period) -> Observation {
+  // Until it's published, it follows from the gauge's last one and its own reports in that period.
+  claim if @observations.row(gauge)?.period != period {
+    amount = @gauge_tallies.row((period, gauge))?.amount
+    result == gauges.observe(network, @observations.row(gauge), period, amount)
+  }
+
   last = @observations.get(gauge)
   if last is some(published) and published.period == period { return published }
   gauges.observe(network, last, period, @gauge_tallies.get((period, gauge))?.amount)
