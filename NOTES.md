@@ -1,7 +1,9 @@
 # Notes
 
 ## Open questions
-None.
+- Should light rain need more than one voter? As the rule stands, a link whose only voter has a
+  fault is in light rain under a gauge, so its own noise is mapped, as 0.02 mm/h for 0.01 dB on
+  4 km. The faded link has no rate, and the other's is at most 5 mm/h, so rule 1 is taken to hold.
 
 ## Rules that must always hold
 1. One link fading while its close neighbors stay clear never creates a storm. It has no rate,

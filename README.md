@@ -1,6 +1,6 @@
 # Rain Between the Phone Towers
 
-Rain weakens the radio links between phone towers. This server collects the links' signal strengths over UDP, learns each one's dry level, and turns the fading that neighbors share into grids and totals of rainfall, which modelers fetch over TCP as CSV.
+Rain weakens the radio links between phone towers. This server collects the links' signal strengths over UDP, learns each one's dry level, and turns the fading that neighbors share into grids and totals of rainfall, which modelers fetch over TCP as CSV. Rain gauges, if there are any, let it map lighter rain too.
 
     stet build
     python3 demo/storm.py tmp/main    # draws a made-up shower beside the map that's made of it
@@ -10,9 +10,9 @@ Rain weakens the radio links between phone towers. This server collects the link
     export REPORT_SECRET=$(openssl rand -hex 16)
     tmp/main --network demo/network.json --reports 127.0.0.1:7400 --queries 127.0.0.1:7401 --data data
 
-Keep the secret, since the links' keys come from it. Anyone who can reach the query port may read. The map is unknown until the links have had six hours of dry weather.
+Keep the secret, since the links' and gauges' keys come from it. Anyone who can reach the query port may read. The map is unknown until the links have had six hours of dry weather.
 
-The network file has a `grid` and up to 20,000 `links`, as in [demo/network.json](demo/network.json). Places are whole meters on a flat map, such as ETRS-TM35FIN. The grid may have a million cells of 250 m to 50 km, with at most 2,000 on a side. A link is up to 100 km long, and loses `a` × R^`b` dB per km in rain of R mm/h, plus its optional `wet_antenna_db`. It may have an `afresh_at`, which "Stuck links" explains. The file may also set these:
+The network file has a `grid` and up to 20,000 `links`, as in [demo/network.json](demo/network.json). Places are whole meters on a flat map, such as ETRS-TM35FIN. The grid may have a million cells of 250 m to 50 km, with at most 2,000 on a side. A link is up to 100 km long, and loses `a` × R^`b` dB per km in rain of R mm/h, plus its optional `wet_antenna_db`. It may have an `afresh_at`, which "Stuck links" explains. The file may also list `gauges`, which "Gauges and light rain" explains, and set these:
 
 | Setting | Default | Meaning |
 |-|-|-|
@@ -25,12 +25,15 @@ The network file has a `grid` and up to 20,000 `links`, as in [demo/network.json
 | `outvoted_seconds` | 3600 | How long a link may fade alone before it's distrusted |
 | `snow_celsius` | 2 | At or below this, a result is doubtful. |
 | `keep_days` | all | How long maps are kept. A million cells that are all wet take about 7 MB. |
+| `gauge_meters` | 30000 | How far from a link's middle a gauge can vouch for it, from 1 to 100000 |
+| `linger_seconds` | 1800 | How long a gauge is `raining` after it has measured rain, from 0 to 86400 |
+| `stuck_seconds` | 172800 | How long it can go on so, without being `dry`, before it's `stuck`, from 1 to 2592000 |
 
-To change the links or settings, restart. A new `grid` or `period_seconds` needs a new data folder.
+To change the links, gauges or settings, restart. A new `grid` or `period_seconds` needs a new data folder.
 
 ## Dry levels
 
-A link gets a dry level by holding steady for `settle_seconds` of dry weather. The level then follows slow drift, and a lasting jump, as from a knocked antenna, has to settle again. Rain that's judged `wet` freezes the levels around it. Until a link has a dry level, its fade is measured from its *peak*, which is its strongest signal so far. The peak sinks by 0.06 dB an hour, but not while the neighbors show rain.
+A link gets a dry level by holding steady for `settle_seconds` of dry weather. The level then follows slow drift, and a lasting jump, as from a knocked antenna, has to settle again. Rain that's judged `wet` or `light` freezes the levels around it, as does a raining gauge. Until a link has a dry level, its fade is measured from its *peak*, which is its strongest signal so far. The peak sinks by 0.06 dB an hour, but not while the neighbors show rain.
 
 Lighter rain may fade a long link and only *dim* its short neighbors, which is to take a third of `fade_db` or more from them. While more than half of a link's neighbors are dimmed, its wait for a first or a new dry level is paused. That counts the neighbors that can vote on it, and distrusted ones that aren't faulty. If it's also `fade_db` or more below its own dry level or peak, and isn't faulty itself, its close neighbors' dry levels and waits stand still too.
 
@@ -43,15 +46,39 @@ A distrusted link is *faulty* once `settle_seconds` of its faded periods have co
 - One whose wait doesn't advance, as when most of its neighbors are already dimmed, or when two break together and are each a third or more of the other's neighbors.
 - One that's never distrusted, because it has no dry level or no neighbor can vote on it.
 
-A link becomes *raised* when its level for a period is `fade_db` or more above its dry level, as when its antenna is realigned. Its old level would hide rain, so while a trusted close neighbor has faded, it's `settling` in place of `dry` or `wet`, and leaves its cells to its neighbors. It stays raised until its new level has settled, or until it reports less than that while no trusted close neighbor has faded. It votes and learns as usual, and a spell of strong signal in dry weather is mapped as dry.
+A link becomes *raised* when its level for a period is `fade_db` or more above its dry level, as when its antenna is realigned. Its old level would hide rain, so while a trusted close neighbor has faded or it's in light rain, it's `settling` in place of `dry`, `light` or `wet`, and leaves its cells to its neighbors. It stays raised until its new level has settled, or until it reports less than that while neither is so. It votes and learns as usual, and a spell of strong signal in dry weather is mapped as dry.
 
-**This rain can still reach a dry level:**
+**This rain can still reach a dry level,** unless the link is under a gauge or has a `light` close neighbor:
 - Rain that fades a link and dims no more than half of its neighbors, which looks like a knocked antenna.
 - Drizzle that fades no link by `fade_db`, which reads as dry and pulls dry levels down by up to 0.06 dB an hour.
 - Light rain whose only fade is on a link that's silent or faulty, or that's first heard in that rain. The neighbors drift as in drizzle, and once they're no longer dimmed, that link can settle in the rain.
 - Light rain that begins before the first dry levels, and fades under a third of a link's neighbors. A link with no dry level doesn't count as dimmed.
 - Steady rain on a link that has no dry level and no neighbor that reports, once its peak has sunk to within `fade_db` of it.
 - Rain that never varies from when a link and its neighbors are first heard, or start afresh. Their levels are learned again once it's over.
+
+## Gauges and light rain
+
+The loss from 1 mm/h is so small that it could be drift, and the links alone read it as dry. Such rain is widespread, so even a distant gauge can tell the two apart. A gauge only vouches for rain. The links still measure it, and a gauge never puts rain on the map or makes a cell known by itself.
+
+The network file may list up to 1,000, as in `"gauges": [{"name": "airport", "at": {"x": 422300, "y": 7201500}}]`. One may be outside the grid. Names follow the links' rules, and no two links or gauges share one. In each period a gauge is:
+
+| State | When |
+|-|-|
+| `raining` | It measured rain in that period, or in one that began at most `linger_seconds` earlier, even if it's silent now. |
+| `stuck` | It would be `raining`, but the period begins `stuck_seconds` or more after the first one of its spell. A spell starts when it's `raining`, and only ends when it's `dry`. |
+| `dry` | Neither of those, and it reported. |
+| `silent` | Neither of those, and it didn't. |
+
+That goes by its name, and survives restarts. Only a `raining` gauge changes anything for a link.
+
+A link is *under* a gauge that's `raining` within `gauge_meters` of its middle, whatever other gauges say. It's *in light rain* if it's under one, and more than half of the neighbors that can vote on it have lost a tenth of `fade_db` or more. If it's then below its dry level, and would be `dry` or `outvoted`, it's `light`, and its loss is converted and mapped as a wet link's is. If that gives over 5.00 mm/h, it's `outvoted` instead. A `light` period adds nothing toward distrust, and only clears that count if the link isn't faded.
+
+**A link that's under a gauge, or has a `light` close neighbor, learns nothing.** Its dry level stands, its peak doesn't sink, and its wait pauses. So rain at a gauge also delays a new link's first dry level, a knocked antenna's new one, and a broken link's becoming faulty.
+
+**Gauges can mislead:**
+- A false tip or a distant shower at one can map drift as light rain. If a link and most of its voters are below their dry levels for any other reason, up to 5 mm/h is put down to rain. With only one voter, a fault in that one is enough to turn the link's own noise into a little rain.
+- Light rain is missed where no gauge is `raining`: out of range, before the first tip, between tips that are further apart than `linger_seconds`, and once a gauge is `stuck`, even in real rain. It then reads as dry and `good`, and can pull dry levels down.
+- A broken gauge that's `dry` now and then never becomes `stuck`. Watch `GAUGES`, and take it out of the network file.
 
 ## Stuck links
 
@@ -77,7 +104,9 @@ A report is one datagram of up to 256 bytes: `NAME TIME DBM [CELSIUS] SIGNATURE`
     exec 3<>/dev/udp/127.0.0.1/7400    # in bash
     echo "$report $(hmac "$key" "$report")" >&3; head -n 1 <&3
 
-The reply is `OUTCOME NAME TIME`, with the time in UTC. The outcome is `ok` once it's on disk, `repeat` if the link has already reported in that sixtieth of the period, `late`, `early` (over a minute ahead), or `down`. A malformed, unsigned or unknown report gets none. After `down` or silence, it's safe to send it again. If many links report at the same instant, raise Linux's `net.core.rmem_max`, by 1 MB for each 2,500.
+A gauge sends `NAME TIME MM SIGNATURE`, under a key that's made in the same way. MM is the rain since its last report, which is rounded as CELSIUS is, and then has to be from 0 to 100. A period's amount is the sum of its reports. A period in which only gauges reported is published, with every cell unknown.
+
+The reply is `OUTCOME NAME TIME`, with the time in UTC. The outcome is `ok` once it's on disk, `repeat` if the link or gauge has already reported in that sixtieth of the period, `late`, `early` (over a minute ahead), or `down`. A malformed, unsigned or unknown report gets none. After `down` or silence, it's safe to send it again. If many links report at the same instant, raise Linux's `net.core.rmem_max`, by 1 MB for each 2,500.
 
 ## Queries
 
@@ -89,31 +118,33 @@ The reply is `OUTCOME NAME TIME`, with the time in UTC. The outcome is `ok` once
 | `TOTAL FROM UNTIL`: each cell's total | `x,y,mm,doubtful_mm,known_periods,doubtful_periods,quality` |
 | `SERIES X Y FROM UNTIL`: one cell in each period | `period,mm_per_hour,quality` |
 | `LINKS`: each link in the latest period | `link,verdict,dbm,dry_dbm,mm_per_hour,quality` |
+| `GAUGES`: each gauge in the latest period, with no `mm` if it didn't report | `gauge,state,mm` |
 
 The reply is `OK COUNT FROM UNTIL`, the column names, and COUNT lines. Cells are named by their centers, and go row by row from the southwest. FROM and UNTIL are boundaries of periods, at most 110,000 apart. A refusal is `ERR` and a word from src/queries.stet, or `ERR full` if 64 clients are connected.
 
-`quality` is `unknown` (and the rain is left empty), `doubtful` (it may have been snow), `partial` (some of a total's periods are unknown) or `good`. `verdict` is `dry`, `wet`, `silent`, `settling` (it has no trusted dry level, or it's raised and a neighbor has faded), `outvoted` (its neighbors don't share its fade) or `unwitnessed` (no neighbor could say). NOTES.md has the finer rules.
+`quality` is `unknown` (and the rain is left empty), `doubtful` (it may have been snow), `partial` (some of a total's periods are unknown) or `good`. `verdict` is `dry`, `wet`, `light`, `silent`, `settling` (it has no trusted dry level, or it's raised and there may be rain), `outvoted` (its neighbors don't share its fade, or it has lost too much to be `light`) or `unwitnessed` (no neighbor could say). NOTES.md has the finer rules.
 
 ## How sure it is
 
 The proofs are about calls that return, so they don't rule out a panic. Those about saved data take the store's tables on trust.
 
 **Proved**
-- **No lone storms.** A link's close neighbors are the nearest in range, each once, and never itself or its return direction. It reports no rain while none of them has faded, nor because of a neighbor that fades alone. If every fade is between the same two towers, no cell has rain.
-- **Rain is found.** Each link gets the verdict that the votes in NOTES.md give, so a trusted link's fade is wet if a third of its voters share it, unless the link is raised. A wet link's rate is the conversion of its own loss. A link that's silent, has faded or has no dry level is never called dry. The conversion's arithmetic is only tested.
-- **A raised link hides no rain.** It has no rate while a trusted close neighbor has faded, and it's raised in just the periods that "Dry levels" gives.
-- **No learning in rain.** A period in which a link or a close neighbor is judged wet, or would be if it weren't raised, neither changes that link's dry level nor advances its wait, nor lowers the peak of one that has no dry level. The same goes for one in which a third of its neighbors that reported have faded, from a dry level or a peak. One in which more than half of its neighbors are dimmed, counted with or without the distrusted ones, doesn't advance the wait, and at most lets the level drift. If the link has also faded, it learns nothing, and nor does any close neighbor unless the link is faulty. Nor does a faded link while all of its close neighbors are dimmed, whoever can vote. Throughout, a faulty neighbor counts as silent. As in a vote, these fractions only count links on its own towers if there are no others to count. "Dry levels" above lists the rain that this leaves out.
-- **Dry weather is learned.** Among clear neighbors, a dry level drifts toward the signal, and a new link or a knocked antenna that holds steady for the whole wait gets a level in the range that it held. Clear means that, leaving out faulty links, some neighbors reported, that the vote finds those dry and they aren't dimmed, and that no fade among dimmed neighbors holds the link up. In any weather, a level only changes by drift or at the end of a wait. Each link carries its own level into the next period, unless it has moved, has been silent for over 30 days or starts afresh. A link that's wet, or that reports no fade from its dry level, is trusted afterward. What restarts a paused wait, when a link is distrusted, and that a peak rises and sinks in dry weather, are only tested.
+- **No lone storms.** A link's close neighbors are the nearest in range, each once, and never itself or its return direction. Unless it's `light`, it reports no rain while none of them has faded, nor because of a neighbor that fades alone. If every fade is between the same two towers, and no link is in light rain, no cell has rain. Whatever the gauges say, a link that fades has no rate while none of them has lost a tenth of `fade_db`, and no cell has rain if only links between the same two towers are below their dry levels.
+- **Rain is found.** Each link gets the verdict that the votes in NOTES.md and "Gauges and light rain" give, so a trusted link's fade is wet if a third of its voters share it, unless the link is raised. A wet or light link's rate is the conversion of its own loss. A link that's silent, has faded or has no dry level is never called dry. The conversion's arithmetic is only tested.
+- **Gauges only vouch.** A gauge's state in each period follows the table above. All that a link is told is whether a `raining` one is in range. A `light` link is in light rain, and its rate is at most 5.00 mm/h. No link has a rate without a report, or rain without a loss of its own, and if no link reported, every cell is unknown. A faded link's count toward distrust stands while it's `light`. Measuring a gauge's distance is only tested.
+- **A raised link hides no rain.** It has no rate while a trusted close neighbor has faded or it's in light rain, and it's raised in just the periods that "Dry levels" gives.
+- **No learning in rain.** A period in which a link or a close neighbor is judged wet, or would be if it weren't raised, neither changes that link's dry level nor advances its wait, nor lowers the peak of one that has no dry level. The same goes for one in which it's under a gauge, or a close neighbor is `light` or would be if it weren't raised, and for one in which a third of its neighbors that reported have faded, from a dry level or a peak. One in which more than half of its neighbors are dimmed, counted with or without the distrusted ones, doesn't advance the wait, and at most lets the level drift. If the link has also faded, it learns nothing, and nor does any close neighbor unless the link is faulty. Nor does a faded link while all of its close neighbors are dimmed, whoever can vote. Throughout, a faulty neighbor counts as silent. As in a vote, these fractions only count links on its own towers if there are no others to count. "Dry levels" above lists the rain that this leaves out.
+- **Dry weather is learned.** Among clear neighbors, a dry level drifts toward the signal, and a new link or a knocked antenna that holds steady for the whole wait gets a level in the range that it held. Clear means that, leaving out faulty links, some neighbors reported, that the vote finds those dry and they're neither dimmed nor `light`, that no fade among dimmed neighbors holds the link up, and that it isn't under a gauge. In any weather, a level only changes by drift or at the end of a wait. Each link carries its own level into the next period, unless it has moved, has been silent for over 30 days or starts afresh. A link that's wet, or that reports no fade from its dry level, is trusted afterward. What restarts a paused wait, when a link is distrusted, and that a peak rises and sinks in dry weather, are only tested.
 - **A faulty link holds nobody up.** Every other link learns exactly what it would if that one were silent. Each faded period among clear neighbors adds one to a link's count, unless it settles. A period that doesn't advance its wait adds nothing, and one in which it's wet or isn't faded clears the count, as settling does. That nothing else clears it is only tested.
-- **Unknown stays unknown.** A cell is known exactly if the path of a wet or dry link that has a rate passes within reach of its center, and has no rain unless such a link has some. A total is unknown exactly if all of its periods are. How much rain a cell gets is only tested.
+- **Unknown stays unknown.** A cell is known exactly if the path of a wet, light or dry link that has a rate passes within reach of its center, and has no rain unless such a link has some. A total is unknown exactly if all of its periods are. How much rain a cell gets is only tested.
 - **Snow is doubtful.** A link is judged by its coldest report, or with no thermometer by those of its close neighbors and of up to sixteen links between its own two towers, and is doubtful if that's cold or there's none. A known cell is doubtful exactly if a doubtful link that reported is within reach, whether or not that link has a rate, and otherwise its rate is worked out without the doubtful links. A total is doubtful exactly if one of its periods is.
-- **Reports count once.** A report for an open period is taken unless its sixtieth already has one, and is then in its own link's mean exactly once. No change to the store drops a link's tally before its period is published, edits one without adding a slot, adds to a closed period or reopens one.
+- **Reports count once.** A report for an open period is taken unless its sixtieth already has one, and is then in its own link's mean or its own gauge's sum exactly once. No change to the store drops a tally before its period is published, edits one without adding a slot, adds to a closed period or reopens one.
 - **A link starts afresh once.** It's judged as a new link in a period that begins at or after its `afresh_at`, unless that's the last time that took effect. Publishing that period drops what it had learned, even if it's silent, and notes the time, which is then never due again while it's the last. No change to the store removes that note, or makes one without publishing a map. Reading the time, and that such a change survives a crash whole, are only tested.
 - **Maps are kept.** The map that's saved is the one drawn from that period's reports, and it reads back the same. No change to the store alters it, or removes it unless `keep_days` is set and it's older than that. That old maps do get removed is only tested.
 - **The secret stays in.** Only the signature check and the check of its size can read it. Only a report that passed the signature check is saved or answered, and the reply has just that report's name and time and one of the five words. That the check itself is right, and that the secret stays out of the log and the disk, is only tested.
 
 The proofs start at a parsed report, and stop at the functions that write a reply's lines, which are proved to mark unknown and doubtful results as such. Which of those lines a query gets is only tested.
 
-**Checked at run time.** A rate's type can't hold a negative number, and each cell's is checked as it's made. A total of such rates is proved never to be negative. The store refuses a change that alters a wet link's dry level, or that publishes a period before it's closed or ahead of an older one.
+**Checked at run time.** A rate's type can't hold a negative number, and each cell's is checked as it's made. A total of such rates is proved never to be negative. The store refuses a change that alters a wet or light link's dry level, or that publishes a period before it's closed or ahead of an older one.
 
-**Only tested.** Everything else, including the reconciling of crossing paths, the sums in totals, the parsing and rounding of reports, when a period closes, the settings, and that acknowledged reports survive crashes. On the demo's shower the maps have 96% of the true rain, with a correlation of 0.97. It hasn't been tried on real links.
+**Only tested.** Everything else, including the reconciling of crossing paths, the sums in totals, the parsing and rounding of reports, when a period closes, the settings, and that acknowledged reports and gauges' states survive crashes. On the demo's shower the maps have 96% of the true rain, with a correlation of 0.97. It hasn't been tried on real links.
