@@ -1,9 +1,10 @@
 # Notes
 
 ## Open questions
-- Should light rain need more than one voter? As the rule stands, a link whose only voter has a
-  fault is in light rain under a gauge, so its own noise is mapped, as 0.02 mm/h for 0.01 dB on
-  4 km. The faded link has no rate, and the other's is at most 5 mm/h, so rule 1 is taken to hold.
+- Is a box with some unknown cells best given the mean of its known ones? The ticket for `AREA`
+  divides by the number of cells in the box, but that would pass the unknown ones off as dry, against
+  rules 4 and 15. So they're left out of the mean and of `cells`, and the line is `partial`, or
+  `doubtful` if a cell is. The other safe choice is to give such a box no rate at all.
 
 ## Rules that must always hold
 1. One link fading while its close neighbors stay clear never creates a storm. It has no rate,
@@ -13,7 +14,8 @@
    raining gauge.
 3. Rainfall is never negative.
 4. Cells far from every link remain unknown, and unknown is never passed off as dry.
-5. What may have been snow is marked as doubtful, on the map and in every total that includes it.
+5. What may have been snow is marked as doubtful, on the map and in every total or mean that
+   includes it.
 6. A link's or a gauge's report that was acknowledged counts exactly once, whatever restarts or
    crashes there are. Periods are published in order, and a published map never changes, nor is it
    removed until it's older than `keep_days`.
@@ -28,6 +30,9 @@
 12. Each `afresh_at` takes effect exactly once, whatever restarts or crashes there are.
 13. A gauge never puts rain on the map or makes a cell known by itself.
 14. A gauge that's `stuck`, `dry` or `silent` changes nothing for any link.
+15. A box's mean is never below the lowest rate that GRID gives its cells in that period, nor above
+    the highest.
+16. Asking about a box, however large or long, never keeps a report from being acknowledged.
 
 ## Other rules
 - The owner accepts the rain that README.md lists as able to reach a dry level. So a silent link
@@ -46,6 +51,8 @@
   unless it's faulty. A faulty one still lends its thermometer.
 - The count that makes a link faulty includes the faded periods before it was distrusted.
 - A loss under `fade_db` is `wet` only if most of the voters have fades that count as rain.
+- One voter is enough for light rain. The owner accepts that a fault in that one can get a link's
+  own noise mapped under a gauge.
 - A link in light rain whose rate is over 5.00 mm/h is `outvoted` even if it hasn't faded, but only
   a fade counts toward distrust.
 - A raised link that would be `light` counts as `light` for its own distrust and its neighbors'
@@ -72,8 +79,10 @@
   the known cells within its reach even if it's off the map, unless it's silent.
 - A doubtful link is left out when the rates of cells that aren't doubtful are worked out, so its
   snow can't reach them along a path that it crosses. Doubtful cells are drawn from all the links.
-- A period in which no link or gauge reported has no map, and is unknown in totals, as is a removed
-  one.
+- A period in which no link or gauge reported has no map, and is unknown in totals and means, as
+  is a removed one.
+- `AREA` leaves out the maps that are published during its reply. One that expires meanwhile is
+  either counted whole or unknown.
 - A gauge keeps its last rain and its spell if it's moved, is silent for any time, or is taken out
   of the network file and put back. As with a link, its reports for a period are dropped if it's out
   of the file when that's published.
