@@ -176,3 +176,55 @@ pub fn Grid.center(self, row: Size, column: Size) -> Point {
     y: @south + row * @cell_meters + @cell_meters / 2,
   }
 }
+
+// A box on the map. Its edges may be swapped, and then nothing is in it.
+pub data Bounds { west: Meters, south: Meters, east: Meters, north: Meters }
+
+// Boxes that only touch share no point.
+spec fn Bounds.has(self, point: Point) -> Bool {
+  @west <= point.x < @east and @south <= point.y < @north
+}
+
+// The cells from the first row and column, up to but not including the end ones.
+pub data Block { first_row: Size, end_row: Size, first_column: Size, end_column: Size }
+
+pub fn Block.size(self) -> Int { (@end_row - @first_row) * (@end_column - @first_column) }
+
+// Whether none of a box's edges is beyond the grid's.
+pub fn Grid.covers(self, bounds: Bounds) -> Bool {
+  east = @west + @columns * @cell_meters
+  north = @south + @rows * @cell_meters
+  @west <= bounds.west <= east
+    and @west <= bounds.east <= east
+    and @south <= bounds.south <= north
+    and @south <= bounds.north <= north
+}
+
+// How many columns or rows have their centers less than `meters` from where the grid begins.
+fn Grid.centers_before(self, meters: Size) -> Size {
+  (meters - @cell_meters / 2).ceil_div(@cell_meters)
+}
+
+// The cells whose centers are in a box, unless there are none.
+pub fn Grid.block_in(self, bounds: Bounds) -> Block? {
+  require @covers(bounds)
+  claim every row in 0..@rows {
+    every column in 0..@columns {
+      bounds.has(@center(row, column))
+        == (result is some(block)
+          and block.first_row <= row < block.end_row
+          and block.first_column <= column < block.end_column)
+    }
+  }
+
+  claim if result is some(block) {
+    block.first_row < block.end_row <= @rows and block.first_column < block.end_column <= @columns
+  }
+
+  first_row = @centers_before(bounds.south - @south)
+  end_row = @centers_before(bounds.north - @south)
+  first_column = @centers_before(bounds.west - @west)
+  end_column = @centers_before(bounds.east - @west)
+  if first_row >= end_row or first_column >= end_column { return none }
+  Block { first_row, end_row, first_column, end_column }
+}

@@ -30,3 +30,28 @@ test "a point is near a path if a walk along the path passes it" (
   if least >= 260 { expect not path.is_near(point, least - 10) }
   expect (path.nearest_point(point).squared_distance(point).isqrt() - least).abs() < 10
 }
+
+const whole = Bounds { west: -1000, south: 5000, east: 2000, north: 7000 }
+
+test "a box may be as large as the grid, and no larger" {
+  expect grid.covers(whole) and grid.block_in(whole)?.size() == 6
+  expect not grid.covers(Bounds { ..whole, west: each(-1001, 2001) })
+  expect not grid.covers(Bounds { ..whole, east: each(-1001, 2001) })
+  expect not grid.covers(Bounds { ..whole, south: each(4999, 7001) })
+  expect not grid.covers(Bounds { ..whole, north: each(4999, 7001) })
+}
+
+test "boxes that touch share no cell, and leave none out" {
+  // A cell's true center is half a meter past the one that names it.
+  odd = Grid { ..grid, cell_meters: 1001 }
+  for (x, west_cells) in [(-1000, 0), (-500, 0), (-499, 2), (501, 2), (502, 4), (1503, 6)] {
+    expect (odd.block_in(Bounds { ..whole, east: x })?.size() else 0) == west_cells
+    expect (odd.block_in(Bounds { ..whole, west: x })?.size() else 0) == 6 - west_cells
+  }
+}
+
+test "a box with swapped edges has no cells, even if both pairs are swapped" {
+  (west, east) = each((2000, -1000), (500, 500))
+  (south, north) = each((5000, 7000), (7000, 5000))
+  expect grid.block_in(Bounds { west, south, east, north }) is none
+}
