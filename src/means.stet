@@ -1,0 +1,62 @@
+// Averages the rain over many cells in one period.
+import ./rain_map { Cell }
+import ./totals { Quality, Total }
+
+pub type MeanRate = Decimal(3)
+
+// Cells add up just as a total's periods do, so that an unknown one isn't counted as dry.
+pub type Mean { total: Total = Total(), pub readonly cells: ProofOnly<List<Cell>> = proof_only([]) }
+  claim @total.known_periods == count_known(@cells)
+  claim @total.rate_sum.units == sum_hundredths(@cells)
+  claim (@total.doubtful_periods > 0) == has_doubt(@cells)
+
+pub spec fn count_known(cells: [Cell]) -> Int { cells.count(cell => cell is not :unknown) }
+
+spec fn sum_hundredths(cells: [Cell]) -> Int {
+  cells.sum(cell => if cell is :known(rate, _) { rate.units } else { 0 })
+}
+
+pub spec fn has_doubt(cells: [Cell]) -> Bool {
+  any cell in cells { cell is :known(_, true) }
+}
+
+pub fn Mean.new() -> Mean { Mean {} }
+
+pub fn Mean.add(edit self, cells: [Cell]) {
+  claim @cells == old @cells + cells
+
+  for cell in cells { @total.add(cell) }
+  @cells = proof_only(@cells + cells)
+}
+
+pub fn Mean.known_cells(self) -> Int { @total.known_periods }
+
+// The mean of the known cells, unless there are none.
+pub fn Mean.rate(self) -> MeanRate? {
+  spec count = count_known(@cells)
+  claim (result is none) == (count == 0)
+
+  // It's the nearest thousandth, and the even one in a tie.
+  claim if result is some(mean) {
+    twice_error = 2 * (mean.units * count - 10 * sum_hundredths(@cells))
+    -count <= twice_error <= count and (-count < twice_error < count or mean.units % 2 == 0)
+  }
+
+  // It's never below the lowest of the cells' rates, nor above the highest.
+  claim if result is some(mean) {
+    (any cell in @cells { cell is :known(rate, _) and 10 * rate.units <= mean.units })
+      and (any cell in @cells { cell is :known(rate, _) and 10 * rate.units >= mean.units })
+  }
+
+  if @known_cells() == 0 { return none }
+  MeanRate.units(@total.rate_sum.units * 10).div(@known_cells(), :half_even)
+}
+
+// `size` is how many cells the mean was meant to cover.
+pub fn Mean.quality(self, size: Int) -> Quality {
+  claim (result is :unknown) == (count_known(@cells) == 0)
+  claim (result is :doubtful) == has_doubt(@cells)
+  claim (result is :good) == (not has_doubt(@cells) and count_known(@cells) >= max(size, 1))
+
+  @total.quality(size)
+}
