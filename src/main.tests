@@ -972,3 +972,151 @@ test "a gauge that never stops tipping is stuck after two days, until it has bee
     expect rows("GAUGES") == ["g,raining,0.10"]
   })
 }
+
+// ## Boxes
+
+const quarters: List<(Text, Int, Int)> = [
+  ("sw", 1000, 1000),
+  ("se", 3000, 1000),
+  ("nw", 1000, 3000),
+  ("ne", 3000, 3000),
+]
+
+// Four cells, each with two links of its own that lose 1 dB for each mm/h of rain.
+const quartered_file = concat([
+  `{"grid": {"west": 0, "south": 0, "cell_meters": 2000, "columns": 2, "rows": 2},`,
+  `"reach_meters": 2000, "neighbor_meters": 1000, "links": [`,
+  quarters
+    .flat_map(((name, x, y)) => [
+      short_link("{name}-1", x, y - 100),
+      short_link("{name}-2", x, y + 100),
+    ])
+    .join(","),
+  "]}",
+])
+
+fn short_link(name: Str, x: Int, y: Int) -> Text {
+  """
+    \{"name": "{name}", "a": 1, "b": 1,
+    "from": \{"x": {x - 500}, "y": {y}}, "to": \{"x": {x + 500}, "y": {y}}}
+    """
+}
+
+// Both links of each cell report its level. Returns when the period has been published.
+fn play_quarters(levels: [Text]) {
+  for position, (name, _, _) in quarters {
+    for link in ["{name}-1", "{name}-2"] {
+      expect report(link, Clock.now(), "{levels[position]} 8") == "ok"
+    }
+  }
+
+  _ = next_long_period()
+}
+
+// The scenario is given the starts of four published periods, and the end of the last.
+fn with_quartered_rain(scenario: fn([Moment])) {
+  with_network(quartered_file, () => {
+    for _ in 0..7 * 12 { play_quarters(["-50", "-50", "-50", "-50"]) }
+    first = Clock.now().round_down(5m)
+    play_quarters(["-52", "-54", "-50", "-60"])
+    play_quarters(["-50", "-50", "-50", "-50"])
+    play_quarters(["-52", "-54", "-50", "-60.01"])
+    play_quarters(["-52", "-54", "-50", "-60.03"])
+    scenario(List.filled_by(5, i => first + 5m * i))
+  })
+}
+
+fn stamps(moments: [Moment]) -> List<Text> { moments.map(moment => "{time.Timestamp.of(moment)}") }
+
+fn whole_grid_reply(at: [Text]) -> Text {
+  """
+    OK 4 {at[0]} {at[4]}
+    period,mm_per_hour,cells,quality
+    {at[0]},4.000,4,good
+    {at[1]},0.000,4,good
+    {at[2]},4.002,4,good
+    {at[3]},4.008,4,good
+
+    """
+}
+
+test "AREA gives a box's mean in each period, and the same after a restart" {
+  with_quartered_rain(moments => {
+    at = stamps(moments)
+    expect ask("AREA 0 0 4000 4000 {at[0]} {at[4]}") == whole_grid_reply(at)
+    kill()
+    start([])
+    expect ask("AREA 0 0 4000 4000 {at[0]} {at[4]}") == whole_grid_reply(at)
+
+    expect rows("AREA 2000 0 4000 4000 {at[2]} {at[4]}")
+      == ["{at[2]},7.005,2,good", "{at[3]},7.015,2,good"]
+    expect rows("AREA 0 0 4000 2000 {at[0]} {at[1]}") == ["{at[0]},3.000,2,good"]
+  })
+}
+
+test "a box has the centers on its west and south edges, and has to have one" {
+  with_quartered_rain(moments => {
+    at = stamps(moments)
+    span = "{at[0]} {at[1]}"
+    expect rows("AREA 1000 1000 3000 3000 {span}") == ["{at[0]},2.000,1,good"]
+    expect rows("AREA 1000 1000 3001 3001 {span}") == ["{at[0]},4.000,4,good"]
+    expect rows("AREA 1001 1001 3001 3001 {span}") == ["{at[0]},10.000,1,good"]
+
+    for edges in ["1001 1001 3000 3000", "1000 0 1000 4000", "4000 0 0 4000"] {
+      expect ask("AREA {edges} {span}") == "ERR empty\n"
+    }
+
+    for edges in ["-1 0 4000 4000", "0 0 4000 4001", "0 0 9000000000000000000 4000"] {
+      expect ask("AREA {edges} {span}") == "ERR outside\n"
+    }
+  })
+}
+
+test "the connection stays open after AREA is refused" {
+  with_quartered_rain(moments => {
+    at = stamps(moments)
+    exchanges: List<(Text, Text)> = [
+      ("0 0 4000 {at[0]} {at[1]}", "ERR bad\n"),
+      ("0 0 4000.5 4000 {at[0]} {at[1]}", "ERR bad\n"),
+      ("0 0 4000 4000 {at[1]} {at[0]}", "ERR span\n"),
+      ("0 0 4000 4000 {at[0]} {time.format(moments[0] + 5m * 110_001)}", "ERR long\n"),
+      ("4000 0 0 4000 {at[0]} {at[1]}", "ERR empty\n"),
+      ("-1 0 4000 4000 {at[0]} {at[1]}", "ERR outside\n"),
+      ("0 0 4000 4000 {at[0]} {at[4]}", whole_grid_reply(at)),
+    ]
+
+    for (arguments, reply) in exchanges {
+      expect write_bytes("modeler", "AREA {arguments}\n", 10s).bytes() == reply
+    }
+  })
+}
+
+test "a box's mean marks snow, and doesn't take unknown cells or periods for dry" {
+  with_settled_links(() => {
+    first = report_all("-56 9", "-56 9", "-56 9")
+    _ = report_all("-62 0.5", "-62 0.5", "-62 0.5")
+    _ = next_period()  // Nobody reports.
+    _ = report_all("-50 9", "-50 9", "-50 9")
+    at = stamps(List.filled_by(6, i => first + 1m * i))
+
+    // A third of the grid is out of the links' reach.
+    expect rows("AREA 0 0 24000 6000 {at[0]} {at[5]}") == [
+      "{at[0]},6.000,24,partial",
+      "{at[1]},12.000,24,doubtful",
+      "{at[2]},,0,unknown",
+      "{at[3]},0.000,24,partial",
+      "{at[4]},,0,unknown",
+    ]
+
+    expect rows("AREA 0 0 16000 6000 {at[0]} {at[1]}") == ["{at[0]},6.000,24,good"]
+    expect rows("AREA 16000 0 24000 6000 {at[0]} {at[2]}")
+      == ["{at[0]},,0,unknown", "{at[1]},,0,unknown"]
+  })
+}
+
+test "before the first map, a box is unknown, as a series is" {
+  with_server(() => {
+    at = stamps([next_period(), Clock.now().round_down(1m) + 1m])
+    expect rows("AREA 0 0 24000 6000 {at[0]} {at[1]}") == ["{at[0]},,0,unknown"]
+  })
+}

@@ -1,6 +1,6 @@
 // Parses the queries that README.md lists.
 import time
-import ./geometry { Meters, Point }
+import ./geometry { Bounds, Meters, Point }
 import ./periods { Period, Schedule }
 
 // That's over a year of five-minute periods.
@@ -9,7 +9,13 @@ const max_span_periods = 110_000
 // Whole periods, from `from` up to but not including `until`.
 pub data Span { from: Period, until: Period, periods: Size }
 
-pub type Query = links | gauges | grid(Moment?) | total(Span) | series(Point, Span)
+pub type Query =
+  | links
+  | gauges
+  | grid(Moment?)
+  | total(Span)
+  | series(Point, Span)
+  | area(Bounds, Span)
 
 // The client gets "ERR" and the case's name.
 pub type Refusal =
@@ -17,7 +23,8 @@ pub type Refusal =
   | bad      // An argument is missing or malformed.
   | span     // The times aren't boundaries of periods, or are out of order.
   | long     // The span has too many periods.
-  | outside  // The point is outside the grid.
+  | outside  // The point, or an edge of the box, is outside the grid.
+  | empty    // The box holds no cell's center.
   | missing  // Nothing has been published for that time.
 
 pub fn parse(line: [u8], schedule: Schedule) -> Query fails Refusal {
@@ -30,7 +37,17 @@ pub fn parse(line: [u8], schedule: Schedule) -> Query fails Refusal {
     ["SERIES", x, y, from, until] => {
       :series(Point { x: parse_meters(x), y: parse_meters(y) }, parse_span(from, until, schedule))
     }
-    ["LINKS" | "GAUGES" | "GRID" | "TOTAL" | "SERIES", ..] => fail :bad
+    ["AREA", west, south, east, north, from, until] => {
+      bounds = Bounds {
+        west: parse_meters(west),
+        south: parse_meters(south),
+        east: parse_meters(east),
+        north: parse_meters(north),
+      }
+
+      :area(bounds, parse_span(from, until, schedule))
+    }
+    ["LINKS" | "GAUGES" | "GRID" | "TOTAL" | "SERIES" | "AREA", ..] => fail :bad
     else => fail :unknown
   }
 }

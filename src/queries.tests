@@ -12,7 +12,15 @@ test "a span is a whole number of periods" {
 
 test "a known query with the wrong arguments is told so" {
   expect parse(
-    each("LINKS a", "GAUGES g", "GRID now", "TOTAL", "SERIES 1.5 2 a b"),
+    each(
+      "LINKS a",
+      "GAUGES g",
+      "GRID now",
+      "TOTAL",
+      "SERIES 1.5 2 a b",
+      "AREA",
+      "AREA 0 0 1 1 a b",
+    ),
     schedule,
   ) fails :bad
   expect parse(each("", "links", "GET / HTTP/1.1"), schedule) fails :unknown

@@ -2,6 +2,7 @@
 import time
 import ./gauges { Observation }
 import ./geometry { Point }
+import ./means { Mean }
 import ./periods { Period, PeriodSeconds }
 import ./rain_map { Cell }
 import ./survey { Finding }
@@ -12,6 +13,7 @@ pub const link_columns = "link,verdict,dbm,dry_dbm,mm_per_hour,quality"
 pub const gauge_columns = "gauge,state,mm"
 pub const grid_columns = "x,y,mm_per_hour,quality"
 pub const series_columns = "period,mm_per_hour,quality"
+pub const area_columns = "period,mm_per_hour,cells,quality"
 pub const total_columns = "x,y,mm,doubtful_mm,known_periods,doubtful_periods,quality"
 
 fn quality(is_known: Bool, is_doubtful: Bool) -> Str {
@@ -59,6 +61,18 @@ pub fn series_line(period: Period, cell: Cell) -> Text {
   claim is_marked(result, cell)
 
   "{time.Timestamp.of(period)},{cell_text(cell)}\n"
+}
+
+// `size` is how many cells are in the box.
+pub fn area_line(period: Period, mean: Mean, size: Int) -> Text {
+  claim if means.count_known(mean.cells) == 0 { result.ends_with(",,0,unknown\n") }
+  claim if means.has_doubt(mean.cells) { result.ends_with(",doubtful\n") }
+  claim if 0 < means.count_known(mean.cells) < size and not means.has_doubt(mean.cells) {
+    result.ends_with(",partial\n")
+  }
+
+  rate = mean.rate()?.text() else ""
+  "{time.Timestamp.of(period)},{rate},{mean.known_cells()},{mean.quality(size).name}\n"
 }
 
 pub fn total_line(

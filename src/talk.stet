@@ -1,15 +1,17 @@
 // Answers queries over TCP. Nothing here changes the stored data.
 import net
+import tasks
 import time
 import server/listener { Connection }
 import server/store
 import ./archive { Archive }
-import ./geometry { Point }
+import ./geometry { Block, Bounds, Point }
+import ./means { Mean }
 import ./network { Network }
 import ./periods { Period }
 import ./queries { Query, Refusal, Span }
 import ./replies
-import ./state { database }
+import ./state { State, database }
 
 const max_line_size = 256
 
@@ -39,6 +41,7 @@ fn answer(edit connection: Connection, network: Network, query: Query) {
     :grid(moment) => send_grid(edit connection, network, moment)
     :total(span) => send_totals(edit connection, network, span)
     :series(point, span) => send_series(edit connection, network, point, span)
+    :area(bounds, span) => send_area(edit connection, network, bounds, span)
   }
 }
 
@@ -71,9 +74,14 @@ fn gauges_table(network: Network) -> Text {
   text
 }
 
-// A reply may be partly sent by now, so if the disk fails, all that's left is to drop the client.
 fn read_archive<T: Copy + Owned>(look: fn(Archive) -> T) -> T fails listener.EndReason {
-  store.read_state(database.state(), state => look(state.archive)) catch e {
+  read_version(database.state(), look)
+}
+
+// A reply may be partly sent by now, so if the disk fails, all that's left is to drop the client.
+fn read_version<T: Copy + Owned>(version: Frozen<State>, look: fn(Archive) -> T) -> T
+    fails listener.EndReason {
+  store.read_state(version, state => look(state.archive)) catch e {
     Log.line("can't read a saved map: {e}")
     fail listener.EndReason.aborted
   }
@@ -129,4 +137,39 @@ fn send_series(edit connection: Connection, network: Network, point: Point, span
     period = span.from + network.schedule.length() * step
     connection.send(replies.series_line(period, series.get(period) else :unknown))
   }
+}
+
+fn send_area(edit connection: Connection, network: Network, bounds: Bounds, span: Span) {
+  if not network.grid.covers(bounds) { fail Refusal.outside }
+  block = network.grid.block_in(bounds) else fail Refusal.empty
+
+  // A map that's published during the reply is left out, or it could follow one that just missed
+  // it.
+  latest = database.state().latest
+
+  connection.send(heading(span.periods, span.from, span.until, replies.area_columns))
+  for step in 0..span.periods {
+    let_reports_in()
+    period = span.from + network.schedule.length() * step
+    is_published = latest is some(last) and period <= last
+    mean = if is_published { read_mean(database.state(), block, period) } else { Mean() }
+    connection.send(replies.area_line(period, mean, block.size()))
+  }
+}
+
+// Every row comes from one version of the state, since the map may expire between two of them.
+fn read_mean(version: Frozen<State>, block: Block, period: Period) -> Mean {
+  var mean = Mean()
+  for row in block.first_row..block.end_row {
+    let_reports_in()
+    cells = read_version(version, archive => archive.row(row, period)) else break
+    mean.add(cells[block.first_column..block.end_column])
+  }
+
+  mean
+}
+
+// Queries share a core with the reports, and a box can take hours of work to answer.
+fn let_reports_in() {
+  if not tasks.yield_now() { fail listener.EndReason.aborted }
 }
