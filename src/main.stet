@@ -4,6 +4,7 @@
 import cli
 import io
 import net
+import semaphore
 import settings { Secret }
 import system
 import tasks
@@ -82,7 +83,8 @@ fn main() {
 
   secret = read_secret()
   data: Path = options.data?.path() else "data"
-  with saved_state.Store = saved_state_disk.open_in(database, data, saved_state.Options {}) {
+  with saved_state.Store = saved_state_disk.open_in(database, data, saved_state.Options {}),
+      talk.Turns = semaphore.Semaphore.new(1) {
     database.upkeep().run(() => serve(options, network, secret))
   }
 }

@@ -6,7 +6,7 @@ import tasks
 import time
 import server/scenarios {
   checkpoint, close, count_writes_containing, kill, write_file, move_clock, power_loss,
-  set_disk_fault, start, udp_connect_to, wait, write_bytes,
+  set_disk_fault, start, udp_connect_to, wait, write_bytes, write_bytes_until,
 }
 
 with scenarios
@@ -1118,5 +1118,35 @@ test "before the first map, a box is unknown, as a series is" {
   with_server(() => {
     at = stamps([next_period(), Clock.now().round_down(1m) + 1m])
     expect rows("AREA 0 0 24000 6000 {at[0]} {at[1]}") == ["{at[0]},,0,unknown"]
+  })
+}
+
+test "a modeler who stops reading about a box holds up no other, and no report" {
+  with_settled_links(() => {
+    period = report_all("-56 9", "-56 9", "-56 9")
+    at = stamps([period - 1m * 100_000, period, period + 1m])
+    _ = write_bytes_until("stalled", "AREA 0 0 24000 6000 {at[0]} {at[2]}\n", 1s, _ => true)
+    wait(1s)
+    expect report("a", Clock.now(), "-50 9") == "ok"
+    expect rows("AREA 0 0 16000 6000 {at[1]} {at[2]}") == ["{at[1]},6.000,24,good"]
+  })
+}
+
+test "modelers who ask about boxes at once each get their own, while the links report" {
+  with_settled_links(() => {
+    period = report_all("-54 9", "-52 9", "-50 9")
+    at = stamps([period, period + 1m])
+    (means, outcomes) = simulate(
+      only: [],
+      () => tasks.all(
+        () => tasks.map_index(3, i => {
+          query = "AREA 0 0 2000 {2000 * (i + 1)} {at[0]} {at[1]}\n"
+          Text(write_bytes("modeler-{i}", query, 10s).bytes().utf8_lossy().lines()[2])
+        }),
+        () => tasks.map(["a", "b", "c"], link => report(link, Clock.now(), "-50 9")),
+      ),
+    )
+    expect means == ["{at[0]},4.000,1,good", "{at[0]},3.000,2,good", "{at[0]},2.000,3,good"]
+    expect outcomes == ["ok", "ok", "ok"]
   })
 }

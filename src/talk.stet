@@ -1,5 +1,6 @@
 // Answers queries over TCP. Nothing here changes the stored data.
 import net
+import semaphore
 import tasks
 import time
 import server/listener { Connection }
@@ -16,6 +17,9 @@ import ./state { State, database }
 const max_line_size = 256
 
 pub const options: listener.Options = listener.Options { max_connections: 64, shutdown_timeout: 4s }
+
+// Queries about boxes take turns, so that together they have the share of just one.
+pub shared port Turns = semaphore.Semaphore
 
 pub fn handle_connection(edit connection: Connection, network: Network) {
   loop {
@@ -154,6 +158,7 @@ fn send_area(edit connection: Connection, network: Network, bounds: Bounds, span
     is_published = latest is some(last) and period <= last
     mean = if is_published { read_mean(database.state(), block, period) } else { Mean() }
     connection.send(replies.area_line(period, mean, block.size()))
+    connection.flush()  // This ends the work if the client has left, even with more queries queued.
   }
 }
 
@@ -169,7 +174,13 @@ fn read_mean(version: Frozen<State>, block: Block, period: Period) -> Mean {
   mean
 }
 
-// Queries share a core with the reports, and a box can take hours of work to answer.
+// A box can take hours of work, on the core that also takes the reports. If each query just
+// yielded, a full house of them would still leave the reports so small a share that some would be
+// late.
 fn let_reports_in() {
-  if not tasks.yield_now() { fail listener.EndReason.aborted }
+  wake = semaphore.with_permit(Turns, () => tasks.sleep(0s)) catch _ {
+    fail listener.EndReason.aborted
+  }
+
+  if wake is not :woke { fail listener.EndReason.aborted }
 }

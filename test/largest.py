@@ -1,9 +1,12 @@
 #!/usr/bin/env python3
 """Runs the most links and gauges on the largest grid, with rain everywhere, a kill, and many modelers."""
 import concurrent.futures
+import contextlib
+import decimal
 import math
 import os
 import random
+import socket
 import sys
 import time
 
@@ -80,6 +83,12 @@ with Collector(os.environ["PROGRAM"], network, ".", int(os.environ["PORT"])) as 
     assert timed("TOTAL", lambda: count_wet(f"TOTAL {span}", "mm")) > 850_000
     assert timed("SERIES", lambda: len(list(collector.ask(f"SERIES 400000 600000 {span}")))) == 110_000
 
+    box = f"0 0 {COLUMNS * 1000} {ROWS * 1000}"
+    means = timed("AREA", lambda: list(collector.ask(f"AREA {box} {span}")))
+    rates = [decimal.Decimal(cell["mm_per_hour"]) for cell in collector.ask("GRID") if cell["quality"] != "unknown"]
+    assert len(means) == 110_000 and means[1]["quality"] == "doubtful"
+    assert (means[1]["mm_per_hour"], int(means[1]["cells"])) == (f"{sum(rates) / len(rates):.3f}", len(rates))
+
     # The tips still linger, and vouch for a small loss on every link that has a neighbor.
     later = int(time.time()) + 10
     assert set(timed("light reports", lambda: collector.report(later, drizzle))) == {"ok"}
@@ -88,6 +97,18 @@ with Collector(os.environ["PROGRAM"], network, ".", int(os.environ["PORT"])) as 
     for link, found in zip(links, list(collector.ask("LINKS")), strict=True):
         assert found["verdict"] == "light" or (found["verdict"] == "dry" and is_isolated(link))
     assert count_wet("GRID", "mm_per_hour") > 850_000
+
+    # While modelers keep asking for the largest box, all the links are heard within the default grace of 30 s.
+    with contextlib.ExitStack() as stack:
+        busy = [stack.enter_context(socket.create_connection(collector.address)) for _ in range(60)]
+        for modeler in busy:
+            modeler.sendall(f"AREA {box} {timestamp(start + 1)} {timestamp(start + 2)}\n".encode() * 300)
+        assert all(modeler.recv(3, socket.MSG_WAITALL) == b"OK " for modeler in busy)
+        replies = timed("reports beside 60 boxes", lambda: collector.report(int(time.time()) + 28, dry))
+        assert set(replies) == {"ok"}
+        collector.process.kill()
+        collector.process.wait()
+    collector.start()
 
     # Modelers who ask for everything and then stop reading don't hold up the links.
     with concurrent.futures.ThreadPoolExecutor(50) as pool:
