@@ -1,12 +1,13 @@
 // These tests run the real main on a simulated network, disk and clock.
 import codec
+import random
 import sha256
 import sim
 import tasks
 import time
 import server/scenarios {
-  checkpoint, close, count_writes_containing, kill, write_file, move_clock, power_loss,
-  set_disk_fault, start, udp_connect_to, wait, write_bytes, write_bytes_until,
+  checkpoint, close, count_writes_containing, kill, send_sigterm, write_file, move_clock,
+  power_loss, set_disk_fault, start, udp_connect_to, wait, write_bytes, write_bytes_until,
 }
 
 with scenarios
@@ -1148,5 +1149,86 @@ test "modelers who ask about boxes at once each get their own, while the links r
     )
     expect means == ["{at[0]},4.000,1,good", "{at[0]},3.000,2,good", "{at[0]},2.000,3,good"]
     expect outcomes == ["ok", "ok", "ok"]
+  })
+}
+
+// What the line for a box should end with, going by the lines that GRID gave for its cells.
+fn plain_mean(cells: [Text]) -> Text {
+  known = cells.filter(line => column(line, 3) != "unknown")
+  if known.is_empty() { return ",0,unknown" }
+  sum = 10 * known.sum(line => column(line, 2).replace(".", "").to_int() else panic("it's a rate"))
+  (whole, rest) = (sum / known.size, sum % known.size)
+  mean = if 2 * rest + whole % 2 > known.size { whole + 1 } else { whole }
+  quality = if known.any(line => column(line, 3) == "doubtful") {
+    "doubtful"
+  } else if known.size < cells.size {
+    "partial"
+  } else {
+    "good"
+  }
+
+  "{mean / 1000}.{(mean % 1000).zero_pad(3)},{known.size},{quality}"
+}
+
+test "AREA gives each box what a modeler would work out from GRID" {
+  with_network(network_file.replace(`"rows": 3`, `"rows": 7`), () => {
+    _ = next_period()
+    for _ in 0..2 { _ = report_all("-50 9", "-50 9", "-50 9") }
+    period = report_all("-54.37 0", "-52.01 9", "-57.9 9")
+    at = stamps([period, period + 1m])
+    cells = rows("GRID")
+    var rng = random.new(1), qualities = Set<Text>()
+    for _ in 0..300 {
+      xs = [rng.below(49) * 500, rng.below(49) * 500].sorted()
+      ys = [rng.below(29) * 500, rng.below(29) * 500].sorted()
+      inside = cells.filter(line => {
+        column(line, 0).to_int() is some(x)
+          and xs[0] <= x < xs[1]
+          and column(line, 1).to_int() is some(y)
+          and ys[0] <= y < ys[1]
+      })
+
+      query = "AREA {xs[0]} {ys[0]} {xs[1]} {ys[1]} {at[0]} {at[1]}"
+      if inside.is_empty() {
+        expect ask(query) == "ERR empty\n"
+      } else {
+        expect rows(query) == ["{at[0]},{plain_mean(inside)}"]
+        qualities.add(column(plain_mean(inside), 2))
+      }
+    }
+
+    expect qualities.size == 4
+  })
+}
+
+test "a map that expires as a box is read from it is counted whole or not at all" {
+  with_settled_links(() => {
+    period = report_all("-54 9", "-52 9", "-50 9")
+    at = stamps([period, period + 1m])
+    move_clock(24h * 3)
+    later = next_period()
+    expect report("a", later, "-50 9") == "ok"
+
+    // Publishing the later period expires the map, while these are being answered.
+    queries = "AREA 0 0 2000 6000 {at[0]} {at[1]}\n".repeat(100)
+    wait(later + 64.9s - Clock.now())
+    reply = simulate(
+      only: [],
+      () => write_bytes_until(
+        "modeler",
+        queries,
+        30s,
+        so_far => so_far.bytes().utf8_lossy().count("\n") == 300,
+      ),
+    )
+    means = reply.bytes()
+      .utf8_lossy()
+      .lines()
+      .filter(line => line.starts_with(at[0]))
+      .map(line => Text(line))
+    expect means.size == 100
+    expect means.all(line => line == "{at[0]},2.000,3,good" or line == "{at[0]},,0,unknown")
+    wait(1s)
+    expect rows("AREA 0 0 2000 6000 {at[0]} {at[1]}") == ["{at[0]},,0,unknown"]
   })
 }
