@@ -46,10 +46,21 @@ pub fn Mean.rate(self) -> MeanRate? {
   claim if result is some(mean) {
     (any cell in @cells { cell is :known(rate, _) and 10 * rate.units <= mean.units })
       and (any cell in @cells { cell is :known(rate, _) and 10 * rate.units >= mean.units })
+  } by {
+    sum_is_bounded(@cells, result?.units else 0)
   }
 
   if @known_cells() == 0 { return none }
   MeanRate.units(@total.rate_sum.units * 10).div(@known_cells(), :half_even)
+}
+
+proof fn sum_is_bounded(cells: [Cell], thousandths: Int) {
+  claim (any cell in cells { cell is :known(rate, _) and 10 * rate.units <= thousandths })
+    or 10 * sum_hundredths(cells) >= (thousandths + 1) * count_known(cells)
+  claim (any cell in cells { cell is :known(rate, _) and 10 * rate.units >= thousandths })
+    or 10 * sum_hundredths(cells) <= (thousandths - 1) * count_known(cells)
+
+  if cells.size > 0 { sum_is_bounded(cells[..cells.size - 1], thousandths) }
 }
 
 // `size` is how many cells the mean was meant to cover.

@@ -11,6 +11,7 @@ import ./means { Mean }
 import ./network { Network }
 import ./periods { Period }
 import ./queries { Query, Refusal, Span }
+import ./rain_map { Cell }
 import ./replies
 import ./state { State, database }
 
@@ -162,10 +163,29 @@ fn send_area(edit connection: Connection, network: Network, bounds: Bounds, span
   }
 }
 
+// A block's saved cells, in its rows before `end_row`.
+spec fn saved_cells(archive: Archive, block: Block, period: Period, end_row: Size) -> [Cell] {
+  if end_row <= block.first_row { return [] }
+  saved_cells(archive, block, period, end_row - 1)
+    + (archive.saved_row(end_row - 1, period).slice(block.first_column, block.end_column) else [])
+}
+
 // Every row comes from one version of the state, since the map may expire between two of them.
 fn read_mean(version: Frozen<State>, block: Block, period: Period) -> Mean {
+  spec saved = version.archive
+  spec has_map = every row in block.first_row..block.end_row {
+    saved.saved_row(row, period).size > 0
+  }
+
+  // It's the mean of each of the block's cells once, and of nothing else.
+  claim if succeeds and has_map {
+    result.cells == saved_cells(saved, block, period, block.end_row)
+  }
+
   var mean = Mean()
   for row in block.first_row..block.end_row {
+    invariant mean.cells == saved_cells(saved, block, period, row)
+
     let_reports_in()
     cells = read_version(version, archive => archive.row(row, period)) else break
     mean.add(cells[block.first_column..block.end_column])
