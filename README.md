@@ -117,12 +117,15 @@ The reply is `OUTCOME NAME TIME`, with the time in UTC. The outcome is `ok` once
 | `GRID [TIME]`: the period that includes TIME, or the latest | `x,y,mm_per_hour,quality` |
 | `TOTAL FROM UNTIL`: each cell's total | `x,y,mm,doubtful_mm,known_periods,doubtful_periods,quality` |
 | `SERIES X Y FROM UNTIL`: one cell in each period | `period,mm_per_hour,quality` |
+| `AREA WEST SOUTH EAST NORTH FROM UNTIL`: a box's mean in each period | `period,mm_per_hour,cells,quality` |
 | `LINKS`: each link in the latest period | `link,verdict,dbm,dry_dbm,mm_per_hour,quality` |
 | `GAUGES`: each gauge in the latest period, with no `mm` if it didn't report | `gauge,state,mm` |
 
 The reply is `OK COUNT FROM UNTIL`, the column names, and COUNT lines. Cells are named by their centers, and go row by row from the southwest. FROM and UNTIL are boundaries of periods, at most 110,000 apart. A refusal is `ERR` and a word from src/queries.stet, or `ERR full` if 64 clients are connected.
 
-`quality` is `unknown` (and the rain is left empty), `doubtful` (it may have been snow), `partial` (some of a total's periods are unknown) or `good`. `verdict` is `dry`, `wet`, `light`, `silent`, `settling` (it has no trusted dry level, or it's raised and there may be rain), `outvoted` (its neighbors don't share its fade, or it has lost too much to be `light`) or `unwitnessed` (no neighbor could say). NOTES.md has the finer rules.
+`quality` is `unknown` (and the rain is left empty), `doubtful` (it may have been snow), `partial` (some of a total's periods or a box's cells are unknown) or `good`. `verdict` is `dry`, `wet`, `light`, `silent`, `settling` (it has no trusted dry level, or it's raised and there may be rain), `outvoted` (its neighbors don't share its fade, or it has lost too much to be `light`) or `unwitnessed` (no neighbor could say). NOTES.md has the finer rules.
+
+A box's edges are whole meters. A cell is in it if its center is, counting the west and south edges but not the east and north ones, so boxes that only touch never share a cell. An edge beyond the grid's gets `ERR outside`, and a box with no center gets `ERR empty`. The mean is of the rates that `GRID` gives, rounded once to three decimals, with ties to even. **Unknown cells are left out, and aren't counted as dry,** so `cells` is how many were known. The line is `unknown` if none were, and `doubtful` if any is, even if others are unknown, so compare `cells` with the box's size. A million wet cells take about 30 ms for each period, and modelers who ask about boxes at once take turns.
 
 ## How sure it is
 
@@ -138,6 +141,7 @@ The proofs are about calls that return, so they don't rule out a panic. Those ab
 - **A faulty link holds nobody up.** Every other link learns exactly what it would if that one were silent. Each faded period among clear neighbors adds one to a link's count, unless it settles. A period that doesn't advance its wait adds nothing, and one in which it's wet or isn't faded clears the count, as settling does. That nothing else clears it is only tested.
 - **Unknown stays unknown.** A cell is known exactly if the path of a wet, light or dry link that has a rate passes within reach of its center, and has no rain unless such a link has some. A total is unknown exactly if all of its periods are. How much rain a cell gets is only tested.
 - **Snow is doubtful.** A link is judged by its coldest report, or with no thermometer by those of its close neighbors and of up to sixteen links between its own two towers, and is doubtful if that's cold or there's none. A known cell is doubtful exactly if a doubtful link that reported is within reach, whether or not that link has a rate, and otherwise its rate is worked out without the doubtful links. A total is doubtful exactly if one of its periods is.
+- **A box's mean is fair.** A box has exactly the cells whose centers are in it. Where a period's map has the box's rows, each of those cells is read once. The mean is that of the known ones, to the nearest thousandth with ties to even, and is never below the lowest of their rates, nor above the highest. It's unknown exactly if they all are, doubtful exactly if one is, and otherwise `good` only if none is unknown. Refusing an edge beyond the grid, periods with no map, and printing the numbers are only tested.
 - **Reports count once.** A report for an open period is taken unless its sixtieth already has one, and is then in its own link's mean or its own gauge's sum exactly once. No change to the store drops a tally before its period is published, edits one without adding a slot, adds to a closed period or reopens one.
 - **A link starts afresh once.** It's judged as a new link in a period that begins at or after its `afresh_at`, unless that's the last time that took effect. Publishing that period drops what it had learned, even if it's silent, and notes the time, which is then never due again while it's the last. No change to the store removes that note, or makes one without publishing a map. Reading the time, and that such a change survives a crash whole, are only tested.
 - **Maps are kept.** The map that's saved is the one drawn from that period's reports, and it reads back the same. No change to the store alters it, or removes it unless `keep_days` is set and it's older than that. That old maps do get removed is only tested.
@@ -147,4 +151,4 @@ The proofs start at a parsed report, and stop at the functions that write a repl
 
 **Checked at run time.** A rate's type can't hold a negative number, and each cell's is checked as it's made. A total of such rates is proved never to be negative. The store refuses a change that alters a wet or light link's dry level, or that publishes a period before it's closed or ahead of an older one.
 
-**Only tested.** Everything else, including the reconciling of crossing paths, the sums in totals, the parsing and rounding of reports, when a period closes, the settings, and that acknowledged reports and gauges' states survive crashes. On the demo's shower the maps have 96% of the true rain, with a correlation of 0.97. It hasn't been tried on real links.
+**Only tested.** Everything else, including the reconciling of crossing paths, the sums in totals, the parsing and rounding of reports, when a period closes, the settings, that reports are acknowledged while modelers ask about boxes, and that acknowledged reports and gauges' states survive crashes. On the demo's shower the maps have 96% of the true rain, with a correlation of 0.97. It hasn't been tried on real links.
