@@ -141,7 +141,7 @@ The proofs are about calls that return, so they don't rule out a panic. Those ab
 - **A faulty link holds nobody up.** Every other link learns exactly what it would if that one were silent. Each faded period among clear neighbors adds one to a link's count, unless it settles. A period that doesn't advance its wait adds nothing, and one in which it's wet or isn't faded clears the count, as settling does. That nothing else clears it is only tested.
 - **Unknown stays unknown.** A cell is known exactly if the path of a wet, light or dry link that has a rate passes within reach of its center, and has no rain unless such a link has some. A total is unknown exactly if all of its periods are. How much rain a cell gets is only tested.
 - **Snow is doubtful.** A link is judged by its coldest report, or with no thermometer by those of its close neighbors and of up to sixteen links between its own two towers, and is doubtful if that's cold or there's none. A known cell is doubtful exactly if a doubtful link that reported is within reach, whether or not that link has a rate, and otherwise its rate is worked out without the doubtful links. A total is doubtful exactly if one of its periods is.
-- **A box's mean is fair.** A box has exactly the cells whose centers are in it. Where a period's map has the box's rows, each of those cells is read once. The mean is that of the known ones, to the nearest thousandth with ties to even, and is never below the lowest of their rates, nor above the highest. It's unknown exactly if they all are, doubtful exactly if one is, and otherwise `good` only if none is unknown. Refusing an edge beyond the grid, periods with no map, and printing the numbers are only tested.
+- **A box's mean is fair.** A box has exactly the cells whose centers are in it. Where a period's map has the box's rows, each of those cells is read once. The mean is that of the known ones, to the nearest thousandth with ties to even, and is never below the lowest of their rates, nor above the highest. It's unknown exactly if they all are, and doubtful exactly if one is. Refusing an edge beyond the grid, counting the box's cells to tell `good` from `partial`, periods with no map, and printing the numbers are only tested.
 - **Reports count once.** A report for an open period is taken unless its sixtieth already has one, and is then in its own link's mean or its own gauge's sum exactly once. No change to the store drops a tally before its period is published, edits one without adding a slot, adds to a closed period or reopens one.
 - **A link starts afresh once.** It's judged as a new link in a period that begins at or after its `afresh_at`, unless that's the last time that took effect. Publishing that period drops what it had learned, even if it's silent, and notes the time, which is then never due again while it's the last. No change to the store removes that note, or makes one without publishing a map. Reading the time, and that such a change survives a crash whole, are only tested.
 - **Maps are kept.** The map that's saved is the one drawn from that period's reports, and it reads back the same. No change to the store alters it, or removes it unless `keep_days` is set and it's older than that. That old maps do get removed is only tested.
