@@ -129,26 +129,39 @@ A box's edges are whole meters. A cell is in it if its center is, counting the w
 
 ## How sure it is
 
-The proofs are about calls that return, so they don't rule out a panic. Those about saved data take the store's tables on trust.
+The proofs are about calls that return, so they don't rule out a panic or a delay. Those about saved data take the store's tables on trust.
 
 **Proved**
-- **No lone storms.** A link's close neighbors are the nearest in range, each once, and never itself or its return direction. Unless it's `light`, it reports no rain while none of them has faded, nor because of a neighbor that fades alone. If every fade is between the same two towers, and no link is in light rain, no cell has rain. Whatever the gauges say, a link that fades has no rate while none of them has lost a tenth of `fade_db`, and no cell has rain if only links between the same two towers are below their dry levels.
-- **Rain is found.** Each link gets the verdict that the votes in NOTES.md and "Gauges and light rain" give, so a trusted link's fade is wet if a third of its voters share it, unless the link is raised. A wet or light link's rate is the conversion of its own loss. A link that's silent, has faded or has no dry level is never called dry. The conversion's arithmetic is only tested.
-- **Gauges only vouch.** A gauge's state in each period follows the table above. All that a link is told is whether a `raining` one is in range. A `light` link is in light rain, and its rate is at most 5.00 mm/h. No link has a rate without a report, or rain without a loss of its own, and if no link reported, every cell is unknown. A faded link's count toward distrust stands while it's `light`. Measuring a gauge's distance is only tested.
-- **A raised link hides no rain.** It has no rate while a trusted close neighbor has faded or it's in light rain, and it's raised in just the periods that "Dry levels" gives.
-- **No learning in rain.** A period in which a link or a close neighbor is judged wet, or would be if it weren't raised, neither changes that link's dry level nor advances its wait, nor lowers the peak of one that has no dry level. The same goes for one in which it's under a gauge, or a close neighbor is `light` or would be if it weren't raised, and for one in which a third of its neighbors that reported have faded, from a dry level or a peak. One in which more than half of its neighbors are dimmed, counted with or without the distrusted ones, doesn't advance the wait, and at most lets the level drift. If the link has also faded, it learns nothing, and nor does any close neighbor unless the link is faulty. Nor does a faded link while all of its close neighbors are dimmed, whoever can vote. Throughout, a faulty neighbor counts as silent. As in a vote, these fractions only count links on its own towers if there are no others to count. "Dry levels" above lists the rain that this leaves out.
-- **Dry weather is learned.** Among clear neighbors, a dry level drifts toward the signal, and a new link or a knocked antenna that holds steady for the whole wait gets a level in the range that it held. Clear means that, leaving out faulty links, some neighbors reported, that the vote finds those dry and they're neither dimmed nor `light`, that no fade among dimmed neighbors holds the link up, and that it isn't under a gauge. In any weather, a level only changes by drift or at the end of a wait. Each link carries its own level into the next period, unless it has moved, has been silent for over 30 days or starts afresh. A link that's wet, or that reports no fade from its dry level, is trusted afterward. What restarts a paused wait, when a link is distrusted, and that a peak rises and sinks in dry weather, are only tested.
-- **A faulty link holds nobody up.** Every other link learns exactly what it would if that one were silent. Each faded period among clear neighbors adds one to a link's count, unless it settles. A period that doesn't advance its wait adds nothing, and one in which it's wet or isn't faded clears the count, as settling does. That nothing else clears it is only tested.
-- **Unknown stays unknown.** A cell is known exactly if the path of a wet, light or dry link that has a rate passes within reach of its center, and has no rain unless such a link has some. A total is unknown exactly if all of its periods are. How much rain a cell gets is only tested.
-- **Snow is doubtful.** A link is judged by its coldest report, or with no thermometer by those of its close neighbors and of up to sixteen links between its own two towers, and is doubtful if that's cold or there's none. A known cell is doubtful exactly if a doubtful link that reported is within reach, whether or not that link has a rate, and otherwise its rate is worked out without the doubtful links. A total is doubtful exactly if one of its periods is.
-- **A box's mean is fair.** A box has exactly the cells whose centers are in it. Where a period's map has the box's rows, each of those cells is read once. The mean is that of the known ones, to the nearest thousandth with ties to even, and is never below the lowest of their rates, nor above the highest. It's unknown exactly if they all are, and doubtful exactly if one is. Refusing an edge beyond the grid, counting the box's cells to tell `good` from `partial`, periods with no map, and printing the numbers are only tested.
-- **Reports count once.** A report for an open period is taken unless its sixtieth already has one, and is then in its own link's mean or its own gauge's sum exactly once. No change to the store drops a tally before its period is published, edits one without adding a slot, adds to a closed period or reopens one.
-- **A link starts afresh once.** It's judged as a new link in a period that begins at or after its `afresh_at`, unless that's the last time that took effect. Publishing that period drops what it had learned, even if it's silent, and notes the time, which is then never due again while it's the last. No change to the store removes that note, or makes one without publishing a map. Reading the time, and that such a change survives a crash whole, are only tested.
-- **Maps are kept.** The map that's saved is the one drawn from that period's reports, and it reads back the same. No change to the store alters it, or removes it unless `keep_days` is set and it's older than that. That old maps do get removed is only tested.
-- **The secret stays in.** Only the signature check and the check of its size can read it. Only a report that passed the signature check is saved or answered, and the reply has just that report's name and time and one of the five words. That the check itself is right, and that the secret stays out of the log and the disk, is only tested.
+- **No lone storms.** A link's close neighbors are the nearest in range, each once, and never itself or its return direction. Unless it's `light`, a link has no rain while none of them has faded, nor because of a neighbor that fades alone. So if every fade is between the same two towers, and no link is in light rain, no cell has rain. Whatever the gauges say, a faded link has no rate while none of its close neighbors has lost a tenth of `fade_db`, and no cell has rain if only links between the same two towers are below their dry levels. This doesn't cover faults on several neighbors at once, or a fault during real rain. Those can be mapped as rain.
+- **Verdicts follow the votes.** Each link gets the verdict that NOTES.md and "Gauges and light rain" give it. So a trusted link's fade is `wet` if a third of its voters share it, unless the link is raised. A `wet` or `light` link's rate comes from its own loss. A link that's silent, has faded or has no dry level is never called `dry`.
+- **Gauges only vouch.** A gauge's state in each period follows the table above, and all that matters to a link is whether a `raining` one is in range. A `light` link is in light rain, and its rate is at most 5.00 mm/h. No link has a rate without a report, or rain without a loss of its own. If no link reported, every cell is unknown. A `light` period leaves a faded link's count toward distrust as it was.
+- **A raised link stays off the map beside rain.** It has no rate while a trusted close neighbor has faded or it's in light rain, and it's raised in just the periods that "Dry levels" gives. It can still hide rain that fades no trusted close neighbor, as when they're all raised too.
+- **No learning where the links or gauges show rain.** "Dry levels" lists the rain that they miss. A link's dry level stands, its wait doesn't advance, and (if it has no dry level) its peak doesn't sink, in any period in which:
+  - it or a close neighbor is `wet`, or a close neighbor is `light`, or would be if it weren't raised;
+  - it's under a gauge;
+  - a third of its neighbors that reported have faded, from a dry level or a peak;
+  - it has faded, and more than half of its neighbors are dimmed; or
+  - it's a close neighbor of such a link, and that one isn't faulty.
 
-The proofs start at a parsed report, and stop at the functions that write a reply's lines, which are proved to mark unknown and doubtful results as such. Which of those lines a query gets is only tested.
+  If more than half of its neighbors are dimmed, but none of that is so, its level can drift but its wait doesn't advance. These fractions leave out faulty neighbors, and only count those on its own towers if there are no others.
+- **Dry weather is learned.** Among clear neighbors, a dry level drifts toward the signal, and a new link or a knocked antenna that holds steady for the whole wait gets a level in the range that it held. Neighbors are clear if some reported, and all of those have dry levels, are voted dry, and are neither dimmed nor `light`. Faulty ones aren't counted, and no rule above may be holding the link. So **a new network's first dry levels are only tested,** and learning with no neighbors isn't proved either. In any weather, a level only changes by drift or at the end of a wait. A link is judged by its own last saved level, unless it has moved, has been silent for over 30 days or starts afresh. One that's wet, or that reports no fade from its dry level, is trusted afterward. What restarts a paused wait, when a link is distrusted, and that a peak rises and sinks in dry weather, are only tested.
+- **A faulty link holds nobody up.** Every other link learns exactly what it would if that one were silent. Each faded period among clear neighbors adds one to a link's count toward being faulty, unless it settles. A period that doesn't advance its wait adds nothing. The count is cleared when it's wet, isn't faded or settles. That nothing else clears it is only tested. "Dry levels" lists the broken links that never become faulty.
+- **Unknown stays unknown.** A cell is known exactly if a link that has a rate passes within reach of its center. It has no rain unless such a link has some. A total is unknown exactly if all of its periods are.
+- **Snow is doubtful.** A link is judged by its coldest report. With no thermometer, it goes by its close neighbors and up to sixteen links between its own two towers. It's doubtful if the coldest is at or below `snow_celsius`, or if there's no temperature. A known cell is doubtful exactly if a doubtful link that reported is within reach, even one with no rate. Other cells' rates are worked out without the doubtful links. A total is doubtful exactly if one of its periods is.
+- **A box's mean is fair.** A box has exactly the cells whose centers are in it. In a period that has a map, the mean takes each known one once, and is rounded to the nearest thousandth with ties to even. It's never below the lowest of their rates, nor above the highest. It's unknown exactly if all the cells are, and doubtful exactly if one is.
+- **Reports count once.** A report for an open period is taken, unless its sender already has one in that sixtieth of it. It's then in its own link's mean or its own gauge's sum exactly once. Saved reports stay until their period is published. A period that has been closed for publishing takes no more, and is never reopened. Working out a report's period and sixtieth, when a period closes, and that `ok` is sent just when a report was taken, are only tested.
+- **A link starts afresh once.** It's judged as a new link in a period that begins at or after its `afresh_at`, unless that's the last time that took effect. Publishing that period drops what it had learned, even if it's silent, and records that the time has been used. That record is only made with a map, and is never removed.
+- **Maps are kept.** The map that's saved is the one drawn from that period's reports, and it reads back the same. It's never altered, and it's only removed if `keep_days` is set and it's that much older than the latest map.
+- **The secret stays in.** Only the signature check and the check of its size can read it. Only a report that passed the signature check is saved or answered, and the reply has just that report's name and time and one of the five words. That the check itself is right, and that the secret stays out of the log and the disk, is only tested.
 
 **Checked at run time.** A rate's type can't hold a negative number, and each cell's is checked as it's made. A total of such rates is proved never to be negative. The store refuses a change that alters a wet or light link's dry level, or that publishes a period before it's closed or ahead of an older one.
 
-**Only tested.** Everything else, including the reconciling of crossing paths, the sums in totals, the parsing and rounding of reports, when a period closes, the settings, that reports are acknowledged while modelers ask about boxes, and that acknowledged reports and gauges' states survive crashes. On the demo's shower the maps have 96% of the true rain, with a correlation of 0.97. It hasn't been tried on real links.
+**Only tested.** Everything else, including these parts of the rules above:
+- **How much rain there is.** That's converting a loss to a rate, reconciling crossing paths, spreading a link's rain over its cells, and the sums in totals. It isn't proved that a wet link's rain reaches the map at all.
+- **Whether a total or a box is `good` or `partial`.**
+- **Reading the input.** That's the network file and its settings, a gauge's distance from a link, and parsing and rounding reports.
+- **Answering a query.** A reply's lines are proved to mark unknown and doubtful results as such. Parsing or refusing the query, picking its cells and periods, and printing the numbers are only tested.
+- **Restarts and crashes.** That's keeping acknowledged reports, dry levels, gauges' states and used `afresh_at` times through them.
+- **That things get done.** Periods are published, old maps are removed, and reports are acknowledged while modelers ask about boxes.
+
+On the demo's shower the maps have 96% of the true rain, with a correlation of 0.97. It hasn't been tried on real links.
