@@ -76,3 +76,69 @@ and have dry levels of -50. Waits were the default number of periods.
    from `outvoted` to 3.08 mm/h and `good`.
 
 I also saw light rain become a dry level in one of the ways that the owner has already accepted.
+
+## 2027-01-09, at 166b43b
+
+**No new bug.** The code hasn't changed since the review above, so its bug and gaps still stand.
+
+All of this was run against the built program. The large archives were filled beforehand by an
+uncommitted copy, which differs only in taking the time from the reports.
+
+**Tried, and found right:**
+- **Expiry.** With `keep_days` 1, just the maps over a day older than the latest went, from 18,000
+  maps while new ones were published, and from 400 wet maps of a million cells through six kills. The
+  rest read as before.
+- **A year of maps** (105,120, of 800 by 4 cells). `SERIES`, `AREA` and `TOTAL` agreed on a cell, and
+  each took under 6 s. Sixteen links' reports were answered within 0.03 s beside dozens of such
+  queries. On a million wet cells, a day's `TOTAL` took 22 s and its `AREA` 11 s.
+- **Upgrades.** Data from 16a7763, 220d92a and f0b0f91, each killed with reports still unpublished,
+  gave the same answers, and those reports were then published.
+- **Failing writes.** Reports got `down`, the server recovered by itself, and the periods with no
+  reports were unknown.
+- **Steady load.** 20,000 links with 64-byte names, from a 12 MB file, reported every 5 s for three
+  minutes while maps were published. All 740,000 reports got `ok`. A flood of refused `AREA` queries
+  held up no report either.
+- **Known answers.** Even rain on 300 crossing links was mapped exactly. Four links with different
+  rates each kept their mean along their paths.
+- Reports over IPv6, clients that close their sending side, the demo, and README.md's `openssl` recipe.
+
+**Not tried:** a disk that's really full, a step in the clock, and a server that's short of memory.
+
+### More gaps for the owner to decide
+
+These also follow the written rules, or are the store's or the listener's own ways. The worst is
+first. In 9 to 12, periods were one second long, waits were the default number of periods, and times
+are given as if periods were five minutes. The copy, with real five-minute periods and their faster
+drift, showed 9 to 11 too.
+
+9. **With no gauge, widespread rain that builds slowly is mostly lost, and the map says `good`.** Take
+   200 links of 1.5 to 14 km in a 50 km square, with `a` 0.13 and `b` 1 and no noise. Rain on all of
+   them rises evenly from 0 to 4 mm/h over twelve hours. The long links fade first, are outvoted, and
+   are distrusted before the shorter ones fade, so they never confirm each other. The mean over the
+   middle 40 km was 0.115 and `good` at 2 mm/h, and 1.615 at 4 mm/h, when 97 links were `settling`.
+   **The maps had 20% of the rain.** They had 97% if 4 mm/h began at once, and 99% with one gauge.
+   Four links of 10, 7, 5 and 3.5 km mapped none of it, and then stayed `unknown` through two hours of
+   20 mm/h, though each had lost 9 to 26 dB. Should a distrusted link be trusted again once most of its
+   neighbors have faded too?
+10. **Radios that report whole decibels may never get a dry level.** Four links read -50 with 0.4 dB of
+    noise, once a period and rounded, so each report was -49, -50 or -51. After a dry day all were
+    `settling`, and the map was unknown throughout (for a week, in the copy). README.md doesn't say
+    that a link's levels have to stay within `fade_db` of each other for the whole wait.
+11. **One night of strong signal becomes endless rain.** Four 5 km links all rise by 2 dB for just
+    under seven hours, and then return to normal. They were `wet` at 3.08 mm/h and `good` for all 150
+    periods that followed. "Stuck links" has the cure, but not this cause, in which nothing is broken.
+12. **A link that reads dry in a storm is believed.** A radio that's frozen at its dry level, among
+    three neighbors at 20 mm/h, put a 10 km strip of 0.00 and `good` through the storm. In 10 mm/h, a
+    200 m link that reports whole decibels made its cell 0.00 when it read no loss. When it read 1 dB,
+    its cell was 49.68, and most of a 10 km link through it fell to 5.50.
+13. **One damaged bit in an old map stops all new maps.** I flipped one in an archive file. The server
+    started as usual, and about 17 maps later it stopped publishing, which a restart didn't cure. It
+    answered `ok` to 90,000 more reports, and went on giving the last map as the latest. Only the log
+    says why. README.md says nothing of backups, or of how to recover.
+14. **Queries at the edge of `keep_days` are uneven.** If a map expires during a `TOTAL`, the southern
+    rows count it and the northern ones don't: one reply had 17,243 known periods in 1,987 cells and
+    17,242 in 7,887, all `partial`. If it expires during its own `GRID`, the connection is reset after
+    `OK 1000000` and some of the lines.
+15. **`ERR full` can come with far fewer than 64 clients.** Of 20 modelers who connected at once and
+    asked for a year of one cell's `AREA`, seven got it, because the listener was overloaded. README.md
+    gives only the limit of 64.
