@@ -1,0 +1,29 @@
+#!/usr/bin/env python3
+"""Whatever a full house of modelers asks, reports are taken, maps are published and replies are whole."""
+import sys
+import time
+
+sys.dont_write_bytecode = True
+from crowds import GRACE, collector_with_maps, modelers, report_all, sixty_asking, timestamp
+
+with collector_with_maps(period=1) as (collector, first):
+    queries = ["LINKS", "GAUGES", "GRID", f"GRID {timestamp(0)}"] + [
+        f"{query} {timestamp(first)} {timestamp(first + periods)}"
+        for query in ["TOTAL", "SERIES 400000 600000", "AREA 0 0 800000 1250000"] for periods in [12, 110_000]]
+
+    reported = []
+    for asked in [[query] for query in queries] + [queries]:
+        # This frees the last crowd's places at once.
+        collector.process.kill()
+        collector.process.wait()
+        collector.start()
+
+        with modelers(collector, sixty_asking(asked)):
+            time.sleep(0.5)
+            reported.append(int(time.time()))
+            took = report_all(collector, reported[-1])
+            print(f"reports beside {'them all' if asked is queries else asked[0]}: {took:.1f} s", flush=True)
+            if asked is queries:
+                closing = next((second for second in reported if second + GRACE > time.time()), reported[-1])
+                collector.wait_for_map(closing)
+                assert all(link["verdict"] != "silent" for link in collector.ask("LINKS"))
