@@ -32,7 +32,7 @@
 14. A gauge that's `stuck`, `dry` or `silent` changes nothing for any link.
 15. A box's mean is never below the lowest rate that GRID gives its cells in that period, nor above
     the highest.
-16. Asking about a box, however large or long, never keeps a report from being acknowledged.
+16. No queries, however many or long, make a punctual report late, or stop maps from being published.
 
 ## Other rules
 - The owner accepts the rain that README.md lists as able to reach a dry level. So a silent link

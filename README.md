@@ -121,11 +121,11 @@ The reply is `OUTCOME NAME TIME`, with the time in UTC. The outcome is `ok` once
 | `LINKS`: each link in the latest period | `link,verdict,dbm,dry_dbm,mm_per_hour,quality` |
 | `GAUGES`: each gauge in the latest period, with no `mm` if it didn't report | `gauge,state,mm` |
 
-The reply is `OK COUNT FROM UNTIL`, the column names, and COUNT lines. Cells are named by their centers, and go row by row from the southwest. FROM and UNTIL are boundaries of periods, at most 110,000 apart. A refusal is `ERR` and a word from src/queries.stet, or `ERR full` if 64 clients are connected.
+The reply is `OK COUNT FROM UNTIL`, the column names, and COUNT lines. Cells are named by their centers, and go row by row from the southwest. FROM and UNTIL are boundaries of periods, at most 110,000 apart. A refusal is `ERR` and a word from src/queries.stet, or `ERR full` if 64 clients are connected. Modelers share one thread, and reports and publishing have another, so a crowd of modelers only slows itself.
 
 `quality` is `unknown` (and the rain is left empty), `doubtful` (it may have been snow), `partial` (some of a total's periods or a box's cells are unknown) or `good`. `verdict` is `dry`, `wet`, `light`, `silent`, `settling` (it has no trusted dry level, or it's raised and there may be rain), `outvoted` (its neighbors don't share its fade, or it has lost too much to be `light`) or `unwitnessed` (no neighbor could say). NOTES.md has the finer rules.
 
-A box's edges are whole meters. A cell is in it if its center is, counting the west and south edges but not the east and north ones, so boxes that only touch never share a cell. An edge beyond the grid's gets `ERR outside`, and a box with no center gets `ERR empty`. The mean is of the rates that `GRID` gives, rounded once to three decimals, with ties to even. **Unknown cells are left out, and aren't counted as dry,** so `cells` is how many were known. The line is `unknown` if none were, and `doubtful` if any is, even if others are unknown, so compare `cells` with the box's size. A million wet cells take about 30 ms for each period, and modelers who ask about boxes at once take turns.
+A box's edges are whole meters. A cell is in it if its center is, counting the west and south edges but not the east and north ones, so boxes that only touch never share a cell. An edge beyond the grid's gets `ERR outside`, and a box with no center gets `ERR empty`. The mean is of the rates that `GRID` gives, rounded once to three decimals, with ties to even. **Unknown cells are left out, and aren't counted as dry,** so `cells` is how many were known. The line is `unknown` if none were, and `doubtful` if any is, even if others are unknown, so compare `cells` with the box's size. A million wet cells take about 30 ms for each period.
 
 ## How sure it is
 
@@ -162,6 +162,6 @@ The proofs are about calls that return, so they don't rule out a panic or a dela
 - **Reading the input.** That's the network file and its settings, a gauge's distance from a link, and parsing and rounding reports.
 - **Answering a query.** A reply's lines are proved to mark unknown and doubtful results as such. Parsing or refusing the query, picking its cells and periods, and printing the numbers are only tested.
 - **Restarts and crashes.** That's keeping acknowledged reports, dry levels, gauges' states and used `afresh_at` times through them.
-- **That things get done.** Periods are published, old maps are removed, and reports are acknowledged while modelers ask about boxes.
+- **That things get done.** Periods are published, old maps are removed, and reports are acknowledged whatever modelers ask.
 
 On the demo's shower the maps have 96% of the true rain, with a correlation of 0.97. It hasn't been tried on real links.

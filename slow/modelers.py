@@ -13,7 +13,7 @@ from crowds import GRACE, collector_with_maps, modelers, report_all, sixty_askin
 
 PERIOD = 300
 
-with collector_with_maps(PERIOD) as (collector, first):
+with collector_with_maps(11, PERIOD) as (collector, first):
     hour = f"{timestamp(first)} {timestamp(first + 3600)}"
     total = f"TOTAL {hour}"
     others = [f"SERIES 400000 600000 {hour}", f"AREA 0 0 800000 1250000 {hour}", "LINKS", "GAUGES"]

@@ -2,9 +2,9 @@
 //
 // Turns the fading of radio links into maps of rainfall. README.md describes the protocols.
 import cli
+import cores
 import io
 import net
-import semaphore
 import settings { Secret }
 import system
 import tasks
@@ -52,22 +52,34 @@ fn collect(socket: net.Socket, network: Network, secret: Secret) {
   }
 }
 
+// Returns after SIGTERM.
+fn answer_queries(address: net.Address, network: Network) {
+  has_listened = listener.serve(
+    address.host,
+    address.port,
+    talk.options,
+    port => Console.line("listening on {address.line_with_port(port)}"),
+    connection => talk.handle_connection(edit connection, network),
+    talk.send_goodbye,
+  )
+  if not has_listened { tasks.quit(1) }
+}
+
 fn serve(options: Options, network: Network, secret: Secret) {
   if not database.change(rules.no_caller(), (state, _) => state.adopt_settings(network)) {
     fail config.exit_error(2, "the data folder is for another grid or period_seconds")
   }
 
   socket = intake.listen(options.reports)
-  has_listened = listener.serve(
-    options.queries.host,
-    options.queries.port,
-    talk.options,
-    port => Console.line("listening on {options.queries.line_with_port(port)}"),
-    connection => talk.handle_connection(edit connection, network),
-    talk.send_goodbye,
-    background: () => collect(socket, network, secret),
+
+  // Queries have a thread of their own, so that none of their work can keep a report waiting. Core
+  // 0 is this one, which is left to `collect`.
+  tasks.cancel_when(
+    () => cores.each(2, core => {
+      if core == 1 { answer_queries(options.queries, network) }
+    }),
+    () => collect(socket, network, secret),
   )
-  if not has_listened { tasks.quit(1) }
 }
 
 // The exit code is 2 for a bad setting, 3 if the data is in use, 4 if it's damaged, and 1 for any
@@ -83,8 +95,7 @@ fn main() {
 
   secret = read_secret()
   data: Path = options.data?.path() else "data"
-  with saved_state.Store = saved_state_disk.open_in(database, data, saved_state.Options {}),
-      talk.Turns = semaphore.Semaphore.new(1) {
+  with saved_state.Store = saved_state_disk.open_in(database, data, saved_state.Options {}) {
     database.upkeep().run(() => serve(options, network, secret))
   }
 }

@@ -1,6 +1,5 @@
 // Answers queries over TCP. Nothing here changes the stored data.
 import net
-import semaphore
 import tasks
 import time
 import server/listener { Connection }
@@ -17,10 +16,12 @@ import ./state { State, database }
 
 const max_line_size = 256
 
-pub const options: listener.Options = listener.Options { max_connections: 64, shutdown_timeout: 4s }
-
-// Queries about boxes take turns, so that together they have the share of just one.
-pub shared port Turns = semaphore.Semaphore
+// A busy core is no reason to keep a new modeler waiting, or to tell one that the server is full.
+pub const options: listener.Options = listener.Options {
+  max_connections: 64,
+  shutdown_timeout: 4s,
+  queues_new_callers: false,
+}
 
 pub fn handle_connection(edit connection: Connection, network: Network) {
   loop {
@@ -154,7 +155,7 @@ fn send_area(edit connection: Connection, network: Network, bounds: Bounds, span
 
   connection.send(heading(span.periods, span.from, span.until, replies.area_columns))
   for step in 0..span.periods {
-    let_reports_in()
+    let_others_in()
     period = span.from + network.schedule.length() * step
     is_published = latest is some(last) and period <= last
     mean = if is_published { read_mean(database.state(), block, period) } else { Mean() }
@@ -186,7 +187,7 @@ fn read_mean(version: Frozen<State>, block: Block, period: Period) -> Mean {
   for row in block.first_row..block.end_row {
     invariant mean.cells == saved_cells(saved, block, period, row)
 
-    let_reports_in()
+    let_others_in()
     cells = read_version(version, archive => archive.row(row, period)) else break
     mean.add(cells[block.first_column..block.end_column])
   }
@@ -194,13 +195,7 @@ fn read_mean(version: Frozen<State>, block: Block, period: Period) -> Mean {
   mean
 }
 
-// A box can take hours of work, on the core that also takes the reports. If each query just
-// yielded, a full house of them would still leave the reports so small a share that some would be
-// late.
-fn let_reports_in() {
-  wake = semaphore.with_permit(Turns, () => tasks.sleep(0s)) catch _ {
-    fail listener.EndReason.aborted
-  }
-
-  if wake is not :woke { fail listener.EndReason.aborted }
+// A box can take hours of work, on the core that the other modelers share.
+fn let_others_in() {
+  if not tasks.yield_now() { fail listener.EndReason.aborted }
 }

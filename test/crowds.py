@@ -29,8 +29,8 @@ links = [make_link(number) for number in range(20_000)]
 
 
 @contextlib.contextmanager
-def collector_with_maps(period):
-    """Gives a collector that has published eleven dry periods, and the start of the first."""
+def collector_with_maps(maps, period):
+    """Gives a collector that has published this many dry periods, and the start of the first."""
     def collector_with_grace(grace):
         network = {
             "grid": {"west": 0, "south": 0, "cell_meters": 1000, "columns": 800, "rows": 1250},
@@ -38,13 +38,13 @@ def collector_with_maps(period):
         }
         return Collector(os.environ["PROGRAM"], network, ".", int(os.environ["PORT"]))
 
-    first = (int(time.time() - GRACE) // period - 11) * period
+    first = (int(time.time() - GRACE) // period - maps) * period
     with collector_with_grace(3600) as collector:
-        for step in range(11):
+        for step in range(maps):
             replies = collector.report(first + step * period, [(link["name"], -50, 8) for link in links])
             assert set(replies) == {"ok"}
     with collector_with_grace(GRACE) as collector:
-        collector.wait_for_map(first + 10 * period)
+        collector.wait_for_map(first + (maps - 1) * period)
         yield collector, first
 
 

@@ -6,7 +6,7 @@ import time
 sys.dont_write_bytecode = True
 from crowds import GRACE, collector_with_maps, modelers, report_all, sixty_asking, timestamp
 
-with collector_with_maps(period=1) as (collector, first):
+with collector_with_maps(3, period=1) as (collector, first):
     queries = ["LINKS", "GAUGES", "GRID", f"GRID {timestamp(0)}"] + [
         f"{query} {timestamp(first)} {timestamp(first + periods)}"
         for query in ["TOTAL", "SERIES 400000 600000", "AREA 0 0 800000 1250000"] for periods in [12, 110_000]]
@@ -23,6 +23,12 @@ with collector_with_maps(period=1) as (collector, first):
             reported.append(int(time.time()))
             took = report_all(collector, reported[-1])
             print(f"reports beside {'them all' if asked is queries else asked[0]}: {took:.1f} s", flush=True)
+
+            # A latecomer isn't turned away, or kept waiting for the crowd to finish.
+            began = time.time()
+            next(collector.ask("LINKS"))
+            assert time.time() - began < 10
+
             if asked is queries:
                 closing = next((second for second in reported if second + GRACE > time.time()), reported[-1])
                 collector.wait_for_map(closing)
