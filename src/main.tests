@@ -1232,3 +1232,86 @@ test "a map that expires as a box is read from it is counted whole or not at all
     expect rows("AREA 0 0 2000 6000 {at[0]} {at[1]}") == ["{at[0]},,0,unknown"]
   })
 }
+
+// ## Losing trust
+
+// Parallel links of 10, 7, 5 and 3.5 km and the gauge g, with the default settings.
+const uneven_file = concat([
+  `{"grid": {"west": 0, "south": 0, "cell_meters": 1000, "columns": 30, "rows": 20},`,
+  `"gauges": [{"name": "g", "at": {"x": 20000, "y": 10000}}], "links": [`,
+  [
+    link_json("a", 5500, 15_500, y: 7500),
+    link_json("b", 7000, 14_000, y: 9500),
+    link_json("c", 8000, 13_000, y: 11_500),
+    link_json("d", 8750, 12_250, y: 13_500),
+  ].join(",").replace(`"a": 0.1286, "b": 1.0214`, `"a": 0.13, "b": 1`),
+  "]}",
+])
+
+const quiet: List<Text> = ["-50", "-50", "-50", "-50"]
+const storm: List<Text> = ["-76", "-68.20", "-63", "-59.10"]
+const all_in_storm = List.filled(4, Text("wet 20.00"))
+
+// In each of these periods, the four links report once. Returns when the last has been published.
+fn play_four(levels: [Text], periods: Size = 1) {
+  for _ in 0..periods {
+    for position, link in ["a", "b", "c", "d"] {
+      expect report(link, Clock.now(), "{levels[position]} 8") == "ok"
+    }
+
+    _ = next_long_period()
+  }
+}
+
+// The scenario begins after seven dry hours.
+fn with_uneven_links(scenario: fn()) {
+  with_network(uneven_file, () => {
+    play_four(quiet, 7 * 12)
+    scenario()
+  })
+}
+
+test "rain that builds for twelve hours is mapped once it fades two links, as is the storm" {
+  with_uneven_links(() => {
+    for period in 1..=144 + 24 {
+      rising = [10.0, 7.0, 5.0, 3.5].map(km => {
+        (-50.0 - (13.0 * km * F64(period) / 36.0).round() / 100.0).to_fixed(2)
+      })
+
+      play_four(if period <= 144 { rising } else { storm })
+      if period >= 48 { expect dry_levels().all(level => level == "-50.24") }
+      if 49 <= period <= 68 { expect results()[0] == "outvoted" }
+      if period >= 69 { expect results().all(found => found.starts_with("wet ")) }
+    }
+
+    expect results() == ["wet 19.82", "wet 19.74", "wet 19.63", "wet 19.47"]
+  })
+}
+
+test "a link stays trusted while it reads 5 mm/h at most, among dimmed neighbors" {
+  (a, c, is_spared) = each<(Text, Text, Bool)>(
+    ("-56.50", "-50.50", true),
+    ("-56.51", "-50.50", false),
+    ("-56.50", "-50.49", false),
+  )
+  with_uneven_links(() => {
+    for period in 1..=24 {
+      play_four([a, "-50.50", c, "-50"])
+      expect results()[0] == if is_spared or period <= 12 { "outvoted" } else { "settling" }
+      if is_spared { expect dry_levels().all(level => level == "-50.00") }
+    }
+
+    play_four(storm)
+    expect if is_spared { results() == all_in_storm } else { results()[0] == "settling" }
+  })
+}
+
+test "such periods don't clear the count toward distrust" {
+  with_uneven_links(() => {
+    for period in 1..=37 {
+      around: Text = if 12 <= period <= 35 { "-50.50" } else { "-50" }
+      play_four(["-52", around, around, "-50"])
+      expect results()[0] == if period <= 36 { "outvoted" } else { "settling" }
+    }
+  })
+}
