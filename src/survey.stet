@@ -501,6 +501,16 @@ pub fn judge(network: Network, evidence: [Evidence]) -> List<Finding> {
     }
   }
 
+  // **Slow rain costs no trust.** Nor does a fade of 5 mm/h or less, while most neighbors are
+  // dimmed.
+  claim every link in 0..result.size {
+    if result[link].verdict is :outvoted
+        and has_light_rate(network.links[link], evidence[link])
+        and has_dimmed_majority(network, evidence, link) {
+      result[link].baseline.periods_outvoted() == evidence[link].baseline.periods_outvoted()
+    }
+  }
+
   // It isn't blamed for a fault that's over, however strong it comes back.
   claim every link in 0..result.size {
     is_cleared_if_recovered(

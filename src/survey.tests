@@ -578,3 +578,26 @@ test "a raised link is settling in place of light, and still holds its neighbors
   expect town.result_of_a() == (:settling, none) and town.cell_under_a() == :known(0, false)
   expect town.dry_levels() == [-50; 6]
 }
+
+// ## Losing trust
+
+// Four parallel links, of which none is three times as long as another.
+type Length = Int where 3500 <= it <= 10_000
+
+// The rain rises evenly to 5 mm/h, in up to 21 hours.
+test "however slowly rain builds on all the links, the storm after it is mapped" (
+  lengths: [Length; 4],
+  periods: u8,
+) {
+  var town =
+    Town.of(List.filled_by(4, i => link("link-{i}", path(0, i * 1000, lengths[i], i * 1000))))
+  town.hold([-50; 4], 7 * periods_per_hour)
+  for period in 1..=Int(periods) {
+    town.hold(lengths.map<Level?>(meters => {
+      -50 - units.Decibels.units(500 * meters * period / Int(periods))
+    }))
+  }
+
+  town.hold(lengths.map<Level?>(meters => -50 - units.Decibels.units(2000 * meters)))
+  expect town.verdicts() == [:wet; 4] and town.rates().all(rate => (rate else 0) > 15)
+}
