@@ -55,6 +55,8 @@
   own noise mapped under a gauge.
 - A link in light rain whose rate is over 5.00 mm/h is `outvoted` even if it hasn't faded, but only
   a fade counts toward distrust.
+- The rate that decides what an outvoted period counts toward distrust is converted and rounded as a
+  `light` link's is.
 - A raised link that would be `light` counts as `light` for its own distrust and its neighbors'
   learning, as one that would be `wet` counts as `wet`.
 - A raised link stays raised while it's silent. Any trusted close neighbor's fade keeps it off the

@@ -56,6 +56,18 @@ A link becomes *raised* when its level for a period is `fade_db` or more above i
 - Steady rain on a link that has no dry level and no neighbor that reports, once its peak has sunk to within `fade_db` of it.
 - Rain that never varies from when a link and its neighbors are first heard, or start afresh. Their levels are learned again once it's over.
 
+## Losing trust
+
+A link that has faded alone is `outvoted`, and has no rate. Once such periods add up to `outvoted_seconds`, it's *distrusted*: it has no vote, and is `settling` even in a storm, until it's no longer faded or its new level has settled. A period adds nothing to that count, and clears nothing, if the link's loss would give at most 5.00 mm/h and more than half of its neighbors are dimmed, counted as for its wait. So rain that builds slowly is mapped once it has faded enough links to confirm one another.
+
+**With no gauge, this slow rain is still lost:**
+- All that falls before enough links have faded. Until then the faded ones are `outvoted`, and the rest read as dry and `good`.
+- What the dry levels took in before the first fade, at up to 0.06 dB an hour, which is missing from the rates afterward. Rain whose loss grows no faster than that is never seen.
+- Rain that fades a link for `outvoted_seconds` while no more than half of its neighbors are dimmed. That happens if they're under a third of its length, or in very slow rain even if they're longer, since drift takes more of a small loss.
+- Rain that's over 5.00 mm/h on a link for `outvoted_seconds` before a third of its voters have faded, as when they're very short.
+
+In the last two the link is distrusted, and misses the storm that follows. If that happens to one link after another, the storm is `unknown`.
+
 ## Gauges and light rain
 
 The loss from 1 mm/h is so small that it could be drift, and the links alone read it as dry. Such rain is widespread, so even a distant gauge can tell the two apart. A gauge only vouches for rain. The links still measure it, and a gauge never puts rain on the map or makes a cell known by itself.

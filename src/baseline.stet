@@ -184,8 +184,16 @@ fn Baseline.is_dry_weather(self, level: Level, verdict: Verdict, sky: Sky, tunin
   }
 }
 
-// Takes in one period, in which the link's mean signal was `level`.
-pub fn Baseline.learn(edit self, level: Level, verdict: Verdict, sky: Sky, tuning: Tuning) {
+// Takes in one period, in which the link's mean signal was `level`. If it's an outvoted fade, it
+// counts as `blame` periods toward distrust.
+pub fn Baseline.learn(
+  edit self,
+  level: Level,
+  verdict: Verdict,
+  sky: Sky,
+  tuning: Tuning,
+  blame: Size = 1,
+) {
   // The dry level is never learned during rain, or while a fade might be rain.
   claim if verdict is :wet | :unwitnessed or sky is :mixed | :rainy { @dry_level == old @dry_level }
 
@@ -208,7 +216,7 @@ pub fn Baseline.learn(edit self, level: Level, verdict: Verdict, sky: Sky, tunin
       and @is_no_nearer_faulty(old self))
 
   // Trust is only lost by being outvoted.
-  claim @outvoted_periods <= old @outvoted_periods + if verdict is :outvoted { 1 } else { 0 }
+  claim @outvoted_periods <= old @outvoted_periods + if verdict is :outvoted { blame } else { 0 }
 
   // A fade that's light rain leaves that count as it is.
   claim if verdict is :light and sky is :mixed | :rainy and (old self).has_faded(level, tuning) {
@@ -221,7 +229,7 @@ pub fn Baseline.learn(edit self, level: Level, verdict: Verdict, sky: Sky, tunin
   }
 
   is_dry_weather = @is_dry_weather(level, verdict, sky, tuning)
-  if verdict is :outvoted { @outvoted_periods += 1 }
+  if verdict is :outvoted { @outvoted_periods += blame }
   if verdict is :wet or not @has_faded(level, tuning) {
     @outvoted_periods = 0
     @faded_periods = 0

@@ -873,7 +873,7 @@ test "with no gauge, that day ends dry" {
   with_network(gauged_file.replace(`{"name": "g", "at": {"x": 20000, "y": 10000}}`, ""), () => {
     play(calm, :silent, 7 * 12)
     play(steady_rain, :silent, 24 * 12)
-    expect results() == long_and_short("settling", "dry 0.00")
+    expect results() == long_and_short("outvoted", "dry 0.00")
   })
 }
 

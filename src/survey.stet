@@ -9,7 +9,8 @@ import ./wetness { Signal, Sky, Verdict }
 
 part proofs/settling, proofs/survey
 
-// A gauge vouches for no more than this. Heavier rain has to fade the neighbors too.
+// A gauge vouches for no more than this, and dimmed neighbors excuse no more. Heavier rain has to
+// fade the neighbors too.
 const max_light_rate: LinkRate = 5
 
 // What's known of a link before the period is judged. `level` is none if it didn't report.
@@ -552,7 +553,8 @@ pub fn judge(network: Network, evidence: [Evidence]) -> List<Finding> {
   List.filled_by(evidence.size, link => {
     sky = sky_of(network, evidence, signals, verdicts, is_held[link], link)
     may_be_raining = may_be_raining_at(network, evidence, signals, link)
-    conclude(network, link, evidence, verdicts[link], sky, may_be_raining)
+    is_dim_around = wetness.are_mostly_dimmed(network.neighbors[link], signals)
+    conclude(network, link, evidence, verdicts[link], sky, may_be_raining, is_dim_around)
   })
 }
 
@@ -672,6 +674,16 @@ fn final_verdict(voted: Verdict, has_reported: Bool, is_raised_in_rain: Bool) ->
   }
 }
 
+// How many periods an outvoted fade counts as, toward distrust. Rain that builds slowly fades the
+// longest link first, which has to keep its vote until the others have faded too.
+fn blame_for(link: Link, seen: Evidence, is_dim_around: Bool) -> Size {
+  if rainfall.rate(link, seen.loss()) is some(rate) and rate <= max_light_rate and is_dim_around {
+    0
+  } else {
+    1
+  }
+}
+
 fn conclude(
   network: Network,
   link: Size,
@@ -679,6 +691,7 @@ fn conclude(
   voted: Verdict,
   sky: Sky,
   may_be_raining: Bool,
+  is_dim_around: Bool,
 ) -> Finding {
   claim result.verdict == final_verdict(
     voted,
@@ -724,7 +737,8 @@ fn conclude(
 
   var baseline = copy seen.baseline
   if seen.level is some(level) {
-    baseline.learn(level, voted, sky, network.tuning)
+    blame = if voted is :outvoted { blame_for(network.links[link], seen, is_dim_around) } else { 0 }
+    baseline.learn(level, voted, sky, network.tuning, blame)
     baseline.track_rise(level, may_be_raining, network.tuning)
   }
 

@@ -173,8 +173,8 @@ test "heavy rain that follows light rain is measured in full" {
   var town = Town.with_long_link()
   town.hold(long_and_short(-53.93, -51.31), 7 * periods_per_hour)
   town.hold(long_and_short(-66.21, -55.40))
-  expect town.findings.map(finding => finding.verdict) == [:settling, :wet, :wet, :wet, :wet, :wet]
-  expect town.rates() == [none, 9.99, 9.99, 9.99, 9.99, 9.99]
+  expect town.verdicts() == [:wet; 6]
+  expect town.rates() == [10, 9.99, 9.99, 9.99, 9.99, 9.99]
   expect town.dry_levels() == long_and_short(-50, -50)
 }
 
@@ -581,23 +581,34 @@ test "a raised link is settling in place of light, and still holds its neighbors
 
 // ## Losing trust
 
-// Four parallel links, of which none is three times as long as another.
-type Length = Int where 3500 <= it <= 10_000
-
-// The rain rises evenly to 5 mm/h, in up to 21 hours.
-test "however slowly rain builds on all the links, the storm after it is mapped" (
-  lengths: [Length; 4],
-  periods: u8,
-) {
+// Four parallel links, on which rain rises evenly to 5 mm/h over these periods, and then is 20.
+fn Town.after_slow_rain(lengths: [Meters], periods: Size) -> Town {
   var town =
     Town.of(List.filled_by(4, i => link("link-{i}", path(0, i * 1000, lengths[i], i * 1000))))
   town.hold([-50; 4], 7 * periods_per_hour)
-  for period in 1..=Int(periods) {
-    town.hold(lengths.map<Level?>(meters => {
-      -50 - units.Decibels.units(500 * meters * period / Int(periods))
-    }))
+  for period in 1..=periods {
+    town.hold(
+      lengths.map<Level?>(meters => -50 - units.Decibels.units(500 * meters * period / periods))
+    )
   }
 
   town.hold(lengths.map<Level?>(meters => -50 - units.Decibels.units(2000 * meters)))
+  town
+}
+
+type Length = Meters where 5000 <= it <= 10_000
+
+test "however slowly rain builds within 21 hours, the storm after it is mapped" (
+  lengths: [Length; 4],
+  periods: u8,
+) {
+  town = Town.after_slow_rain(lengths.map<Meters>(meters => meters), periods)
   expect town.verdicts() == [:wet; 4] and town.rates().all(rate => (rate else 0) > 15)
+}
+
+// README.md lists this.
+test "slow rain still costs a link its trust if drift keeps its short neighbors from dimming" {
+  expect Town.after_slow_rain([3500, 3500, 7986, 3500], 191).verdicts()
+    == [:wet, :wet, :settling, :wet]
+  expect Town.after_slow_rain([3500, 3500, 7986, 3500], 144).verdicts() == [:wet; 4]
 }

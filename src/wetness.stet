@@ -189,7 +189,7 @@ pub spec fn is_dim_around(neighbors: Neighbors, signals: [Signal]) -> Bool {
 }
 
 // A distrusted link can't confirm a fade, but it counts here, since the rain may be what faded it.
-fn are_mostly_dimmed(neighbors: Neighbors, signals: [Signal]) -> Bool {
+pub fn are_mostly_dimmed(neighbors: Neighbors, signals: [Signal]) -> Bool {
   claim result == is_dim_around(neighbors, signals)
 
   asked = voters(neighbors, other => signals[other].has_known_loss())

@@ -159,5 +159,6 @@ proof fn one_finding(network: Network, evidence: [Evidence], link: Size) {
     verdicts[link],
     sky_of(network, evidence, signals, verdicts, is_held, link),
     may_be_raining_at(network, evidence, signals, link),
+    wetness.are_mostly_dimmed(network.neighbors[link], signals),
   )
 }
