@@ -1315,3 +1315,42 @@ test "such periods don't clear the count toward distrust" {
     }
   })
 }
+
+test "a failed radio stays off the map in the rain that follows, until it has come back" {
+  with_uneven_links(() => {
+    for period in 1..=5 {
+      play_four(["-50", "-50", "-70", "-50"])
+      expect results()[2] == if period <= 3 { "outvoted" } else { "settling" }
+    }
+
+    for _ in 0..12 {
+      play_four(["-53.90", "-52.73", "-71.95", "-51.37"])
+      expect results() == ["wet 3.00", "wet 3.00", "settling", "wet 3.01"]
+      cell = rows("GRID")[11 * 30 + 10]
+      expect cell.starts_with("10500,11500,")
+      expect column(cell, 2).to_float() is some(rate) and 2.95 <= rate <= 3.05
+    }
+
+    play_four(quiet)
+    play_four(storm)
+    expect results() == all_in_storm
+  })
+}
+
+test "a lone fade of over 20 mm/h counts four times toward distrust" {
+  (level, first_settling) = each<(Text, Int)>(("-63", 13), ("-63.01", 4))
+  with_uneven_links(() => {
+    for period in 1..=13 {
+      play_four(["-50", "-50", level, "-50"])
+      expect results()[2] == if period < first_settling { "outvoted" } else { "settling" }
+    }
+  })
+}
+
+test "a storm may reach one link two periods before the others" {
+  with_uneven_links(() => {
+    play_four(["-50", "-50", "-70", "-50"], 2)
+    play_four(storm)
+    expect results() == all_in_storm
+  })
+}
