@@ -612,3 +612,50 @@ test "slow rain still costs a link its trust if drift keeps its short neighbors 
     == [:wet, :wet, :settling, :wet]
   expect Town.after_slow_rain([3500, 3500, 7986, 3500], 144).verdicts() == [:wet; 4]
 }
+
+// Over 20 mm/h on a link of `Town.settled`, up to far more than any rain could take.
+type Failure = units.Decibels where 20.01 <= it <= 90
+
+// The others do anything after the first three periods. The failed one is silent if it has no fade.
+test "whatever weather follows three periods of a deep lone fade, that fade is never mapped" (
+  failures: [Failure; 3],
+  weather: List<(Fade?, [Change?; 4])>,
+) {
+  var town = Town.settled()
+  for loss in failures { town.hold([-50 - loss, -50, -50, -50, -50]) }
+  for (fade, changes) in weather.first_items(60) {
+    town.hold(
+      [fade.map<Level>(loss => -50 - loss)]
+        + changes.map(change => change.map<Level>(decibels => decibels - 50))
+    )
+    expect town.rates()[0] is none
+  }
+}
+
+test "a lone fade that's too deep to have a rate counts as a heavy one" {
+  var town = Town.of([link("tiny", path(9000, 9000, 9010, 9000))] + long_and_short_links()[1..])
+  town.hold([-50; 6], 7 * periods_per_hour)
+  town.hold(long_and_short(-52, -50), 4)
+  expect town.verdicts()[0] == :settling
+}
+
+// In each step, the shower is on one link alone for up to an hour. It then spreads to two more for
+// a while, so that they could confirm one another.
+test "no dry level is learned beside a heavy shower that never stays on one link for over an hour" (
+  steps: List<(Failure, u8, Fade, u8)>,
+) {
+  var town = Town.with_long_link()
+  for (loss, alone, fade, shared) in steps.first_items(6) {
+    town.hold(with_a(-50 - loss, -50.4, -50.4), alone % 12)
+    town.hold([-50.4, -50 - loss, -50 - fade, -50 - fade, -50.4, -50.4], 1 + Int(shared))
+    expect town.dry_levels() == [-50; 6]
+  }
+}
+
+test "a deep lone fade holds its neighbors' dry levels for exactly an hour" {
+  var town = Town.with_long_link()
+  town.hold(with_a(-80, -50.4, -50.4), periods_per_hour)
+  expect town.dry_levels() == [-50; 6]
+  town.hold(with_a(-80, -50.4, -50.4))
+  expect town.dry_levels() == with_a(-50, -50.005, -50.005)
+}
