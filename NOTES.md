@@ -56,7 +56,7 @@
 - A link in light rain whose rate is over 5.00 mm/h is `outvoted` even if it hasn't faded, but only
   a fade counts toward distrust.
 - The rate that decides what an outvoted period counts toward distrust is converted and rounded as a
-  `light` link's is.
+  `light` link's is. One that's over 300 mm/h counts as heavy.
 - A raised link that would be `light` counts as `light` for its own distrust and its neighbors'
   learning, as one that would be `wet` counts as `wet`.
 - A raised link stays raised while it's silent. Any trusted close neighbor's fade keeps it off the
@@ -67,7 +67,8 @@
   the link is wet, if its signal moves by `fade_db` or comes back, or if a third of the neighbors
   have faded or are unsteady, even while dimmed neighbors or a gauge have it paused.
 - A distrusted link is trusted again when it's no longer faded, or when its new level has settled.
-- In data from before links could be faulty or raised, none is until new reports make it so.
+- In data from before links could be faulty or raised, none is until new reports make it so. A
+  count toward distrust carries on from where older data left it.
 - A link also starts afresh if it's renamed, if an end moves, or after 30 days of silence.
 - Only a link's last `afresh_at` that took effect is remembered, by the link's name. Writing that
   instant in another zone, or taking it out and putting it back, doesn't repeat it. Any other time

@@ -22,7 +22,7 @@ The network file has a `grid` and up to 20,000 `links`, as in [demo/network.json
 | `reach_meters` | 5000 | A cell whose center is further from every usable link is unknown. |
 | `fade_db` | 1.5 | The smallest loss that counts as a fade |
 | `settle_seconds` | 21600 | How long a signal has to hold steady to become a dry level |
-| `outvoted_seconds` | 3600 | How long a link may fade alone before it's distrusted |
+| `outvoted_seconds` | 3600 | How long a link may fade alone before it's distrusted, counted as in "Losing trust" |
 | `snow_celsius` | 2 | At or below this, a result is doubtful. |
 | `keep_days` | all | How long maps are kept. A million cells that are all wet take about 7 MB. |
 | `gauge_meters` | 30000 | How far from a link's middle a gauge can vouch for it, from 1 to 100000 |
@@ -58,7 +58,15 @@ A link becomes *raised* when its level for a period is `fade_db` or more above i
 
 ## Losing trust
 
-A link that has faded alone is `outvoted`, and has no rate. Once such periods add up to `outvoted_seconds`, it's *distrusted*: it has no vote, and is `settling` even in a storm, until it's no longer faded or its new level has settled. A period adds nothing to that count, and clears nothing, if the link's loss would give at most 5.00 mm/h and more than half of its neighbors are dimmed, counted as for its wait. So rain that builds slowly is mapped once it has faded enough links to confirm one another.
+A link that has faded alone is `outvoted`, and has no rate. Once such periods add up to `outvoted_seconds`, it's *distrusted*: it has no vote, and is `settling` even in a storm, until it's no longer faded or its new level has settled. What a period adds to that count depends on the rate that the link's loss would give:
+
+| Rate | Counts as |
+|-|-|
+| At most 5.00 mm/h, while more than half of its neighbors are dimmed, counted as for its wait | Nothing, and clears nothing |
+| Over 20.00 mm/h | Four periods |
+| Any other | One period |
+
+So rain that builds slowly is mapped once it has faded enough links to confirm one another. And by default a failed radio is off the map after three periods, as is a heavy shower that stays on one link for that long. In case it's a shower, such a link goes on holding its close neighbors' dry levels and waits, for as long as it would have been trusted if no period counted as four.
 
 **With no gauge, this slow rain is still lost:**
 - All that falls before enough links have faded. Until then the faded ones are `outvoted`, and the rest read as dry and `good`.
@@ -67,6 +75,16 @@ A link that has faded alone is `outvoted`, and has no rate. Once such periods ad
 - Rain that's over 5.00 mm/h on a link for `outvoted_seconds` before a third of its voters have faded, as when they're very short.
 
 In the last two the link is distrusted, and misses the storm that follows. If that happens to one link after another, the storm is `unknown`.
+
+**These faults can still be mapped as rain,** once a third of the link's voters have faded:
+- One that begins during rain, which is added to that rain for as long as the link is `wet`.
+- One that rain reaches before the link is distrusted. By default that's within three periods for a fault of over 20.00 mm/h, and within an hour for a smaller one.
+- One of 5.00 mm/h or less among dimmed neighbors, however long it has lasted.
+- One that keeps coming back, since a period in which the link is `wet` or isn't faded clears its count.
+- One that no neighbor could vote on, since `unwitnessed` periods don't count.
+- Faults on several neighbors at once, which confirm one another with no rain at all.
+
+A loss that's too small to be a fade is also added to any rain, until the dry level has drifted to it.
 
 ## Gauges and light rain
 

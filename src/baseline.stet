@@ -25,6 +25,9 @@ pub type Baseline {
   run: Run? = none,
   outvoted_periods: Size = 0,
 
+  // How much lower that count would be if no period had counted as more than one.
+  head_start: Size = 0,
+
   // How many periods of the present fade have counted toward a run, over all of its restarts.
   faded_periods: Size = 0,
 
@@ -174,6 +177,11 @@ pub fn Baseline.is_faulty(self, level: Level, tuning: Tuning) -> Bool {
   @signal(level, tuning) is :distrusted and @faded_periods >= tuning.settle_periods
 }
 
+// Whether the link would still be trusted, if heavy fades hadn't counted extra.
+pub fn Baseline.is_distrusted_early(self, tuning: Tuning) -> Bool {
+  @outvoted_periods - @head_start < tuning.outvoted_periods <= @outvoted_periods
+}
+
 // With no neighbor to ask, a link can only go by whether its own signal is as strong as usual.
 fn Baseline.is_dry_weather(self, level: Level, verdict: Verdict, sky: Sky, tuning: Tuning) -> Bool {
   if verdict is :wet | :unwitnessed { return false }
@@ -261,6 +269,17 @@ pub fn Baseline.track_rise(edit self, level: Level, may_be_raining: Bool, tuning
   @is_raised = is_well_above or (@is_raised and may_be_raining)
 }
 
+// This follows `learn` too. `verdict` is what the link would get if none were distrusted early.
+pub fn Baseline.track_head_start(edit self, before: Baseline, verdict: Verdict) {
+  plain_count = match verdict {
+    :wet => 0
+    :outvoted => before.outvoted_periods - before.head_start + 1
+    else => before.outvoted_periods - before.head_start
+  }
+
+  @head_start = max(@outvoted_periods - plain_count, 0)
+}
+
 fn Baseline.extend_run(edit self, level: Level, tuning: Tuning) {
   before = @run else Run { lowest: level, highest: level, sum: 0, periods: 0 }
   run = Run {
@@ -277,6 +296,7 @@ fn Baseline.extend_run(edit self, level: Level, tuning: Tuning) {
     self = Baseline {
       dry_level: run.sum.div(run.periods, :half_even),
       peak: @peak,
+      head_start: 0,
       faded_periods: 0,
       is_raised: false,
     }

@@ -13,6 +13,9 @@ part proofs/settling, proofs/survey
 // fade the neighbors too.
 const max_light_rate: LinkRate = 5
 
+// A lone fade that would be heavier rain than this is soon taken for a fault.
+const max_lone_rate: LinkRate = 20
+
 // What's known of a link before the period is judged. `level` is none if it didn't report.
 pub data Evidence {
   baseline: Baseline,
@@ -550,11 +553,14 @@ pub fn judge(network: Network, evidence: [Evidence]) -> List<Finding> {
     clear_neighbors_are_seen(network, evidence, signals, verdicts, link)
   }
 
+  lenient = lenient_signals(network, evidence, signals)
   List.filled_by(evidence.size, link => {
-    sky = sky_of(network, evidence, signals, verdicts, is_held[link], link)
+    is_beside_fade = wetness.is_beside_fade(network.neighbors[link], lenient)
+    sky = sky_of(network, evidence, signals, verdicts, is_held[link] or is_beside_fade, link)
     may_be_raining = may_be_raining_at(network, evidence, signals, link)
     is_dim_around = wetness.are_mostly_dimmed(network.neighbors[link], signals)
-    conclude(network, link, evidence, verdicts[link], sky, may_be_raining, is_dim_around)
+    leniently = wetness.verdict(link, network.neighbors, lenient)
+    conclude(network, link, evidence, verdicts[link], leniently, sky, may_be_raining, is_dim_around)
   })
 }
 
@@ -569,6 +575,15 @@ fn signals_of(network: Network, evidence: [Evidence]) -> List<Signal> {
   claim if evidence.size == network.links.size { are_signals_of(network, evidence, result) }
 
   evidence.map(seen => signal_of(network, seen))
+}
+
+// The signals as they'd be if no link were distrusted early. Such a link may be in a shower after
+// all, so although it's off the map and has no vote, it still holds its neighbors' dry levels.
+fn lenient_signals(network: Network, evidence: [Evidence], signals: [Signal]) -> List<Signal> {
+  List.filled_by(signals.size, link => {
+    is_early = evidence[link].baseline.is_distrusted_early(network.tuning)
+    if signals[link] is :distrusted and is_early { :faded } else { signals[link] }
+  })
 }
 
 // How far a link is below its dry level. It has to be one that can vote.
@@ -674,13 +689,14 @@ fn final_verdict(voted: Verdict, has_reported: Bool, is_raised_in_rain: Bool) ->
   }
 }
 
-// How many periods an outvoted fade counts as, toward distrust. Rain that builds slowly fades the
-// longest link first, which has to keep its vote until the others have faded too.
+// How many periods an outvoted fade counts as, toward distrust. A failed radio has to be distrusted
+// before rain confirms its fade. But rain that builds slowly fades the longest link first, which
+// has to keep its vote until the others have faded too.
 fn blame_for(link: Link, seen: Evidence, is_dim_around: Bool) -> Size {
-  if rainfall.rate(link, seen.loss()) is some(rate) and rate <= max_light_rate and is_dim_around {
-    0
-  } else {
-    1
+  match rainfall.rate(link, seen.loss()) {
+    some(rate) if rate <= max_light_rate and is_dim_around => 0
+    some(rate) if rate <= max_lone_rate => 1
+    else => 4
   }
 }
 
@@ -689,6 +705,7 @@ fn conclude(
   link: Size,
   evidence: [Evidence],
   voted: Verdict,
+  leniently: Verdict,
   sky: Sky,
   may_be_raining: Bool,
   is_dim_around: Bool,
@@ -740,6 +757,7 @@ fn conclude(
     blame = if voted is :outvoted { blame_for(network.links[link], seen, is_dim_around) } else { 0 }
     baseline.learn(level, voted, sky, network.tuning, blame)
     baseline.track_rise(level, may_be_raining, network.tuning)
+    baseline.track_head_start(seen.baseline, leniently)
   }
 
   verdict = final_verdict(voted, seen.level is not none, baseline.is_raised and may_be_raining)

@@ -157,6 +157,7 @@ proof fn one_finding(network: Network, evidence: [Evidence], link: Size) {
     link,
     evidence,
     verdicts[link],
+    wetness.verdict(link, network.neighbors, lenient_signals(network, evidence, signals)),
     sky_of(network, evidence, signals, verdicts, is_held, link),
     may_be_raining_at(network, evidence, signals, link),
     wetness.are_mostly_dimmed(network.neighbors[link], signals),
