@@ -1354,3 +1354,37 @@ test "a storm may reach one link two periods before the others" {
     expect results() == all_in_storm
   })
 }
+
+// ## A gauge that only reports its tips
+
+// The gauge tips in this period, and the links read these levels.
+fn play_tip(levels: [Text]) {
+  expect report("g", Clock.now(), "0.2") == "ok"
+  play_four(levels)
+}
+
+test "a gauge that tips again after 50 silent hours is raining" {
+  with_uneven_links(() => {
+    play_tip(quiet)
+    play_four(quiet, 599)
+    play_tip(["-51.30", "-50.91", "-50.65", "-50.45"])
+    expect rows("GAUGES") == ["g,raining,0.20"]
+    expect results() == ["light 1.00", "light 1.00", "light 1.00", "light 0.99"]
+  })
+}
+
+test "tips are of one spell unless they're over six and a half hours apart, despite restarts" {
+  set_time_limit(120s)
+  (gap, status) = each((78, "stuck"), (79, "raining"))
+  with_uneven_links(() => {
+    for _ in 0..8 {
+      play_tip(quiet)
+      kill()
+      start([])
+      play_four(quiet, gap - 1)
+    }
+
+    play_tip(quiet)
+    expect rows("GAUGES") == ["g,{status},0.20"]
+  })
+}
