@@ -43,6 +43,13 @@ pub fn observe(
       == (before?.spell_began is some(began) and period - began >= network.stuck_after)
   }
 
+  // However it reports, a gauge isn't stuck when it measures rain after a long time without any.
+  claim if has_measured_rain
+      and before?.last_rain is some(rainy)
+      and period - rainy > network.linger + network.settle_time {
+    result.status is :raining
+  }
+
   last_rain = if amount is some(mm) and mm > 0 { some(period) } else { before?.last_rain }
   var next = Observation {
     period,

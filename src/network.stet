@@ -84,6 +84,7 @@ pub type Network {
   pub readonly gauge_meters: GaugeMeters,
   pub readonly linger: Duration,       // how long a gauge is raining after it has measured rain
   pub readonly stuck_after: Duration,  // how long it can be raining without ever being dry
+  pub readonly settle_time: Duration,  // as it was set, and not in whole periods
   positions: Map<LinkName, Size>,
   gauge_names: Set<LinkName>,
 }
@@ -198,6 +199,7 @@ pub fn Network.new(take description: Description) -> Network fails Mistake {
     gauge_meters: description.gauge_meters,
     linger: Duration.from_seconds(description.linger_seconds),
     stuck_after: Duration.from_seconds(description.stuck_seconds),
+    settle_time: Duration.from_seconds(description.settle_seconds),
     positions,
     gauge_names,
   }
