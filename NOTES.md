@@ -86,10 +86,10 @@
   is a removed one.
 - `AREA` leaves out the maps that are published during its reply. One that expires meanwhile is
   either counted whole or unknown.
-- A gauge keeps its last rain and its spell if it's moved, is silent for any time, or is taken out
-  of the network file and put back. As with a link, its reports for a period are dropped if it's out
-  of the file when that's published.
-- A new `linger_seconds` or `stuck_seconds` applies from the next period that's published, to
-  earlier rain and spells too.
+- A gauge keeps its last rain and its spell if it's moved, or is taken out of the network file and
+  put back. As with a link, its reports for a period are dropped if it's out of the file when that's
+  published.
+- A new `linger_seconds`, `stuck_seconds` or `settle_seconds` applies from the next period that's
+  published, to a gauge's earlier rain and spells too.
 - `keep_days` counts back from the latest map, and not from the clock. The setting from the latest
   start applies to every map, however old.

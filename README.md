@@ -27,7 +27,7 @@ The network file has a `grid` and up to 20,000 `links`, as in [demo/network.json
 | `keep_days` | all | How long maps are kept. A million cells that are all wet take about 7 MB. |
 | `gauge_meters` | 30000 | How far from a link's middle a gauge can vouch for it, from 1 to 100000 |
 | `linger_seconds` | 1800 | How long a gauge is `raining` after it has measured rain, from 0 to 86400 |
-| `stuck_seconds` | 172800 | How long it can go on so, without being `dry`, before it's `stuck`, from 1 to 2592000 |
+| `stuck_seconds` | 172800 | How long a spell of that can last before it's `stuck`, from 1 to 2592000 |
 
 To change the links, gauges or settings, restart. A new `grid` or `period_seconds` needs a new data folder.
 
@@ -95,11 +95,13 @@ The network file may list up to 1,000, as in `"gauges": [{"name": "airport", "at
 | State | When |
 |-|-|
 | `raining` | It measured rain in that period, or in one that began at most `linger_seconds` earlier, even if it's silent now. |
-| `stuck` | It would be `raining`, but the period begins `stuck_seconds` or more after the first one of its spell. A spell starts when it's `raining`, and only ends when it's `dry`. |
+| `stuck` | It would be `raining`, but the period begins `stuck_seconds` or more after the first one of its spell. A spell starts when it's `raining`, and ends when it's `dry`. Rain also starts a new one if its period begins more than `linger_seconds` plus `settle_seconds` after the last in which that gauge measured any. |
 | `dry` | Neither of those, and it reported. |
 | `silent` | Neither of those, and it didn't. |
 
 That goes by its name, and survives restarts. Only a `raining` gauge changes anything for a link.
+
+**A gauge ought to report zeros when it doesn't rain.** One that only reports its tips is never `dry`, so only that long gap, of six and a half hours by default, ends its spell. Two days of showers that are closer together make it `stuck`, and light rain is then missed until the next such gap. Nor can `GAUGES` tell it from one that has failed, since both are `silent`.
 
 A link is *under* a gauge that's `raining` within `gauge_meters` of its middle, whatever other gauges say. It's *in light rain* if it's under one, and more than half of the neighbors that can vote on it have lost a tenth of `fade_db` or more. If it's then below its dry level, and would be `dry` or `outvoted`, it's `light`, and its loss is converted and mapped as a wet link's is. If that gives over 5.00 mm/h, it's `outvoted` instead. A `light` period adds nothing toward distrust, and only clears that count if the link isn't faded.
 
@@ -108,7 +110,7 @@ A link is *under* a gauge that's `raining` within `gauge_meters` of its middle, 
 **Gauges can mislead:**
 - A false tip or a distant shower at one can map drift as light rain. If a link and most of its voters are below their dry levels for any other reason, up to 5 mm/h is put down to rain. With only one voter, a fault in that one is enough to turn the link's own noise into a little rain.
 - Light rain is missed where no gauge is `raining`: out of range, before the first tip, between tips that are further apart than `linger_seconds`, and once a gauge is `stuck`, even in real rain. It then reads as dry and `good`, and can pull dry levels down.
-- A broken gauge that's `dry` now and then never becomes `stuck`. Watch `GAUGES`, and take it out of the network file.
+- A broken gauge that's `dry` now and then, or that leaves such a gap between its tips, never becomes `stuck`. Watch `GAUGES`, and take it out of the network file.
 
 ## Stuck links
 

@@ -12,7 +12,7 @@ pub data Observation {
   status: Status,
   amount: Rainfall?,     // none if it didn't report
   last_rain: Period?,    // the last period in which it measured any
-  spell_began: Period?,  // the first in which it was raining, since it was last dry
+  spell_began: Period?,  // the first of its present spell
 }
 
 // `before` is the gauge's last observation, if it has one.
@@ -31,24 +31,24 @@ pub fn observe(
   claim (result.status is :raining | :stuck) == (has_measured_rain or is_lingering)
   claim if result.status is :dry | :silent { (result.status is :dry) == (amount is not none) }
 
-  // A spell starts when it's raining, and only ends when it's dry. It's stuck once that's too long.
+  // A spell starts when it's raining, and ends when it's dry or its rain comes after a long gap.
+  // It's stuck once a spell is too long.
+  spec is_after_gap = has_measured_rain
+    and before?.last_rain is some(rainy)
+    and period - rainy > network.linger + network.settle_time
+  spec ongoing = if is_after_gap { none } else { before?.spell_began }
   claim result.spell_began == match result.status {
-    :raining => some(before?.spell_began else period)
-    :stuck | :silent => before?.spell_began
+    :raining => some(ongoing else period)
+    :stuck | :silent => ongoing
     :dry => none
   }
 
   claim if result.status is :raining | :stuck {
-    (result.status is :stuck)
-      == (before?.spell_began is some(began) and period - began >= network.stuck_after)
+    (result.status is :stuck) == (ongoing is some(began) and period - began >= network.stuck_after)
   }
 
   // However it reports, a gauge isn't stuck when it measures rain after a long time without any.
-  claim if has_measured_rain
-      and before?.last_rain is some(rainy)
-      and period - rainy > network.linger + network.settle_time {
-    result.status is :raining
-  }
+  claim if is_after_gap { result.status is :raining }
 
   last_rain = if amount is some(mm) and mm > 0 { some(period) } else { before?.last_rain }
   var next = Observation {
@@ -60,7 +60,10 @@ pub fn observe(
   }
 
   if last_rain is some(rainy) and period - rainy <= network.linger {
-    began = next.spell_began else period
+    // After this long without rain, the links have had time to settle.
+    gap = rainy - (before?.last_rain else rainy)
+    is_new_spell = gap > network.linger + network.settle_time
+    began = if is_new_spell { period } else { next.spell_began else period }
     next.status = if period - began >= network.stuck_after { :stuck } else { :raining }
     next.spell_began = began
   } else if amount is not none {

@@ -83,13 +83,13 @@ pub type Network {
   pub readonly gauges: List<Gauge>,
   pub readonly gauge_meters: GaugeMeters,
   pub readonly linger: Duration,       // how long a gauge is raining after it has measured rain
-  pub readonly stuck_after: Duration,  // how long it can be raining without ever being dry
+  pub readonly stuck_after: Duration,  // how long a spell of that can last
   pub readonly settle_time: Duration,  // as it was set, and not in whole periods
   positions: Map<LinkName, Size>,
   gauge_names: Set<LinkName>,
 }
   claim @neighbors.size == @links.size
-  claim @linger >= 0s and @stuck_after > 0s
+  claim @linger >= 0s and @stuck_after > 0s and @settle_time > 0s
   claim every later in 0..@links.size {
     every earlier in 0..later { @links[earlier].name != @links[later].name }
   }
