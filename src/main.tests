@@ -1388,3 +1388,76 @@ test "tips are of one spell unless they're over six and a half hours apart, desp
     expect rows("GAUGES") == ["g,{status},0.20"]
   })
 }
+
+// ## Maps that expire during a reply
+
+// The three parallel links, which run the length of a grid from south to north. Periods are a
+// second long, and maps are kept for a day.
+fn expiring_file(columns: Int, rows: Int) -> List<u8> {
+  links = [("a", 100), ("b", 300), ("c", 500)].map(((name, x)) => {
+    """
+      \{"name": "{name}", "a": 0.1, "b": 1,
+      "from": \{"x": {x}, "y": 0}, "to": \{"x": {x}, "y": {min(rows * 250 - 1, 100_000)}}}
+      """
+  })
+
+  concat([
+    `{"period_seconds": 1, "grace_seconds": 0, "settle_seconds": 1, "keep_days": 1, "grid": `,
+    "\{\"west\": 0, \"south\": 0, \"cell_meters\": 250, \"columns\": {columns}, \"rows\": {rows}},",
+    "\"links\": [{links.join(",")}]}",
+  ])
+}
+
+// The three links report for a period that's still to come. Returns once it has been published.
+fn publish_second(period: Moment, level: Int) {
+  for link in ["a", "b", "c"] { expect report(link, period, "{level} 9") == "ok" }
+  wait(period + 1.5s - Clock.now())
+}
+
+// The scenario is given the periods of the oldest maps, which are two seconds apart.
+fn with_old_maps(description: [u8], count: Size, scenario: fn([Moment])) {
+  with_network(description, () => {
+    settling = Clock.now().round_down(1s) + 1s
+    publish_second(settling, -50)
+    periods = List.filled_by(count, step => settling + 2s * (step + 1))
+    for step, period in periods { publish_second(period, -53 - step) }
+    move_clock(settling + 24h - Clock.now())
+    publish_second(settling + 24h + 1s, -50)
+    scenario(periods)
+  })
+}
+
+// Publishes the first map that's over a day younger than this one.
+fn expire(period: Moment) { publish_second(period + 24h + 1s, -50) }
+
+// Sends a query, and leaves its reply unread, so that the server has to wait after the first 64 KB.
+fn ask_and_pause(modeler: Str, query: Str) {
+  expect write_bytes(modeler, "{query}\n", 0s).bytes().is_empty()
+  wait(10ms)
+}
+
+fn read_on(modeler: Str) -> Text {
+  reply = write_bytes(modeler, "", 1s)
+  close(modeler)
+  reply.bytes().utf8_lossy()
+}
+
+test "a GRID and a TOTAL of a million cells are answered in full, though their maps expire" {
+  set_time_limit(120s)
+  with_old_maps(expiring_file(1000, 1000), 10, periods => {
+    grid = "GRID {time.format(periods[0])}"
+    total = "TOTAL {time.format(periods[0])} {time.format(periods[9] + 1s)}"
+    ask_and_pause("one", grid)
+    ask_and_pause("other", total)
+    for period in periods { expire(period) }
+
+    cells = read_on("one")
+    totals = read_on("other")
+    expect cells.count("\n") == 2 + 1_000_000 and totals.count("\n") == 2 + 1_000_000
+    known = cells.count(",good\n")
+    expect known > 8000 and totals.count(",10,0,partial\n") == known
+    expect totals.count(",unknown\n") == 1_000_000 - known
+
+    expect ask(grid) == "ERR missing\n" and ask(total).count(",unknown\n") == 1_000_000
+  })
+}
