@@ -1461,3 +1461,63 @@ test "a GRID and a TOTAL of a million cells are answered in full, though their m
     expect ask(grid) == "ERR missing\n" and ask(total).count(",unknown\n") == 1_000_000
   })
 }
+
+// Every kind of reply about maps, each of which is too long to be sent without waiting.
+fn long_queries(periods: [Moment]) -> List<Text> {
+  span = "{time.format(periods[0] - 1h)} {time.format(periods[0] + 1m)}"
+  periods.map(period => "GRID {time.format(period)}")
+    + ["GRID", "TOTAL {span}", "SERIES 0 0 {span}", "AREA 0 0 5000 75000 {span}"]
+}
+
+// Modelers begin as each map is about to expire, and read on after some or all of the rest have.
+test "however long its reader pauses, a reply is what it would have been at once" {
+  pause = each(1..=3)
+  with_old_maps(expiring_file(20, 300), 3, periods => {
+    queries = long_queries(periods)
+    var expected = List<List<Text>>()
+    for step in 0..periods.size + pause {
+      if step >= pause {
+        for position, reply in expected[step - pause] {
+          is_same = read_on("modeler-{step - pause}-{position}") == reply
+          expect is_same
+        }
+      }
+
+      if step >= periods.size { continue }
+      expected.push(queries.map(query => ask(query)))
+      for position, query in queries { ask_and_pause("modeler-{step}-{position}", query) }
+      expire(periods[step])
+    }
+  })
+}
+
+test "no query sees an expired map, though another modeler is still reading it" {
+  with_old_maps(expiring_file(20, 300), 2, periods => {
+    at = stamps([periods[0], periods[0] + 1s, periods[1] + 1s])
+    ask_and_pause("slow", "TOTAL {at[0]} {at[2]}")
+    expire(periods[0])
+
+    expect ask("GRID {at[0]}") == "ERR missing\n"
+    expect rows("SERIES 0 0 {at[0]} {at[1]}") == ["{at[0]},,unknown"]
+    expect rows("AREA 0 0 5000 75000 {at[0]} {at[1]}") == ["{at[0]},,0,unknown"]
+    expect rows("TOTAL {at[0]} {at[2]}")[0].ends_with(",1,0,partial")
+  })
+}
+
+// The maps that are still on disk are all there are once `keep_days` has been taken out.
+test "an expired map is removed once its readers have finished or left, whoever has come since" {
+  has_left = each(false, true)
+  description = expiring_file(20, 300)
+  with_old_maps(description, 2, periods => {
+    total = "TOTAL {time.format(periods[0] - 1h)} {time.format(periods[1] + 1s)}"
+    ask_and_pause("first", total)
+    expire(periods[0])
+    ask_and_pause("second", total)
+    if has_left { close("first") } else { _ = read_on("first") }
+    wait(2s)
+
+    expect starts_with_file(description.replace(`"keep_days": 1,`, ""))
+    expect periods.map(period => ask("GRID {time.format(period)}").starts_with("OK "))
+      == [false, true]
+  })
+}
