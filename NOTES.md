@@ -33,6 +33,8 @@
 15. A box's mean is never below the lowest rate that GRID gives its cells in that period, nor above
     the highest.
 16. No queries, however many or long, make a punctual report late, or stop maps from being published.
+17. Every cell of a `GRID` or a `TOTAL` comes from the same maps, which are those that were kept
+    when the reply began. A query that begins after a map has expired doesn't see it.
 
 ## Other rules
 - The owner accepts the rain that README.md lists as able to reach a dry level. So a silent link
@@ -84,8 +86,8 @@
   snow can't reach them along a path that it crosses. Doubtful cells are drawn from all the links.
 - A period in which no link or gauge reported has no map, and is unknown in totals and means, as
   is a removed one.
-- `AREA` leaves out the maps that are published during its reply. One that expires meanwhile is
-  either counted whole or unknown.
+- An expired map that's still on disk for a reply is seen again if the server is restarted with a
+  longer `keep_days`.
 - A gauge keeps its last rain and its spell if it's moved, or is taken out of the network file and
   put back. As with a link, its reports for a period are dropped if it's out of the file when that's
   published.

@@ -155,6 +155,8 @@ The reply is `OUTCOME NAME TIME`, with the time in UTC. The outcome is `ok` once
 
 The reply is `OK COUNT FROM UNTIL`, the column names, and COUNT lines. Cells are named by their centers, and go row by row from the southwest. FROM and UNTIL are boundaries of periods, at most 110,000 apart. A refusal is `ERR` and a word from src/queries.stet, or `ERR full` if 64 clients are connected. Modelers share one thread, and reports and publishing have another, so a crowd of modelers only slows itself.
 
+A reply is made from the maps that were kept when it began, however slowly it's read, and leaves out those that are published meanwhile. A map that expires during it stays on disk until it ends, as do any later ones, but no new query sees them once they've expired. A modeler who reads nothing for a minute is disconnected.
+
 `quality` is `unknown` (and the rain is left empty), `doubtful` (it may have been snow), `partial` (some of a total's periods or a box's cells are unknown) or `good`. `verdict` is `dry`, `wet`, `light`, `silent`, `settling` (it has no trusted dry level, or it's raised and there may be rain), `outvoted` (its neighbors don't share its fade, or it has lost too much to be `light`) or `unwitnessed` (no neighbor could say). NOTES.md has the finer rules.
 
 A box's edges are whole meters. A cell is in it if its center is, counting the west and south edges but not the east and north ones, so boxes that only touch never share a cell. An edge beyond the grid's gets `ERR outside`, and a box with no center gets `ERR empty`. The mean is of the rates that `GRID` gives, rounded once to three decimals, with ties to even. **Unknown cells are left out, and aren't counted as dry,** so `cells` is how many were known. The line is `unknown` if none were, and `doubtful` if any is, even if others are unknown, so compare `cells` with the box's size. A million wet cells take about 30 ms for each period.
@@ -192,7 +194,7 @@ The proofs are about calls that return, so they don't rule out a panic or a dela
 - **How much rain there is.** That's converting a loss to a rate, reconciling crossing paths, spreading a link's rain over its cells, and the sums in totals. It isn't proved that a wet link's rain reaches the map at all.
 - **Whether a total or a box is `good` or `partial`.**
 - **Reading the input.** That's the network file and its settings, a gauge's distance from a link, and parsing and rounding reports.
-- **Answering a query.** A reply's lines are proved to mark unknown and doubtful results as such. Parsing or refusing the query, picking its cells and periods, and printing the numbers are only tested.
+- **Answering a query.** A reply's lines are proved to mark unknown and doubtful results as such. Parsing or refusing the query, picking its cells and periods, keeping its maps until it ends, and printing the numbers are only tested.
 - **Restarts and crashes.** That's keeping acknowledged reports, dry levels, gauges' states and used `afresh_at` times through them.
 - **That things get done.** Periods are published, old maps are removed, and reports are acknowledged whatever modelers ask.
 

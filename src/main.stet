@@ -13,6 +13,7 @@ import server/listener
 import server/rules
 import server/saved_state
 import server/saved_state_disk
+import ./holds
 import ./intake
 import ./network { Description, Network }
 import ./publisher
@@ -28,6 +29,9 @@ claim never uses state.State.record_gauge except [intake.respond]
 
 // So do maps, which makes the publisher's claims true of every one that's saved.
 claim never uses state.State.publish except [publisher.publish]
+
+// Only the publisher removes them, and it asks first which are still being read.
+claim never uses state.State.remove_expired_map except [publisher.remove_expired_map]
 
 data Options is cli.Cli {
   network: cli.File,     // the JSON file that describes the links and gauges
@@ -95,7 +99,8 @@ fn main() {
 
   secret = read_secret()
   data: Path = options.data?.path() else "data"
-  with saved_state.Store = saved_state_disk.open_in(database, data, saved_state.Options {}) {
+  with saved_state.Store = saved_state_disk.open_in(database, data, saved_state.Options {}),
+      holds.Holds = holds.Ledger() {
     database.upkeep().run(() => serve(options, network, secret))
   }
 }

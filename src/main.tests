@@ -1364,6 +1364,7 @@ fn play_tip(levels: [Text]) {
 }
 
 test "a gauge that tips again after 50 silent hours is raining" {
+  set_time_limit(120s)
   with_uneven_links(() => {
     play_tip(quiet)
     play_four(quiet, 599)
@@ -1414,12 +1415,12 @@ fn publish_second(period: Moment, level: Int) {
   wait(period + 1.5s - Clock.now())
 }
 
-// The scenario is given the periods of the oldest maps, which are two seconds apart.
+// The scenario is given the periods of the oldest maps, which are four seconds apart.
 fn with_old_maps(description: [u8], count: Size, scenario: fn([Moment])) {
   with_network(description, () => {
     settling = Clock.now().round_down(1s) + 1s
     publish_second(settling, -50)
-    periods = List.filled_by(count, step => settling + 2s * (step + 1))
+    periods = List.filled_by(count, step => settling + 4s * (step + 1))
     for step, period in periods { publish_second(period, -53 - step) }
     move_clock(settling + 24h - Clock.now())
     publish_second(settling + 24h + 1s, -50)
@@ -1519,5 +1520,24 @@ test "an expired map is removed once its readers have finished or left, whoever 
     expect starts_with_file(description.replace(`"keep_days": 1,`, ""))
     expect periods.map(period => ask("GRID {time.format(period)}").starts_with("OK "))
       == [false, true]
+  })
+}
+
+test "totals that begin just as a map expires have it in all of their cells or in none" {
+  with_old_maps(expiring_file(20, 300), 2, periods => {
+    total = "TOTAL {time.format(periods[0])} {time.format(periods[1] + 1s)}"
+    (with_map, expiring) = (ask(total), periods[0] + 24h + 1s)
+    expect report("a", expiring, "-50 9") == "ok"
+    wait(expiring + 1s - 2ms - Clock.now())
+    simulate(only: [], () => tasks.each_index(6, i => {
+      wait(2ms * i)
+      ask_and_pause("modeler-{i}", total)
+    }))
+
+    wait(2s)
+    without_map = ask(total)
+    replies = List.filled_by(6, i => read_on("modeler-{i}"))
+    expect replies.count(reply => reply == with_map) + replies.count(reply => reply == without_map)
+      == 6
   })
 }

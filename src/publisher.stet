@@ -3,6 +3,7 @@ import cores
 import tasks
 import server/rules
 import ./assessment { assess }
+import ./holds { Holds }
 import ./network { Network }
 import ./periods { Period }
 import ./state { State, database }
@@ -26,7 +27,7 @@ pub fn run(network: Network) {
 fn catch_up(network: Network) -> Duration {
   loop {
     // This comes first, since publishing may need the room.
-    has_removed = remove_expired_map(network)
+    has_removed = remove_expired_map()
 
     now = Clock.now()
     if database.state().due_period(network.schedule, now) is not none {
@@ -37,11 +38,13 @@ fn catch_up(network: Network) -> Duration {
   }
 }
 
-fn remove_expired_map(network: Network) -> Bool {
-  if network.keep_maps_for is none { return false }
+fn remove_expired_map() -> Bool {
+  first_needed = Holds.expire(database.state().first_kept() else return false)
 
   // A change that can't read the archive from the disk stops its task, which mustn't be this one.
-  tasks.isolated(() => database.change(rules.no_caller(), (state, _) => state.remove_expired_map()))
+  tasks.isolated(
+    () => database.change(rules.no_caller(), (state, _) => state.remove_expired_map(first_needed))
+  )
 }
 
 // The period is chosen inside the change, since `database.state()` doesn't show a report that's

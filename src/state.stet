@@ -499,8 +499,11 @@ pub fn State.publish(
   @latest = period
 }
 
-// Returns whether there was one. Age is measured from the latest map and not by the clock, so that
-// a clock that jumps ahead can't erase the archive.
-pub fn State.remove_expired_map(edit self) -> Bool {
-  @archive.remove_oldest((@latest else return false) - (@keep_maps_for else return false))
+// Maps from before this have expired. Age is measured from the latest map and not by the clock, so
+// that a clock that jumps ahead can't erase the archive.
+pub fn State.first_kept(self) -> Period? { (try @latest) - (try @keep_maps_for) }
+
+// Spares the maps from `first_needed` on. Returns whether there was another.
+pub fn State.remove_expired_map(edit self, first_needed: Period) -> Bool {
+  @archive.remove_oldest(min(first_needed, @first_kept() else return false))
 }

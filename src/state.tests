@@ -135,7 +135,7 @@ test "a map can only be removed once it's older than keep_days" {
   var state = with_old_map(age, keep_for)
   expect broken_rule(state, after => { _ = after.archive.remove_oldest(first + 5m) })
     == if is_expired { none } else { too_soon }
-  expect state.remove_expired_map() == is_expired
+  expect state.remove_expired_map(first + age) == is_expired
   expect state.archive.has(first) == not is_expired and state.archive.has(first + age)
   expect (state.archive.row(0, first) is none) == is_expired
 }
@@ -143,7 +143,7 @@ test "a map can only be removed once it's older than keep_days" {
 test "a change can't shorten keep_days in order to remove a map" {
   expect broken_rule(with_old_map(48h, none), state => {
     state.keep_maps_for = 24h
-    _ = state.remove_expired_map()
+    _ = state.remove_expired_map(first + 48h)
   }) == too_soon
 }
 

@@ -6,6 +6,7 @@ import server/listener { Connection }
 import server/store
 import ./archive { Archive }
 import ./geometry { Block, Bounds, Point }
+import ./holds { Hold, Holds }
 import ./means { Mean }
 import ./network { Network }
 import ./periods { Period }
@@ -80,6 +81,21 @@ fn gauges_table(network: Network) -> Text {
   text
 }
 
+// The maps that a reply is made from, which are those from `from` up to but not including `until`.
+// They stay on disk for as long as this lasts, so no part of the reply has more or fewer.
+type Maps { hold: Hold, from: Period, until: Period }
+
+// Leaves out the maps that have expired by now, and those that are yet to be published.
+fn hold_maps(network: Network, from: Period, until: Period) -> Maps {
+  hold = Holds.hold(from)
+  state = database.state()
+  first = max(hold.from, state.first_kept() else from)
+  end = if state.latest is some(latest) { network.schedule.end_of(latest) } else { first }
+  Maps { hold, from: first, until: min(until, end) }
+}
+
+fn Maps.covers(self, period: Period) -> Bool { @from <= period < @until }
+
 fn read_archive<T: Copy + Owned>(look: fn(Archive) -> T) -> T fails listener.EndReason {
   read_version(database.state(), look)
 }
@@ -95,7 +111,10 @@ fn read_version<T: Copy + Owned>(version: Frozen<State>, look: fn(Archive) -> T)
 
 fn send_grid(edit connection: Connection, network: Network, moment: Moment?) {
   period = network.schedule.period_of(moment else database.state().latest else fail Refusal.missing)
-  if not read_archive(archive => archive.has(period)) { fail Refusal.missing }
+  maps = hold_maps(network, period, network.schedule.end_of(period))
+  if not (maps.covers(period) and read_archive(archive => archive.has(period))) {
+    fail Refusal.missing
+  }
 
   grid = network.grid
   connection.send(
@@ -113,13 +132,12 @@ fn send_totals(edit connection: Connection, network: Network, span: Span) {
   grid = network.grid
   schedule = network.schedule
 
-  // A map that's published during the reply is left out, so that every row covers the same periods.
-  latest = database.state().latest else fail Refusal.missing
-  until = min(span.until, schedule.end_of(latest))
+  if database.state().latest is none { fail Refusal.missing }
+  maps = hold_maps(network, span.from, span.until)
 
   connection.send(heading(grid.size(), span.from, span.until, replies.total_columns))
   for row in 0..grid.rows {
-    totals = read_archive(archive => archive.row_totals(row, grid.columns, span.from, until))
+    totals = read_archive(archive => archive.row_totals(row, grid.columns, maps.from, maps.until))
     var text = ""
     for column, total in totals {
       text.add(
@@ -134,8 +152,9 @@ fn send_totals(edit connection: Connection, network: Network, span: Span) {
 fn send_series(edit connection: Connection, network: Network, point: Point, span: Span) {
   grid = network.grid
   cell = grid.cell_at(point) else fail Refusal.outside
+  maps = hold_maps(network, span.from, span.until)
   series = read_archive(
-    archive => archive.series(cell / grid.columns, cell % grid.columns, span.from, span.until)
+    archive => archive.series(cell / grid.columns, cell % grid.columns, maps.from, maps.until)
   )
 
   connection.send(heading(span.periods, span.from, span.until, replies.series_columns))
@@ -148,17 +167,13 @@ fn send_series(edit connection: Connection, network: Network, point: Point, span
 fn send_area(edit connection: Connection, network: Network, bounds: Bounds, span: Span) {
   if not network.grid.covers(bounds) { fail Refusal.outside }
   block = network.grid.block_in(bounds) else fail Refusal.empty
-
-  // A map that's published during the reply is left out, or it could follow one that just missed
-  // it.
-  latest = database.state().latest
+  maps = hold_maps(network, span.from, span.until)
 
   connection.send(heading(span.periods, span.from, span.until, replies.area_columns))
   for step in 0..span.periods {
     let_others_in()
     period = span.from + network.schedule.length() * step
-    is_published = latest is some(last) and period <= last
-    mean = if is_published { read_mean(database.state(), block, period) } else { Mean() }
+    mean = if maps.covers(period) { read_mean(database.state(), block, period) } else { Mean() }
     connection.send(replies.area_line(period, mean, block.size()))
     connection.flush()  // This ends the work if the client has left, even with more queries queued.
   }
@@ -171,7 +186,6 @@ spec fn saved_cells(archive: Archive, block: Block, period: Period, end_row: Siz
     + (archive.saved_row(end_row - 1, period).slice(block.first_column, block.end_column) else [])
 }
 
-// Every row comes from one version of the state, since the map may expire between two of them.
 fn read_mean(version: Frozen<State>, block: Block, period: Period) -> Mean {
   spec saved = version.archive
   spec has_map = every row in block.first_row..block.end_row {
