@@ -169,6 +169,7 @@ The proofs are about calls that return, so they don't rule out a panic or a dela
 - **No lone storms.** A link's close neighbors are the nearest in range, each once, and never itself or its return direction. Unless it's `light`, a link has no rain while none of them has faded, nor because of a neighbor that fades alone. So if every fade is between the same two towers, and no link is in light rain, no cell has rain. Whatever the gauges say, a faded link has no rate while none of its close neighbors has lost a tenth of `fade_db`, and no cell has rain if only links between the same two towers are below their dry levels. This doesn't cover faults on several neighbors at once, or a fault during real rain. Those can be mapped as rain.
 - **Verdicts follow the votes.** Each link gets the verdict that NOTES.md and "Gauges and light rain" give it. So a trusted link's fade is `wet` if a third of its voters share it, unless the link is raised. A `wet` or `light` link's rate comes from its own loss. A link that's silent, has faded or has no dry level is never called `dry`.
 - **Gauges only vouch.** A gauge's state in each period follows the table above, and all that matters to a link is whether a `raining` one is in range. A `light` link is in light rain, and its rate is at most 5.00 mm/h. No link has a rate without a report, or rain without a loss of its own. If no link reported, every cell is unknown. A `light` period leaves a faded link's count toward distrust as it was.
+- **Slow rain costs no trust, and a failed radio soon loses it.** Each `outvoted` fade adds just what the table in "Losing trust" says to the count toward distrust, unless that period ends the link's wait, which clears the count. No other period adds to it. A link has no vote and no rate while it's faded and that count has reached its limit. That it then goes on holding its neighbors, if it was distrusted early, is only tested.
 - **A raised link stays off the map beside rain.** It has no rate while a trusted close neighbor has faded or it's in light rain, and it's raised in just the periods that "Dry levels" gives. It can still hide rain that fades no trusted close neighbor, as when they're all raised too.
 - **No learning where the links or gauges show rain.** "Dry levels" lists the rain that they miss. A link's dry level stands, its wait doesn't advance, and (if it has no dry level) its peak doesn't sink, in any period in which:
   - it or a close neighbor is `wet`, or a close neighbor is `light`, or would be if it weren't raised;
@@ -178,7 +179,7 @@ The proofs are about calls that return, so they don't rule out a panic or a dela
   - it's a close neighbor of such a link, and that one isn't faulty.
 
   If more than half of its neighbors are dimmed, but none of that is so, its level can drift but its wait doesn't advance. These fractions leave out faulty neighbors, and only count those on its own towers if there are no others.
-- **Dry weather is learned.** Among clear neighbors, a dry level drifts toward the signal, and a new link or a knocked antenna that holds steady for the whole wait gets a level in the range that it held. Neighbors are clear if some reported, and all of those have dry levels, are voted dry, and are neither dimmed nor `light`. Faulty ones aren't counted, and no rule above may be holding the link. So **a new network's first dry levels are only tested,** and learning with no neighbors isn't proved either. In any weather, a level only changes by drift or at the end of a wait. A link is judged by its own last saved level, unless it has moved, has been silent for over 30 days or starts afresh. One that's wet, or that reports no fade from its dry level, is trusted afterward. What restarts a paused wait, when a link is distrusted, and that a peak rises and sinks in dry weather, are only tested.
+- **Dry weather is learned.** Among clear neighbors, a dry level drifts toward the signal, and a new link or a knocked antenna that holds steady for the whole wait gets a level in the range that it held. Neighbors are clear if some reported, and all of those have dry levels, are voted dry, and are neither dimmed nor `light`. Faulty ones aren't counted, and no rule above may be holding the link. So **a new network's first dry levels are only tested,** and learning with no neighbors isn't proved either. In any weather, a level only changes by drift or at the end of a wait. A link is judged by its own last saved level, unless it has moved, has been silent for over 30 days or starts afresh. One that's wet, or that reports no fade from its dry level, is trusted afterward. What restarts a paused wait, that nothing else clears the count toward distrust, and that a peak rises and sinks in dry weather, are only tested.
 - **A faulty link holds nobody up.** Every other link learns exactly what it would if that one were silent. Each faded period among clear neighbors adds one to a link's count toward being faulty, unless it settles. A period that doesn't advance its wait adds nothing. The count is cleared when it's wet, isn't faded or settles. That nothing else clears it is only tested. "Dry levels" lists the broken links that never become faulty.
 - **Unknown stays unknown.** A cell is known exactly if a link that has a rate passes within reach of its center. It has no rain unless such a link has some. A total is unknown exactly if all of its periods are.
 - **Snow is doubtful.** A link is judged by its coldest report. With no thermometer, it goes by its close neighbors and up to sixteen links between its own two towers. It's doubtful if the coldest is at or below `snow_celsius`, or if there's no temperature. A known cell is doubtful exactly if a doubtful link that reported is within reach, even one with no rate. Other cells' rates are worked out without the doubtful links. A total is doubtful exactly if one of its periods is.

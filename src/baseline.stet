@@ -62,6 +62,14 @@ pub spec fn Baseline.is_no_nearer_settling(self, before: Baseline) -> Bool {
   @run is none or @run == before.run
 }
 
+// Whether the period after `before` was the last of its wait, which clears the count toward
+// distrust.
+pub spec fn Baseline.has_ended_wait(self, before: Baseline, tuning: Tuning) -> Bool {
+  (before.run?.periods else 0) + 1 >= tuning.settle_periods
+    and @run is none
+    and @outvoted_periods == 0
+}
+
 // Whether this is what one period of dry weather makes of `before`. A level near the dry one pulls
 // that toward it. Any other adds one period to the wait, at whose end their mean is the dry level.
 // Until then a fade is counted too, whether or not the wait has restarted.
@@ -225,6 +233,12 @@ pub fn Baseline.learn(
 
   // Trust is only lost by being outvoted.
   claim @outvoted_periods <= old @outvoted_periods + if verdict is :outvoted { blame } else { 0 }
+
+  // An outvoted fade adds all of its blame, unless it has just become the dry level.
+  claim if verdict is :outvoted and (old self).has_faded(level, tuning) {
+    @outvoted_periods == old @outvoted_periods + blame
+      or (sky is :clear and @has_ended_wait(old self, tuning))
+  }
 
   // A fade that's light rain leaves that count as it is.
   claim if verdict is :light and sky is :mixed | :rainy and (old self).has_faded(level, tuning) {

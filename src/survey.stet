@@ -196,6 +196,13 @@ spec fn has_light_rate(link: Link, seen: Evidence) -> Bool {
     and rate <= 5
 }
 
+// Whether it converts to over 20 mm/h, or to more than any rain.
+spec fn has_heavy_rate(link: Link, seen: Evidence) -> Bool {
+  seen.level is some(level)
+    and seen.baseline.dry_level is some(dry_level)
+    and if rainfall.rate(link, dry_level - level) is some(rate) { rate > 20 } else { true }
+}
+
 // What becomes of `due_verdict` once the gauges are heard.
 spec fn gauged_verdict(network: Network, evidence: [Evidence], link: Int) -> Verdict {
   opaque
@@ -274,8 +281,23 @@ spec fn has_taken_fair_step(network: Network, seen: Evidence, finding: Finding) 
   (before, after) = (seen.baseline, finding.baseline)
   level = seen.level else return after == before
   (after.has_learned(before, level, network.tuning) or has_kept_level(before, after))
-    and after.periods_outvoted()
-      <= before.periods_outvoted() + if finding.verdict is :outvoted { 1 } else { 0 }
+    and (finding.verdict is :outvoted or after.periods_outvoted() <= before.periods_outvoted())
+}
+
+// Whether an outvoted fade has counted toward distrust as nothing if it's light and most of the
+// neighbors are dimmed, as four periods if it's heavy, and otherwise as one.
+spec fn is_fairly_blamed(
+  network: Network,
+  link: Link,
+  seen: Evidence,
+  is_dim_around: Bool,
+  after: Baseline,
+) -> Bool {
+  opaque
+  added = after.periods_outvoted() - seen.baseline.periods_outvoted()
+  if has_light_rate(link, seen) and is_dim_around { return added == 0 }
+  added == (if has_heavy_rate(link, seen) { 4 } else { 1 })
+    or after.has_ended_wait(seen.baseline, network.tuning)
 }
 
 // Whether a link that's wet or hasn't faded is left with nothing counted against it.
@@ -505,13 +527,16 @@ pub fn judge(network: Network, evidence: [Evidence]) -> List<Finding> {
     }
   }
 
-  // **Slow rain costs no trust.** Nor does a fade of 5 mm/h or less, while most neighbors are
-  // dimmed.
+  // **Slow rain costs no trust, and a failed radio soon loses it.**
   claim every link in 0..result.size {
-    if result[link].verdict is :outvoted
-        and has_light_rate(network.links[link], evidence[link])
-        and has_dimmed_majority(network, evidence, link) {
-      result[link].baseline.periods_outvoted() == evidence[link].baseline.periods_outvoted()
+    if result[link].verdict is :outvoted and has_faded(network, evidence, link) {
+      is_fairly_blamed(
+        network,
+        network.links[link],
+        evidence[link],
+        has_dimmed_majority(network, evidence, link),
+        result[link].baseline,
+      )
     }
   }
 
@@ -553,10 +578,16 @@ pub fn judge(network: Network, evidence: [Evidence]) -> List<Finding> {
     clear_neighbors_are_seen(network, evidence, signals, verdicts, link)
   }
 
+  prove every link in 0..signals.size {
+    has_dimmed_majority(network, evidence, link)
+      == wetness.is_dim_around(network.neighbors[link], signals)
+  } by {
+    same_votes(network, evidence, signals, link)
+  }
+
   lenient = lenient_signals(network, evidence, signals)
   List.filled_by(evidence.size, link => {
-    is_beside_fade = wetness.is_beside_fade(network.neighbors[link], lenient)
-    sky = sky_of(network, evidence, signals, verdicts, is_held[link] or is_beside_fade, link)
+    sky = sky_of(network, evidence, signals, verdicts, lenient, is_held[link], link)
     may_be_raining = may_be_raining_at(network, evidence, signals, link)
     is_dim_around = wetness.are_mostly_dimmed(network.neighbors[link], signals)
     leniently = wetness.verdict(link, network.neighbors, lenient)
@@ -580,6 +611,8 @@ fn signals_of(network: Network, evidence: [Evidence]) -> List<Signal> {
 // The signals as they'd be if no link were distrusted early. Such a link may be in a shower after
 // all, so although it's off the map and has no vote, it still holds its neighbors' dry levels.
 fn lenient_signals(network: Network, evidence: [Evidence], signals: [Signal]) -> List<Signal> {
+  claim are_lenient_signals_of(signals, result)
+
   List.filled_by(signals.size, link => {
     is_early = evidence[link].baseline.is_distrusted_early(network.tuning)
     if signals[link] is :distrusted and is_early { :faded } else { signals[link] }
@@ -629,11 +662,13 @@ fn sky_of(
   evidence: [Evidence],
   signals: [Signal],
   verdicts: [Verdict],
+  lenient: [Signal],
   is_held: Bool,
   link: Size,
 ) -> Sky {
   proved require are_signals_of(network, evidence, signals) and link < signals.size
   proved require are_verdicts_of(network, evidence, verdicts)
+  proved require are_lenient_signals_of(signals, lenient)
   spec close = network.neighbors[link].close()
   claim if is_held or evidence[link].is_under_gauge { result is :mixed | :rainy }
   claim if has_rain_nearby(network, evidence, link) { result is :mixed | :rainy }
@@ -661,7 +696,9 @@ fn sky_of(
     clear_neighbors_are_seen(network, evidence, signals, verdicts, link)
   }
 
-  wetness.sky(network.neighbors[link], signals, verdicts, is_held or evidence[link].is_under_gauge)
+  neighbors = network.neighbors[link]
+  may_be_rain = evidence[link].is_under_gauge or wetness.is_beside_fade(neighbors, lenient)
+  wetness.sky(neighbors, signals, verdicts, is_held or may_be_rain)
 }
 
 // Whether a raised link could be hiding rain.
@@ -729,6 +766,12 @@ fn conclude(
   claim result.is_doubtful == may_have_snow(network, evidence, link)
   claim has_taken_fair_step(network, evidence[link], result)
   claim is_cleared_if_recovered(network, evidence[link], voted, result.baseline)
+  claim if voted is :outvoted
+      and has_faded(network, evidence, link)
+      and (not is_dim_around or sky is not :clear) {
+    is_fairly_blamed(network, network.links[link], evidence[link], is_dim_around, result.baseline)
+  }
+
   claim if voted is :light and sky is :mixed | :rainy and has_faded(network, evidence, link) {
     result.baseline.periods_outvoted() == evidence[link].baseline.periods_outvoted()
   }

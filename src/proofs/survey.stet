@@ -26,6 +26,12 @@ spec fn are_signals_of(network: Network, evidence: [Evidence], signals: [Signal]
     }
 }
 
+spec fn are_lenient_signals_of(signals: [Signal], lenient: [Signal]) -> Bool {
+  lenient.size == signals.size and every link in 0..signals.size {
+    lenient[link] == signals[link] or (signals[link] is :distrusted and lenient[link] is :faded)
+  }
+}
+
 // A link's verdict, as the other links see it.
 spec fn heeded_verdict(network: Network, evidence: [Evidence], link: Int) -> Verdict {
   if is_faulty(network, evidence, link) { :silent } else { gauged_verdict(network, evidence, link) }
