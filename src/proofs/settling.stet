@@ -106,7 +106,6 @@ pub proof fn faulty_link_is_as_if_silent(
     }
   }
 
-  prove verdicts == others
   prove lenient_signals(network, evidence, signals) == lenient_signals(network, without, signals)
   prove every link in 0..evidence.size {
     link == faulty
