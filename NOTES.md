@@ -1,10 +1,11 @@
 # Notes
 
 ## Open questions
-- Is a box with some unknown cells best given the mean of its known ones? The ticket for `AREA`
-  divides by the number of cells in the box, but that would pass the unknown ones off as dry, against
-  rules 4 and 15. So they're left out of the mean and of `cells`, and the line is `partial`, or
-  `doubtful` if a cell is. The other safe choice is to give such a box no rate at all.
+- Should a link that's distrusted early go on holding its neighbors' dry levels? Counting a heavy
+  fade as four periods would otherwise let them learn beside a shower, in rain that's meant to be
+  kept out. So it holds them for as long as it would have been trusted. That only covers the links
+  that have it as a close neighbor. Without its vote a small loss beside it may be `dry` and not
+  `wet`, and the links beyond that one can then drift, by up to 0.06 dB an hour.
 
 ## Rules that must always hold
 1. One link fading while its close neighbors stay clear never creates a storm. It has no rate,
@@ -86,6 +87,8 @@
   snow can't reach them along a path that it crosses. Doubtful cells are drawn from all the links.
 - A period in which no link or gauge reported has no map, and is unknown in totals and means, as
   is a removed one.
+- A box with some unknown cells gets the mean of its known ones. The others are left out of
+  `cells`, and the line is `partial`, or `doubtful` if a cell is.
 - An expired map that's still on disk for a reply is seen again if the server is restarted with a
   longer `keep_days`.
 - A gauge keeps its last rain and its spell if it's moved, or is taken out of the network file and
