@@ -737,6 +737,7 @@ fn blame_for(link: Link, seen: Evidence, is_dim_around: Bool) -> Size {
   }
 }
 
+// `leniently` is the verdict that `lenient_signals` would give the link.
 fn conclude(
   network: Network,
   link: Size,
