@@ -1,12 +1,5 @@
 # Notes
 
-## Open questions
-- Should a link that's distrusted early go on holding its neighbors' dry levels? Counting a heavy
-  fade as four periods would otherwise let them learn beside a shower, in rain that's meant to be
-  kept out. So it holds them for as long as it would have been trusted. That only covers the links
-  that have it as a close neighbor. Without its vote a small loss beside it may be `dry` and not
-  `wet`, and the links beyond that one can then drift, by up to 0.06 dB an hour.
-
 ## Rules that must always hold
 1. One link fading while its close neighbors stay clear never creates a storm. It has no rate,
    whatever the gauges say.
@@ -40,6 +33,7 @@
 ## Other rules
 - The owner accepts the rain that README.md lists as able to reach a dry level. So a silent link
   holds no neighbor's level, and one with no dry level is never dimmed.
+- A link that's distrusted early goes on holding its close neighbors' dry levels, but no others.
 - Signals that look like endless rain are held for as long as they last, and only the operator can
   release them.
 - Snow is judged by the air temperature that a report may carry. Where no thermometer is near, it

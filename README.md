@@ -52,6 +52,7 @@ A link becomes *raised* when its level for a period is `fade_db` or more above i
 - Rain that fades a link and dims no more than half of its neighbors, which looks like a knocked antenna.
 - Drizzle that fades no link by `fade_db`, which reads as dry and pulls dry levels down by up to 0.06 dB an hour.
 - Light rain whose only fade is on a link that's silent or faulty, or that's first heard in that rain. The neighbors drift as in drizzle, and once they're no longer dimmed, that link can settle in the rain.
+- Rain beyond the close neighbors of a link that's distrusted early. Without that link's vote, a small loss beside it may be `dry` and not `wet`, and the links beyond that one then drift as in drizzle.
 - Light rain that begins before the first dry levels, and fades under a third of a link's neighbors. A link with no dry level doesn't count as dimmed.
 - Steady rain on a link that has no dry level and no neighbor that reports, once its peak has sunk to within `fade_db` of it.
 - Rain that never varies from when a link and its neighbors are first heard, or start afresh. Their levels are learned again once it's over.
