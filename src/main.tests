@@ -9,23 +9,16 @@ import server/scenarios {
   checkpoint, close, count_writes_containing, kill, send_sigterm, write_file, move_clock,
   power_loss, set_disk_fault, start, udp_connect_to, wait, write_bytes, write_bytes_until,
 }
+import ./geometry { Grid, Point }
+import ./sites { Site, expiring, gauged, quartered, trio, uneven }
 
 with scenarios
 
 const test_secret = "a secret for the tests"
 
-// Three parallel links, each 10 km long, which lose 1 dB for each mm/h of rain.
-const network_file = concat([
-  `{"period_seconds": 60, "grace_seconds": 5, "settle_seconds": 120, "keep_days": 2,`,
-  `"grid": {"west": 0, "south": 0, "cell_meters": 2000, "columns": 12, "rows": 3}, "links": [`,
-  `{"name": "a", "from": {"x": 0, "y": 1000}, "to": {"x": 10000, "y": 1000}, "a": 0.1, "b": 1},`,
-  `{"name": "b", "from": {"x": 0, "y": 3000}, "to": {"x": 10000, "y": 3000}, "a": 0.1, "b": 1},`,
-  `{"name": "c", "from": {"x": 0, "y": 5000}, "to": {"x": 10000, "y": 5000}, "a": 0.1, "b": 1}]}`,
-])
+fn with_server(scenario: fn()) { with_site(trio, scenario) }
 
-fn with_server(scenario: fn()) { with_network(network_file, scenario) }
-
-fn with_network(description: [u8], scenario: fn()) {
+fn with_site(site: Site, scenario: fn()) {
   scenarios.run(
     main,
     settings: [
@@ -37,9 +30,19 @@ fn with_network(description: [u8], scenario: fn()) {
       "--queries",
       "127.0.0.1:8090",
     ],
-    files: [("network.json", description)],
+    files: [("network.json", site.file())],
     scenario,
   )
+}
+
+// Returns whether the server starts again with this file. If it doesn't, it has to exit with 2.
+fn restarts_with(site: Site, secret: Str = test_secret) -> Bool {
+  kill()
+  write_file("network.json", site.file())
+  since = checkpoint()
+  start(["REPORT_SECRET={secret}"])
+  expect since.exit_codes().is_empty() or since.exit_codes() == [2]
+  since.exit_codes().is_empty()
 }
 
 // Sends a datagram, and returns the reply, which is empty if there wasn't one.
@@ -377,15 +380,9 @@ test "the cells under an outvoted link that reports frost are doubtful, and so a
 }
 
 test "saved maps are never read with another grid or length of period" {
-  (setting, changed) =
-    each((`"columns": 12`, `"columns": 13`), (`"period_seconds": 60`, `"period_seconds": 30`))
-  with_server(() => {
-    kill()
-    write_file("network.json", network_file.replace(setting, changed))
-    since = checkpoint()
-    start([])
-    expect since.exit_codes() == [2]
-  })
+  changed =
+    each(Site { ..trio, grid: Grid { ..trio.grid, columns: 13 } }, trio.set("period_seconds", 30))
+  with_server(() => { expect not restarts_with(changed) })
 }
 
 // This runs many times, with a crash, a power failure or a bad disk at each step of publishing.
@@ -473,9 +470,7 @@ test "maps are removed after keep_days, but not just because the clock jumps" {
 test "once keep_days is taken out of the network file, every map is kept" {
   with_settled_links(() => {
     first = report_all("-53 9", "-53 9", "-53 9")
-    kill()
-    write_file("network.json", network_file.replace(`"keep_days": 2,`, ""))
-    start([])
+    expect restarts_with(trio.set("keep_days", none))
 
     move_clock(24h * 20)
     _ = next_period()
@@ -487,9 +482,7 @@ test "once keep_days is taken out of the network file, every map is kept" {
 test "whatever fails, a report that got ok is kept, and one that's sent again counts once" {
   with_server(() => {
     // Recovering from a fault can take minutes, and the period has to stay open meanwhile.
-    kill()
-    write_file("network.json", network_file.replace(`"grace_seconds": 5`, `"grace_seconds": 3600`))
-    start([])
+    expect restarts_with(trio.set("grace_seconds", 3600))
 
     period = Clock.now().round_down(1m)
     reply = simulate(() => report("a", period, "-50"))
@@ -509,19 +502,17 @@ test "whatever fails, a report that got ok is kept, and one that's sent again co
 
 test "the server doesn't start with a weak secret or a mistake in the network" {
   (secret, name) = each(("", "b"), ("short", "b"), (test_secret, "a"), (test_secret, "b,c"))
+  var site = copy trio
+  site.links[1].name = name
   with_server(() => {
-    kill()
-    write_file("network.json", network_file.replace(`"name": "b"`, `"name": "` + name + `"`))
     since = checkpoint()
-    start(["REPORT_SECRET={secret}"])
-    expect since.exit_codes() == [2]
+    expect not restarts_with(site, secret)
     expect secret.is_empty() or since.places_reached(secret).is_empty()
   })
 }
 
 test "periods are published in order, even if the disk stalls on the earlier one's only report" {
-  quick = network_file.replace(`"period_seconds": 60`, `"period_seconds": 1`)
-  with_network(quick.replace(`"keep_days": 2,`, ""), () => {
+  with_site(trio.set("period_seconds", 1).set("keep_days", none), () => {
     first = next_period() + 7s
     expect report("a", first + 1s, "-51") == "ok"
     wait(first + 5.5s - Clock.now())
@@ -535,14 +526,11 @@ test "periods are published in order, even if the disk stalls on the earlier one
   })
 }
 
-// Restarts the server with this JSON value as link a's `afresh_at`.
-fn restart_with_afresh_at(value: Str) {
-  kill()
-  write_file(
-    "network.json",
-    network_file.replace(`"name": "a"`, `"name": "a", "afresh_at": ` + value),
-  )
-  start([])
+// The three links, with this JSON value as a's `afresh_at`.
+fn afresh_at(value: Str) -> Site {
+  var site = trio
+  site.links[0].afresh_at = Text(value)
+  site
 }
 
 test "the server doesn't start with an afresh_at that isn't a time" {
@@ -555,18 +543,14 @@ test "the server doesn't start with an afresh_at that isn't a time" {
     "1800000000",
     "true",
   )
-  with_server(() => {
-    since = checkpoint()
-    restart_with_afresh_at(value)
-    expect since.exit_codes().last() == 2
-  })
+  with_server(() => { expect not restarts_with(afresh_at(value)) })
 }
 
 test "a link that starts afresh keeps its reports and maps, and a restart doesn't repeat it" {
   with_settled_links(() => {
     rainy = report_all("-53 9", "-53 9", "-50 9")
     expect report("a", Clock.now(), "-52.5 9") == "ok"
-    restart_with_afresh_at(`"2001-01-01T00:00:00Z"`)
+    expect restarts_with(afresh_at(`"2001-01-01T00:00:00Z"`))
     expect rows("LINKS")[0] == "a,wet,-53.00,-50.00,3.00,good"
 
     wait(1s)
@@ -574,7 +558,9 @@ test "a link that starts afresh keeps its reports and maps, and a restart doesn'
     expect rows("LINKS")[0] == "a,settling,-53.00,,,unknown"
     _ = report_all("-53 9", "-50 9", "-50 9")
 
-    restart_with_afresh_at(each(`"2001-01-01T00:00:00Z"`, `"2001-01-01T02:00:00.000+02:00"`))
+    expect restarts_with(
+      afresh_at(each(`"2001-01-01T00:00:00Z"`, `"2001-01-01T02:00:00.000+02:00"`))
+    )
     _ = report_all("-53 9", "-50 9", "-50 9")
     expect rows("LINKS")[0] == "a,dry,-53.00,-53.00,0.00,good"
     expect rows("GRID {time.format(rainy)}")[0] == "1000,1000,3.00,good"
@@ -587,7 +573,7 @@ test "whatever fails, a link starts afresh exactly once" {
   is_silent = each(false, true)
   with_settled_links(() => {
     period = Clock.now().round_down(1m)
-    restart_with_afresh_at("\"{time.format(period)}\"")
+    expect restarts_with(afresh_at("\"{time.format(period)}\""))
     expect report("b", period, "-50 9") == "ok"
     if not is_silent { expect report("a", period, "-51 9") == "ok" }
     wait(period + 64s - Clock.now())
@@ -608,44 +594,13 @@ test "whatever fails, a link starts afresh exactly once" {
 
 // ## Gauges
 
-// A 12 km link, its five 4 km neighbors and the gauge g, with the default settings.
-const gauged_file = concat([
-  `{"grid": {"west": 0, "south": 0, "cell_meters": 1000, "columns": 30, "rows": 20},`,
-  `"gauges": [{"name": "g", "at": {"x": 20000, "y": 10000}}], "links": [`,
-  link_json("long", 4500, 16_500, y: 10_500) + ",",
-  link_json("a", 6000, 10_000, y: 12_500) + ",",
-  link_json("b", 11_000, 15_000, y: 8500) + ",",
-  link_json("c", 12_000, 16_000, y: 13_500) + ",",
-  link_json("d", 5000, 9000, y: 7500) + ",",
-  link_json("e", 7000, 11_000, y: 14_500) + "]}",
-])
-
-fn link_json(name: Str, from_x: Int, to_x: Int, y: Int) -> Text {
-  """
-    \{"name": "{name}", "a": 0.1286, "b": 1.0214,
-    "from": \{"x": {from_x}, "y": {y}}, "to": \{"x": {to_x}, "y": {y}}}
-    """
-}
-
-// Returns whether the server starts with this network file. If it doesn't, it has to exit with 2.
-fn starts_with_file(description: [u8]) -> Bool {
-  kill()
-  write_file("network.json", description)
-  since = checkpoint()
-  start([])
-  expect since.exit_codes().all(code => code == 2)
-  since.exit_codes().is_empty()
-}
-
 test "the server doesn't start with a gauge that has a bad name or no place" {
-  (right, wrong) = each(
-    (`"name": "g"`, `"name": "long"`),
-    (`"name": "g"`, `"name": "g,h"`),
-    (`, "at": {"x": 20000, "y": 10000}`, ""),
+  wrong = each(
+    gauged.with_gauges(["long"]),
+    gauged.with_gauges(["g,h"]),
+    gauged.with_gauges(["g"], at: none),
   )
-  with_network(gauged_file, () => {
-    expect not starts_with_file(gauged_file.replace(right, wrong))
-  })
+  with_site(gauged, () => { expect not restarts_with(wrong) })
 }
 
 test "the server only starts if the gauges' settings are in range" {
@@ -655,8 +610,8 @@ test "the server only starts if the gauges' settings are in range" {
     ("stuck_seconds", 1, 2_592_000),
   )
   value = each(low - 1, low, high, high + 1)
-  changed = gauged_file.replace(`"gauges"`, "\"{setting}\": {value}, \"gauges\"")
-  with_network(gauged_file, () => { expect starts_with_file(changed) == (low <= value <= high) })
+  changed = gauged.set(setting, value)
+  with_site(gauged, () => { expect restarts_with(changed) == (low <= value <= high) })
 }
 
 // The same as `next_period`, for periods of the default length.
@@ -667,7 +622,7 @@ fn next_long_period() -> Moment {
 }
 
 test "a gauge's report has a link's deadlines, and needs its own key" {
-  with_network(gauged_file, () => {
+  with_site(gauged, () => {
     expect report("g", Clock.now() - 331s, "0.1") == "late"
     expect report("g", Clock.now() + 62s, "0.1") == "early"
     expect send_datagram("g", signed_by("a", "g {time.format(Clock.now())} 0.1")) == ""
@@ -677,7 +632,7 @@ test "a gauge's report has a link's deadlines, and needs its own key" {
 }
 
 test "a period in which only a gauge reported is published, with every cell unknown" {
-  with_network(gauged_file, () => {
+  with_site(gauged, () => {
     period = next_long_period()
     expect report("g", period, "0.1") == "ok"
     expect report("g", period, "0.1") == "repeat"
@@ -699,31 +654,25 @@ test "a period in which only a gauge reported is published, with every cell unkn
   })
 }
 
-// The three parallel links, with a gauge for each of these names.
-fn file_with_gauges(names: [Text]) -> List<u8> {
-  gauges = names.map(name => "\{\"name\": \"{name}\", \"at\": \{\"x\": -9, \"y\": 0}}").join(",")
-  network_file.replace(`"links"`, "\"gauges\": [{gauges}], \"links\"")
-}
-
 test "GAUGES goes by the file's order, and a gauge by its name" {
-  with_network(file_with_gauges(["h", "g"]), () => {
+  with_site(trio.with_gauges(["h", "g"]), () => {
     period = next_period()
     expect report("g", period, "100") == "ok" and report("g", period + 1s, "100") == "ok"
     expect report("h", period, "-0.001") == "ok"
     _ = next_period()
     expect rows("GAUGES") == ["h,dry,0.00", "g,raining,200.00"]
 
-    expect starts_with_file(network_file)
+    expect restarts_with(trio)
     _ = report_all("-50", "-50", "-50")
     expect rows("GAUGES").is_empty()
 
-    expect starts_with_file(file_with_gauges(["g", "new", "h"]).replace("-9", "7000"))
+    expect restarts_with(trio.with_gauges(["g", "new", "h"], at: Point { x: 7000, y: 0 }))
     expect rows("GAUGES") == ["g,raining,", "new,silent,", "h,silent,"]
   })
 }
 
 test "copies of a gauge's report that arrive together count once, beside its other reports" {
-  with_network(file_with_gauges(["g"]), () => {
+  with_site(trio.with_gauges(["g"]), () => {
     now = next_period()
     replies = simulate(
       only: [],
@@ -737,8 +686,8 @@ test "copies of a gauge's report that arrive together count once, beside its oth
 
 test "whatever fails, a gauge's report that got ok is kept, and counts once if it's sent again" {
   // Recovering from a fault can take minutes, and the period has to stay open meanwhile.
-  patient = file_with_gauges(["g"]).replace(`"grace_seconds": 5`, `"grace_seconds": 3600`)
-  with_network(patient, () => {
+  patient = trio.with_gauges(["g"]).set("grace_seconds", 3600)
+  with_site(patient, () => {
     period = Clock.now().round_down(1m)
     reply = simulate(() => report("g", period, "0.1"))
     again = report_from("second-try", "g", period, "0.1")
@@ -754,7 +703,7 @@ test "whatever fails, a gauge's report that got ok is kept, and counts once if i
 }
 
 test "whatever fails as its period is published, a gauge's rain counts once and then lingers" {
-  with_network(file_with_gauges(["g"]), () => {
+  with_site(trio.with_gauges(["g"]), () => {
     period = next_period()
     expect report("g", period, "0.1") == "ok"
     wait(period + 64s - Clock.now())
@@ -803,8 +752,8 @@ fn play(levels: [Text], bucket: Bucket, periods: Size = 1, celsius: Int = 8) {
 }
 
 // The scenario begins after seven dry hours.
-fn with_gauged_links(description: [u8], scenario: fn()) {
-  with_network(description, () => {
+fn with_gauged_links(site: Site, scenario: fn()) {
+  with_site(site, () => {
     play(calm, :still, 7 * 12)
     scenario()
   })
@@ -824,7 +773,7 @@ const all_light = long_and_short("light 0.50", "light 0.49")
 const all_at_50 = long_and_short("-50.00", "-50.00")
 
 test "links that are first heard under a raining gauge wait for the rain to end" {
-  with_network(gauged_file, () => {
+  with_site(gauged, () => {
     play(steady_rain, :tips, 12 * 12)
     expect dry_levels() == long_and_short("", "")
     play(calm, :still, 7 * 12)
@@ -833,7 +782,7 @@ test "links that are first heard under a raining gauge wait for the rain to end"
 }
 
 test "a tip pauses the wait for a first dry level, and doesn't restart it" {
-  with_network(gauged_file, () => {
+  with_site(gauged, () => {
     play(calm, :still, 60)
     play(calm, :tips)
     play(calm, :still, 17)
@@ -851,7 +800,7 @@ fn has_rain_on_map() -> Bool {
 }
 
 test "a day of 1 mm/h under a gauge is mapped in full, and heavy rain after it is wet" {
-  with_gauged_links(gauged_file, () => {
+  with_gauged_links(gauged, () => {
     from = Clock.now().round_down(5m)
     for _ in 0..24 * 12 {
       play(steady_rain, :tips)
@@ -870,7 +819,7 @@ test "a day of 1 mm/h under a gauge is mapped in full, and heavy rain after it i
 }
 
 test "with no gauge, that day ends dry" {
-  with_network(gauged_file.replace(`{"name": "g", "at": {"x": 20000, "y": 10000}}`, ""), () => {
+  with_site(gauged.with_gauges([]), () => {
     play(calm, :silent, 7 * 12)
     play(steady_rain, :silent, 24 * 12)
     expect results() == long_and_short("outvoted", "dry 0.00")
@@ -879,7 +828,7 @@ test "with no gauge, that day ends dry" {
 
 test "one tip vouches for seven periods, even if the gauge falls silent and the server is killed" {
   (afterward, status) = each((Bucket.still, "dry,0.00"), (Bucket.silent, "silent,"))
-  with_gauged_links(gauged_file, () => {
+  with_gauged_links(gauged, () => {
     for period in 1..=7 {
       play(drizzle, if period == 1 { :tips } else { afterward })
       if afterward is :silent {
@@ -896,7 +845,7 @@ test "one tip vouches for seven periods, even if the gauge falls silent and the 
 }
 
 test "light rain takes a loss of the link's own, and a tenth of a fade from most of its voters" {
-  with_gauged_links(gauged_file, () => {
+  with_gauged_links(gauged, () => {
     play(calm, :tips)
     expect results() == all_dry and not has_rain_on_map()
     play(long_and_short("-54", "-50"), :tips)
@@ -920,7 +869,7 @@ test "light rain takes a loss of the link's own, and a tenth of a fade from most
 
 test "links beyond a gauge's range stay dry, but learn nothing beside light ones" {
   (y, long) = each((40_500, "light 0.50"), (40_501, "dry 0.00"))
-  far = gauged_file.replace(`"x": 20000, "y": 10000`, "\"x\": 10500, \"y\": {y}")
+  far = gauged.with_gauges(["g"], at: Point { x: 10_500, y })
   with_gauged_links(far, () => {
     play(drizzle, :tips, 12 * 12)
     expect results() == [long, "light 0.49", "dry 0.00", "light 0.49", "dry 0.00", "light 0.49"]
@@ -929,7 +878,7 @@ test "links beyond a gauge's range stay dry, but learn nothing beside light ones
 }
 
 test "a raised link stays off the map in light rain, until it has come back" {
-  with_gauged_links(gauged_file, () => {
+  with_gauged_links(gauged, () => {
     play(["-50", "-48.50", "-50", "-50", "-50", "-50"], :still)
     for _ in 0..12 {
       play(["-50.76", "-48.75", "-50.25", "-50.25", "-50.25", "-50.25"], :tips)
@@ -947,7 +896,7 @@ test "a raised link stays off the map in light rain, until it has come back" {
 test "a gauge that never stops tipping is stuck after two days, until it has been dry" {
   set_time_limit(120s)
   drifted = long_and_short("-50.30", "-50.30")
-  with_gauged_links(gauged_file, () => {
+  with_gauged_links(gauged, () => {
     for _ in 0..576 {
       play(drifted, :tips)
       expect rows("GAUGES") == ["g,raining,0.10"]
@@ -976,39 +925,10 @@ test "a gauge that never stops tipping is stuck after two days, until it has bee
 
 // ## Boxes
 
-const quarters: List<(Text, Int, Int)> = [
-  ("sw", 1000, 1000),
-  ("se", 3000, 1000),
-  ("nw", 1000, 3000),
-  ("ne", 3000, 3000),
-]
-
-// Four cells, each with two links of its own that lose 1 dB for each mm/h of rain.
-const quartered_file = concat([
-  `{"grid": {"west": 0, "south": 0, "cell_meters": 2000, "columns": 2, "rows": 2},`,
-  `"reach_meters": 2000, "neighbor_meters": 1000, "links": [`,
-  quarters
-    .flat_map(((name, x, y)) => [
-      short_link("{name}-1", x, y - 100),
-      short_link("{name}-2", x, y + 100),
-    ])
-    .join(","),
-  "]}",
-])
-
-fn short_link(name: Str, x: Int, y: Int) -> Text {
-  """
-    \{"name": "{name}", "a": 1, "b": 1,
-    "from": \{"x": {x - 500}, "y": {y}}, "to": \{"x": {x + 500}, "y": {y}}}
-    """
-}
-
 // Both links of each cell report its level. Returns when the period has been published.
 fn play_quarters(levels: [Text]) {
-  for position, (name, _, _) in quarters {
-    for link in ["{name}-1", "{name}-2"] {
-      expect report(link, Clock.now(), "{levels[position]} 8") == "ok"
-    }
+  for position, link in quartered.links {
+    expect report(link.name, Clock.now(), "{levels[position / 2]} 8") == "ok"
   }
 
   _ = next_long_period()
@@ -1016,7 +936,7 @@ fn play_quarters(levels: [Text]) {
 
 // The scenario is given the starts of four published periods, and the end of the last.
 fn with_quartered_rain(scenario: fn([Moment])) {
-  with_network(quartered_file, () => {
+  with_site(quartered, () => {
     for _ in 0..7 * 12 { play_quarters(["-50", "-50", "-50", "-50"]) }
     first = Clock.now().round_down(5m)
     play_quarters(["-52", "-54", "-50", "-60"])
@@ -1171,7 +1091,7 @@ fn plain_mean(cells: [Text]) -> Text {
 }
 
 test "AREA gives each box what a modeler would work out from GRID" {
-  with_network(network_file.replace(`"rows": 3`, `"rows": 7`), () => {
+  with_site(Site { ..trio, grid: Grid { ..trio.grid, rows: 7 } }, () => {
     _ = next_period()
     for _ in 0..2 { _ = report_all("-50 9", "-50 9", "-50 9") }
     period = report_all("-54.37 0", "-52.01 9", "-57.9 9")
@@ -1235,19 +1155,6 @@ test "a map that expires as a box is read from it is counted whole or not at all
 
 // ## Losing trust
 
-// Parallel links of 10, 7, 5 and 3.5 km and the gauge g, with the default settings.
-const uneven_file = concat([
-  `{"grid": {"west": 0, "south": 0, "cell_meters": 1000, "columns": 30, "rows": 20},`,
-  `"gauges": [{"name": "g", "at": {"x": 20000, "y": 10000}}], "links": [`,
-  [
-    link_json("a", 5500, 15_500, y: 7500),
-    link_json("b", 7000, 14_000, y: 9500),
-    link_json("c", 8000, 13_000, y: 11_500),
-    link_json("d", 8750, 12_250, y: 13_500),
-  ].join(",").replace(`"a": 0.1286, "b": 1.0214`, `"a": 0.13, "b": 1`),
-  "]}",
-])
-
 const quiet: List<Text> = ["-50", "-50", "-50", "-50"]
 const storm: List<Text> = ["-76", "-68.20", "-63", "-59.10"]
 const all_in_storm = List.filled(4, Text("wet 20.00"))
@@ -1265,7 +1172,7 @@ fn play_four(levels: [Text], periods: Size = 1) {
 
 // The scenario begins after seven dry hours.
 fn with_uneven_links(scenario: fn()) {
-  with_network(uneven_file, () => {
+  with_site(uneven, () => {
     play_four(quiet, 7 * 12)
     scenario()
   })
@@ -1392,23 +1299,6 @@ test "tips are of one spell unless they're over six and a half hours apart, desp
 
 // ## Maps that expire during a reply
 
-// The three parallel links, which run the length of a grid from south to north. Periods are a
-// second long, and maps are kept for a day.
-fn expiring_file(columns: Int, rows: Int) -> List<u8> {
-  links = [("a", 100), ("b", 300), ("c", 500)].map(((name, x)) => {
-    """
-      \{"name": "{name}", "a": 0.1, "b": 1,
-      "from": \{"x": {x}, "y": 0}, "to": \{"x": {x}, "y": {min(rows * 250 - 1, 100_000)}}}
-      """
-  })
-
-  concat([
-    `{"period_seconds": 1, "grace_seconds": 0, "settle_seconds": 1, "keep_days": 1, "grid": `,
-    "\{\"west\": 0, \"south\": 0, \"cell_meters\": 250, \"columns\": {columns}, \"rows\": {rows}},",
-    "\"links\": [{links.join(",")}]}",
-  ])
-}
-
 // The three links report for a period that's still to come. Returns once it has been published.
 fn publish_second(period: Moment, level: Int) {
   for link in ["a", "b", "c"] { expect report(link, period, "{level} 9") == "ok" }
@@ -1416,8 +1306,8 @@ fn publish_second(period: Moment, level: Int) {
 }
 
 // The scenario is given the periods of the oldest maps, which are four seconds apart.
-fn with_old_maps(description: [u8], count: Size, scenario: fn([Moment])) {
-  with_network(description, () => {
+fn with_old_maps(site: Site, count: Size, scenario: fn([Moment])) {
+  with_site(site, () => {
     settling = Clock.now().round_down(1s) + 1s
     publish_second(settling, -50)
     periods = List.filled_by(count, step => settling + 4s * (step + 1))
@@ -1445,7 +1335,7 @@ fn read_on(modeler: Str) -> Text {
 
 test "a GRID and a TOTAL of a million cells are answered in full, though their maps expire" {
   set_time_limit(120s)
-  with_old_maps(expiring_file(1000, 1000), 10, periods => {
+  with_old_maps(expiring(1000, 1000), 10, periods => {
     grid = "GRID {time.format(periods[0])}"
     total = "TOTAL {time.format(periods[0])} {time.format(periods[9] + 1s)}"
     ask_and_pause("one", grid)
@@ -1473,7 +1363,7 @@ fn long_queries(periods: [Moment]) -> List<Text> {
 // Modelers begin as each map is about to expire, and read on after some or all of the rest have.
 test "however long its reader pauses, a reply is what it would have been at once" {
   pause = each(1..=3)
-  with_old_maps(expiring_file(20, 300), 3, periods => {
+  with_old_maps(expiring(20, 300), 3, periods => {
     queries = long_queries(periods)
     var expected = List<List<Text>>()
     for step in 0..periods.size + pause {
@@ -1493,7 +1383,7 @@ test "however long its reader pauses, a reply is what it would have been at once
 }
 
 test "no query sees an expired map, though another modeler is still reading it" {
-  with_old_maps(expiring_file(20, 300), 2, periods => {
+  with_old_maps(expiring(20, 300), 2, periods => {
     at = stamps([periods[0], periods[0] + 1s, periods[1] + 1s])
     ask_and_pause("slow", "TOTAL {at[0]} {at[2]}")
     expire(periods[0])
@@ -1508,8 +1398,8 @@ test "no query sees an expired map, though another modeler is still reading it" 
 // The maps that are still on disk are all there are once `keep_days` has been taken out.
 test "an expired map is removed once its readers have finished or left, whoever has come since" {
   has_left = each(false, true)
-  description = expiring_file(20, 300)
-  with_old_maps(description, 2, periods => {
+  site = expiring(20, 300)
+  with_old_maps(site, 2, periods => {
     total = "TOTAL {time.format(periods[0] - 1h)} {time.format(periods[1] + 1s)}"
     ask_and_pause("first", total)
     expire(periods[0])
@@ -1517,18 +1407,18 @@ test "an expired map is removed once its readers have finished or left, whoever 
     if has_left { close("first") } else { _ = read_on("first") }
     wait(2s)
 
-    expect starts_with_file(description.replace(`"keep_days": 1,`, ""))
+    expect restarts_with(site.set("keep_days", none))
     expect periods.map(period => ask("GRID {time.format(period)}").starts_with("OK "))
       == [false, true]
   })
 }
 
 test "totals that begin just as a map expires have it in all of their cells or in none" {
-  with_old_maps(expiring_file(20, 300), 2, periods => {
+  with_old_maps(expiring(20, 300), 2, periods => {
     total = "TOTAL {time.format(periods[0])} {time.format(periods[1] + 1s)}"
-    (with_map, expiring) = (ask(total), periods[0] + 24h + 1s)
-    expect report("a", expiring, "-50 9") == "ok"
-    wait(expiring + 1s - 2ms - Clock.now())
+    (with_map, later) = (ask(total), periods[0] + 24h + 1s)
+    expect report("a", later, "-50 9") == "ok"
+    wait(later + 1s - 2ms - Clock.now())
     simulate(only: [], () => tasks.each_index(6, i => {
       wait(2ms * i)
       ask_and_pause("modeler-{i}", total)
