@@ -16,8 +16,6 @@ with scenarios
 
 const test_secret = "a secret for the tests"
 
-fn with_server(scenario: fn()) { with_site(trio, scenario) }
-
 fn with_site(site: Site, scenario: fn()) {
   scenarios.run(
     main,
@@ -88,33 +86,48 @@ fn rows(query: Str) -> List<Text> {
   copy lines[2..]
 }
 
-// Waits until the last period has been published, and returns the one that has just begun.
-fn next_period() -> Moment {
-  period = Clock.now().round_down(1m) + 1m
-  wait(period + 6s - Clock.now())
+fn Site.this_period(self) -> Moment { Clock.now().round_down(@period_length()) }
+
+// Waits until this period has been published, and returns the one that has begun since.
+fn Site.next_period(self) -> Moment {
+  period = @this_period() + @period_length()
+  wait(period + @grace() + 1s - Clock.now())
   period
 }
 
-// The three links report at the same time. Returns their period, once it has been published.
-fn report_all(a: Str, b: Str, c: Str) -> Moment {
-  now = Clock.now()
-  replies = tasks.map([("a", a), ("b", b), ("c", c)], ((link, values)) => report(link, now, values))
-  expect replies == ["ok", "ok", "ok"]
-  next_period() - 1m
+// The links all report at once. Each has a level, which is at 8 °C unless a temperature follows it.
+fn Site.report_all(self, measured: Moment, readings: [Text]) {
+  expect readings.size == @links.size
+  replies = tasks.map_index(readings.size, link => {
+    reading = readings[link]
+    report(@links[link].name, measured, if reading.has(' ') { reading } else { "{reading} 8" })
+  })
+
+  expect replies.all(reply => reply == "ok")
 }
 
-// Every link has a dry level of -50 when the scenario begins.
-fn with_settled_links(scenario: fn()) {
-  with_server(() => {
-    _ = next_period()
-    for _ in 0..2 { _ = report_all("-50 9", "-50 9", "-50 9") }
+// In each of these periods every link reports once, and so does the gauge g if it has `rain`.
+// Returns when the last has been published.
+fn Site.play(self, readings: [Text], periods: Size = 1, rain: Text? = none) {
+  for _ in 0..periods {
+    @report_all(Clock.now(), readings)
+    if rain is some(mm) { expect report("g", Clock.now(), mm) == "ok" }
+    _ = @next_period()
+  }
+}
+
+// Every link has a dry level of -50 when the scenario begins, and a gauge has reported `rain`.
+fn with_settled(site: Site, rain: Text? = none, scenario: fn()) {
+  with_site(site, () => {
+    _ = site.next_period()
+    site.play(List.filled(site.links.size, Text("-50")), site.settling_periods(), rain)
     scenario()
   })
 }
 
 test "an acknowledged report survives a power failure, and isn't counted again" {
-  with_server(() => {
-    now = next_period()
+  with_site(trio, () => {
+    now = trio.next_period()
     expect report("a", now, "-50") == "ok"
     power_loss()
     start([])
@@ -124,7 +137,7 @@ test "an acknowledged report survives a power failure, and isn't counted again" 
 }
 
 test "a report from too far in the past or the future is refused" {
-  with_server(() => {
+  with_site(trio, () => {
     expect report("a", Clock.now() - 66s, "-50") == "late"
     expect report("a", Clock.now() + 62s, "-50") == "early"
     expect report("a", Clock.now() + 24h * 365 * 5000, "-50") == "early"
@@ -132,14 +145,14 @@ test "a report from too far in the past or the future is refused" {
 }
 
 test "a stranger gets no reply" {
-  with_server(() => {
+  with_site(trio, () => {
     expect report("nobody", Clock.now(), "-50") == ""
     expect send_datagram("a", "hello") == ""
   })
 }
 
 test "a report that's unsigned, altered or signed by another link is ignored" {
-  with_server(() => {
+  with_site(trio, () => {
     body = "a {time.format(Clock.now())} -50"
     expect send_datagram("a", body) == ""
     expect send_datagram("a", "{body} ") == ""
@@ -150,7 +163,7 @@ test "a report that's unsigned, altered or signed by another link is ignored" {
 }
 
 test "a signature that's wrong in one digit, or cut short, is ignored" {
-  with_server(() => {
+  with_site(trio, () => {
     body = "a {time.format(Clock.now())} -50"
     right = hmac(hmac(test_secret, "a"), body)
     wrong =
@@ -165,10 +178,10 @@ test "a signature that's wrong in one digit, or cut short, is ignored" {
 
 test "no reply depends on the secret, and neither it nor a key is logged or saved" {
   secret = each(test_secret, "another secret, of another length")
-  with_server(() => {
+  with_site(trio, () => {
     since = checkpoint()
     start(["REPORT_SECRET={secret}"])
-    now = next_period()
+    now = trio.next_period()
     at = List.filled_by(3, i => "{time.Timestamp.of(now + 2m * (i - 1))}")
     exchanges: List<(Text, Text)> = [
       (signed_by("a", "a {at[1]} -50", secret), "ok a {at[1]}"),
@@ -185,7 +198,7 @@ test "no reply depends on the secret, and neither it nor a key is logged or save
     expect send_datagram("tower", signed_by("b", "b {at[1]} -50", secret)) == "down b {at[1]}"
     set_disk_fault(:ok)
 
-    _ = next_period()
+    _ = trio.next_period()
     expect rows("LINKS")
       == ["a,settling,-50.00,,,unknown", "b,silent,,,,unknown", "c,silent,,,,unknown"]
     expect ask("SECRET") == "ERR unknown\n"
@@ -196,7 +209,7 @@ test "no reply depends on the secret, and neither it nor a key is logged or save
 }
 
 test "a report that can't be saved isn't acknowledged" {
-  with_server(() => {
+  with_site(trio, () => {
     now = Clock.now()
     set_disk_fault(:full)
     expect report("a", now, "-50") == "down"
@@ -206,8 +219,9 @@ test "a report that can't be saved isn't acknowledged" {
 }
 
 test "LINKS shows what each link saw in the latest period" {
-  with_settled_links(() => {
-    period = report_all("-54 9", "-52.5 1", "-45 9")
+  with_settled(trio, () => {
+    period = trio.this_period()
+    trio.play(["-54 9", "-52.5 1", "-45 9"])
     expect ask("LINKS").lines() == [
       "OK 3 {time.Timestamp.of(period)} {time.Timestamp.of(period + 1m)}",
       "link,verdict,dbm,dry_dbm,mm_per_hour,quality",
@@ -217,34 +231,34 @@ test "LINKS shows what each link saw in the latest period" {
     ]
 
     expect report("a", Clock.now(), "-54 9") == "ok"
-    _ = next_period()
+    _ = trio.next_period()
     expect rows("LINKS")[..2]
       == ["a,unwitnessed,-54.00,-50.00,,unknown", "b,silent,,-50.00,,unknown"]
   })
 }
 
 test "a link is still raised after a power failure" {
-  with_settled_links(() => {
-    _ = report_all("-50 9", "-50 9", "-45 9")
+  with_settled(trio, () => {
+    trio.play(["-50 9", "-50 9", "-45 9"])
     expect rows("LINKS")[2] == "c,dry,-45.00,-50.00,0.00,good"
     power_loss()
     start([])
-    _ = report_all("-56 9", "-56 9", "-51 9")
+    trio.play(["-56 9", "-56 9", "-51 9"])
     expect rows("LINKS")[2] == "c,settling,-51.00,-50.00,,unknown"
     expect rows("GRID")[24] == "1000,5000,6.00,good"
   })
 }
 
 test "finely measured reports are rounded, and their signatures cover what was sent" {
-  with_settled_links(() => {
-    _ = report_all("-50 6.125", "-47.300000000000004 8", "-50 2.005")
+  with_settled(trio, () => {
+    trio.play(["-50 6.125", "-47.300000000000004 8", "-50 2.005"])
     expect rows("LINKS") == [
       "a,dry,-50.00,-50.00,0.00,good",
       "b,dry,-47.30,-50.00,0.00,good",
       "c,dry,-50.00,-50.00,0.00,doubtful",
     ]
 
-    _ = report_all("-50 8", "-50 8", "-50 2.0051")
+    trio.play(["-50 8", "-50 8", "-50 2.0051"])
     expect rows("LINKS")[2] == "c,dry,-50.00,-50.00,0.00,good"
 
     datagram = signed_by("a", "a {time.format(Clock.now())} -47.3")
@@ -253,7 +267,7 @@ test "finely measured reports are rounded, and their signatures cover what was s
 }
 
 test "a report's ranges are checked after it's rounded" {
-  with_server(() => {
+  with_site(trio, () => {
     for values in ["-200.0000006", "-50 100.006", "nan"] {
       expect report("a", Clock.now(), values) == ""
     }
@@ -263,7 +277,7 @@ test "a report's ranges are checked after it's rounded" {
 }
 
 test "a report may fill its datagram with decimals" {
-  with_server(() => {
+  with_site(trio, () => {
     now = Clock.now()
     room = 256 - signed_by("a", "a {time.format(now)} -47. 6.125").size
     expect report("a", now, "-47.{"3".repeat(room)} 6.125") == "ok"
@@ -271,28 +285,28 @@ test "a report may fill its datagram with decimals" {
 }
 
 test "a line that isn't a query closes the connection" {
-  with_server(() => {
+  with_site(trio, () => {
     reply = write_bytes("stranger", "LINKS\nHELLO\nLINKS\n", 1s)
     expect reply.bytes() == "ERR missing\nERR unknown\n" and reply.is_closed()
   })
 }
 
 test "copies of a report that arrive together count once" {
-  with_server(() => {
-    now = next_period()
+  with_site(trio, () => {
+    now = trio.next_period()
     datagram = signed_by("a", "a {time.format(now)} -50")
     replies = simulate(only: [], () => tasks.map_index(3, i => send_datagram("copy-{i}", datagram)))
     expect replies.sorted()
       == ["ok", "repeat", "repeat"].map(word => "{word} a {time.Timestamp.of(now)}")
     expect report("a", now + 1s, "-52") == "ok"
-    _ = next_period()
+    _ = trio.next_period()
     expect rows("LINKS")[0] == "a,settling,-51.00,,,unknown"
   })
 }
 
 test "a report that arrives as its period closes is counted exactly if it got ok" {
-  with_settled_links(() => {
-    period = Clock.now().round_down(1m)
+  with_settled(trio, () => {
+    period = trio.this_period()
     expect report("a", period, "-50") == "ok"
     wait(period + 64s - Clock.now())
     set_disk_fault(:slow(300ms))
@@ -315,7 +329,7 @@ test "a report that arrives as its period closes is counted exactly if it got ok
 }
 
 test "times at the ends of the calendar get ordinary replies" {
-  with_settled_links(() => {
+  with_settled(trio, () => {
     (earliest, last) = ("0000-01-01T00:00:00Z", "9999-12-31T23:59:00Z")
     expect send_datagram("a", signed_by("a", "a {earliest} -50")).starts_with("late a ")
     expect send_datagram("a", signed_by("a", "a {last} -50")).starts_with("early a ")
@@ -326,25 +340,26 @@ test "times at the ends of the calendar get ordinary replies" {
 }
 
 test "setting the clock back doesn't reopen a period" {
-  with_settled_links(() => {
+  with_settled(trio, () => {
     move_clock(-1m)
     expect report("a", Clock.now(), "-60") == "late"
   })
 }
 
 test "a link that has been silent for over 30 days has to settle again" {
-  with_settled_links(() => {
+  with_settled(trio, () => {
     days = each(29, 31)
     move_clock(24h * days)
-    _ = next_period()
-    _ = report_all("-53 9", "-53 9", "-53 9")
+    _ = trio.next_period()
+    trio.play(["-53 9", "-53 9", "-53 9"])
     expect rows("LINKS")[0].starts_with(if days == 29 { "a,wet," } else { "a,settling," })
   })
 }
 
 test "GRID maps shared fading as rain, and leaves far cells unknown" {
-  with_settled_links(() => {
-    period = report_all("-54 9", "-52 9", "-50 9")
+  with_settled(trio, () => {
+    period = trio.this_period()
+    trio.play(["-54 9", "-52 9", "-50 9"])
     expect ask("GRID").lines()[..3] == [
       "OK 36 {time.Timestamp.of(period)} {time.Timestamp.of(period + 1m)}",
       "x,y,mm_per_hour,quality",
@@ -362,16 +377,17 @@ test "GRID maps shared fading as rain, and leaves far cells unknown" {
 }
 
 test "one link's deep fade leaves the map dry" {
-  with_settled_links(() => {
-    _ = report_all("-50 9", "-90 9", "-50 9")
+  with_settled(trio, () => {
+    trio.play(["-50 9", "-90 9", "-50 9"])
     expect rows("GRID").all(line => line.ends_with(",0.00,good") or line.ends_with(",,unknown"))
     expect rows("GRID")[12] == "1000,3000,0.00,good"
   })
 }
 
 test "the cells under an outvoted link that reports frost are doubtful, and so are their totals" {
-  with_settled_links(() => {
-    period = report_all("-50 4", "-50 4", "-60 -5")
+  with_settled(trio, () => {
+    period = trio.this_period()
+    trio.play(["-50 4", "-50 4", "-60 -5"])
     expect rows("LINKS")[2] == "c,outvoted,-60.00,-50.00,,unknown"
     expect rows("GRID")[24] == "1000,5000,0.00,doubtful"
     expect rows("TOTAL {time.format(period)} {time.format(period + 1m)}")[24]
@@ -382,13 +398,13 @@ test "the cells under an outvoted link that reports frost are doubtful, and so a
 test "saved maps are never read with another grid or length of period" {
   changed =
     each(Site { ..trio, grid: Grid { ..trio.grid, columns: 13 } }, trio.set("period_seconds", 30))
-  with_server(() => { expect not restarts_with(changed) })
+  with_site(trio, () => { expect not restarts_with(changed) })
 }
 
 // This runs many times, with a crash, a power failure or a bad disk at each step of publishing.
 test "whatever fails, acknowledged reports are published" {
-  with_settled_links(() => {
-    period = Clock.now().round_down(1m)
+  with_settled(trio, () => {
+    period = trio.this_period()
     for link in ["a", "b"] { expect report(link, Clock.now(), "-53 9") == "ok" }
     wait(period + 64s - Clock.now())
     simulate(() => wait(2s))
@@ -399,8 +415,8 @@ test "whatever fails, acknowledged reports are published" {
 }
 
 test "the server carries on if a saved map can't be read as it looks for expired ones" {
-  with_server(() => {
-    period = next_period()
+  with_site(trio, () => {
+    period = trio.next_period()
     expect report("a", period, "-50") == "ok"
     wait(period + 64s - Clock.now())
     sim.allow_panics(1)  // That's how the store stops a change whose rows can't be read.
@@ -409,17 +425,18 @@ test "the server carries on if a saved map can't be read as it looks for expired
       () => wait(2s),
     )
 
-    _ = report_all("-51", "-50", "-50")
+    trio.play(["-51", "-50", "-50"])
     expect rows("LINKS")[0].starts_with("a,settling,-51.00,")
   })
 }
 
 test "totals and series mark snowy periods, and don't take unknown ones for dry" {
-  with_settled_links(() => {
-    first = report_all("-56 9", "-56 9", "-56 9")
-    _ = report_all("-62 0.5", "-62 0.5", "-62 0.5")
-    _ = next_period()  // Nobody reports.
-    _ = report_all("-53 9", "-53 9", "-53 9")
+  with_settled(trio, () => {
+    first = trio.this_period()
+    trio.play(["-56 9", "-56 9", "-56 9"])
+    trio.play(["-62 0.5", "-62 0.5", "-62 0.5"])
+    _ = trio.next_period()  // Nobody reports.
+    trio.play(["-53 9", "-53 9", "-53 9"])
     at = List.filled_by(9, i => "{time.Timestamp.of(first + 1m * i)}")
 
     expect rows("TOTAL {at[0]} {at[1]}")[0] == "1000,1000,0.100,0.000,1,0,good"
@@ -438,8 +455,9 @@ test "totals and series mark snowy periods, and don't take unknown ones for dry"
 }
 
 test "SERIES gives each cell what GRID does" {
-  with_settled_links(() => {
-    period = report_all("-54 9", "-52 9", "-57 0")
+  with_settled(trio, () => {
+    period = trio.this_period()
+    trio.play(["-54 9", "-52 9", "-57 0"])
     (from, until) = (time.Timestamp.of(period), time.Timestamp.of(period + 1m))
     for line in rows("GRID") {
       [x, y, rate, quality] = line.split(',').list()[..] else panic("a line has four columns")
@@ -449,18 +467,20 @@ test "SERIES gives each cell what GRID does" {
 }
 
 test "maps are removed after keep_days, but not just because the clock jumps" {
-  with_settled_links(() => {
-    first = report_all("-53 9", "-53 9", "-53 9")
+  with_settled(trio, () => {
+    first = trio.this_period()
+    trio.play(["-53 9", "-53 9", "-53 9"])
     total = "TOTAL {time.format(first)} {time.format(first + 1m)}"
     move_clock(24h)
-    _ = next_period()
-    second = report_all("-52 9", "-52 9", "-52 9")
+    _ = trio.next_period()
+    second = trio.this_period()
+    trio.play(["-52 9", "-52 9", "-52 9"])
 
     move_clock(36h)
-    _ = next_period()
+    _ = trio.next_period()
     expect rows(total)[0] == "1000,1000,0.050,0.000,1,0,good"
 
-    _ = report_all("-50 9", "-50 9", "-50 9")
+    trio.play(["-50 9", "-50 9", "-50 9"])
     expect ask("GRID {time.format(first)}") == "ERR missing\n"
     expect rows(total)[0] == "1000,1000,,,0,0,unknown"
     expect rows("GRID {time.format(second)}")[0] == "1000,1000,2.00,good"
@@ -468,23 +488,24 @@ test "maps are removed after keep_days, but not just because the clock jumps" {
 }
 
 test "once keep_days is taken out of the network file, every map is kept" {
-  with_settled_links(() => {
-    first = report_all("-53 9", "-53 9", "-53 9")
+  with_settled(trio, () => {
+    first = trio.this_period()
+    trio.play(["-53 9", "-53 9", "-53 9"])
     expect restarts_with(trio.set("keep_days", none))
 
     move_clock(24h * 20)
-    _ = next_period()
-    _ = report_all("-50 9", "-50 9", "-50 9")
+    _ = trio.next_period()
+    trio.play(["-50 9", "-50 9", "-50 9"])
     expect rows("GRID {time.format(first)}")[0] == "1000,1000,3.00,good"
   })
 }
 
 test "whatever fails, a report that got ok is kept, and one that's sent again counts once" {
-  with_server(() => {
+  with_site(trio, () => {
     // Recovering from a fault can take minutes, and the period has to stay open meanwhile.
     expect restarts_with(trio.set("grace_seconds", 3600))
 
-    period = Clock.now().round_down(1m)
+    period = trio.this_period()
     reply = simulate(() => report("a", period, "-50"))
 
     // This comes from another port, where a copy of the first reply can't be taken for its own.
@@ -504,7 +525,7 @@ test "the server doesn't start with a weak secret or a mistake in the network" {
   (secret, name) = each(("", "b"), ("short", "b"), (test_secret, "a"), (test_secret, "b,c"))
   var site = copy trio
   site.links[1].name = name
-  with_server(() => {
+  with_site(trio, () => {
     since = checkpoint()
     expect not restarts_with(site, secret)
     expect secret.is_empty() or since.places_reached(secret).is_empty()
@@ -513,7 +534,7 @@ test "the server doesn't start with a weak secret or a mistake in the network" {
 
 test "periods are published in order, even if the disk stalls on the earlier one's only report" {
   with_site(trio.set("period_seconds", 1).set("keep_days", none), () => {
-    first = next_period() + 7s
+    first = trio.next_period() + 7s
     expect report("a", first + 1s, "-51") == "ok"
     wait(first + 5.5s - Clock.now())
     set_disk_fault(:slow(1.8s))
@@ -543,25 +564,26 @@ test "the server doesn't start with an afresh_at that isn't a time" {
     "1800000000",
     "true",
   )
-  with_server(() => { expect not restarts_with(afresh_at(value)) })
+  with_site(trio, () => { expect not restarts_with(afresh_at(value)) })
 }
 
 test "a link that starts afresh keeps its reports and maps, and a restart doesn't repeat it" {
-  with_settled_links(() => {
-    rainy = report_all("-53 9", "-53 9", "-50 9")
+  with_settled(trio, () => {
+    rainy = trio.this_period()
+    trio.play(["-53 9", "-53 9", "-50 9"])
     expect report("a", Clock.now(), "-52.5 9") == "ok"
     expect restarts_with(afresh_at(`"2001-01-01T00:00:00Z"`))
     expect rows("LINKS")[0] == "a,wet,-53.00,-50.00,3.00,good"
 
     wait(1s)
-    _ = report_all("-53.5 9", "-50 9", "-50 9")
+    trio.play(["-53.5 9", "-50 9", "-50 9"])
     expect rows("LINKS")[0] == "a,settling,-53.00,,,unknown"
-    _ = report_all("-53 9", "-50 9", "-50 9")
+    trio.play(["-53 9", "-50 9", "-50 9"])
 
     expect restarts_with(
       afresh_at(each(`"2001-01-01T00:00:00Z"`, `"2001-01-01T02:00:00.000+02:00"`))
     )
-    _ = report_all("-53 9", "-50 9", "-50 9")
+    trio.play(["-53 9", "-50 9", "-50 9"])
     expect rows("LINKS")[0] == "a,dry,-53.00,-53.00,0.00,good"
     expect rows("GRID {time.format(rainy)}")[0] == "1000,1000,3.00,good"
   })
@@ -571,23 +593,23 @@ test "a link that starts afresh keeps its reports and maps, and a restart doesn'
 // were lost, late or repeated.
 test "whatever fails, a link starts afresh exactly once" {
   is_silent = each(false, true)
-  with_settled_links(() => {
-    period = Clock.now().round_down(1m)
+  with_settled(trio, () => {
+    period = trio.this_period()
     expect restarts_with(afresh_at("\"{time.format(period)}\""))
     expect report("b", period, "-50 9") == "ok"
     if not is_silent { expect report("a", period, "-51 9") == "ok" }
     wait(period + 64s - Clock.now())
     simulate(() => wait(2s))
 
-    _ = next_period()
+    _ = trio.next_period()
     power_loss()
     start([])
     if is_silent {
       expect rows("LINKS")[0] == "a,silent,,,,unknown"
-      _ = report_all("-51 9", "-50 9", "-50 9")
+      trio.play(["-51 9", "-50 9", "-50 9"])
     }
 
-    _ = report_all("-50.5 9", "-50 9", "-50 9")
+    trio.play(["-50.5 9", "-50 9", "-50 9"])
     expect rows("LINKS")[0] == "a,settling,-50.50,-50.75,,unknown"
   })
 }
@@ -614,13 +636,6 @@ test "the server only starts if the gauges' settings are in range" {
   with_site(gauged, () => { expect restarts_with(changed) == (low <= value <= high) })
 }
 
-// The same as `next_period`, for periods of the default length.
-fn next_long_period() -> Moment {
-  period = Clock.now().round_down(5m) + 5m
-  wait(period + 31s - Clock.now())
-  period
-}
-
 test "a gauge's report has a link's deadlines, and needs its own key" {
   with_site(gauged, () => {
     expect report("g", Clock.now() - 331s, "0.1") == "late"
@@ -633,7 +648,7 @@ test "a gauge's report has a link's deadlines, and needs its own key" {
 
 test "a period in which only a gauge reported is published, with every cell unknown" {
   with_site(gauged, () => {
-    period = next_long_period()
+    period = gauged.next_period()
     expect report("g", period, "0.1") == "ok"
     expect report("g", period, "0.1") == "repeat"
     wait(1m)
@@ -641,7 +656,7 @@ test "a period in which only a gauge reported is published, with every cell unkn
     for values in ["-0.1", "100.01", "0.1 8"] { expect report("g", Clock.now(), values) == "" }
     expect ask("GAUGES") == "ERR missing\n"
 
-    _ = next_long_period()
+    _ = gauged.next_period()
     expect ask("GAUGES").lines() == [
       "OK 1 {time.Timestamp.of(period)} {time.Timestamp.of(period + 5m)}",
       "gauge,state,mm",
@@ -656,14 +671,14 @@ test "a period in which only a gauge reported is published, with every cell unkn
 
 test "GAUGES goes by the file's order, and a gauge by its name" {
   with_site(trio.with_gauges(["h", "g"]), () => {
-    period = next_period()
+    period = trio.next_period()
     expect report("g", period, "100") == "ok" and report("g", period + 1s, "100") == "ok"
     expect report("h", period, "-0.001") == "ok"
-    _ = next_period()
+    _ = trio.next_period()
     expect rows("GAUGES") == ["h,dry,0.00", "g,raining,200.00"]
 
     expect restarts_with(trio)
-    _ = report_all("-50", "-50", "-50")
+    trio.play(["-50", "-50", "-50"])
     expect rows("GAUGES").is_empty()
 
     expect restarts_with(trio.with_gauges(["g", "new", "h"], at: Point { x: 7000, y: 0 }))
@@ -673,13 +688,13 @@ test "GAUGES goes by the file's order, and a gauge by its name" {
 
 test "copies of a gauge's report that arrive together count once, beside its other reports" {
   with_site(trio.with_gauges(["g"]), () => {
-    now = next_period()
+    now = trio.next_period()
     replies = simulate(
       only: [],
       () => tasks.map_index(4, i => report_from("copy-{i}", "g", now + 1s * (i % 2), "0.1")),
     )
     expect replies.sorted() == ["ok", "ok", "repeat", "repeat"]
-    _ = next_period()
+    _ = trio.next_period()
     expect rows("GAUGES") == ["g,raining,0.20"]
   })
 }
@@ -688,7 +703,7 @@ test "whatever fails, a gauge's report that got ok is kept, and counts once if i
   // Recovering from a fault can take minutes, and the period has to stay open meanwhile.
   patient = trio.with_gauges(["g"]).set("grace_seconds", 3600)
   with_site(patient, () => {
-    period = Clock.now().round_down(1m)
+    period = trio.this_period()
     reply = simulate(() => report("g", period, "0.1"))
     again = report_from("second-try", "g", period, "0.1")
     expect again == "repeat" or (again == "ok" and reply != "ok")
@@ -704,25 +719,23 @@ test "whatever fails, a gauge's report that got ok is kept, and counts once if i
 
 test "whatever fails as its period is published, a gauge's rain counts once and then lingers" {
   with_site(trio.with_gauges(["g"]), () => {
-    period = next_period()
+    period = trio.next_period()
     expect report("g", period, "0.1") == "ok"
     wait(period + 64s - Clock.now())
     sim.allow_panics(1)  // That's how the store stops a change whose rows can't be read.
     simulate(() => wait(2s))
 
-    _ = next_period()
+    _ = trio.next_period()
     power_loss()
     start([])
     expect rows("GAUGES") == ["g,raining,0.10"]
     expect report("g", Clock.now(), "0") == "ok"
-    _ = next_period()
+    _ = trio.next_period()
     expect rows("GAUGES") == ["g,raining,0.00"]
   })
 }
 
 // ## Light rain
-
-const gauged_links: List<Text> = ["long", "a", "b", "c", "d", "e"]
 
 // A level for the long link, and one for all five short ones.
 fn long_and_short(long: Str, short: Str) -> List<Text> {
@@ -733,31 +746,9 @@ const calm = long_and_short("-50", "-50")
 const drizzle = long_and_short("-50.76", "-50.25")
 const steady_rain = long_and_short("-51.54", "-50.51")
 
-// Whether g is silent, reports 0 or tips.
-type Bucket = silent | still | tips
-
-// In each of these periods, every link reports once. Returns when the last has been published.
-fn play(levels: [Text], bucket: Bucket, periods: Size = 1, celsius: Int = 8) {
-  for _ in 0..periods {
-    for position, link in gauged_links {
-      expect report(link, Clock.now(), "{levels[position]} {celsius}") == "ok"
-    }
-
-    if bucket is not :silent {
-      expect report("g", Clock.now(), if bucket is :tips { "0.1" } else { "0" }) == "ok"
-    }
-
-    _ = next_long_period()
-  }
-}
-
-// The scenario begins after seven dry hours.
-fn with_gauged_links(site: Site, scenario: fn()) {
-  with_site(site, () => {
-    play(calm, :still, 7 * 12)
-    scenario()
-  })
-}
+// What the gauge g reports in a period.
+const tip: Text = "0.1"
+const no_rain: Text = "0"
 
 fn column(line: Str, position: Size) -> Str { line.split(',').get(position) else "no column" }
 
@@ -774,20 +765,20 @@ const all_at_50 = long_and_short("-50.00", "-50.00")
 
 test "links that are first heard under a raining gauge wait for the rain to end" {
   with_site(gauged, () => {
-    play(steady_rain, :tips, 12 * 12)
+    gauged.play(steady_rain, 12 * 12, rain: tip)
     expect dry_levels() == long_and_short("", "")
-    play(calm, :still, 7 * 12)
+    gauged.play(calm, 7 * 12, rain: no_rain)
     expect results() == all_dry and dry_levels() == all_at_50
   })
 }
 
 test "a tip pauses the wait for a first dry level, and doesn't restart it" {
   with_site(gauged, () => {
-    play(calm, :still, 60)
-    play(calm, :tips)
-    play(calm, :still, 17)
+    gauged.play(calm, 60, rain: no_rain)
+    gauged.play(calm, rain: tip)
+    gauged.play(calm, 17, rain: no_rain)
     expect dry_levels() == long_and_short("", "")
-    play(calm, :still)
+    gauged.play(calm, rain: no_rain)
     expect dry_levels() == all_at_50
   })
 }
@@ -800,10 +791,10 @@ fn has_rain_on_map() -> Bool {
 }
 
 test "a day of 1 mm/h under a gauge is mapped in full, and heavy rain after it is wet" {
-  with_gauged_links(gauged, () => {
-    from = Clock.now().round_down(5m)
+  with_settled(gauged, rain: no_rain, () => {
+    from = gauged.this_period()
     for _ in 0..24 * 12 {
-      play(steady_rain, :tips)
+      gauged.play(steady_rain, rain: tip)
       expect results() == long_and_short("light 1.00", "light 0.99") and dry_levels() == all_at_50
     }
 
@@ -811,27 +802,27 @@ test "a day of 1 mm/h under a gauge is mapped in full, and heavy rain after it i
     expect total.starts_with("7500,12500,") and total.ends_with(",good")
     expect column(total, 2).to_float() is some(mm) and 23.5 <= mm <= 24.5
 
-    play(steady_rain, :tips, celsius: 1)
+    gauged.play(steady_rain.map(level => "{level} 1"), rain: tip)
     expect cell_under_a("GRID").ends_with(",doubtful")
-    play(long_and_short("-66.21", "-55.40"), :tips)
+    gauged.play(long_and_short("-66.21", "-55.40"), rain: tip)
     expect results() == long_and_short("wet 10.00", "wet 9.99")
   })
 }
 
 test "with no gauge, that day ends dry" {
   with_site(gauged.with_gauges([]), () => {
-    play(calm, :silent, 7 * 12)
-    play(steady_rain, :silent, 24 * 12)
+    gauged.play(calm, 7 * 12)
+    gauged.play(steady_rain, 24 * 12)
     expect results() == long_and_short("outvoted", "dry 0.00")
   })
 }
 
 test "one tip vouches for seven periods, even if the gauge falls silent and the server is killed" {
-  (afterward, status) = each((Bucket.still, "dry,0.00"), (Bucket.silent, "silent,"))
-  with_gauged_links(gauged, () => {
+  (afterward, status) = each<(Text?, Text)>((no_rain, "dry,0.00"), (none, "silent,"))
+  with_settled(gauged, rain: no_rain, () => {
     for period in 1..=7 {
-      play(drizzle, if period == 1 { :tips } else { afterward })
-      if afterward is :silent {
+      gauged.play(drizzle, rain: if period == 1 { some(tip) } else { afterward })
+      if afterward is none {
         kill()
         start([])
       }
@@ -839,28 +830,28 @@ test "one tip vouches for seven periods, even if the gauge falls silent and the 
       expect rows("GAUGES")[0].starts_with("g,raining,") and results() == all_light
     }
 
-    play(drizzle, afterward)
+    gauged.play(drizzle, rain: afterward)
     expect rows("GAUGES") == ["g,{status}"] and results() == all_dry
   })
 }
 
 test "light rain takes a loss of the link's own, and a tenth of a fade from most of its voters" {
-  with_gauged_links(gauged, () => {
-    play(calm, :tips)
+  with_settled(gauged, rain: no_rain, () => {
+    gauged.play(calm, rain: tip)
     expect results() == all_dry and not has_rain_on_map()
-    play(long_and_short("-54", "-50"), :tips)
+    gauged.play(long_and_short("-54", "-50"), rain: tip)
     expect results() == long_and_short("outvoted", "dry 0.00") and not has_rain_on_map()
 
-    play(["-50.76", "-50.15", "-50.15", "-50.15", "-50", "-50"], :tips)
+    gauged.play(["-50.76", "-50.15", "-50.15", "-50.15", "-50", "-50"], rain: tip)
     expect results()
       == ["light 0.50", "light 0.30", "light 0.30", "light 0.30", "dry 0.00", "dry 0.00"]
-    play(["-50.76", "-50.15", "-50.15", "-50.14", "-50", "-50"], :tips)
+    gauged.play(["-50.76", "-50.15", "-50.15", "-50.14", "-50", "-50"], rain: tip)
     expect results() == ["dry 0.00", "dry 0.00", "dry 0.00", "light 0.28", "dry 0.00", "dry 0.00"]
 
-    play(long_and_short("-57.98", "-50.25"), :tips)
+    gauged.play(long_and_short("-57.98", "-50.25"), rain: tip)
     expect results() == long_and_short("light 5.00", "light 0.49")
     for period in 1..=13 {
-      play(long_and_short("-58", "-50.25"), :tips)
+      gauged.play(long_and_short("-58", "-50.25"), rain: tip)
       verdict = if period <= 12 { "outvoted" } else { "settling" }
       expect results() == long_and_short(verdict, "light 0.49")
     }
@@ -870,25 +861,25 @@ test "light rain takes a loss of the link's own, and a tenth of a fade from most
 test "links beyond a gauge's range stay dry, but learn nothing beside light ones" {
   (y, long) = each((40_500, "light 0.50"), (40_501, "dry 0.00"))
   far = gauged.with_gauges(["g"], at: Point { x: 10_500, y })
-  with_gauged_links(far, () => {
-    play(drizzle, :tips, 12 * 12)
+  with_settled(far, rain: no_rain, () => {
+    gauged.play(drizzle, 12 * 12, rain: tip)
     expect results() == [long, "light 0.49", "dry 0.00", "light 0.49", "dry 0.00", "light 0.49"]
     expect dry_levels() == all_at_50
   })
 }
 
 test "a raised link stays off the map in light rain, until it has come back" {
-  with_gauged_links(gauged, () => {
-    play(["-50", "-48.50", "-50", "-50", "-50", "-50"], :still)
+  with_settled(gauged, rain: no_rain, () => {
+    gauged.play(["-50", "-48.50", "-50", "-50", "-50", "-50"], rain: no_rain)
     for _ in 0..12 {
-      play(["-50.76", "-48.75", "-50.25", "-50.25", "-50.25", "-50.25"], :tips)
+      gauged.play(["-50.76", "-48.75", "-50.25", "-50.25", "-50.25", "-50.25"], rain: tip)
       expect results()
         == ["light 0.50", "settling", "light 0.49", "light 0.49", "light 0.49", "light 0.49"]
     }
 
-    play(calm, :tips)
+    gauged.play(calm, rain: tip)
     expect results() == all_dry
-    play(drizzle, :tips)
+    gauged.play(drizzle, rain: tip)
     expect results() == all_light
   })
 }
@@ -896,53 +887,46 @@ test "a raised link stays off the map in light rain, until it has come back" {
 test "a gauge that never stops tipping is stuck after two days, until it has been dry" {
   set_time_limit(120s)
   drifted = long_and_short("-50.30", "-50.30")
-  with_gauged_links(gauged, () => {
+  with_settled(gauged, rain: no_rain, () => {
     for _ in 0..576 {
-      play(drifted, :tips)
+      gauged.play(drifted, rain: tip)
       expect rows("GAUGES") == ["g,raining,0.10"]
       expect rows("LINKS").all(line => line.contains(",light,-50.30,-50.00,"))
     }
 
-    play(drifted, :tips)
+    gauged.play(drifted, rain: tip)
     expect rows("GAUGES") == ["g,stuck,0.10"] and results() == all_dry
-    play(drifted, :tips, 6 * 12)
+    gauged.play(drifted, 6 * 12, rain: tip)
     expect dry_levels() == drifted
 
-    play(drifted, :silent, 12)
+    gauged.play(drifted, 12)
     expect rows("GAUGES") == ["g,silent,"]
     power_loss()
     start([])
-    play(drifted, :tips)
+    gauged.play(drifted, rain: tip)
     expect rows("GAUGES") == ["g,stuck,0.10"]
-    play(drifted, :still, 6)
+    gauged.play(drifted, 6, rain: no_rain)
     expect rows("GAUGES") == ["g,stuck,0.00"]
-    play(drifted, :still)
+    gauged.play(drifted, rain: no_rain)
     expect rows("GAUGES") == ["g,dry,0.00"]
-    play(drifted, :tips)
+    gauged.play(drifted, rain: tip)
     expect rows("GAUGES") == ["g,raining,0.10"]
   })
 }
 
 // ## Boxes
 
-// Both links of each cell report its level. Returns when the period has been published.
-fn play_quarters(levels: [Text]) {
-  for position, link in quartered.links {
-    expect report(link.name, Clock.now(), "{levels[position / 2]} 8") == "ok"
-  }
-
-  _ = next_long_period()
-}
+// A level for both links of each cell.
+fn by_cell(levels: [Text]) -> List<Text> { levels.flat_map(level => [level, level]) }
 
 // The scenario is given the starts of four published periods, and the end of the last.
 fn with_quartered_rain(scenario: fn([Moment])) {
-  with_site(quartered, () => {
-    for _ in 0..7 * 12 { play_quarters(["-50", "-50", "-50", "-50"]) }
-    first = Clock.now().round_down(5m)
-    play_quarters(["-52", "-54", "-50", "-60"])
-    play_quarters(["-50", "-50", "-50", "-50"])
-    play_quarters(["-52", "-54", "-50", "-60.01"])
-    play_quarters(["-52", "-54", "-50", "-60.03"])
+  with_settled(quartered, () => {
+    first = quartered.this_period()
+    quartered.play(by_cell(["-52", "-54", "-50", "-60"]))
+    quartered.play(by_cell(["-50", "-50", "-50", "-50"]))
+    quartered.play(by_cell(["-52", "-54", "-50", "-60.01"]))
+    quartered.play(by_cell(["-52", "-54", "-50", "-60.03"]))
     scenario(List.filled_by(5, i => first + 5m * i))
   })
 }
@@ -1013,11 +997,12 @@ test "the connection stays open after AREA is refused" {
 }
 
 test "a box's mean marks snow, and doesn't take unknown cells or periods for dry" {
-  with_settled_links(() => {
-    first = report_all("-56 9", "-56 9", "-56 9")
-    _ = report_all("-62 0.5", "-62 0.5", "-62 0.5")
-    _ = next_period()  // Nobody reports.
-    _ = report_all("-50 9", "-50 9", "-50 9")
+  with_settled(trio, () => {
+    first = trio.this_period()
+    trio.play(["-56 9", "-56 9", "-56 9"])
+    trio.play(["-62 0.5", "-62 0.5", "-62 0.5"])
+    _ = trio.next_period()  // Nobody reports.
+    trio.play(["-50 9", "-50 9", "-50 9"])
     at = stamps(List.filled_by(6, i => first + 1m * i))
 
     // A third of the grid is out of the links' reach.
@@ -1036,15 +1021,16 @@ test "a box's mean marks snow, and doesn't take unknown cells or periods for dry
 }
 
 test "before the first map, a box is unknown, as a series is" {
-  with_server(() => {
-    at = stamps([next_period(), Clock.now().round_down(1m) + 1m])
+  with_site(trio, () => {
+    at = stamps([trio.next_period(), trio.this_period() + 1m])
     expect rows("AREA 0 0 24000 6000 {at[0]} {at[1]}") == ["{at[0]},,0,unknown"]
   })
 }
 
 test "a modeler who stops reading about a box holds up no other, and no report" {
-  with_settled_links(() => {
-    period = report_all("-56 9", "-56 9", "-56 9")
+  with_settled(trio, () => {
+    period = trio.this_period()
+    trio.play(["-56 9", "-56 9", "-56 9"])
     at = stamps([period - 1m * 100_000, period, period + 1m])
     _ = write_bytes_until("stalled", "AREA 0 0 24000 6000 {at[0]} {at[2]}\n", 1s, _ => true)
     wait(1s)
@@ -1054,8 +1040,9 @@ test "a modeler who stops reading about a box holds up no other, and no report" 
 }
 
 test "modelers who ask about boxes at once each get their own, while the links report" {
-  with_settled_links(() => {
-    period = report_all("-54 9", "-52 9", "-50 9")
+  with_settled(trio, () => {
+    period = trio.this_period()
+    trio.play(["-54 9", "-52 9", "-50 9"])
     at = stamps([period, period + 1m])
     (means, outcomes) = simulate(
       only: [],
@@ -1091,10 +1078,9 @@ fn plain_mean(cells: [Text]) -> Text {
 }
 
 test "AREA gives each box what a modeler would work out from GRID" {
-  with_site(Site { ..trio, grid: Grid { ..trio.grid, rows: 7 } }, () => {
-    _ = next_period()
-    for _ in 0..2 { _ = report_all("-50 9", "-50 9", "-50 9") }
-    period = report_all("-54.37 0", "-52.01 9", "-57.9 9")
+  with_settled(Site { ..trio, grid: Grid { ..trio.grid, rows: 7 } }, () => {
+    period = trio.this_period()
+    trio.play(["-54.37 0", "-52.01 9", "-57.9 9"])
     at = stamps([period, period + 1m])
     cells = rows("GRID")
     var rng = random.new(1), qualities = Set<Text>()
@@ -1122,11 +1108,12 @@ test "AREA gives each box what a modeler would work out from GRID" {
 }
 
 test "a map that expires as a box is read from it is counted whole or not at all" {
-  with_settled_links(() => {
-    period = report_all("-54 9", "-52 9", "-50 9")
+  with_settled(trio, () => {
+    period = trio.this_period()
+    trio.play(["-54 9", "-52 9", "-50 9"])
     at = stamps([period, period + 1m])
     move_clock(24h * 3)
-    later = next_period()
+    later = trio.next_period()
     expect report("a", later, "-50 9") == "ok"
 
     // Publishing the later period expires the map, while these are being answered.
@@ -1159,33 +1146,14 @@ const quiet: List<Text> = ["-50", "-50", "-50", "-50"]
 const storm: List<Text> = ["-76", "-68.20", "-63", "-59.10"]
 const all_in_storm = List.filled(4, Text("wet 20.00"))
 
-// In each of these periods, the four links report once. Returns when the last has been published.
-fn play_four(levels: [Text], periods: Size = 1) {
-  for _ in 0..periods {
-    for position, link in ["a", "b", "c", "d"] {
-      expect report(link, Clock.now(), "{levels[position]} 8") == "ok"
-    }
-
-    _ = next_long_period()
-  }
-}
-
-// The scenario begins after seven dry hours.
-fn with_uneven_links(scenario: fn()) {
-  with_site(uneven, () => {
-    play_four(quiet, 7 * 12)
-    scenario()
-  })
-}
-
 test "rain that builds for twelve hours is mapped once it fades two links, as is the storm" {
-  with_uneven_links(() => {
+  with_settled(uneven, () => {
     for period in 1..=144 + 24 {
       rising = [10.0, 7.0, 5.0, 3.5].map(km => {
         (-50.0 - (13.0 * km * F64(period) / 36.0).round() / 100.0).to_fixed(2)
       })
 
-      play_four(if period <= 144 { rising } else { storm })
+      uneven.play(if period <= 144 { rising } else { storm })
       if period >= 48 { expect dry_levels().all(level => level == "-50.24") }
       if 49 <= period <= 68 { expect results()[0] == "outvoted" }
       if period >= 69 { expect results().all(found => found.starts_with("wet ")) }
@@ -1201,81 +1169,75 @@ test "a link stays trusted while it reads 5 mm/h at most, among dimmed neighbors
     ("-56.51", "-50.50", false),
     ("-56.50", "-50.49", false),
   )
-  with_uneven_links(() => {
+  with_settled(uneven, () => {
     for period in 1..=24 {
-      play_four([a, "-50.50", c, "-50"])
+      uneven.play([a, "-50.50", c, "-50"])
       expect results()[0] == if is_spared or period <= 12 { "outvoted" } else { "settling" }
       if is_spared { expect dry_levels().all(level => level == "-50.00") }
     }
 
-    play_four(storm)
+    uneven.play(storm)
     expect if is_spared { results() == all_in_storm } else { results()[0] == "settling" }
   })
 }
 
 test "such periods don't clear the count toward distrust" {
-  with_uneven_links(() => {
+  with_settled(uneven, () => {
     for period in 1..=37 {
       around: Text = if 12 <= period <= 35 { "-50.50" } else { "-50" }
-      play_four(["-52", around, around, "-50"])
+      uneven.play(["-52", around, around, "-50"])
       expect results()[0] == if period <= 36 { "outvoted" } else { "settling" }
     }
   })
 }
 
 test "a failed radio stays off the map in the rain that follows, until it has come back" {
-  with_uneven_links(() => {
+  with_settled(uneven, () => {
     for period in 1..=5 {
-      play_four(["-50", "-50", "-70", "-50"])
+      uneven.play(["-50", "-50", "-70", "-50"])
       expect results()[2] == if period <= 3 { "outvoted" } else { "settling" }
     }
 
     for _ in 0..12 {
-      play_four(["-53.90", "-52.73", "-71.95", "-51.37"])
+      uneven.play(["-53.90", "-52.73", "-71.95", "-51.37"])
       expect results() == ["wet 3.00", "wet 3.00", "settling", "wet 3.01"]
       cell = rows("GRID")[11 * 30 + 10]
       expect cell.starts_with("10500,11500,")
       expect column(cell, 2).to_float() is some(rate) and 2.95 <= rate <= 3.05
     }
 
-    play_four(quiet)
-    play_four(storm)
+    uneven.play(quiet)
+    uneven.play(storm)
     expect results() == all_in_storm
   })
 }
 
 test "a lone fade of over 20 mm/h counts four times toward distrust" {
   (level, first_settling) = each<(Text, Int)>(("-63", 13), ("-63.01", 4))
-  with_uneven_links(() => {
+  with_settled(uneven, () => {
     for period in 1..=13 {
-      play_four(["-50", "-50", level, "-50"])
+      uneven.play(["-50", "-50", level, "-50"])
       expect results()[2] == if period < first_settling { "outvoted" } else { "settling" }
     }
   })
 }
 
 test "a storm may reach one link two periods before the others" {
-  with_uneven_links(() => {
-    play_four(["-50", "-50", "-70", "-50"], 2)
-    play_four(storm)
+  with_settled(uneven, () => {
+    uneven.play(["-50", "-50", "-70", "-50"], 2)
+    uneven.play(storm)
     expect results() == all_in_storm
   })
 }
 
 // ## A gauge that only reports its tips
 
-// The gauge tips in this period, and the links read these levels.
-fn play_tip(levels: [Text]) {
-  expect report("g", Clock.now(), "0.2") == "ok"
-  play_four(levels)
-}
-
 test "a gauge that tips again after 50 silent hours is raining" {
   set_time_limit(120s)
-  with_uneven_links(() => {
-    play_tip(quiet)
-    play_four(quiet, 599)
-    play_tip(["-51.30", "-50.91", "-50.65", "-50.45"])
+  with_settled(uneven, () => {
+    uneven.play(quiet, rain: "0.2")
+    uneven.play(quiet, 599)
+    uneven.play(["-51.30", "-50.91", "-50.65", "-50.45"], rain: "0.2")
     expect rows("GAUGES") == ["g,raining,0.20"]
     expect results() == ["light 1.00", "light 1.00", "light 1.00", "light 0.99"]
   })
@@ -1284,15 +1246,15 @@ test "a gauge that tips again after 50 silent hours is raining" {
 test "tips are of one spell unless they're over six and a half hours apart, despite restarts" {
   set_time_limit(120s)
   (gap, status) = each((78, "stuck"), (79, "raining"))
-  with_uneven_links(() => {
+  with_settled(uneven, () => {
     for _ in 0..8 {
-      play_tip(quiet)
+      uneven.play(quiet, rain: "0.2")
       kill()
       start([])
-      play_four(quiet, gap - 1)
+      uneven.play(quiet, gap - 1)
     }
 
-    play_tip(quiet)
+    uneven.play(quiet, rain: "0.2")
     expect rows("GAUGES") == ["g,{status},0.20"]
   })
 }
@@ -1301,7 +1263,7 @@ test "tips are of one spell unless they're over six and a half hours apart, desp
 
 // The three links report for a period that's still to come. Returns once it has been published.
 fn publish_second(period: Moment, level: Int) {
-  for link in ["a", "b", "c"] { expect report(link, period, "{level} 9") == "ok" }
+  trio.report_all(period, List.filled(3, "{level}"))
   wait(period + 1.5s - Clock.now())
 }
 

@@ -60,6 +60,19 @@ pub fn Site.set(take self, setting: Str, value: Int?) -> Site {
   self
 }
 
+pub fn Site.period_length(self) -> Duration {
+  Duration.from_seconds(@settings.get("period_seconds") else 300)
+}
+
+pub fn Site.grace(self) -> Duration {
+  Duration.from_seconds(@settings.get("grace_seconds") else 30)
+}
+
+// How many dry periods a test gives the links to settle in, which by default is seven hours.
+pub fn Site.settling_periods(self) -> Size {
+  (@settings.get("settle_seconds") else (7 * 3600)) / @period_length().seconds()
+}
+
 pub fn Site.with_gauges(self, names: [Text], at: Point? = Point { x: -9, y: 0 }) -> Site {
   Site { ..self, gauges: names.map(name => Gauge { name, at }) }
 }
