@@ -1,8 +1,11 @@
-// Network files for the tests that run the real main. These types aren't the server's own, so that
-// a test can leave a setting out, or make a mistake.
+// The network files that scenes run on, and the playing of their periods. These types aren't the
+// server's own, so that a test can leave a setting out, or make a mistake.
 import json
-import ./geometry { Grid, Point, Segment }
-import ./samples { path }
+import tasks
+import server/scenarios { wait }
+import ../geometry { Grid, Point, Segment }
+import ../samples { path }
+import ./clients { report }
 
 pub data Link {
   name: Text,
@@ -60,11 +63,11 @@ pub fn Site.set(take self, setting: Str, value: Int?) -> Site {
   self
 }
 
-pub fn Site.period_length(self) -> Duration {
+fn Site.period_length(self) -> Duration {
   Duration.from_seconds(@settings.get("period_seconds") else 300)
 }
 
-pub fn Site.grace(self) -> Duration {
+fn Site.grace(self) -> Duration {
   Duration.from_seconds(@settings.get("grace_seconds") else 30)
 }
 
@@ -76,6 +79,43 @@ pub fn Site.settling_periods(self) -> Size {
 pub fn Site.with_gauges(self, names: [Text], at: Point? = Point { x: -9, y: 0 }) -> Site {
   Site { ..self, gauges: names.map(name => Gauge { name, at }) }
 }
+
+// ## Playing periods
+
+pub fn Site.this_period(self) -> Moment { Clock.now().round_down(@period_length()) }
+
+// Waits until this period has been published, and returns the one that has begun since.
+pub fn Site.next_period(self) -> Moment {
+  period = @this_period() + @period_length()
+  wait(period + @grace() + 1s - Clock.now())
+  period
+}
+
+// The readings of dry weather, on every site.
+pub fn Site.calm(self) -> List<Text> { List.filled(@links.size, Text("-50")) }
+
+// The links all report at once. Each has a level, which is at 8 °C unless a temperature follows it.
+pub fn Site.report_all(self, measured: Moment, readings: [Text]) {
+  expect readings.size == @links.size
+  replies = tasks.map_index(readings.size, link => {
+    reading = readings[link]
+    report(@links[link].name, measured, if reading.has(' ') { reading } else { "{reading} 8" })
+  })
+
+  expect replies.all(reply => reply == "ok")
+}
+
+// In each of these periods every link reports once, and so does the gauge g if it has `rain`.
+// Returns when the last has been published.
+pub fn Site.play(self, readings: [Text], periods: Size = 1, rain: Text? = none) {
+  for _ in 0..periods {
+    @report_all(Clock.now(), readings)
+    if rain is some(mm) { expect report("g", Clock.now(), mm) == "ok" }
+    _ = @next_period()
+  }
+}
+
+// ## The sites
 
 // Three parallel links, each 10 km long, which lose 1 dB for each mm/h of rain.
 pub const trio = Site {
