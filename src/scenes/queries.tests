@@ -1,9 +1,11 @@
 // What modelers are told about links, grids, totals and series.
 import time
-import server/scenarios { write_bytes }
+import server/scenarios { close, wait, write_bytes }
 import ../main { with_settled, with_site }
-import ./clients { ask, report, rows, send_datagram, signed_by }
-import ./sites { trio }
+import ./clients {
+  ask_and_pause, read_on, results, stamps, ask, report, rows, send_datagram, signed_by,
+}
+import ./sites { expiring, ladder, trio }
 
 with scenarios
 
@@ -23,6 +25,71 @@ test "LINKS shows what each link saw in the latest period" {
     _ = trio.next_period()
     expect rows("LINKS")[..2]
       == ["a,unwitnessed,-54.00,-50.00,,unknown", "b,silent,,-50.00,,unknown"]
+  })
+}
+
+test "water on a link's antennas is taken off its loss, down to no rain at all" {
+  var site = ladder()
+  site.links[0].wet_antenna_db = 2
+  with_settled(site, () => {
+    site.play(List.filled(5, Text("-63")))
+    expect results() == ["wet 16.92", "wet 20.00", "wet 20.00", "wet 20.00", "wet 20.00"]
+    site.play(List.filled(5, Text("-51.95")))
+    expect results() == ["wet 0.00", "wet 3.00", "wet 3.00", "wet 3.00", "wet 3.00"]
+  })
+}
+
+test "before the first map, a series is unknown and the other tables are missing" {
+  site = ladder()
+  with_site(site, () => {
+    at = stamps(List.filled_by(3, i => site.this_period() + 5m * i))
+    for query in ["GRID", "LINKS", "GAUGES", "TOTAL {at[0]} {at[2]}"] {
+      expect ask(query) == "ERR missing\n"
+    }
+
+    expect rows("SERIES 10500 11500 {at[0]} {at[2]}") == ["{at[0]},,unknown", "{at[1]},,unknown"]
+  })
+}
+
+test "a line may have 256 bytes, and a longer one closes the connection" {
+  with_site(ladder(), () => {
+    longest = write_bytes("modeler", "{"LINKS".pad_end(256)}\n", 1s)
+    expect longest.bytes() == "ERR missing\n" and not longest.is_closed()
+    too_long = write_bytes("modeler", "{"LINKS".pad_end(257)}\n", 1s)
+    expect too_long.bytes().is_empty() and too_long.is_closed()
+  })
+}
+
+test "a 65th modeler is turned away until one has left, and reports are still taken" {
+  with_site(ladder(), () => {
+    for i in 0..64 {
+      expect write_bytes("modeler-{i}", "LINKS\n", 1s).bytes() == "ERR missing\n"
+    }
+
+    refused = write_bytes("one-too-many", "LINKS\n", 1s)
+    expect refused.bytes() == "ERR full\n" and refused.is_closed()
+    expect report("a", Clock.now(), "-50 8") == "ok"
+
+    close("modeler-0")
+    wait(1s)
+    expect ask("LINKS") == "ERR missing\n"
+  })
+}
+
+test "a modeler may pause for 50 seconds in a reply, but is disconnected before 70" {
+  set_time_limit(120s)
+  site = expiring(1000, 1000)
+  with_site(site, () => {
+    _ = site.next_period()
+    site.play(site.calm())
+    for modeler in ["patient", "absent"] { ask_and_pause(modeler, "GRID") }
+
+    asked = Clock.now()
+    wait(50s)
+    expect read_on("patient").count("\n") == 2 + 1_000_000
+    wait(asked + 70s - Clock.now())
+    rest = write_bytes("absent", "", 1s)
+    expect rest.is_closed() and rest.bytes().utf8_lossy().count("\n") < 1_000_000
   })
 }
 

@@ -6,7 +6,7 @@ import server/scenarios {
 }
 import ../main { restarts_with, with_settled, with_site }
 import ./clients { ask, hmac, report, report_from, rows, send_datagram, signed_by, test_secret }
-import ./sites { trio }
+import ./sites { ladder, trio }
 
 with scenarios
 
@@ -135,6 +135,18 @@ test "a report may fill its datagram with decimals" {
     now = Clock.now()
     room = 256 - signed_by("a", "a {time.format(now)} -47. 6.125").size
     expect report("a", now, "-47.{"3".repeat(room)} 6.125") == "ok"
+  })
+}
+
+test "a datagram of over 256 bytes gets no reply, even if the last is a newline" {
+  with_site(ladder(), () => {
+    start_of_body = "a {time.format(Clock.now())} -47."
+    room = 256 - signed_by("a", start_of_body).size
+    expect send_datagram("a", signed_by("a", "{start_of_body}{"3".repeat(room + 1)}")) == ""
+
+    longest = signed_by("a", "{start_of_body}{"3".repeat(room)}")
+    expect send_datagram("a", "{longest}\n") == ""
+    expect send_datagram("a", longest).starts_with("ok a ")
   })
 }
 

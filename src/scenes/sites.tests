@@ -12,6 +12,7 @@ pub data Link {
   path: Segment,
   a: F64,
   b: F64 = 1.0,
+  wet_antenna_db: Int? = none,
   afresh_at: Text? = none,  // as JSON
 }
 
@@ -38,6 +39,7 @@ fn Link.json(self) -> Text {
     ("to", json_point(@path.to)),
     ("a", "{@a}"),
     ("b", "{@b}"),
+    ("wet_antenna_db", @wet_antenna_db.map(decibels => "{decibels}")),
     ("afresh_at", @afresh_at),
   ])
 }
@@ -150,6 +152,17 @@ pub const uneven = Site {
     Link { name: "d", path: path(8750, 13_500, 12_250, 13_500), a: 0.13 },
   ],
   gauges: [Gauge { name: "g" }],
+}
+
+// Parallel links of 5 km at these heights, which are named from a on, with the default settings.
+pub fn ladder(ys: [Int] = [7500, 9500, 11_500, 13_500, 15_500]) -> Site {
+  Site {
+    links: List.filled_by(ys.size, link => Link {
+      name: "abcde"[link..link + 1],
+      path: path(8000, ys[link], 13_000, ys[link]),
+      a: 0.13,
+    }),
+  }
 }
 
 // Four cells, each with two links of its own that lose 1 dB for each mm/h of rain.

@@ -1,8 +1,8 @@
 // How a link that fades alone loses trust.
-import server/scenarios
+import server/scenarios { kill, start }
 import ../main { with_settled }
 import ./clients { column, dry_levels, results, rows }
-import ./sites { uneven }
+import ./sites { ladder, uneven }
 
 with scenarios
 
@@ -90,5 +90,31 @@ test "a storm may reach one link two periods before the others" {
     uneven.play(["-50", "-50", "-70", "-50"], 2)
     uneven.play(storm)
     expect results() == all_in_storm
+  })
+}
+
+test "a link that's distrusted early holds its neighbors for its hour, despite a restart" {
+  site = ladder()
+  levels: List<Text> = ["-70", "-50.40", "-50.40", "-50.40", "-50.40"]
+  with_settled(site, () => {
+    site.play(levels, 5)
+    kill()
+    start([])
+    site.play(levels, 7)
+    expect results() == ["settling", "dry 0.00", "dry 0.00", "dry 0.00", "dry 0.00"]
+    expect dry_levels() == ["-50.00", "-50.00", "-50.00", "-50.00", "-50.00"]
+    site.play(levels, 12)
+    expect dry_levels() == ["-50.00", "-50.06", "-50.06", "-50.06", "-50.06"]
+  })
+}
+
+// README.md lists this.
+test "a link that's distrusted early doesn't hold the links beyond its close neighbors" {
+  site = ladder([500, 1500, 10_500, 19_500])
+  with_settled(site, () => {
+    site.play(["-70", "-50", "-50", "-50"], 3)
+    site.play(["-70", "-53", "-50.40", "-50.40"], 8)
+    expect results() == ["settling", "outvoted", "dry 0.00", "dry 0.00"]
+    expect dry_levels() == ["-50.00", "-50.00", "-50.00", "-50.04"]
   })
 }
