@@ -25,8 +25,9 @@ pub type Baseline {
   run: Run? = none,
   outvoted_periods: Size = 0,
 
-  // How much lower that count would be if no period had counted as more than one.
-  head_start: Size = 0,
+  // How much lower that count would be if no period had counted as more than one. If that would
+  // keep it under its limit, the link is distrusted early.
+  early_periods: Size = 0,
 
   // How many periods of the present fade have counted toward a run, over all of its restarts.
   faded_periods: Size = 0,
@@ -35,7 +36,7 @@ pub type Baseline {
   pub readonly is_raised: Bool = false,
 }
 
-pub Baseline is store.Row
+pub Baseline is store.Row { early_periods as "head_start" }
 
 pub fn Baseline.new() -> Baseline { Baseline {} }
 
@@ -172,7 +173,9 @@ pub fn Baseline.signal(self, level: Level, tuning: Tuning) -> Signal {
     if dry - level < tuning.fade { return :dimmed }
 
     // A link that keeps fading alone has a fault, and would add its loss to the next real rain.
-    return if @outvoted_periods < tuning.outvoted_periods { :faded } else { :distrusted }
+    if @outvoted_periods < tuning.outvoted_periods { return :faded }
+    is_early = @outvoted_periods - @early_periods < tuning.outvoted_periods
+    return :distrusted(if is_early { :early } else { :full })
   }
 
   if @has_sunk(level, tuning) { return :sunk }
@@ -182,12 +185,7 @@ pub fn Baseline.signal(self, level: Level, tuning: Tuning) -> Signal {
 // A distrusted link that has had a whole wait of dry weather without settling is broken, and its
 // fade says nothing about rain.
 pub fn Baseline.is_faulty(self, level: Level, tuning: Tuning) -> Bool {
-  @signal(level, tuning) is :distrusted and @faded_periods >= tuning.settle_periods
-}
-
-// Whether the link would still be trusted, if heavy fades hadn't counted extra.
-pub fn Baseline.is_distrusted_early(self, tuning: Tuning) -> Bool {
-  @outvoted_periods - @head_start < tuning.outvoted_periods <= @outvoted_periods
+  @signal(level, tuning) is :distrusted(_) and @faded_periods >= tuning.settle_periods
 }
 
 // With no neighbor to ask, a link can only go by whether its own signal is as strong as usual.
@@ -284,14 +282,14 @@ pub fn Baseline.track_rise(edit self, level: Level, may_be_raining: Bool, tuning
 }
 
 // This follows `learn` too. `verdict` is what the link would get if none were distrusted early.
-pub fn Baseline.track_head_start(edit self, before: Baseline, verdict: Verdict) {
+pub fn Baseline.track_early_periods(edit self, before: Baseline, verdict: Verdict) {
   plain_count = match verdict {
     :wet => 0
-    :outvoted => before.outvoted_periods - before.head_start + 1
-    else => before.outvoted_periods - before.head_start
+    :outvoted => before.outvoted_periods - before.early_periods + 1
+    else => before.outvoted_periods - before.early_periods
   }
 
-  @head_start = max(@outvoted_periods - plain_count, 0)
+  @early_periods = max(@outvoted_periods - plain_count, 0)
 }
 
 fn Baseline.extend_run(edit self, level: Level, tuning: Tuning) {
@@ -310,7 +308,7 @@ fn Baseline.extend_run(edit self, level: Level, tuning: Tuning) {
     self = Baseline {
       dry_level: run.sum.div(run.periods, :half_even),
       peak: @peak,
-      head_start: 0,
+      early_periods: 0,
       faded_periods: 0,
       is_raised: false,
     }

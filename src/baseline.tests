@@ -55,7 +55,7 @@ test "a link that keeps fading alone is distrusted until it recovers" {
   baseline.see([-58], :outvoted, :clear)
   expect baseline.signal(-58, tuning) == :faded
   baseline.see([-58], :outvoted, :clear)
-  expect baseline.signal(-58, tuning) == :distrusted
+  expect baseline.signal(-58, tuning) == :distrusted(:full)
   baseline.see([-50], :dry, :mixed)
   expect baseline.signal(-58, tuning) == :faded and baseline.dry_level == -50
 }

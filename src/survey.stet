@@ -585,12 +585,12 @@ pub fn judge(network: Network, evidence: [Evidence]) -> List<Finding> {
     same_votes(network, evidence, signals, link)
   }
 
-  lenient = lenient_signals(network, evidence, signals)
+  without_early_distrust = wetness.without_early_distrust(signals)
   List.filled_by(evidence.size, link => {
-    sky = sky_of(network, evidence, signals, verdicts, lenient, is_held[link], link)
+    sky = sky_of(network, evidence, signals, verdicts, is_held[link], link)
     may_be_raining = may_be_raining_at(network, evidence, signals, link)
     is_dim_around = wetness.are_mostly_dimmed(network.neighbors[link], signals)
-    leniently = wetness.verdict(link, network.neighbors, lenient)
+    leniently = wetness.verdict(link, network.neighbors, without_early_distrust)
     conclude(network, link, evidence, verdicts[link], leniently, sky, may_be_raining, is_dim_around)
   })
 }
@@ -606,17 +606,6 @@ fn signals_of(network: Network, evidence: [Evidence]) -> List<Signal> {
   claim if evidence.size == network.links.size { are_signals_of(network, evidence, result) }
 
   evidence.map(seen => signal_of(network, seen))
-}
-
-// The signals as they'd be if no link were distrusted early. Such a link may be in a shower after
-// all, so although it's off the map and has no vote, it still holds its neighbors' dry levels.
-fn lenient_signals(network: Network, evidence: [Evidence], signals: [Signal]) -> List<Signal> {
-  claim are_lenient_signals_of(signals, result)
-
-  List.filled_by(signals.size, link => {
-    is_early = evidence[link].baseline.is_distrusted_early(network.tuning)
-    if signals[link] is :distrusted and is_early { :faded } else { signals[link] }
-  })
 }
 
 // How far a link is below its dry level. It has to be one that can vote.
@@ -662,13 +651,11 @@ fn sky_of(
   evidence: [Evidence],
   signals: [Signal],
   verdicts: [Verdict],
-  lenient: [Signal],
   is_held: Bool,
   link: Size,
 ) -> Sky {
   proved require are_signals_of(network, evidence, signals) and link < signals.size
   proved require are_verdicts_of(network, evidence, verdicts)
-  proved require are_lenient_signals_of(signals, lenient)
   spec close = network.neighbors[link].close()
   claim if is_held or evidence[link].is_under_gauge { result is :mixed | :rainy }
   claim if has_rain_nearby(network, evidence, link) { result is :mixed | :rainy }
@@ -696,9 +683,8 @@ fn sky_of(
     clear_neighbors_are_seen(network, evidence, signals, verdicts, link)
   }
 
-  neighbors = network.neighbors[link]
-  may_be_rain = evidence[link].is_under_gauge or wetness.is_beside_fade(neighbors, lenient)
-  wetness.sky(neighbors, signals, verdicts, is_held or may_be_rain)
+  sky = wetness.sky(network.neighbors[link], signals, verdicts, is_held)
+  if evidence[link].is_under_gauge { sky.under_gauge() } else { sky }
 }
 
 // Whether a raised link could be hiding rain.
@@ -737,7 +723,7 @@ fn blame_for(link: Link, seen: Evidence, is_dim_around: Bool) -> Size {
   }
 }
 
-// `leniently` is the verdict that `lenient_signals` would give the link.
+// `leniently` is the link's verdict if none were distrusted early.
 fn conclude(
   network: Network,
   link: Size,
@@ -801,7 +787,7 @@ fn conclude(
     blame = if voted is :outvoted { blame_for(network.links[link], seen, is_dim_around) } else { 0 }
     baseline.learn(level, voted, sky, network.tuning, blame)
     baseline.track_rise(level, may_be_raining, network.tuning)
-    baseline.track_head_start(seen.baseline, leniently)
+    baseline.track_early_periods(seen.baseline, leniently)
   }
 
   verdict = final_verdict(voted, seen.level is not none, baseline.is_raised and may_be_raining)

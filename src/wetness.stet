@@ -2,18 +2,23 @@
 // only believed when the neighbors share it.
 import ./neighbors { Neighbors }
 
+// A link is distrusted `early` for as long as it would still be trusted, if heavy fades hadn't
+// counted extra. It may be in a shower after all, so although it's off the map and has no vote, it
+// still holds its close neighbors' dry levels.
+pub type Distrust = early | full
+
 // What a link's own signal did in one period.
 pub type Signal =
-  | silent      // It sent no report, or is faulty.
-  | clear       // It's at its dry level, or stronger.
-  | grazed      // It's below its dry level, but by less than a tenth of a fade.
-  | weakened    // It has lost a tenth of a fade or more, but less than a third.
-  | dimmed      // It's lower than that, but by no more than noise could explain.
-  | faded       // It's well below its dry level.
-  | distrusted  // It's well below its dry level, and has been outvoted for too long.
-  | steady      // It has no dry level, and is holding still.
-  | unsteady    // It has no dry level, and has moved.
-  | sunk        // It has no dry level, and is well below its peak.
+  | silent                // It sent no report, or is faulty.
+  | clear                 // It's at its dry level, or stronger.
+  | grazed                // It's below its dry level, but by less than a tenth of a fade.
+  | weakened              // It has lost a tenth of a fade or more, but less than a third.
+  | dimmed                // It's lower than that, but by no more than noise could explain.
+  | faded                 // It's well below its dry level.
+  | distrusted(Distrust)  // It's well below its dry level, and has been outvoted for too long.
+  | steady                // It has no dry level, and is holding still.
+  | unsteady              // It has no dry level, and has moved.
+  | sunk                  // It has no dry level, and is well below its peak.
 
 pub type Verdict =
   | silent
@@ -29,12 +34,17 @@ pub type Sky =
   | clear
   | unseen  // None of them reported.
   | dim     // Most of them are dimmed, by light rain or by drift.
-  // One or a few of them have faded or are light, or the link is held by other signs of rain.
+  // One or a few of them show rain, or the link is held by a fade or is under a gauge.
   | mixed
   | rainy  // Enough of them have faded, or are distrusted, unsteady or sunk.
 
+// A raining gauge pauses a link's learning, as one faded neighbor does.
+pub fn Sky.under_gauge(self) -> Sky {
+  if self is :rainy { :rainy } else { :mixed }
+}
+
 fn Signal.is_trusted(self) -> Bool { self is :clear | :grazed | :weakened | :dimmed | :faded }
-fn Signal.has_known_loss(self) -> Bool { @is_trusted() or self is :distrusted }
+fn Signal.has_known_loss(self) -> Bool { @is_trusted() or self is :distrusted(_) }
 
 // Links on a link's own towers only vote if nobody else can.
 fn voters(neighbors: Neighbors, can_vote: pure fn(Size) -> Bool) -> List<Size> {
@@ -98,7 +108,7 @@ pub spec fn due_verdict(link: Int, neighbors: [Neighbors], signals: [Signal]) ->
   close = neighbors.get(link) else return :silent
   match signals.get(link) else :silent {
     :silent => :silent
-    :distrusted | :steady | :unsteady | :sunk => :settling
+    :distrusted(_) | :steady | :unsteady | :sunk => :settling
     :clear => :dry
     :grazed | :weakened | :dimmed => if is_wet_around(link, neighbors, signals) {
       :wet
@@ -134,7 +144,7 @@ pub fn verdict(link: Size, neighbors: [Neighbors], signals: [Signal]) -> Verdict
 
   match signals[link] {
     :silent => :silent
-    :distrusted | :steady | :unsteady | :sunk => :settling
+    :distrusted(_) | :steady | :unsteady | :sunk => :settling
     :clear => :dry
     :grazed | :weakened | :dimmed => if is_amid_rain(link, neighbors, signals) {
       :wet
@@ -144,6 +154,11 @@ pub fn verdict(link: Size, neighbors: [Neighbors], signals: [Signal]) -> Verdict
     :faded if is_confirmed(link, neighbors, signals) => :wet
     :faded => if witnesses(neighbors[link], signals).is_empty() { :unwitnessed } else { :outvoted }
   }
+}
+
+// The signals as they'd be if no link were distrusted early.
+pub fn without_early_distrust(signals: [Signal]) -> List<Signal> {
+  signals.map(signal => if signal is :distrusted(:early) { :faded } else { signal })
 }
 
 pub spec fn is_weak_around(neighbors: Neighbors, signals: [Signal]) -> Bool {
@@ -177,7 +192,7 @@ pub spec fn voters_among(neighbors: Neighbors, signals: [Signal]) -> [Size] {
 }
 
 pub spec fn has_known_loss_at(signals: [Signal], link: Int) -> Bool {
-  signals.get(link) is some(:clear | :grazed | :weakened | :dimmed | :faded | :distrusted)
+  signals.get(link) is some(:clear | :grazed | :weakened | :dimmed | :faded | :distrusted(_))
 }
 
 // Whether more than half of the neighbors whose loss is known have lost a third of a fade or more.
@@ -185,7 +200,8 @@ pub spec fn is_dim_around(neighbors: Neighbors, signals: [Signal]) -> Bool {
   independent = neighbors.on_other_towers.filter(other => has_known_loss_at(signals, other))
   on_own_towers = neighbors.on_own_towers.filter(other => has_known_loss_at(signals, other))
   asked = if independent.size > 0 { independent } else { on_own_towers }
-  2 * asked.count(other => signals.get(other) is some(:dimmed | :faded | :distrusted)) > asked.size
+  2 * asked.count(other => signals.get(other) is some(:dimmed | :faded | :distrusted(_)))
+    > asked.size
 }
 
 // A distrusted link can't confirm a fade, but it counts here, since the rain may be what faded it.
@@ -193,7 +209,7 @@ pub fn are_mostly_dimmed(neighbors: Neighbors, signals: [Signal]) -> Bool {
   claim result == is_dim_around(neighbors, signals)
 
   asked = voters(neighbors, other => signals[other].has_known_loss())
-  2 * asked.count(other => signals[other] is :dimmed | :faded | :distrusted) > asked.size
+  2 * asked.count(other => signals[other] is :dimmed | :faded | :distrusted(_)) > asked.size
 }
 
 // Rain can fade a long link and only dim the short ones around it. This says, for each link,
@@ -203,7 +219,8 @@ pub fn find_held(neighbors: [Neighbors], signals: [Signal]) -> List<Bool> {
   require neighbors.size == signals.size
   claim result.size == signals.size
   claim every link in 0..signals.size {
-    if signals[link] is :faded | :distrusted | :sunk and is_dim_around(neighbors[link], signals) {
+    if signals[link] is :faded | :distrusted(_) | :sunk
+        and is_dim_around(neighbors[link], signals) {
       every other in neighbors[link].close() { result.get(other) == true }
     }
   }
@@ -211,7 +228,7 @@ pub fn find_held(neighbors: [Neighbors], signals: [Signal]) -> List<Bool> {
   claim every other in 0..signals.size {
     if result[other] {
       any link in 0..signals.size {
-        signals[link] is :faded | :distrusted | :sunk
+        signals[link] is :faded | :distrusted(_) | :sunk
           and is_dim_around(neighbors[link], signals)
           and neighbors[link].has(other)
       }
@@ -220,7 +237,7 @@ pub fn find_held(neighbors: [Neighbors], signals: [Signal]) -> List<Bool> {
 
   var is_held = List.filled(signals.size, false)
   for link, signal in signals {
-    if signal is :faded | :distrusted | :sunk and are_mostly_dimmed(neighbors[link], signals) {
+    if signal is :faded | :distrusted(_) | :sunk and are_mostly_dimmed(neighbors[link], signals) {
       for other in neighbors[link].all() { is_held[other] = true }
     }
   }
@@ -248,13 +265,15 @@ pub spec fn reporters_among(neighbors: Neighbors, signals: [Signal]) -> [Size] {
 // Whether at least a third of the neighbors that reported are well below their usual levels.
 pub spec fn is_sunken_around(neighbors: Neighbors, signals: [Signal]) -> Bool {
   asked = reporters_among(neighbors, signals)
-  votes = asked.count(other => signals.get(other) is some(:faded | :distrusted | :sunk))
+  votes = asked.count(other => signals.get(other) is some(:faded | :distrusted(_) | :sunk))
   asked.size > 0 and 3 * votes >= asked.size
 }
 
+// `is_held` is what `find_held` says of the link.
 pub fn sky(neighbors: Neighbors, signals: [Signal], verdicts: [Verdict], is_held: Bool) -> Sky {
   claim if any other in neighbors.all() {
-    signals.get(other) == :faded or verdicts.get(other) is some(:wet | :light)
+    signals.get(other) is some(:faded | :distrusted(:early))
+      or verdicts.get(other) is some(:wet | :light)
   } {
     result is :mixed | :rainy
   }
@@ -264,7 +283,7 @@ pub fn sky(neighbors: Neighbors, signals: [Signal], verdicts: [Verdict], is_held
   claim if is_dim_around(neighbors, signals) { result is :dim | :mixed | :rainy }
 
   spec have_all_lost_signal = neighbors.all().size > 0 and every other in neighbors.all() {
-    signals.get(other) is some(:dimmed | :faded | :distrusted)
+    signals.get(other) is some(:dimmed | :faded | :distrusted(_))
   }
 
   claim if have_all_lost_signal { result is :dim | :mixed | :rainy }
@@ -273,20 +292,20 @@ pub fn sky(neighbors: Neighbors, signals: [Signal], verdicts: [Verdict], is_held
   claim if not is_held and are_clear(neighbors, signals, verdicts) { result is :clear }
 
   asked = voters(neighbors, other => signals[other] is not :silent)
-  votes = asked.count(other => signals[other] is :faded | :distrusted | :unsteady | :sunk)
+  votes = asked.count(other => signals[other] is :faded | :distrusted(_) | :unsteady | :sunk)
   prove asked == reporters_among(neighbors, signals)
-  prove votes >= asked.count(other => signals.get(other) is some(:faded | :distrusted | :sunk))
+  prove votes >= asked.count(other => signals.get(other) is some(:faded | :distrusted(_) | :sunk))
   prove if are_clear(neighbors, signals, verdicts) { votes == 0 and asked.size > 0 }
   if is_quorum(votes, asked.size) { return :rainy }
 
   prove if have_all_lost_signal { is_dim_around(neighbors, signals) }
   prove if are_clear(neighbors, signals, verdicts) { not is_dim_around(neighbors, signals) }
 
-  if is_held { return :mixed }
-  if neighbors.all().any(other => signals[other] is :faded or verdicts[other] is :wet | :light) {
-    return :mixed
-  }
+  is_beside_rain = neighbors.all().any(other => {
+    signals[other] is :faded | :distrusted(:early) or verdicts[other] is :wet | :light
+  })
 
+  if is_held or is_beside_rain { return :mixed }
   if asked.is_empty() { return :unseen }
   if are_mostly_dimmed(neighbors, signals) { :dim } else { :clear }
 }

@@ -21,7 +21,7 @@ test "a fade is rain if a third of the witnesses share it" {
 
 test "a neighbor with no report or no dry level is no witness" {
   expect judge([:faded, :faded, :silent, :steady, :steady]).0 == :wet
-  expect judge([:faded, each(Signal.unsteady, Signal.sunk, Signal.distrusted)])
+  expect judge([:faded, each(Signal.unsteady, Signal.sunk, Signal.distrusted(each(Distrust.all)))])
     == (:unwitnessed, :rainy)
   expect judge([:faded, :silent]) == (:unwitnessed, :unseen)
   expect judge([:faded]) == (:unwitnessed, :unseen)
@@ -44,10 +44,18 @@ test "the sky is dim if more than half of the neighbors with a known loss are di
   expect judge([:faded, :dimmed, :dimmed, :weakened]) == (:outvoted, :dim)
   expect judge([:faded, :dimmed, :dimmed, :weakened, :clear]) == (:outvoted, :clear)
   expect judge([:steady, :dimmed, :silent, :steady, :steady]) == (:settling, :dim)
-  expect judge([:distrusted, :distrusted, :dimmed, :dimmed, :clear, :clear]) == (:settling, :mixed)
-  expect judge([:distrusted, :distrusted, :dimmed, :clear, :clear]) == (:settling, :clear)
+  expect judge([:distrusted(:full), :distrusted(:full), :dimmed, :dimmed, :clear, :clear])
+    == (:settling, :mixed)
+  expect judge([:distrusted(:full), :distrusted(:full), :dimmed, :clear, :clear])
+    == (:settling, :clear)
   expect judge([:faded, :dimmed, :dimmed, :clear], on_one_tower: 3) == (:outvoted, :clear)
   expect judge([:faded, :dimmed, :dimmed, :silent], on_one_tower: 3) == (:outvoted, :dim)
+}
+
+test "a neighbor that's distrusted early has no vote, but still keeps the sky from being clear" {
+  expect judge([:faded, :distrusted(:early), :clear, :clear, :clear]) == (:outvoted, :mixed)
+  expect judge([:faded, :distrusted(:full), :clear, :clear, :clear]) == (:outvoted, :clear)
+  expect judge([:faded, :distrusted(:early), :clear]).0 == :outvoted
 }
 
 test "a fade among dimmed neighbors holds that link's close neighbors, whoever their own are" {
@@ -58,7 +66,7 @@ test "a fade among dimmed neighbors holds that link's close neighbors, whoever t
     Neighbors { on_other_towers: [0] },
   ]
 
-  fade = each(Signal.faded, Signal.distrusted, Signal.sunk)
+  fade = each(Signal.faded, Signal.distrusted(each(Distrust.all)), Signal.sunk)
   expect find_held(neighbors, [fade, :dimmed, :clear, :clear]) == [false, true, true, false]
   expect not find_held(neighbors, [fade, :weakened, :dimmed, :clear]).has(true)
   expect not find_held(neighbors, [:unsteady, :dimmed, :clear, :clear]).has(true)

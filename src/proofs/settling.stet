@@ -106,7 +106,6 @@ pub proof fn faulty_link_is_as_if_silent(
     }
   }
 
-  prove lenient_signals(network, evidence, signals) == lenient_signals(network, without, signals)
   prove every link in 0..evidence.size {
     link == faulty
       or judge(network, evidence)[link].baseline == judge(network, without)[link].baseline
@@ -125,17 +124,15 @@ proof fn same_baseline(network: Network, evidence: [Evidence], without: [Evidenc
   require signals == signals_of(network, without)
 
   spec verdicts = verdicts_of(network, evidence, signals)
-  spec lenient = lenient_signals(network, evidence, signals)
 
   require verdicts == verdicts_of(network, without, signals)
-  require lenient == lenient_signals(network, without, signals)
 
   claim judge(network, evidence)[link].baseline == judge(network, without)[link].baseline
 
   is_held = wetness.find_held(network.neighbors, signals)
   prove is_held == wetness.find_held(network.neighbors, signals_of(network, without))
-  sky = sky_of(network, evidence, signals, verdicts, lenient, is_held[link], link)
-  prove sky == sky_of(network, without, signals, verdicts, lenient, is_held[link], link)
+  sky = sky_of(network, evidence, signals, verdicts, is_held[link], link)
+  prove sky == sky_of(network, without, signals, verdicts, is_held[link], link)
   may_be_raining = may_be_raining_at(network, evidence, signals, link)
   prove may_be_raining == may_be_raining_at(network, without, signals, link)
   one_finding(network, evidence, link)
@@ -169,15 +166,14 @@ proof fn one_finding(network: Network, evidence: [Evidence], link: Size) {
 
   spec signals = signals_of(network, evidence)
   spec verdicts = verdicts_of(network, evidence, signals)
-  spec lenient = lenient_signals(network, evidence, signals)
   spec is_held = wetness.find_held(network.neighbors, signals)[link]
   claim judge(network, evidence)[link] == conclude(
     network,
     link,
     evidence,
     verdicts[link],
-    wetness.verdict(link, network.neighbors, lenient),
-    sky_of(network, evidence, signals, verdicts, lenient, is_held, link),
+    wetness.verdict(link, network.neighbors, wetness.without_early_distrust(signals)),
+    sky_of(network, evidence, signals, verdicts, is_held, link),
     may_be_raining_at(network, evidence, signals, link),
     wetness.are_mostly_dimmed(network.neighbors[link], signals),
   )

@@ -12,24 +12,18 @@ spec fn are_signals_of(network: Network, evidence: [Evidence], signals: [Signal]
       can_vote(network, evidence, link) == wetness.votes_at(signals, link)
         and has_known_loss(network, evidence, link) == wetness.has_known_loss_at(signals, link)
         and (is_sound and is_dimmed(network, evidence, link))
-          == (signal is :dimmed | :faded | :distrusted)
+          == (signal is :dimmed | :faded | :distrusted(_))
         and (can_vote(network, evidence, link) and has_lost_a_tenth(network, evidence, link))
           == (signal is :weakened | :dimmed | :faded)
-        and (is_sound and has_faded(network, evidence, link)) == (signal is :faded | :distrusted)
+        and (is_sound and has_faded(network, evidence, link)) == (signal is :faded | :distrusted(_))
         and (is_sound and has_sunk(network, evidence, link))
-          == (signal is :faded | :distrusted | :sunk)
+          == (signal is :faded | :distrusted(_) | :sunk)
         and is_heeded(network, evidence, link) == (signal is not :silent)
         and (seen.level is some(level)
             and seen.baseline.dry_level is some(dry_level)
             and level >= dry_level)
           == (signal is :clear)
     }
-}
-
-spec fn are_lenient_signals_of(signals: [Signal], lenient: [Signal]) -> Bool {
-  lenient.size == signals.size and every link in 0..signals.size {
-    lenient[link] == signals[link] or (signals[link] is :distrusted and lenient[link] is :faded)
-  }
 }
 
 // A link's verdict, as the other links see it.
