@@ -1,5 +1,4 @@
-import ./baseline { Baseline }
-import ./samples { link, network_of, path }
+import ./samples { link, network_of, path, settled_baseline }
 import ./units { Celsius, Level }
 
 // Two links in a valley, and a short one on the fell above them, which is in row 5 and column 5.
@@ -12,12 +11,7 @@ const fell = link("fell", path(5000, 5500, 6000, 5500))
 
 // A period's report from a link whose dry level is -50.
 fn seen(network: Network, level: Level, temperature: Celsius?) -> Evidence {
-  var baseline = Baseline()
-  for _ in 0..network.tuning.settle_periods {
-    baseline.learn(-50, :settling, :clear, network.tuning)
-  }
-
-  Evidence { baseline, level, temperature }
+  Evidence { baseline: settled_baseline(-50, network.tuning), level, temperature }
 }
 
 test "a cell stays doubtful when snow takes its cold link off the map" {

@@ -13,6 +13,15 @@ pub data Tuning {
   outvoted_periods: Size,  // how long a link may fade alone before it's distrusted
 }
 
+// What the other links and the gauges make of one link in one period.
+pub data Testimony {
+  verdict: Verdict,  // as the other links see it
+  sky: Sky,
+  has_rain_nearby: Bool,  // whether it's in light rain, or a trusted close neighbor has faded
+  blame: Size,  // how many periods this counts as toward distrust, if it's outvoted
+  verdict_without_early_distrust: Verdict,  // which leaves out the gauges
+}
+
 // Periods of dry weather in which the signal has held steady.
 pub data Run { lowest: Level, highest: Level, sum: Decibels, periods: Size }
 
@@ -198,16 +207,12 @@ fn Baseline.is_dry_weather(self, level: Level, verdict: Verdict, sky: Sky, tunin
   }
 }
 
-// Takes in one period, in which the link's mean signal was `level`. If it's an outvoted fade, it
-// counts as `blame` periods toward distrust.
-pub fn Baseline.learn(
-  edit self,
-  level: Level,
-  verdict: Verdict,
-  sky: Sky,
-  tuning: Tuning,
-  blame: Size = 1,
-) {
+// Takes in one period, in which the link's mean signal was `level`.
+pub fn Baseline.learn(edit self, level: Level, testimony: Testimony, tuning: Tuning) {
+  spec verdict = testimony.verdict
+  spec sky = testimony.sky
+  spec blame = testimony.blame
+
   // The dry level is never learned during rain, or while a fade might be rain.
   claim if verdict is :wet | :unwitnessed or sky is :mixed | :rainy { @dry_level == old @dry_level }
 
@@ -248,13 +253,34 @@ pub fn Baseline.learn(
     @outvoted_periods == 0 and @faded_periods == 0
   }
 
-  is_dry_weather = @is_dry_weather(level, verdict, sky, tuning)
-  if verdict is :outvoted { @outvoted_periods += blame }
-  if verdict is :wet or not @has_faded(level, tuning) {
+  @count_toward_distrust(level, testimony, tuning)
+  @follow(level, testimony.verdict, testimony.sky, tuning)
+
+  // This comes last, so that a level that has just settled isn't raised. Where there may be rain, a
+  // lower level may only be the same raised one.
+  is_well_above = @dry_level is some(dry) and level - dry >= tuning.fade
+  @is_raised = is_well_above or (@is_raised and testimony.has_rain_nearby)
+}
+
+fn Baseline.count_toward_distrust(edit self, level: Level, testimony: Testimony, tuning: Tuning) {
+  without_early_distrust = match testimony.verdict_without_early_distrust {
+    :wet => 0
+    :outvoted => @outvoted_periods - @early_periods + 1
+    else => @outvoted_periods - @early_periods
+  }
+
+  if testimony.verdict is :outvoted { @outvoted_periods += testimony.blame }
+  if testimony.verdict is :wet or not @has_faded(level, tuning) {
     @outvoted_periods = 0
     @faded_periods = 0
   }
 
+  @early_periods = max(@outvoted_periods - without_early_distrust, 0)
+}
+
+// Moves the peak, the dry level and the wait for a new one, as far as the weather allows.
+fn Baseline.follow(edit self, level: Level, verdict: Verdict, sky: Sky, tuning: Tuning) {
+  is_dry_weather = @is_dry_weather(level, verdict, sky, tuning)
   sinking: Decibels = if sky is :clear | :unseen { tuning.drift } else { 0 }
   @peak = if @peak is some(peak) { max(peak - sinking, level) } else { level }
 
@@ -272,24 +298,6 @@ pub fn Baseline.learn(
 
   // Dimmed neighbors may only have drifted, but they can't vouch for a new level.
   if is_dry_weather and sky is not :dim { @extend_run(level, tuning) }
-}
-
-// This follows `learn`, so that a level that has just settled isn't raised. Where there may be
-// rain, a lower level may only be the same raised one.
-pub fn Baseline.track_rise(edit self, level: Level, may_be_raining: Bool, tuning: Tuning) {
-  is_well_above = @dry_level is some(dry) and level - dry >= tuning.fade
-  @is_raised = is_well_above or (@is_raised and may_be_raining)
-}
-
-// This follows `learn` too. `verdict` is what the link would get if none were distrusted early.
-pub fn Baseline.track_early_periods(edit self, before: Baseline, verdict: Verdict) {
-  plain_count = match verdict {
-    :wet => 0
-    :outvoted => before.outvoted_periods - before.early_periods + 1
-    else => before.outvoted_periods - before.early_periods
-  }
-
-  @early_periods = max(@outvoted_periods - plain_count, 0)
 }
 
 fn Baseline.extend_run(edit self, level: Level, tuning: Tuning) {

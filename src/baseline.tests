@@ -1,14 +1,12 @@
+import ./samples { settled_baseline, testimony }
+
 const tuning = Tuning { fade: 1.5, drift: 0.005, settle_periods: 4, outvoted_periods: 2 }
 
 fn Baseline.see(edit self, levels: [Level], verdict: Verdict, sky: Sky) {
-  for level in levels { @learn(level, verdict, sky, tuning) }
+  for level in levels { @learn(level, testimony(verdict, sky), tuning) }
 }
 
-fn settled_at(level: Level) -> Baseline {
-  var baseline = Baseline()
-  baseline.see([level; 4], :settling, :clear)
-  baseline
-}
+fn settled_at(level: Level) -> Baseline { settled_baseline(level, tuning) }
 
 test "the first dry level is the mean of a steady run" {
   var baseline = Baseline()

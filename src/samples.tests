@@ -1,7 +1,9 @@
 // Links and networks for the other tests.
+import ./baseline { Baseline, Testimony, Tuning }
 import ./geometry { Grid, Meters, Point, Segment }
 import ./network { Description, Gauge, Link, Network }
-import ./units { LinkName }
+import ./units { Level, LinkName }
+import ./wetness { Sky, Verdict }
 
 pub const grid = Grid { west: 0, south: 0, cell_meters: 1000, columns: 40, rows: 40 }
 
@@ -32,4 +34,21 @@ pub fn long_and_short_links() -> List<Link> {
     link("d", path(5000, 7500, 9000, 7500)),
     link("e", path(7000, 14_500, 11_000, 14_500)),
   ].map(plain => Link { ..plain, a: 0.1286, b: 1.0214 })
+}
+
+// An outvoted period counts as one, and there's no rain nearby.
+pub fn testimony(verdict: Verdict, sky: Sky) -> Testimony {
+  Testimony {
+    verdict,
+    sky,
+    has_rain_nearby: false,
+    blame: 1,
+    verdict_without_early_distrust: verdict,
+  }
+}
+
+pub fn settled_baseline(level: Level, tuning: Tuning) -> Baseline {
+  var baseline = Baseline()
+  for _ in 0..tuning.settle_periods { baseline.learn(level, testimony(:settling, :clear), tuning) }
+  baseline
 }

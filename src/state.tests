@@ -1,5 +1,5 @@
 import ./geometry { Meters }
-import ./samples { gauge, link, long_and_short_links, network_of, path }
+import ./samples { gauge, link, long_and_short_links, network_of, path, settled_baseline }
 import ./units { Level }
 import ./wetness { Verdict }
 
@@ -8,12 +8,7 @@ const first = Moment.epoch()
 
 // The finding for a link whose dry level is `level`.
 fn finding_at(level: Level) -> Finding {
-  var finding = Finding { ..survey.unheard(), verdict: :dry }
-  for _ in 0..town.tuning.settle_periods {
-    finding.baseline.learn(level, :settling, :clear, town.tuning)
-  }
-
-  finding
+  Finding { ..survey.unheard(), verdict: :dry, baseline: settled_baseline(level, town.tuning) }
 }
 
 fn after_one_period() -> State {

@@ -1,5 +1,5 @@
 // Works out what every link saw in one period, from all of their reports.
-import ./baseline { Baseline }
+import ./baseline { Baseline, Testimony }
 import ./field { Reading }
 import ./geometry { Segment }
 import ./network { Link, Network, are_separate }
@@ -293,7 +293,6 @@ spec fn is_fairly_blamed(
   is_dim_around: Bool,
   after: Baseline,
 ) -> Bool {
-  opaque
   added = after.periods_outvoted() - seen.baseline.periods_outvoted()
   if has_light_rate(link, seen) and is_dim_around { return added == 0 }
   added == (if has_heavy_rate(link, seen) { 4 } else { 1 })
@@ -355,6 +354,7 @@ pub spec fn may_have_snow(network: Network, evidence: [Evidence], link: Int) -> 
 pub fn judge(network: Network, evidence: [Evidence]) -> List<Finding> {
   require evidence.size == network.links.size
   claim result.size == evidence.size
+  claim every link in 0..result.size { is_conclusion(network, evidence, link, result[link]) }
 
   // **No lone storms.** Unless it's light, a link only reports rain if a close neighbor has faded.
   claim every link in 0..result.size {
@@ -555,14 +555,30 @@ pub fn judge(network: Network, evidence: [Evidence]) -> List<Finding> {
     result[link].is_doubtful == may_have_snow(network, evidence, link)
   }
 
-  signals = signals_of(network, evidence)
-
-  prove every link in 0..signals.size { is_due_verdict_sound(network, evidence, link) } by {
+  prove every link in 0..evidence.size { is_due_verdict_sound(network, evidence, link) } by {
     due_verdict_is_sound(network, evidence, link)
   }
 
-  verdicts = verdicts_of(network, evidence, signals)
+  poll = take_poll(network, evidence)
+  List.filled_by(
+    evidence.size,
+    link => conclude(network, evidence, link, testify(network, evidence, poll, link)),
+  )
+}
 
+// What the links show one another in one period. Each list has an item for each link.
+data Poll {
+  signals: List<Signal>,
+  signals_without_early_distrust: List<Signal>,
+  verdicts: List<Verdict>,
+  is_held: List<Bool>,  // by a fade among dimmed neighbors
+}
+
+fn take_poll(network: Network, evidence: [Evidence]) -> Poll {
+  require evidence.size == network.links.size
+  claim is_poll_of(network, evidence, result)
+
+  signals = signals_of(network, evidence)
   is_held = wetness.find_held(network.neighbors, signals)
   prove every link in 0..signals.size {
     is_held[link] == is_held_by_fade(network, evidence, link)
@@ -570,29 +586,12 @@ pub fn judge(network: Network, evidence: [Evidence]) -> List<Finding> {
     same_holding(network, evidence, signals, link)
   }
 
-  prove every link in 0..signals.size {
-    if is_among_clear_neighbors(network, evidence, link) {
-      not is_held[link] and verdicts[link] is not :wet | :unwitnessed
-    }
-  } by {
-    clear_neighbors_are_seen(network, evidence, signals, verdicts, link)
+  Poll {
+    signals,
+    signals_without_early_distrust: wetness.without_early_distrust(signals),
+    verdicts: verdicts_of(network, evidence, signals),
+    is_held,
   }
-
-  prove every link in 0..signals.size {
-    has_dimmed_majority(network, evidence, link)
-      == wetness.is_dim_around(network.neighbors[link], signals)
-  } by {
-    same_votes(network, evidence, signals, link)
-  }
-
-  without_early_distrust = wetness.without_early_distrust(signals)
-  List.filled_by(evidence.size, link => {
-    sky = sky_of(network, evidence, signals, verdicts, is_held[link], link)
-    may_be_raining = may_be_raining_at(network, evidence, signals, link)
-    is_dim_around = wetness.are_mostly_dimmed(network.neighbors[link], signals)
-    leniently = wetness.verdict(link, network.neighbors, without_early_distrust)
-    conclude(network, link, evidence, verdicts[link], leniently, sky, may_be_raining, is_dim_around)
-  })
 }
 
 // To the other links, one that's faulty is silent.
@@ -646,29 +645,59 @@ fn verdicts_of(network: Network, evidence: [Evidence], signals: [Signal]) -> Lis
   List.filled_by(evidence.size, link => verdict_of(network, evidence, signals, link))
 }
 
-fn sky_of(
-  network: Network,
-  evidence: [Evidence],
-  signals: [Signal],
-  verdicts: [Verdict],
-  is_held: Bool,
-  link: Size,
-) -> Sky {
-  proved require are_signals_of(network, evidence, signals) and link < signals.size
-  proved require are_verdicts_of(network, evidence, verdicts)
+fn testify(network: Network, evidence: [Evidence], poll: Poll, link: Size) -> Testimony {
+  proved require is_poll_of(network, evidence, poll) and link < evidence.size
+  claim is_testimony_of(network, evidence, link, result) by {
+    same_votes(network, evidence, poll.signals, link)
+  }
+
+  claim result.sky == sky_of(network, evidence, poll, link)
+  claim if is_among_clear_neighbors(network, evidence, link) {
+    result.verdict is not :wet | :unwitnessed
+  } by {
+    clear_neighbors_are_seen(network, evidence, poll.signals, poll.verdicts, link)
+  }
+
+  verdict = poll.verdicts[link]
+  neighbors = network.neighbors[link]
+  Testimony {
+    verdict,
+    sky: sky_of(network, evidence, poll, link),
+    has_rain_nearby: has_light_rain(network, evidence, poll.signals, link)
+      or wetness.is_beside_fade(neighbors, poll.signals),
+    blame: if verdict is :outvoted {
+      blame_for(
+        network.links[link],
+        evidence[link],
+        wetness.are_mostly_dimmed(neighbors, poll.signals),
+      )
+    } else {
+      0
+    },
+    verdict_without_early_distrust: wetness.verdict(
+      link, network.neighbors, poll.signals_without_early_distrust,
+    ),
+  }
+}
+
+fn sky_of(network: Network, evidence: [Evidence], poll: Poll, link: Size) -> Sky {
+  proved require is_poll_of(network, evidence, poll) and link < evidence.size
   spec close = network.neighbors[link].close()
-  claim if is_held or evidence[link].is_under_gauge { result is :mixed | :rainy }
+  claim if is_held_by_fade(network, evidence, link) or evidence[link].is_under_gauge {
+    result is :mixed | :rainy
+  }
+
   claim if has_rain_nearby(network, evidence, link) { result is :mixed | :rainy }
   claim if any other in close { gauged_verdict(network, evidence, other) is :wet | :light } {
     result is :mixed | :rainy
   }
 
   claim if has_sunken_third(network, evidence, link) { result is :rainy } by {
-    same_sinking(network, evidence, signals, link)
+    same_sinking(network, evidence, poll.signals, link)
   }
 
   claim if has_dimmed_majority(network, evidence, link) { result is :dim | :mixed | :rainy } by {
-    same_votes(network, evidence, signals, link)
+    same_votes(network, evidence, poll.signals, link)
   }
 
   claim if close.size > 0 and every other in close {
@@ -677,29 +706,12 @@ fn sky_of(
     result is :dim | :mixed | :rainy
   }
 
-  claim if is_among_clear_neighbors(network, evidence, link) and not is_held {
-    result is :clear
-  } by {
-    clear_neighbors_are_seen(network, evidence, signals, verdicts, link)
+  claim if is_among_clear_neighbors(network, evidence, link) { result is :clear } by {
+    clear_neighbors_are_seen(network, evidence, poll.signals, poll.verdicts, link)
   }
 
-  sky = wetness.sky(network.neighbors[link], signals, verdicts, is_held)
+  sky = wetness.sky(network.neighbors[link], poll.signals, poll.verdicts, poll.is_held[link])
   if evidence[link].is_under_gauge { sky.under_gauge() } else { sky }
-}
-
-// Whether a raised link could be hiding rain.
-fn may_be_raining_at(
-  network: Network,
-  evidence: [Evidence],
-  signals: [Signal],
-  link: Size,
-) -> Bool {
-  claim if are_signals_of(network, evidence, signals) {
-    result == has_rain_nearby(network, evidence, link)
-  }
-
-  has_light_rain(network, evidence, signals, link)
-    or wetness.is_beside_fade(network.neighbors[link], signals)
 }
 
 // The other links only go by the vote, which takes a faulty link for silent and trusts a raised
@@ -723,17 +735,10 @@ fn blame_for(link: Link, seen: Evidence, is_dim_around: Bool) -> Size {
   }
 }
 
-// `leniently` is the link's verdict if none were distrusted early.
-fn conclude(
-  network: Network,
-  link: Size,
-  evidence: [Evidence],
-  voted: Verdict,
-  leniently: Verdict,
-  sky: Sky,
-  may_be_raining: Bool,
-  is_dim_around: Bool,
-) -> Finding {
+fn conclude(network: Network, evidence: [Evidence], link: Size, testimony: Testimony) -> Finding {
+  spec voted = testimony.verdict
+  spec sky = testimony.sky
+  spec may_be_raining = testimony.has_rain_nearby
   claim result.verdict == final_verdict(
     voted,
     evidence[link].level is not none,
@@ -753,10 +758,10 @@ fn conclude(
   claim result.is_doubtful == may_have_snow(network, evidence, link)
   claim has_taken_fair_step(network, evidence[link], result)
   claim is_cleared_if_recovered(network, evidence[link], voted, result.baseline)
-  claim if voted is :outvoted
-      and has_faded(network, evidence, link)
-      and (not is_dim_around or sky is not :clear) {
-    is_fairly_blamed(network, network.links[link], evidence[link], is_dim_around, result.baseline)
+  claim if voted is :outvoted and has_faded(network, evidence, link) {
+    result.baseline.periods_outvoted()
+        == evidence[link].baseline.periods_outvoted() + testimony.blame
+      or (sky is :clear and result.baseline.has_ended_wait(evidence[link].baseline, network.tuning))
   }
 
   claim if voted is :light and sky is :mixed | :rainy and has_faded(network, evidence, link) {
@@ -783,14 +788,10 @@ fn conclude(
   neighbors = network.neighbors[link]
 
   var baseline = copy seen.baseline
-  if seen.level is some(level) {
-    blame = if voted is :outvoted { blame_for(network.links[link], seen, is_dim_around) } else { 0 }
-    baseline.learn(level, voted, sky, network.tuning, blame)
-    baseline.track_rise(level, may_be_raining, network.tuning)
-    baseline.track_early_periods(seen.baseline, leniently)
-  }
+  if seen.level is some(level) { baseline.learn(level, testimony, network.tuning) }
 
-  verdict = final_verdict(voted, seen.level is not none, baseline.is_raised and may_be_raining)
+  is_raised_in_rain = baseline.is_raised and testimony.has_rain_nearby
+  verdict = final_verdict(testimony.verdict, seen.level is not none, is_raised_in_rain)
   nearby =
     (neighbors.all() + neighbors.on_same_hop).filter_map(other => evidence[other].temperature)
   Finding {

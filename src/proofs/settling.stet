@@ -106,6 +106,7 @@ pub proof fn faulty_link_is_as_if_silent(
     }
   }
 
+  prove take_poll(network, evidence) == take_poll(network, without)
   prove every link in 0..evidence.size {
     link == faulty
       or judge(network, evidence)[link].baseline == judge(network, without)[link].baseline
@@ -119,24 +120,16 @@ proof fn same_baseline(network: Network, evidence: [Evidence], without: [Evidenc
   require judge(network, evidence) returns _ and judge(network, without) returns _
   require evidence[link] == without[link]
 
-  spec signals = signals_of(network, evidence)
+  spec poll = take_poll(network, evidence)
 
-  require signals == signals_of(network, without)
-
-  spec verdicts = verdicts_of(network, evidence, signals)
-
-  require verdicts == verdicts_of(network, without, signals)
+  require poll == take_poll(network, without)
 
   claim judge(network, evidence)[link].baseline == judge(network, without)[link].baseline
 
-  is_held = wetness.find_held(network.neighbors, signals)
-  prove is_held == wetness.find_held(network.neighbors, signals_of(network, without))
-  sky = sky_of(network, evidence, signals, verdicts, is_held[link], link)
-  prove sky == sky_of(network, without, signals, verdicts, is_held[link], link)
-  may_be_raining = may_be_raining_at(network, evidence, signals, link)
-  prove may_be_raining == may_be_raining_at(network, without, signals, link)
-  one_finding(network, evidence, link)
-  one_finding(network, without, link)
+  prove if testify(network, evidence, poll, link) returns said
+      and testify(network, without, poll, link) returns also_said {
+    said == also_said
+  }
 }
 
 proof fn same_gauged_verdict(
@@ -157,24 +150,4 @@ proof fn same_gauged_verdict(
   // Both sides are in light rain just when the signals that they share say so.
   same_weakening(network, evidence, signals, link)
   same_weakening(network, without, signals, link)
-}
-
-// This opens up `judge`, which the prover won't do in the middle of a longer proof.
-proof fn one_finding(network: Network, evidence: [Evidence], link: Size) {
-  require link < evidence.size and evidence.size == network.links.size
-  require judge(network, evidence) returns _
-
-  spec signals = signals_of(network, evidence)
-  spec verdicts = verdicts_of(network, evidence, signals)
-  spec is_held = wetness.find_held(network.neighbors, signals)[link]
-  claim judge(network, evidence)[link] == conclude(
-    network,
-    link,
-    evidence,
-    verdicts[link],
-    wetness.verdict(link, network.neighbors, wetness.without_early_distrust(signals)),
-    sky_of(network, evidence, signals, verdicts, is_held, link),
-    may_be_raining_at(network, evidence, signals, link),
-    wetness.are_mostly_dimmed(network.neighbors[link], signals),
-  )
 }

@@ -36,6 +36,48 @@ spec fn are_verdicts_of(network: Network, evidence: [Evidence], verdicts: [Verdi
     and every link in 0..verdicts.size { verdicts[link] == heeded_verdict(network, evidence, link) }
 }
 
+spec fn is_poll_of(network: Network, evidence: [Evidence], poll: Poll) -> Bool {
+  are_signals_of(network, evidence, poll.signals)
+    and are_verdicts_of(network, evidence, poll.verdicts)
+    and poll.is_held.size == evidence.size
+    and every link in 0..evidence.size {
+      poll.is_held[link] == is_held_by_fade(network, evidence, link)
+    }
+}
+
+// What the claims on `judge` need to know about a testimony, apart from its sky.
+spec fn is_testimony_of(
+  network: Network,
+  evidence: [Evidence],
+  link: Int,
+  said: Testimony,
+) -> Bool {
+  own = network.links.get(link) else return false
+  seen = evidence.get(link) else return false
+  is_excused = has_light_rate(own, seen) and has_dimmed_majority(network, evidence, link)
+  said.verdict == heeded_verdict(network, evidence, link)
+    and said.has_rain_nearby == has_rain_nearby(network, evidence, link)
+    and if said.verdict is :outvoted {
+      said.blame == if is_excused { 0 } else if has_heavy_rate(own, seen) { 4 } else { 1 }
+    }
+}
+
+// Whether this is the finding that `judge`'s steps lead to.
+spec fn is_conclusion(
+  network: Network,
+  evidence: [Evidence],
+  link: Size,
+  finding: Finding,
+) -> Bool {
+  if take_poll(network, evidence) returns poll
+      and testify(network, evidence, poll, link) returns testimony
+      and conclude(network, evidence, link, testimony) returns concluded {
+    return finding == concluded
+  }
+
+  false
+}
+
 // What the claims on `judge` need to know about the votes.
 spec fn is_due_verdict_sound(network: Network, evidence: [Evidence], link: Int) -> Bool {
   close = network.neighbors.get(link)?.close() else return false
