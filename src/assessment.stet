@@ -1,6 +1,7 @@
 // Takes one period from its reports to its map. The claims here join those of the steps between.
 import ./field { Reading }
 import ./geometry { Point, Segment }
+import ./map_inputs
 import ./network { Network, are_separate }
 import ./rain_map { Cell }
 import ./survey { Evidence, Finding }
@@ -124,8 +125,8 @@ fn map_of(network: Network, findings: [Finding]) -> List<List<Cell>> {
   require findings.size == network.links.size
   claim shows_findings(result, network, findings)
 
-  readings = survey.readings(network, findings)
-  off_map = survey.doubtful_paths_off_map(network, findings)
+  readings = map_inputs.readings(network, findings)
+  off_map = map_inputs.doubtful_paths_off_map(network, findings)
   prove every cell: Cell, center: Point {
     if rain_map.is_honest(cell, center, network.reach, readings) {
       is_honest(rain_map.doubted(cell, center, network.reach, off_map), center, network, findings)
@@ -146,8 +147,8 @@ proof fn readings_are_findings(
   readings: [Reading],
   off_map: [Segment],
 ) {
-  require survey.are_readings_of(readings, network, findings)
-  require survey.are_doubtful_paths_of(off_map, network, findings)
+  require map_inputs.are_readings_of(readings, network, findings)
+  require map_inputs.are_doubtful_paths_of(off_map, network, findings)
   require rain_map.is_honest(cell, center, network.reach, readings)
   claim is_honest(rain_map.doubted(cell, center, network.reach, off_map), center, network, findings)
 

@@ -1,5 +1,6 @@
 // These tests play out hours of weather over a few links, with the default settings.
 import ./geometry { Meters }
+import ./map_inputs { readings }
 import ./rain_map
 import ./samples { link, long_and_short_links, network_of, path }
 
