@@ -89,7 +89,7 @@ pub fn assess(network: Network, evidence: [Evidence]) -> Assessment {
     }
   }
 
-  // **The links do the measuring.** If none of them reported, no gauge makes a cell known.
+  // **Gauges only vouch.** If no link reported, no gauge makes a cell known.
   claim if every seen in evidence { seen.level is none } {
     every row in 0..grid.rows {
       every column in 0..grid.columns { result.map[row][column] is :unknown }
@@ -112,6 +112,10 @@ pub fn assess(network: Network, evidence: [Evidence]) -> Assessment {
   }
 
   findings = survey.judge(network, evidence)
+  proof survey.no_lone_storms(network, evidence)
+  proof survey.gauges_only_vouch(network, evidence)
+  proof survey.verdicts_follow_the_votes(network, evidence)
+  proof survey.snow_is_doubtful(network, evidence)
   prove if (is_one_hop_faded_at_most(network, evidence)
         and is_free_of_light_rain(network, evidence))
       or is_one_hop_lowered_at_most(network, evidence) {

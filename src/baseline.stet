@@ -17,7 +17,7 @@ pub data Tuning {
 pub data Testimony {
   verdict: Verdict,  // as the other links see it
   sky: Sky,
-  has_rain_nearby: Bool,  // whether it's in light rain, or a trusted close neighbor has faded
+  is_rain_nearby: Bool,  // whether it's in light rain, or a trusted close neighbor has faded
   blame: Size,  // how many periods this counts as toward distrust, if it's outvoted
   verdict_without_early_distrust: Verdict,  // which leaves out the gauges
 }
@@ -259,7 +259,7 @@ pub fn Baseline.learn(edit self, level: Level, testimony: Testimony, tuning: Tun
   // This comes last, so that a level that has just settled isn't raised. Where there may be rain, a
   // lower level may only be the same raised one.
   is_well_above = @dry_level is some(dry) and level - dry >= tuning.fade
-  @is_raised = is_well_above or (@is_raised and testimony.has_rain_nearby)
+  @is_raised = is_well_above or (@is_raised and testimony.is_rain_nearby)
 }
 
 fn Baseline.count_toward_distrust(edit self, level: Level, testimony: Testimony, tuning: Tuning) {

@@ -41,7 +41,7 @@ pub fn testimony(verdict: Verdict, sky: Sky) -> Testimony {
   Testimony {
     verdict,
     sky,
-    has_rain_nearby: false,
+    is_rain_nearby: false,
     blame: 1,
     verdict_without_early_distrust: verdict,
   }

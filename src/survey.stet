@@ -5,7 +5,7 @@ import ./rainfall
 import ./units { Celsius, Decibels, Level, LinkRate }
 import ./wetness { Signal, Sky, Verdict }
 
-part specs/survey, proofs/settling, proofs/survey
+part specs/survey, proofs/judge, proofs/settling, proofs/survey
 
 // A gauge vouches for no more than this, and dimmed neighbors excuse no more. Heavier rain has to
 // fade the neighbors too.
@@ -35,214 +35,12 @@ pub fn unheard() -> Finding {
   Finding { baseline: Baseline(), level: none, verdict: :silent, rate: none, is_doubtful: true }
 }
 
-// `evidence` and the result have an item for each of the network's links.
+// `evidence` and the result have an item for each of the network's links. The rules that the
+// findings follow are claimed in proofs/judge.stet.
 pub fn judge(network: Network, evidence: [Evidence]) -> List<Finding> {
   require evidence.size == network.links.size
   claim result.size == evidence.size
   claim every link in 0..result.size { is_conclusion(network, evidence, link, result[link]) }
-
-  // **No lone storms.** Unless it's light, a link only reports rain if a close neighbor has faded.
-  claim every link in 0..result.size {
-    if (result[link].rate else 0) > 0 and result[link].verdict is not :light {
-      has_faded_neighbor(network, evidence, link)
-    }
-  }
-
-  // Nor can a lone fade make any other rain on the links around it.
-  claim every link in 0..result.size {
-    if (result[link].rate else 0) > 0 and result[link].verdict is not :light {
-      shares_a_fade(network, evidence, link)
-        or any other in network.neighbors[link].close() { shares_a_fade(network, evidence, other) }
-    }
-  }
-
-  // Light rain is never a storm, and takes a gauge and a close neighbor's loss.
-  claim every link in 0..result.size {
-    if result[link].verdict is :light {
-      result[link].rate is some(rate)
-        and rate <= 5
-        and is_in_light_rain(network, evidence, link)
-        and any other in network.neighbors[link].close() {
-          has_lost_a_tenth(network, evidence, other)
-        }
-    }
-  }
-
-  // Whatever the gauges say, a link that fades among clear neighbors has no rate.
-  claim every link in 0..result.size {
-    if has_faded(network, evidence, link) and every other in network.neighbors[link].close() {
-      not has_lost_a_tenth(network, evidence, other)
-    } {
-      result[link].rate is none
-    }
-  }
-
-  // **The links do the measuring.** One has no rate without a report, and no rain without a loss.
-  claim every link in 0..result.size {
-    if result[link].rate is some(rate) {
-      evidence[link].level is not none and (rate == 0 or is_below_dry_level(evidence, link))
-    }
-  }
-
-  // **Rain is found.** Each link gets the verdict that's due, and the rate that goes with it.
-  claim every link in 0..result.size {
-    due = gauged_verdict(network, evidence, link)
-    result[link].verdict
-      == if due is :dry | :wet | :light and may_hide_rain(network, evidence, link) {
-        :settling
-      } else {
-        due
-      }
-  }
-
-  claim every link in 0..result.size {
-    result[link].level == evidence[link].level
-      and has_own_rate(network.links[link], evidence[link], result[link])
-  }
-
-  // However the votes are counted, a fade that every close neighbor shares isn't missed.
-  claim every link in 0..result.size {
-    if network.neighbors[link].close().size > 0
-        and not evidence[link].baseline.is_raised
-        and every other in [link] + network.neighbors[link].close() {
-          has_faded(network, evidence, other) and can_vote(network, evidence, other)
-        } {
-      result[link].verdict is :wet
-    }
-  }
-
-  // Nor is a link passed off as dry if it's silent, has no dry level or has faded.
-  claim every link in 0..result.size {
-    if result[link].verdict is :dry {
-      can_vote(network, evidence, link) and not has_faded(network, evidence, link)
-    }
-  }
-
-  // **A raised link hides no rain.** It has no rate while a trusted close neighbor has faded, or
-  // while it's in light rain.
-  claim every link in 0..result.size {
-    if may_hide_rain(network, evidence, link) { result[link].rate is none }
-  }
-
-  // It's raised for as long as it's well above its dry level, which ends when it settles. Neither
-  // silence nor a report that rain may have lowered puts an end to it.
-  claim every link in 0..result.size {
-    (seen, after) = (evidence[link], result[link].baseline)
-    is_in_doubt = seen.level is none or has_rain_nearby(network, evidence, link)
-    after.is_raised
-      == (is_well_above(network, seen.level, after) or (seen.baseline.is_raised and is_in_doubt))
-  }
-
-  // **No learning in rain.** Rain on a link stops all its learning, and that of any link beside it,
-  // even if the wet one is raised and so stays off the map.
-  claim every link in 0..result.size {
-    is_beside_rain = any other in network.neighbors[link].close() {
-      due_verdict(network, evidence, other) is :wet
-    }
-
-    if due_verdict(network, evidence, link) is :wet or is_beside_rain {
-      has_learned_nothing(evidence[link].baseline, result[link].baseline)
-    }
-  }
-
-  // So does a raining gauge, whatever the links read, and so does a close neighbor that's light.
-  claim every link in 0..result.size {
-    is_beside_light_rain = any other in network.neighbors[link].close() {
-      gauged_verdict(network, evidence, other) is :light
-    }
-
-    if evidence[link].is_under_gauge or is_beside_light_rain {
-      has_learned_nothing(evidence[link].baseline, result[link].baseline)
-    }
-  }
-
-  // So does rain that takes a fade from a third of its neighbors, even before they have dry levels.
-  claim every link in 0..result.size {
-    if has_sunken_third(network, evidence, link) {
-      has_learned_nothing(evidence[link].baseline, result[link].baseline)
-    }
-  }
-
-  // Light rain may only dim the neighbors. If most of them show it, the wait for a new level
-  // pauses.
-  claim every link in 0..result.size {
-    if has_dimmed_majority(network, evidence, link) {
-      has_at_most_drifted(network, evidence[link].baseline, result[link].baseline)
-    }
-  }
-
-  // If the link has sunk too, trusted or not, then it learns nothing at all. Nor does any close
-  // neighbor, unless the link is faulty.
-  claim every link in 0..result.size {
-    if has_sunk(network, evidence, link) and has_dimmed_majority(network, evidence, link) {
-      has_learned_nothing(evidence[link].baseline, result[link].baseline)
-        and if not is_faulty(network, evidence, link) {
-          every other in network.neighbors[link].close() {
-            has_learned_nothing(evidence[other].baseline, result[other].baseline)
-          }
-        }
-    }
-  }
-
-  // However the votes fall, a fade isn't learned while every close neighbor has lost signal too.
-  claim every link in 0..result.size {
-    if has_sunk(network, evidence, link)
-        and network.neighbors[link].close().size > 0
-        and every other in network.neighbors[link].close() {
-          is_dimmed(network, evidence, other) and not is_faulty(network, evidence, other)
-        } {
-      has_learned_nothing(evidence[link].baseline, result[link].baseline)
-    }
-  }
-
-  // **Dry weather is learned.** Among clear neighbors a dry level drifts, or its wait advances.
-  claim every link in 0..result.size {
-    if evidence[link].level is some(level) and is_among_clear_neighbors(network, evidence, link) {
-      result[link].baseline.has_learned(evidence[link].baseline, level, network.tuning)
-    }
-  }
-
-  // In any weather it learns that or nothing, and only loses trust by being outvoted.
-  claim every link in 0..result.size { has_taken_fair_step(network, evidence[link], result[link]) }
-
-  // A fade that's light rain neither adds to the count toward distrust nor clears it.
-  claim every link in 0..result.size {
-    if gauged_verdict(network, evidence, link) is :light and has_faded(network, evidence, link) {
-      result[link].baseline.periods_outvoted() == evidence[link].baseline.periods_outvoted()
-    }
-  }
-
-  // **Slow rain costs no trust, and a failed radio soon loses it.**
-  claim every link in 0..result.size {
-    if result[link].verdict is :outvoted and has_faded(network, evidence, link) {
-      is_fairly_blamed(
-        network,
-        network.links[link],
-        evidence[link],
-        has_dimmed_majority(network, evidence, link),
-        result[link].baseline,
-      )
-    }
-  }
-
-  // It isn't blamed for a fault that's over, however strong it comes back.
-  claim every link in 0..result.size {
-    is_cleared_if_recovered(
-      network,
-      evidence[link],
-      due_verdict(network, evidence, link),
-      result[link].baseline,
-    )
-  }
-
-  // **Snow is doubtful,** whatever the verdict, and nothing else is.
-  claim every link in 0..result.size {
-    result[link].is_doubtful == may_have_snow(network, evidence, link)
-  }
-
-  prove every link in 0..evidence.size { is_due_verdict_sound(network, evidence, link) } by {
-    due_verdict_is_sound(network, evidence, link)
-  }
 
   poll = take_poll(network, evidence)
   List.filled_by(
@@ -343,26 +141,21 @@ fn testify(network: Network, evidence: [Evidence], poll: Poll, link: Size) -> Te
     clear_neighbors_are_seen(network, evidence, poll.signals, poll.verdicts, link)
   }
 
-  verdict = poll.verdicts[link]
   neighbors = network.neighbors[link]
-  Testimony {
-    verdict,
-    sky: sky_of(network, evidence, poll, link),
-    has_rain_nearby: has_light_rain(network, evidence, poll.signals, link)
-      or wetness.is_beside_fade(neighbors, poll.signals),
-    blame: if verdict is :outvoted {
-      blame_for(
-        network.links[link],
-        evidence[link],
-        wetness.are_mostly_dimmed(neighbors, poll.signals),
-      )
-    } else {
-      0
-    },
-    verdict_without_early_distrust: wetness.verdict(
-      link, network.neighbors, poll.signals_without_early_distrust,
-    ),
+  verdict = poll.verdicts[link]
+  blame = if verdict is :outvoted {
+    is_dim_around = wetness.are_mostly_dimmed(neighbors, poll.signals)
+    blame_for(network.links[link], evidence[link], is_dim_around)
+  } else {
+    0
   }
+
+  is_rain_nearby = has_light_rain(network, evidence, poll.signals, link)
+    or wetness.is_beside_fade(neighbors, poll.signals)
+  verdict_without_early_distrust =
+    wetness.verdict(link, network.neighbors, poll.signals_without_early_distrust)
+  sky = sky_of(network, evidence, poll, link)
+  Testimony { verdict, sky, is_rain_nearby, blame, verdict_without_early_distrust }
 }
 
 fn sky_of(network: Network, evidence: [Evidence], poll: Poll, link: Size) -> Sky {
@@ -423,19 +216,19 @@ fn blame_for(link: Link, seen: Evidence, is_dim_around: Bool) -> Size {
 fn conclude(network: Network, evidence: [Evidence], link: Size, testimony: Testimony) -> Finding {
   spec voted = testimony.verdict
   spec sky = testimony.sky
-  spec may_be_raining = testimony.has_rain_nearby
+  spec is_rain_nearby = testimony.is_rain_nearby
   claim result.verdict == final_verdict(
     voted,
     evidence[link].level is not none,
-    result.baseline.is_raised and may_be_raining,
+    result.baseline.is_raised and is_rain_nearby,
   )
 
   claim if evidence[link].level is none {
     result.baseline == evidence[link].baseline
-  } else if sky is :mixed | :rainy or not may_be_raining {
+  } else if sky is :mixed | :rainy or not is_rain_nearby {
     result.baseline.is_raised
       == (is_well_above(network, evidence[link].level, result.baseline)
-        or (evidence[link].baseline.is_raised and may_be_raining))
+        or (evidence[link].baseline.is_raised and is_rain_nearby))
   }
 
   claim result.level == evidence[link].level
@@ -475,7 +268,7 @@ fn conclude(network: Network, evidence: [Evidence], link: Size, testimony: Testi
   var baseline = copy seen.baseline
   if seen.level is some(level) { baseline.learn(level, testimony, network.tuning) }
 
-  is_raised_in_rain = baseline.is_raised and testimony.has_rain_nearby
+  is_raised_in_rain = baseline.is_raised and testimony.is_rain_nearby
   verdict = final_verdict(testimony.verdict, seen.level is not none, is_raised_in_rain)
   nearby =
     (neighbors.all() + neighbors.on_same_hop).filter_map(other => evidence[other].temperature)

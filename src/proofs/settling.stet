@@ -1,8 +1,8 @@
 // What `judge` does over many periods.
 part of survey
 
-// **A knocked antenna gets a new dry level,** as does a new link. If it holds steady among clear
-// neighbors for the whole wait, its dry level is then in the range that it held, and it's trusted.
+// **Dry weather is learned.** If a knocked antenna or a new link holds steady among clear neighbors
+// for the whole wait, its dry level is then in the range that it held, and it's trusted.
 // `history` has each period's evidence, and `baselines` has the link's before and after each.
 pub proof fn knocked_antenna_settles(
   network: Network,
@@ -33,6 +33,7 @@ pub proof fn knocked_antenna_settles(
       and baselines[period].dry_level == baselines[0].dry_level
   } by {
     if period > 0 and history[period - 1][link].level is some(level) {
+      dry_weather_is_learned(network, history[period - 1])
       baseline.wait_advances(
         baselines[period - 1],
         baselines[period],
@@ -47,6 +48,7 @@ pub proof fn knocked_antenna_settles(
 
   last = history.size - 1
   if history[last][link].level is some(level) {
+    dry_weather_is_learned(network, history[last])
     baseline.wait_advances(
       baselines[last],
       baselines[last + 1],

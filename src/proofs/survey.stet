@@ -56,7 +56,7 @@ spec fn is_testimony_of(
   seen = evidence.get(link) else return false
   is_excused = has_light_rate(own, seen) and has_dimmed_majority(network, evidence, link)
   said.verdict == heeded_verdict(network, evidence, link)
-    and said.has_rain_nearby == has_rain_nearby(network, evidence, link)
+    and said.is_rain_nearby == has_rain_nearby(network, evidence, link)
     and if said.verdict is :outvoted {
       said.blame == if is_excused { 0 } else if has_heavy_rate(own, seen) { 4 } else { 1 }
     }
@@ -99,6 +99,13 @@ spec fn is_due_verdict_sound(network: Network, evidence: [Evidence], link: Int) 
       and has_faded_neighbor(network, evidence, link)
       and (shares_a_fade(network, evidence, link)
         or any other in close { shares_a_fade(network, evidence, other) })
+  }
+}
+
+proof fn votes_are_sound(network: Network, evidence: [Evidence]) {
+  require evidence.size == network.links.size
+  claim every link in 0..evidence.size { is_due_verdict_sound(network, evidence, link) } by {
+    due_verdict_is_sound(network, evidence, link)
   }
 }
 
