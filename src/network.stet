@@ -5,7 +5,7 @@ import ./baseline { Tuning }
 import ./geometry { Grid, Point, Reach, Segment }
 import ./neighbors { Neighbors }
 import ./periods { PeriodSeconds, Schedule }
-import ./units { Celsius, Decibels, LinkName }
+import ./units { Celsius, Decibels, SenderName }
 
 const max_links = 20_000
 const max_gauges = 1000
@@ -28,7 +28,7 @@ type Exponent = F64 where 0.3 <= it <= 3.0
 
 // Rain of R mm/h takes a × R^b dB from each kilometer of a link, as in ITU-R P.838.
 pub data Link {
-  name: LinkName,
+  name: SenderName,
   from: Point,
   to: Point,
   a: Coefficient,
@@ -40,7 +40,7 @@ pub data Link {
 pub fn Link.path(self) -> Segment { Segment { from: @from, to: @to } }
 
 // A rain gauge, which may be outside the grid.
-pub data Gauge { name: LinkName, at: Point }
+pub data Gauge { name: SenderName, at: Point }
 
 // The contents of the network file.
 pub data Description is Json {
@@ -70,6 +70,8 @@ fn Description.tuning(self) -> Tuning {
   }
 }
 
+pub type SenderKind = link | gauge
+
 // A description that has been checked.
 pub type Network {
   pub readonly schedule: Schedule,
@@ -85,8 +87,7 @@ pub type Network {
   pub readonly linger: Duration,       // how long a gauge is raining after it has measured rain
   pub readonly stuck_after: Duration,  // how long a spell of that can last
   pub readonly settle_time: Duration,  // as it was set, and not in whole periods
-  positions: Map<LinkName, Size>,
-  gauge_names: Set<LinkName>,
+  senders: Map<SenderName, SenderKind>,
 }
   claim @neighbors.size == @links.size
   claim @linger >= 0s and @stuck_after > 0s and @settle_time > 0s
@@ -118,9 +119,9 @@ pub type Mistake =
   | too_many_gauges
   | too_many_cells
   | short_reach
-  | repeated_name(LinkName)
-  | outside_grid(LinkName)
-  | bad_length(LinkName)
+  | repeated_name(SenderName)
+  | outside_grid(SenderName)
+  | bad_length(SenderName)
 
 pub Mistake is Shown {
   fn text(self) -> LogLine {
@@ -146,6 +147,12 @@ fn check_path(link: Link, grid: Grid) fails Mistake {
   }
 }
 
+fn add_sender(edit senders: Map<SenderName, SenderKind>, name: SenderName, kind: SenderKind)
+    fails Mistake {
+  if senders.has(name) { fail :repeated_name(name) }
+  senders[name] = kind
+}
+
 pub fn Network.new(take description: Description) -> Network fails Mistake {
   claim if succeeds {
     identical(result.links, description.links)
@@ -160,24 +167,28 @@ pub fn Network.new(take description: Description) -> Network fails Mistake {
   if description.grid.size() > max_cells { fail :too_many_cells }
   if description.reach_meters < description.grid.cell_meters { fail :short_reach }
 
-  var positions = Map<LinkName, Size>()
-  for position, link in description.links {
-    if positions.has(link.name) { fail :repeated_name(link.name) }
+  var senders = Map<SenderName, SenderKind>()
+  for done, link in description.links {
+    invariant every earlier in 0..done { senders.has(description.links[earlier].name) }
+    invariant every later in 0..done {
+      every earlier in 0..later {
+        description.links[earlier].name != description.links[later].name
+      }
+    }
+
+    add_sender(edit senders, link.name, :link)
     check_path(link, description.grid)
-    positions[link.name] = position
   }
 
-  var gauge_names = Set<LinkName>()
   for done, gauge in description.gauges {
-    invariant every earlier in 0..done { gauge_names.has(description.gauges[earlier].name) }
+    invariant every earlier in 0..done { senders.has(description.gauges[earlier].name) }
     invariant every later in 0..done {
       every earlier in 0..later {
         description.gauges[earlier].name != description.gauges[later].name
       }
     }
 
-    if positions.has(gauge.name) or gauge_names.has(gauge.name) { fail :repeated_name(gauge.name) }
-    gauge_names.add(gauge.name)
+    add_sender(edit senders, gauge.name, :gauge)
   }
 
   schedule = Schedule {
@@ -200,11 +211,9 @@ pub fn Network.new(take description: Description) -> Network fails Mistake {
     linger: Duration.from_seconds(description.linger_seconds),
     stuck_after: Duration.from_seconds(description.stuck_seconds),
     settle_time: Duration.from_seconds(description.settle_seconds),
-    positions,
-    gauge_names,
+    senders,
   }
 }
 
-pub fn Network.has_link(self, name: LinkName) -> Bool { @positions.has(name) }
-
-pub fn Network.has_gauge(self, name: LinkName) -> Bool { @gauge_names.has(name) }
+// It's none if no link or gauge has this name.
+pub fn Network.kind_of(self, name: Str) -> SenderKind? { @senders.get(name) }

@@ -28,7 +28,8 @@ test "up to 1,000 gauges may be anywhere, but each needs a name of its own" {
   links = [link("a", path(0, 0, 1000, 0))]
   gauges = List.filled_by(1001, i => gauge("g-{i}", -5000, 900_000))
   network = network_of(links, gauges[..1000])
-  expect network.has_gauge("g-999") and not network.has_link("g-999") and not network.has_gauge("a")
+  expect network.kind_of("g-999") == :gauge and network.kind_of("a") == :link
+  expect network.kind_of("g-1000") is none
   expect network_of(links, gauges) fails :too_many_gauges
   expect network_of(links, [gauge("a")]) fails :repeated_name("a")
   expect network_of(links, [gauge("g"), gauge("g", 0, 0)]) fails :repeated_name("g")

@@ -7,7 +7,7 @@ import ./periods { Period, PeriodSeconds }
 import ./rain_map { Cell }
 import ./survey { Finding }
 import ./totals { Total }
-import ./units { Level, LinkName }
+import ./units { Level, SenderName }
 
 pub const link_columns = "link,verdict,dbm,dry_dbm,mm_per_hour,quality"
 pub const gauge_columns = "gauge,state,mm"
@@ -22,7 +22,7 @@ fn quality(is_known: Bool, is_doubtful: Bool) -> Str {
 
 fn level_text(level: Level?) -> Text { F64(level else return "").to_fixed(2) }
 
-pub fn link_line(name: LinkName, finding: Finding) -> Text {
+pub fn link_line(name: SenderName, finding: Finding) -> Text {
   claim if finding.rate is none { result.ends_with(",,unknown\n") }
   claim if finding.rate is not none and finding.is_doubtful { result.ends_with(",doubtful\n") }
 
@@ -31,7 +31,7 @@ pub fn link_line(name: LinkName, finding: Finding) -> Text {
   "{name},{finding.verdict.name},{levels},{rate},{quality(finding.rate is not none, finding.is_doubtful)}\n"
 }
 
-pub fn gauge_line(name: LinkName, observation: Observation) -> Text {
+pub fn gauge_line(name: SenderName, observation: Observation) -> Text {
   "{name},{observation.status.name},{observation.amount?.text() else ""}\n"
 }
 

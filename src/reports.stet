@@ -3,9 +3,9 @@ import time
 import server/store
 import ./network { Network }
 import ./periods { Schedule }
-import ./units { Catch, Celsius, Level, LinkName, Rainfall }
+import ./units { Catch, Celsius, Level, SenderName, Rainfall }
 
-pub data Report { link: LinkName, measured: Moment, level: Level, temperature: Celsius? = none }
+pub data Report { link: SenderName, measured: Moment, level: Level, temperature: Celsius? = none }
 
 // Reads `NAME TIME DBM`, which may be followed by `CELSIUS`.
 pub fn parse(text: Str) -> Report? {
@@ -14,7 +14,7 @@ pub fn parse(text: Str) -> Report? {
   if words.size > 4 { return none }
 
   var report = Report {
-    link: try LinkName.of(name),
+    link: try SenderName.of(name),
     measured: try time.parse(measured),
     level: try units.read_level(level),
   }
@@ -23,13 +23,13 @@ pub fn parse(text: Str) -> Report? {
   report
 }
 
-pub data GaugeReport { gauge: LinkName, measured: Moment, caught: Catch }
+pub data GaugeReport { gauge: SenderName, measured: Moment, caught: Catch }
 
 // Reads `NAME TIME MM`.
 fn parse_gauge(text: Str) -> GaugeReport? {
   [name, measured, caught] = text.words().list()[..] else return none
   GaugeReport {
-    gauge: try LinkName.of(name),
+    gauge: try SenderName.of(name),
     measured: try time.parse(measured),
     caught: try units.read_catch(caught),
   }
@@ -37,7 +37,7 @@ fn parse_gauge(text: Str) -> GaugeReport? {
 
 pub type Message = from_link(Report) | from_gauge(GaugeReport)
 
-pub fn Message.sender(self) -> LinkName {
+pub fn Message.sender(self) -> SenderName {
   match self {
     :from_link(report) => report.link
     :from_gauge(report) => report.gauge
@@ -54,9 +54,10 @@ pub fn Message.measured(self) -> Moment {
 // The two kinds of report look alike, so it's the name that says which this is. It's none if the
 // network has no such name.
 pub fn parse_message(text: Str, network: Network) -> Message? {
-  if parse(text) is some(report) and network.has_link(report.link) { return :from_link(report) }
-  report = try parse_gauge(text)
-  if network.has_gauge(report.gauge) { :from_gauge(report) } else { none }
+  match try network.kind_of(try text.words().first()) {
+    :link => :from_link(try parse(text))
+    :gauge => :from_gauge(try parse_gauge(text))
+  }
 }
 
 // A period is cut into slots, and a sender's first report in each slot is the one that counts. So a

@@ -60,7 +60,7 @@ test "slots divide a period evenly" {
 }
 
 test "any report can be written and read back" (
-  link: LinkName,
+  link: SenderName,
   seconds: u32,
   level: Level,
   temperature: Celsius?,

@@ -2,7 +2,7 @@
 import ./baseline { Baseline, Testimony, Tuning }
 import ./geometry { Grid, Meters, Point, Segment }
 import ./network { Description, Gauge, Link, Network }
-import ./units { Level, LinkName }
+import ./units { Level, SenderName }
 import ./wetness { Sky, Verdict }
 
 pub const grid = Grid { west: 0, south: 0, cell_meters: 1000, columns: 40, rows: 40 }
@@ -12,11 +12,11 @@ pub fn path(from_x: Meters, from_y: Meters, to_x: Meters, to_y: Meters) -> Segme
 }
 
 // Each mm/h of rain takes 0.1 dB from each kilometer of this link.
-pub fn link(name: LinkName, along: Segment) -> Link {
+pub fn link(name: SenderName, along: Segment) -> Link {
   Link { name, from: along.from, to: along.to, a: 0.1, b: 1.0 }
 }
 
-pub fn gauge(name: LinkName, x: Meters = 20_000, y: Meters = 10_000) -> Gauge {
+pub fn gauge(name: SenderName, x: Meters = 20_000, y: Meters = 10_000) -> Gauge {
   Gauge { name, at: Point { x, y } }
 }
 

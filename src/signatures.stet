@@ -5,11 +5,11 @@ import settings { Secret }
 import sha256
 import ./network { Network }
 import ./reports { Message }
-import ./units { LinkName }
+import ./units { SenderName }
 
 pub const min_secret_size = 16
 
-fn key_of(secret: Secret, sender: LinkName) -> Text {
+fn key_of(secret: Secret, sender: SenderName) -> Text {
   codec.hex(sha256.hmac(secret.expose(), sender).to_send())
 }
 

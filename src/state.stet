@@ -11,7 +11,7 @@ import ./periods { Period, PeriodSeconds, Schedule }
 import ./rain_map { Cell }
 import ./reports { GaugeReport, GaugeTally, Report, Tally, has_more_slots }
 import ./survey { Evidence, Finding }
-import ./units { LinkName }
+import ./units { SenderName }
 
 // After this long, the seasons may have moved a dry level so far that it would look like rain.
 const max_silence = 24h * 30
@@ -19,12 +19,12 @@ const max_silence = 24h * 30
 // `finding` is for the period `heard`, which is the last one in which the link reported.
 data LinkRecord { path: Segment, heard: Period, finding: Finding }
 
-type LinkRecords = store.Table<LinkName, LinkRecord>
+type LinkRecords = store.Table<SenderName, LinkRecord>
 
 // A link's last `afresh_at` that took effect. It's kept apart from its record, which it outlives.
 data FreshStart { asked_for: Timestamp }
 
-type FreshStarts = store.Table<LinkName, FreshStart>
+type FreshStarts = store.Table<SenderName, FreshStart>
 
 // What the saved maps and reports can't be understood without.
 data Layout { grid: Grid, period_seconds: PeriodSeconds }
@@ -34,11 +34,11 @@ pub type State {
   keep_maps_for: Duration? = none,      // It's set at each start, so that the rules can see it.
   sealed: Period? = none,               // No report is taken for this period or an earlier one.
   pub readonly latest: Period? = none,  // the last period that was published
-  tallies: store.Table<(Period, LinkName), Tally> = store.Table(),
-  gauge_tallies: store.Table<(Period, LinkName), GaugeTally> = store.Table(),
-  links: store.Table<LinkName, LinkRecord> = store.Table(),
-  fresh_starts: store.Table<LinkName, FreshStart> = store.Table(),
-  observations: store.Table<LinkName, Observation> = store.Table(),  // each gauge's last
+  tallies: store.Table<(Period, SenderName), Tally> = store.Table(),
+  gauge_tallies: store.Table<(Period, SenderName), GaugeTally> = store.Table(),
+  links: store.Table<SenderName, LinkRecord> = store.Table(),
+  fresh_starts: store.Table<SenderName, FreshStart> = store.Table(),
+  observations: store.Table<SenderName, Observation> = store.Table(),  // each gauge's last
   pub readonly archive: Archive = Archive(),
 }
 
@@ -293,7 +293,7 @@ pub fn State.finding(self, link: Link, period: Period) -> Finding {
 }
 
 // What a gauge shows in `period`, which has to be no earlier than the latest.
-pub fn State.observation(self, network: Network, gauge: LinkName, period: Period) -> Observation {
+pub fn State.observation(self, network: Network, gauge: SenderName, period: Period) -> Observation {
   // Until it's published, it follows from the gauge's last one and its own reports in that period.
   claim if @observations.row(gauge)?.period != period {
     amount = @gauge_tallies.row((period, gauge))?.amount
@@ -411,7 +411,7 @@ fn start_afresh(
         == if is_owed(old starts, link, period) { none } else { (old links).row(link.name) }
   }
 
-  claim every name: LinkName {
+  claim every name: SenderName {
     (old starts).row(name) is none or starts.row(name) is not none
   }
 
@@ -432,7 +432,7 @@ fn start_afresh(
 }
 
 fn save_observations(
-  edit observations: store.Table<LinkName, Observation>,
+  edit observations: store.Table<SenderName, Observation>,
   network: Network,
   observed: [Observation],
 ) {
@@ -463,7 +463,7 @@ pub fn State.publish(
   // **A link starts afresh once.** That's noted in the same change as the map that it first
   // affects.
   claim every link in network.links { is_noted(@fresh_starts, old @fresh_starts, link, period) }
-  claim every name: LinkName {
+  claim every name: SenderName {
     (old @fresh_starts).row(name) is none or @fresh_starts.row(name) is not none
   }
 
@@ -481,11 +481,11 @@ pub fn State.publish(
   claim @archive.has_only_gained(old @archive, period)
   claim every row, cells in map { @archive.saved_row(row, period) == cells }
   claim @latest == period and @sealed == old @sealed
-  claim every key: (Period, LinkName) {
+  claim every key: (Period, SenderName) {
     @tallies.row(key) == if key.0 == period { none } else { (old @tallies).row(key) }
   }
 
-  claim every key: (Period, LinkName) {
+  claim every key: (Period, SenderName) {
     @gauge_tallies.row(key) == if key.0 == period { none } else { (old @gauge_tallies).row(key) }
   }
 

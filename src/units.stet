@@ -24,8 +24,8 @@ pub type Catch = Rainfall where 0 <= it <= 100
 
 const name_bytes = ascii_set_where(c => c is 'a'..='z' | 'A'..='Z' | '0'..='9' | '-' | '_' | '.')
 
-// Gauges are named in the same way.
-pub type LinkName = Text
+// The name of a link or a gauge.
+pub type SenderName = Text
   where 1 <= it.size <= 64 and it.bytes.all(c => name_bytes.has(c)),
     "must be 1 to 64 letters, digits, dots, hyphens or underscores"
 
