@@ -55,11 +55,7 @@ fn next_datagram(socket: net.Socket) -> tasks.Next<Datagram> {
 fn respond(network: Network, secret: Secret, datagram: [u8]) -> Text? {
   // Only a report whose signature has been checked is saved.
   claim before State.record(_, _, saved, _) {
-    any signatures.read_signed(_, _, _) returned signed { signed == Message.from_link(saved) }
-  }
-
-  claim before State.record_gauge(_, _, saved, _) {
-    any signatures.read_signed(_, _, _) returned signed { signed == Message.from_gauge(saved) }
+    any signatures.read_signed(_, _, _) returned signed { signed == saved }
   }
 
   // A reply has nothing in it but that report's name and time, and one of these words.
@@ -70,13 +66,12 @@ fn respond(network: Network, secret: Secret, datagram: [u8]) -> Text? {
   }
 
   message = try signatures.read_signed(secret, network, datagram)
-  schedule = network.schedule
-  receipt = database.change(rules.no_caller(), (state, tx) => match message {
-    :from_link(report) => state.record(schedule, report, tx.now)
-    :from_gauge(report) => state.record_gauge(schedule, report, tx.now)
-  }) catch _ {
-    return reply_to(message, "down")
-  }  // The store logs the reason.
+  receipt = database.change(
+    rules.no_caller(),
+    (state, tx) => state.record(network.schedule, message, tx.now),
+  ) catch _ {
+    return reply_to(message, "down")  // The store logs the reason.
+  }
 
   reply_to(message, receipt.name)
 }

@@ -25,7 +25,6 @@ import ./talk
 claim never uses Secret.expose except [read_secret, signatures.read_signed]
 claim never uses signatures.read_signed except [intake.respond]
 claim never uses state.State.record except [intake.respond]
-claim never uses state.State.record_gauge except [intake.respond]
 
 // So do maps, which makes the publisher's claims true of every one that's saved.
 claim never uses state.State.publish except [publisher.publish]

@@ -70,6 +70,16 @@ pub fn slot_of(schedule: Schedule, measured: Moment) -> Slot {
   elapsed.micros() * slot_count / schedule.length().micros()
 }
 
+// What one sender's reports in one period add up to.
+pub trait Growing {
+  // Whether this has all of the reports in `before`, and more.
+  has_grown_from(self, before: Self) -> Bool
+}
+
+fn has_more_slots(slots: [Slot], before: [Slot]) -> Bool {
+  slots.size > before.size and slots[..before.size] == before
+}
+
 // One link's reports in one period. There's always at least one.
 pub type Tally {
   pub readonly slots: List<Slot>,
@@ -78,6 +88,10 @@ pub type Tally {
 }
 
 pub Tally is store.Row
+
+pub Tally is Growing {
+  fn has_grown_from(self, before: Tally) -> Bool { has_more_slots(@slots, before.slots) }
+}
 
 // Whether this is the tally from `before` with just this report added.
 pub spec fn Tally.has_added(self, before: Tally?, slot: Slot, report: Report) -> Bool {
@@ -124,11 +138,6 @@ pub fn Tally.add(edit self, slot: Slot, report: Report) -> Bool {
   true
 }
 
-// Whether `slots` has all of those from `before`, and more.
-pub fn has_more_slots(slots: [Slot], before: [Slot]) -> Bool {
-  slots.size > before.size and slots[..before.size] == before
-}
-
 pub fn Tally.mean_level(self) -> Level {
   claim @has_mean(result)
 
@@ -139,6 +148,22 @@ pub fn Tally.mean_level(self) -> Level {
 pub type GaugeTally { pub readonly slots: List<Slot> = [], pub readonly amount: Rainfall = 0 }
 
 pub GaugeTally is store.Row
+
+pub GaugeTally is Growing {
+  fn has_grown_from(self, before: GaugeTally) -> Bool {
+    has_more_slots(@slots, before.slots) and @amount >= before.amount
+  }
+}
+
+// Whether this is the tally from `before` with just this report added.
+pub spec fn GaugeTally.has_added(
+  self,
+  before: GaugeTally?,
+  slot: Slot,
+  report: GaugeReport,
+) -> Bool {
+  @slots == (before?.slots else []) + [slot] and @amount == (before?.amount else 0) + report.caught
+}
 
 pub fn GaugeTally.new() -> GaugeTally { GaugeTally {} }
 

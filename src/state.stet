@@ -9,7 +9,7 @@ import ./geometry { Grid, Point, Segment }
 import ./network { Link, Network }
 import ./periods { Period, PeriodSeconds, Schedule }
 import ./rain_map { Cell }
-import ./reports { GaugeReport, GaugeTally, Report, Tally, has_more_slots }
+import ./reports { GaugeReport, GaugeTally, Growing, Message, Report, Slot, Tally }
 import ./survey { Evidence, Finding }
 import ./units { SenderName }
 
@@ -26,6 +26,9 @@ data FreshStart { asked_for: Timestamp }
 
 type FreshStarts = store.Table<SenderName, FreshStart>
 
+// The reports that are yet to be published, by their period and sender.
+type Tallies<T: Copy + Owned> = store.Table<(Period, SenderName), T>
+
 // What the saved maps and reports can't be understood without.
 data Layout { grid: Grid, period_seconds: PeriodSeconds }
 
@@ -34,8 +37,8 @@ pub type State {
   keep_maps_for: Duration? = none,      // It's set at each start, so that the rules can see it.
   sealed: Period? = none,               // No report is taken for this period or an earlier one.
   pub readonly latest: Period? = none,  // the last period that was published
-  tallies: store.Table<(Period, SenderName), Tally> = store.Table(),
-  gauge_tallies: store.Table<(Period, SenderName), GaugeTally> = store.Table(),
+  tallies: Tallies<Tally> = store.Table(),
+  gauge_tallies: Tallies<GaugeTally> = store.Table(),
   links: store.Table<SenderName, LinkRecord> = store.Table(),
   fresh_starts: store.Table<SenderName, FreshStart> = store.Table(),
   observations: store.Table<SenderName, Observation> = store.Table(),  // each gauge's last
@@ -48,49 +51,19 @@ pub const database = saved_state.Database<State>.new()
 
 pub State is saved_state.Stored {
   fn rules(before: State, after: State, edit tx: saved_state.Tx) {
-    takes_no_late_reports = after.tallies.all_changes(
-      before.tallies,
-      ((period, _), _, tally) => tally is none or not before.is_sealed(period),
-    )
-    takes_no_late_rain = after.gauge_tallies.all_changes(
-      before.gauge_tallies,
-      ((period, _), _, tally) => tally is none or not before.is_sealed(period),
-    )
-    kept_sealed = tx.keeps_rule(
-      "a sealed period takes no more reports",
-      takes_no_late_reports and takes_no_late_rain,
-    )
+    takes_no_late_reports = has_nothing_late(before, before.tallies, after.tallies)
+      and has_nothing_late(before, before.gauge_tallies, after.gauge_tallies)
+    kept_sealed = tx.keeps_rule("a sealed period takes no more reports", takes_no_late_reports)
     proved require kept_sealed
 
     stays_sealed = if before.sealed is some(sealed) { after.is_sealed(sealed) } else { true }
     kept_seal = tx.keeps_rule("a sealed period is never reopened", stays_sealed)
     proved require kept_seal
 
-    loses_no_report = after.tallies.all_changes(before.tallies, ((period, _), earlier, later) => {
-      kept = earlier else return true
-      if later is some(tally) {
-        has_more_slots(tally.slots, kept.slots)
-      } else {
-        after.has_just_published(before, period)
-      }
-    })
-
-    loses_no_rain = after.gauge_tallies.all_changes(
-      before.gauge_tallies,
-      ((period, _), earlier, later) => {
-        kept = earlier else return true
-        if later is some(tally) {
-          has_more_slots(tally.slots, kept.slots) and tally.amount >= kept.amount
-        } else {
-          after.has_just_published(before, period)
-        }
-      },
-    )
-
-    kept_reports = tx.keeps_rule(
-      "a report counts once, and stays until it's published",
-      loses_no_report and loses_no_rain,
-    )
+    loses_no_report = has_lost_nothing(before, after, before.tallies, after.tallies)
+      and has_lost_nothing(before, after, before.gauge_tallies, after.gauge_tallies)
+    kept_reports =
+      tx.keeps_rule("a report counts once, and stays until it's published", loses_no_report)
     proved require kept_reports
 
     is_latest_real = after.latest == before.latest
@@ -142,6 +115,35 @@ pub State is saved_state.Stored {
   }
 }
 
+// Whether no tally was written for a period that was already sealed.
+fn has_nothing_late<T: Copy + Owned + Equal>(
+  before: State,
+  earlier: Tallies<T>,
+  later: Tallies<T>,
+) -> Bool {
+  later.all_changes(
+    earlier,
+    ((period, _), _, tally) => tally is none or not before.is_sealed(period),
+  )
+}
+
+// Whether each tally that changed has grown, or else went as its period was published.
+fn has_lost_nothing<T: Growing + Copy + Owned + Equal>(
+  before: State,
+  after: State,
+  earlier: Tallies<T>,
+  later: Tallies<T>,
+) -> Bool {
+  later.all_changes(earlier, ((period, _), was, now) => {
+    kept = was else return true
+    if now is some(tally) {
+      tally.has_grown_from(kept)
+    } else {
+      after.has_just_published(before, period)
+    }
+  })
+}
+
 fn State.has_just_published(self, before: State, period: Period) -> Bool {
   @archive.has(period) and not before.archive.has(period)
 }
@@ -162,83 +164,74 @@ pub fn State.adopt_settings(edit self, network: Network) -> Bool {
 // What became of a report. Its sender is told the case's name.
 pub type Receipt = ok | repeat | late | early
 
-// Why a report with this time can't be taken now, unless it can.
-fn State.refusal(self, schedule: Schedule, measured: Moment, now: Moment) -> Receipt? {
-  period = schedule.period_of(measured)
-  if periods.is_too_early(measured, now) { return :early }
-  if schedule.is_over(period, now) or @is_sealed(period) { :late } else { none }
-}
-
-pub fn State.record(edit self, schedule: Schedule, report: Report, now: Moment) -> Receipt {
-  spec key = (schedule.period_of(report.measured), report.link)
-  spec own_slot = reports.slot_of(schedule, report.measured)
-  spec before = (old @tallies).row(key)
-  spec is_open = not periods.is_too_early(report.measured, now)
-    and not schedule.is_over(key.0, now)
-    and not (old self).is_sealed(key.0)
-  spec is_repeat = before is some(earlier) and earlier.slots.has(own_slot)
+pub fn State.record(edit self, schedule: Schedule, message: Message, now: Moment) -> Receipt {
+  spec own_key = (schedule.period_of(message.measured()), message.sender())
+  spec own_slot = reports.slot_of(schedule, message.measured())
+  spec of_link = (old @tallies).row(own_key)
+  spec of_gauge = (old @gauge_tallies).row(own_key)
+  spec is_open = not periods.is_too_early(message.measured(), now)
+    and not schedule.is_over(own_key.0, now)
+    and not (old self).is_sealed(own_key.0)
+  spec is_repeat = match message {
+    :from_link(_) => of_link is some(earlier) and earlier.slots.has(own_slot)
+    :from_gauge(_) => of_gauge is some(earlier) and earlier.slots.has(own_slot)
+  }
 
   // A report for an open period is taken, unless its slot already has one.
   claim (result is :ok) == (is_open and not is_repeat)
   claim (result is :repeat) == (is_open and is_repeat)
 
-  // If it's taken it counts once, for its own link and period. Otherwise it doesn't count at all.
-  claim if result is :ok {
-    @tallies.row(key) is some(after) and after.has_added(before, own_slot, report)
+  // If it's taken it counts once, for its own sender and period. Otherwise it doesn't count at all.
+  claim if result is :ok and message is :from_link(report) {
+    @tallies.row(own_key) is some(after) and after.has_added(of_link, own_slot, report)
   } else {
-    @tallies.row(key) == before
+    @tallies.row(own_key) == of_link
   }
 
-  claim @tallies.differs_only_at(old @tallies, key)
-
-  if @refusal(schedule, report.measured, now) is some(receipt) { return receipt }
-
-  period = schedule.period_of(report.measured)
-  slot = reports.slot_of(schedule, report.measured)
-  var tally = @tallies.get((period, report.link)) else {
-    @tallies.insert((period, report.link), Tally(slot, report))
-    return :ok
+  claim if result is :ok and message is :from_gauge(report) {
+    @gauge_tallies.row(own_key) is some(after) and after.has_added(of_gauge, own_slot, report)
+  } else {
+    @gauge_tallies.row(own_key) == of_gauge
   }
 
-  if not tally.add(slot, report) { return :repeat }
-  @tallies.put((period, report.link), tally)
-  :ok
+  claim @tallies.differs_only_at(old @tallies, own_key)
+  claim @gauge_tallies.differs_only_at(old @gauge_tallies, own_key)
+
+  period = schedule.period_of(message.measured())
+  if periods.is_too_early(message.measured(), now) { return :early }
+  if schedule.is_over(period, now) or @is_sealed(period) { return :late }
+
+  slot = reports.slot_of(schedule, message.measured())
+  is_new = match message {
+    :from_link(report) => add_level(edit @tallies, period, slot, report)
+    :from_gauge(report) => add_rain(edit @gauge_tallies, period, slot, report)
+  }
+
+  if is_new { :ok } else { :repeat }
 }
 
-pub fn State.record_gauge(
-  edit self,
-  schedule: Schedule,
-  report: GaugeReport,
-  now: Moment,
-) -> Receipt {
-  spec key = (schedule.period_of(report.measured), report.gauge)
-  spec own_slot = reports.slot_of(schedule, report.measured)
-  spec before = (old @gauge_tallies).row(key)
-  spec is_open = not periods.is_too_early(report.measured, now)
-    and not schedule.is_over(key.0, now)
-    and not (old self).is_sealed(key.0)
-  spec is_repeat = before is some(earlier) and earlier.slots.has(own_slot)
-
-  // It's taken just when a link's would be, and its rain is then added once.
-  claim (result is :ok) == (is_open and not is_repeat)
-  claim (result is :repeat) == (is_open and is_repeat)
-  claim if result is :ok {
-    @gauge_tallies.row(key) is some(after)
-      and after.slots == (before?.slots else []) + [own_slot]
-      and after.amount == (before?.amount else 0) + report.caught
-  } else {
-    @gauge_tallies.row(key) == before
+// Returns false if the slot already has a report, as does `add_rain`.
+fn add_level(edit tallies: Tallies<Tally>, period: Period, slot: Slot, report: Report) -> Bool {
+  var tally = tallies.get((period, report.link)) else {
+    tallies.insert((period, report.link), Tally(slot, report))
+    return true
   }
 
-  claim @gauge_tallies.differs_only_at(old @gauge_tallies, key)
+  if not tally.add(slot, report) { return false }
+  tallies.put((period, report.link), tally)
+  true
+}
 
-  if @refusal(schedule, report.measured, now) is some(receipt) { return receipt }
-
-  period = schedule.period_of(report.measured)
-  var tally = @gauge_tallies.get((period, report.gauge)) else GaugeTally()
-  if not tally.add(reports.slot_of(schedule, report.measured), report.caught) { return :repeat }
-  @gauge_tallies.put((period, report.gauge), tally)
-  :ok
+fn add_rain(
+  edit tallies: Tallies<GaugeTally>,
+  period: Period,
+  slot: Slot,
+  report: GaugeReport,
+) -> Bool {
+  var tally = tallies.get((period, report.gauge)) else GaugeTally()
+  if not tally.add(slot, report.caught) { return false }
+  tallies.put((period, report.gauge), tally)
+  true
 }
 
 // ## Publishing

@@ -60,7 +60,7 @@ fn report_at(measured: Moment, level: Level) -> Report { Report { link: "a", mea
 fn with_reports() -> State {
   var state = after_one_period()
   for period in [second, third] {
-    expect state.record(town.schedule, report_at(period, -50), period) == :ok
+    expect state.record(town.schedule, :from_link(report_at(period, -50)), period) == :ok
   }
 
   state
@@ -152,8 +152,8 @@ fn tip_at(measured: Moment) -> GaugeReport { GaugeReport { gauge: "g", measured,
 
 test "a gauge's report can't be added to a sealed period, dropped or replaced" {
   var before = after_one_period()
-  expect before.record_gauge(town.schedule, tip_at(first), first) == :late
-  expect before.record_gauge(town.schedule, tip_at(second), second) == :ok
+  expect before.record(town.schedule, :from_gauge(tip_at(first)), first) == :late
+  expect before.record(town.schedule, :from_gauge(tip_at(second)), second) == :ok
   var other = GaugeTally()
   for slot in 0..each(1, 2) { expect other.add(slot, 0) }
 
@@ -167,8 +167,8 @@ test "a gauge's report can't be added to a sealed period, dropped or replaced" {
 test "the oldest period is due first, whether a link or a gauge reported in it" {
   (of_link, of_gauge) = each((second, third), (third, second))
   var state = after_one_period()
-  expect state.record(town.schedule, report_at(of_link, -50), of_link) == :ok
-  expect state.record_gauge(town.schedule, tip_at(of_gauge), of_gauge) == :ok
+  expect state.record(town.schedule, :from_link(report_at(of_link, -50)), of_link) == :ok
+  expect state.record(town.schedule, :from_gauge(tip_at(of_gauge)), of_gauge) == :ok
   for period in [second, third] {
     expect state.seal_due_period(town.schedule, third + 1h) == period
     state.publish(town, period, [survey.unheard()], [])
@@ -182,7 +182,7 @@ test "a link is under any raining gauge in range of its middle, whatever a neare
   network = network_of(town.links, [gauge("near", 2500, 0), gauge("g", 2500, Meters(y))])
   var state = State {}
   for report in [tip_at(first), GaugeReport { gauge: "near", measured: first, caught: 0 }] {
-    expect state.record_gauge(network.schedule, report, first) == :ok
+    expect state.record(network.schedule, :from_gauge(report), first) == :ok
   }
 
   expect state.evidence(network, first)[0].is_under_gauge == is_in_range
@@ -215,7 +215,7 @@ fn Collector.hold(edit self, levels: [Level?], duration: Duration = 5m) {
   while @next < until {
     for position, link in @network.links {
       report = Report { link: link.name, measured: @next, level: levels[position] else continue }
-      expect @state.record(@network.schedule, report, @next) == :ok
+      expect @state.record(@network.schedule, :from_link(report), @next) == :ok
     }
 
     @state.seal(@next)
