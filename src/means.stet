@@ -1,14 +1,20 @@
 // Averages the rain over many cells in one period.
+import ./qualities { Quality }
 import ./rain_map { Cell }
-import ./totals { Quality, Total }
+import ./units { MmPerHour }
 
 pub type MeanRate = Decimal(3)
 
-// Cells add up just as a total's periods do, so that an unknown one isn't counted as dry.
-pub type Mean { total: Total = Total(), pub readonly cells: ProofOnly<List<Cell>> = proof_only([]) }
-  claim @total.known_periods == count_known(@cells)
-  claim @total.rate_sum.units == sum_hundredths(@cells)
-  claim (@total.doubtful_periods > 0) == has_doubt(@cells)
+// An unknown cell is left out, and isn't counted as dry.
+pub type Mean {
+  pub readonly known_cells: Int = 0,
+  rate_sum: MmPerHour = 0,
+  is_doubtful: Bool = false,
+  pub readonly cells: ProofOnly<List<Cell>> = proof_only([]),
+}
+  claim @known_cells == count_known(@cells)
+  claim @rate_sum.units == sum_hundredths(@cells)
+  claim @is_doubtful == has_doubt(@cells)
 
 pub spec fn count_known(cells: [Cell]) -> Int { cells.count(cell => cell is not :unknown) }
 
@@ -25,11 +31,15 @@ pub fn Mean.new() -> Mean { Mean {} }
 pub fn Mean.add(edit self, cells: [Cell]) {
   claim @cells == old @cells + cells
 
-  for cell in cells { @total.add(cell) }
+  for cell in cells {
+    :known(rate, is_doubtful) = cell else continue
+    @known_cells += 1
+    @rate_sum += rate
+    if is_doubtful { @is_doubtful = true }
+  }
+
   @cells = proof_only(@cells + cells)
 }
-
-pub fn Mean.known_cells(self) -> Int { @total.known_periods }
 
 // The mean of the known cells, unless there are none.
 pub fn Mean.rate(self) -> MeanRate? {
@@ -50,8 +60,8 @@ pub fn Mean.rate(self) -> MeanRate? {
     sum_is_bounded(@cells, result?.units else 0)
   }
 
-  if @known_cells() == 0 { return none }
-  MeanRate.units(@total.rate_sum.units * 10).div(@known_cells(), :half_even)
+  if @known_cells == 0 { return none }
+  MeanRate.units(@rate_sum.units * 10).div(@known_cells, :half_even)
 }
 
 proof fn sum_is_bounded(cells: [Cell], thousandths: Int) {
@@ -69,5 +79,5 @@ pub fn Mean.quality(self, size: Int) -> Quality {
   claim (result is :doubtful) == has_doubt(@cells)
   claim (result is :good) == (not has_doubt(@cells) and count_known(@cells) >= max(size, 1))
 
-  @total.quality(size)
+  qualities.of(@known_cells, size, @is_doubtful)
 }

@@ -20,9 +20,9 @@ test "a mean is rounded once, with ties to even" {
 
 test "unknown cells are left out of a mean, and aren't taken for dry" {
   var mean = mean_of([:unknown])
-  expect mean.rate() is none and mean.known_cells() == 0 and mean.quality(1) == :unknown
+  expect mean.rate() is none and mean.known_cells == 0 and mean.quality(1) == :unknown
   mean.add([:known(6, false), :known(0, false)])
-  expect mean.rate() == 3 and mean.known_cells() == 2 and mean.quality(3) == :partial
+  expect mean.rate() == 3 and mean.known_cells == 2 and mean.quality(3) == :partial
 }
 
 test "one doubtful cell makes a mean doubtful, even if it's dry and others are unknown" {

@@ -72,7 +72,7 @@ pub fn area_line(period: Period, mean: Mean, size: Int) -> Text {
   }
 
   rate = mean.rate()?.text() else ""
-  "{time.Timestamp.of(period)},{rate},{mean.known_cells()},{mean.quality(size).name}\n"
+  "{time.Timestamp.of(period)},{rate},{mean.known_cells},{mean.quality(size).name}\n"
 }
 
 pub fn total_line(

@@ -1,5 +1,6 @@
 // Adds up one cell's rain over many periods.
 import ./periods { PeriodSeconds }
+import ./qualities { Quality }
 import ./rain_map { Cell }
 import ./units { MmPerHour }
 
@@ -43,18 +44,13 @@ pub fn Total.add(edit self, cell: Cell) {
   }
 }
 
-// A total is partial if some of its periods are unknown, so that more rain may have fallen.
-pub type Quality = unknown | doubtful | partial | good
-
 // `periods` is how many the total was meant to cover.
 pub fn Total.quality(self, periods: Int) -> Quality {
   claim (result is :doubtful) == (@doubtful_periods > 0)
   claim (result is :unknown) == (@known_periods == 0)
   claim if result is :good { @known_periods >= periods }
 
-  if @known_periods == 0 { return :unknown }
-  if @doubtful_periods > 0 { return :doubtful }
-  if @known_periods < periods { :partial } else { :good }
+  qualities.of(@known_periods, periods, @doubtful_periods > 0)
 }
 
 pub fn depth(rate_sum: MmPerHour, period_seconds: PeriodSeconds) -> Millimeters {
