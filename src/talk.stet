@@ -1,19 +1,15 @@
 // Answers queries over TCP. Nothing here changes the stored data.
 import net
-import tasks
 import time
 import server/listener { Connection }
-import server/store
-import ./archive { Archive }
-import ./geometry { Block, Bounds, Point }
-import ./holds { Hold, Holds }
-import ./means { Mean }
+import ./boxes
+import ./geometry { Bounds, Point }
+import ./held_maps { HeldMaps }
 import ./network { Network }
 import ./periods { Period }
 import ./queries { Query, Refusal, Span }
-import ./rain_map { Cell }
 import ./replies
-import ./state { State, database }
+import ./state { database }
 
 const max_line_size = 256
 
@@ -49,6 +45,9 @@ fn answer(edit connection: Connection, network: Network, query: Query) {
     :total(span) => send_totals(edit connection, network, span)
     :series(point, span) => send_series(edit connection, network, point, span)
     :area(bounds, span) => send_area(edit connection, network, bounds, span)
+  } catch NoAnswer(_) {
+    // The reply may be partly sent by now, so all that's left is to drop the client.
+    fail listener.EndReason.aborted
   }
 }
 
@@ -81,47 +80,17 @@ fn gauges_table(network: Network) -> Text {
   text
 }
 
-// The maps that a reply is made from, which are those from `from` up to but not including `until`.
-// They stay on disk for as long as this lasts, so no part of the reply has more or fewer.
-type Maps { hold: Hold, from: Period, until: Period }
-
-// Leaves out the maps that have expired by now, and those that are yet to be published.
-fn hold_maps(network: Network, from: Period, until: Period) -> Maps {
-  hold = Holds.hold(from)
-  state = database.state()
-  first = max(hold.from, state.first_kept() else from)
-  end = if state.latest is some(latest) { network.schedule.end_of(latest) } else { first }
-  Maps { hold, from: first, until: min(until, end) }
-}
-
-fn Maps.covers(self, period: Period) -> Bool { @from <= period < @until }
-
-fn read_archive<T: Copy + Owned>(look: fn(Archive) -> T) -> T fails listener.EndReason {
-  read_version(database.state(), look)
-}
-
-// A reply may be partly sent by now, so if the disk fails, all that's left is to drop the client.
-fn read_version<T: Copy + Owned>(version: Frozen<State>, look: fn(Archive) -> T) -> T
-    fails listener.EndReason {
-  store.read_state(version, state => look(state.archive)) catch e {
-    Log.line("can't read a saved map: {e}")
-    fail listener.EndReason.aborted
-  }
-}
-
 fn send_grid(edit connection: Connection, network: Network, moment: Moment?) {
   period = network.schedule.period_of(moment else database.state().latest else fail Refusal.missing)
-  maps = hold_maps(network, period, network.schedule.end_of(period))
-  if not (maps.covers(period) and read_archive(archive => archive.has(period))) {
-    fail Refusal.missing
-  }
+  maps = HeldMaps(network.schedule, period, network.schedule.end_of(period))
+  if not maps.has(period) { fail Refusal.missing }
 
   grid = network.grid
   connection.send(
     heading(grid.size(), period, network.schedule.end_of(period), replies.grid_columns)
   )
   for row in 0..grid.rows {
-    cells = read_archive(archive => archive.row(row, period)) else fail listener.EndReason.aborted
+    cells = maps.row(row, period) else fail NoAnswer {}
     var text = ""
     for column, cell in cells { text.add(replies.grid_line(grid.center(row, column), cell)) }
     connection.send(text)
@@ -133,11 +102,11 @@ fn send_totals(edit connection: Connection, network: Network, span: Span) {
   schedule = network.schedule
 
   if database.state().latest is none { fail Refusal.missing }
-  maps = hold_maps(network, span.from, span.until)
+  maps = HeldMaps(network.schedule, span.from, span.until)
 
   connection.send(heading(grid.size(), span.from, span.until, replies.total_columns))
   for row in 0..grid.rows {
-    totals = read_archive(archive => archive.row_totals(row, grid.columns, maps.from, maps.until))
+    totals = maps.row_totals(row, grid.columns)
     var text = ""
     for column, total in totals {
       text.add(
@@ -152,10 +121,8 @@ fn send_totals(edit connection: Connection, network: Network, span: Span) {
 fn send_series(edit connection: Connection, network: Network, point: Point, span: Span) {
   grid = network.grid
   cell = grid.cell_at(point) else fail Refusal.outside
-  maps = hold_maps(network, span.from, span.until)
-  series = read_archive(
-    archive => archive.series(cell / grid.columns, cell % grid.columns, maps.from, maps.until)
-  )
+  maps = HeldMaps(network.schedule, span.from, span.until)
+  series = maps.series(cell / grid.columns, cell % grid.columns)
 
   connection.send(heading(span.periods, span.from, span.until, replies.series_columns))
   for step in 0..span.periods {
@@ -167,49 +134,13 @@ fn send_series(edit connection: Connection, network: Network, point: Point, span
 fn send_area(edit connection: Connection, network: Network, bounds: Bounds, span: Span) {
   if not network.grid.covers(bounds) { fail Refusal.outside }
   block = network.grid.block_in(bounds) else fail Refusal.empty
-  maps = hold_maps(network, span.from, span.until)
+  maps = HeldMaps(network.schedule, span.from, span.until)
 
   connection.send(heading(span.periods, span.from, span.until, replies.area_columns))
   for step in 0..span.periods {
-    let_others_in()
     period = span.from + network.schedule.length() * step
-    mean = if maps.covers(period) { read_mean(database.state(), block, period) } else { Mean() }
+    mean = boxes.mean_in(maps, block, period)
     connection.send(replies.area_line(period, mean, block.size()))
     connection.flush()  // This ends the work if the client has left, even with more queries queued.
   }
-}
-
-// A block's saved cells, in its rows before `end_row`.
-spec fn saved_cells(archive: Archive, block: Block, period: Period, end_row: Size) -> [Cell] {
-  if end_row <= block.first_row { return [] }
-  saved_cells(archive, block, period, end_row - 1)
-    + (archive.saved_row(end_row - 1, period).slice(block.first_column, block.end_column) else [])
-}
-
-fn read_mean(version: Frozen<State>, block: Block, period: Period) -> Mean {
-  spec saved = version.archive
-  spec has_map = every row in block.first_row..block.end_row {
-    saved.saved_row(row, period).size > 0
-  }
-
-  // It's the mean of each of the block's cells once, and of nothing else.
-  claim if succeeds and has_map {
-    result.cells == saved_cells(saved, block, period, block.end_row)
-  }
-
-  var mean = Mean()
-  for row in block.first_row..block.end_row {
-    invariant mean.cells == saved_cells(saved, block, period, row)
-
-    let_others_in()
-    cells = read_version(version, archive => archive.row(row, period)) else break
-    mean.add(cells[block.first_column..block.end_column])
-  }
-
-  mean
-}
-
-// A box can take hours of work, on the core that the other modelers share.
-fn let_others_in() {
-  if not tasks.yield_now() { fail listener.EndReason.aborted }
 }
