@@ -38,6 +38,11 @@ class Collector:
         if not self.process.stdout.readline():
             raise RuntimeError("the collector didn't start")
 
+    def kill_and_restart(self):
+        self.process.kill()
+        self.process.wait()
+        self.start()
+
     def __enter__(self):
         self.start()
         return self

@@ -9,14 +9,14 @@ import time
 
 sys.dont_write_bytecode = True
 sys.path.insert(0, os.path.join(os.path.dirname(os.path.realpath(__file__)), "..", "test"))
-from crowds import GRACE, collector_with_maps, modelers, report_all, sixty_asking, timestamp
+from crowds import GRACE, WHOLE_BOX, collector_with_maps, modelers, report_all, sixty_asking, timestamp
 
 PERIOD = 300
 
 with collector_with_maps(11, PERIOD) as (collector, first):
     hour = f"{timestamp(first)} {timestamp(first + 3600)}"
     total = f"TOTAL {hour}"
-    others = [f"SERIES 400000 600000 {hour}", f"AREA 0 0 800000 1250000 {hour}", "LINKS", "GAUGES"]
+    others = [f"SERIES 400000 600000 {hour}", f"AREA {WHOLE_BOX} {hour}", "LINKS", "GAUGES"]
     for name, batches, rounds in [
         ("24 totals each for 16 modelers", [[total]] * 16, 24),
         ("totals", sixty_asking([total]), None),

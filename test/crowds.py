@@ -14,6 +14,8 @@ import time
 sys.path.insert(0, os.path.join(os.path.dirname(os.path.realpath(__file__)), "..", "demo"))
 from collector import Collector, sign, timestamp
 
+COLUMNS, ROWS = 800, 1250  # of 1 km cells
+WHOLE_BOX = f"0 0 {COLUMNS * 1000} {ROWS * 1000}"
 GRACE = 30
 rng = random.Random(1)
 
@@ -28,15 +30,17 @@ def make_link(number):
 links = [make_link(number) for number in range(20_000)]
 
 
+def largest_collector(**fields):
+    """A collector for those links on the largest grid. `fields` are added to its network file."""
+    grid = {"west": 0, "south": 0, "cell_meters": 1000, "columns": COLUMNS, "rows": ROWS}
+    return Collector(os.environ["PROGRAM"], {"grid": grid, "links": links, **fields}, ".", int(os.environ["PORT"]))
+
+
 @contextlib.contextmanager
 def collector_with_maps(maps, period):
     """Gives a collector that has published this many dry periods, and the start of the first."""
     def collector_with_grace(grace):
-        network = {
-            "grid": {"west": 0, "south": 0, "cell_meters": 1000, "columns": 800, "rows": 1250},
-            "links": links, "period_seconds": period, "settle_seconds": period, "grace_seconds": grace,
-        }
-        return Collector(os.environ["PROGRAM"], network, ".", int(os.environ["PORT"]))
+        return largest_collector(period_seconds=period, settle_seconds=period, grace_seconds=grace)
 
     first = (int(time.time() - GRACE) // period - maps) * period
     with collector_with_grace(3600) as collector:
@@ -88,11 +92,13 @@ def read_reply(lines):
         lines.readline()
 
 
-def be_modelers(address, batches, rounds):
+def be_modelers(address, batches, rounds, begun):
     def be_modeler(batch):
         with socket.create_connection(address) as connection, connection.makefile("rb", 1 << 16) as lines:
-            for _ in range(rounds):
+            for done in range(rounds):
                 connection.sendall("".join(f"{query}\n" for query in batch).encode())
+                if done == 0 and lines.peek().startswith(b"OK "):
+                    begun.release()
                 for _ in batch:
                     read_reply(lines)
 
@@ -107,13 +113,17 @@ def be_modelers(address, batches, rounds):
 def modelers(collector, batches, rounds=None):
     """Each modeler sends its batch of queries and reads the replies, `rounds` times or until the block ends.
 
-    Every reply has to be whole.
+    Every reply has to be whole. This gives a function that waits until each has had an `OK`.
     """
-    crowd = multiprocessing.get_context("fork").Process(
-        target=be_modelers, args=(collector.address, batches, rounds or sys.maxsize))
+    def wait_until_begun():
+        assert all(begun.acquire(timeout=120) for _ in batches), "a modeler wasn't answered"
+
+    forking = multiprocessing.get_context("fork")
+    begun = forking.Semaphore(0)
+    crowd = forking.Process(target=be_modelers, args=(collector.address, batches, rounds or sys.maxsize, begun))
     crowd.start()
     try:
-        yield
+        yield wait_until_begun
         crowd.join(None if rounds else 0)
         assert crowd.exitcode == (0 if rounds else None), "a modeler didn't get a whole reply"
     finally:

@@ -1,30 +1,16 @@
 #!/usr/bin/env python3
 """Runs the most links and gauges on the largest grid, with rain everywhere, a kill, and many modelers."""
 import concurrent.futures
-import contextlib
 import decimal
 import math
-import os
 import random
-import socket
 import sys
 import time
 
 sys.dont_write_bytecode = True
-sys.path.insert(0, os.path.join(os.path.dirname(os.path.realpath(__file__)), "..", "demo"))
-from collector import Collector, timestamp
+from crowds import COLUMNS, ROWS, WHOLE_BOX, largest_collector, links, modelers, sixty_asking, timestamp
 
-LINKS, COLUMNS, ROWS = 20_000, 800, 1250
-rng = random.Random(1)
-
-
-def make_link(number):
-    x, y = rng.randrange(20_000, 780_000), rng.randrange(20_000, 1_230_000)
-    length, angle = rng.uniform(3000, 20_000), rng.uniform(0, math.tau)
-    end = {"x": x + round(length * math.cos(angle)), "y": y + round(length * math.sin(angle))}
-    # Every link starts afresh in the first period. It could never be wet if it did so again.
-    return {"name": f"link-{number}", "from": {"x": x, "y": y}, "to": end, "a": 0.1, "b": 1,
-            "afresh_at": timestamp(0)}
+rng = random.Random(2)
 
 
 def middle(link):
@@ -48,29 +34,24 @@ def count_wet(query, column):
     return sum(value != "" and float(value) > 0 for value in rows)
 
 
-links = [make_link(number) for number in range(LINKS)]
+# Every link starts afresh in the first period. It could never be wet if it did so again.
+afresh = [{**link, "afresh_at": timestamp(0)} for link in links]
 # No place on the grid is out of their range.
 gauges = [{"name": f"gauge-{x}-{y}", "at": {"x": 16_000 + x * 32_000, "y": 15_625 + y * 31_250}}
           for x in range(25) for y in range(40)]
-network = {
-    "grid": {"west": 0, "south": 0, "cell_meters": 1000, "columns": COLUMNS, "rows": ROWS},
-    "links": links, "gauges": gauges, "period_seconds": 1, "grace_seconds": 1, "settle_seconds": 1,
-}
 dry = [(link["name"], -50, 10) for link in links]
 # A map that's partly cold takes the most work, since its paths are reconciled twice.
 wet = [(link["name"], -50 - rng.uniform(3, 12), 0 if middle(link)[1] > 1_100_000 else 10) for link in links]
 drizzle = [(link["name"], -50.3, 10) for link in links]
 tips = [(gauge["name"], 0.1) for gauge in gauges]
 
-with Collector(os.environ["PROGRAM"], network, ".", int(os.environ["PORT"])) as collector:
+with largest_collector(links=afresh, gauges=gauges, period_seconds=1, grace_seconds=1, settle_seconds=1) as collector:
     # The reports are dated ahead, so that a slow machine has time to take them all.
     start = int(time.time()) + 20
     assert set(timed("dry reports", lambda: collector.report(start, dry))) == {"ok"}
     assert set(timed("wet reports", lambda: collector.report(start + 1, wet))) == {"ok"}
     assert set(timed("tips", lambda: collector.report(start + 1, tips))) == {"ok"}
-    collector.process.kill()
-    collector.process.wait()
-    timed("restart", collector.start)
+    timed("restart", collector.kill_and_restart)
 
     time.sleep(max(0, start + 3 - time.time()))
     timed("publishing", lambda: collector.wait_for_map(start + 1))
@@ -83,8 +64,7 @@ with Collector(os.environ["PROGRAM"], network, ".", int(os.environ["PORT"])) as 
     assert timed("TOTAL", lambda: count_wet(f"TOTAL {span}", "mm")) > 850_000
     assert timed("SERIES", lambda: len(list(collector.ask(f"SERIES 400000 600000 {span}")))) == 110_000
 
-    box = f"0 0 {COLUMNS * 1000} {ROWS * 1000}"
-    means = timed("AREA", lambda: list(collector.ask(f"AREA {box} {span}")))
+    means = timed("AREA", lambda: list(collector.ask(f"AREA {WHOLE_BOX} {span}")))
     rates = [decimal.Decimal(cell["mm_per_hour"]) for cell in collector.ask("GRID") if cell["quality"] != "unknown"]
     assert len(means) == 110_000 and means[1]["quality"] == "doubtful"
     assert (means[1]["mm_per_hour"], int(means[1]["cells"])) == (f"{sum(rates) / len(rates):.3f}", len(rates))
@@ -98,17 +78,13 @@ with Collector(os.environ["PROGRAM"], network, ".", int(os.environ["PORT"])) as 
         assert found["verdict"] == "light" or (found["verdict"] == "dry" and is_isolated(link))
     assert count_wet("GRID", "mm_per_hour") > 850_000
 
-    # While modelers keep asking for the largest box, all the links are heard within the default grace of 30 s.
-    with contextlib.ExitStack() as stack:
-        busy = [stack.enter_context(socket.create_connection(collector.address)) for _ in range(60)]
-        for modeler in busy:
-            modeler.sendall(f"AREA {box} {timestamp(start + 1)} {timestamp(start + 2)}\n".encode() * 300)
-        assert all(modeler.recv(3, socket.MSG_WAITALL) == b"OK " for modeler in busy)
+    # While modelers keep asking for the wettest box, all the links are heard within the default grace of 30 s.
+    wettest = f"AREA {WHOLE_BOX} {timestamp(start + 1)} {timestamp(start + 2)}"
+    with modelers(collector, sixty_asking([wettest])) as wait_until_begun:
+        wait_until_begun()
         replies = timed("reports beside 60 boxes", lambda: collector.report(int(time.time()) + 28, dry))
         assert set(replies) == {"ok"}
-        collector.process.kill()
-        collector.process.wait()
-    collector.start()
+    collector.kill_and_restart()
 
     # Modelers who ask for everything and then stop reading don't hold up the links.
     with concurrent.futures.ThreadPoolExecutor(50) as pool:

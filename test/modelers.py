@@ -4,19 +4,16 @@ import sys
 import time
 
 sys.dont_write_bytecode = True
-from crowds import GRACE, collector_with_maps, modelers, report_all, sixty_asking, timestamp
+from crowds import GRACE, WHOLE_BOX, collector_with_maps, modelers, report_all, sixty_asking, timestamp
 
 with collector_with_maps(3, period=1) as (collector, first):
     queries = ["LINKS", "GAUGES", "GRID", f"GRID {timestamp(0)}"] + [
         f"{query} {timestamp(first)} {timestamp(first + periods)}"
-        for query in ["TOTAL", "SERIES 400000 600000", "AREA 0 0 800000 1250000"] for periods in [12, 110_000]]
+        for query in ["TOTAL", "SERIES 400000 600000", f"AREA {WHOLE_BOX}"] for periods in [12, 110_000]]
 
     reported = []
     for asked in [[query] for query in queries] + [queries]:
-        # This frees the last crowd's places at once.
-        collector.process.kill()
-        collector.process.wait()
-        collector.start()
+        collector.kill_and_restart()  # This frees the last crowd's places at once.
 
         with modelers(collector, sixty_asking(asked)):
             time.sleep(0.5)
