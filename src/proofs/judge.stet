@@ -189,6 +189,13 @@ pub proof fn no_learning_in_rain(network: Network, evidence: [Evidence]) {
     }
   }
 
+  // So does a trusted close neighbor's fade, whatever its verdict.
+  claim every link in 0..findings.size {
+    if has_rain_nearby(network, evidence, link) {
+      has_learned_nothing(evidence[link].baseline, findings[link].baseline)
+    }
+  }
+
   // So does rain that takes a fade from a third of its neighbors, even before they have dry levels.
   claim every link in 0..findings.size {
     if has_sunken_third(network, evidence, link) {
