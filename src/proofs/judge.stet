@@ -156,8 +156,6 @@ pub proof fn raised_link_stays_off_the_map(network: Network, evidence: [Evidence
     after.is_raised
       == (is_well_above(network, seen.level, after) or (seen.baseline.is_raised and is_in_doubt))
   }
-
-  votes_are_sound(network, evidence)
 }
 
 // **No learning where the links or gauges show rain.**
@@ -260,8 +258,6 @@ pub proof fn dry_weather_is_learned(network: Network, evidence: [Evidence]) {
   claim every link in 0..findings.size {
     has_taken_fair_step(network, evidence[link], findings[link])
   }
-
-  votes_are_sound(network, evidence)
 }
 
 // **Snow is doubtful.**
@@ -274,6 +270,4 @@ pub proof fn snow_is_doubtful(network: Network, evidence: [Evidence]) {
   claim every link in 0..findings.size {
     findings[link].is_doubtful == may_have_snow(network, evidence, link)
   }
-
-  votes_are_sound(network, evidence)
 }

@@ -34,6 +34,8 @@ pub proof fn knocked_antenna_settles(
   } by {
     if period > 0 and history[period - 1][link].level is some(level) {
       dry_weather_is_learned(network, history[period - 1])
+
+      // Each period before the last lengthens the wait by one.
       baseline.wait_advances(
         baselines[period - 1],
         baselines[period],
@@ -48,6 +50,7 @@ pub proof fn knocked_antenna_settles(
 
   last = history.size - 1
   if history[last][link].level is some(level) {
+    // The last is learned from too, and ends the wait.
     dry_weather_is_learned(network, history[last])
     baseline.wait_advances(
       baselines[last],
@@ -108,7 +111,6 @@ pub proof fn faulty_link_is_as_if_silent(
     }
   }
 
-  prove take_poll(network, evidence) == take_poll(network, without)
   prove every link in 0..evidence.size {
     link == faulty
       or judge(network, evidence)[link].baseline == judge(network, without)[link].baseline
@@ -127,11 +129,6 @@ proof fn same_baseline(network: Network, evidence: [Evidence], without: [Evidenc
   require poll == take_poll(network, without)
 
   claim judge(network, evidence)[link].baseline == judge(network, without)[link].baseline
-
-  prove if testify(network, evidence, poll, link) returns said
-      and testify(network, without, poll, link) returns also_said {
-    said == also_said
-  }
 }
 
 proof fn same_gauged_verdict(
